@@ -1,0 +1,73 @@
+// The house style: which facts a reference has, in what order, and the marks that go with each.
+import ./names { Name }
+
+// `lead` joins a field to the one before it, while `open` and `close` go round the field itself.
+pub table Field | label: Str      | lead: Str | open: Str | close: Str {
+  author        | "Author"        | ""        | ""        | ""
+  coauthor      | "Second author" | " and "   | ""        | ""
+  year          | "Year"          | " "       | "("       | ")"
+  title         | "Title"         | ". "      | ""        | ""
+  subtitle      | "Subtitle"      | ": "      | ""        | ""
+  edition       | "Edition"       | ". "      | ""        | " edn"
+  chapter_title | "Chapter title" | ". "      | "“"       | "”"
+  editor        | "Editor"        | ". "      | "In "     | " (ed.)"
+  book_title    | "Book title"    | ", "      | ""        | ""
+  article_title | "Article title" | ". "      | "“"       | "”"
+  journal       | "Journal"       | ". "      | ""        | ""
+  volume        | "Volume"        | ", "      | ""        | ""
+  issue         | "Issue"         | ""        | "("       | ")"
+  pages         | "Pages"         | ", "      | "pp. "    | ""
+  place         | "Place"         | ". "      | ""        | ""
+  publisher     | "Publisher"     | ": "      | ""        | ""
+  degree        | "Degree"        | ". "      | ""        | " thesis"
+  university    | "University"    | ", "      | ""        | ""
+}
+
+pub const ending = "."
+
+// A source may not have these. If it prints one, the reference needs it.
+pub fn Field.is_optional(self) -> Bool { self is :coauthor | :subtitle | :edition }
+
+pub table Kind | label: Str {
+  book         | "Book"
+  chapter      | "Chapter"
+  article      | "Article"
+  thesis       | "Thesis"
+}
+
+// The fields of a reference, in the house order.
+pub fn Kind.fields(self) -> List<Field> {
+  match self {
+    :book => [:author, :coauthor, :year, :title, :subtitle, :edition, :place, :publisher]
+    :chapter => [:author, :year, :chapter_title, :editor, :book_title, :pages, :place, :publisher]
+    :article => [:author, :coauthor, :year, :article_title, :journal, :volume, :issue, :pages]
+    :thesis => [:author, :year, :title, :subtitle, :degree, :university]
+  }
+}
+
+pub type Fact = name(Name) | text(Text)
+
+pub fn Fact.printed(self) -> Text {
+  match self {
+    :name(name) => name.printed()
+    :text(text) => text
+  }
+}
+
+pub fn Fact.cited(self) -> Text {
+  match self {
+    :name(name) => name.cited()
+    :text(text) => text
+  }
+}
+
+// One field of a reference, with the fact that belongs in it.
+pub data Part { key field: Field, fact: Fact }
+
+pub fn write(parts: [Part]) -> Text {
+  pieces = parts.map(part => {
+    "{part.field.lead}{part.field.open}{part.fact.cited()}{part.field.close}"
+  })
+
+  pieces.join("") + ending
+}
