@@ -1,0 +1,92 @@
+// A source is the two pages that the student sees. There's no separate answer key: the reference is
+// read off those pages, so it can't ask for anything that they don't show.
+import ../house/names { Name }
+import ../house/style { Fact, Field, Kind, Part }
+import ./traps { Trap }
+
+// Why a fact is on the page.
+pub type Role = wanted(Field) | decoy(Trap)
+
+pub data Item { role: Role, fact: Fact }
+
+// How a line is typeset.
+pub type Look =
+  | series
+  | heading
+  | title
+  | subtitle
+  | byline
+  | credit
+  | statement
+  | emblem
+  | imprint
+  | small_print
+  | contents
+  | marked_entry
+  | masthead
+  | issue
+  | summary
+  | signature
+  | stamp
+
+// A line prints at most one fact, between some plain words.
+pub data Line { look: Look, before: Text = "", item: Item? = none, after: Text = "" }
+
+pub fn Line.has(self, role: Role) -> Bool { @item is some(item) and item.role == role }
+
+pub data Source { kind: Kind, front: List<Line>, back: List<Line> }
+
+pub fn Source.lines(self) -> List<Line> { @front + @back }
+
+pub fn Source.prints(self, role: Role) -> Bool {
+  @front.any(line => line.has(role)) or @back.any(line => line.has(role))
+}
+
+pub fn Source.shows(self, item: Item) -> Bool {
+  @front.any(line => line.item == item) or @back.any(line => line.item == item)
+}
+
+pub fn Source.items(self) -> List<Item> { @lines().filter_map(line => line.item) }
+
+// Whether the pages have every fact that a reference of this kind can't do without.
+pub fn Source.is_complete(self) -> Bool {
+  @kind.fields().all(field => field.is_optional() or @prints(:wanted(field)))
+}
+
+fn Source.fact_for(self, field: Field) -> Fact? {
+  claim (result is not none) == @prints(:wanted(field))
+  claim if result is some(fact) { @shows(Item { role: :wanted(field), fact }) }
+
+  line = try @lines().first_where(line => line.has(:wanted(field)))
+  line.item?.fact
+}
+
+// The parts of the right answer, in the house order.
+pub fn Source.reference(self) -> List<Part> {
+  claim every part in result { @shows(Item { role: :wanted(part.field), fact: part.fact }) }
+  claim result.map(part => part.field) == @kind.fields().filter(field => @prints(:wanted(field)))
+
+  var parts = List<Part>()
+  for field in @kind.fields() {
+    if @fact_for(field) is some(fact) { parts.push(Part { field, fact }) }
+  }
+
+  parts
+}
+
+// The names whose kinds are stated beside the source. Those of bystanders are there too, so that
+// the list doesn't give away whom to cite.
+pub fn Source.names(self) -> List<Name> {
+  claim every line in @lines() {
+    if line.item is some(item) and item.fact is :name(name) { result.has(name) }
+  }
+
+  var names = List<Name>()
+  for line in @lines() {
+    if line.item is some(item) and item.fact is :name(name) and not names.has(name) {
+      names.push(name)
+    }
+  }
+
+  names
+}
