@@ -35,7 +35,7 @@ pub const family_first_names: List<(Text, Text)> = [
 
 pub const publishers: List<Text> = [
   "Wanza Books", "Kosso Tree Press", "Lantern House", "Meskel Daisy Books", "Tamarind Academic",
-  "Harrow & Finch", "Red Terrace Press", "Walia Scholarly Books",
+  "Finch Court Press", "Red Terrace Press", "Walia Scholarly Books",
 ]
 
 pub const places: List<Text> = [
