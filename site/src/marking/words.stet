@@ -1,0 +1,117 @@
+// Splits an answer into words, so that its facts can be looked for apart from its punctuation.
+import text_search
+import unicode
+
+// `gap` is whatever was typed between the word before and this one. `key` is the word without
+// capitals or accents, which aren't marked.
+pub data Word { gap: Text, text: Text, key: Text }
+
+pub data Typed { words: List<Word>, tail: Text }
+
+// A run of words, which ends just before `end`.
+pub data Span { start: Int, end: Int }
+
+pub fn Span.has(self, at: Int) -> Bool { @start <= at < @end }
+
+pub fn split(answer: Str) -> Typed {
+  var words = List<Word>(), gap = "", text = ""
+  for c in with_single_spaces(answer).chars {
+    if not text.is_empty() and not continues(text, c) {
+      // The full stop after an initial belongs to the name, and not to what comes next.
+      is_initial = c == '.' and is_one_letter(text)
+      key = text_search.fold(text)
+      if is_initial { text.push_char(c) }
+      words.push(Word { gap: replace(edit gap, ""), text: replace(edit text, ""), key })
+      if is_initial { continue }
+    }
+
+    if is_in_word(c) { text.push_char(c) } else { gap.push_char(c) }
+  }
+
+  if text.is_empty() { return Typed { words, tail: gap } }
+  key = text_search.fold(text)
+  words.push(Word { gap, text, key })
+  Typed { words, tail: "" }
+}
+
+// Pasted text can have line breaks, and characters that can't be seen.
+fn with_single_spaces(answer: Str) -> Text {
+  var visible = ""
+  for c in answer.chars {
+    if not unicode.is_default_ignorable(c) { visible.push_char(c) }
+  }
+
+  unicode.words(unicode.nfc(visible)).map(word => Text(word)).join(" ")
+}
+
+fn is_in_word(c: Char) -> Bool { unicode.is_letter(c) or c.is_digit() }
+
+// "2nd" is one word, but "pp45" is two.
+fn continues(text: Str, c: Char) -> Bool {
+  unicode.is_letter(c) or (c.is_digit() and is_number(text))
+}
+
+pub fn is_number(text: Str) -> Bool { text.get(0) is some(byte) and byte.is_digit() }
+
+pub fn is_one_letter(text: Str) -> Bool { text.char_count() == 1 and not is_number(text) }
+
+pub fn Typed.keys(self) -> List<Text> { @words.map(word => word.key) }
+
+pub fn keys_of(text: Str) -> List<Text> { split(text).keys() }
+
+// What was typed from the start of the span's first word to the end of its last.
+pub fn Typed.text(self, span: Span) -> Text {
+  var text = ""
+  for at in span.start..span.end {
+    if at > span.start { text.add(@words[at].gap) }
+    text.add(@words[at].text)
+  }
+
+  text
+}
+
+// What was typed between the word before `from` and the word at `to`.
+pub fn Typed.between(self, from: Int, to: Int) -> Text {
+  var text = ""
+  for word in @words[from..to] { text.add("{word.gap}{word.text}") }
+  text + (if to < @words.size { @words[to].gap } else { @tail })
+}
+
+// Whether `keys` has the words of `run` together, anywhere in it.
+pub spec fn has_run(keys: [Text], run: [Text]) -> Bool {
+  any start in 0..=(keys.size - run.size) { keys[start..start + run.size] == run }
+}
+
+pub fn find_run(keys: [Text], run: [Text]) -> Span? {
+  claim (result is not none) == has_run(keys, run)
+  claim if result is some(span) { keys[span.start..span.end] == run }
+
+  for start in 0..=(keys.size - run.size) {
+    if keys[start..start + run.size] == run { return Span { start, end: start + run.size } }
+  }
+
+  none
+}
+
+// How many letters have to be added, dropped or changed to turn one text into the other. Swapping
+// two neighbours counts as one.
+pub fn distance(one: Str, other: Str) -> Int {
+  (a, b) = (one.char_list(), other.char_list())
+  var rows = [List.filled_by(b.size + 1, j => j)].list()
+  for i in 1..=a.size {
+    var row: List<Int> = [i]
+    for j in 1..=b.size {
+      change = if a[i - 1] == b[j - 1] { 0 } else { 1 }
+      var least = min(rows[i - 1][j - 1] + change, min(rows[i - 1][j], row[j - 1]) + 1)
+      if i > 1 and j > 1 and a[i - 1] == b[j - 2] and a[i - 2] == b[j - 1] {
+        least = min(least, rows[i - 2][j - 2] + 1)
+      }
+
+      row.push(least)
+    }
+
+    rows.push(row)
+  }
+
+  rows[a.size][b.size]
+}
