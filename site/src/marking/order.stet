@@ -1,0 +1,53 @@
+// Decides which facts are in the wrong place. When one fact is moved, it seems to push all those
+// that it passes out of place too, so the blame goes to as few facts as will explain the order.
+//
+// Throughout, `starts` has an entry for each field in the house order, which says where that field
+// starts in the answer, or is none if it isn't there.
+
+// Whether the fields from `from` on come in order, at or after `floor`, leaving `moved` aside.
+pub spec fn is_in_order(starts: [Int?], moved: [Int], from: Int, floor: Int) -> Bool {
+  every field in from..starts.size {
+    if starts[field] is some(start) and not moved.has(field) {
+      floor <= start and every later in (field + 1)..starts.size {
+        if starts[later] is some(next) and not moved.has(later) { start <= next }
+      }
+    }
+  }
+}
+
+// Returns the positions in `starts` of the fields that are out of place.
+pub fn misplaced(starts: [Int?]) -> List<Int> {
+  claim every field in result { 0 <= field < starts.size and starts[field] is not none }
+  claim is_in_order(starts, result, 0, Int.min_value())
+  claim result.is_empty() == is_in_order(starts, [], 0, Int.min_value())
+
+  // However far a fact has moved, it costs one mistake.
+  claim every field: Int {
+    if is_in_order(starts, [field], 0, Int.min_value()) { result.size <= 1 }
+  }
+
+  fewest_moves(starts, 0, Int.min_value())
+}
+
+// This tries each field both ways, which is quick since a reference has at most eight.
+fn fewest_moves(starts: [Int?], from: Size, floor: Int) -> List<Int> {
+  claim every field in result { from <= field < starts.size and starts[field] is not none }
+  claim is_in_order(starts, result, from, floor)
+  claim if is_in_order(starts, [], from, floor) { result.is_empty() }
+  claim every field: Int {
+    if is_in_order(starts, [field], from, floor) { result.size <= 1 }
+  }
+
+  if from >= starts.size { return [] }
+  start = starts[from] else return fewest_moves(starts, from + 1, floor)
+
+  var if_moved = fewest_moves(starts, from + 1, floor)
+  if_moved.push(from)
+  if start < floor { return if_moved }
+
+  // Of two neighbours that changed places, either could be blamed. People say that the year has
+  // moved and not the title, so it's the earlier, unless that's the author.
+  if_kept = fewest_moves(starts, from + 1, start)
+  is_tie = if_kept.size == if_moved.size
+  if if_kept.size < if_moved.size or (is_tie and from == 0) { if_kept } else { if_moved }
+}
