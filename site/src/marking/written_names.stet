@@ -1,0 +1,99 @@
+// Recognises a person however a student has arranged the name, and says how that breaks the rule.
+// Whom they chose and how they wrote the name are marked apart.
+import text_search
+import ../house/names { Name }
+import ./words { Span, Word, distance, is_one_letter }
+
+pub table NameSlip | advice: Str {
+  grandfather_kept | "The grandfather’s name is left out, and is never a surname."
+  father_first     | "A father’s name isn’t a surname, so it never goes first."
+  comma            | "A comma would make the first name look like a surname."
+  shortened        | "An Ethiopian name is never cut down to initials."
+  given_as_family  | "You treated the given name as the family name."
+  family_not_first | "The family name has to come first."
+  spelled_out      | "The given name is cut down to its initial."
+  incomplete       | "Part of the name is missing or wrong."
+}
+
+fn keys(name: Name) -> List<Text> { name.explained().map(part => text_search.fold(part.0)) }
+
+// The word of the name that `key` spells, or nearly spells.
+pub fn meant_word(name: Name, key: Str) -> Text? {
+  keys(name).first_where(word => distance(word, key) <= if word.size >= 8 { 2 } else { 1 })
+}
+
+fn respelled(name: Name, words: [Word]) -> List<Text> {
+  words.map(word => meant_word(name, word.key) else word.key)
+}
+
+pub fn is_misspelled(name: Name, words: [Word]) -> Bool {
+  respelled(name, words) != words.map(word => word.key)
+}
+
+// Stretches `core`, which has part of the name, over the free words beside it that have the rest.
+pub fn widen(name: Name, words: [Word], is_free: [Bool], core: Span) -> Span {
+  var span = core
+  while span.start > 0 and is_free[span.start - 1] {
+    is_across_comma = words[span.start].gap.contains(",")
+    if not belongs(name, words, span, words[span.start - 1].key, is_across_comma) { break }
+    span.start -= 1
+  }
+
+  while span.end < words.size and is_free[span.end] {
+    next = words[span.end]
+
+    // In "Kamau, K." the initial is wrong, but it's still meant as part of this name.
+    is_first_initial = span.end - span.start == 1 and is_one_letter(next.key)
+    if not is_first_initial and not belongs(name, words, span, next.key, next.gap.contains(",")) {
+      break
+    }
+
+    span.end += 1
+  }
+
+  span
+}
+
+// An initial on the other side of a comma is more likely to be another author's.
+fn belongs(name: Name, words: [Word], span: Span, key: Str, is_across_comma: Bool) -> Bool {
+  written = respelled(name, words[span.start..span.end])
+  if written.size >= keys(name).size { return false }
+  unwritten = keys(name).filter(word => not written.has(word))
+  if meant_word(name, key) is some(word) { return unwritten.has(word) }
+  not is_across_comma and unwritten.any(word => word.first_chars(1) == key)
+}
+
+pub fn slip(name: Name, words: [Word]) -> NameSlip? {
+  written = respelled(name, words)
+  has_comma = words[1..].any(word => word.gap.contains(","))
+  (first, second) = (keys(name)[0], keys(name)[1])
+  match name.kind() {
+    :ethiopian => ethiopian_slip(written, keys(name), has_comma)
+    :family_last => family_slip(written, second, first, has_comma)
+    :family_first => family_slip(written, first, second, has_comma)
+  }
+}
+
+fn ethiopian_slip(written: [Text], keys: [Text], has_comma: Bool) -> NameSlip? {
+  if written == keys[..2] {
+    return if has_comma { :comma } else { none }
+  }
+
+  if written.size > 2 or (keys.size > 2 and written.has(keys[2])) { return :grandfather_kept }
+  if written[0] == keys[1] { return :father_first }
+  if written.any(is_one_letter) { :shortened } else { :incomplete }
+}
+
+fn family_slip(written: [Text], family: Str, given: Str, has_comma: Bool) -> NameSlip? {
+  [start, end] = written else return :incomplete
+  if start == family {
+    if end == given.first_chars(1) { return none }
+    return if end == given { :spelled_out } else { :incomplete }
+  }
+
+  if start == given and (has_comma or is_one_letter(end)) {
+    :given_as_family
+  } else {
+    :family_not_first
+  }
+}
