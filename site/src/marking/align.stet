@@ -1,0 +1,108 @@
+// Aligns an answer with a source's fields. The surest matches are made first, and each search sees
+// only the words that those before it left. Only the last guess looks at where a word is.
+import ../house/style { Fact }
+import ../sources/source { Source }
+import ../sources/traps { Trap }
+import ./alignment { Alignment }
+import ./order { misplaced }
+import ./search
+import ./words { Span, Typed, is_number }
+import ./written_names { is_misspelled, widen }
+
+pub fn align(source: Source, typed: Typed) -> Alignment {
+  claim result.typed == typed and result.parts == source.reference()
+
+  var alignment = Alignment(typed, source.reference())
+  place_miscopies(edit alignment)
+  place_names(edit alignment)
+  place_other_spellings(edit alignment)
+  place_decoys(edit alignment, source)
+  place_unknowns(edit alignment)
+  for span in search.leftovers(alignment, false) { alignment.add_extra(span, none) }
+
+  alignment
+}
+
+fn place_miscopies(edit alignment: Alignment) {
+  for i in alignment.unplaced() {
+    :text(text) = alignment.parts[i].fact else continue
+    if search.find_miscopy(alignment, text) is some(span) { alignment.place(i, span, :miscopied) }
+  }
+}
+
+fn place_names(edit alignment: Alignment) {
+  for i in 0..alignment.parts.size {
+    :name(name) = alignment.parts[i].fact else continue
+    words = alignment.typed.words
+    if alignment.spots[i] is some(spot) {
+      alignment.stretch(i, widen(name, words, alignment.free_words(), spot.span))
+    } else if search.find_name(alignment, name) is some(span) {
+      has_slip = is_misspelled(name, words[span.start..span.end])
+      alignment.place(i, span, if has_slip { :miscopied } else { :right })
+    }
+  }
+}
+
+fn place_other_spellings(edit alignment: Alignment) {
+  for i in alignment.unplaced() {
+    :text(text) = alignment.parts[i].fact else continue
+    if search.find_other_spelling(alignment, text) is some(span) {
+      alignment.place(i, span, :right)
+    }
+  }
+}
+
+// A distraction takes the place of the fact that it rivals, or is an extra if that's there too.
+fn place_decoys(edit alignment: Alignment, source: Source) {
+  for line in source.lines() {
+    item = line.item else continue
+    :decoy(trap) = item.role else continue
+    found = match item.fact {
+      :name(name) => search.find_name(alignment, name)
+      :text(text) => search.find_text(alignment, text)
+    }
+
+    span = search.with_label(alignment, found else continue, "{line.before} {line.after}")
+    match displaced_field(alignment, trap, item.fact) {
+      some(i) => alignment.place(i, span, :lured(trap))
+      none => alignment.add_extra(span, trap)
+    }
+  }
+}
+
+fn displaced_field(alignment: Alignment, trap: Trap, decoy: Fact) -> Int? {
+  alike = alignment.unplaced().filter(i => are_alike(alignment.parts[i].fact, decoy))
+  trap.rivals()
+    .filter_map(rival => alike.first_where(i => alignment.parts[i].field == rival))
+    .first()
+}
+
+fn are_alike(one: Fact, other: Fact) -> Bool {
+  (one is :name(_)) == (other is :name(_)) and is_number(one.cited()) == is_number(other.cited())
+}
+
+// A phrase that's on neither page is taken as an attempt at the field whose place it's in.
+fn place_unknowns(edit alignment: Alignment) {
+  moved = misplaced(alignment.starts())
+  for i in alignment.unplaced() {
+    room = room_for(alignment, moved, i)
+    wants_number = is_number(alignment.parts[i].fact.cited())
+    attempt = search.leftovers(alignment, true).first_where(span => {
+      room.has(span.start) and is_number(alignment.typed.words[span.start].key) == wants_number
+    })
+
+    if attempt is some(span) { alignment.place(i, span, :unknown) }
+  }
+}
+
+// The words between a field's nearest neighbours that are in their own places.
+fn room_for(alignment: Alignment, moved: [Int], field: Int) -> Span {
+  var room = Span { start: 0, end: alignment.typed.words.size }
+  for i, placed in alignment.spots {
+    spot = placed else continue
+    if moved.has(i) { continue }
+    if i < field { room.start = spot.span.end } else { room.end = min(room.end, spot.span.start) }
+  }
+
+  room
+}

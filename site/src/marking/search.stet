@@ -1,0 +1,93 @@
+// The ways to look for one fact among the words of an answer that are still free.
+import ../house/names { Name }
+import ./alignment { Alignment }
+import ./words { Span, distance, find_run, is_number, keys_of }
+import ./written_names { meant_word, widen }
+
+// These words are part of a style and not of a fact, so a wrong one is a slip of punctuation.
+const style_words: List<Text> = [
+  "and", "in", "ed", "eds", "edn", "edition", "editor", "edited", "by", "p", "pp", "page", "pages",
+  "vol", "volume", "no", "number", "issue", "thesis", "dissertation", "unpublished",
+]
+
+// These say the right thing, though not as the house does.
+fn other_spellings(text: Str) -> List<Text> {
+  match text {
+    "2nd" => ["second", "2"]
+    "3rd" => ["third", "3"]
+    "MA" => ["Master of Arts", "M.A.", "Master's", "Masters"]
+    "MSc" => ["Master of Science", "M.Sc.", "Master's", "Masters"]
+    "PhD" => ["Doctor of Philosophy", "Ph.D.", "Doctoral"]
+    else => []
+  }
+}
+
+pub fn find_text(alignment: Alignment, text: Str) -> Span? {
+  find_run(alignment.free_keys(), keys_of(text))
+}
+
+pub fn find_other_spelling(alignment: Alignment, text: Str) -> Span? {
+  other_spellings(text).filter_map(spelling => find_text(alignment, spelling)).first()
+}
+
+pub fn find_name(alignment: Alignment, name: Name) -> Span? {
+  start = try alignment.free_keys().find_where(key => meant_word(name, key) is not none)
+  widen(name, alignment.typed.words, alignment.free_words(), Span { start, end: start + 1 })
+}
+
+// Finds the closest copy that has at most a quarter of its letters wrong. A number or a short word
+// with one slip in it is another number or word, so those are left alone.
+pub fn find_miscopy(alignment: Alignment, text: Str) -> Span? {
+  run = keys_of(text)
+  target = run.join("")
+  if is_number(text) or target.size < 5 { return none }
+
+  keys = alignment.free_keys()
+  var best: Span? = none, best_distance = target.size / 4 + 1
+  for start in 0..keys.size {
+    var written = ""
+    for end in (start + 1)..=min(keys.size, start + run.size + 1) {
+      if keys[end - 1].is_empty() { break }
+      written.add(keys[end - 1])
+      if (written.size - target.size).abs() >= best_distance { continue }
+      slips = distance(written, target)
+      if slips < best_distance { (best, best_distance) = (Span { start, end }, slips) }
+    }
+  }
+
+  best
+}
+
+// Stretches a copied fact over the words that were printed beside it, as in "Reprinted 2008".
+pub fn with_label(alignment: Alignment, fact: Span, label: Str) -> Span {
+  (keys, label_keys) = (alignment.free_keys(), keys_of(label))
+  var span = fact
+  while span.start > 0 and label_keys.has(keys[span.start - 1]) { span.start -= 1 }
+  while span.end < keys.size and label_keys.has(keys[span.end]) { span.end += 1 }
+  trimmed(keys, span) else fact
+}
+
+// The runs of free words that say something. With `by_phrase`, punctuation ends a run too.
+pub fn leftovers(alignment: Alignment, by_phrase: Bool) -> List<Span> {
+  keys = alignment.free_keys()
+  var runs = List<Span>()
+  for at, word in alignment.typed.words {
+    if keys[at].is_empty() { continue }
+    is_initial = word.key.size == 1 and not is_number(word.key) and not word.gap.has('(')
+    is_break = by_phrase and not is_initial and word.gap.bytes.any(c => ".,:;()".has(c))
+    if edit runs.last() is some(run) and run.end == at and not is_break {
+      run.end += 1
+    } else {
+      runs.push(Span { start: at, end: at + 1 })
+    }
+  }
+
+  runs.filter_map(run => trimmed(keys, run))
+}
+
+fn trimmed(keys: [Text], span: Span) -> Span? {
+  run = keys[span.start..span.end]
+  first = try run.find_where(key => not style_words.has(key))
+  last = try run.find_last_where(key => not style_words.has(key))
+  Span { start: span.start + first, end: span.start + last + 1 }
+}
