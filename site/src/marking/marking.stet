@@ -1,0 +1,131 @@
+// Marks an answer four ways, each apart from the others: facts, names, order and punctuation.
+import ../house/style { Part }
+import ../sources/skills { Strand }
+import ../sources/source { Source }
+import ../sources/traps { Trap }
+import ./align { align }
+import ./alignment { Alignment, Extra, Spot, is_written }
+import ./order { is_in_order, misplaced }
+import ./punctuation { Punctuation }
+import ./words { Span, Typed, split }
+import ./written_names { NameSlip, slip }
+
+pub type Fault =
+  | missing
+  | miscopied
+  | unknown
+  | lured(Trap)
+  | name(NameSlip)
+  | misplaced
+  | punctuation(wrote: Text, expected: Text)
+
+pub table Fault.strand(self) -> Strand {
+  :missing or :miscopied or :unknown or :lured(_) => :facts
+  :name(_)                                        => :names
+  :misplaced                                      => :order
+  :punctuation(_, _)                              => :punctuation
+}
+
+// How one field fared. `marked` has the strands that could be judged for it.
+pub data Row { part: Part, span: Span?, faults: List<Fault>, marked: List<Strand> }
+
+pub fn Row.fails(self, strand: Strand) -> Bool { @faults.any(fault => fault.strand() == strand) }
+
+pub fn Row.passes(self, strand: Strand) -> Bool { @marked.has(strand) and not @fails(strand) }
+
+pub data Marking { typed: Typed, rows: List<Row>, extras: List<Extra> }
+
+pub fn Marking.mistakes_in(self, strand: Strand) -> Int {
+  in_rows = @rows.count(row => row.fails(strand))
+  if strand == :facts { in_rows + @extras.size } else { in_rows }
+}
+
+pub fn Marking.is_marked_for(self, strand: Strand) -> Bool {
+  @rows.any(row => row.marked.has(strand))
+}
+
+pub fn Marking.is_flawless(self) -> Bool { Strand.all.all(strand => @mistakes_in(strand) == 0) }
+
+pub fn mark(source: Source, answer: Str) -> Marking {
+  claim result.rows.map(row => row.part) == source.reference()
+
+  // A right fact is never called missing or wrong, wherever it is and however it's punctuated.
+  claim every row in result.rows {
+    if is_written(row.part.fact, split(answer)) { not row.fails(:facts) }
+  }
+
+  // A fact that's out of place isn't also called missing, or blamed for its punctuation.
+  claim every row in result.rows {
+    if row.fails(:order) { not row.faults.has(:missing) and not row.fails(:punctuation) }
+  }
+
+  // Facts in the house order cost nothing, and if moving one would mend the order, they cost one.
+  spec starts = result.rows.map(row => row.span?.start)
+  claim (result.mistakes_in(:order) == 0) == is_in_order(starts, [], 0, Int.min_value())
+  claim every field: Int {
+    if is_in_order(starts, [field], 0, Int.min_value()) { result.mistakes_in(:order) <= 1 }
+  }
+
+  alignment = align(source, split(answer))
+  moved = misplaced(alignment.starts())
+  rows = List.filled_by(alignment.parts.size, i => mark_field(alignment, moved, i))
+
+  prove rows.map(row => row.span?.start) == alignment.starts()
+  prove every i in 0..rows.size { rows[i].fails(:order) == moved.has(i) }
+  prove if moved.size > 0 { rows[moved[0]].fails(:order) }
+  prove if moved.size == 0 { rows.count(row => row.fails(:order)) == 0 }
+  prove if moved.size == 1 { rows[..moved[0]].count(row => row.fails(:order)) == 0 }
+  prove if moved.size == 1 { rows[moved[0] + 1..].count(row => row.fails(:order)) == 0 }
+  prove if moved.size <= 1 { rows.count(row => row.fails(:order)) <= 1 }
+  Marking { typed: alignment.typed, rows, extras: alignment.extras }
+}
+
+fn mark_field(alignment: Alignment, moved: [Int], field: Int) -> Row {
+  claim result.part == alignment.parts[field]
+  claim result.span?.start == alignment.spots[field]?.span.start
+  claim if alignment.spots[field] is some(spot) and spot.choice == :right {
+    not result.fails(:facts)
+  }
+
+  claim result.fails(:order) == (moved.has(field) and alignment.spots[field] is not none)
+  claim if result.fails(:order) {
+    not result.faults.has(:missing) and not result.fails(:punctuation)
+  }
+
+  part = alignment.parts[field]
+  spot = alignment.spots[field]
+    else return Row { part, span: none, faults: [:missing], marked: [:facts] }
+
+  var row = Row { part, span: spot.span, faults: [], marked: [] }
+  row.note(:facts, fact_fault(spot))
+
+  // The rule for a name only applies if it's the right person's.
+  if part.fact is :name(name) and spot.choice is :right | :miscopied {
+    words = alignment.typed.words[spot.span.start..spot.span.end]
+    row.note(:names, slip(name, words).map(it => Fault.name(it)))
+  }
+
+  has_house_words = row.faults.is_empty()
+  row.note(:order, if moved.has(field) { :misplaced } else { none })
+  match punctuation.mark(alignment, moved, field, has_house_words) {
+    :right => row.note(:punctuation, none)
+    :wrong(wrote, expected) => row.note(:punctuation, :punctuation(wrote, expected))
+    :unmarked => {}
+  }
+
+  row
+}
+
+fn Row.note(edit self, strand: Strand, fault: Fault?) {
+  @marked.push(strand)
+  if fault is some(it) { @faults.push(it) }
+}
+
+fn fact_fault(spot: Spot) -> Fault? {
+  match spot.choice {
+    :right => none
+    :miscopied => :miscopied
+    :unknown => :unknown
+    :lured(trap) => :lured(trap)
+  }
+}

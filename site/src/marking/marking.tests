@@ -1,0 +1,132 @@
+import ../house/names { Name, NameCase }
+import ../house/style { Kind, write }
+import ../samples
+import ../sources/invent { invent }
+import ../sources/skills { Skill }
+
+// The mistakes in facts, names, order and punctuation.
+fn tally(source: Source, answer: Str) -> List<Int> {
+  marking = mark(source, answer)
+  Strand.all.map(strand => marking.mistakes_in(strand))
+}
+
+test "each kind of mistake counts in its own strand alone" {
+  book = samples.source(:book)
+  expect tally(book, samples.book.replace("2015", "2018")) == [1, 0, 0, 0]
+  expect tally(book, samples.book.replace("Tigist Bekele", "Bekele, T.")) == [0, 1, 0, 0]
+  expect tally(book, samples.book.replace("Bekele", "Bekele Wolde")) == [0, 1, 0, 0]
+  expect tally(book, samples.book.replace("Nairobi: Wanza Books", "Wanza Books, Nairobi"))
+    == [0, 0, 1, 0]
+  expect tally(book, samples.book.replace("Nairobi:", "Nairobi,")) == [0, 0, 0, 1]
+}
+
+test "a volume and an issue that changed places are one ordering mistake" {
+  answer = samples.article.replace("12(3)", "3(12)")
+  expect tally(samples.source(:article), answer) == [0, 0, 1, 0]
+}
+
+test "a wrong fact can still be well placed and well punctuated, or not" {
+  thesis = samples.source(:thesis)
+  expect tally(thesis, samples.thesis.replace("(2015)", "[2007]")) == [1, 0, 0, 1]
+  expect tally(thesis, samples.thesis.replace(" (2015)", "") + " 2007.") == [1, 0, 1, 0]
+}
+
+test "the house reference is flawless, and passes in every strand" (kind: Kind, seed: u32) {
+  source = invent(kind, [], seed)
+  marking = mark(source, write(source.reference()))
+  expect marking.is_flawless()
+  for row in marking.rows {
+    expect row.passes(:facts) and row.passes(:order) and row.passes(:punctuation)
+    expect row.passes(:names) == (row.part.fact is :name(_))
+  }
+}
+
+test "any fact moved to any other place is one ordering mistake and nothing else" (
+  kind: Kind,
+  seed: u32,
+  from: u8,
+  by: u8,
+) {
+  source = invent(kind, [], seed)
+  var parts = source.reference()
+  (size, start) = (parts.size, Int(from) % parts.size)
+  part = parts.remove(start)
+  parts.insert((start + 1 + Int(by) % (size - 1)) % size, part)
+  expect tally(source, parts.map(it => write([it])).join(" "))[..3] == [0, 0, 1]
+  expect tally(source, write_with_spaces(parts)) == [0, 0, 1, 0]
+}
+
+// An author and an issue have no lead, so they need a space when they follow something else.
+fn write_with_spaces(parts: [Part]) -> Text {
+  var text = ""
+  for part in parts {
+    if part.field == :author { text.add(" ") }
+    text.add(write([part]).trim_suffix("."))
+  }
+
+  "{text}."
+}
+
+test "any fact that's left out is missing, and nothing else is wrong" (
+  kind: Kind,
+  seed: u32,
+  at: u8,
+) {
+  source = invent(kind, [], seed)
+  var parts = source.reference()
+  gone = Int(at) % parts.size
+  _ = parts.remove(gone)
+  expect tally(source, write(parts)) == [1, 0, 0, 0]
+  expect mark(source, write(parts)).rows[gone].faults == [:missing]
+}
+
+test "any distraction that's put in its rival's place is named" (kind: Kind, seed: u32) {
+  source = invent(kind, [], seed)
+  for item in source.items() {
+    :decoy(trap) = item.role else continue
+    var parts = source.reference()
+    at = parts.find_where(part => is_rival(part, trap, item.fact.cited())) else continue
+    parts[at].fact = item.fact
+    expect mark(source, write(parts)).rows[at].faults == [:lured(trap)]
+    expect tally(source, write(parts)) == [1, 0, 0, 0]
+  }
+}
+
+fn is_rival(part: Part, trap: Trap, decoy: Str) -> Bool {
+  if trap != :other_chapter { return trap.rivals().has(part.field) }
+  part.field
+    == if decoy.contains("–") {
+      :pages
+    } else if decoy.count(" ") == 1 {
+      :author
+    } else {
+      :chapter_title
+    }
+}
+
+test "a name that's cited as another kind is one mistake, in names" (
+  kind: Kind,
+  seed: u32,
+  stated: NameCase,
+  guessed: NameCase,
+) {
+  source = invent(kind, [Skill.name(stated)], seed)
+  var parts = source.reference()
+  :name(name) = parts[0].fact else panic("an author has a name")
+  parts[0].fact = :name(Name { ..name, case: guessed })
+  expect tally(source, write(parts)) == [0, if stated.kind == guessed.kind { 0 } else { 1 }, 0, 0]
+}
+
+test "any text at all can be marked" (kind: Kind, answer: Text) {
+  source = samples.source(kind)
+  expect mark(source, answer).rows.size == source.reference().size
+}
+
+test "any jumble of a source's words can be marked" (kind: Kind, picks: List<(u8, u8)>) {
+  source = samples.source(kind)
+  printed = source.lines().map(line => "{line.before} {line.item?.fact.printed() else ""} T. W")
+  words = split(printed.join(" ")).words
+  gaps: List<Text> = [" ", ", ", ". ", " (", ""]
+  answer = picks.map(((word, gap)) => words[Int(word) % words.size].text + gaps[gap % 5]).join("")
+  expect mark(source, answer).rows.size == source.reference().size
+}
