@@ -1,0 +1,67 @@
+// Turns a marked answer into the skills that it got right and wrong.
+import ../house/style { Field }
+import ../marking/marking { Fault, Marking, Row }
+import ../sources/skills { Skill, Strand }
+import ../sources/source { Source }
+import ../sources/traps { Trap, traps_in }
+
+// No skill is listed twice, and `missed` has the facts first, since those matter most.
+pub data Outcome { missed: List<Skill>, passed: List<Skill>, is_flawless: Bool }
+
+pub fn outcome_of(source: Source, marking: Marking) -> Outcome {
+  claim every row in marking.rows {
+    every fault in row.faults { result.missed.has(skill_behind(row, fault)) }
+  }
+
+  claim every extra in marking.extras {
+    if extra.trap is some(trap) { result.missed.has(:avoid(trap)) }
+  }
+
+  // Getting one author's name right doesn't make up for getting the other's wrong.
+  claim every skill in result.passed { not result.missed.has(skill) }
+
+  in_rows = marking.rows.flat_map(row => row.faults.map(fault => skill_behind(row, fault)))
+  in_extras = marking.extras.filter_map(extra => extra.trap.map(trap => Skill.avoid(trap)))
+  missed = distinct((in_rows + in_extras).sorted_by(skill => Int(skill.strand())))
+
+  avoided = traps_in(source.kind).filter(trap => was_avoided(trap, source, marking))
+  shown = marking.rows.flat_map(skills_shown) + avoided.map(trap => Skill.avoid(trap))
+  passed = distinct(shown).filter(skill => not missed.has(skill))
+  Outcome { missed, passed, is_flawless: marking.is_flawless() }
+}
+
+// Someone who took the reprint date can find a year, so it's that distinction that they missed.
+fn skill_behind(row: Row, fault: Fault) -> Skill {
+  if fault is :lured(trap) { :avoid(trap) } else { skill_in(row, fault.strand()) }
+}
+
+fn skill_in(row: Row, strand: Strand) -> Skill {
+  match (strand, row.part.fact) {
+    (:names, :name(name)) => :name(name.case)
+    (:order, _) => :order(row.part.field)
+    (:punctuation, _) => :punctuate(row.part.field)
+    else => :find(row.part.field)
+  }
+}
+
+fn skills_shown(row: Row) -> List<Skill> {
+  Strand.all.filter(strand => row.passes(strand)).map(strand => skill_in(row, strand))
+}
+
+// Leaving a field out isn't the same as choosing well, so the right facts have to be there.
+fn was_avoided(trap: Trap, source: Source, marking: Marking) -> Bool {
+  rivals: List<Field> = if trap == :honorific { [:author] } else { trap.rivals() }
+  source.prints(:decoy(trap))
+    and marking.rows.all(row => row.passes(:facts) or not rivals.has(row.part.field))
+}
+
+fn distinct(skills: [Skill]) -> List<Skill> {
+  claim every skill: Skill { result.has(skill) == skills.has(skill) }
+
+  var seen = List<Skill>()
+  for skill in skills {
+    if not seen.has(skill) { seen.push(skill) }
+  }
+
+  seen
+}

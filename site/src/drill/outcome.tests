@@ -1,0 +1,30 @@
+import ../house/style { Kind }
+import ../marking/marking { mark }
+import ../samples
+
+fn outcome(kind: Kind, answer: Str) -> Outcome {
+  outcome_of(samples.source(kind), mark(samples.source(kind), answer))
+}
+
+test "each mistake is traced to its own skill, with the facts first" {
+  answer =
+    "Dr Bekele, T. and Kamau, N. (2018). Salt Roads, Caravans and Credit. Wanza Books: Nairobi."
+  expect outcome(:book, answer).missed == [
+    :avoid(:reprint_year), :find(:edition), :avoid(:honorific), :name(:three_part), :order(:place),
+    :punctuate(:subtitle),
+  ]
+}
+
+test "a distraction only counts as passed over if its rival was cited" {
+  expect outcome(:thesis, samples.thesis).passed.has(:avoid(:ethiopian_year))
+
+  passed = outcome(:thesis, samples.thesis.replace(" (2015)", "")).passed
+  expect not passed.has(:avoid(:ethiopian_year)) and passed.has(:avoid(:advisor))
+}
+
+test "nonsense passes nothing" { expect outcome(each(Kind.all), "?").passed == [] }
+
+test "whatever is missed or passed was tested by the source" (kind: Kind, cut: u8) {
+  found = outcome(kind, samples.article.first_chars(cut))
+  expect (found.missed + found.passed).all(skill => skill.is_tested_by(samples.source(kind)))
+}
