@@ -1,0 +1,116 @@
+// The drill as a whole: the source that's on the desk, and how the next one is chosen.
+import ../house/style { Kind }
+import ../marking/marking { Marking, mark }
+import ../sources/invent { invent }
+import ../sources/skills { Skill }
+import ../sources/source { Source }
+import ./outcome { Outcome, outcome_of }
+import ./record { Record }
+
+// Why a source was chosen.
+pub type Purpose = fresh | retest | practice
+
+// Only the first marking of an answer counts, since the right reference is shown with it.
+pub type Stage = writing | marked | correcting | corrected
+
+pub data Round {
+  kind: Kind,
+  skills: List<Skill>,
+  seed: Int,
+  purpose: Purpose,
+  answer: Text = "",
+  stage: Stage = :writing,
+}
+
+pub fn Round.source(self) -> Source { invent(@kind, @skills, @seed) }
+
+// Like every claim, this says nothing about a call that panics.
+spec fn Round.tests(self, skill: Skill) -> Bool {
+  if @source() returns source {
+    if skill.is_tested_by(source) returns is_tested { is_tested }
+  }
+}
+
+pub fn Round.marking(self) -> Marking { mark(@source(), @answer) }
+
+pub fn Round.outcome(self) -> Outcome { outcome_of(@source(), @marking()) }
+
+pub fn Round.is_open(self) -> Bool { @stage is :writing | :correcting }
+
+// Everyone starts with the same book, which has the mistakes that staff correct most.
+const first_round = Round {
+  kind: :book,
+  skills: [:name(:ethiopian), :avoid(:reprint_year), :avoid(:series_editor), :avoid(:series_title)],
+  seed: 1,
+  purpose: :fresh,
+}
+
+pub data Drill { round: Round = first_round, record: Record = Record {} }
+
+pub fn Drill.write(edit self, answer: Str) {
+  if @round.is_open() { @round.answer = answer }
+}
+
+pub fn Drill.hand_in(edit self) {
+  claim if old @round.stage != :writing { identical(@record, old @record) }
+
+  // With move_on's claim, this means that the very next source retests the first thing missed.
+  claim if old @round.stage == :writing and not (old @round).answer.is_blank() {
+    if (old @round).outcome().missed.first() is some(skill) {
+      @record.queue.first()?.skill == skill
+    }
+  }
+
+  if @round.answer.is_blank() { return }
+  if @round.stage == :writing {
+    @record.add(@round.outcome())
+    @round.stage = :marked
+  } else if @round.stage == :correcting {
+    @round.stage = :corrected
+  }
+}
+
+pub fn Drill.reopen(edit self) {
+  if not @round.is_open() { @round.stage = :correcting }
+}
+
+// The next source retests the skill at the head of the queue, and as many others as it can.
+pub fn Drill.move_on(edit self, seed: Int) {
+  claim identical(@record, old @record)
+  claim if @record.queue.first() is some(retest) { @round.tests(retest.skill) }
+
+  owed = @record.queue.map(retest => retest.skill)
+  @start(owed, if owed.is_empty() { :fresh } else { :retest }, seed)
+}
+
+pub fn Drill.practise(edit self, skill: Skill, seed: Int) {
+  claim identical(@record, old @record) and @round.tests(skill)
+
+  @start([skill], :practice, seed)
+}
+
+fn Drill.start(edit self, skills: [Skill], purpose: Purpose, seed: Int) {
+  claim identical(@record, old @record)
+  claim if skills.first() is some(skill) { @round.tests(skill) }
+
+  @round = Round { kind: best_kind(skills, @round.kind), skills, seed, purpose }
+}
+
+// Of the kinds that fit the first skill, this is the one that fits the most. Ties go to whichever
+// is next in turn, so with nothing to retest the kinds just rotate.
+fn best_kind(skills: [Skill], last: Kind) -> Kind {
+  claim if skills.first() is some(skill) { skill.fits(result) }
+
+  fitting = Kind.all.filter(kind => skills.is_empty() or skills[0].fits(kind))
+  best = fitting.min_by(kind => {
+    (-skills.count(skill => skill.fits(kind)), (Int(kind) - Int(last) - 1).floor_mod(Kind.all.size))
+  })
+
+  best else panic("every skill fits some kind")
+}
+
+// The skills that this source was chosen for, leaving out any that it had no room for.
+pub fn Round.aims(self) -> List<Skill> {
+  source = @source()
+  if @purpose == :fresh { [] } else { @skills.filter(skill => skill.is_tested_by(source)) }
+}
