@@ -1,4 +1,5 @@
 // The drill as a whole: the source that's on the desk, and how the next one is chosen.
+import json { Json }
 import ../house/style { Kind }
 import ../marking/marking { Marking, mark }
 import ../sources/invent { invent }
@@ -9,9 +10,11 @@ import ./record { Record }
 
 // Why a source was chosen.
 pub type Purpose = fresh | retest | practice
+pub Purpose is Json
 
 // Only the first marking of an answer counts, since the right reference is shown with it.
 pub type Stage = writing | marked | correcting | corrected
+pub Stage is Json
 
 pub data Round {
   kind: Kind,
@@ -21,6 +24,8 @@ pub data Round {
   answer: Text = "",
   stage: Stage = :writing,
 }
+
+pub Round is Json
 
 pub fn Round.source(self) -> Source { invent(@kind, @skills, @seed) }
 
@@ -46,6 +51,7 @@ const first_round = Round {
 }
 
 pub data Drill { round: Round = first_round, record: Record = Record {} }
+pub Drill is Json
 
 pub fn Drill.write(edit self, answer: Str) {
   if @round.is_open() { @round.answer = answer }

@@ -1,4 +1,5 @@
 // What a student has shown so far, and the queue of skills that are waiting for a retest.
+import json { Json }
 import ../sources/skills { Skill, Strand }
 import ./outcome { Outcome }
 
@@ -7,8 +8,10 @@ pub const passes_to_clear = 2
 
 // `passes` counts the right answers since the skill was last missed.
 pub data Retest { key skill: Skill, passes: Int }
+pub Retest is Json
 
 pub data Tally { skill: Skill, right: Int = 0, missed: Int = 0 }
+pub Tally is Json
 
 pub data Record {
   queue: List<Retest> = [],
@@ -17,6 +20,8 @@ pub data Record {
   flawless: Int = 0,
   streak: Int = 0,
 }
+
+pub Record is Json
 
 pub fn Record.retest_of(self, skill: Skill) -> Retest? {
   @queue.first_where(it => it.skill == skill)

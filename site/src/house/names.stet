@@ -1,4 +1,5 @@
 // The house rule for names. It goes by the kind that's stated for a name, and never by spelling.
+import json { Json }
 
 pub table NameKind | label: Str          | first_part: Str | second_part: Str {
   ethiopian        | "Ethiopian name"    | "own name"      | "father’s name"
@@ -16,6 +17,8 @@ pub table NameCase    | kind: NameKind | label: Str {
   family_lookalike    | :family_last   | "Family names that look Ethiopian"
   family_first        | :family_first  | "Family names printed first"
 }
+
+pub NameCase is Json
 
 // `first` and `second` are in the order that a title page prints them.
 pub data Name { case: NameCase, first: Text, second: Text, grandfather: Text? = none }

@@ -1,4 +1,5 @@
 // The house style: which facts a reference has, in what order, and the marks that go with each.
+import json { Json }
 import ./names { Name }
 
 // `lead` joins a field to the one before it, while `open` and `close` go round the field itself.
@@ -23,6 +24,8 @@ pub table Field | label: Str      | lead: Str | open: Str | close: Str {
   university    | "University"    | ", "      | ""        | ""
 }
 
+pub Field is Json
+
 pub const ending = "."
 
 // A source may not have these. If it prints one, the reference needs it.
@@ -34,6 +37,8 @@ pub table Kind | label: Str {
   article      | "Article"
   thesis       | "Thesis"
 }
+
+pub Kind is Json
 
 // The fields of a reference, in the house order.
 pub fn Kind.fields(self) -> List<Field> {

@@ -1,4 +1,5 @@
 // A skill is one specific thing that a student can get wrong, and that a later source can retest.
+import json { Json }
 import ../house/names { NameCase }
 import ../house/style { Field, Kind }
 import ./layouts { can_print }
@@ -6,6 +7,7 @@ import ./source { Item, Role, Source }
 import ./traps { Trap }
 
 pub type Skill = find(Field) | avoid(Trap) | name(NameCase) | order(Field) | punctuate(Field)
+pub Skill is Json
 
 // The four things that are marked apart from each other.
 pub table Strand | label: Str {

@@ -1,4 +1,5 @@
 // The distractions that a source prints beside the facts that its reference needs.
+import json { Json }
 import ../house/style { Field, Kind }
 
 pub table Trap       | label: Str                | lesson: Str {
@@ -22,6 +23,8 @@ pub table Trap       | label: Str                | lesson: Str {
   earlier_degree     | "earlier degree"          | "That’s a degree that the candidate already held. Cite the one that this thesis is for."
   honorific          | "honorific"               | "Titles such as Dr and Prof. are no part of a name, so leave them out."
 }
+
+pub Trap is Json
 
 // The fields that a student might put this in, with the likeliest first.
 pub fn Trap.rivals(self) -> List<Field> {
