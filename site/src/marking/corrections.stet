@@ -1,0 +1,88 @@
+// Puts each mistake into words for the student.
+import ../house/names { rule_for }
+import ../house/style { Field }
+import ../sources/skills { Strand }
+import ./alignment { Extra }
+import ./marking { Fault, Marking }
+
+// `wrote` or `expected` is empty where there's nothing to quote.
+pub data Correction { strand: Strand, heading: Text, wrote: Text, expected: Text, advice: Text }
+
+// Lists the mistakes strand by strand, and within a strand in the house order.
+pub fn corrections(marking: Marking) -> List<Correction> {
+  var found = List<Correction>()
+  for at, row in marking.rows {
+    for fault in row.faults { found.push(for_fault(marking, at, fault)) }
+  }
+
+  for extra in marking.extras { found.push(for_extra(marking, extra)) }
+
+  found.sorted_by(correction => Int(correction.strand))
+}
+
+fn for_fault(marking: Marking, at: Int, fault: Fault) -> Correction {
+  row = marking.rows[at]
+  (heading, advice) = explain(marking, at, fault)
+  (wrote, expected) = match fault {
+    :punctuation(typed, house) => (typed, house)
+    :misplaced => (Text(""), Text(""))
+    else => (row.span.map(span => marking.typed.text(span)) else "", row.part.fact.cited())
+  }
+
+  Correction { strand: fault.strand(), heading, wrote, expected, advice }
+}
+
+fn explain(marking: Marking, at: Int, fault: Fault) -> (Text, Text) {
+  part = marking.rows[at].part
+  field = part.field.label.lower_ascii()
+  match fault {
+    :missing => ("You left out the {field}", "It’s marked on the source.")
+    :miscopied => ("You miscopied the {field}", "Check it letter by letter against the source.")
+    :unknown => ("The source doesn’t give that for the {field}", "Copy it in full from the page.")
+    :lured(trap) => ("You took the {trap.label} for the {field}", trap.lesson)
+    :misplaced => ("You put the {field} out of order", proper_place(marking, at))
+    :punctuation(_, _) => ("Check the marks round the {field}", punctuation_rule(part.field))
+    :name(slip) => {
+      :name(name) = part.fact else panic("only a name can break the rule for names")
+      stated = "The slip says “{name.kind().label}”."
+      ("The {field}’s name breaks its rule", "{stated} {slip.advice} {rule_for(name.kind())}")
+    }
+  }
+}
+
+fn proper_place(marking: Marking, at: Int) -> Text {
+  labels = marking.rows.map(row => row.part.field.label.lower_ascii())
+  if at == 0 { return "It comes first, before the {labels[1]}." }
+  if at == labels.size - 1 { return "It comes last, after the {labels[at - 1]}." }
+  "It goes between the {labels[at - 1]} and the {labels[at + 1]}."
+}
+
+fn for_extra(marking: Marking, extra: Extra) -> Correction {
+  Correction {
+    strand: :facts,
+    heading: "Leave out the {extra.trap?.label else "extra words"}",
+    wrote: marking.typed.text(extra.span),
+    expected: "",
+    advice: extra.trap?.lesson else "They aren’t part of a reference in the house style.",
+  }
+}
+
+table punctuation_rule(field: Field) -> Str {
+  :author                          => "Nothing comes before the author. A family name takes a comma, and an initial a full stop."
+  :coauthor                        => "Join two authors with “and”. A family name takes a comma, and an initial a full stop."
+  :year                            => "The year goes in round brackets, with just a space before them."
+  :title                           => "The title follows a full stop, and has no quotation marks."
+  :subtitle                        => "A colon and a space join the subtitle to the title."
+  :edition                         => "After a full stop, write the edition as “2nd edn” or “3rd edn”."
+  :chapter_title or :article_title => "It goes in double quotation marks, with a full stop outside them on each side."
+  :editor                          => "After a full stop, write “In”, the editor’s name and “(ed.)”."
+  :book_title                      => "The book’s title follows a comma, and has no quotation marks."
+  :journal                         => "The journal follows a full stop, with no “In” and no quotation marks."
+  :volume                          => "The volume is a bare number, after a comma."
+  :issue                           => "The issue goes in round brackets, touching the volume."
+  :pages                           => "After a comma, write “pp.” and the pages with a dash between them, and then a full stop."
+  :place                           => "The place follows a full stop."
+  :publisher                       => "The publisher follows a colon, and a full stop ends the reference."
+  :degree                          => "After a full stop, write the degree’s letters with no dots, and then “thesis”."
+  :university                      => "The university follows a comma, and a full stop ends the reference."
+}

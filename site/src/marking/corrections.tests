@@ -1,0 +1,39 @@
+import ../house/style { Kind }
+import ../samples
+import ./marking { mark }
+
+fn listed(kind: Kind, answer: Str) -> List<Correction> {
+  corrections(mark(samples.source(kind), answer))
+}
+
+test "each correction quotes what was written and what was wanted" {
+  answer =
+    "Dr Bekele, T. and Kamau, N. (2018). Salt Roads, Caravans and Credit. Wanza Books: Nairobi."
+  expect listed(:book, answer).map(it => "{it.heading}|{it.wrote}|{it.expected}") == [
+    "You took the reprint date for the year|2018|2015",
+    "You left out the edition||2nd",
+    "Leave out the honorific|Dr|",
+    "The author’s name breaks its rule|Bekele, T.|Tigist Bekele",
+    "You put the place out of order||",
+    "Check the marks round the subtitle|Roads, Caravans and Credit|Roads: Caravans and Credit",
+  ]
+}
+
+test "a fact that's out of place is told where to go" {
+  moved = samples.thesis.replace(" (2015)", "") + " (2015)"
+  expect listed(:thesis, moved).map(it => it.advice)
+    == ["It goes between the author and the title."]
+
+  last = samples.thesis.replace("Tigist Bekele ", "") + " Tigist Bekele"
+  expect listed(:thesis, last).map(it => it.advice) == ["It comes first, before the year."]
+
+  first = "Jimma University. " + samples.thesis.replace(", Jimma University", "")
+  expect listed(:thesis, first).map(it => it.advice) == ["It comes last, after the degree."]
+}
+
+test "there's one correction for each mistake that's counted" (kind: Kind, from: u8) {
+  marking = mark(samples.source(kind), samples.chapter.last_bytes(from))
+  for strand in Strand.all {
+    expect corrections(marking).count(it => it.strand == strand) == marking.mistakes_in(strand)
+  }
+}

@@ -1,0 +1,48 @@
+// Cuts a marked answer into the pieces that are shown with a label under each.
+import ../house/style { Field }
+import ../sources/skills { Strand }
+import ./marking { Marking }
+import ./words { Span }
+
+// `before` and `after` are the punctuation round the words. `fault` is the first strand that the
+// piece fails, and an extra has no field.
+pub data Piece { before: Text, words: Text, after: Text, field: Field?, fault: Strand? }
+
+pub fn pieces(marking: Marking) -> List<Piece> {
+  var found = List<Piece>(), from = 0
+  for (span, field, fault) in labelled_spans(marking) {
+    if span.start < from { continue }
+    var before = marking.typed.between(from, span.start)
+
+    // What comes before the first space stays with the last piece, so no line starts with a comma.
+    if edit found.last() is some(last) {
+      end = before.find(' ').map(at => at + 1) else 0
+      last.after = before[..end]
+      before = Text(before[end..])
+    }
+
+    found.push(Piece { before, words: marking.typed.text(span), after: "", field, fault })
+    from = span.end
+  }
+
+  rest = marking.typed.between(from, marking.typed.words.size)
+  if edit found.last() is some(last) {
+    last.after = rest
+  } else {
+    found.push(Piece { before: rest, words: "", after: "", field: none, fault: none })
+  }
+
+  found
+}
+
+fn labelled_spans(marking: Marking) -> List<(Span, Field?, Strand?)> {
+  var spans = List<(Span, Field?, Strand?)>()
+  for row in marking.rows {
+    span = row.span else continue
+    spans.push((span, row.part.field, row.faults.first()?.strand()))
+  }
+
+  for extra in marking.extras { spans.push((extra.span, none, :facts)) }
+
+  spans.sorted_by(it => it.0.start)
+}
