@@ -1,9 +1,8 @@
-import ./session
-import ./views/desk { Desk }
+import ./views/drill_screen { DrillScreen }
 
 view Page() {
-  <header class="masthead">
+  <header class="masthead" id="top">
     <h1>"Citations From Title Pages"</h1>
   </header>
-  <main class="drill"><Desk source={session.source}/></main>
+  <main><DrillScreen/></main>
 }

@@ -1,8 +1,23 @@
 // The page's state. It's all in one saved value, so a reload or a second tab shows the same drill.
 import storage
 import ./drill/drill { Drill }
+import ./marking/marking { Marking }
 
 live saved = storage.slot("drill", Drill {})
 
 pub live round = @saved.value.round
 pub live source = @round.source()
+
+// This is none while the answer is still being written.
+pub live marking: Marking? = if @round.is_open() { none } else { @round.marking() }
+
+pub fn write(answer: Text) { @saved.change(drill => drill.write(answer)) }
+
+pub fn hand_in() { @saved.change(drill => drill.hand_in()) }
+
+pub fn reopen() { @saved.change(drill => drill.reopen()) }
+
+pub fn move_on() {
+  seed = Random.below(1_000_000_000)
+  @saved.change(drill => drill.move_on(seed))
+}

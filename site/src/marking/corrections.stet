@@ -41,7 +41,7 @@ fn explain(marking: Marking, at: Int, fault: Fault) -> (Text, Text) {
     :unknown => ("The source doesn’t give that for the {field}", "Copy it in full from the page.")
     :lured(trap) => ("You took the {trap.label} for the {field}", trap.lesson)
     :misplaced => ("You put the {field} out of order", proper_place(marking, at))
-    :punctuation(_, _) => ("Check the marks round the {field}", punctuation_rule(part.field))
+    :punctuation(_, _) => ("Check the punctuation of the {field}", punctuation_rule(part.field))
     :name(slip) => {
       :name(name) = part.fact else panic("only a name can break the rule for names")
       stated = "The slip says “{name.kind().label}”."

@@ -15,7 +15,7 @@ test "each correction quotes what was written and what was wanted" {
     "Leave out the honorific|Dr|",
     "The author’s name breaks its rule|Bekele, T.|Tigist Bekele",
     "You put the place out of order||",
-    "Check the marks round the subtitle|Roads, Caravans and Credit|Roads: Caravans and Credit",
+    "Check the punctuation of the subtitle|Roads, Caravans and Credit|Roads: Caravans and Credit",
   ]
 }
 

@@ -1,0 +1,89 @@
+import test_tabs { BrowserTab, css, open_tab }
+
+with test_tabs
+
+// The first book is the same for everyone. Its back page says "Reprinted 2014".
+const right =
+  "Meron Desta and Birtukan Gemechu (2012). Many Tongues, One Market. Uppsala: Wanza Books."
+
+fn hand_in(tab: BrowserTab, answer: Str) {
+  tab.type("Your reference", answer)
+  tab.click("Mark it")
+}
+
+fn marks(tab: BrowserTab) -> List<Text> { tab.texts(css(".marks dd")) }
+
+test "a right answer is right in all four ways, and Enter hands it in" {
+  tab = open_tab("/")
+  tab.type("Your reference", right)
+  tab.press_in("Your reference", "enter")
+  expect tab.texts(css("#verdict")) == ["Ready for the shelf"] and tab.is_focused(css("#verdict"))
+  expect tab.texts(css(".marks dt")) == ["Facts", "Names", "Order", "Punctuation"]
+  expect marks(tab) == ["Right", "Right", "Right", "Right"]
+  expect not tab.is_visible("Correct it")
+
+  tab.click("Next source")
+  expect tab.is_visible("Write the reference for this chapter")
+  expect tab.value("Your reference") == "" and tab.is_focused("Your reference")
+}
+
+test "each mistake is counted in its own strand, and explained" {
+  tab = open_tab("/")
+  hand_in(tab, "Desta, M. & Gemechu, B. (2014). Many Tongues, One Market. Uppsala: Wanza Books.")
+  expect tab.texts(css("#verdict")) == ["4 to correct"]
+  expect marks(tab) == ["1 mistake", "2 mistakes", "Right", "1 mistake"]
+  expect tab.texts(css(".corrections del"))
+    == ["2014", "Desta, M.", "Gemechu, B.", "M. & Gemechu, B."]
+  expect tab.texts(css(".corrections ins"))
+    == ["2012", "Meron Desta", "Birtukan Gemechu", "M. and Gemechu, B."]
+  expect tab.texts(css("#written [data-strand=facts]")) == ["2014"]
+  expect tab.attribute(css("#written [data-strand=facts]"), "data-label") == "Year"
+  expect tab.texts(css("#expected")) == [right]
+}
+
+test "a right fact in the wrong place is one mistake, and isn't called missing" {
+  tab = open_tab("/")
+  hand_in(
+    tab,
+    "Meron Desta and Birtukan Gemechu. Many Tongues, One Market. Uppsala: Wanza Books, 2012.",
+  )
+  expect marks(tab) == ["Right", "Right", "1 mistake", "Right"]
+  expect tab.texts(css(".corrections strong")) == ["You put the year out of order"]
+}
+
+test "a blank answer can't be handed in, and nonsense earns nothing" {
+  tab = open_tab("/")
+  tab.type("Your reference", "  ")
+  tab.press_in("Your reference", "enter")
+  expect tab.is_disabled("Mark it")
+  hand_in(tab, "???")
+  expect marks(tab) == ["6 mistakes", "Not marked", "Not marked", "Not marked"]
+  expect tab.texts(css("#written")) == ["???"]
+}
+
+test "an answer can be corrected and marked again" {
+  tab = open_tab("/")
+  hand_in(tab, right.replace("2012", "2014"))
+  tab.click("Correct it")
+  expect tab.value("Your reference") == right.replace("2012", "2014")
+  hand_in(tab, right)
+  expect tab.is_visible("Ready for the shelf")
+}
+
+test "a half-written answer and a marked one both outlast a reload" {
+  tab = open_tab("/")
+  tab.type("Your reference", "Meron Desta and")
+  tab.reload()
+  expect tab.value("Your reference") == "Meron Desta and"
+  hand_in(tab, right)
+  tab.reload()
+  expect tab.is_visible("Ready for the shelf")
+}
+
+test "skipping clears the answer and brings another source" {
+  tab = open_tab("/")
+  tab.type("Your reference", "Meron")
+  tab.click("Skip this one")
+  expect tab.is_visible("Write the reference for this chapter")
+    and tab.value("Your reference") == ""
+}

@@ -1,0 +1,19 @@
+import ../session
+import ./answer { AnswerForm }
+import ./desk { Desk }
+import ./result { Result }
+
+pub view DrillScreen() {
+  <div class="drill">
+    if session.round.is_open() {
+      <div class="task">
+        <h2>"Write the reference for this {session.round.kind.name}"</h2>
+        <p class="muted">
+          "Not everything on these pages belongs in it. Your choice of facts is marked apart from their order and punctuation."
+        </p>
+      </div>
+    }
+    <Desk source={session.source}/>
+    if session.marking is some(marking) { <Result marking={marking}/> } else { <AnswerForm/> }
+  </div>
+}

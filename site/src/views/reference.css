@@ -1,0 +1,25 @@
+.reference { container-type: inline-size; margin: 0; font: 1.08rem/1.3 var(--font-book); overflow-wrap: anywhere }
+.piece { display: inline-block; margin-bottom: 0.3rem; vertical-align: top; white-space: break-spaces }
+
+/* A long title wraps early enough to leave room for the punctuation on each side of it. */
+.words {
+  display: inline-block;
+  max-width: calc(100cqw - 2.5rem);
+  color: var(--strand, inherit);
+  text-align: center;
+  vertical-align: top;
+  white-space: normal;
+}
+
+.words::after {
+  content: attr(data-label);
+  display: block;
+  padding-top: 1px;
+  border-top: 2px solid var(--strand, var(--right));
+  color: var(--strand, var(--muted-foreground));
+  font: 0.66rem/1.3 var(--font-sans);
+  white-space: nowrap;
+}
+
+.words[data-strand] { border-radius: 3px 3px 0 0; background: color-mix(in srgb, var(--strand) 11%, transparent) }
+.words[data-strand]::after { content: "✗ " attr(data-label); font-weight: 600 }
