@@ -1,3 +1,4 @@
+import widgets/tooltips
 import ./views/drill_screen { DrillScreen }
 
 view Page() {
@@ -5,4 +6,5 @@ view Page() {
     <h1>"Citations From Title Pages"</h1>
   </header>
   <main><DrillScreen/></main>
+  <tooltips.Tooltips/>
 }

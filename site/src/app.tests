@@ -87,3 +87,13 @@ test "skipping clears the answer and brings another source" {
   expect tab.is_visible("Write the reference for this chapter")
     and tab.value("Your reference") == ""
 }
+
+test "the source gives nothing away until the answer is marked" {
+  tab = open_tab("/")
+  expect tab.count(css(".leaf [data-highlight], .leaf [data-tip]")) == 0
+  hand_in(tab, right.replace("2012", "2014").replace("Uppsala: ", ""))
+  expect tab.texts(css(".leaf [data-highlight=taken]")) == ["2014"]
+  expect tab.texts(css(".leaf [data-highlight=overlooked]")) == ["Uppsala", "2012"]
+  expect tab.count(css(".leaf [data-highlight=found]")) == 4
+  expect tab.attribute(css(".fact", text: "Uppsala"), "data-tip") == "Place"
+}

@@ -132,6 +132,26 @@ figcaption {
   rotate: -7deg;
 }
 
+.fact { -webkit-box-decoration-break: clone; box-decoration-break: clone; transition: background-color 0.4s }
+[data-highlight] { border-radius: 2px }
+[data-highlight="found"] { background-color: #c6e8cf }
+[data-highlight="overlooked"] { background-color: #ffe45e; outline: 2px solid #2a241b; outline-offset: 1px }
+[data-highlight="avoided"] { text-decoration: underline dotted #b0281a 2px; text-underline-offset: 3px }
+[data-highlight="taken"] { background-color: #ffd9d2; color: #9c1d10; text-decoration: line-through 1.5px }
+
+.legend {
+  display: flex;
+  flex-wrap: wrap;
+  gap: 0.4rem 1rem;
+  margin: -0.2rem 0 -0.4rem;
+  padding: 0.4rem 1rem;
+  border-radius: 3px;
+  background: var(--paper);
+  font-size: 0.78rem;
+
+  span { padding-inline: 0.25rem }
+}
+
 .slip {
   padding: 0.7rem 1rem 0.8rem;
   border-radius: 3px;
@@ -140,7 +160,7 @@ figcaption {
 
   h3 { margin: 0 0 0.55rem; padding-bottom: 0.4rem; border-bottom: 1.5px solid #c9705f; color: inherit; font: 600 0.85rem/1.4 var(--font-sans) }
   h3 span { margin-left: 0.4rem; color: var(--faint-ink); font-weight: 400 }
-  ul { display: flex; flex-wrap: wrap; gap: 0.6rem 2rem; margin: 0; padding: 0; list-style: none }
+  ul { display: flex; flex-wrap: wrap; gap: 0.5rem 1.3rem; margin: 0; padding: 0; list-style: none }
   li { margin: 0 }
   li div { display: flex; gap: 0.6rem }
   b { display: block; color: var(--rubric); font-size: 0.68rem; letter-spacing: 0.06em; text-transform: uppercase }

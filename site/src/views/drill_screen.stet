@@ -13,7 +13,7 @@ pub view DrillScreen() {
         </p>
       </div>
     }
-    <Desk source={session.source}/>
+    <Desk source={session.source} marking={session.marking}/>
     if session.marking is some(marking) { <Result marking={marking}/> } else { <AnswerForm/> }
   </div>
 }
