@@ -1,21 +1,13 @@
 import test_tabs { BrowserTab, css, open_tab }
+import ./visits { first_answer, hand_in }
 
 with test_tabs
-
-// The first book is the same for everyone. Its back page says "Reprinted 2014".
-const right =
-  "Meron Desta and Birtukan Gemechu (2012). Many Tongues, One Market. Uppsala: Wanza Books."
-
-fn hand_in(tab: BrowserTab, answer: Str) {
-  tab.type("Your reference", answer)
-  tab.click("Mark it")
-}
 
 fn marks(tab: BrowserTab) -> List<Text> { tab.texts(css(".marks dd")) }
 
 test "a right answer is right in all four ways, and Enter hands it in" {
   tab = open_tab("/")
-  tab.type("Your reference", right)
+  tab.type("Your reference", first_answer)
   tab.press_in("Your reference", "enter")
   expect tab.texts(css("#verdict")) == ["Ready for the shelf"] and tab.is_focused(css("#verdict"))
   expect tab.texts(css(".marks dt")) == ["Facts", "Names", "Order", "Punctuation"]
@@ -38,7 +30,7 @@ test "each mistake is counted in its own strand, and explained" {
     == ["2012", "Meron Desta", "Birtukan Gemechu", "M. and Gemechu, B."]
   expect tab.texts(css("#written [data-strand=facts]")) == ["2014"]
   expect tab.attribute(css("#written [data-strand=facts]"), "data-label") == "Year"
-  expect tab.texts(css("#expected")) == [right]
+  expect tab.texts(css("#expected")) == [first_answer]
 }
 
 test "a right fact in the wrong place is one mistake, and isn't called missing" {
@@ -63,10 +55,10 @@ test "a blank answer can't be handed in, and nonsense earns nothing" {
 
 test "an answer can be corrected and marked again" {
   tab = open_tab("/")
-  hand_in(tab, right.replace("2012", "2014"))
+  hand_in(tab, first_answer.replace("2012", "2014"))
   tab.click("Correct it")
-  expect tab.value("Your reference") == right.replace("2012", "2014")
-  hand_in(tab, right)
+  expect tab.value("Your reference") == first_answer.replace("2012", "2014")
+  hand_in(tab, first_answer)
   expect tab.is_visible("Ready for the shelf")
 }
 
@@ -75,7 +67,7 @@ test "a half-written answer and a marked one both outlast a reload" {
   tab.type("Your reference", "Meron Desta and")
   tab.reload()
   expect tab.value("Your reference") == "Meron Desta and"
-  hand_in(tab, right)
+  hand_in(tab, first_answer)
   tab.reload()
   expect tab.is_visible("Ready for the shelf")
 }
@@ -91,7 +83,7 @@ test "skipping clears the answer and brings another source" {
 test "the source gives nothing away until the answer is marked" {
   tab = open_tab("/")
   expect tab.count(css(".leaf [data-highlight], .leaf [data-tip]")) == 0
-  hand_in(tab, right.replace("2012", "2014").replace("Uppsala: ", ""))
+  hand_in(tab, first_answer.replace("2012", "2014").replace("Uppsala: ", ""))
   expect tab.texts(css(".leaf [data-highlight=taken]")) == ["2014"]
   expect tab.texts(css(".leaf [data-highlight=overlooked]")) == ["Uppsala", "2012"]
   expect tab.count(css(".leaf [data-highlight=found]")) == 4

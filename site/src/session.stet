@@ -6,6 +6,7 @@ import ./marking/marking { Marking }
 live saved = storage.slot("drill", Drill {})
 
 pub live round = @saved.value.round
+pub live record = @saved.value.record
 pub live source = @round.source()
 
 // This is none while the answer is still being written.

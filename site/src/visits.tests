@@ -2,8 +2,23 @@
 import json
 import test_tabs { BrowserTab, open_blank_tab }
 import ./drill/drill { Drill, Round }
-import ./house/style { Kind }
+import ./house/style { Kind, write }
 import ./sources/skills { Skill }
+
+// The first book is the same for everyone. Its back page says "Reprinted 2014".
+pub const first_answer =
+  "Meron Desta and Birtukan Gemechu (2012). Many Tongues, One Market. Uppsala: Wanza Books."
+
+pub fn hand_in(tab: BrowserTab, answer: Str) {
+  tab.type("Your reference", answer)
+  tab.click("Mark it")
+}
+
+// The right answer for whatever source is on the desk.
+pub fn right_answer(tab: BrowserTab) -> Text {
+  drill = json.decode<Drill>(tab.stored(:local, "drill") else panic("nothing is saved"))
+  write(drill.round.source().reference())
+}
 
 pub fn round_of(kind: Kind, seed: Int, skills: [Skill] = []) -> Round {
   Round { kind, skills, seed, purpose: :fresh }

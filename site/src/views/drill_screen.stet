@@ -2,6 +2,7 @@ import ../session
 import ./answer { AnswerForm }
 import ./desk { Desk }
 import ./result { Result }
+import ./retests { Aims }
 
 pub view DrillScreen() {
   <div class="drill">
@@ -11,6 +12,7 @@ pub view DrillScreen() {
         <p class="muted">
           "Not everything on these pages belongs in it. Your choice of facts is marked apart from their order and punctuation."
         </p>
+        <Aims/>
       </div>
     }
     <Desk source={session.source} marking={session.marking}/>

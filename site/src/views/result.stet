@@ -5,6 +5,7 @@ import ../marking/marking { Marking }
 import ../session
 import ../sources/skills { Strand }
 import ./reference { HouseReference, Labelled }
+import ./retests { Waiting }
 
 pub view Result(marking: Marking) {
   live found = corrections(marking)
@@ -46,6 +47,7 @@ pub view Result(marking: Marking) {
         for i, correction in @found key i { <CorrectionItem correction={correction}/> }
       </ol>
     }
+    <Waiting/>
   </div>
 }
 
