@@ -28,7 +28,7 @@ body {
 
 h2 { margin: 0; font: 700 1.65rem/1.2 var(--font-book); letter-spacing: 0 }
 
-.masthead, main { max-width: var(--page-width); margin-inline: auto; padding-inline: var(--gutter) }
+.masthead, main, .colophon { max-width: var(--page-width); margin-inline: auto; padding-inline: var(--gutter) }
 
 .masthead {
   display: flex;
@@ -41,15 +41,29 @@ h2 { margin: 0; font: 700 1.65rem/1.2 var(--font-book); letter-spacing: 0 }
   h1 { margin: 0; font-size: 1.5rem }
 }
 
+.colophon { padding-bottom: 1.2rem; color: var(--muted-foreground); font-size: 0.8rem }
+main > [role="tabpanel"] { margin: 0; padding: 0 }
+
+.screen {
+  display: grid;
+  grid-template-columns: minmax(0, 1fr);
+  gap: 2.2rem;
+  padding-block: 1rem 2.5rem;
+
+  > section { display: grid; grid-template-columns: minmax(0, 1fr); gap: 0.8rem }
+  > section > p { max-width: 46rem; margin: 0 }
+}
+
 .sheet {
   display: grid;
+  align-content: start;
   gap: 0.45rem;
   padding: 0.9rem 1.1rem;
   border: 1px solid var(--border);
   border-radius: 10px;
   background: var(--card);
 
-  h3, summary {
+  h3 {
     margin: 0;
     color: var(--muted-foreground);
     font: 600 0.72rem/1.4 var(--font-sans);

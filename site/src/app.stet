@@ -1,10 +1,38 @@
+import widgets/tabs
 import widgets/tooltips
 import ./views/drill_screen { DrillScreen }
+import ./views/guide { Guide }
+
+table Screen | label: Str {
+  drill      | "Drill"
+  guide      | "House style"
+}
 
 view Page() {
+  var screen = Screen.drill
+
   <header class="masthead" id="top">
     <h1>"Citations From Title Pages"</h1>
+    <tabs.Tabs
+      id="screens"
+      aria-label="Sections"
+      items={Screen.all}
+      selected={@screen}
+      on.select={@screen = value}
+    >
+      view label(tab) { {tab.label} }
+    </tabs.Tabs>
   </header>
-  <main><DrillScreen/></main>
+  <main>
+    <tabs.Panel id="screens">
+      match @screen {
+        :drill => <DrillScreen/>
+        :guide => <Guide/>
+      }
+    </tabs.Panel>
+  </main>
+  <footer class="colophon">
+    "Every source and person here is invented. Your answers stay in this browser."
+  </footer>
   <tooltips.Tooltips/>
 }

@@ -1,8 +1,12 @@
 import ../session
 import ./answer { AnswerForm }
 import ./desk { Desk }
+import ./guide { Reminder }
 import ./result { Result }
 import ./retests { Aims }
+
+// This is kept outside the view, so that it lasts from one tab and one source to the next.
+var shows_example = true
 
 pub view DrillScreen() {
   <div class="drill">
@@ -16,6 +20,11 @@ pub view DrillScreen() {
       </div>
     }
     <Desk source={session.source} marking={session.marking}/>
-    if session.marking is some(marking) { <Result marking={marking}/> } else { <AnswerForm/> }
+    if session.marking is some(marking) {
+      <Result marking={marking}/>
+    } else {
+      <AnswerForm/>
+      <Reminder kind={session.round.kind} is_shown={edit @shows_example}/>
+    }
   </div>
 }

@@ -1,0 +1,29 @@
+import test_tabs { css, open_tab }
+
+with test_tabs
+
+test "the guide gives each name rule and an example of each kind, and the answer waits" {
+  tab = open_tab("/")
+  tab.type("Your reference", "Meron")
+  tab.click("House style")
+  expect tab.texts(css(".name"))
+    == ["Almaz Getachew Lemma → Almaz Getachew", "Alice Mwangi → Mwangi, A.", "Chen Wei → Chen, W."]
+
+  expect tab.count(css(".reference")) == 4 and tab.count(css(".reference [data-strand]")) == 0
+  expect tab.count(css(".reference .words")) == 8 + 8 + 8 + 6
+  expect tab.is_visible("Only if the source has one: second author, subtitle, edition.")
+  tab.click("Drill")
+  expect tab.value("Your reference") == "Meron"
+}
+
+test "the example under the answer follows the kind of source, and stays hidden once it's hidden" {
+  tab = open_tab("/")
+  expect tab.has_text(css(".reference"), " edn. ")
+  tab.click("Skip this one")
+  expect tab.has_text(css(".reference"), " (ed.), ")
+  tab.click("Hide the example")
+  tab.click("Skip this one")
+  expect tab.count(css(".reference")) == 0
+  tab.click("Show an example")
+  expect tab.count(css(".reference [data-label=Journal]")) == 1
+}
