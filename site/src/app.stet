@@ -1,15 +1,26 @@
+import widgets/dialog
 import widgets/tabs
 import widgets/tooltips
+import ./session
+import ./sources/skills { Skill }
 import ./views/drill_screen { DrillScreen }
 import ./views/guide { Guide }
+import ./views/progress { Progress }
 
 table Screen | label: Str {
   drill      | "Drill"
   guide      | "House style"
+  progress   | "Progress"
 }
 
 view Page() {
   var screen = Screen.drill
+
+  fn practise(skill: Skill) {
+    session.practise(skill)
+    @screen = :drill
+    Window.focus("answer")
+  }
 
   <header class="masthead" id="top">
     <h1>"Citations From Title Pages"</h1>
@@ -28,11 +39,13 @@ view Page() {
       match @screen {
         :drill => <DrillScreen/>
         :guide => <Guide/>
+        :progress => <Progress on.practise={practise(value)}/>
       }
     </tabs.Panel>
   </main>
   <footer class="colophon">
     "Every source and person here is invented. Your answers stay in this browser."
   </footer>
+  <dialog.ConfirmDialog/>
   <tooltips.Tooltips/>
 }

@@ -2,6 +2,7 @@
 import storage
 import ./drill/drill { Drill }
 import ./marking/marking { Marking }
+import ./sources/skills { Skill }
 
 live saved = storage.slot("drill", Drill {})
 
@@ -19,6 +20,15 @@ pub fn hand_in() { @saved.change(drill => drill.hand_in()) }
 pub fn reopen() { @saved.change(drill => drill.reopen()) }
 
 pub fn move_on() {
-  seed = Random.below(1_000_000_000)
+  seed = new_seed()
   @saved.change(drill => drill.move_on(seed))
 }
+
+pub fn practise(skill: Skill) {
+  seed = new_seed()
+  @saved.change(drill => drill.practise(skill, seed))
+}
+
+pub fn start_over() { @saved.set(Drill {}) }
+
+fn new_seed() -> Int { Random.below(1_000_000_000) }

@@ -1,0 +1,77 @@
+import test_tabs { BrowserTab, css, open_tab }
+import ../visits { first_answer, hand_in, right_answer }
+
+with test_tabs
+
+fn stats(tab: BrowserTab) -> List<Text> { tab.texts(css(".stats dd")) }
+
+// This takes the reprint date and turns one name round. It finds five of the six facts, and passes
+// over five of the six distractions.
+fn make_two_mistakes(tab: BrowserTab) {
+  hand_in(tab, first_answer.replace("2012", "2014").replace("Meron Desta", "Desta, M."))
+}
+
+test "there's nothing to show before the first answer" {
+  tab = open_tab("/")
+  tab.click("Progress")
+  expect stats(tab) == ["0", "0", "0", "0"] and not tab.is_visible("Start over")
+  expect tab.texts(css(".score span")) == List.filled(4, Text("Not marked yet"))
+  expect tab.is_visible("Nothing yet. Whatever you miss will be listed here.")
+}
+
+test "the figures are those of the first marking" {
+  tab = open_tab("/")
+  make_two_mistakes(tab)
+  tab.click("Correct it")
+  hand_in(tab, first_answer)
+  tab.click("Progress")
+  expect stats(tab) == ["1", "0", "0", "2"]
+  expect tab.texts(css(".score span"))
+    == ["10 of 11 right", "0 of 1 right", "6 of 6 right", "6 of 6 right"]
+  expect tab.attribute(css(".score[data-strand=facts] .bar div"), "style") == "width: 90%;"
+}
+
+test "the table follows each skill until it's cleared" {
+  tab = open_tab("/")
+  make_two_mistakes(tab)
+  for status in ["Coming back", "Cleared"] {
+    tab.click("Next source")
+    hand_in(tab, right_answer(tab))
+    tab.click("Progress")
+    right = if status == "Cleared" { "2" } else { "1" }
+    expect tab.texts(css("tbody td")) == [
+      "Passing over the reprint date", "Facts", "1", right, status, "Practise",
+      "Ethiopian names", "Names", "1", right, status, "Practise",
+    ]
+
+    tab.click("Drill")
+  }
+
+  tab.click("Next source")
+  hand_in(tab, "?")
+  tab.click("Next source")
+  hand_in(tab, right_answer(tab))
+  tab.click("Progress")
+  expect stats(tab)[..3] == ["5", "3", "1"]
+}
+
+test "Practise brings a source for that skill" {
+  tab = open_tab("/")
+  make_two_mistakes(tab)
+  tab.click("Progress")
+  tab.click("Practise: Ethiopian names")
+  expect tab.is_visible("You asked to practise") and tab.is_focused("Your reference")
+  expect tab.texts(css("#aims li")) == ["Ethiopian names"]
+}
+
+test "starting over asks first" {
+  tab = open_tab("/")
+  make_two_mistakes(tab)
+  tab.click("Progress")
+  tab.click("Start over")
+  tab.press("escape")
+  expect stats(tab) == ["1", "0", "0", "2"]
+  tab.click("Start over")
+  tab.click("Forget it all")
+  expect stats(tab) == ["0", "0", "0", "0"]
+}
