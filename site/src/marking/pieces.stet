@@ -35,6 +35,17 @@ pub fn pieces(marking: Marking) -> List<Piece> {
   found
 }
 
+// Groups the pieces that have no space between them, so that a line never breaks inside "12(3)".
+pub fn clusters(pieces: [Piece]) -> List<List<Piece>> {
+  var found = List<List<Piece>>()
+  for i, piece in pieces {
+    if i == 0 or pieces[i - 1].after.ends_with(" ") { found.push([]) }
+    found[found.size - 1].push(piece)
+  }
+
+  found
+}
+
 fn labelled_spans(marking: Marking) -> List<(Span, Field?, Strand?)> {
   var spans = List<(Span, Field?, Strand?)>()
   for row in marking.rows {

@@ -16,3 +16,8 @@ test "the pieces add up to the answer" (kind: Kind, from: u8, noise: Text) {
   shown = pieces(marking).map(it => it.before + it.words + it.after).join("")
   expect shown == marking.typed.between(0, marking.typed.words.size)
 }
+
+test "a volume and its issue stay together" {
+  found = clusters(pieces(mark(samples.source(:article), samples.article)))
+  expect found.map(cluster => cluster.size) == [1, 1, 1, 1, 1, 2, 1]
+}

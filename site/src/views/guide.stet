@@ -1,27 +1,10 @@
 // The house style, in full on its own tab and in short under the answer. Its examples are written
 // by the code that marks answers, so the two can't disagree.
-import ../house/names { Name, NameKind, rule_for }
+import ../house/names { NameKind, rule_for }
 import ../house/style { Kind }
-import ../sources/invent { invent }
-import ../sources/skills { Skill }
-import ../sources/source { Source }
+import ../sources/examples { example, example_name }
 import ../sources/traps { traps_in }
 import ./reference { HouseReference }
-
-// An example has every field that its kind can have.
-fn example(kind: Kind) -> Source {
-  invent(
-    kind,
-    [Skill.name(:ethiopian)] + kind.fields().map(field => Skill.find(field)),
-    20 + Int(kind),
-  )
-}
-
-table example_name(kind: NameKind) -> Name {
-  :ethiopian    => Name { case: :three_part, first: "Almaz", second: "Getachew", grandfather: "Lemma" }
-  :family_last  => Name { case: :family_last, first: "Alice", second: "Mwangi" }
-  :family_first => Name { case: :family_first, first: "Chen", second: "Wei" }
-}
 
 fn optional_fields(kind: Kind) -> Text {
   kind.fields()

@@ -9,7 +9,14 @@ test "the guide gives each name rule and an example of each kind, and the answer
   expect tab.texts(css(".name"))
     == ["Almaz Getachew Lemma → Almaz Getachew", "Alice Mwangi → Mwangi, A.", "Chen Wei → Chen, W."]
 
-  expect tab.count(css(".reference")) == 4 and tab.count(css(".reference [data-strand]")) == 0
+  expect tab.texts(css(".reference")) == [
+    "Almaz Getachew and Mwangi, A. (1999). City of Lions: Life on Seven Hills. 2nd edn. Accra: Baobab Press.",
+    "Almaz Getachew (1999). “Shoeshine Economics”. In Chen, W. (ed.), City of Lions, pp. 15–32. Accra: Baobab Press.",
+    "Almaz Getachew and Mwangi, A. (1999). “Shoeshine Economics”. Urban Africa, 10(6), pp. 15–32.",
+    "Almaz Getachew (1999). City of Lions: Life on Seven Hills. MA thesis, Wollo University.",
+  ]
+
+  expect tab.count(css(".reference [data-strand]")) == 0
   expect tab.count(css(".reference .words")) == 8 + 8 + 8 + 6
   expect tab.is_visible("Only if the source has one: second author, subtitle, edition.")
   tab.click("Drill")

@@ -1,27 +1,37 @@
 // A reference with each field's name under it.
-import ../house/style { write }
+import ../house/style { Field, write }
 import ../marking/marking { Marking, mark }
-import ../marking/pieces { pieces }
+import ../marking/pieces { Piece, clusters, pieces }
 import ../sources/source { Source }
 
 pub view Labelled(marking: Marking, ...p) {
   <p class="reference" ...>
-    for i, piece in pieces(marking) key i {
-      <span class="piece">
-        {piece.before}
-        if not piece.words.is_empty() {
-          <span
-            class="words"
-            data-label={piece.field?.label else "Extra"}
-            data-strand={piece.fault?.name}
-          >
-            {piece.words}
-          </span>
-        }
-        {piece.after}
+    for i, cluster in clusters(pieces(marking)) key i {
+      <span class="cluster">
+        for j, piece in cluster key j { <LabelledPiece piece={piece}/> }
       </span>
     }
   </p>
+}
+
+view LabelledPiece(piece: Piece) {
+  {piece.before}
+  if not piece.words.is_empty() {
+    <span class="words" data-label={label(piece.field)} data-strand={piece.fault?.name}>
+      {piece.words}
+    </span>
+  }
+  {piece.after}
+}
+
+// The volume and the issue touch, so their labels have little room.
+fn label(field: Field?) -> Str {
+  match field {
+    some(:volume) => "Vol."
+    some(:issue) => "No."
+    some(other) => other.label
+    none => "Extra"
+  }
 }
 
 pub view HouseReference(source: Source, ...p) {

@@ -1,0 +1,36 @@
+// The guide's examples. None of their words are in the stock, so an example can't be mistaken for
+// the source that's on the desk.
+import ../house/names { Name, NameKind }
+import ../house/style { Fact, Field, Kind }
+import ./source { Item, Line, Source }
+
+pub table example_name(kind: NameKind) -> Name {
+  :ethiopian    => Name { case: :three_part, first: "Almaz", second: "Getachew", grandfather: "Lemma" }
+  :family_last  => Name { case: :family_last, first: "Alice", second: "Mwangi" }
+  :family_first => Name { case: :family_first, first: "Chen", second: "Wei" }
+}
+
+table example_fact(field: Field) -> Fact {
+  :author                          => :name(example_name(:ethiopian))
+  :coauthor                        => :name(example_name(:family_last))
+  :editor                          => :name(example_name(:family_first))
+  :year                            => :text("1999")
+  :title or :book_title            => :text("City of Lions")
+  :subtitle                        => :text("Life on Seven Hills")
+  :edition                         => :text("2nd")
+  :chapter_title or :article_title => :text("Shoeshine Economics")
+  :journal                         => :text("Urban Africa")
+  :volume                          => :text("10")
+  :issue                           => :text("6")
+  :pages                           => :text("15–32")
+  :place                           => :text("Accra")
+  :publisher                       => :text("Baobab Press")
+  :degree                          => :text("MA")
+  :university                      => :text("Wollo University")
+}
+
+// An example has every field that its kind can have.
+pub fn example(kind: Kind) -> Source {
+  items = kind.fields().map(field => Item { role: :wanted(field), fact: example_fact(field) })
+  Source { kind, front: items.map(item => Line { look: :credit, item }), back: [] }
+}
