@@ -89,3 +89,15 @@ test "the source gives nothing away until the answer is marked" {
   expect tab.count(css(".leaf [data-highlight=found]")) == 4
   expect tab.attribute(css(".fact", text: "Uppsala"), "data-tip") == "Place"
 }
+
+test "while an answer is being corrected, each note goes away as it's mended" {
+  tab = open_tab("/")
+  hand_in(tab, first_answer.replace("2012", "2014").replace(":", ","))
+  tab.click("Correct it")
+  expect tab.count(css(".corrections li")) == 2
+  tab.type("Your reference", first_answer.replace(":", ","))
+  expect tab.texts(css(".corrections strong")) == ["Check the punctuation of the publisher"]
+  expect not tab.is_visible("That’s everything mended.")
+  tab.type("Your reference", first_answer)
+  expect tab.is_visible("That’s everything mended.")
+}

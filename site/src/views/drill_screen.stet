@@ -1,5 +1,8 @@
+// The source on one side, and on the other either the answer or how it was marked.
+import ../marking/corrections { corrections }
 import ../session
 import ./answer { AnswerForm }
+import ./notes { Corrections }
 import ./desk { Desk }
 import ./guide { Reminder }
 import ./result { Result }
@@ -10,21 +13,45 @@ var shows_example = true
 
 pub view DrillScreen() {
   <div class="drill">
-    if session.round.is_open() {
-      <div class="task">
-        <h2>"Write the reference for this {session.round.kind.name}"</h2>
-        <p class="muted">
-          "Not everything on these pages belongs in it. Your choice of facts is marked apart from their order and punctuation."
-        </p>
-        <Aims/>
-      </div>
-    }
+    if session.round.is_open() { <Task/> }
     <Desk source={session.source} marking={session.marking}/>
     if session.marking is some(marking) {
       <Result marking={marking}/>
     } else {
       <AnswerForm/>
-      <Reminder kind={session.round.kind} is_shown={edit @shows_example}/>
+      if session.round.stage == :correcting {
+        <StillToCorrect/>
+      } else {
+        <Reminder kind={session.round.kind} is_shown={edit @shows_example}/>
+      }
     }
+  </div>
+}
+
+view Task() {
+  <div class="task">
+    if session.round.stage == :correcting {
+      <h2>"Correct your reference"</h2>
+      <p class="muted">
+        "Each note goes away as you mend it. Only your first answer counts towards your progress."
+      </p>
+    } else {
+      <h2>"Write the reference for this {session.round.kind.name}"</h2>
+      <p class="muted">
+        "Not everything on these pages belongs in it. Your choice of facts is marked apart from their order and punctuation."
+      </p>
+      <Aims/>
+    }
+  </div>
+}
+
+view StillToCorrect() {
+  live found = corrections(session.round.marking())
+
+  <div>
+    <p role="status" class="success">
+      if @found.is_empty() { "That’s everything mended." }
+    </p>
+    <Corrections found={@found}/>
   </div>
 }

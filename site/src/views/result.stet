@@ -1,9 +1,10 @@
 // A marked answer: the four marks, the answer beside the house's, and the corrections.
 import icons { Icon }
-import ../marking/corrections { Correction, corrections }
+import ../marking/corrections { corrections }
 import ../marking/marking { Marking }
 import ../session
 import ../sources/skills { Strand }
+import ./notes { Corrections }
 import ./reference { HouseReference, Labelled }
 import ./retests { Waiting }
 
@@ -42,11 +43,7 @@ pub view Result(marking: Marking) {
         <HouseReference source={session.source} id="expected"/>
       }
     </div>
-    if not @found.is_empty() {
-      <ol class="corrections" aria-label="Corrections">
-        for i, correction in @found key i { <CorrectionItem correction={correction}/> }
-      </ol>
-    }
+    <Corrections found={@found}/>
     <Waiting/>
   </div>
 }
@@ -72,17 +69,4 @@ view Mark(marking: Marking, strand: Strand) {
       }
     </dd>
   </div>
-}
-
-view CorrectionItem(correction: Correction) {
-  <li data-strand={correction.strand.name}>
-    <div class="heading">
-      <strong>{correction.heading}</strong><small>{correction.strand.label}</small>
-    </div>
-    <div class="change">
-      if not correction.wrote.is_empty() { <del>{correction.wrote}</del> }
-      if not correction.expected.is_empty() { <ins>{correction.expected}</ins> }
-    </div>
-    <p>{correction.advice}</p>
-  </li>
 }
