@@ -99,7 +99,15 @@ figcaption {
 .kind-article .look-emblem { margin-bottom: auto; scale: 2.6 }
 .kind-article .back .leaf { --paper: #fffdf8; text-align: start }
 .kind-article .look-title { margin-top: 1.4rem; color: var(--ink); font-size: 1.45rem }
-.kind-article .look-small_print { margin-top: auto }
+.kind-article .look-summary { flex: 1; grid-template-rows: auto 1fr }
+
+/* Two columns of grey lines stand for the article's text. */
+.kind-article .look-summary::after {
+  content: "";
+  background:
+    linear-gradient(90deg, transparent 47%, var(--paper) 0 53%, transparent 0),
+    linear-gradient(transparent 65%, #0000001c 0) 0 0 / 100% 11px round;
+}
 
 .kind-thesis .leaf { --paper: #fffdf8; --rubric: #23407a }
 .kind-thesis .look-emblem { margin-top: 0 }
@@ -135,7 +143,7 @@ figcaption {
 .fact { -webkit-box-decoration-break: clone; box-decoration-break: clone; transition: background-color 0.4s }
 [data-highlight] { border-radius: 2px }
 [data-highlight="found"] { background-color: #c6e8cf }
-[data-highlight="overlooked"] { background-color: #ffe45e; outline: 2px solid #2a241b; outline-offset: 1px }
+[data-highlight="overlooked"] { background-color: #ffe45e; outline: 1.5px solid #2a241b }
 [data-highlight="avoided"] { text-decoration: underline dotted #b0281a 2px; text-underline-offset: 3px }
 [data-highlight="taken"] { background-color: #ffd9d2; color: #9c1d10; text-decoration: line-through 1.5px }
 

@@ -1,4 +1,4 @@
-.scores { display: grid; grid-template-columns: repeat(auto-fit, minmax(min(15rem, 100%), 1fr)); gap: 1rem; margin-top: 0.6rem }
+.scores { display: grid; grid-template-columns: repeat(auto-fit, minmax(min(15rem, 100%), 1fr)); gap: 1rem 2.5rem; margin-top: 0.6rem }
 
 .score {
   display: grid;
@@ -21,3 +21,4 @@
 }
 
 .status-cell { display: inline-flex; align-items: center; gap: 0.5rem }
+.sheet { --background: var(--card); grid-template-columns: minmax(0, 1fr); padding-block: 0.4rem }

@@ -63,10 +63,11 @@ pub view Progress(on.practise: Skill) {
       <div class="scores">
         for strand in Strand.all { <Score strand={strand} score={@record.score(strand)}/> }
       </div>
+      <small class="muted">"Each skill counts once for every source on which it was marked."</small>
     </section>
     <section>
       <h2>"What has caught you out"</h2>
-      <TroubleSpots record={@record} on.practise={on.practise(value)}/>
+      <div class="sheet"><TroubleSpots record={@record} on.practise={on.practise(value)}/></div>
     </section>
   </div>
 }

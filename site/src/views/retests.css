@@ -1,4 +1,4 @@
-.retests { display: grid; gap: 0.4rem }
+.retests { display: grid; gap: 0.4rem; margin-top: 0.5rem }
 h3 { display: flex; align-items: center; gap: 0.4rem; margin: 0; font: 600 0.88rem/1.4 var(--font-sans) }
 ul { display: flex; flex-wrap: wrap; gap: 0.35rem; margin: 0; padding: 0; list-style: none }
 
