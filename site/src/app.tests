@@ -27,7 +27,7 @@ test "each mistake is counted in its own strand, and explained" {
   expect tab.texts(css(".corrections del"))
     == ["2014", "Desta, M.", "Gemechu, B.", "M. & Gemechu, B."]
   expect tab.texts(css(".corrections ins"))
-    == ["2012", "Meron Desta", "Birtukan Gemechu", "M. and Gemechu, B."]
+    == ["2012", "Meron Desta", "Birtukan Gemechu", "Desta and Birtukan Gemechu"]
   expect tab.texts(css("#written [data-strand=facts]")) == ["2014"]
   expect tab.attribute(css("#written [data-strand=facts]"), "data-label") == "Year"
   expect tab.texts(css("#expected")) == [first_answer]

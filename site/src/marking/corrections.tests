@@ -37,3 +37,10 @@ test "there's one correction for each mistake that's counted" (kind: Kind, from:
     expect corrections(marking).count(it => it.strand == strand) == marking.mistakes_in(strand)
   }
 }
+
+test "what's offered as right is always part of the house reference" {
+  answer = "Bekele, T., & N. Kamau 2018, Silver Talers; Red Sea Historical Quarterly 12/3: 41-59"
+  found = listed(:article, answer)
+  expect found.count(it => it.strand == :punctuation) == 6
+  expect found.all(it => samples.article.contains(it.expected))
+}

@@ -106,7 +106,12 @@ fn mark_field(alignment: Alignment, moved: [Int], field: Int) -> Row {
   }
 
   has_house_words = row.faults.is_empty()
-  row.note(:order, if moved.has(field) { :misplaced } else { none })
+  if moved.has(field) {
+    row.note(:order, :misplaced)
+  } else if alignment.spots.count(other => other is not none) > 1 {
+    row.note(:order, none)
+  }
+
   match punctuation.mark(alignment, moved, field, has_house_words) {
     :right => row.note(:punctuation, none)
     :wrong(wrote, expected) => row.note(:punctuation, :punctuation(wrote, expected))

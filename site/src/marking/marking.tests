@@ -130,3 +130,8 @@ test "any jumble of a source's words can be marked" (kind: Kind, picks: List<(u8
   answer = picks.map(((word, gap)) => words[Int(word) % words.size].text + gaps[gap % 5]).join("")
   expect mark(source, answer).rows.size == source.reference().size
 }
+
+test "a lone fact has no order to get right" {
+  marking = mark(samples.source(:book), "Salt Roads")
+  expect marking.rows[3].passes(:facts) and not marking.is_marked_for(:order)
+}

@@ -1,15 +1,20 @@
 // Marks punctuation, a joint at a time. The joint between two fields is only marked when they're
 // neighbours in the answer too, so a fact that's missing, moved or extra isn't punished twice.
 import text_search
-import ../house/style { ending }
+import ../house/style { Part, ending }
 import ./alignment { Alignment }
+import ./words { split }
 
 // `wrong` quotes the field with the joints that are at fault, as typed and as it should be.
 pub type Punctuation = right | wrong(wrote: Text, expected: Text) | unmarked
 
-// Joint i comes before field i, and one more ends the reference. `before` and `after` are the words
-// on each side of it.
-data Joint { typed: Text, expected: Text, before: Text, after: Text, blamed: Int? }
+// Joint i comes before field i, and one more ends the reference. It should have the marks that
+// `close` the field before, and then those that `open` the next.
+data Joint { typed: Text, close: Text, open: Text }
+
+fn Joint.is_right(self) -> Bool { plain(@typed) == plain(@close + @open) }
+fn Joint.closes(self) -> Bool { plain(@typed).starts_with(plain(@close)) }
+fn Joint.opens(self) -> Bool { plain(@typed).ends_with(plain(@open)) }
 
 // Neither the shape of quotation marks nor the length of a dash is marked, since keyboards differ.
 fn plain(text: Str) -> Text {
@@ -26,18 +31,7 @@ fn joint(alignment: Alignment, moved: [Int], at: Int) -> Joint? {
 
   close = if is_first { "" } else { parts[at - 1].field.close }
   open = if is_last { Text(ending) } else { parts[at].field.lead + parts[at].field.open }
-  (typed, expected) = (alignment.typed.between(from, to), close + open)
-  blamed = if plain(typed) == plain(expected) {
-    none
-  } else if is_last or not plain(typed).starts_with(plain(close)) {
-    some(at - 1)
-  } else {
-    some(at)
-  }
-
-  before = words.get(from - 1)?.text else ""
-  after = words.get(to)?.text else ""
-  Joint { typed, expected, before, after, blamed }
+  Joint { typed: alignment.typed.between(from, to), close, open }
 }
 
 // `has_house_words` is false if the field's words are wrong already, and then only the marks round
@@ -47,20 +41,29 @@ pub fn mark(alignment: Alignment, moved: [Int], field: Int, has_house_words: Boo
 
   if moved.has(field) { return :unmarked }
   spot = alignment.spots[field] else return :unmarked
-  var wrote = alignment.typed.text(spot.span)
-  var expected = if has_house_words { alignment.parts[field].fact.cited() } else { copy wrote }
+  (parts, words) = (alignment.parts, alignment.typed.words)
+  var wrote = alignment.typed.text(spot.span), expected = parts[field].fact.cited()
+  var is_wrong = has_house_words and plain(wrote) != plain(expected)
 
+  // A wrong joint is one mistake. It's the earlier field's if that isn't closed properly.
   (left, right) = (joint(alignment, moved, field), joint(alignment, moved, field + 1))
-  if left is some(it) and it.blamed == field {
-    wrote = "{it.before}{it.typed}{wrote}"
-    expected = "{it.before}{it.expected}{expected}"
+  if left is some(it) and not it.is_right() and it.closes() {
+    is_wrong = true
+    wrote = "{words.get(spot.span.start - 1)?.text else ""}{it.typed}{wrote}"
+    expected = "{house_words(parts, field - 1).last() else ""}{it.close}{it.open}{expected}"
   }
 
-  if right is some(it) and it.blamed == field {
-    wrote.add("{it.typed}{it.after}")
-    expected.add("{it.expected}{it.after}")
+  if right is some(it) and not it.is_right() and (not it.closes() or field == parts.size - 1) {
+    is_wrong = true
+    wrote.add("{it.typed}{words.get(spot.span.end)?.text else ""}")
+    expected.add("{it.close}{it.open}{house_words(parts, field + 1).first() else ""}")
   }
 
-  if plain(wrote) != plain(expected) { return :wrong(wrote, expected) }
-  if left is not none and right is not none { :right } else { :unmarked }
+  if is_wrong { return :wrong(wrote, expected) }
+  if left is some(it) and it.opens() and right is not none { :right } else { :unmarked }
+}
+
+fn house_words(parts: [Part], field: Int) -> List<Text> {
+  part = parts.get(field) else return []
+  split(part.fact.cited()).words.map(word => word.text)
 }

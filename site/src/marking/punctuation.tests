@@ -2,7 +2,6 @@ import ../house/style { Kind }
 import ../samples
 import ./align { align }
 import ./order { misplaced }
-import ./words { split }
 
 // Lists the fields whose punctuation isn't right.
 fn faults(kind: Kind, answer: Str) -> List<Text> {
@@ -26,7 +25,7 @@ test "capitals, spare spaces, straight quotes and hyphens are all accepted" {
 
 test "a pair of brackets or quotation marks is one mistake" {
   expect faults(:thesis, samples.thesis.replace(" (2015).", ", 2015,"))
-    == ["year: Bekele, 2015, Weavers => Bekele (2015). Weavers"]
+    == ["year: Bekele, 2015, Weavers => Bekele (2015). Weavers", "title?"]
   expect faults(:article, samples.article.replace("“Silver Thalers”", "Silver Thalers"))
     == ["article_title: 2015). Silver Thalers. Red => 2015). “Silver Thalers”. Red"]
 }
