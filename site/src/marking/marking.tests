@@ -135,3 +135,8 @@ test "a lone fact has no order to get right" {
   marking = mark(samples.source(:book), "Salt Roads")
   expect marking.rows[3].passes(:facts) and not marking.is_marked_for(:order)
 }
+
+test "et al. for a second author is one mistake" {
+  answer = samples.book.replace("and Kamau, N.", "et al.")
+  expect tally(samples.source(:book), answer) == [1, 0, 0, 0]
+}

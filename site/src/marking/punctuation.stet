@@ -3,14 +3,15 @@
 import text_search
 import ../house/style { Part, ending }
 import ./alignment { Alignment }
-import ./words { split }
+import ./words { Span, split }
 
 // `wrong` quotes the field with the joints that are at fault, as typed and as it should be.
 pub type Punctuation = right | wrong(wrote: Text, expected: Text) | unmarked
 
 // Joint i comes before field i, and one more ends the reference. It should have the marks that
-// `close` the field before, and then those that `open` the next.
-data Joint { typed: Text, close: Text, open: Text }
+// `close` the field before, and then those that `open` the next. `before` and `after` are the words
+// that were typed on each side of it.
+data Joint { before: Text, typed: Text, after: Text, close: Text, open: Text }
 
 fn Joint.is_right(self) -> Bool { plain(@typed) == plain(@close + @open) }
 fn Joint.closes(self) -> Bool { plain(@typed).starts_with(plain(@close)) }
@@ -21,17 +22,24 @@ fn plain(text: Str) -> Text {
   text_search.fold(text.replace("“", "\"").replace("”", "\"").replace("–", "-").replace("—", "-"))
 }
 
+// Where a field is, if it's in its place. Where an unknown phrase such as "et al." ends is only a
+// guess, so that doesn't count.
+fn settled(alignment: Alignment, moved: [Int], field: Int) -> Span? {
+  spot = try alignment.spots[field]
+  if moved.has(field) or spot.choice == :unknown { none } else { spot.span }
+}
+
 fn joint(alignment: Alignment, moved: [Int], at: Int) -> Joint? {
   (parts, words) = (alignment.parts, alignment.typed.words)
   (is_first, is_last) = (at == 0, at == parts.size)
-  if moved.has(at - 1) or moved.has(at) { return none }
-  from = if is_first { 0 } else { (try alignment.spots[at - 1]).span.end }
-  to = if is_last { words.size } else { (try alignment.spots[at]).span.start }
+  from = if is_first { 0 } else { (try settled(alignment, moved, at - 1)).end }
+  to = if is_last { words.size } else { (try settled(alignment, moved, at)).start }
   if from > to or alignment.free_words()[from..to].has(false) { return none }
 
   close = if is_first { "" } else { parts[at - 1].field.close }
   open = if is_last { Text(ending) } else { parts[at].field.lead + parts[at].field.open }
-  Joint { typed: alignment.typed.between(from, to), close, open }
+  (before, after) = (words.get(from - 1)?.text else "", words.get(to)?.text else "")
+  Joint { before, typed: alignment.typed.between(from, to), after, close, open }
 }
 
 // `has_house_words` is false if the field's words are wrong already, and then only the marks round
@@ -41,7 +49,7 @@ pub fn mark(alignment: Alignment, moved: [Int], field: Int, has_house_words: Boo
 
   if moved.has(field) { return :unmarked }
   spot = alignment.spots[field] else return :unmarked
-  (parts, words) = (alignment.parts, alignment.typed.words)
+  parts = alignment.parts
   var wrote = alignment.typed.text(spot.span), expected = parts[field].fact.cited()
   var is_wrong = has_house_words and plain(wrote) != plain(expected)
 
@@ -49,13 +57,13 @@ pub fn mark(alignment: Alignment, moved: [Int], field: Int, has_house_words: Boo
   (left, right) = (joint(alignment, moved, field), joint(alignment, moved, field + 1))
   if left is some(it) and not it.is_right() and it.closes() {
     is_wrong = true
-    wrote = "{words.get(spot.span.start - 1)?.text else ""}{it.typed}{wrote}"
+    wrote = "{it.before}{it.typed}{wrote}"
     expected = "{house_words(parts, field - 1).last() else ""}{it.close}{it.open}{expected}"
   }
 
   if right is some(it) and not it.is_right() and (not it.closes() or field == parts.size - 1) {
     is_wrong = true
-    wrote.add("{it.typed}{words.get(spot.span.end)?.text else ""}")
+    wrote.add("{it.typed}{it.after}")
     expected.add("{it.close}{it.open}{house_words(parts, field + 1).first() else ""}")
   }
 

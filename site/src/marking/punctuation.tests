@@ -51,3 +51,9 @@ test "the joints beside a fact that's missing or moved aren't marked" {
   expect faults(:thesis, samples.thesis.replace(" (2015)", "") + " 2015")
     == ["author?", "year?", "title?", "university?"]
 }
+
+test "a joint that has words of its own is quoted as it was typed" {
+  expect faults(:article, samples.article.replace("12(3)", "Vol. 12(3)"))
+    == ["volume: Quarterly, Vol. 12 => Quarterly, 12"]
+  expect faults(:book, samples.book + " ed") == ["publisher: Wanza Books. ed => Wanza Books."]
+}
