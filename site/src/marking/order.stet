@@ -46,8 +46,16 @@ fn fewest_moves(starts: [Int?], from: Size, floor: Int) -> List<Int> {
   if start < floor { return if_moved }
 
   // Of two neighbours that changed places, either could be blamed. People say that the year has
-  // moved and not the title, so it's the earlier, unless that's the author.
+  // moved and not the title, so it's the earlier, unless the later has jumped to the very front.
   if_kept = fewest_moves(starts, from + 1, start)
   is_tie = if_kept.size == if_moved.size
-  if if_kept.size < if_moved.size or (is_tie and from == 0) { if_kept } else { if_moved }
+  if if_kept.size < if_moved.size or (is_tie and is_front_taken(starts, from)) {
+    if_kept
+  } else {
+    if_moved
+  }
+}
+
+fn is_front_taken(starts: [Int?], field: Size) -> Bool {
+  starts[field + 1..].has(starts.filter_map(start => start).min())
 }

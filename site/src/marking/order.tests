@@ -23,3 +23,7 @@ test "no smaller set of facts would explain the order" (drawn: [u8?; 7]) {
 
   expect misplaced(starts).size == fewest
 }
+
+test "an editor who's put in a missing author's place is blamed, and not the year" {
+  expect misplaced([none, 3, none, 0, 4]) == [3]
+}
