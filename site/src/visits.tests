@@ -14,11 +14,12 @@ pub fn hand_in(tab: BrowserTab, answer: Str) {
   tab.click("Mark it")
 }
 
-// The right answer for whatever source is on the desk.
-pub fn right_answer(tab: BrowserTab) -> Text {
-  drill = json.decode<Drill>(tab.stored(:local, "drill") else panic("nothing is saved"))
-  write(drill.round.source().reference())
+pub fn saved_drill(tab: BrowserTab) -> Drill {
+  json.decode<Drill>(tab.stored(:local, "drill") else panic("nothing is saved"))
 }
+
+// The right answer for whatever source is on the desk.
+pub fn right_answer(tab: BrowserTab) -> Text { write(saved_drill(tab).round.source().reference()) }
 
 pub fn round_of(kind: Kind, seed: Int, skills: [Skill] = []) -> Round {
   Round { kind, skills, seed, purpose: :fresh }

@@ -1,0 +1,51 @@
+import test_tabs { css, open_blank_tab, open_tab }
+import ./house/style { Kind }
+import ./visits { first_answer, open_at, round_of, saved_drill }
+
+with test_tabs
+
+test "two tabs share one drill, and an answer is counted once between them" {
+  (one, other) = (open_tab("/"), open_tab("/"))
+  one.type("Your reference", first_answer.replace("2012", "2014"))
+  expect other.value("Your reference") == first_answer.replace("2012", "2014")
+  other.click("Mark it")
+  expect one.is_visible("1 to correct")
+  one.click("Correct it")
+  visits.hand_in(other, first_answer)
+  one.click("Next source")
+  expect other.texts(css("#aims li")) == ["Passing over the reprint date"]
+  expect saved_drill(other).record.answered == 1
+}
+
+test "a save that can't be read starts the drill afresh" {
+  tab = open_blank_tab()
+  tab.store(:local, "drill", `{"round": 7}`)
+  tab.visit("/")
+  visits.hand_in(tab, first_answer)
+  expect tab.is_visible("Ready for the shelf")
+}
+
+test "the drill goes on when the browser's storage is full" {
+  tab = open_tab("/")
+  tab.set_storage_full(true)
+  visits.hand_in(tab, first_answer.replace("2012", "2014"))
+  tab.click("Next source")
+  expect tab.texts(css("#aims li")) == ["Passing over the reprint date"]
+}
+
+test "every screen fits a small phone, even with the longest answer" {
+  set_time_limit(120s)
+  tab = open_at(round_of(each(Kind.all), 5))
+  tab.resize(340, 700)
+  expect not tab.overflows_horizontally(css("html"))
+  visits.hand_in(tab, "Highlands".repeat(30) + "!".repeat(150) + " a, b".repeat(36))
+  for screen in ["Drill", "House style", "Progress"] {
+    tab.click(screen)
+    expect not tab.overflows_horizontally(css("html"))
+  }
+}
+
+test "nothing that someone clicks or types breaks the page" {
+  set_time_limit(120s)
+  open_tab("/").run_random_steps(60)
+}
