@@ -70,6 +70,8 @@ pub fn mark(source: Source, answer: Str) -> Marking {
   moved = misplaced(alignment.starts())
   rows = List.filled_by(alignment.parts.size, i => mark_field(alignment, moved, i))
 
+  // The rows that fail for order are just those in `moved`, so its claims carry over to their
+  // count.
   prove rows.map(row => row.span?.start) == alignment.starts()
   prove every i in 0..rows.size { rows[i].fails(:order) == moved.has(i) }
   prove if moved.size > 0 { rows[moved[0]].fails(:order) }
