@@ -13,3 +13,17 @@ test "every fact that the reference needs is on the screen, and every name's kin
     expect tab.texts(css(".slip li")).any(entry => entry.starts_with(stated))
   }
 }
+
+test "the contents page flags the chapter to cite, and no other" {
+  round = round_of(:chapter, 1)
+  tab = open_at(round)
+  facts = round.source().reference().map(part => part.fact.printed())
+  expect tab.count(css(".flag")) == 1
+  expect tab.texts(css(".flag ~ .line")) == [facts[2], facts[0], facts[5]]
+}
+
+test "a year in the Ethiopian calendar says that it is" {
+  round = round_of(:thesis, 1, skills: [:avoid(:ethiopian_year)])
+  year = round.source().reference()[1].fact.printed().to_int() else panic("a year is a number")
+  expect open_at(round).texts(css(".look-imprint .line")) == ["Sene {year - 8} E.C.", "June {year}"]
+}

@@ -75,3 +75,12 @@ test "starting over asks first" {
   tab.click("Forget it all")
   expect stats(tab) == ["0", "0", "0", "0"]
 }
+
+test "what's missed most is listed first" {
+  tab = open_tab("/")
+  make_two_mistakes(tab)
+  tab.click("Next source")
+  hand_in(tab, right_answer(tab).replace_first(" ", ", "))
+  tab.click("Progress")
+  expect tab.texts(css("tbody td"))[..4] == ["Ethiopian names", "Names", "2", "0"]
+}
