@@ -101,3 +101,14 @@ test "while an answer is being corrected, each note goes away as it's mended" {
   tab.type("Your reference", first_answer)
   expect tab.is_visible("That’s everything mended.")
 }
+
+test "a right answer is told which distractions it passed over" {
+  tab = open_tab("/")
+  hand_in(tab, first_answer)
+  expect tab.texts(css(".passed-over strong"))
+      .map(it => Text(it.trim_prefix("You passed over the ")))
+    == [
+      "reprint date", "series editor", "series title", "foreword’s writer", "printer’s town",
+      "honorific",
+    ]
+}

@@ -21,6 +21,17 @@ h2 { outline: none }
 
 .sheet h3:not(:first-child) { margin-top: 0.4rem; padding-top: 0.8rem; border-top: 1px solid var(--border) }
 
+.passed-over {
+  display: grid;
+  gap: 0.7rem;
+  margin: 0;
+  padding: 0;
+  list-style: none;
+
+  li { margin: 0; padding-left: 0.8rem; border-left: 3px solid var(--right) }
+  p { margin: 0; color: var(--muted-foreground); font-size: 0.88rem }
+}
+
 @keyframes arrive { from { opacity: 0; translate: 0 6px } }
 @media (prefers-reduced-motion: reduce) { .result { animation: none } }
 @media (max-width: 600px) { .marks { grid-template-columns: 1fr 1fr } }

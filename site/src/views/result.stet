@@ -4,6 +4,8 @@ import ../marking/corrections { corrections }
 import ../marking/marking { Marking }
 import ../session
 import ../sources/skills { Strand }
+import ../sources/source { Source }
+import ../sources/traps { traps_in }
 import ./notes { Corrections }
 import ./reference { HouseReference, Labelled }
 import ./retests { Waiting }
@@ -43,13 +45,30 @@ pub view Result(marking: Marking) {
         <HouseReference source={session.source} id="expected"/>
       }
     </div>
-    <Corrections found={@found}/>
+    if marking.is_flawless() {
+      <PassedOver source={session.source}/>
+    } else {
+      <Corrections found={@found}/>
+    }
     <Waiting/>
   </div>
 }
 
 fn verdict(marking: Marking, mistakes: Int) -> Text {
   if marking.is_flawless() { "Ready for the shelf" } else { "{mistakes} to correct" }
+}
+
+// A right answer may have been a lucky one, so it's worth saying why the rest didn't belong.
+view PassedOver(source: Source) {
+  live traps = traps_in(source.kind).filter(trap => source.prints(:decoy(trap)))
+
+  if not @traps.is_empty() {
+    <ul class="passed-over" aria-label="Distractions">
+      for trap in @traps {
+        <li><strong>"You passed over the {trap.label}"</strong><p>{trap.lesson}</p></li>
+      }
+    </ul>
+  }
 }
 
 view Mark(marking: Marking, strand: Strand) {
