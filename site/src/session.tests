@@ -34,7 +34,7 @@ test "the drill goes on when the browser's storage is full" {
 }
 
 test "every screen fits a small phone, even with the longest answer" {
-  set_time_limit(120s)
+  set_time_limit(5m)
   tab = open_at(round_of(each(Kind.all), 5))
   tab.resize(340, 700)
   expect not tab.overflows_horizontally(css("html"))

@@ -1,6 +1,7 @@
 import test_tabs { BrowserTab, css, open_tab }
 import ../visits { first_answer, hand_in, right_answer }
 
+// The table needs layout, so these tests run in Chromium and are given more time.
 with test_tabs
 
 fn stats(tab: BrowserTab) -> List<Text> { tab.texts(css(".stats dd")) }
@@ -12,6 +13,7 @@ fn make_two_mistakes(tab: BrowserTab) {
 }
 
 test "there's nothing to show before the first answer" {
+  set_time_limit(120s)
   tab = open_tab("/")
   tab.click("Progress")
   expect stats(tab) == ["0", "0", "0", "0"] and not tab.is_visible("Start over")
@@ -20,6 +22,7 @@ test "there's nothing to show before the first answer" {
 }
 
 test "the figures are those of the first marking" {
+  set_time_limit(120s)
   tab = open_tab("/")
   make_two_mistakes(tab)
   tab.click("Correct it")
@@ -32,6 +35,7 @@ test "the figures are those of the first marking" {
 }
 
 test "the table follows each skill until it's cleared" {
+  set_time_limit(120s)
   tab = open_tab("/")
   make_two_mistakes(tab)
   for status in ["Coming back", "Cleared"] {
@@ -56,6 +60,7 @@ test "the table follows each skill until it's cleared" {
 }
 
 test "Practise brings a source for that skill" {
+  set_time_limit(120s)
   tab = open_tab("/")
   make_two_mistakes(tab)
   tab.click("Progress")
@@ -65,6 +70,7 @@ test "Practise brings a source for that skill" {
 }
 
 test "starting over asks first" {
+  set_time_limit(120s)
   tab = open_tab("/")
   make_two_mistakes(tab)
   tab.click("Progress")
@@ -77,6 +83,7 @@ test "starting over asks first" {
 }
 
 test "what's missed most is listed first" {
+  set_time_limit(120s)
   tab = open_tab("/")
   make_two_mistakes(tab)
   tab.click("Next source")
