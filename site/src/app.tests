@@ -112,3 +112,18 @@ test "a right answer is told which distractions it passed over" {
       "honorific",
     ]
 }
+
+test "the notes, the labels and the retests all blame two facts that changed places" {
+  tab = open_tab("/")
+  hand_in(
+    tab,
+    "Meron Desta and Birtukan Gemechu (2012). Wanza Books. Uppsala: Many Tongues, One Market.",
+  )
+  expect marks(tab) == ["Right", "Right", "2 mistakes", "Right"]
+  expect tab.texts(css(".corrections strong"))
+    == ["You put the title out of order", "You put the publisher out of order"]
+  expect tab.texts(css("#written [data-strand]")) == ["Wanza Books", "Many Tongues, One Market"]
+  expect tab.texts(css("#waiting li")) == ["Where the title goes", "Where the publisher goes"]
+  tab.click("Next source")
+  expect tab.texts(css("#aims li")) == ["Where the title goes", "Where the publisher goes"]
+}

@@ -28,3 +28,10 @@ test "whatever is missed or passed was tested by the source" (kind: Kind, cut: u
   found = outcome(kind, samples.article.first_chars(cut))
   expect (found.missed + found.passed).all(skill => skill.is_tested_by(samples.source(kind)))
 }
+
+test "two titles that changed places come back, and the editor between them counts as right" {
+  answer = "Tigist Bekele (2015). “Salt Roads”. In Kamau, N. (ed.), Tolls and Traders, pp. 60–84. Nairobi: Wanza Books."
+  found = outcome(:chapter, answer)
+  expect found.missed == [:order(:chapter_title), :order(:book_title)]
+  expect found.passed.has(:order(:editor))
+}

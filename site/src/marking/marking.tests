@@ -1,5 +1,5 @@
 import ../house/names { Name, NameCase }
-import ../house/style { Kind, write }
+import ../house/style { Field, Kind, write }
 import ../samples
 import ../sources/invent { invent }
 import ../sources/skills { Skill }
@@ -139,4 +139,30 @@ test "a lone fact has no order to get right" {
 test "et al. for a second author is one mistake" {
   answer = samples.book.replace("and Kamau, N.", "et al.")
   expect tally(samples.source(:book), answer) == [1, 0, 0, 0]
+}
+
+// The fields that are blamed for the order of an answer for the sample chapter, after its tally.
+fn blame(answer: Str) -> (List<Int>, List<Field>) {
+  chapter = samples.source(:chapter)
+  blamed = mark(chapter, answer).rows.filter(row => row.fails(:order))
+  (tally(chapter, answer), blamed.map(row => row.part.field))
+}
+
+test "two facts that changed places are blamed, and not the one between" {
+  titles = "Tigist Bekele (2015). “Salt Roads”. In Kamau, N. (ed.), Tolls and Traders, pp. 60–84. Nairobi: Wanza Books."
+  expect blame(titles) == ([0, 0, 2, 0], [:chapter_title, :book_title])
+
+  at_front = "Tolls and Traders (2015). Tigist Bekele. In Kamau, N. (ed.), Salt Roads, pp. 60–84. Nairobi: Wanza Books."
+  expect blame(at_front) == ([0, 0, 2, 0], [:author, :chapter_title])
+}
+
+test "they're still blamed when other facts are wrong, left out or moved" {
+  wrong = "Tigist Bekele (2018). “Salt Roads”. In Kamau, N. (ed.), Tolls and Traders, pp. 60–84. Wanza Books."
+  expect blame(wrong) == ([2, 0, 2, 0], [:chapter_title, :book_title])
+
+  rows = mark(samples.source(:chapter), wrong).rows
+  expect rows[1].faults == [:lured(:reprint_year)] and rows[6].faults == [:missing]
+
+  moved = "Tigist Bekele. “Salt Roads”. In Kamau, N. (ed.), Tolls and Traders, pp. 60–84. Nairobi: Wanza Books, 2015."
+  expect blame(moved) == ([0, 0, 3, 0], [:year, :chapter_title, :book_title])
 }

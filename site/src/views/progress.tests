@@ -91,3 +91,16 @@ test "what's missed most is listed first" {
   tab.click("Progress")
   expect tab.texts(css("tbody td"))[..4] == ["Ethiopian names", "Names", "2", "0"]
 }
+
+test "two facts that changed places are listed, and the one between them counts as right" {
+  set_time_limit(120s)
+  tab = open_tab("/")
+  hand_in(
+    tab,
+    "Meron Desta and Birtukan Gemechu (2012). Wanza Books. Uppsala: Many Tongues, One Market.",
+  )
+  tab.click("Progress")
+  expect tab.texts(css(".score[data-strand=order] span")) == ["4 of 6 right"]
+  expect tab.texts(css("tbody td:first-child"))
+    == ["Where the title goes", "Where the publisher goes"]
+}
