@@ -5,7 +5,7 @@ import ../sources/source { Source }
 import ../sources/traps { Trap }
 import ./align { align }
 import ./alignment { Alignment, Extra, Spot, is_written }
-import ./order { is_in_order, misplaced }
+import ./order { is_in_order, is_only_swap, misplaced }
 import ./punctuation { Punctuation }
 import ./words { Span, Typed, split }
 import ./written_names { NameSlip, slip }
@@ -64,6 +64,13 @@ pub fn mark(source: Source, answer: Str) -> Marking {
   claim (result.mistakes_in(:order) == 0) == is_in_order(starts, [], 0, Int.min_value())
   claim every field: Int {
     if is_in_order(starts, [field], 0, Int.min_value()) { result.mistakes_in(:order) <= 1 }
+  }
+
+  // Two facts that changed places around a third are the ones to be blamed, and no other is.
+  claim every first: Int, middle: Int, last: Int {
+    if is_only_swap(starts, first, middle, last) {
+      every i, row in result.rows { row.fails(:order) == (i == first or i == last) }
+    }
   }
 
   alignment = align(source, split(answer))

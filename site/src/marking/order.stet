@@ -15,6 +15,26 @@ pub spec fn is_in_order(starts: [Int?], moved: [Int], from: Int, floor: Int) -> 
   }
 }
 
+// Whether `first` and `last` have changed places around `middle`, and nothing else has moved.
+pub spec fn is_only_swap(starts: [Int?], first: Int, middle: Int, last: Int) -> Bool {
+  0 <= first < middle < last < starts.size
+    and starts[middle] is not none
+    and starts[first] is some(high)
+    and starts[last] is some(low)
+    and is_in_order(starts, [first, last], 0, Int.min_value())
+    and every other in 0..starts.size {
+      if starts[other] is some(start) and other != first and other != last {
+        if other < first {
+          start < low
+        } else if other < last {
+          low < start < high
+        } else {
+          high < start
+        }
+      }
+    }
+}
+
 // Returns the positions in `starts` of the fields that are out of place.
 pub fn misplaced(starts: [Int?]) -> List<Int> {
   claim every field in result { 0 <= field < starts.size and starts[field] is not none }
@@ -24,6 +44,12 @@ pub fn misplaced(starts: [Int?]) -> List<Int> {
   // However far a fact has moved, it costs one mistake.
   claim every field: Int {
     if is_in_order(starts, [field], 0, Int.min_value()) { result.size <= 1 }
+  }
+
+  claim every first: Int, middle: Int, last: Int {
+    if is_only_swap(starts, first, middle, last) {
+      every field: Int { result.has(field) == (field == first or field == last) }
+    }
   }
 
   fewest_moves(starts, 0, Int.min_value())
