@@ -34,6 +34,10 @@ The proofs are about the rules' functions, for calls that return. What the page 
 - *Proved:* if a fact's words are together anywhere in the answer, it's never marked missing or wrong. A fact that's out of order isn't also marked missing, or blamed for punctuation. If the facts that were found are in order there's no ordering mistake, and if moving one of them would put them in order there's exactly one.
 - *Tested:* splitting an answer into words; recognising a rearranged name, another spelling, a miscopy or a distraction; that a wrong or absent fact is marked so; that several moves cost as few mistakes as possible; and the marking of punctuation.
 
+**When two facts change places around a third, and nothing else has moved, those two are blamed and retested, and no other.**
+- *Proved:* if that's the order of the facts that were found, those two are marked out of order and no other is, whichever facts are wrong or left out.
+- *Tested:* that the same two are blamed when another fact has moved as well, and that the notes, the labels, *Progress* and the retests follow the blame.
+
 **Names follow the house rule for their stated kind, without guessing from spelling.** The same spellings turn up under different kinds.
 - *Proved:* the form in which a name is cited depends on its stated kind alone. An Ethiopian name is the person's own name and then the father's, in full. Any other is the family name, a comma and an initial.
 - *Tested:* that an answer which uses another kind's form costs one mistake, under names.
@@ -47,7 +51,8 @@ The proofs are about the rules' functions, for calls that return. What the page 
 - Capitals, accents, italics, repeated spaces, curly or straight double quotes, and the length of a dash aren't marked.
 - Words such as "and", "In", "pp." and "edn" count as punctuation. "Second" for "2nd" is the right fact with the wrong punctuation.
 - Punctuation isn't marked beside a fact that's missing, out of order or not on the source, or beside extra words.
-- If two neighbours change places, one of them is blamed. A wrong fact can be out of order as well.
+- As few facts are blamed as will explain the order. Where there's a choice, two that changed places are blamed, and not the one between them. If two neighbours change places, one of them is blamed.
+- A distraction or a miscopy can be out of order as well. A fact that isn't on the source is only recognised in its own place, so two facts that change places around it count as neighbours.
 - A distraction that's cited beside the right fact is a mistake of fact. So are extra words from nowhere, but those have no skill to retest, and aren't in the bars on *Progress*.
 - An answer can be up to 600 characters long. A skipped source isn't counted, and its retests wait for the next.
 

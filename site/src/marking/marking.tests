@@ -166,3 +166,32 @@ test "they're still blamed when other facts are wrong, left out or moved" {
   moved = "Tigist Bekele. “Salt Roads”. In Kamau, N. (ed.), Tolls and Traders, pp. 60–84. Nairobi: Wanza Books, 2015."
   expect blame(moved) == ([0, 0, 3, 0], [:year, :chapter_title, :book_title])
 }
+
+type Mishap = nothing | left_out | made_up
+
+test "a swap is blamed on any source, whatever befalls another fact" (
+  kind: Kind,
+  seed: u32,
+  at: u8,
+  pick: u8,
+  mishap: Mishap,
+) {
+  source = invent(kind, [], seed)
+  var parts = source.reference()
+  first = Int(at) % (parts.size - 2)
+  other = (first + 3 + Int(pick) % (parts.size - 3)) % parts.size
+  parts.swap(first, first + 2)
+  match mishap {
+    :nothing => {}
+    :left_out => _ = parts.remove(other)
+    :made_up => parts[other].fact =
+      :text(if parts[other].fact.cited()[0].is_digit() { "999" } else { "Xyzzy" })
+  }
+
+  answer = write_with_spaces(parts)
+  expect tally(source, answer)[..3] == [if mishap == :nothing { 0 } else { 1 }, 0, 2]
+
+  rows = mark(source, answer).rows
+  expect rows[first].faults == [:misplaced] and rows[first + 2].faults == [:misplaced]
+  expect rows[first + 1].passes(:order)
+}

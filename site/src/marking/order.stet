@@ -46,42 +46,142 @@ pub fn misplaced(starts: [Int?]) -> List<Int> {
     if is_in_order(starts, [field], 0, Int.min_value()) { result.size <= 1 }
   }
 
+  // Two facts that changed places around a third are the ones to be blamed, and no other is.
   claim every first: Int, middle: Int, last: Int {
     if is_only_swap(starts, first, middle, last) {
       every field: Int { result.has(field) == (field == first or field == last) }
     }
   }
 
-  fewest_moves(starts, 0, Int.min_value())
-}
+  // Of three facts in reverse, blaming any two would mend the order, but only the outer two have
+  // moved. So the reading with the most swaps wins, even if another fact has strayed into one.
+  readings = fewest_moves(starts, 0, Int.min_value())
+  best = readings.max_by(moved => (swaps(starts, moved, 0), swaps(starts, moved, 1)))
+    else panic("any order has a reading")
 
-// This tries each field both ways, which is quick since a reference has at most eight.
-fn fewest_moves(starts: [Int?], from: Size, floor: Int) -> List<Int> {
-  claim every field in result { from <= field < starts.size and starts[field] is not none }
-  claim is_in_order(starts, result, from, floor)
-  claim if is_in_order(starts, [], from, floor) { result.is_empty() }
-  claim every field: Int {
-    if is_in_order(starts, [field], from, floor) { result.size <= 1 }
+  prove every moved in readings { swaps(starts, moved, 0) <= swaps(starts, best, 0) }
+  prove every first: Int, middle: Int, last: Int {
+    if is_only_swap(starts, first, middle, last) {
+      every field: Int { best.has(field) == (field == first or field == last) }
+    }
+  } by {
+    swap_wins(starts, readings, best, first, middle, last)
   }
 
-  if from >= starts.size { return [] }
+  best
+}
+
+// A reading that blames the middle fact has no swap in it, so it loses to the one that doesn't.
+proof fn swap_wins(
+  starts: [Int?],
+  readings: [List<Int>],
+  best: [Int],
+  first: Int,
+  middle: Int,
+  last: Int,
+) {
+  require is_only_swap(starts, first, middle, last)
+  require is_in_order(starts, best, 0, Int.min_value())
+  require every field in best { 0 <= field < starts.size }
+  require best.size < 2 or (best.size == 2 and readings.has([last, first]))
+  require every moved in readings { swaps(starts, moved, 0) <= swaps(starts, best, 0) }
+  claim every field: Int { best.has(field) == (field == first or field == last) }
+
+  prove best.has(first) or best.has(last)
+  prove best.has(first) or best.has(middle)
+  prove best.has(middle) or best.has(last)
+  prove best.size == 2
+  prove every field: Int { best.has(field) == (field == best[0] or field == best[1]) }
+
+  if best.has(middle) {
+    prove every other in (first + 1)..last { other == middle or starts[other] is none }
+    spec a = Place { field: first, start: starts[first] else 0 }
+    spec b = Place { field: middle, start: starts[middle] else 0 }
+    spec c = Place { field: last, start: starts[last] else 0 }
+    spec gone = places(starts).filter(place => [last, first].has(place.field))
+    spec stayed = places(starts).filter(place => not [last, first].has(place.field))
+    prove places(starts).has(a) and places(starts).has(b) and places(starts).has(c)
+    prove stayed.has(b) and gone.has(a) and gone.has(c)
+    prove every other in stayed { other == b or not (c.start < other.start < a.start) }
+    prove every other in stayed { other == b or not (first < other.field < last) }
+    prove is_swap(a, b, c, stayed, 0)
+    prove swaps(starts, [last, first], 0) > 0
+    prove swaps(starts, best, 0) == 0
+  }
+}
+
+// Lists each smallest set of fields that would explain the order, with the likelier first. This
+// tries each field both ways, which is quick since a reference has at most eight.
+fn fewest_moves(starts: [Int?], from: Size, floor: Int) -> List<List<Int>> {
+  claim not result.is_empty()
+  claim every moved in result {
+    moved.size == result[0].size
+      and is_in_order(starts, moved, from, floor)
+      and every field in moved { from <= field < starts.size and starts[field] is not none }
+  }
+
+  claim if is_in_order(starts, [], from, floor) { result[0].is_empty() }
+  claim every field: Int {
+    if is_in_order(starts, [field], from, floor) { result[0].size <= 1 }
+  }
+
+  // Where two fields would explain the order, they're listed, unless fewer would do.
+  claim every first: Int, last: Int {
+    if first < last and is_in_order(starts, [first, last], from, floor) {
+      spec pair = [last, first].filter(field => from <= field)
+      result[0].size < pair.size or result.has(pair)
+    }
+  }
+
+  if from >= starts.size { return [[]] }
   start = starts[from] else return fewest_moves(starts, from + 1, floor)
 
-  var if_moved = fewest_moves(starts, from + 1, floor)
-  if_moved.push(from)
+  if_moved = fewest_moves(starts, from + 1, floor).map(moved => moved + [from])
   if start < floor { return if_moved }
+
+  if_kept = fewest_moves(starts, from + 1, start)
+  if if_kept[0].size < if_moved[0].size { return if_kept }
+  if if_moved[0].size < if_kept[0].size { return if_moved }
 
   // Of two neighbours that changed places, either could be blamed. People say that the year has
   // moved and not the title, so it's the earlier, unless the later has jumped to the very front.
-  if_kept = fewest_moves(starts, from + 1, start)
-  is_tie = if_kept.size == if_moved.size
-  if if_kept.size < if_moved.size or (is_tie and is_front_taken(starts, from)) {
-    if_kept
-  } else {
-    if_moved
-  }
+  if is_front_taken(starts, from) { if_kept + if_moved } else { if_moved + if_kept }
 }
 
 fn is_front_taken(starts: [Int?], field: Size) -> Bool {
   starts[field + 1..].has(starts.filter_map(start => start).min())
+}
+
+// A field that's in the answer, and where it starts.
+data Place { field: Int, start: Int }
+
+fn places(starts: [Int?]) -> List<Place> {
+  claim every place: Place {
+    result.has(place) == (starts.get(place.field) == some(some(place.start)))
+  }
+
+  var found = List<Place>()
+  for field, start in starts {
+    if start is some(at) { found.push(Place { field, start: at }) }
+  }
+
+  found
+}
+
+// How many of the fields that stayed have had two of `moved` change places around them.
+fn swaps(starts: [Int?], moved: [Int], strays: Int) -> Int {
+  gone = places(starts).filter(place => moved.has(place.field))
+  stayed = places(starts).filter(place => not moved.has(place.field))
+  stayed.count(middle => {
+    gone.any(first => gone.any(last => is_swap(first, middle, last, stayed, strays)))
+  })
+}
+
+// Of the fields that stayed, `middle` has to be the only one between the two in the house order.
+// In the answer, up to `strays` others may stand between them as well.
+fn is_swap(first: Place, middle: Place, last: Place, stayed: [Place], strays: Int) -> Bool {
+  first.field < middle.field < last.field
+    and last.start < middle.start < first.start
+    and not stayed.any(other => other != middle and first.field < other.field < last.field)
+    and stayed.count(other => other != middle and last.start < other.start < first.start) <= strays
 }
