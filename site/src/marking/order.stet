@@ -59,7 +59,6 @@ pub fn misplaced(starts: [Int?]) -> List<Int> {
   best = readings.max_by(moved => (swaps(starts, moved, 0), swaps(starts, moved, 1)))
     else panic("any order has a reading")
 
-  prove every moved in readings { swaps(starts, moved, 0) <= swaps(starts, best, 0) }
   prove every first: Int, middle: Int, last: Int {
     if is_only_swap(starts, first, middle, last) {
       every field: Int { best.has(field) == (field == first or field == last) }
@@ -87,14 +86,14 @@ proof fn swap_wins(
   require every moved in readings { swaps(starts, moved, 0) <= swaps(starts, best, 0) }
   claim every field: Int { best.has(field) == (field == first or field == last) }
 
-  prove best.has(first) or best.has(last)
-  prove best.has(first) or best.has(middle)
-  prove best.has(middle) or best.has(last)
+  // No two of the three are in order, so two of them are blamed, and that's all.
   prove best.size == 2
   prove every field: Int { best.has(field) == (field == best[0] or field == best[1]) }
 
   if best.has(middle) {
+    // Any other fact between the two would have had to be blamed as well.
     prove every other in (first + 1)..last { other == middle or starts[other] is none }
+
     spec a = Place { field: first, start: starts[first] else 0 }
     spec b = Place { field: middle, start: starts[middle] else 0 }
     spec c = Place { field: last, start: starts[last] else 0 }
@@ -105,6 +104,7 @@ proof fn swap_wins(
     prove every other in stayed { other == b or not (c.start < other.start < a.start) }
     prove every other in stayed { other == b or not (first < other.field < last) }
     prove is_swap(a, b, c, stayed, 0)
+    prove gone.any(one => gone.any(other => is_swap(one, b, other, stayed, 0)))
     prove swaps(starts, [last, first], 0) > 0
     prove swaps(starts, best, 0) == 0
   }
