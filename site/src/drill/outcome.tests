@@ -35,3 +35,11 @@ test "two titles that changed places come back, and the editor between them coun
   expect found.missed == [:order(:chapter_title), :order(:book_title)]
   expect found.passed.has(:order(:editor))
 }
+
+test "the month comes back, but not the year beside it, and not with a wrong date" {
+  with_month = outcome(:thesis, samples.thesis.replace("2015", "June 2015"))
+  expect with_month.missed.map(skill => skill.label()) == ["Passing over the month"]
+  expect with_month.passed.has(:find(:year))
+  expect outcome(:thesis, samples.thesis.replace("2015", "Sene 2007 E.C.")).missed
+    == [:avoid(:ethiopian_year)]
+}

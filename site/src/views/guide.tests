@@ -34,3 +34,11 @@ test "the example under the answer follows the kind of source, and stays hidden 
   tab.click("Show an example")
   expect tab.count(css(".reference [data-label=Journal]")) == 1
 }
+
+test "the guide lists the month among what to pass over on a thesis" {
+  tab = open_tab("/")
+  tab.click("House style")
+  expect tab.is_visible(
+    "Pass over: advisor, Ethiopian calendar year, library’s stamp, department, earlier degree, month."
+  )
+}

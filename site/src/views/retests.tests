@@ -1,5 +1,5 @@
 import test_tabs { css, open_tab }
-import ../visits { first_answer, hand_in, right_answer }
+import ../visits { first_answer, hand_in, open_at, right_answer, round_of }
 
 with test_tabs
 
@@ -42,4 +42,22 @@ test "a long list is cut short" {
     "Finding the title",
     "and 2 more",
   ]
+}
+
+test "a thesis's month keeps coming back until it's passed over twice in a row" {
+  tab = open_at(round_of(:thesis, 1))
+  hand_in(tab, right_answer(tab).replace("2010", "June 2010"))
+  expect tab.texts(css(".marks dd")) == ["1 mistake", "Right", "Right", "Right"]
+  expect tab.texts(css(".corrections strong")) == ["Leave out the month"]
+  expect tab.texts(css(".leaf [data-highlight=taken]")) == ["June"]
+  for _ in 0..2 {
+    expect tab.texts(css("#waiting li")) == ["Passing over the month"]
+    tab.click("Next source")
+    expect tab.is_visible("Write the reference for this thesis")
+    expect tab.texts(css("#aims li")) == ["Passing over the month"]
+    hand_in(tab, right_answer(tab))
+    expect tab.is_visible("You passed over the month")
+  }
+
+  expect tab.count(css("#waiting")) == 0
 }
