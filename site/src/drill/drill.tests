@@ -1,4 +1,6 @@
 import ../house/style { write }
+import ../marking/words { split }
+import ../sources/skills { Strand }
 
 fn Drill.answer(edit self, answer: Str) {
   @write(answer)
@@ -52,4 +54,47 @@ test "right answers empty any queue, with each source testing its head" (owed: L
   }
 
   expect drill.record.queue == []
+}
+
+const months: List<Text> = [
+  "January", "February", "March", "April", "May", "June", "July", "August", "September", "October",
+  "November", "December", "Meskerem", "Tikimt", "Hidar", "Tahsas", "Tir", "Yekatit", "Megabit",
+  "Miyazya", "Ginbot", "Sene", "Hamle", "Nehase", "Pagume",
+]
+
+// This reads the pages as a student does, and doesn't ask them what is a distraction.
+fn dates_with_months(source: Source) -> List<Text> {
+  printed = source.lines().map(it => "{it.before}{it.item?.fact.printed() else ""}{it.after}")
+  words = split(printed.join(" ")).words.map(word => word.text)
+  var dates = List<Text>()
+  for at in 1..words.size {
+    if months.has(words[at - 1]) { dates.push("{words[at - 1]} {words[at]}") }
+  }
+
+  dates
+}
+
+test "any date that's copied with its month is one mistake, and is retested until it's cleared" (
+  kind: Kind,
+  seed: u32,
+) {
+  round = Round { kind, skills: [], seed, purpose: :fresh }
+  year = round.source().reference().first_where(part => part.field == :year)?.fact.cited()
+    else panic("every reference has a year")
+
+  for date in dates_with_months(round.source()) {
+    var drill = Drill { round }
+    drill.answer(drill.right_answer().replace(year, date))
+    expect Strand.all.map(strand => drill.round.marking().mistakes_in(strand)) == [1, 0, 0, 0]
+
+    owed = drill.record.queue.map(retest => retest.skill)
+    expect owed is [:avoid(_)]
+    for retest in 1..=2 {
+      drill.move_on(Int(seed) + retest)
+      expect drill.round.aims() == owed
+      drill.answer(drill.right_answer())
+    }
+
+    expect drill.record.queue == []
+  }
 }
