@@ -49,3 +49,31 @@ test "nothing that someone clicks or types breaks the page" {
   set_time_limit(120s)
   open_tab("/").run_random_steps(60)
 }
+
+// A round is saved as a seed, so this also fails if that seed comes to mean another source.
+test "a drill that the first release saved opens with the same source, answer and record" {
+  on_desk = `{"kind":"thesis","skills":[{"avoid":"deposit_year"}],"seed":3,"purpose":"retest","answer":"Okafor, O.","stage":"writing"}`
+  progress = `{"queue":[{"skill":{"avoid":"deposit_year"},"passes":1}],"tallies":[{"skill":{"avoid":"deposit_year"},"right":1,"missed":1}],"answered":2,"flawless":1,"streak":1}`
+  tab = open_blank_tab()
+  tab.store(:local, "drill", "\{\"round\":{on_desk},\"record\":{progress}}")
+  tab.visit("/")
+  expect tab.value("Your reference") == "Okafor, O."
+  expect tab.texts(css("#aims li")) == ["Passing over the library’s stamp"]
+  expect tab.texts(css(".front .line")) == [
+    "",
+    "Arba Minch University",
+    "Weavers and Their Guilds in Wolaita",
+    "by Oliver Okafor",
+    ", BA",
+    "A thesis submitted for the degree of Master of Arts (MA)",
+    "Sene 2005 E.C.",
+    "June 2013",
+  ]
+
+  visits.hand_in(
+    tab,
+    "Okafor, O. (2013). Weavers and Their Guilds in Wolaita. MA thesis, Arba Minch University.",
+  )
+  after = saved_drill(tab).record
+  expect (after.answered, after.flawless, after.streak) == (3, 2, 2) and after.queue == []
+}
