@@ -54,6 +54,7 @@ The proofs are about the rules' functions, for calls that return. What the page 
 - As few facts are blamed as will explain the order. Where there's a choice, two that changed places are blamed, and not the one between them. If two neighbours change places, one of them is blamed.
 - A distraction or a miscopy can be out of order as well. A fact that isn't on the source is only recognised in its own place, so two facts that change places around it count as neighbours.
 - A distraction that's cited beside the right fact is a mistake of fact. So are extra words from nowhere, but those have no skill to retest, and aren't in the bars on *Progress*.
+- The month beside a thesis's Gregorian year is a distraction, and the year is still right when they're cited together. A month that's copied with a wrong date, as in "Sene 2007 E.C.", is part of that one mistake.
 - An answer can be up to 600 characters long. A skipped source isn't counted, and its retests wait for the next.
 
 ## The code

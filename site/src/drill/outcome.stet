@@ -50,7 +50,12 @@ fn skills_shown(row: Row) -> List<Skill> {
 
 // Leaving a field out isn't the same as choosing well, so the right facts have to be there.
 fn was_avoided(trap: Trap, source: Source, marking: Marking) -> Bool {
-  rivals: List<Field> = if trap == :honorific { [:author] } else { trap.rivals() }
+  rivals: List<Field> = match trap {
+    :honorific => [:author]
+    :month => [:year]
+    else => trap.rivals()
+  }
+
   source.prints(:decoy(trap))
     and marking.rows.all(row => row.passes(:facts) or not rivals.has(row.part.field))
 }

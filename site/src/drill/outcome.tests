@@ -20,6 +20,7 @@ test "a distraction only counts as passed over if its rival was cited" {
 
   passed = outcome(:thesis, samples.thesis.replace(" (2015)", "")).passed
   expect not passed.has(:avoid(:ethiopian_year)) and passed.has(:avoid(:advisor))
+  expect not passed.has(:avoid(:month))
 }
 
 test "nonsense passes nothing" { expect outcome(each(Kind.all), "?").passed == [] }

@@ -45,6 +45,9 @@ test "a distraction stands in for its rival, or else is an extra" {
   expect odd_ones(:book, "{samples.book} Reprinted 2018.")
     == ["extra: reprint_year: Reprinted 2018"]
   expect odd_ones(:book, "Dr {samples.book}") == ["extra: honorific: Dr"]
+  expect odd_ones(:thesis, samples.thesis.replace("2015", "June 2015")) == ["extra: month: June"]
+  expect odd_ones(:thesis, samples.thesis.replace("2015", "June"))
+    == ["year: missing", "extra: month: June"]
   expect odd_ones(:thesis, samples.thesis.replace("2015", "2007 E.C."))
     == ["year: ethiopian_year: 2007 E.C."]
   expect odd_ones(:chapter, samples.chapter.replace("Kamau, N.", "Tanaka, H."))
@@ -69,7 +72,7 @@ test "something that isn't on the source is an attempt at the field whose place 
 
   expect odd_ones(:thesis, samples.thesis.replace("Tigist Bekele", "Brown, J."))
     == ["author: unknown: Brown, J."]
-  expect odd_ones(:thesis, samples.thesis.replace("2015", "June 2015")) == ["extra: stray: June"]
+  expect odd_ones(:thesis, samples.thesis.replace("2015", "May 2015")) == ["extra: stray: May"]
 }
 
 test "a fact that's left out is missing" {

@@ -59,6 +59,6 @@ fn kept(lines: [Line], roles: [Role]) -> List<Line> {
 fn is_always_printed(role: Role) -> Bool {
   match role {
     :wanted(field) => not field.is_optional()
-    :decoy(trap) => trap is :other_chapter | :advisor
+    :decoy(trap) => trap is :other_chapter | :advisor | :month
   }
 }

@@ -140,7 +140,8 @@ fn thesis(details: Details) -> Source {
       after: ")",
     ),
     decoy(:imprint, :ethiopian_year, "{ethiopian_year}", before: "Sene ", after: " E.C."),
-    fact(:imprint, :year, "{details.year}", before: "June "),
+    Line { ..decoy(:imprint, :month, "June", after: " "), runs_on: true },
+    fact(:imprint, :year, "{details.year}"),
   ]
 
   back: List<Line> = [

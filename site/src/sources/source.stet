@@ -29,8 +29,15 @@ pub type Look =
   | signature
   | stamp
 
-// A line prints at most one fact, between some plain words.
-pub data Line { look: Look, before: Text = "", item: Item? = none, after: Text = "" }
+// A line prints at most one fact, between some plain words. If it `runs_on`, the next line is
+// printed straight after it, as a year is after its month.
+pub data Line {
+  look: Look,
+  before: Text = "",
+  item: Item? = none,
+  after: Text = "",
+  runs_on: Bool = false,
+}
 
 pub fn Line.has(self, role: Role) -> Bool { @item is some(item) and item.role == role }
 

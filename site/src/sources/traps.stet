@@ -22,6 +22,7 @@ pub table Trap       | label: Str                | lesson: Str {
   department         | "department"              | "Name the university that awards the degree, and leave out the department."
   earlier_degree     | "earlier degree"          | "That’s a degree that the candidate already held. Cite the one that this thesis is for."
   honorific          | "honorific"               | "Titles such as Dr and Prof. are no part of a name, so leave them out."
+  month              | "month"                   | "The house style dates a work by its year alone, even where the title page gives a month."
 }
 
 pub Trap is Json
@@ -40,10 +41,12 @@ pub fn Trap.rivals(self) -> List<Field> {
     :journal_publisher => [:journal]
     :department => [:university]
     :earlier_degree => [:degree]
-    :honorific => []
+    :honorific | :month => []
   }
 }
 
+// Each of these takes a draw from a saved round's seed, in this order. So add a new one at the end,
+// or the source on a student's desk will change.
 pub fn traps_in(kind: Kind) -> List<Trap> {
   match kind {
     :book => [
@@ -54,6 +57,6 @@ pub fn traps_in(kind: Kind) -> List<Trap> {
       :reprint_year, :conference_year, :series_editor, :series_title, :printer, :other_chapter,
     ]
     :article => [:received_year, :download_year, :journal_editor, :journal_publisher, :honorific]
-    :thesis => [:advisor, :ethiopian_year, :deposit_year, :department, :earlier_degree]
+    :thesis => [:advisor, :ethiopian_year, :deposit_year, :department, :earlier_degree, :month]
   }
 }

@@ -31,27 +31,40 @@ view Leaf(caption: Str, lines: [Line], marking: Marking?, ...figure) {
       for i, block in lines.chunks_by(line => line.look) key i {
         <div class="look-{block[0].look.name}">
           if block[0].look == :marked_entry { <b class="flag">"Cite this chapter"</b> }
-          for j, line in block key j { <Printed line={line} marking={marking}/> }
+          for j, row in rows(block) key j {
+            <span class="line">
+              for k, line in row key k { <Printed line={line} marking={marking}/> }
+            </span>
+          }
         </div>
       }
     </div>
   </figure>
 }
 
+// Groups each line that runs on with the next.
+fn rows(lines: [Line]) -> List<List<Line>> {
+  var found = List<List<Line>>()
+  for i, line in lines {
+    if i == 0 or not lines[i - 1].runs_on { found.push([]) }
+    found[found.size - 1].push(line)
+  }
+
+  found
+}
+
 view Printed(line: Line, marking: Marking?) {
-  <span class="line">
-    {line.before}
-    if line.item is some(item) {
-      <span
-        class="fact"
-        data-highlight={marking.map(it => highlight(it, item).name)}
-        data-tip={if marking is not none { tip(item) }}
-      >
-        {item.fact.printed()}
-      </span>
-    }
-    {line.after}
-  </span>
+  {line.before}
+  if line.item is some(item) {
+    <span
+      class="fact"
+      data-highlight={marking.map(it => highlight(it, item).name)}
+      data-tip={if marking is not none { tip(item) }}
+    >
+      {item.fact.printed()}
+    </span>
+  }
+  {line.after}
 }
 
 fn tip(item: Item) -> Text {
