@@ -44,3 +44,8 @@ test "the month comes back, but not the year beside it, and not with a wrong dat
   expect outcome(:thesis, samples.thesis.replace("2015", "Sene 2007 E.C.")).missed
     == [:avoid(:ethiopian_year)]
 }
+
+test "a degree that's copied as printed brings back only its punctuation" {
+  answer = samples.thesis.replace("MA", each("Master of Arts (MA)", "MA (Master of Arts)"))
+  expect outcome(:thesis, answer).missed == [:punctuate(:degree)]
+}

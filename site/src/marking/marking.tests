@@ -195,3 +195,11 @@ test "a swap is blamed on any source, whatever befalls another fact" (
   expect rows[first].faults == [:misplaced] and rows[first + 2].faults == [:misplaced]
   expect rows[first + 1].passes(:order)
 }
+
+test "a degree's full name beside its letters is the right fact, with the wrong punctuation" {
+  thesis = samples.source(:thesis)
+  expect tally(thesis, samples.thesis.replace("MA", "Master of Arts (MA)")) == [0, 0, 0, 1]
+  expect tally(thesis, samples.thesis.replace("MA", "MA (Master of Arts)")) == [0, 0, 0, 1]
+  expect tally(thesis, samples.thesis.replace("MA", "Master of Arts")) == [0, 0, 0, 1]
+  expect tally(thesis, samples.thesis.replace("MA", "Master of Science (MA)"))[0] == 1
+}

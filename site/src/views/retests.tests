@@ -61,3 +61,12 @@ test "a thesis's month keeps coming back until it's passed over twice in a row" 
 
   expect tab.count(css("#waiting")) == 0
 }
+
+test "a degree that's copied as printed is one note, and comes back for its punctuation" {
+  tab = open_at(round_of(:thesis, 1))
+  hand_in(tab, right_answer(tab).replace("MSc", "Master of Science (MSc)"))
+  expect tab.texts(css(".marks dd")) == ["Right", "Right", "Right", "1 mistake"]
+  expect tab.texts(css(".corrections del")) == ["Master of Science (MSc) thesis, Mekelle"]
+  expect tab.texts(css(".corrections ins")) == ["MSc thesis, Mekelle"]
+  expect tab.texts(css("#waiting li")) == ["Punctuating the degree"]
+}
