@@ -1,8 +1,12 @@
+import random
 import ../house/names { Name, NameCase }
 import ../house/style { Field, Kind, write }
 import ../samples
+import ../sources/details { Details }
 import ../sources/invent { invent }
+import ../sources/layouts { lay_out }
 import ../sources/skills { Skill }
+import ../sources/stock
 
 // The mistakes in facts, names, order and punctuation.
 fn tally(source: Source, answer: Str) -> List<Int> {
@@ -202,4 +206,46 @@ test "a degree's full name beside its letters is the right fact, with the wrong 
   expect tally(thesis, samples.thesis.replace("MA", "MA (Master of Arts)")) == [0, 0, 0, 1]
   expect tally(thesis, samples.thesis.replace("MA", "Master of Arts")) == [0, 0, 0, 1]
   expect tally(thesis, samples.thesis.replace("MA", "Master of Science (MA)"))[0] == 1
+}
+
+// The degrees come from the stock, so that one that's added there has to be recognised too.
+test "a degree's letters are the right fact beside its own name, and beside no other's" {
+  degrees = stock.subjects.map(subject => subject.degree) + [stock.doctorate]
+  for degree in degrees {
+    var rng = random.new(0)
+    thesis = lay_out(:thesis, Details { ..details.draw(edit rng, :ethiopian), degree })
+    for other in degrees {
+      for written in side_by_side(other.full, degree.short)
+          + side_by_side(other.full, dotted(degree.short)) {
+        answer = write(thesis.reference()).replace(degree.short, written)
+        if other == degree {
+          expect tally(thesis, answer) == [0, 0, 0, 1]
+          expect mark(thesis, answer).rows[4].fails(:punctuation)
+        } else {
+          expect tally(thesis, answer)[0] == 1
+        }
+      }
+    }
+  }
+}
+
+fn side_by_side(name: Str, letters: Str) -> List<Text> {
+  [(name, letters), (letters, name)].flat_map(((one, other)) => [
+    "{one} ({other})",
+    "({one}) {other}",
+    "{one} {other}",
+    "{one}, {other}",
+    "{one} – {other}".lower_ascii(),
+  ])
+}
+
+// "PhD" becomes "Ph.D.".
+fn dotted(letters: Str) -> Text {
+  var text = ""
+  for c in letters.chars {
+    if c is 'A'..='Z' and not text.is_empty() { text.add(".") }
+    text.push_char(c)
+  }
+
+  "{text}."
 }
