@@ -44,9 +44,11 @@ fn place_names(edit alignment: Alignment) {
 }
 
 fn place_other_spellings(edit alignment: Alignment) {
-  for i in alignment.unplaced() {
+  for i in 0..alignment.parts.size {
     :text(text) = alignment.parts[i].fact else continue
-    if search.find_other_spelling(alignment, text) is some(span) {
+    if alignment.spots[i] is some(spot) {
+      alignment.stretch(i, search.with_longer_spelling(alignment, spot.span, text))
+    } else if search.find_other_spelling(alignment, text) is some(span) {
       alignment.place(i, span, :right)
     }
   }

@@ -15,11 +15,17 @@ fn other_spellings(text: Str) -> List<Text> {
   match text {
     "2nd" => ["second", "2"]
     "3rd" => ["third", "3"]
-    "MA" => ["Master of Arts", "M.A.", "Master's", "Masters"]
-    "MSc" => ["Master of Science", "M.Sc.", "Master's", "Masters"]
-    "PhD" => ["Doctor of Philosophy", "Ph.D.", "Doctoral"]
+    "MA" => degree_spellings(text, "M.A.", "Master of Arts") + ["Master's", "Masters"]
+    "MSc" => degree_spellings(text, "M.Sc.", "Master of Science") + ["Master's", "Masters"]
+    "PhD" => degree_spellings(text, "Ph.D.", "Doctor of Philosophy") + ["Doctoral"]
     else => []
   }
+}
+
+// A title page prints the name and the letters side by side. Those come first, so that neither half
+// is found alone.
+fn degree_spellings(letters: Str, dotted: Str, name: Str) -> List<Text> {
+  ["{name} {letters}", "{letters} {name}", "{name} {dotted}", "{dotted} {name}", name, dotted]
 }
 
 pub fn find_text(alignment: Alignment, text: Str) -> Span? {
@@ -28,6 +34,18 @@ pub fn find_text(alignment: Alignment, text: Str) -> Span? {
 
 pub fn find_other_spelling(alignment: Alignment, text: Str) -> Span? {
   other_spellings(text).filter_map(spelling => find_text(alignment, spelling)).first()
+}
+
+// Stretches a fact over a longer spelling that it's part of, as "MA" is of "Master of Arts (MA)".
+pub fn with_longer_spelling(alignment: Alignment, fact: Span, text: Str) -> Span {
+  spellings = other_spellings(text)
+  if spellings.is_empty() { return fact }
+
+  var keys = alignment.free_keys()
+  for at in fact.start..fact.end { keys[at] = alignment.typed.words[at].key }
+
+  found = spellings.filter_map(spelling => find_run(keys, keys_of(spelling)))
+  found.first_where(span => span.has(fact.start)) else fact
 }
 
 pub fn find_name(alignment: Alignment, name: Name) -> Span? {
