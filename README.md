@@ -11,16 +11,16 @@ Read the two pages and the cataloguer's slip, type the reference, and press Ente
 
 It's written in Stet, whose pages are experimental. This one has only been tried in Chromium.
 
-## Open questions
+## The house style
 
-The brief doesn't give the house style, so this one is invented, and the repository's staff should check it. It's in site/src/house/.
+A book, a chapter, an article and a thesis are cited like this. The style is defined in site/src/house/.
 
     Almaz Getachew and Mwangi, A. (1999). City of Lions: Life on Seven Hills. 2nd edn. Accra: Baobab Press.
     Almaz Getachew (1999). “Shoeshine Economics”. In Chen, W. (ed.), City of Lions, pp. 15–32. Accra: Baobab Press.
     Almaz Getachew (1999). “Shoeshine Economics”. Urban Africa, 10(6), pp. 15–32.
     Almaz Getachew (1999). City of Lions. MA thesis, Wollo University.
 
-In particular, it leaves out a grandfather's name, and uses the Gregorian year where a thesis has both.
+A grandfather's name is left out. Where a thesis gives its year in both calendars, the Gregorian year is cited.
 
 ## The rules that it keeps
 
