@@ -97,17 +97,30 @@ proof fn swap_wins(
     spec a = Place { field: first, start: starts[first] else 0 }
     spec b = Place { field: middle, start: starts[middle] else 0 }
     spec c = Place { field: last, start: starts[last] else 0 }
-    spec gone = places(starts).filter(place => [last, first].has(place.field))
     spec stayed = places(starts).filter(place => not [last, first].has(place.field))
     prove places(starts).has(a) and places(starts).has(b) and places(starts).has(c)
-    prove stayed.has(b) and gone.has(a) and gone.has(c)
     prove every other in stayed { other == b or not (c.start < other.start < a.start) }
     prove every other in stayed { other == b or not (first < other.field < last) }
     prove is_swap(a, b, c, stayed, 0)
-    prove gone.any(one => gone.any(other => is_swap(one, b, other, stayed, 0)))
-    prove swaps(starts, [last, first], 0) > 0
+    proof swap_is_counted(starts, [last, first], a, b, c)
     prove swaps(starts, best, 0) == 0
   }
+}
+
+proof fn swap_is_counted(starts: [Int?], moved: [Int], first: Place, middle: Place, last: Place) {
+  spec found = places(starts)
+  spec stayed = found.filter(place => not moved.has(place.field))
+
+  require found.has(first) and found.has(middle) and found.has(last)
+  require moved.has(first.field) and not moved.has(middle.field) and moved.has(last.field)
+  require is_swap(first, middle, last, stayed, 0)
+
+  claim swaps(starts, moved, 0) > 0
+
+  spec gone = found.filter(place => moved.has(place.field))
+  prove stayed.has(middle) and gone.has(first) and gone.has(last)
+  prove is_in_swap(middle, gone, stayed, 0)
+  prove stayed.count(place => is_in_swap(place, gone, stayed, 0)) > 0
 }
 
 // Lists each smallest set of fields that would explain the order, with the likelier first. This
@@ -172,9 +185,11 @@ fn places(starts: [Int?]) -> List<Place> {
 fn swaps(starts: [Int?], moved: [Int], strays: Int) -> Int {
   gone = places(starts).filter(place => moved.has(place.field))
   stayed = places(starts).filter(place => not moved.has(place.field))
-  stayed.count(middle => {
-    gone.any(first => gone.any(last => is_swap(first, middle, last, stayed, strays)))
-  })
+  stayed.count(middle => is_in_swap(middle, gone, stayed, strays))
+}
+
+fn is_in_swap(middle: Place, gone: [Place], stayed: [Place], strays: Int) -> Bool {
+  gone.any(first => gone.any(last => is_swap(first, middle, last, stayed, strays)))
 }
 
 // Of the fields that stayed, `middle` has to be the only one between the two in the house order.
