@@ -6,7 +6,7 @@ import ../sources/invent { invent }
 import ../sources/skills { Skill }
 import ../sources/source { Source }
 import ./outcome { Outcome, outcome_of }
-import ./record { Record }
+import ./record { Record, Retest, is_due }
 
 // Why a source was chosen.
 pub type Purpose = fresh | retest | practice
@@ -54,14 +54,28 @@ pub data Drill { round: Round = first_round, record: Record = Record {} }
 pub Drill is Json
 
 pub fn Drill.write(edit self, answer: Str) {
+  claim identical(@record, old @record) and @round.stage == old @round.stage
+
   if @round.is_open() { @round.answer = answer }
 }
 
 pub fn Drill.hand_in(edit self) {
-  claim if old @round.stage != :writing { identical(@record, old @record) }
+  // An answer is counted when it's first handed in, and can't be handed in for the first time
+  // twice.
+  spec is_counted = old @round.stage == :writing and not (old @round).answer.is_blank()
+  claim if not is_counted { identical(@record, old @record) }
+  claim if is_counted {
+    @round.stage == :marked and @record.answered == old @record.answered + 1
+  }
+
+  claim if is_counted {
+    every retest: Retest {
+      @record.queue.has(retest) == is_due(retest, old @record.queue, (old @round).outcome())
+    }
+  }
 
   // With move_on's claim, this means that the very next source retests the first thing missed.
-  claim if old @round.stage == :writing and not (old @round).answer.is_blank() {
+  claim if is_counted {
     if (old @round).outcome().missed.first() is some(skill) {
       @record.queue.first()?.skill == skill
     }
@@ -77,6 +91,9 @@ pub fn Drill.hand_in(edit self) {
 }
 
 pub fn Drill.reopen(edit self) {
+  claim identical(@record, old @record)
+  claim (@round.stage == :writing) == (old @round.stage == :writing)
+
   if not @round.is_open() { @round.stage = :correcting }
 }
 

@@ -9,6 +9,10 @@ import ../sources/traps { Trap, traps_in }
 pub data Outcome { missed: List<Skill>, passed: List<Skill>, is_flawless: Bool }
 
 pub fn outcome_of(source: Source, marking: Marking) -> Outcome {
+  proved require every row in marking.rows {
+    row.part.fact is :name(_) or not row.marked.has(:names)
+  }
+
   claim every row in marking.rows {
     every fault in row.faults { result.missed.has(skill_behind(row, fault)) }
   }
@@ -20,14 +24,57 @@ pub fn outcome_of(source: Source, marking: Marking) -> Outcome {
   // Getting one author's name right doesn't make up for getting the other's wrong.
   claim every skill in result.passed { not result.missed.has(skill) }
 
+  // Nothing comes back but what went wrong.
+  claim every skill in result.missed {
+    marking.rows.any(row => row.faults.any(fault => skill_behind(row, fault) == skill))
+      or (skill is :avoid(trap) and marking.extras.any(extra => extra.trap == trap))
+  }
+
+  // A skill counts as got right just when the answer shows it, and never by being left untried.
+  claim every skill: Skill {
+    result.passed.has(skill) == (is_shown(skill, source, marking) and not result.missed.has(skill))
+  }
+
   in_rows = marking.rows.flat_map(row => row.faults.map(fault => skill_behind(row, fault)))
   in_extras = marking.extras.filter_map(extra => extra.trap.map(trap => Skill.avoid(trap)))
   missed = distinct((in_rows + in_extras).sorted_by(skill => Int(skill.strand())))
 
   avoided = traps_in(source.kind).filter(trap => was_avoided(trap, source, marking))
-  shown = marking.rows.flat_map(skills_shown) + avoided.map(trap => Skill.avoid(trap))
+  shown = marking.rows.flat_map(row => skills_shown(row)) + avoided.map(trap => Skill.avoid(trap))
+  prove every skill in shown { is_shown(skill, source, marking) }
+  prove every trap in avoided { shown.has(:avoid(trap)) }
+  prove every row in marking.rows {
+    every skill in skills_shown(row) { shown.has(skill) }
+  }
+
+  prove every skill: Skill {
+    if is_shown(skill, source, marking) { shown.has(skill) }
+  } by {
+    if marking.rows.first_where(row => is_shown_by(skill, row)) is some(row) {
+      prove skills_shown(row).has(skill)
+    }
+  }
+
   passed = distinct(shown).filter(skill => not missed.has(skill))
   Outcome { missed, passed, is_flawless: marking.is_flawless() }
+}
+
+spec fn is_shown(skill: Skill, source: Source, marking: Marking) -> Bool {
+  if skill is :avoid(trap) {
+    traps_in(source.kind).has(trap) and was_avoided(trap, source, marking)
+  } else {
+    marking.rows.any(row => is_shown_by(skill, row))
+  }
+}
+
+spec fn is_shown_by(skill: Skill, row: Row) -> Bool {
+  match skill {
+    :find(field) => row.part.field == field and row.passes(:facts)
+    :order(field) => row.part.field == field and row.passes(:order)
+    :punctuate(field) => row.part.field == field and row.passes(:punctuation)
+    :name(case) => row.part.fact is :name(name) and name.case == case and row.passes(:names)
+    :avoid(_) => false
+  }
 }
 
 // Someone who took the reprint date can find a year, so it's that distinction that they missed.
@@ -45,6 +92,9 @@ fn skill_in(row: Row, strand: Strand) -> Skill {
 }
 
 fn skills_shown(row: Row) -> List<Skill> {
+  proved require row.part.fact is :name(_) or not row.marked.has(:names)
+  claim every skill: Skill { result.has(skill) == is_shown_by(skill, row) }
+
   Strand.all.filter(strand => row.passes(strand)).map(strand => skill_in(row, strand))
 }
 

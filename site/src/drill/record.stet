@@ -40,6 +40,8 @@ pub fn Record.add(edit self, outcome: Outcome) {
     outcome.missed.has(retest.skill) or (old self).is_owed(retest.skill)
   }
 
+  claim every retest: Retest { @queue.has(retest) == is_due(retest, old @queue, outcome) }
+
   @queue = requeued(@queue, outcome)
   for skill in outcome.missed { count(edit @tallies, Tally { skill, missed: 1 }) }
   for skill in outcome.passed { count(edit @tallies, Tally { skill, right: 1 }) }
@@ -47,6 +49,55 @@ pub fn Record.add(edit self, outcome: Outcome) {
   @answered += 1
   if outcome.is_flawless { @flawless += 1 }
   @streak = if outcome.is_flawless { @streak + 1 } else { 0 }
+}
+
+// Whether the retest is waiting after an answer. A miss starts the count again, the first right
+// answer counts and the second clears it, and an answer that doesn't use the skill changes nothing.
+pub spec fn is_due(retest: Retest, before: [Retest], outcome: Outcome) -> Bool {
+  if outcome.missed.has(retest.skill) { return retest.passes == 0 }
+  if not outcome.passed.has(retest.skill) { return before.has(retest) }
+  retest.passes < 2
+    and before.any(it => it.skill == retest.skill and it.passes + 1 == retest.passes)
+}
+
+// How often the skill has been got right since it was last missed, or none if it never was.
+spec fn passes_since_miss(skill: Skill, history: [Outcome]) -> Int? {
+  claim if result is some(passes) { 0 <= passes <= history.size }
+
+  latest = try history.last()
+  if latest.missed.has(skill) { return 0 }
+  passes = try passes_since_miss(skill, history[..history.size - 1])
+  if latest.passed.has(skill) { passes + 1 } else { passes }
+}
+
+// The record of a student who has given these answers. It's here to state the rule over any
+// history.
+pub fn Record.after(history: [Outcome]) -> Record {
+  // A skill is waiting from when it's missed until it has been got right twice with no miss
+  // between.
+  claim every skill: Skill {
+    result.is_owed(skill) == (passes_since_miss(skill, history) is some(passes) and passes < 2)
+  }
+
+  // The count that's shown beside it is true.
+  claim every retest in result.queue { passes_since_miss(retest.skill, history) == retest.passes }
+
+  var record = Record {}
+  for at, outcome in history {
+    invariant every retest in record.queue {
+      retest.passes < 2 and passes_since_miss(retest.skill, history[..at]) == retest.passes
+    }
+
+    invariant every skill: Skill {
+      if passes_since_miss(skill, history[..at]) is some(passes) and passes < 2 {
+        record.queue.has(Retest { skill, passes })
+      }
+    }
+
+    record.add(outcome)
+  }
+
+  record
 }
 
 // What was just missed goes to the front, and what was just passed to the back, so that the skills

@@ -27,3 +27,40 @@ test "a new mistake goes first, and a pass lets the others have their turn" {
   record.answer(passed: [pages])
   expect record.queue.map(it => it.skill) == [reprint, pages]
 }
+
+type Showing = untried | right | wrong
+
+const three_skills: List<Skill> = [reprint, pages, :find(:year)]
+
+fn outcome_from(answer: [Showing; 3]) -> Outcome {
+  missed = three_skills.filter(skill => showing(answer, skill) == :wrong)
+  passed = three_skills.filter(skill => showing(answer, skill) == :right)
+  Outcome { missed, passed, is_flawless: missed.is_empty() }
+}
+
+fn showing(answer: [Showing; 3], skill: Skill) -> Showing {
+  answer[three_skills.find(skill) else panic("it's one of the three")]
+}
+
+test "the record agrees with a plain reading of the answers" (answers: List<[Showing; 3]>) {
+  record = Record.after(answers.map(outcome_from))
+  for skill in three_skills {
+    tries = answers.map(answer => showing(answer, skill)).filter(it => it != :untried)
+    waiting: List<Int> = match tries {
+      [.., :wrong] => [0]
+      [.., :wrong, :right] => [1]
+      else => []
+    }
+
+    expect record.queue.filter(it => it.skill == skill).map(it => it.passes) == waiting
+
+    counts = record.tallies.filter(it => it.skill == skill).map(it => (it.right, it.missed))
+    right = tries.count(it => it == :right)
+    expect counts == if tries.is_empty() { [] } else { [(right, tries.size - right)] }
+  }
+
+  expect record.answered == answers.size
+  expect record.flawless == answers.count(answer => not answer.has(:wrong))
+  expect record.streak
+    == answers.size - 1 - (answers.find_last_where(answer => answer.has(:wrong)) else -1)
+}

@@ -48,6 +48,7 @@ pub fn Marking.is_flawless(self) -> Bool { Strand.all.all(strand => @mistakes_in
 
 pub fn mark(source: Source, answer: Str) -> Marking {
   claim result.rows.map(row => row.part) == source.reference()
+  claim every row in result.rows { row.part.fact is :name(_) or not row.marked.has(:names) }
 
   // A right fact is never called missing or wrong, wherever it is and however it's punctuated.
   claim every row in result.rows {
@@ -91,6 +92,7 @@ pub fn mark(source: Source, answer: Str) -> Marking {
 
 fn mark_field(alignment: Alignment, moved: [Int], field: Int) -> Row {
   claim result.part == alignment.parts[field]
+  claim result.part.fact is :name(_) or not result.marked.has(:names)
   claim result.span?.start == alignment.spots[field]?.span.start
   claim if alignment.spots[field] is some(spot) and spot.choice == :right {
     not result.fails(:facts)
