@@ -5,7 +5,7 @@ import ../sources/source { Source }
 import ../sources/traps { Trap }
 import ./align { align }
 import ./alignment { Alignment, Extra, Spot, is_written }
-import ./order { is_in_order, is_only_swap, misplaced }
+import ./order { are_crossed, is_in_order, is_only_move, is_only_swap, misplaced }
 import ./punctuation { Punctuation }
 import ./words { Span, Typed, split }
 import ./written_names { NameSlip, slip }
@@ -67,6 +67,26 @@ pub fn mark(source: Source, answer: Str) -> Marking {
     if is_in_order(starts, [field], 0, Int.min_value()) { result.mistakes_in(:order) <= 1 }
   }
 
+  // However many have moved, no fewer mistakes would explain the order.
+  claim every moved: List<Int> {
+    if is_in_order(starts, moved, 0, Int.min_value()) { result.mistakes_in(:order) <= moved.size }
+  }
+
+  // The one fact that moved is the one to be blamed.
+  claim every mover: Int {
+    if is_only_move(starts, mover) {
+      every i, row in result.rows { row.fails(:order) == (i == mover) }
+    }
+  }
+
+  // A fact is blamed only if it crosses one that isn't, and of two that cross, one is always
+  // blamed.
+  claim every i, row in result.rows {
+    row.fails(:order) == any j in 0..starts.size {
+      are_crossed(starts, i, j) and not result.rows[j].fails(:order)
+    }
+  }
+
   // Two facts that changed places around a third are the ones to be blamed, and no other is.
   claim every first: Int, middle: Int, last: Int {
     if is_only_swap(starts, first, middle, last) {
@@ -83,11 +103,26 @@ pub fn mark(source: Source, answer: Str) -> Marking {
   prove rows.map(row => row.span?.start) == alignment.starts()
   prove every i in 0..rows.size { rows[i].fails(:order) == moved.has(i) }
   prove if moved.size > 0 { rows[moved[0]].fails(:order) }
-  prove if moved.size == 0 { rows.count(row => row.fails(:order)) == 0 }
-  prove if moved.size == 1 { rows[..moved[0]].count(row => row.fails(:order)) == 0 }
-  prove if moved.size == 1 { rows[moved[0] + 1..].count(row => row.fails(:order)) == 0 }
-  prove if moved.size <= 1 { rows.count(row => row.fails(:order)) <= 1 }
+  prove every i in moved {
+    any j in 0..rows.size {
+      are_crossed(alignment.starts(), i, j) and not rows[j].fails(:order)
+    }
+  }
+
+  proof blamed_are_few(rows, moved)
   Marking { typed: alignment.typed, rows, extras: alignment.extras }
+}
+
+proof fn blamed_are_few(rows: [Row], moved: [Int]) {
+  require every i, row in rows { row.fails(:order) == moved.has(i) }
+  claim rows.count(row => row.fails(:order)) <= moved.count(field => field < rows.size)
+
+  if rows.size > 0 {
+    spec last = rows.size - 1
+    blamed_are_few(rows[..last], moved)
+    prove moved.count(field => field < last) + Int(moved.has(last))
+      <= moved.count(field => field < rows.size)
+  }
 }
 
 fn mark_field(alignment: Alignment, moved: [Int], field: Int) -> Row {

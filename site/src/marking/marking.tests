@@ -55,9 +55,13 @@ test "any fact moved to any other place is one ordering mistake and nothing else
   var parts = source.reference()
   (size, start) = (parts.size, Int(from) % parts.size)
   part = parts.remove(start)
-  parts.insert((start + 1 + Int(by) % (size - 1)) % size, part)
+  end = (start + 1 + Int(by) % (size - 1)) % size
+  parts.insert(end, part)
   expect tally(source, parts.map(it => write([it])).join(" "))[..3] == [0, 0, 1]
   expect tally(source, write_with_spaces(parts)) == [0, 0, 1, 0]
+
+  blamed = if (end - start).abs() == 1 { max(1, min(start, end)) } else { start }
+  expect mark(source, write_with_spaces(parts)).rows[blamed].faults == [:misplaced]
 }
 
 // An author and an issue have no lead, so they need a space when they follow something else.

@@ -35,6 +35,21 @@ pub spec fn is_only_swap(starts: [Int?], first: Int, middle: Int, last: Int) -> 
     }
 }
 
+// Whether both fields are in the answer, the opposite way round from the house order.
+pub spec fn are_crossed(starts: [Int?], one: Int, other: Int) -> Bool {
+  starts.get(min(one, other)) is some(some(high))
+    and starts.get(max(one, other)) is some(some(low))
+    and low < high
+}
+
+// Whether `field` has moved past two facts or more, and nothing else has moved. Had it passed only
+// one, there'd be no telling which of the two had moved.
+pub spec fn is_only_move(starts: [Int?], field: Int) -> Bool {
+  is_in_order(starts, [field], 0, Int.min_value()) and any one in 0..starts.size {
+    are_crossed(starts, field, one) and any other in 0..one { are_crossed(starts, field, other) }
+  }
+}
+
 // Returns the positions in `starts` of the fields that are out of place.
 pub fn misplaced(starts: [Int?]) -> List<Int> {
   claim every field in result { 0 <= field < starts.size and starts[field] is not none }
@@ -44,6 +59,23 @@ pub fn misplaced(starts: [Int?]) -> List<Int> {
   // However far a fact has moved, it costs one mistake.
   claim every field: Int {
     if is_in_order(starts, [field], 0, Int.min_value()) { result.size <= 1 }
+  }
+
+  // No shorter list would explain the order.
+  claim every other: List<Int> {
+    if is_in_order(starts, other, 0, Int.min_value()) { result.size <= other.size }
+  }
+
+  // The one fact that moved is the one to be blamed.
+  claim every mover: Int {
+    if is_only_move(starts, mover) {
+      every field: Int { result.has(field) == (field == mover) }
+    }
+  }
+
+  // A fact is never blamed if it's in order with all those that aren't.
+  claim every field in result {
+    any other in 0..starts.size { not result.has(other) and are_crossed(starts, field, other) }
   }
 
   // Two facts that changed places around a third are the ones to be blamed, and no other is.
@@ -67,7 +99,26 @@ pub fn misplaced(starts: [Int?]) -> List<Int> {
     swap_wins(starts, readings, best, first, middle, last)
   }
 
+  prove every at in 0..best.size {
+    any other in 0..starts.size { not best.has(other) and are_crossed(starts, best[at], other) }
+  } by {
+    blame_is_needed(starts, best, at)
+  }
+
   best
+}
+
+// If a blamed fact crossed none of those that stayed, a shorter list would explain the order.
+proof fn blame_is_needed(starts: [Int?], best: [Int], at: Int) {
+  require 0 <= at < best.size and is_in_order(starts, best, 0, Int.min_value())
+  require every start in starts {
+    if start is some(word) { Int.min_value() <= word }
+  }
+
+  require not is_in_order(starts, best.without(at), 0, Int.min_value())
+  claim any other in 0..starts.size { not best.has(other) and are_crossed(starts, best[at], other) }
+
+  prove every field in best { field == best[at] or best.without(at).has(field) }
 }
 
 // A reading that blames the middle fact has no swap in it, so it loses to the one that doesn't.
@@ -138,6 +189,12 @@ fn fewest_moves(starts: [Int?], from: Size, floor: Int) -> List<List<Int>> {
     if is_in_order(starts, [field], from, floor) { result[0].size <= 1 }
   }
 
+  claim every other: List<Int> {
+    if is_in_order(starts, other, from, floor) {
+      result[0].size <= other.count(field => from <= field)
+    }
+  }
+
   // Where two fields would explain the order, they're listed, unless fewer would do.
   claim every first: Int, last: Int {
     if first < last and is_in_order(starts, [first, last], from, floor) {
@@ -147,6 +204,11 @@ fn fewest_moves(starts: [Int?], from: Size, floor: Int) -> List<List<Int>> {
   }
 
   if from >= starts.size { return [[]] }
+  prove every other: List<Int> {
+    other.count(field => from + 1 <= field) + Int(other.has(from))
+      <= other.count(field => from <= field)
+  }
+
   start = starts[from] else return fewest_moves(starts, from + 1, floor)
 
   if_moved = fewest_moves(starts, from + 1, floor).map(moved => moved + [from])
