@@ -12,6 +12,8 @@ import ./traps { traps_in }
 // The same arguments always give the same source. There's one first author, so where `skills` has
 // several kinds of name, the earliest is the one that's tested.
 pub fn invent(kind: Kind, skills: [Skill], seed: Int) -> Source {
+  claim never panics
+  claim terminates
   claim result.kind == kind and result.is_complete()
   claim if skills.first() is some(skill) and skill.fits(kind) { skill.is_tested_by(result) }
   claim every skill in skills {

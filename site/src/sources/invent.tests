@@ -1,3 +1,5 @@
+import codec
+import sha256
 import ./source { Item }
 
 test "a source has all that its reference needs, and tests what it was asked to" (
@@ -37,4 +39,20 @@ test "sources vary, and an optional fact is only sometimes there" {
   expect 5 < books.count(book => book.prints(:wanted(:subtitle))) < 35
   expect 5 < books.count(book => book.prints(:decoy(:reprint_year))) < 35
   expect Set.of(books.map(book => book.reference()[0].fact.printed())).size > 30
+}
+
+fn fingerprint(kind: Kind) -> Text {
+  var printed = ""
+  for seed in 0..200 {
+    for item in invent(kind, [], seed).items() { printed.add("{item.fact.printed()}|") }
+  }
+
+  codec.hex(sha256.sha256(printed))[..12]
+}
+
+// A round is saved as its seed. If this fails, a student who is halfway through an answer would
+// come back to another source, so change these only on purpose.
+test "a seed gives the source that it always has" {
+  expect Kind.all.map(fingerprint)
+    == ["a960c52e1828", "e8497faeb4b7", "b99d9d1b935c", "5fbdd9efca62"]
 }
