@@ -27,14 +27,15 @@ pub data Round {
 
 pub Round is Json
 
-pub fn Round.source(self) -> Source { invent(@kind, @skills, @seed) }
+// Any round has a source, even one from a save that was edited by hand.
+pub fn Round.source(self) -> Source {
+  claim never panics
+  claim terminates
 
-// Like every claim, this says nothing about a call that panics.
-spec fn Round.tests(self, skill: Skill) -> Bool {
-  if @source() returns source {
-    if skill.is_tested_by(source) returns is_tested { is_tested }
-  }
+  invent(@kind, @skills, @seed)
 }
+
+spec fn Round.tests(self, skill: Skill) -> Bool { skill.is_tested_by(@source()) }
 
 pub fn Round.marking(self) -> Marking { mark(@source(), @answer) }
 
@@ -99,6 +100,8 @@ pub fn Drill.reopen(edit self) {
 
 // The next source retests the skill at the head of the queue, and as many others as it can.
 pub fn Drill.move_on(edit self, seed: Int) {
+  claim never panics
+  claim terminates
   claim identical(@record, old @record)
   claim if @record.queue.first() is some(retest) { @round.tests(retest.skill) }
 
@@ -107,6 +110,8 @@ pub fn Drill.move_on(edit self, seed: Int) {
 }
 
 pub fn Drill.practise(edit self, skill: Skill, seed: Int) {
+  claim never panics
+  claim terminates
   claim identical(@record, old @record) and @round.tests(skill)
 
   @start([skill], :practice, seed)

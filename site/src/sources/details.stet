@@ -1,7 +1,7 @@
 // Everything that one invented source might print, before it's laid out.
 import random { Rng }
 import ../house/names { Name, NameCase }
-import ./people { Crowd, pick, usual_case }
+import ./people { Crowd, most_people, pick, usual_case }
 import ./stock { Degree, Subject }
 
 pub data Details {
@@ -33,8 +33,17 @@ pub data Details {
   page_starts: List<Int>,
 }
 
+// What the layouts count on: three papers and their pages, and numbers that are safe to add to.
+pub spec fn Details.has_room(self) -> Bool {
+  @papers.size == 3
+    and @page_starts.size == 4
+    and @page_starts.all(page => page > 0)
+    and 0 < @year < 10_000
+}
+
 pub fn draw(edit rng: Rng, author_case: NameCase) -> Details {
-  claim result.author.case == author_case
+  claim never panics
+  claim result.author.case == author_case and result.has_room()
 
   var crowd = Crowd()
   subject = pick(edit rng, stock.subjects)
@@ -70,11 +79,18 @@ pub fn draw(edit rng: Rng, author_case: NameCase) -> Details {
 }
 
 fn anyone(edit rng: Rng, edit crowd: Crowd) -> Name {
+  proved require crowd.size() < most_people
+  claim never panics
+  claim crowd.size() == old crowd.size() + 1
+
   case = usual_case(edit rng)
   crowd.add(edit rng, case)
 }
 
 fn page_starts(edit rng: Rng) -> List<Int> {
+  claim never panics
+  claim result.size == 4 and result.all(page => page > 0)
+
   var starts = List<Int>(), page = rng.between(41, 160)
   for _ in 0..4 {
     starts.push(page)
