@@ -7,20 +7,30 @@ import ./alignment { Alignment }
 import ./order { misplaced }
 import ./search
 import ./words { Span, Typed, is_number }
-import ./written_names { is_misspelled, widen }
+import ./written_names { widen }
 
 pub fn align(source: Source, typed: Typed) -> Alignment {
   claim result.typed == typed and result.parts == source.reference()
 
   var alignment = Alignment(typed, source.reference())
+  widen_names(edit alignment)
   place_miscopies(edit alignment)
-  place_names(edit alignment)
+  place_misspelled_names(edit alignment)
   place_other_spellings(edit alignment)
   place_decoys(edit alignment, source)
   place_unknowns(edit alignment)
   for span in search.leftovers(alignment, false) { alignment.add_extra(span, none) }
 
   alignment
+}
+
+// This comes before the search for miscopies, which could take half of a name for part of a title.
+fn widen_names(edit alignment: Alignment) {
+  for i in 0..alignment.parts.size {
+    :name(name) = alignment.parts[i].fact else continue
+    spot = alignment.spots[i] else continue
+    alignment.stretch(i, widen(name, alignment.typed.words, alignment.free_words(), spot.span))
+  }
 }
 
 fn place_miscopies(edit alignment: Alignment) {
@@ -30,16 +40,10 @@ fn place_miscopies(edit alignment: Alignment) {
   }
 }
 
-fn place_names(edit alignment: Alignment) {
-  for i in 0..alignment.parts.size {
+fn place_misspelled_names(edit alignment: Alignment) {
+  for i in alignment.unplaced() {
     :name(name) = alignment.parts[i].fact else continue
-    words = alignment.typed.words
-    if alignment.spots[i] is some(spot) {
-      alignment.stretch(i, widen(name, words, alignment.free_words(), spot.span))
-    } else if search.find_name(alignment, name) is some(span) {
-      has_slip = is_misspelled(name, words[span.start..span.end])
-      alignment.place(i, span, if has_slip { :miscopied } else { :right })
-    }
+    if search.find_name(alignment, name) is some(span) { alignment.place(i, span, :miscopied) }
   }
 }
 

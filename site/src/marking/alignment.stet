@@ -1,8 +1,10 @@
 // Which words of an answer stand for which field. The searches in align.stet may guess as cleverly
 // as they like, since the claims here hold whatever they do.
+import text_search
 import ../house/style { Fact, Part }
 import ../sources/traps { Trap }
 import ./words { Span, Typed, find_run, has_run, keys_of }
+import ./written_names { find_mention, has_misspelling, is_mentioned, is_misspelled }
 
 // What the student put in a field. `unknown` is something that the source doesn't print.
 pub type Choice = right | miscopied | lured(Trap) | unknown
@@ -12,9 +14,13 @@ pub data Spot { span: Span, choice: Choice }
 // Words that belong to no field, and the distraction that they were copied from, if any.
 pub data Extra { span: Span, trap: Trap? }
 
-// Whether the answer has the fact's words together anywhere, whatever the punctuation.
+// Whether the answer has the fact's words together anywhere, whatever the punctuation. A person's
+// two names may also be in full, and either way round.
 pub spec fn is_written(fact: Fact, typed: Typed) -> Bool {
-  has_run(typed.keys(), keys_of(fact.cited()))
+  if has_run(typed.keys(), keys_of(fact.cited())) { return true }
+  :name(name) = fact else return false
+  (first, second) = (text_search.fold(name.first), text_search.fold(name.second))
+  has_run(typed.keys(), [first, second]) or has_run(typed.keys(), [second, first])
 }
 
 pub type Alignment {
@@ -30,16 +36,41 @@ pub type Alignment {
     if is_written(@parts[i].fact, @typed) { @spots[i] is some(spot) and spot.choice == :right }
   }
 
-// Starts with the facts that are written word for word.
+  // One word of a name is enough to find the person, and then only a misspelling makes it wrong.
+  claim every i in 0..@parts.size {
+    if @parts[i].fact is :name(name) and is_mentioned(name, @typed.keys()) {
+      @spots[i] is some(spot)
+        and (spot.choice == :right
+          or (spot.choice == :miscopied and has_misspelling(name, @typed.words)))
+    }
+  }
+
+// Starts with the facts that are written word for word, and the people who are mentioned.
 pub fn Alignment.new(typed: Typed, parts: [Part]) -> Alignment {
   claim result.typed == typed and result.parts == parts
 
-  spots = parts.map(part => exact_spot(part.fact, typed))
+  spots = parts.map(part => sure_spot(part.fact, typed))
   Alignment { typed, parts, spots, extras: [] }
 }
 
-fn exact_spot(fact: Fact, typed: Typed) -> Spot? {
-  Spot { span: try find_run(typed.keys(), keys_of(fact.cited())), choice: :right }
+fn sure_spot(fact: Fact, typed: Typed) -> Spot? {
+  claim (result is not none)
+    == (is_written(fact, typed) or (fact is :name(name) and is_mentioned(name, typed.keys())))
+  claim if result is some(spot) { spot.choice == :right }
+
+  if find_written(fact, typed) is some(span) { return Spot { span, choice: :right } }
+  :name(name) = fact else return none
+  Spot { span: try find_mention(name, typed.keys()), choice: :right }
+}
+
+fn find_written(fact: Fact, typed: Typed) -> Span? {
+  claim (result is not none) == is_written(fact, typed)
+
+  keys = typed.keys()
+  if find_run(keys, keys_of(fact.cited())) is some(span) { return span }
+  :name(name) = fact else return none
+  (first, second) = (text_search.fold(name.first), text_search.fold(name.second))
+  if find_run(keys, [first, second]) is some(span) { span } else { find_run(keys, [second, first]) }
 }
 
 // Gives a field its words, unless it has some already.
@@ -47,8 +78,17 @@ pub fn Alignment.place(edit self, field: Int, span: Span, choice: Choice) {
   if @spots[field] is none { @spots[field] = Spot { span, choice } }
 }
 
+// A name that was only mentioned may turn out to be misspelled in the words that it gains.
 pub fn Alignment.stretch(edit self, field: Int, span: Span) {
-  if edit @spots[field] is some(spot) { spot.span = span }
+  fact = @parts[field].fact
+  is_miscopied = fact is :name(name)
+    and is_misspelled(name, @typed.words[span.start..span.end])
+    and find_written(fact, @typed) is none
+
+  if edit @spots[field] is some(spot) {
+    spot.span = span
+    if is_miscopied { spot.choice = :miscopied }
+  }
 }
 
 pub fn Alignment.add_extra(edit self, span: Span, trap: Trap?) {

@@ -8,7 +8,7 @@ import ./alignment { Alignment, Extra, Spot, is_written }
 import ./order { are_crossed, is_in_order, is_only_move, is_only_swap, misplaced }
 import ./punctuation { Punctuation }
 import ./words { Span, Typed, split }
-import ./written_names { NameSlip, slip }
+import ./written_names { NameSlip, has_misspelling, is_mentioned, slip }
 
 pub type Fault =
   | missing
@@ -52,7 +52,17 @@ pub fn mark(source: Source, answer: Str) -> Marking {
 
   // A right fact is never called missing or wrong, wherever it is and however it's punctuated.
   claim every row in result.rows {
-    if is_written(row.part.fact, split(answer)) { not row.fails(:facts) }
+    if is_written(row.part.fact, split(answer)) { row.passes(:facts) }
+  }
+
+  // Nor is a name in any other form, so long as one word of it is there. It's marked by the rule
+  // for names, and it's only a mistake of fact if the answer misspells it.
+  claim every row in result.rows {
+    if row.part.fact is :name(name) and is_mentioned(name, split(answer).keys()) {
+      not row.faults.has(:missing)
+        and row.marked.has(:names)
+        and (row.passes(:facts) or has_misspelling(name, split(answer).words))
+    }
   }
 
   // A fact that's out of place isn't also called missing, or blamed for its punctuation.
@@ -127,11 +137,13 @@ proof fn blamed_are_few(rows: [Row], moved: [Int]) {
 
 fn mark_field(alignment: Alignment, moved: [Int], field: Int) -> Row {
   claim result.part == alignment.parts[field]
-  claim result.part.fact is :name(_) or not result.marked.has(:names)
+  claim result.marked.has(:names)
+    == (result.part.fact is :name(_)
+      and alignment.spots[field]?.choice is some(:right | :miscopied))
   claim result.span?.start == alignment.spots[field]?.span.start
-  claim if alignment.spots[field] is some(spot) and spot.choice == :right {
-    not result.fails(:facts)
-  }
+  claim result.faults.has(:missing) == (alignment.spots[field] is none)
+  claim result.marked.has(:facts)
+  claim result.passes(:facts) == (alignment.spots[field]?.choice == :right)
 
   claim result.fails(:order) == (moved.has(field) and alignment.spots[field] is not none)
   claim if result.fails(:order) {

@@ -125,6 +125,64 @@ test "a name that's cited as another kind is one mistake, in names" (
   expect tally(source, write(parts)) == [0, if stated.kind == guessed.kind { 0 } else { 1 }, 0, 0]
 }
 
+test "a name in another form isn't swallowed by a miscopied fact beside it" {
+  article = samples.source(:article)
+  answer = "Tigist Bekele (2015). “Silver Thalers”. Red Sea Historical Quarterly, 12(3), pp. 41–59."
+  rows = mark(article, answer.replace("Sea", "Sea N. Kamau")).rows
+  expect rows[1].faults == [:name(:family_not_first), :misplaced]
+}
+
+test "a word that's nearly part of a name doesn't hide the name itself" {
+  answer = samples.book.replace("Kamau, N.", "Nora Kamau")
+  marking = mark(samples.source(:book), "Nor {answer}")
+  expect marking.rows[1].faults == [:name(:family_not_first)]
+  expect marking.extras.map(extra => marking.typed.text(extra.span)) == ["Nor"]
+}
+
+fn forms_of(name: Name) -> List<Text> {
+  [(name.first, name.second), (name.second, name.first)].flat_map(((one, other)) => [
+    "{one} {other}",
+    "{one}, {other}",
+    "{one}, {other.first_chars(1)}.",
+    "{one.first_chars(1)}. {other}",
+    one,
+  ]) + [name.printed()]
+}
+
+test "a name is the right fact in any form, even in place of any word of another fact" (
+  kind: Kind,
+  seed: u32,
+  which: u8,
+  at: u8,
+) {
+  source = invent(kind, [], seed)
+  for field, part in source.reference() {
+    :name(name) = part.fact else continue
+    var others = source.reference()
+    _ = others.remove(field)
+    var words = write(others).split(' ').map(word => Text(word))
+    forms = forms_of(name)
+    replaced = Int(at) % words.size
+    words[replaced] = forms[Int(which) % forms.size]
+    row = mark(source, words.join(" ")).rows[field]
+    expect row.passes(:facts) and row.marked.has(:names)
+  }
+}
+
+test "a name in another form costs one mistake under names, and nothing else" (
+  kind: Kind,
+  seed: u32,
+  which: u8,
+) {
+  source = invent(kind, [], seed)
+  for part in source.reference() {
+    :name(name) = part.fact else continue
+    forms = forms_of(name).filter(form => form != name.cited())
+    answer = write(source.reference()).replace(name.cited(), forms[Int(which) % forms.size])
+    expect tally(source, answer) == [0, 1, 0, 0]
+  }
+}
+
 test "any text at all can be marked" (kind: Kind, answer: Text) {
   source = samples.source(kind)
   expect mark(source, answer).rows.size == source.reference().size

@@ -96,11 +96,20 @@ pub fn find_run(keys: [Text], run: [Text]) -> Span? {
 // How many letters have to be added, dropped or changed to turn one text into the other. Swapping
 // two neighbours counts as one.
 pub fn distance(one: Str, other: Str) -> Int {
+  claim never panics
+
   (a, b) = (one.char_list(), other.char_list())
   var rows = [List.filled_by(b.size + 1, j => j)].list()
   for i in 1..=a.size {
+    invariant rows.size == i
+    invariant every done in rows {
+      done.size == b.size + 1 and done.all(slips => slips < i + b.size)
+    }
+
     var row: List<Int> = [i]
     for j in 1..=b.size {
+      invariant row.size == j and row.all(slips => slips <= i + b.size)
+
       change = if a[i - 1] == b[j - 1] { 0 } else { 1 }
       var least = min(rows[i - 1][j - 1] + change, min(rows[i - 1][j], row[j - 1]) + 1)
       if i > 1 and j > 1 and a[i - 1] == b[j - 2] and a[i - 2] == b[j - 1] {

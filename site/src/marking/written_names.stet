@@ -17,6 +17,21 @@ pub table NameSlip | advice: Str {
 
 fn keys(name: Name) -> List<Text> { name.explained().map(part => text_search.fold(part.0)) }
 
+// Whether a word of the name is anywhere among `typed`, correctly spelled.
+pub spec fn is_mentioned(name: Name, typed: [Text]) -> Bool {
+  typed.has(text_search.fold(name.first))
+    or typed.has(text_search.fold(name.second))
+    or (name.grandfather is some(grandfather) and typed.has(text_search.fold(grandfather)))
+}
+
+pub fn find_mention(name: Name, typed: [Text]) -> Span? {
+  claim (result is not none) == is_mentioned(name, typed)
+
+  wanted = keys(name)
+  start = try typed.find_where(key => wanted.has(key))
+  Span { start, end: start + 1 }
+}
+
 // The word of the name that `key` spells, or nearly spells.
 pub fn meant_word(name: Name, key: Str) -> Text? {
   keys(name).first_where(word => distance(word, key) <= if word.size >= 8 { 2 } else { 1 })
@@ -26,8 +41,16 @@ fn respelled(name: Name, words: [Word]) -> List<Text> {
   words.map(word => meant_word(name, word.key) else word.key)
 }
 
+pub spec fn has_misspelling(name: Name, words: [Word]) -> Bool {
+  any word in words {
+    meant_word(name, word.key) is some(meant) and meant != word.key
+  }
+}
+
 pub fn is_misspelled(name: Name, words: [Word]) -> Bool {
-  respelled(name, words) != words.map(word => word.key)
+  claim result == has_misspelling(name, words)
+
+  words.any(word => meant_word(name, word.key) is some(meant) and meant != word.key)
 }
 
 // Stretches `core`, which has part of the name, over the free words beside it that have the rest.
