@@ -3,6 +3,7 @@
 import text_search
 import ../house/style { Fact, Part }
 import ../sources/traps { Trap }
+import ./spellings { other_spellings }
 import ./words { Span, Typed, find_run, has_run, keys_of }
 import ./written_names { find_mention, has_misspelling, is_mentioned, is_misspelled }
 
@@ -21,6 +22,16 @@ pub spec fn is_written(fact: Fact, typed: Typed) -> Bool {
   :name(name) = fact else return false
   (first, second) = (text_search.fold(name.first), text_search.fold(name.second))
   has_run(typed.keys(), [first, second]) or has_run(typed.keys(), [second, first])
+}
+
+// Whether the answer has the fact in any form that the house allows to count as the right fact.
+pub spec fn is_given(fact: Fact, typed: Typed) -> Bool {
+  is_written(fact, typed) or match fact {
+    :name(name) => is_mentioned(name, typed.keys())
+    :text(text) => any spelling in other_spellings(text) {
+      has_run(typed.keys(), keys_of(spelling))
+    }
+  }
 }
 
 pub type Alignment {
@@ -43,6 +54,11 @@ pub type Alignment {
         and (spot.choice == :right
           or (spot.choice == :miscopied and has_misspelling(name, @typed.words)))
     }
+  }
+
+  // No guess makes a fact right that the answer doesn't have.
+  claim every i in 0..@parts.size {
+    if @spots[i] is some(spot) and spot.choice == :right { is_given(@parts[i].fact, @typed) }
   }
 
 // Starts with the facts that are written word for word, and the people who are mentioned.
@@ -75,6 +91,9 @@ fn find_written(fact: Fact, typed: Typed) -> Span? {
 
 // Gives a field its words, unless it has some already.
 pub fn Alignment.place(edit self, field: Int, span: Span, choice: Choice) {
+  proved require 0 <= field < @parts.size
+  proved require choice != :right or is_given(@parts[field].fact, @typed)
+
   if @spots[field] is none { @spots[field] = Spot { span, choice } }
 }
 

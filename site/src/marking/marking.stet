@@ -4,7 +4,7 @@ import ../sources/skills { Strand }
 import ../sources/source { Source }
 import ../sources/traps { Trap }
 import ./align { align }
-import ./alignment { Alignment, Extra, Spot, is_written }
+import ./alignment { Alignment, Extra, Spot, is_given, is_written }
 import ./order { are_crossed, is_in_order, is_only_move, is_only_swap, misplaced }
 import ./punctuation { Punctuation }
 import ./words { Span, Typed, split }
@@ -44,7 +44,11 @@ pub fn Marking.is_marked_for(self, strand: Strand) -> Bool {
   @rows.any(row => row.marked.has(strand))
 }
 
-pub fn Marking.is_flawless(self) -> Bool { Strand.all.all(strand => @mistakes_in(strand) == 0) }
+pub fn Marking.is_flawless(self) -> Bool {
+  claim result == (@extras.is_empty() and every row in @rows { row.faults.is_empty() })
+
+  Strand.all.all(strand => @mistakes_in(strand) == 0)
+}
 
 pub fn mark(source: Source, answer: Str) -> Marking {
   claim result.rows.map(row => row.part) == source.reference()
@@ -63,6 +67,15 @@ pub fn mark(source: Source, answer: Str) -> Marking {
         and row.marked.has(:names)
         and (row.passes(:facts) or has_misspelling(name, split(answer).words))
     }
+  }
+
+  // An answer that lacks a fact is marked for it.
+  claim every row in result.rows {
+    if not is_given(row.part.fact, split(answer)) { row.fails(:facts) }
+  }
+
+  claim if result.is_flawless() {
+    every part in source.reference() { is_given(part.fact, split(answer)) }
   }
 
   // A fact that's out of place isn't also called missing, or blamed for its punctuation.

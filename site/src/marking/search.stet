@@ -1,7 +1,8 @@
 // The ways to look for one fact among the words of an answer that are still free.
 import ../house/names { Name }
-import ./alignment { Alignment }
-import ./words { Span, distance, find_run, is_number, keys_of }
+import ./alignment { Alignment, is_given }
+import ./spellings { other_spellings }
+import ./words { Span, distance, find_run, has_run, is_number, keys_of }
 import ./written_names { meant_word, widen }
 
 // These words are part of a style and not of a fact, so a wrong one is a slip of punctuation.
@@ -10,29 +11,20 @@ const style_words: List<Text> = [
   "vol", "volume", "no", "number", "issue", "thesis", "dissertation", "unpublished",
 ]
 
-// These say the right thing, though not as the house does.
-fn other_spellings(text: Str) -> List<Text> {
-  match text {
-    "2nd" => ["second", "2"]
-    "3rd" => ["third", "3"]
-    "MA" => degree_spellings(text, "M.A.", "Master of Arts") + ["Master's", "Masters"]
-    "MSc" => degree_spellings(text, "M.Sc.", "Master of Science") + ["Master's", "Masters"]
-    "PhD" => degree_spellings(text, "Ph.D.", "Doctor of Philosophy") + ["Doctoral"]
-    else => []
-  }
-}
-
-// A title page prints the name and the letters side by side. Those come first, so that neither half
-// is found alone.
-fn degree_spellings(letters: Str, dotted: Str, name: Str) -> List<Text> {
-  ["{name} {letters}", "{letters} {name}", "{name} {dotted}", "{dotted} {name}", name, dotted]
-}
-
 pub fn find_text(alignment: Alignment, text: Str) -> Span? {
-  find_run(alignment.free_keys(), keys_of(text))
+  claim if result is not none { has_run(alignment.typed.keys(), keys_of(text)) }
+
+  // A blank would match a word that's been taken.
+  run = keys_of(text)
+  if run.has("") { return none }
+  span = try find_run(alignment.free_keys(), run)
+  prove alignment.typed.keys()[span.start..span.end] == run
+  span
 }
 
 pub fn find_other_spelling(alignment: Alignment, text: Str) -> Span? {
+  claim if result is not none { is_given(:text(text), alignment.typed) }
+
   other_spellings(text).filter_map(spelling => find_text(alignment, spelling)).first()
 }
 

@@ -1,5 +1,5 @@
 // The words that sources are invented from. No entry may be part of another that could be on the
-// same source, or an answer could be read two ways. A test in invent.tests looks for that.
+// same source, or an answer could be read two ways. A test in stock.tests tries every pair.
 
 pub const ethiopian_own_names: List<Text> = [
   "Abebe", "Birtukan", "Chaltu", "Dawit", "Eyob", "Fikru", "Girma", "Hiwot", "Kalkidan", "Lemlem",

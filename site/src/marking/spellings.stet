@@ -1,0 +1,19 @@
+// The other ways to write a fact that still count as the right fact.
+
+// These say the right thing, though not as the house does.
+pub fn other_spellings(text: Str) -> List<Text> {
+  match text {
+    "2nd" => ["second", "2"]
+    "3rd" => ["third", "3"]
+    "MA" => degree_spellings(text, "M.A.", "Master of Arts") + ["Master's", "Masters"]
+    "MSc" => degree_spellings(text, "M.Sc.", "Master of Science") + ["Master's", "Masters"]
+    "PhD" => degree_spellings(text, "Ph.D.", "Doctor of Philosophy") + ["Doctoral"]
+    else => []
+  }
+}
+
+// A title page prints the name and the letters side by side. Those come first, so that neither half
+// is found alone.
+fn degree_spellings(letters: Str, dotted: Str, name: Str) -> List<Text> {
+  ["{name} {letters}", "{letters} {name}", "{name} {dotted}", "{dotted} {name}", name, dotted]
+}
