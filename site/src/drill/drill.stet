@@ -39,7 +39,12 @@ spec fn Round.tests(self, skill: Skill) -> Bool { skill.is_tested_by(@source()) 
 
 pub fn Round.marking(self) -> Marking { mark(@source(), @answer) }
 
-pub fn Round.outcome(self) -> Outcome { outcome_of(@source(), @marking()) }
+pub fn Round.outcome(self) -> Outcome {
+  claim never panics except ["deep recursion"]
+  claim terminates
+
+  outcome_of(@source(), @marking())
+}
 
 pub fn Round.is_open(self) -> Bool { @stage is :writing | :correcting }
 

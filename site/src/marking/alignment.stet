@@ -41,6 +41,10 @@ pub type Alignment {
   pub readonly extras: List<Extra>,
 }
   claim @spots.size == @parts.size
+  claim every spot in @spots {
+    if spot is some(it) { it.span.fits(@typed.words.size) }
+  }
+  claim every extra in @extras { extra.span.fits(@typed.words.size) }
 
   // A fact that's written anywhere counts as right, wherever it is.
   claim every i in 0..@parts.size {
@@ -72,7 +76,7 @@ pub fn Alignment.new(typed: Typed, parts: [Part]) -> Alignment {
 fn sure_spot(fact: Fact, typed: Typed) -> Spot? {
   claim (result is not none)
     == (is_written(fact, typed) or (fact is :name(name) and is_mentioned(name, typed.keys())))
-  claim if result is some(spot) { spot.choice == :right }
+  claim if result is some(spot) { spot.choice == :right and spot.span.fits(typed.words.size) }
 
   if find_written(fact, typed) is some(span) { return Spot { span, choice: :right } }
   :name(name) = fact else return none
@@ -81,6 +85,7 @@ fn sure_spot(fact: Fact, typed: Typed) -> Spot? {
 
 fn find_written(fact: Fact, typed: Typed) -> Span? {
   claim (result is not none) == is_written(fact, typed)
+  claim if result is some(span) { span.fits(typed.words.size) }
 
   keys = typed.keys()
   if find_run(keys, keys_of(fact.cited())) is some(span) { return span }
@@ -91,7 +96,7 @@ fn find_written(fact: Fact, typed: Typed) -> Span? {
 
 // Gives a field its words, unless it has some already.
 pub fn Alignment.place(edit self, field: Int, span: Span, choice: Choice) {
-  proved require 0 <= field < @parts.size
+  proved require 0 <= field < @parts.size and span.fits(@typed.words.size)
   proved require choice != :right or is_given(@parts[field].fact, @typed)
 
   if @spots[field] is none { @spots[field] = Spot { span, choice } }
@@ -99,6 +104,8 @@ pub fn Alignment.place(edit self, field: Int, span: Span, choice: Choice) {
 
 // A name that was only mentioned may turn out to be misspelled in the words that it gains.
 pub fn Alignment.stretch(edit self, field: Int, span: Span) {
+  proved require 0 <= field < @parts.size and span.fits(@typed.words.size)
+
   fact = @parts[field].fact
   is_miscopied = fact is :name(name)
     and is_misspelled(name, @typed.words[span.start..span.end])
@@ -111,6 +118,8 @@ pub fn Alignment.stretch(edit self, field: Int, span: Span) {
 }
 
 pub fn Alignment.add_extra(edit self, span: Span, trap: Trap?) {
+  proved require span.fits(@typed.words.size)
+
   @extras.push(Extra { span, trap })
 }
 

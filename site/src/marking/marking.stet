@@ -51,6 +51,10 @@ pub fn Marking.is_flawless(self) -> Bool {
 }
 
 pub fn mark(source: Source, answer: Str) -> Marking {
+  // Any text can be marked. The one recursion goes a level deeper for each field, so eight at most.
+  claim never panics except ["deep recursion"]
+  claim terminates
+
   claim result.rows.map(row => row.part) == source.reference()
   claim every row in result.rows { row.part.fact is :name(_) or not row.marked.has(:names) }
 

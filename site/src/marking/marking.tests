@@ -7,6 +7,9 @@ import ../sources/invent { invent }
 import ../sources/layouts { lay_out }
 import ../sources/skills { Skill }
 import ../sources/stock
+import ./corrections { corrections }
+import ./highlights { highlight }
+import ./pieces { pieces }
 
 // The mistakes in facts, names, order and punctuation.
 fn tally(source: Source, answer: Str) -> List<Int> {
@@ -188,13 +191,23 @@ test "any text at all can be marked" (kind: Kind, answer: Text) {
   expect mark(source, answer).rows.size == source.reference().size
 }
 
-test "any jumble of a source's words can be marked" (kind: Kind, picks: List<(u8, u8)>) {
+test "any jumble of a source's words can be marked, and its marks can be shown" (
+  kind: Kind,
+  picks: List<(u8, u8)>,
+) {
   source = samples.source(kind)
   printed = source.lines().map(line => "{line.before} {line.item?.fact.printed() else ""} T. W")
   words = split(printed.join(" ")).words
   gaps: List<Text> = [" ", ", ", ". ", " (", ""]
   answer = picks.map(((word, gap)) => words[Int(word) % words.size].text + gaps[gap % 5]).join("")
-  expect mark(source, answer).rows.size == source.reference().size
+  marking = mark(source, answer)
+  expect marking.rows.size == source.reference().size
+  expect corrections(marking).size == Strand.all.sum(strand => marking.mistakes_in(strand))
+  expect pieces(marking).map(it => it.before + it.words + it.after).join("")
+    == marking.typed.between(0, marking.typed.words.size)
+
+  found = source.items().count(item => highlight(marking, item) == :found)
+  expect found == marking.rows.count(row => row.passes(:facts))
 }
 
 test "a lone fact has no order to get right" {

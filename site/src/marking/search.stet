@@ -12,6 +12,7 @@ const style_words: List<Text> = [
 ]
 
 pub fn find_text(alignment: Alignment, text: Str) -> Span? {
+  claim if result is some(span) { span.fits(alignment.typed.words.size) }
   claim if result is not none { has_run(alignment.typed.keys(), keys_of(text)) }
 
   // A blank would match a word that's been taken.
@@ -23,6 +24,7 @@ pub fn find_text(alignment: Alignment, text: Str) -> Span? {
 }
 
 pub fn find_other_spelling(alignment: Alignment, text: Str) -> Span? {
+  claim if result is some(span) { span.fits(alignment.typed.words.size) }
   claim if result is not none { is_given(:text(text), alignment.typed) }
 
   other_spellings(text).filter_map(spelling => find_text(alignment, spelling)).first()
@@ -30,6 +32,9 @@ pub fn find_other_spelling(alignment: Alignment, text: Str) -> Span? {
 
 // Stretches a fact over a longer spelling that it's part of, as "MA" is of "Master of Arts (MA)".
 pub fn with_longer_spelling(alignment: Alignment, fact: Span, text: Str) -> Span {
+  proved require fact.fits(alignment.typed.words.size)
+  claim result.fits(alignment.typed.words.size)
+
   spellings = other_spellings(text)
   if spellings.is_empty() { return fact }
 
@@ -41,6 +46,8 @@ pub fn with_longer_spelling(alignment: Alignment, fact: Span, text: Str) -> Span
 }
 
 pub fn find_name(alignment: Alignment, name: Name) -> Span? {
+  claim if result is some(span) { span.fits(alignment.typed.words.size) }
+
   start = try alignment.free_keys().find_where(key => meant_word(name, key) is not none)
   widen(name, alignment.typed.words, alignment.free_words(), Span { start, end: start + 1 })
 }
@@ -48,6 +55,8 @@ pub fn find_name(alignment: Alignment, name: Name) -> Span? {
 // Finds the closest copy that has at most a quarter of its letters wrong. A number or a short word
 // with one slip in it is another number or word, so those are left alone.
 pub fn find_miscopy(alignment: Alignment, text: Str) -> Span? {
+  claim if result is some(span) { span.fits(alignment.typed.words.size) }
+
   run = keys_of(text)
   target = run.join("")
   if is_number(text) or target.size < 5 { return none }
@@ -70,6 +79,9 @@ pub fn find_miscopy(alignment: Alignment, text: Str) -> Span? {
 
 // Stretches a copied fact over the words that were printed beside it, as in "Reprinted 2008".
 pub fn with_label(alignment: Alignment, fact: Span, label: Str) -> Span {
+  proved require fact.fits(alignment.typed.words.size)
+  claim result.fits(alignment.typed.words.size)
+
   (keys, label_keys) = (alignment.free_keys(), keys_of(label))
   var span = fact
   while span.start > 0 and label_keys.has(keys[span.start - 1]) { span.start -= 1 }
@@ -79,6 +91,8 @@ pub fn with_label(alignment: Alignment, fact: Span, label: Str) -> Span {
 
 // The runs of free words that say something. With `by_phrase`, punctuation ends a run too.
 pub fn leftovers(alignment: Alignment, by_phrase: Bool) -> List<Span> {
+  claim every span in result { span.fits(alignment.typed.words.size) }
+
   keys = alignment.free_keys()
   var runs = List<Span>()
   for at, word in alignment.typed.words {

@@ -13,7 +13,13 @@ pub data Span { start: Int, end: Int }
 
 pub fn Span.has(self, at: Int) -> Bool { @start <= at < @end }
 
+// Whether the span is one or more of `size` words.
+pub spec fn Span.fits(self, size: Int) -> Bool { 0 <= @start < @end <= size }
+
 pub fn split(answer: Str) -> Typed {
+  claim never panics
+  claim terminates
+
   var words = List<Word>(), gap = "", text = ""
   for c in with_single_spaces(answer).chars {
     if not text.is_empty() and not continues(text, c) {
@@ -79,13 +85,15 @@ pub fn Typed.between(self, from: Int, to: Int) -> Text {
 
 // Whether `keys` has the words of `run` together, anywhere in it.
 pub spec fn has_run(keys: [Text], run: [Text]) -> Bool {
-  any start in 0..=(keys.size - run.size) { keys[start..start + run.size] == run }
+  not run.is_empty()
+    and any start in 0..=(keys.size - run.size) { keys[start..start + run.size] == run }
 }
 
 pub fn find_run(keys: [Text], run: [Text]) -> Span? {
   claim (result is not none) == has_run(keys, run)
-  claim if result is some(span) { keys[span.start..span.end] == run }
+  claim if result is some(span) { span.fits(keys.size) and keys[span.start..span.end] == run }
 
+  if run.is_empty() { return none }
   for start in 0..=(keys.size - run.size) {
     if keys[start..start + run.size] == run { return Span { start, end: start + run.size } }
   }

@@ -23,6 +23,7 @@ test "splitting loses nothing that was typed" (answer: Text) {
 expect split("") == Typed { words: [], tail: "" }
 expect find_run(["a", "b", "c"], ["b", "c"]) == Span { start: 1, end: 3 }
 expect find_run(["a"], ["a", "b"]) is none
+expect find_run(["a"], []) is none
 
 expect [distance("haile", "haile"), distance("haile", "hiale"), distance("haile", "hale")]
   == [0, 1, 1]

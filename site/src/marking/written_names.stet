@@ -26,6 +26,7 @@ pub spec fn is_mentioned(name: Name, typed: [Text]) -> Bool {
 
 pub fn find_mention(name: Name, typed: [Text]) -> Span? {
   claim (result is not none) == is_mentioned(name, typed)
+  claim if result is some(span) { span.fits(typed.size) }
 
   wanted = keys(name)
   start = try typed.find_where(key => wanted.has(key))
@@ -55,6 +56,9 @@ pub fn is_misspelled(name: Name, words: [Word]) -> Bool {
 
 // Stretches `core`, which has part of the name, over the free words beside it that have the rest.
 pub fn widen(name: Name, words: [Word], is_free: [Bool], core: Span) -> Span {
+  proved require core.fits(words.size) and is_free.size == words.size
+  claim result.fits(words.size)
+
   var span = core
   while span.start > 0 and is_free[span.start - 1] {
     is_across_comma = words[span.start].gap.contains(",")

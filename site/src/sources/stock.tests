@@ -25,6 +25,7 @@ test "no entry, however it's spelled, is part of another that could be on the sa
     for i, text in texts {
       for spelling in other_spellings(text) + [text] {
         run = keys_of(spelling)
+        expect not run.is_empty()
         for j, other in keys { expect i == j or find_run(other, run) is none }
       }
     }
