@@ -8,7 +8,7 @@ import ./alignment { Alignment, Extra, Spot, is_given, is_written }
 import ./order { are_crossed, is_in_order, is_only_move, is_only_swap, misplaced }
 import ./punctuation { Punctuation }
 import ./words { Span, Typed, split }
-import ./written_names { NameSlip, has_misspelling, is_mentioned, slip }
+import ./written_names { NameSlip, follows_rule, has_misspelling, is_mentioned, slip }
 
 pub type Fault =
   | missing
@@ -50,13 +50,20 @@ pub fn Marking.is_flawless(self) -> Bool {
   Strand.all.all(strand => @mistakes_in(strand) == 0)
 }
 
+spec fn is_judged_by_kind(row: Row, typed: Typed) -> Bool {
+  :name(name) = row.part.fact else return false
+  span = row.span else return false
+  if not span.fits(typed.words.size) { return false }
+  words = typed.words[span.start..span.end]
+  has_misspelling(name, words) or row.fails(:names) == not follows_rule(name, words)
+}
+
 pub fn mark(source: Source, answer: Str) -> Marking {
   // Any text can be marked. The one recursion goes a level deeper for each field, so eight at most.
   claim never panics except ["deep recursion"]
   claim terminates
 
-  claim result.rows.map(row => row.part) == source.reference()
-  claim every row in result.rows { row.part.fact is :name(_) or not row.marked.has(:names) }
+  claim result.typed == split(answer) and result.rows.map(row => row.part) == source.reference()
 
   // A right fact is never called missing or wrong, wherever it is and however it's punctuated.
   claim every row in result.rows {
@@ -71,6 +78,11 @@ pub fn mark(source: Source, answer: Str) -> Marking {
         and row.marked.has(:names)
         and (row.passes(:facts) or has_misspelling(name, split(answer).words))
     }
+  }
+
+  // A name that's rightly spelled costs a mistake under names just when it breaks its kind's rule.
+  claim every row in result.rows {
+    if row.marked.has(:names) { is_judged_by_kind(row, result.typed) }
   }
 
   // An answer that lacks a fact is marked for it.
@@ -162,6 +174,7 @@ fn mark_field(alignment: Alignment, moved: [Int], field: Int) -> Row {
   claim result.marked.has(:facts)
   claim result.passes(:facts) == (alignment.spots[field]?.choice == :right)
 
+  claim if result.marked.has(:names) { is_judged_by_kind(result, alignment.typed) }
   claim result.fails(:order) == (moved.has(field) and alignment.spots[field] is not none)
   claim if result.fails(:order) {
     not result.faults.has(:missing) and not result.fails(:punctuation)

@@ -33,8 +33,11 @@ pub fn find_mention(name: Name, typed: [Text]) -> Span? {
   Span { start, end: start + 1 }
 }
 
-// The word of the name that `key` spells, or nearly spells.
+// The word of the name that `key` spells, or nearly spells. An exact spelling comes first, as for
+// Haile Hailu, and a lone letter is an initial, however short the name.
 pub fn meant_word(name: Name, key: Str) -> Text? {
+  if keys(name).has(key) { return key }
+  if key.char_count() <= 1 { return none }
   keys(name).first_where(word => distance(word, key) <= if word.size >= 8 { 2 } else { 1 })
 }
 
@@ -90,7 +93,22 @@ fn belongs(name: Name, words: [Word], span: Span, key: Str, is_across_comma: Boo
   not is_across_comma and unwritten.any(word => word.first_chars(1) == key)
 }
 
+// Whether the words are the name as its stated kind has it. The comma after a family name and the
+// full stop after an initial are left to punctuation.
+pub spec fn follows_rule(name: Name, words: [Word]) -> Bool {
+  [start, end] = words else return false
+  (first, second) = (text_search.fold(name.first), text_search.fold(name.second))
+  match name.kind() {
+    :ethiopian => start.key == first and end.key == second and not end.gap.contains(",")
+    :family_last => start.key == second and end.key == first.first_chars(1)
+    :family_first => start.key == first and end.key == second.first_chars(1)
+  }
+}
+
 pub fn slip(name: Name, words: [Word]) -> NameSlip? {
+  claim if follows_rule(name, words) { result is none }
+  claim if result is none { follows_rule(name, words) or has_misspelling(name, words) }
+
   written = respelled(name, words)
   has_comma = words[1..].any(word => word.gap.contains(","))
   (first, second) = (keys(name)[0], keys(name)[1])

@@ -42,6 +42,13 @@ test "a misspelling isn't a breach of the rule" {
   expect not is_misspelled(tigist, split("Bekele, T.").words)
 }
 
+test "a name whose words are nearly the same, or very short, is still taken as it's written" {
+  haile = Name { case: :ethiopian, first: "Haile", second: "Hailu" }
+  expect slip_in(haile, "Haile Hailu") is none and slip_in(haile, "Hailu Haile") == :father_first
+  expect not is_misspelled(haile, split("Haile Hailu").words)
+  expect slip_in(Name { case: :family_first, first: "Li", second: "Na" }, "Li, N.") is none
+}
+
 fn widened(name: Name, text: Str, at: Int) -> Text {
   typed = split(text)
   is_free = List.filled(typed.words.size, true)
