@@ -4,15 +4,23 @@ import ../house/style { Fact }
 import ../sources/source { Source }
 import ../sources/traps { Trap }
 import ./alignment { Alignment }
+import ./house_copy { is_house_copy }
 import ./order { misplaced }
 import ./search
-import ./words { Span, Typed, is_number }
+import ./words { Span, Typed, find_run, is_number, keys_of }
 import ./written_names { widen }
 
 pub fn align(source: Source, typed: Typed) -> Alignment {
   claim result.typed == typed and result.parts == source.reference()
+  claim every spans: List<Span> {
+    if is_house_copy(typed, result.parts, spans) {
+      result.is_at(spans) and result.extras.is_empty()
+    }
+  }
 
   var alignment = Alignment(typed, source.reference())
+  if is_word_for_word(alignment) { return alignment }
+
   widen_names(edit alignment)
   place_miscopies(edit alignment)
   place_misspelled_names(edit alignment)
@@ -22,6 +30,13 @@ pub fn align(source: Source, typed: Typed) -> Alignment {
   for span in search.leftovers(alignment, false) { alignment.add_extra(span, none) }
 
   alignment
+}
+
+// Then there's nothing to guess, and no search gets the chance to take "and" for an editor, Andy.
+fn is_word_for_word(alignment: Alignment) -> Bool {
+  keys = alignment.typed.keys()
+  search.has_only_style_words(alignment)
+    and alignment.parts.all(part => find_run(keys, keys_of(part.fact.cited())) is not none)
 }
 
 // This comes before the search for miscopies, which could take half of a name for part of a title.

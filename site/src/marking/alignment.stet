@@ -65,15 +65,27 @@ pub type Alignment {
     if @spots[i] is some(spot) and spot.choice == :right { is_given(@parts[i].fact, @typed) }
   }
 
+// Whether each field has the right fact, at its span.
+pub spec fn Alignment.is_at(self, spans: [Span]) -> Bool {
+  spans.size == @spots.size
+    and every i, span in spans { @spots[i] == Spot { span, choice: :right } }
+}
+
 // Starts with the facts that are written word for word, and the people who are mentioned.
 pub fn Alignment.new(typed: Typed, parts: [Part]) -> Alignment {
-  claim result.typed == typed and result.parts == parts
+  claim result.typed == typed and result.parts == parts and result.extras.is_empty()
+  claim every i, part in parts {
+    if find_run(typed.keys(), keys_of(part.fact.cited())) is some(span) {
+      result.spots[i] == Spot { span, choice: :right }
+    }
+  }
 
   spots = parts.map(part => sure_spot(part.fact, typed))
   Alignment { typed, parts, spots, extras: [] }
 }
 
 fn sure_spot(fact: Fact, typed: Typed) -> Spot? {
+  claim if find_run(typed.keys(), keys_of(fact.cited())) is some(span) { result?.span == span }
   claim (result is not none)
     == (is_written(fact, typed) or (fact is :name(name) and is_mentioned(name, typed.keys())))
   claim if result is some(spot) { spot.choice == :right and spot.span.fits(typed.words.size) }
@@ -84,6 +96,7 @@ fn sure_spot(fact: Fact, typed: Typed) -> Spot? {
 }
 
 fn find_written(fact: Fact, typed: Typed) -> Span? {
+  claim if find_run(typed.keys(), keys_of(fact.cited())) is some(span) { result == span }
   claim (result is not none) == is_written(fact, typed)
   claim if result is some(span) { span.fits(typed.words.size) }
 

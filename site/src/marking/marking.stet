@@ -5,6 +5,7 @@ import ../sources/source { Source }
 import ../sources/traps { Trap }
 import ./align { align }
 import ./alignment { Alignment, Extra, Spot, is_given, is_written }
+import ./house_copy { copy_is_in_order, is_house_copy }
 import ./order { are_crossed, is_in_order, is_only_move, is_only_swap, misplaced }
 import ./punctuation { Punctuation }
 import ./words { Span, Typed, split }
@@ -58,12 +59,26 @@ spec fn is_judged_by_kind(row: Row, typed: Typed) -> Bool {
   has_misspelling(name, words) or row.fails(:names) == not follows_rule(name, words)
 }
 
+spec fn crosses_unblamed(rows: [Row], field: Int) -> Bool {
+  opaque
+
+  starts = rows.map(row => row.span?.start)
+  any other in 0..rows.size {
+    are_crossed(starts, field, other) and not rows[other].fails(:order)
+  }
+}
+
 pub fn mark(source: Source, answer: Str) -> Marking {
   // Any text can be marked. The one recursion goes a level deeper for each field, so eight at most.
   claim never panics except ["deep recursion"]
   claim terminates
 
   claim result.typed == split(answer) and result.rows.map(row => row.part) == source.reference()
+
+  // The house reference is flawless.
+  claim every spans: List<Span> {
+    if is_house_copy(split(answer), source.reference(), spans) { result.is_flawless() }
+  }
 
   // A right fact is never called missing or wrong, wherever it is and however it's punctuated.
   claim every row in result.rows {
@@ -120,11 +135,7 @@ pub fn mark(source: Source, answer: Str) -> Marking {
 
   // A fact is blamed only if it crosses one that isn't, and of two that cross, one is always
   // blamed.
-  claim every i, row in result.rows {
-    row.fails(:order) == any j in 0..starts.size {
-      are_crossed(starts, i, j) and not result.rows[j].fails(:order)
-    }
-  }
+  claim every i, row in result.rows { row.fails(:order) == crosses_unblamed(result.rows, i) }
 
   // Two facts that changed places around a third are the ones to be blamed, and no other is.
   claim every first: Int, middle: Int, last: Int {
@@ -142,14 +153,31 @@ pub fn mark(source: Source, answer: Str) -> Marking {
   prove rows.map(row => row.span?.start) == alignment.starts()
   prove every i in 0..rows.size { rows[i].fails(:order) == moved.has(i) }
   prove if moved.size > 0 { rows[moved[0]].fails(:order) }
-  prove every i in moved {
-    any j in 0..rows.size {
-      are_crossed(alignment.starts(), i, j) and not rows[j].fails(:order)
+  proof blamed_are_crossed(rows, moved)
+  proof blamed_are_few(rows, moved)
+  prove every spans: List<Span> {
+    if is_house_copy(alignment.typed, alignment.parts, spans) {
+      alignment.extras.is_empty() and every row in rows { row.faults.is_empty() }
     }
+  } by {
+    prove alignment.is_at(spans)
+    copy_is_in_order(alignment.typed, alignment.parts, spans, alignment.starts())
+    prove moved.is_empty()
   }
 
-  proof blamed_are_few(rows, moved)
   Marking { typed: alignment.typed, rows, extras: alignment.extras }
+}
+
+proof fn blamed_are_crossed(rows: [Row], moved: [Int]) {
+  spec starts = rows.map(row => row.span?.start)
+
+  require every i, row in rows { row.fails(:order) == moved.has(i) }
+  require is_in_order(starts, moved, 0, Int.min_value())
+  require every field in moved {
+    any other in 0..starts.size { not moved.has(other) and are_crossed(starts, field, other) }
+  }
+
+  claim every i, row in rows { row.fails(:order) == crosses_unblamed(rows, i) }
 }
 
 proof fn blamed_are_few(rows: [Row], moved: [Int]) {
@@ -165,12 +193,21 @@ proof fn blamed_are_few(rows: [Row], moved: [Int]) {
 }
 
 fn mark_field(alignment: Alignment, moved: [Int], field: Int) -> Row {
+  proved require 0 <= field < alignment.parts.size
   claim result.part == alignment.parts[field]
   claim result.marked.has(:names)
     == (result.part.fact is :name(_)
       and alignment.spots[field]?.choice is some(:right | :miscopied))
   claim result.span?.start == alignment.spots[field]?.span.start
   claim result.faults.has(:missing) == (alignment.spots[field] is none)
+  claim every spans: List<Span> {
+    if is_house_copy(alignment.typed, alignment.parts, spans)
+        and alignment.is_at(spans)
+        and not moved.has(field) {
+      result.faults.is_empty()
+    }
+  }
+
   claim result.marked.has(:facts)
   claim result.passes(:facts) == (alignment.spots[field]?.choice == :right)
 

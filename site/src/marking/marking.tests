@@ -10,6 +10,7 @@ import ../sources/stock
 import ./corrections { corrections }
 import ./highlights { highlight }
 import ./pieces { pieces }
+import ./words { find_run, keys_of }
 
 // The mistakes in facts, names, order and punctuation.
 fn tally(source: Source, answer: Str) -> List<Int> {
@@ -46,6 +47,62 @@ test "the house reference is flawless, and passes in every strand" (kind: Kind, 
     expect row.passes(:facts) and row.passes(:order) and row.passes(:punctuation)
     expect row.passes(:names) == (row.part.fact is :name(_))
   }
+}
+
+// This is where the proof that the house reference is flawless stops, since it starts from words.
+test "the house reference splits into the words that the proof asks for" (
+  kind: Kind,
+  skills: List<Skill>,
+  seed: Int,
+) {
+  parts = invent(kind, skills, seed).reference()
+  for answer in [write(parts), write(parts).upper_ascii().replace("–", "-").replace(" ", "  ")] {
+    typed = split(answer)
+    spans = parts.filter_map(part => find_run(typed.keys(), keys_of(part.fact.cited())))
+    claim is_house_copy(typed, parts, spans)
+  }
+}
+
+type Slip = drop | insert | change
+
+// A model of what isn't marked, which shares nothing with the marker.
+fn as_marked(text: Str) -> Text {
+  text.lower_ascii()
+    .replace("“", "\"")
+    .replace("”", "\"")
+    .replace("–", "-")
+    .split(' ')
+    .filter(word => not word.is_empty())
+    .join(" ")
+}
+
+test "one character dropped, added or changed is a mistake, unless the style lets it pass" (
+  kind: Kind,
+  seed: u32,
+  at: u16,
+  pick: u8,
+  typo: Slip,
+) {
+  source = invent(kind, [], seed)
+  house = write(source.reference())
+  var chars = house.char_list()
+  typos = ` .,:;()"-'&qP2`.char_list()
+  (place, char) = (Int(at) % chars.size, typos[Int(pick) % typos.size])
+  match typo {
+    :drop => _ = chars.remove(place)
+    :insert => chars.insert(place, char)
+    :change => chars[place] = char
+  }
+
+  answer = chars.map(c => "{c}").join("")
+  expect mark(source, answer).is_flawless() == (as_marked(answer) == as_marked(house))
+}
+
+test "the style's own words aren't taken for a name that's nearly the same" {
+  var rng = random.new(0)
+  andy = Name { case: :family_last, first: "Andy", second: "Edna" }
+  book = lay_out(:book, Details { ..details.draw(edit rng, :ethiopian), overseer: andy })
+  expect mark(book, write(book.reference())).is_flawless()
 }
 
 test "any fact moved to any other place is one ordering mistake and nothing else" (

@@ -3,6 +3,7 @@
 import text_search
 import ../house/style { Part, ending }
 import ./alignment { Alignment }
+import ./house_copy { has_house_joint, is_copied }
 import ./words { Span, split }
 
 // `wrong` quotes the field with the joints that are at fault, as typed and as it should be.
@@ -18,7 +19,7 @@ fn Joint.closes(self) -> Bool { plain(@typed).starts_with(plain(@close)) }
 fn Joint.opens(self) -> Bool { plain(@typed).ends_with(plain(@open)) }
 
 // Neither the shape of quotation marks nor the length of a dash is marked, since keyboards differ.
-fn plain(text: Str) -> Text {
+pub fn plain(text: Str) -> Text {
   text_search.fold(text.replace("“", "\"").replace("”", "\"").replace("–", "-").replace("—", "-"))
 }
 
@@ -30,6 +31,15 @@ fn settled(alignment: Alignment, moved: [Int], field: Int) -> Span? {
 }
 
 fn joint(alignment: Alignment, moved: [Int], at: Int) -> Joint? {
+  proved require 0 <= at <= alignment.parts.size
+  claim every spans: List<Span> {
+    if result is some(it)
+        and alignment.is_at(spans)
+        and has_house_joint(alignment.typed, alignment.parts, spans, at) {
+      it.is_right()
+    }
+  }
+
   (parts, words) = (alignment.parts, alignment.typed.words)
   (is_first, is_last) = (at == 0, at == parts.size)
   from = if is_first { 0 } else { (try settled(alignment, moved, at - 1)).end }
@@ -45,7 +55,16 @@ fn joint(alignment: Alignment, moved: [Int], at: Int) -> Joint? {
 // `has_house_words` is false if the field's words are wrong already, and then only the marks round
 // them are looked at.
 pub fn mark(alignment: Alignment, moved: [Int], field: Int, has_house_words: Bool) -> Punctuation {
+  proved require 0 <= field < alignment.parts.size
   claim if moved.has(field) { result == :unmarked }
+  claim every spans: List<Span> {
+    if alignment.is_at(spans)
+        and is_copied(alignment.typed, alignment.parts[field], spans[field])
+        and has_house_joint(alignment.typed, alignment.parts, spans, field)
+        and has_house_joint(alignment.typed, alignment.parts, spans, field + 1) {
+      result is not :wrong(_, _)
+    }
+  }
 
   if moved.has(field) { return :unmarked }
   spot = alignment.spots[field] else return :unmarked

@@ -6,7 +6,7 @@ import ./words { Span, distance, find_run, has_run, is_number, keys_of }
 import ./written_names { meant_word, widen }
 
 // These words are part of a style and not of a fact, so a wrong one is a slip of punctuation.
-const style_words: List<Text> = [
+pub const style_words: List<Text> = [
   "and", "in", "ed", "eds", "edn", "edition", "editor", "edited", "by", "p", "pp", "page", "pages",
   "vol", "volume", "no", "number", "issue", "thesis", "dissertation", "unpublished",
 ]
@@ -87,6 +87,11 @@ pub fn with_label(alignment: Alignment, fact: Span, label: Str) -> Span {
   while span.start > 0 and label_keys.has(keys[span.start - 1]) { span.start -= 1 }
   while span.end < keys.size and label_keys.has(keys[span.end]) { span.end += 1 }
   trimmed(keys, span) else fact
+}
+
+// Whether the words that are still free could all be part of the style.
+pub fn has_only_style_words(alignment: Alignment) -> Bool {
+  alignment.free_keys().all(key => key.is_empty() or style_words.has(key))
 }
 
 // The runs of free words that say something. With `by_phrase`, punctuation ends a run too.
