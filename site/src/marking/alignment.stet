@@ -1,6 +1,7 @@
 // Which words of an answer stand for which field. The searches in align.stet may guess as cleverly
 // as they like, since the claims here hold whatever they do.
 import text_search
+import ../house/names { Name }
 import ../house/style { Fact, Part }
 import ../sources/traps { Trap }
 import ./spellings { other_spellings }
@@ -90,21 +91,20 @@ fn sure_spot(fact: Fact, typed: Typed) -> Spot? {
     == (is_written(fact, typed) or (fact is :name(name) and is_mentioned(name, typed.keys())))
   claim if result is some(spot) { spot.choice == :right and spot.span.fits(typed.words.size) }
 
-  if find_written(fact, typed) is some(span) { return Spot { span, choice: :right } }
+  keys = typed.keys()
+  if find_run(keys, keys_of(fact.cited())) is some(span) { return Spot { span, choice: :right } }
   :name(name) = fact else return none
-  Spot { span: try find_mention(name, typed.keys()), choice: :right }
+  Spot { span: try find_mention(name, keys), choice: :right }
 }
 
-fn find_written(fact: Fact, typed: Typed) -> Span? {
-  claim if find_run(typed.keys(), keys_of(fact.cited())) is some(span) { result == span }
-  claim (result is not none) == is_written(fact, typed)
-  claim if result is some(span) { span.fits(typed.words.size) }
+fn is_written_out(name: Name, typed: Typed) -> Bool {
+  claim result == is_written(:name(name), typed)
 
   keys = typed.keys()
-  if find_run(keys, keys_of(fact.cited())) is some(span) { return span }
-  :name(name) = fact else return none
   (first, second) = (text_search.fold(name.first), text_search.fold(name.second))
-  if find_run(keys, [first, second]) is some(span) { span } else { find_run(keys, [second, first]) }
+  find_run(keys, keys_of(name.cited())) is not none
+    or find_run(keys, [first, second]) is not none
+    or find_run(keys, [second, first]) is not none
 }
 
 // Gives a field its words, unless it has some already.
@@ -122,7 +122,7 @@ pub fn Alignment.stretch(edit self, field: Int, span: Span) {
   fact = @parts[field].fact
   is_miscopied = fact is :name(name)
     and is_misspelled(name, @typed.words[span.start..span.end])
-    and find_written(fact, @typed) is none
+    and not is_written_out(name, @typed)
 
   if edit @spots[field] is some(spot) {
     spot.span = span

@@ -199,6 +199,13 @@ test "a word that's nearly part of a name doesn't hide the name itself" {
   expect marking.extras.map(extra => marking.typed.text(extra.span)) == ["Nor"]
 }
 
+test "an author who's given as the editor too is still taken where they first appear" {
+  answer =
+    samples.chapter.replace("Tigist Bekele", "Bekele, T.").replace("Kamau, N.", "Bekele, Tigist")
+  rows = mark(samples.source(:chapter), answer).rows
+  expect rows[0].faults == [:name(:father_first)] and rows[3].faults == [:unknown]
+}
+
 fn forms_of(name: Name) -> List<Text> {
   [(name.first, name.second), (name.second, name.first)].flat_map(((one, other)) => [
     "{one} {other}",
