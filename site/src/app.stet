@@ -7,6 +7,9 @@ import ./views/drill_screen { DrillScreen }
 import ./views/guide { Guide }
 import ./views/progress { Progress }
 
+// No screen throws a student's progress away without asking.
+claim before session.start_over() { dialog.confirm returned true }
+
 table Screen | label: Str {
   drill      | "Drill"
   guide      | "House style"

@@ -127,3 +127,7 @@ test "the notes, the labels and the retests all blame two facts that changed pla
   tab.click("Next source")
   expect tab.texts(css("#aims li")) == ["Where the title goes", "Where the publisher goes"]
 }
+
+test "an answer can be up to 600 characters long" {
+  expect open_tab("/").attribute(css("#answer"), "maxlength") == "600"
+}

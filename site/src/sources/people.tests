@@ -20,3 +20,23 @@ test "the stock has five people of any one case" {
   case = each(NameCase.all)
   for _ in 0..5 { expect crowd.add(edit rng, case).case == case }
 }
+
+fn spellings_of(case: NameCase) -> Set<Text> {
+  var rng = random.new(1), found = Set<Text>()
+  for _ in 0..300 {
+    var crowd = Crowd()
+    found.add(crowd.add(edit rng, case).printed())
+  }
+
+  found
+}
+
+test "a lookalike's spelling turns up under the other kind too" {
+  (lookalike, other) = each(
+    (NameCase.ethiopian_lookalike, NameCase.family_last),
+    (NameCase.family_lookalike, NameCase.ethiopian),
+  )
+  others = spellings_of(other)
+  expect lookalike.kind != other.kind
+  expect spellings_of(lookalike).keys().any(spelling => others.has(spelling))
+}

@@ -1,10 +1,16 @@
 import test_tabs { css }
+import ../sources/skills { Skill }
 import ../visits { open_at, round_of }
 
 with test_tabs
 
 test "every fact that the reference needs is on the screen, and every name's kind is stated" {
-  round = round_of(each(Kind.all), each(0..4))
+  kind = each(Kind.all)
+
+  // The last of these has every optional fact, and the others have whichever their seeds give.
+  everything = kind.fields().map(field => Skill.find(field))
+  seed = each(0..5)
+  round = round_of(kind, seed, skills: if seed == 4 { everything } else { [] })
   tab = open_at(round)
   for part in round.source().reference() {
     expect tab.is_visible(css(".leaf .fact", text: part.fact.printed()))
