@@ -9,10 +9,7 @@ import ../sources/traps { Trap, traps_in }
 pub data Outcome { missed: List<Skill>, passed: List<Skill>, is_flawless: Bool }
 
 pub fn outcome_of(source: Source, marking: Marking) -> Outcome {
-  proved require every row in marking.rows {
-    row.part.fact is :name(_) or not row.marked.has(:names)
-  }
-
+  proved require every row in marking.rows { is_name_if_marked_so(row) }
   claim every row in marking.rows {
     every fault in row.faults { result.missed.has(skill_behind(row, fault)) }
   }
@@ -38,25 +35,29 @@ pub fn outcome_of(source: Source, marking: Marking) -> Outcome {
   in_rows = marking.rows.flat_map(row => row.faults.map(fault => skill_behind(row, fault)))
   in_extras = marking.extras.filter_map(extra => extra.trap.map(trap => Skill.avoid(trap)))
   missed = distinct((in_rows + in_extras).sorted_by(skill => Int(skill.strand())))
+  passed = distinct(all_shown(source, marking)).filter(skill => not missed.has(skill))
+  Outcome { missed, passed, is_flawless: marking.is_flawless() }
+}
+
+fn all_shown(source: Source, marking: Marking) -> List<Skill> {
+  proved require every row in marking.rows { is_name_if_marked_so(row) }
+  claim every skill: Skill { result.has(skill) == is_shown(skill, source, marking) }
+
+  var shown = List<Skill>()
+  for at, row in marking.rows {
+    invariant every skill: Skill {
+      shown.has(skill) == marking.rows[..at].any(done => is_shown_by(skill, done))
+    }
+
+    shown.append(skills_shown(row))
+  }
 
   avoided = traps_in(source.kind).filter(trap => was_avoided(trap, source, marking))
-  shown = marking.rows.flat_map(row => skills_shown(row)) + avoided.map(trap => Skill.avoid(trap))
-  prove every skill in shown { is_shown(skill, source, marking) }
-  prove every trap in avoided { shown.has(:avoid(trap)) }
-  prove every row in marking.rows {
-    every skill in skills_shown(row) { shown.has(skill) }
-  }
+  shown + avoided.map(trap => Skill.avoid(trap))
+}
 
-  prove every skill: Skill {
-    if is_shown(skill, source, marking) { shown.has(skill) }
-  } by {
-    if marking.rows.first_where(row => is_shown_by(skill, row)) is some(row) {
-      prove skills_shown(row).has(skill)
-    }
-  }
-
-  passed = distinct(shown).filter(skill => not missed.has(skill))
-  Outcome { missed, passed, is_flawless: marking.is_flawless() }
+spec fn is_name_if_marked_so(row: Row) -> Bool {
+  row.part.fact is :name(_) or not row.marked.has(:names)
 }
 
 spec fn is_shown(skill: Skill, source: Source, marking: Marking) -> Bool {
@@ -68,6 +69,8 @@ spec fn is_shown(skill: Skill, source: Source, marking: Marking) -> Bool {
 }
 
 spec fn is_shown_by(skill: Skill, row: Row) -> Bool {
+  opaque
+
   match skill {
     :find(field) => row.part.field == field and row.passes(:facts)
     :order(field) => row.part.field == field and row.passes(:order)
@@ -92,7 +95,7 @@ fn skill_in(row: Row, strand: Strand) -> Skill {
 }
 
 fn skills_shown(row: Row) -> List<Skill> {
-  proved require row.part.fact is :name(_) or not row.marked.has(:names)
+  proved require is_name_if_marked_so(row)
   claim every skill: Skill { result.has(skill) == is_shown_by(skill, row) }
 
   Strand.all.filter(strand => row.passes(strand)).map(strand => skill_in(row, strand))
