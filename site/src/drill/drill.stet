@@ -66,8 +66,7 @@ pub fn Drill.write(edit self, answer: Str) {
 }
 
 pub fn Drill.hand_in(edit self) {
-  // An answer is counted when it's first handed in, and can't be handed in for the first time
-  // twice.
+  // An answer is counted once, when it's first handed in.
   spec is_counted = old @round.stage == :writing and not (old @round).answer.is_blank()
   claim if not is_counted { identical(@record, old @record) }
   claim if is_counted {

@@ -40,6 +40,7 @@ pub fn Record.add(edit self, outcome: Outcome) {
     outcome.missed.has(retest.skill) or (old self).is_owed(retest.skill)
   }
 
+  // Two right answers in a row clear a skill.
   claim every retest: Retest { @queue.has(retest) == is_due(retest, old @queue, outcome) }
 
   @queue = requeued(@queue, outcome)

@@ -51,6 +51,7 @@ pub fn Marking.is_flawless(self) -> Bool {
   Strand.all.all(strand => @mistakes_in(strand) == 0)
 }
 
+// Whether the row is a name that's misspelled, or else is faulted just if it breaks its rule.
 spec fn is_judged_by_kind(row: Row, typed: Typed) -> Bool {
   :name(name) = row.part.fact else return false
   span = row.span else return false
@@ -59,6 +60,7 @@ spec fn is_judged_by_kind(row: Row, typed: Typed) -> Bool {
   has_misspelling(name, words) or row.fails(:names) == not follows_rule(name, words)
 }
 
+// Whether the field is the wrong way round with one that isn't blamed for order.
 spec fn crosses_unblamed(rows: [Row], field: Int) -> Bool {
   opaque
 
@@ -148,13 +150,14 @@ pub fn mark(source: Source, answer: Str) -> Marking {
   moved = misplaced(alignment.starts())
   rows = List.filled_by(alignment.parts.size, i => mark_field(alignment, moved, i))
 
-  // The rows that fail for order are just those in `moved`, so its claims carry over to their
-  // count.
+  // The rows that fail for order are just those in `moved`, so its claims carry over to them.
   prove rows.map(row => row.span?.start) == alignment.starts()
   prove every i in 0..rows.size { rows[i].fails(:order) == moved.has(i) }
   prove if moved.size > 0 { rows[moved[0]].fails(:order) }
   proof blamed_are_crossed(rows, moved)
   proof blamed_are_few(rows, moved)
+
+  // In the house reference each fact is found in its own place, so none has moved.
   prove every spans: List<Span> {
     if is_house_copy(alignment.typed, alignment.parts, spans) {
       alignment.extras.is_empty() and every row in rows { row.faults.is_empty() }
@@ -184,22 +187,13 @@ proof fn blamed_are_few(rows: [Row], moved: [Int]) {
   require every i, row in rows { row.fails(:order) == moved.has(i) }
   claim rows.count(row => row.fails(:order)) <= moved.count(field => field < rows.size)
 
-  if rows.size > 0 {
-    spec last = rows.size - 1
-    blamed_are_few(rows[..last], moved)
-    prove moved.count(field => field < last) + Int(moved.has(last))
-      <= moved.count(field => field < rows.size)
-  }
+  if rows.size > 0 { blamed_are_few(rows[..rows.size - 1], moved) }
 }
 
 fn mark_field(alignment: Alignment, moved: [Int], field: Int) -> Row {
   proved require 0 <= field < alignment.parts.size
   claim result.part == alignment.parts[field]
-  claim result.marked.has(:names)
-    == (result.part.fact is :name(_)
-      and alignment.spots[field]?.choice is some(:right | :miscopied))
   claim result.span?.start == alignment.spots[field]?.span.start
-  claim result.faults.has(:missing) == (alignment.spots[field] is none)
   claim every spans: List<Span> {
     if is_house_copy(alignment.typed, alignment.parts, spans)
         and alignment.is_at(spans)
@@ -208,10 +202,14 @@ fn mark_field(alignment: Alignment, moved: [Int], field: Int) -> Row {
     }
   }
 
-  claim result.marked.has(:facts)
-  claim result.passes(:facts) == (alignment.spots[field]?.choice == :right)
+  spec choice = alignment.spots[field]?.choice
+  claim result.marked.has(:facts) and result.passes(:facts) == (choice == :right)
+  claim result.faults.has(:missing) == (choice is none)
 
+  claim result.marked.has(:names)
+    == (result.part.fact is :name(_) and choice is some(:right | :miscopied))
   claim if result.marked.has(:names) { is_judged_by_kind(result, alignment.typed) }
+
   claim result.fails(:order) == (moved.has(field) and alignment.spots[field] is not none)
   claim if result.fails(:order) {
     not result.faults.has(:missing) and not result.fails(:punctuation)

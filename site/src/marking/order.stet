@@ -117,8 +117,6 @@ proof fn blame_is_needed(starts: [Int?], best: [Int], at: Int) {
 
   require not is_in_order(starts, best.without(at), 0, Int.min_value())
   claim any other in 0..starts.size { not best.has(other) and are_crossed(starts, best[at], other) }
-
-  prove every field in best { field == best[at] or best.without(at).has(field) }
 }
 
 // A reading that blames the middle fact has no swap in it, so it loses to the one that doesn't.
@@ -204,6 +202,8 @@ fn fewest_moves(starts: [Int?], from: Size, floor: Int) -> List<List<Int>> {
   }
 
   if from >= starts.size { return [[]] }
+
+  // A list that blames this field is longer by one than it needs to be for the rest.
   prove every other: List<Int> {
     other.count(field => from + 1 <= field) + Int(other.has(from))
       <= other.count(field => from <= field)

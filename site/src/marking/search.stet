@@ -17,10 +17,7 @@ pub fn find_text(alignment: Alignment, text: Str) -> Span? {
 
   // A blank would match a word that's been taken.
   run = keys_of(text)
-  if run.has("") { return none }
-  span = try find_run(alignment.free_keys(), run)
-  prove alignment.typed.keys()[span.start..span.end] == run
-  span
+  if run.has("") { none } else { find_run(alignment.free_keys(), run) }
 }
 
 pub fn find_other_spelling(alignment: Alignment, text: Str) -> Span? {

@@ -109,7 +109,6 @@ pub fn distance(one: Str, other: Str) -> Int {
   (a, b) = (one.char_list(), other.char_list())
   var rows = [List.filled_by(b.size + 1, j => j)].list()
   for i in 1..=a.size {
-    invariant rows.size == i
     invariant every done in rows {
       done.size == b.size + 1 and done.all(slips => slips < i + b.size)
     }
