@@ -24,32 +24,43 @@ A grandfather's name is left out. Where a thesis gives its year in both calendar
 
 ## The rules that it keeps
 
-The proofs are about the rules' functions, for calls that return. What the page draws is only tested.
+The proofs are about the rules' functions. Those about marking start from the answer's words, so splitting text into words, and setting aside capitals and accents, is only tested. So is what the page draws and saves. No rule relies on a check at run time.
 
 **Every required fact appears on the displayed source.** There's no answer key: the reference is read off the source's printed lines.
-- *Proved:* every invented source prints all the facts that its kind needs, every part of the reference is one of its printed facts, and every name that it prints is among those for the slip.
-- *Tested:* that those facts and the names' kinds are on the screen, and that no fact on a source is part of another.
+- *Proved:* a source can be invented for any kind, skills and seed, and the stock never runs out. It prints all the facts that its kind needs, every part of the reference is one of its printed facts, and every name that it prints is among those for the slip.
+- *Tested:* that those facts and the names' kinds are on the screen, that no fact on a source is part of another, and that a saved seed keeps giving the same source.
+
+**The house reference is flawless, and an answer that lacks a fact is marked for it.**
+- *Proved:* an answer is flawless if each fact first appears in its own place, as the house cites it, with just the house's marks and words between. It has a mistake of fact for each fact whose words it doesn't have together, in any accepted spelling, and for each person of whose name it has no word. Any text can be marked without a panic or a hang, short of running out of memory or stack.
+- *Tested:* that an invented source's reference, once it's written out, is such an answer. Also that one wrong character spoils it, which spellings are accepted, and whether a mistake of fact is called missing, a miscopy, a distraction or something that isn't on the source.
 
 **A right fact in the wrong place is one ordering mistake, and is never also called missing.**
-- *Proved:* if a fact's words are together anywhere in the answer, it's never marked missing or wrong. A fact that's out of order isn't also marked missing, or blamed for punctuation. If the facts that were found are in order there's no ordering mistake, and if moving one of them would put them in order there's exactly one.
-- *Tested:* splitting an answer into words; recognising a rearranged name, another spelling, a miscopy or a distraction; that a wrong or absent fact is marked so; that several moves cost as few mistakes as possible; and the marking of punctuation.
+- *Proved:* if a fact's words are together anywhere in the answer, it's never marked missing or wrong. That includes a person's two names in full, either way round, as in "Nora Kamau" for "Kamau, N.". A name in any other form is never called missing if one word of it is rightly spelled, and is only a mistake of fact if the answer also has a misspelling of it. A fact that's out of order isn't also marked missing, or blamed for punctuation.
+- *Proved, of the facts that were found:* if they're in order there's no ordering mistake, and if moving one would put them in order there's exactly one. That one is the fact that moved, if it passed two others or more, and otherwise it's one of the two neighbours. However many have moved, the rest are in order, and blaming fewer wouldn't do.
+- *Tested:* where in the answer a fact is found; what counts as a misspelling; recognising another spelling, a miscopy or a distraction; which of two neighbours is blamed; and the marking of wrong punctuation.
 
 **When two facts change places around a third, and nothing else has moved, those two are blamed and retested, and no other.**
 - *Proved:* if that's the order of the facts that were found, those two are marked out of order and no other is, whichever facts are wrong or left out.
 - *Tested:* that the same two are blamed when another fact has moved as well, and that the notes, the labels, *Progress* and the retests follow the blame.
 
 **Names follow the house rule for their stated kind, without guessing from spelling.** The same spellings turn up under different kinds.
-- *Proved:* the form in which a name is cited depends on its stated kind alone. An Ethiopian name is the person's own name and then the father's, in full. Any other is the family name, a comma and an initial.
-- *Tested:* that an answer which uses another kind's form costs one mistake, under names.
+- *Proved:* the form in which a name is cited depends on its stated kind alone. An Ethiopian name is the person's own name and then the father's, in full. Any other is the family name, a comma and an initial. Where the words that are taken for a name are rightly spelled, they cost a mistake under names just when they aren't in that form, leaving a family name's comma and full stop to punctuation.
+- *Tested:* which words are taken for the name, that another kind's form costs nothing else, and which advice is given.
 
 **The sources that follow retest what was missed.**
-- *Proved:* every missed skill joins the queue, and none leaves it without being got right. The very next source tests the first one that was missed, and each later source tests the head of the queue. A source that you ask for with *Practise* tests that skill instead. Marking a corrected answer doesn't change the record.
-- *Tested:* tracing a mistake to its skill, that it takes two right answers to clear one, and that right answers empty the queue.
+- *Proved:* every missed skill joins the queue, and none leaves it without being got right. The very next source tests the first one that was missed, and each later source tests the head of the queue. A source that you ask for with *Practise* tests that skill instead. An answer is counted once, so correcting it or skipping a source doesn't change the record.
+- *Proved, over any run of answers:* a skill waits from when it's missed until it has been got right twice in a row. A miss starts the count again, and an answer that doesn't use the skill leaves the count alone. A field's or a name's skill is got right just when the answer was marked for it and made no such mistake.
+- *Tested:* tracing a mistake to its skill, when a distraction counts as passed over, that right answers empty the queue, and the figures on *Progress*.
+
+**Starting over asks first.**
+- *Proved:* it only happens after a yes in its dialog. That rests on Stet's experimental model of a page.
+- *Tested:* that progress outlasts a reload and is shared between tabs, and that a save that can't be read starts the drill afresh.
 
 ## Smaller rules
 
 - Capitals, accents, italics, repeated spaces, curly or straight double quotes, and the length of a dash aren't marked.
 - Words such as "and", "In", "pp." and "edn" count as punctuation. "Second" for "2nd" is the right fact with the wrong punctuation. So is a degree's full name, alone or on either side of its letters, as in "Master of Arts (MA)". Another degree's name is a mistake of fact.
+- A person is taken where their name first appears as the house cites it, or else where a word of it is first rightly spelled, even in the middle of a title. A grandfather's name is enough.
 - Punctuation isn't marked beside a fact that's missing, out of order or not on the source, or beside extra words.
 - As few facts are blamed as will explain the order. Where there's a choice, two that changed places are blamed, and not the one between them. If two neighbours change places, one of them is blamed.
 - A distraction or a miscopy can be out of order as well. A fact that isn't on the source is only recognised in its own place, so two facts that change places around it count as neighbours.
