@@ -24,14 +24,14 @@ A grandfather's name is left out. Where a thesis gives its year in both calendar
 
 ## The rules that it keeps
 
-The proofs are about the rules' functions. Those about marking start from the answer's words, so splitting text into words, and setting aside capitals and accents, is only tested. So is what the page draws and saves. No rule relies on a check at run time.
+The proofs are about the rules' functions, for calls that return. Inventing a source and marking an answer are proved to return, short of running out of memory or stack. Those about marking start from the answer's words, so splitting text into words, and setting aside capitals and accents, is only tested. So is what the page draws and saves. No rule relies on a check at run time.
 
 **Every required fact appears on the displayed source.** There's no answer key: the reference is read off the source's printed lines.
 - *Proved:* a source can be invented for any kind, skills and seed, and the stock never runs out. It prints all the facts that its kind needs, every part of the reference is one of its printed facts, and every name that it prints is among those for the slip.
 - *Tested:* that those facts and the names' kinds are on the screen, that no fact on a source is part of another, and that a saved seed keeps giving the same source.
 
 **The house reference is flawless, and an answer that lacks a fact is marked for it.**
-- *Proved:* an answer is flawless if each fact first appears in its own place, as the house cites it, with just the house's marks and words between. It has a mistake of fact for each fact whose words it doesn't have together, in any accepted spelling, and for each person of whose name it has no word. Any text can be marked without a panic or a hang, short of running out of memory or stack.
+- *Proved:* an answer is flawless if each fact first appears in its own place, as the house cites it, with just the house's marks and words between. Any answer costs a mistake of fact for each fact whose words it doesn't have together, in any accepted spelling, and for each person of whose name it has no word.
 - *Tested:* that an invented source's reference, once it's written out, is such an answer. Also that one wrong character spoils it, which spellings are accepted, and whether a mistake of fact is called missing, a miscopy, a distraction or something that isn't on the source.
 
 **A right fact in the wrong place is one ordering mistake, and is never also called missing.**
@@ -44,7 +44,7 @@ The proofs are about the rules' functions. Those about marking start from the an
 - *Tested:* that the same two are blamed when another fact has moved as well, and that the notes, the labels, *Progress* and the retests follow the blame.
 
 **Names follow the house rule for their stated kind, without guessing from spelling.** The same spellings turn up under different kinds.
-- *Proved:* the form in which a name is cited depends on its stated kind alone. An Ethiopian name is the person's own name and then the father's, in full. Any other is the family name, a comma and an initial. Where the words that are taken for a name are rightly spelled, they cost a mistake under names just when they aren't in that form, leaving a family name's comma and full stop to punctuation.
+- *Proved:* the form in which a name is cited depends on its stated kind alone. An Ethiopian name is the person's own name and then the father's, in full. Any other is the family name, a comma and an initial. Where the words that are taken for the right person's name are rightly spelled, they cost a mistake under names just when they aren't in that form, leaving a family name's comma and full stop to punctuation.
 - *Tested:* which words are taken for the name, that another kind's form costs nothing else, and which advice is given.
 
 **The sources that follow retest what was missed.**
