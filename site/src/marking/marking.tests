@@ -388,3 +388,15 @@ fn dotted(letters: Str) -> Text {
 
   "{text}."
 }
+
+test "an editor who's given as the author too is still in order as the editor" {
+  answer = samples.chapter.replace("Tigist Bekele", "Kamau, N.")
+  expect blame(answer) == ([1, 0, 0, 0], [])
+
+  rows = mark(samples.source(:chapter), answer).rows
+  expect rows[0].faults == [:unknown] and rows[3].faults == []
+}
+
+test "a book's title that's given for the chapter's too is one mistake of fact" {
+  expect blame(samples.chapter.replace("Tolls and Traders", "Salt Roads")) == ([1, 0, 0, 0], [])
+}
