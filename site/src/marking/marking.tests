@@ -400,3 +400,26 @@ test "an editor who's given as the author too is still in order as the editor" {
 test "a book's title that's given for the chapter's too is one mistake of fact" {
   expect blame(samples.chapter.replace("Tolls and Traders", "Salt Roads")) == ([1, 0, 0, 0], [])
 }
+
+test "any fact that's also put in another's place leaves the rest of the answer right" (
+  kind: Kind,
+  seed: u32,
+  from: u8,
+  which: u8,
+) {
+  source = invent(kind, [], seed)
+  copied = Int(from) % source.reference().size
+  for lost in 0..source.reference().size {
+    if lost == copied { continue }
+    var parts = source.reference()
+    parts[lost].fact = match parts[copied].fact {
+      :name(name) if which % 2 == 0 => :text(name.printed())
+      else => parts[copied].fact
+    }
+
+    for at, row in mark(source, write(parts)).rows {
+      expect row.fails(:facts) == (at == lost) and not row.fails(:order)
+      if (lost - copied).abs() > 1 and at != lost { expect row.faults == [] }
+    }
+  }
+}
