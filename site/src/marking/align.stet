@@ -1,11 +1,13 @@
 // Aligns an answer with a source's fields. The surest matches are made first, and each search sees
-// only the words that those before it left. Only the last guess looks at where a word is.
+// only the words that those before it left. Where a word is never decides whether a fact is
+// there, but it does choose between two copies of one, and says what a wrong fact was meant for.
 import ../house/style { Fact }
 import ../sources/source { Source }
 import ../sources/traps { Trap }
 import ./alignment { Alignment }
 import ./house_copy { is_house_copy }
 import ./order { misplaced }
+import ./repeats { settle_repeats }
 import ./search
 import ./words { Span, Typed, find_run, is_number, keys_of }
 import ./written_names { widen }
@@ -21,6 +23,7 @@ pub fn align(source: Source, typed: Typed) -> Alignment {
   var alignment = Alignment(typed, source.reference())
   if is_word_for_word(alignment) { return alignment }
 
+  settle_repeats(edit alignment)
   widen_names(edit alignment)
   place_miscopies(edit alignment)
   place_misspelled_names(edit alignment)
@@ -44,7 +47,7 @@ fn widen_names(edit alignment: Alignment) {
   for i in 0..alignment.parts.size {
     :name(name) = alignment.parts[i].fact else continue
     spot = alignment.spots[i] else continue
-    alignment.stretch(i, widen(name, alignment.typed.words, alignment.free_words(), spot.span))
+    alignment.move(i, widen(name, alignment.typed.words, alignment.free_words(), spot.span))
   }
 }
 
@@ -66,7 +69,7 @@ fn place_other_spellings(edit alignment: Alignment) {
   for i in 0..alignment.parts.size {
     :text(text) = alignment.parts[i].fact else continue
     if alignment.spots[i] is some(spot) {
-      alignment.stretch(i, search.with_longer_spelling(alignment, spot.span, text))
+      alignment.move(i, search.with_longer_spelling(alignment, spot.span, text))
     } else if search.find_other_spelling(alignment, text) is some(span) {
       alignment.place(i, span, :right)
     }

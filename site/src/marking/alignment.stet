@@ -115,8 +115,8 @@ pub fn Alignment.place(edit self, field: Int, span: Span, choice: Choice) {
   if @spots[field] is none { @spots[field] = Spot { span, choice } }
 }
 
-// A name that was only mentioned may turn out to be misspelled in the words that it gains.
-pub fn Alignment.stretch(edit self, field: Int, span: Span) {
+// Gives a field other words. A name that was only mentioned may turn out to be misspelled in them.
+pub fn Alignment.move(edit self, field: Int, span: Span) {
   proved require 0 <= field < @parts.size and span.fits(@typed.words.size)
 
   fact = @parts[field].fact

@@ -101,6 +101,18 @@ pub fn find_run(keys: [Text], run: [Text]) -> Span? {
   none
 }
 
+pub fn find_runs(keys: [Text], run: [Text]) -> List<Span> {
+  claim every span in result { span.fits(keys.size) }
+
+  var found = List<Span>()
+  if run.is_empty() { return found }
+  for start in 0..=(keys.size - run.size) {
+    if keys[start..start + run.size] == run { found.push(Span { start, end: start + run.size }) }
+  }
+
+  found
+}
+
 // How many letters have to be added, dropped or changed to turn one text into the other. Swapping
 // two neighbours counts as one.
 pub fn distance(one: Str, other: Str) -> Int {
