@@ -423,3 +423,22 @@ test "any fact that's also put in another's place leaves the rest of the answer 
     }
   }
 }
+
+test "a title that's cut short doesn't swallow the degree after it" {
+  var rng = random.new(0)
+  thesis = lay_out(:thesis, Details {
+    ..details.draw(edit rng, :ethiopian),
+    thesis: ("Weavers and Their Guilds in Lasta", "An Exploratory Survey"),
+    degree: stock.subjects[1].degree,
+  })
+
+  answer = write(thesis.reference()).replace(" in Lasta: An Exploratory Survey. MA", ". M.A.")
+  expect mark(thesis, answer).rows[4].faults == [:punctuation("M.A.", "MA")]
+}
+
+test "a fact that has lost its first word doesn't swallow the word before it" {
+  var rng = random.new(0)
+  university = "Addis Ababa University"
+  thesis = lay_out(:thesis, Details { ..details.draw(edit rng, :ethiopian), university })
+  expect tally(thesis, write(thesis.reference()).replace("Addis ", "")) == [1, 0, 0, 0]
+}
