@@ -52,6 +52,13 @@ pub type Alignment {
     if is_written(@parts[i].fact, @typed) { @spots[i] is some(spot) and spot.choice == :right }
   }
 
+  // So does one in another spelling that the house accepts.
+  claim every i in 0..@parts.size {
+    if @parts[i].fact is :text(_) and is_given(@parts[i].fact, @typed) {
+      @spots[i] is some(spot) and spot.choice == :right
+    }
+  }
+
   // One word of a name is enough to find the person, and then only a misspelling makes it wrong.
   claim every i in 0..@parts.size {
     if @parts[i].fact is :name(name) and is_mentioned(name, @typed.keys()) {

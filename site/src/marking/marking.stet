@@ -87,6 +87,11 @@ pub fn mark(source: Source, answer: Str) -> Marking {
     if is_written(row.part.fact, split(answer)) { row.passes(:facts) }
   }
 
+  // Nor is a fact in another spelling that the house accepts, such as "M.A.".
+  claim every row in result.rows {
+    if row.part.fact is :text(_) and is_given(row.part.fact, split(answer)) { row.passes(:facts) }
+  }
+
   // Nor is a name in any other form, so long as one word of it is there. It's marked by the rule
   // for names, and it's only a mistake of fact if the answer misspells it.
   claim every row in result.rows {

@@ -442,3 +442,24 @@ test "a fact that has lost its first word doesn't swallow the word before it" {
   thesis = lay_out(:thesis, Details { ..details.draw(edit rng, :ethiopian), university })
   expect tally(thesis, write(thesis.reference()).replace("Addis ", "")) == [1, 0, 0, 0]
 }
+
+test "a fact that's cut short at either end takes no words from its neighbours" (
+  kind: Kind,
+  seed: u32,
+) {
+  source = invent(kind, [], seed)
+  house = write(source.reference())
+  for at, part in source.reference() {
+    :text(text) = part.fact else continue
+    words = text.split(' ').list()
+    for lost in 1..min(3, words.size) {
+      for kept in [words[lost..], words[..words.size - lost]] {
+        short = kept.join(" ").trim_suffix(",")
+        marking = mark(source, house.replace(text, short))
+        for other, row in marking.rows { expect row.faults.is_empty() == (other != at) }
+
+        if marking.rows[at].span is some(span) { expect short.contains(marking.typed.text(span)) }
+      }
+    }
+  }
+}
