@@ -35,9 +35,9 @@ The proofs are about the rules' functions, for calls that return. Inventing a so
 - *Tested:* that an invented source's reference, once it's written out, is such an answer. Also that one wrong character spoils it, which spellings are accepted, and whether a mistake of fact is called missing, a miscopy, a distraction or something that isn't on the source.
 
 **A right fact in the wrong place is one ordering mistake, and is never also called missing.**
-- *Proved:* if a fact's words are together anywhere in the answer, it's never marked missing or wrong. That includes a person's two names in full, either way round, as in "Nora Kamau" for "Kamau, N.". A name in any other form is never called missing if one word of it is rightly spelled, and is only a mistake of fact if the answer also has a misspelling of it. A fact that's out of order isn't also marked missing, or blamed for punctuation.
+- *Proved:* if a fact's words are together anywhere in the answer, it's never marked missing or wrong. That includes another accepted spelling, such as "M.A.", and a person's two names in full, either way round, as in "Nora Kamau" for "Kamau, N.". A name in any other form is never called missing if one word of it is rightly spelled, and is only a mistake of fact if the answer also has a misspelling of it. A fact that's out of order isn't also marked missing, or blamed for punctuation.
 - *Proved, of the facts that were found:* if they're in order there's no ordering mistake, and if moving one would put them in order there's exactly one. That one is the fact that moved, if it passed two others or more, and otherwise it's one of the two neighbours. However many have moved, the rest are in order, and blaming fewer wouldn't do.
-- *Tested:* where in the answer a fact is found; what counts as a misspelling; recognising another spelling, a miscopy or a distraction; which of two neighbours is blamed; and the marking of wrong punctuation.
+- *Tested:* where in the answer a fact is found; what counts as a misspelling; recognising a miscopy or a distraction, and where it ends; which of two neighbours is blamed; and the marking of wrong punctuation.
 
 **When two facts change places around a third, and nothing else has moved, those two are blamed and retested, and no other.**
 - *Proved:* if that's the order of the facts that were found, those two are marked out of order and no other is, whichever facts are wrong or left out.

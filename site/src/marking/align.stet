@@ -24,10 +24,9 @@ pub fn align(source: Source, typed: Typed) -> Alignment {
   if is_word_for_word(alignment) { return alignment }
 
   settle_repeats(edit alignment)
-  widen_names(edit alignment)
+  widen_facts(edit alignment)
   place_miscopies(edit alignment)
   place_misspelled_names(edit alignment)
-  place_other_spellings(edit alignment)
   place_decoys(edit alignment, source)
   place_unknowns(edit alignment)
   for span in search.leftovers(alignment, false) { alignment.add_extra(span, none) }
@@ -43,11 +42,15 @@ fn is_word_for_word(alignment: Alignment) -> Bool {
 }
 
 // This comes before the search for miscopies, which could take half of a name for part of a title.
-fn widen_names(edit alignment: Alignment) {
+fn widen_facts(edit alignment: Alignment) {
   for i in 0..alignment.parts.size {
-    :name(name) = alignment.parts[i].fact else continue
     spot = alignment.spots[i] else continue
-    alignment.move(i, widen(name, alignment.typed.words, alignment.free_words(), spot.span))
+    whole = match alignment.parts[i].fact {
+      :name(name) => widen(name, alignment.typed.words, alignment.free_words(), spot.span)
+      :text(text) => search.with_longer_spelling(alignment, spot.span, text)
+    }
+
+    alignment.move(i, whole)
   }
 }
 
@@ -62,17 +65,6 @@ fn place_misspelled_names(edit alignment: Alignment) {
   for i in alignment.unplaced() {
     :name(name) = alignment.parts[i].fact else continue
     if search.find_name(alignment, name) is some(span) { alignment.place(i, span, :miscopied) }
-  }
-}
-
-fn place_other_spellings(edit alignment: Alignment) {
-  for i in 0..alignment.parts.size {
-    :text(text) = alignment.parts[i].fact else continue
-    if alignment.spots[i] is some(spot) {
-      alignment.move(i, search.with_longer_spelling(alignment, spot.span, text))
-    } else if search.find_other_spelling(alignment, text) is some(span) {
-      alignment.place(i, span, :right)
-    }
   }
 }
 

@@ -79,3 +79,10 @@ test "a fact that's left out is missing" {
   expect odd_ones(:book, samples.book.replace("Nairobi: ", "")) == ["place: missing"]
   expect odd_ones(:thesis, "?!").size == 6
 }
+
+test "a miscopy can have punctuation in it" {
+  expect odd_ones(:article, samples.article.replace("Historical", "Hist."))
+    == ["journal: miscopied: Red Sea Hist. Quarterly"]
+  expect odd_ones(:book, samples.book.replace("Wanza Books", "Wanza Boo.ks"))
+    == ["publisher: miscopied: Wanza Boo.ks"]
+}

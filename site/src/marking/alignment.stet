@@ -4,7 +4,7 @@ import text_search
 import ../house/names { Name }
 import ../house/style { Fact, Part }
 import ../sources/traps { Trap }
-import ./spellings { other_spellings }
+import ./spellings { find_other_spelling, other_spellings }
 import ./words { Span, Typed, find_run, has_run, keys_of }
 import ./written_names { find_mention, has_misspelling, is_mentioned, is_misspelled }
 
@@ -79,7 +79,8 @@ pub spec fn Alignment.is_at(self, spans: [Span]) -> Bool {
     and every i, span in spans { @spots[i] == Spot { span, choice: :right } }
 }
 
-// Starts with the facts that are written word for word, and the people who are mentioned.
+// Starts with the facts that are written in any accepted spelling, and the people who are
+// mentioned.
 pub fn Alignment.new(typed: Typed, parts: [Part]) -> Alignment {
   claim result.typed == typed and result.parts == parts and result.extras.is_empty()
   claim every i, part in parts {
@@ -94,14 +95,17 @@ pub fn Alignment.new(typed: Typed, parts: [Part]) -> Alignment {
 
 fn sure_spot(fact: Fact, typed: Typed) -> Spot? {
   claim if find_run(typed.keys(), keys_of(fact.cited())) is some(span) { result?.span == span }
-  claim (result is not none)
-    == (is_written(fact, typed) or (fact is :name(name) and is_mentioned(name, typed.keys())))
+  claim (result is not none) == is_given(fact, typed)
   claim if result is some(spot) { spot.choice == :right and spot.span.fits(typed.words.size) }
 
   keys = typed.keys()
   if find_run(keys, keys_of(fact.cited())) is some(span) { return Spot { span, choice: :right } }
-  :name(name) = fact else return none
-  Spot { span: try find_mention(name, keys), choice: :right }
+  found = match fact {
+    :name(name) => find_mention(name, keys)
+    :text(text) => find_other_spelling(text, keys)
+  }
+
+  Spot { span: try found, choice: :right }
 }
 
 fn is_written_out(name: Name, typed: Typed) -> Bool {

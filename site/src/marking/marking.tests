@@ -458,8 +458,28 @@ test "a fact that's cut short at either end takes no words from its neighbours" 
         marking = mark(source, house.replace(text, short))
         for other, row in marking.rows { expect row.faults.is_empty() == (other != at) }
 
-        if marking.rows[at].span is some(span) { expect short.contains(marking.typed.text(span)) }
+        span = marking.rows[at].span else continue
+        expect short.contains(marking.typed.text(span).trim_suffix("."))
       }
     }
   }
+}
+
+test "an author's initials aren't taken for a degree that's in its own place" {
+  var rng = random.new(0)
+  thesis = lay_out(:thesis, Details {
+    ..details.draw(edit rng, :ethiopian),
+    author: Name { case: :three_part, first: "Meron", second: "Alemu", grandfather: "Wolde" },
+    degree: stock.subjects[1].degree,
+  })
+
+  answer = write(thesis.reference()).replace("Meron Alemu", "Wolde, M. A.")
+  expect tally(thesis, answer.replace("MA thesis", each("M.A. thesis", "Master's thesis")))
+    == [0, 1, 0, 1]
+}
+
+test "a miscopy that ends in a lone letter doesn't take the next field's full stop" {
+  book = samples.source(:book)
+  expect tally(book, samples.book.replace("and Credit", "and Credi t")) == [1, 0, 0, 0]
+  expect tally(book, samples.book.replace("Books", "Book's")) == [1, 0, 0, 0]
 }

@@ -14,7 +14,12 @@ pub type Punctuation = right | wrong(wrote: Text, expected: Text) | unmarked
 // that were typed on each side of it.
 data Joint { before: Text, typed: Text, after: Text, close: Text, open: Text }
 
-fn Joint.is_right(self) -> Bool { plain(@typed) == plain(@close + @open) }
+// A lone letter keeps its full stop, as an initial does, and that stop can end the field too.
+fn Joint.is_right(self) -> Bool {
+  house = plain(@close + @open)
+  plain(@typed) == house or (@before.ends_with(".") and plain(".{@typed}") == house)
+}
+
 fn Joint.closes(self) -> Bool { plain(@typed).starts_with(plain(@close)) }
 fn Joint.opens(self) -> Bool { plain(@typed).ends_with(plain(@open)) }
 

@@ -2,6 +2,7 @@
 // copy that's in its own place is the fact, and the other is a mistake of fact and not of order.
 import ../house/style { Fact }
 import ./alignment { Alignment }
+import ./spellings { other_spellings }
 import ./words { Span, find_runs, keys_of }
 
 // One place where a field's fact is written. `is_current` if the field has been given that one.
@@ -51,6 +52,6 @@ fn copies(alignment: Alignment, field: Int) -> List<Copied> {
 fn signs_of(fact: Fact) -> List<Text> {
   match fact {
     :name(name) => name.explained().map(part => part.0)
-    :text(text) => [text]
+    :text(text) => [text] + other_spellings(text)
   }
 }

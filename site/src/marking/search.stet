@@ -1,8 +1,8 @@
 // The ways to look for one fact among the words of an answer that are still free.
 import ../house/names { Name }
-import ./alignment { Alignment, is_given }
+import ./alignment { Alignment }
 import ./spellings { other_spellings }
-import ./words { Span, distance, find_run, has_run, is_number, keys_of }
+import ./words { Span, Word, distance, find_run, is_number, keys_of }
 import ./written_names { meant_word, widen }
 
 // These words are part of a style and not of a fact, so a wrong one is a slip of punctuation.
@@ -13,18 +13,10 @@ pub const style_words: List<Text> = [
 
 pub fn find_text(alignment: Alignment, text: Str) -> Span? {
   claim if result is some(span) { span.fits(alignment.typed.words.size) }
-  claim if result is not none { has_run(alignment.typed.keys(), keys_of(text)) }
 
   // A blank would match a word that's been taken.
   run = keys_of(text)
   if run.has("") { none } else { find_run(alignment.free_keys(), run) }
-}
-
-pub fn find_other_spelling(alignment: Alignment, text: Str) -> Span? {
-  claim if result is some(span) { span.fits(alignment.typed.words.size) }
-  claim if result is not none { is_given(:text(text), alignment.typed) }
-
-  other_spellings(text).filter_map(spelling => find_text(alignment, spelling)).first()
 }
 
 // Stretches a fact over a longer spelling that it's part of, as "MA" is of "Master of Arts (MA)".
@@ -67,11 +59,34 @@ pub fn find_miscopy(alignment: Alignment, text: Str) -> Span? {
       written.add(keys[end - 1])
       if (written.size - target.size).abs() >= best_distance { continue }
       slips = distance(written, target)
-      if slips < best_distance { (best, best_distance) = (Span { start, end }, slips) }
+      if slips < best_distance and is_all_one_fact(alignment.typed.words[start..end], run) {
+        (best, best_distance) = (Span { start, end }, slips)
+      }
     }
   }
 
   best
+}
+
+// Any letters make a copy that's been cut short look closer, even those of the next field. So a
+// copy only runs past punctuation, as "Hist. Quarterly" does, if each phrase has part of the fact.
+fn is_all_one_fact(words: [Word], fact: [Text]) -> Bool {
+  var phrases = List<List<Text>>()
+  for word in words {
+    if edit phrases.last() is some(phrase) and not (word.follows_stop() and word.gap.has(' ')) {
+      phrase.push(word.key)
+    } else {
+      phrases.push([word.key])
+    }
+  }
+
+  phrases.size == 1 or phrases.all(phrase => phrase.any(key => resembles(key, fact)))
+}
+
+fn resembles(key: Str, fact: [Text]) -> Bool {
+  key.size >= 3
+    and not style_words.has(key)
+    and fact.any(word => word.starts_with(key.first_chars(3)) or distance(word, key) <= 1)
 }
 
 // Stretches a copied fact over the words that were printed beside it, as in "Reprinted 2008".
@@ -100,7 +115,7 @@ pub fn leftovers(alignment: Alignment, by_phrase: Bool) -> List<Span> {
   for at, word in alignment.typed.words {
     if keys[at].is_empty() { continue }
     is_initial = word.key.size == 1 and not is_number(word.key) and not word.gap.has('(')
-    is_break = by_phrase and not is_initial and word.gap.bytes.any(c => ".,:;()".has(c))
+    is_break = by_phrase and not is_initial and word.follows_stop()
     if edit runs.last() is some(run) and run.end == at and not is_break {
       run.end += 1
     } else {

@@ -1,4 +1,5 @@
 // The other ways to write a fact that still count as the right fact.
+import ./words { Span, find_run, has_run, keys_of }
 
 // These say the right thing, though not as the house does.
 pub fn other_spellings(text: Str) -> List<Text> {
@@ -16,4 +17,12 @@ pub fn other_spellings(text: Str) -> List<Text> {
 // is found alone.
 fn degree_spellings(letters: Str, dotted: Str, name: Str) -> List<Text> {
   ["{name} {letters}", "{letters} {name}", "{name} {dotted}", "{dotted} {name}", name, dotted]
+}
+
+pub fn find_other_spelling(text: Str, keys: [Text]) -> Span? {
+  claim (result is not none)
+    == other_spellings(text).any(spelling => has_run(keys, keys_of(spelling)))
+  claim if result is some(span) { span.fits(keys.size) }
+
+  other_spellings(text).filter_map(spelling => find_run(keys, keys_of(spelling))).first()
 }

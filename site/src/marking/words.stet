@@ -6,6 +6,9 @@ import unicode
 // capitals or accents, which aren't marked.
 pub data Word { gap: Text, text: Text, key: Text }
 
+// Whether the word comes after a mark that can end a field.
+pub fn Word.follows_stop(self) -> Bool { @gap.bytes.any(c => ".,:;()".has(c)) }
+
 pub data Typed { words: List<Word>, tail: Text }
 
 // A run of words, which ends just before `end`.
