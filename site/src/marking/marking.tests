@@ -483,3 +483,20 @@ test "a miscopy that ends in a lone letter doesn't take the next field's full st
   expect tally(book, samples.book.replace("and Credit", "and Credi t")) == [1, 0, 0, 0]
   expect tally(book, samples.book.replace("Books", "Book's")) == [1, 0, 0, 0]
 }
+
+test "a right name doesn't take the next author's initial for its grandfather's" {
+  var rng = random.new(0)
+  book = lay_out(:book, Details {
+    ..details.draw(edit rng, :ethiopian),
+    author: Name { case: :three_part, first: "Tigist", second: "Bekele", grandfather: "Negash" },
+    colleague: Name { case: :family_last, first: "Nora", second: "Kamau" },
+  })
+
+  rows = mark(book, write(book.reference()).replace("and Kamau, N.", "& N. Kamau")).rows
+  expect rows[0].faults == [] and rows[1].faults.has(:name(:family_not_first))
+}
+
+test "a three-part name with its initials last is no mistake of fact" {
+  answer = samples.book.replace("Tigist Bekele", each("Bekele Wolde, T.", "Wolde TB"))
+  expect tally(samples.source(:book), answer) == [0, 1, 0, 0]
+}
