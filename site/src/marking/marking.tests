@@ -500,3 +500,34 @@ test "a three-part name with its initials last is no mistake of fact" {
   answer = samples.book.replace("Tigist Bekele", each("Bekele Wolde, T.", "Wolde TB"))
   expect tally(samples.source(:book), answer) == [0, 1, 0, 0]
 }
+
+// The ways that other styles cite someone with three names.
+fn three_part_forms(name: Name) -> List<Text> {
+  (own, father, last) = (name.first, name.second, name.grandfather else panic("it has three parts"))
+  (o, f, l) = (own.first_chars(1), father.first_chars(1), last.first_chars(1))
+  [
+    "{last}, {o}. {f}.", "{last}, {o}.{f}.", "{last} {o} {f}", "{last} {o}{f}", "{last}, {o}{f}",
+    "{last}, {own} {f}.", "{last}, {own} {father}", "{father} {last}, {o}.", "{father} {last} {o}",
+    "{father} {last}, {own}", "{father}, {o}. {l}.", "{o}. {f}. {last}", "{o}{f} {last}",
+    "{own} {f}. {last}", "{own} {father} {l}.", "{own} {last}",
+  ]
+}
+
+test "each of two authors gets their own words, in any form and however they're joined" (
+  seed: u32,
+  which: u8,
+) {
+  source = invent(:book, [Skill.name(:three_part), Skill.find(:coauthor)], seed)
+  parts = source.reference()
+  (:name(first), :name(second)) = (parts[0].fact, parts[1].fact) else panic("authors have names")
+  others = forms_of(second)
+  other = others[Int(which) % others.size]
+  for one in three_part_forms(first) + [first.cited()] {
+    for joiner in [" and ", " & ", "; ", " / "] {
+      marking = mark(source, "{one}{joiner}{other}{write(parts[2..])}")
+      expect marking.rows[..2].map(row => row.span.map(span => marking.typed.text(span)))
+        == [one, other]
+      expect marking.mistakes_in(:facts) == 0
+    }
+  }
+}
