@@ -64,8 +64,7 @@ pub fn widen(name: Name, words: [Word], is_free: [Bool], core: Span) -> Span {
 
   var span = core
   while span.start > 0 and is_free[span.start - 1] {
-    is_across_comma = words[span.start].gap.contains(",")
-    if not belongs(name, words, span, words[span.start - 1].key, is_across_comma) { break }
+    if not belongs(name, words, span, words[span.start - 1].key, words[span.start].gap) { break }
     span.start -= 1
   }
 
@@ -73,24 +72,33 @@ pub fn widen(name: Name, words: [Word], is_free: [Bool], core: Span) -> Span {
     next = words[span.end]
 
     // In "Kamau, K." the initial is wrong, but it's still meant as part of this name.
-    is_first_initial = span.end - span.start == 1 and is_one_letter(next.key)
-    if not is_first_initial and not belongs(name, words, span, next.key, next.gap.contains(",")) {
-      break
-    }
-
+    is_first_initial =
+      span.end - span.start == 1 and is_one_letter(next.key) and not parts_people(next.gap)
+    if not is_first_initial and not belongs(name, words, span, next.key, next.gap) { break }
     span.end += 1
   }
 
   span
 }
 
-// An initial on the other side of a comma is more likely to be another author's.
-fn belongs(name: Name, words: [Word], span: Span, key: Str, is_across_comma: Bool) -> Bool {
+fn parts_people(gap: Str) -> Bool { gap.bytes.any(c => "&;/".has(c)) }
+
+// Whether `key`, which is across `gap` from the words in `span`, is more of the name.
+fn belongs(name: Name, words: [Word], span: Span, key: Str, gap: Str) -> Bool {
   written = respelled(name, words[span.start..span.end])
   if written.size >= keys(name).size { return false }
   unwritten = keys(name).filter(word => not written.has(word))
   if meant_word(name, key) is some(word) { return unwritten.has(word) }
-  not is_across_comma and unwritten.any(word => word.first_chars(1) == key)
+
+  // Initials that are set apart may be the next author's, unless they start with the first name's,
+  // as in "Bekele Wolde, T.". They may be run together too, as in "Wolde TB".
+  initials = unwritten.map(word => word.first_chars(1))
+  is_joined = gap.trim() is "" | "-"
+    or (gap.trim() == ","
+      and not written.has(keys(name)[0])
+      and initials.first() == key.first_chars(1))
+
+  is_joined and (initials.has(key) or initials.join("") == key)
 }
 
 // Whether the words are the name as its stated kind has it. The comma after a family name and the
