@@ -531,3 +531,9 @@ test "each of two authors gets their own words, in any form and however they're 
     }
   }
 }
+
+test "quotation marks round a title are one mistake, and it's the title's" {
+  answer = samples.chapter.replace("Salt Roads", "“Salt Roads”")
+  blamed = mark(samples.source(:chapter), answer).rows.filter(row => row.fails(:punctuation))
+  expect blamed.map(row => row.part.field) == [:book_title]
+}
