@@ -537,3 +537,24 @@ test "quotation marks round a title are one mistake, and it's the title's" {
   blamed = mark(samples.source(:chapter), answer).rows.filter(row => row.fails(:punctuation))
   expect blamed.map(row => row.part.field) == [:book_title]
 }
+
+test "a pair of marks round any one field is one mistake, and it's that field's" (
+  kind: Kind,
+  seed: u32,
+) {
+  source = invent(kind, [], seed)
+  parts = source.reference()
+  pairs: List<(Text, Text)> = [
+    ("“", "”"), ("\"", "\""), ("‘", "’"), ("«", "»"), ("(", ")"), ("[", "]"), ("*", "*"),
+  ]
+
+  for at, part in parts {
+    for (open, close) in pairs {
+      field = "{part.field.open}{part.fact.cited()}{part.field.close}"
+      before = parts[..at].map(it => write([it])).map(it => Text(it[..it.size - 1])).join("")
+      answer = "{before}{part.field.lead}{open}{field}{close}{write(parts[at + 1..])}"
+      expect mark(source, answer).rows.map(row => row.faults.map(fault => fault.strand()))
+        == List.filled_by(parts.size, i => if i == at { [Strand.punctuation].list() } else { [] })
+    }
+  }
+}
