@@ -62,6 +62,7 @@ The proofs are about the rules' functions, for calls that return. Inventing a so
 - Words such as "and", "In", "pp." and "edn" count as punctuation. "Second" for "2nd" is the right fact with the wrong punctuation. So is a degree's full name, alone or on either side of its letters, as in "Master of Arts (MA)". Another degree's name is a mistake of fact.
 - One rightly spelled word of a name is enough to find a person, even the grandfather's name, and even in the middle of a title.
 - Where a fact is given twice, the copy that leaves the most facts in order is the fact, and the other is a mistake of fact. If that doesn't settle it, it's the first that's as the house cites it, or else the first.
+- A spare pair of quotation marks, brackets or asterisks round a field is one mistake of punctuation, and is that field's.
 - Punctuation isn't marked beside a fact that's missing, out of order or not on the source, or beside extra words.
 - As few facts are blamed as will explain the order. Where there's a choice, two that changed places are blamed, and not the one between them. If two neighbours change places, one of them is blamed.
 - A distraction or a miscopy can be out of order as well. A fact that isn't on the source is only recognised in its own place, so two facts that change places around it count as neighbours.

@@ -11,8 +11,13 @@ pub type Punctuation = right | wrong(wrote: Text, expected: Text) | unmarked
 
 // Joint i comes before field i, and one more ends the reference. It should have the marks that
 // `close` the field before, and then those that `open` the next. `before` and `after` are the words
-// that were typed on each side of it.
-data Joint { before: Text, typed: Text, after: Text, close: Text, open: Text }
+// that were typed on each side of it, and `earlier` is all of the answer up to it.
+data Joint { earlier: Text, before: Text, typed: Text, after: Text, close: Text, open: Text }
+
+// These are as `plain` gives them. Asterisks and underscores are how people type italics.
+const paired_marks: List<(Text, Text)> = [
+  ("\"", "\""), ("'", "'"), ("«", "»"), ("(", ")"), ("[", "]"), ("*", "*"), ("_", "_"),
+]
 
 // A lone letter keeps its full stop, as an initial does, and that stop can end the field too.
 fn Joint.is_right(self) -> Bool {
@@ -20,7 +25,24 @@ fn Joint.is_right(self) -> Bool {
   plain(@typed) == house or (@before.ends_with(".") and plain(".{@typed}") == house)
 }
 
-fn Joint.closes(self) -> Bool { plain(@typed).starts_with(plain(@close)) }
+// A spare closing mark belongs to the field before, whichever side of the full stop it's on. If it
+// could be opening the next field instead, it only closes where another mark is waiting for it.
+fn Joint.closes(self) -> Bool {
+  rest = plain(@typed).strip_prefix(plain(@close)) else return false
+  (touching, after_space) = rest.cut(' ')
+  so_far = plain(@earlier + @close)
+  not paired_marks.any(((opener, closer)) => {
+    is_waiting = if opener == closer {
+      so_far.count(opener) % 2 == 1
+    } else {
+      so_far.count(opener) > so_far.count(closer)
+    }
+
+    is_clear = after_space is not none and not plain(@open).contains(closer)
+    touching.contains(closer) and (is_clear or is_waiting)
+  })
+}
+
 fn Joint.opens(self) -> Bool { plain(@typed).ends_with(plain(@open)) }
 
 // Neither the shape of quotation marks nor the length of a dash is marked, since keyboards differ.
@@ -54,7 +76,8 @@ fn joint(alignment: Alignment, moved: [Int], at: Int) -> Joint? {
   close = if is_first { "" } else { parts[at - 1].field.close }
   open = if is_last { Text(ending) } else { parts[at].field.lead + parts[at].field.open }
   (before, after) = (words.get(from - 1)?.text else "", words.get(to)?.text else "")
-  Joint { before, typed: alignment.typed.between(from, to), after, close, open }
+  earlier = if is_first { "" } else { alignment.typed.text(Span { start: 0, end: from }) }
+  Joint { earlier, before, typed: alignment.typed.between(from, to), after, close, open }
 }
 
 // `has_house_words` is false if the field's words are wrong already, and then only the marks round
@@ -79,7 +102,7 @@ pub fn mark(alignment: Alignment, moved: [Int], field: Int, has_house_words: Boo
 
   // A wrong joint is one mistake. It's the earlier field's if that isn't closed properly.
   (left, right) = (joint(alignment, moved, field), joint(alignment, moved, field + 1))
-  if left is some(it) and not it.is_right() and it.closes() {
+  if left is some(it) and not it.is_right() and (it.closes() or field == 0) {
     is_wrong = true
     wrote = "{it.before}{it.typed}{wrote}"
     expected = "{house_words(parts, field - 1).last() else ""}{it.close}{it.open}{expected}"
@@ -93,6 +116,19 @@ pub fn mark(alignment: Alignment, moved: [Int], field: Int, has_house_words: Boo
 
   if is_wrong { return :wrong(wrote, expected) }
   if left is some(it) and it.opens() and right is not none { :right } else { :unmarked }
+}
+
+// Whichever field is blamed for a wrong joint, one of them is.
+pub proof fn wrong_joint_is_blamed(
+  alignment: Alignment,
+  moved: [Int],
+  at: Int,
+  has_house_words: (Bool, Bool),
+) {
+  require 0 <= at <= alignment.parts.size and alignment.parts.size > 0
+  require joint(alignment, moved, at) is some(it) and not it.is_right()
+  claim (at > 0 and mark(alignment, moved, at - 1, has_house_words.0) is :wrong(_, _))
+    or (at < alignment.parts.size and mark(alignment, moved, at, has_house_words.1) is :wrong(_, _))
 }
 
 fn house_words(parts: [Part], field: Int) -> List<Text> {

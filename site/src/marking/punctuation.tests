@@ -57,3 +57,11 @@ test "a joint that has words of its own is quoted as it was typed" {
     == ["volume: Quarterly, Vol. 12 => Quarterly, 12"]
   expect faults(:book, samples.book + " ed") == ["publisher: Wanza Books. ed => Wanza Books."]
 }
+
+test "a spare closing mark is the earlier field's, unless the next could open with it" {
+  expect faults(:chapter, samples.chapter.replace("Roads", "Roads”"))
+    == ["book_title: Salt Roads”, pp. 60 => Salt Roads, pp. 60"]
+  expect faults(:chapter, samples.chapter.replace(". “", ".“ "))
+    == ["chapter_title: 2015).“ Tolls and Traders => 2015). “Tolls and Traders"]
+  expect faults(:book, ") {samples.book}") == ["author: ) Tigist Bekele => Tigist Bekele"]
+}
