@@ -49,3 +49,16 @@ test "a degree that's copied as printed brings back only its punctuation" {
   answer = samples.thesis.replace("MA", each("Master of Arts (MA)", "MA (Master of Arts)"))
   expect outcome(:thesis, answer).missed == [:punctuate(:degree)]
 }
+
+test "a distraction that's shortened or spelled out still comes back" {
+  department = samples.thesis.replace("Jimma", "Dept. of History and Heritage, Jimma")
+  expect outcome(:thesis, department).missed == [:avoid(:department)]
+  expect outcome(:book, "Doctor {samples.book}").missed == [:avoid(:honorific)]
+  expect outcome(:thesis, samples.thesis.replace("Bekele", "Bekele, B.A.")).missed
+    == [:avoid(:earlier_degree)]
+}
+
+test "half of a distraction doesn't count as passing it over" {
+  answer = samples.thesis.replace("Jimma", "Department of History, Jimma")
+  expect not outcome(:thesis, answer).passed.has(:avoid(:department))
+}
