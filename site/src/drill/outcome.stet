@@ -21,6 +21,11 @@ pub fn outcome_of(source: Source, marking: Marking) -> Outcome {
   // Getting one author's name right doesn't make up for getting the other's wrong.
   claim every skill in result.passed { not result.missed.has(skill) }
 
+  // Words that couldn't be traced may be a distraction's, so none is then counted as passed over.
+  claim every trap: Trap {
+    if result.passed.has(:avoid(trap)) { marking.extras.all(extra => extra.trap is not none) }
+  }
+
   // Nothing comes back but what went wrong.
   claim every skill in result.missed {
     marking.rows.any(row => row.faults.any(fault => skill_behind(row, fault) == skill))

@@ -1,6 +1,8 @@
-import ../house/style { Kind }
+import ../house/style { Kind, write }
+import ../marking/highlights { highlight }
 import ../marking/marking { mark }
 import ../samples
+import ../sources/invent { invent }
 
 fn outcome(kind: Kind, answer: Str) -> Outcome {
   outcome_of(samples.source(kind), mark(samples.source(kind), answer))
@@ -61,4 +63,27 @@ test "a distraction that's shortened or spelled out still comes back" {
 test "half of a distraction doesn't count as passing it over" {
   answer = samples.thesis.replace("Jimma", "Department of History, Jimma")
   expect not outcome(:thesis, answer).passed.has(:avoid(:department))
+}
+
+test "any distraction with a slip in it comes back, and no part of one counts as passed over" (
+  kind: Kind,
+  seed: u32,
+  at: u8,
+) {
+  source = invent(kind, [], seed)
+  house = write(source.reference())
+  for item in source.items() {
+    :decoy(trap) = item.role else continue
+    printed = item.fact.printed()
+    half = mark(source, "{house} {printed.first_chars(printed.char_count() / 2 + 1)}")
+    expect not outcome_of(source, half).passed.has(:avoid(trap))
+
+    // A number or a short word with a slip in it is another number or word.
+    var letters = printed.char_list()
+    if letters.size < 6 or letters[0].is_digit() { continue }
+    letters.insert(Int(at) % letters.size, 'q')
+    slipped = mark(source, "{house} {letters.map(c => "{c}").join("")}")
+    expect outcome_of(source, slipped).missed == [:avoid(trap)]
+    expect source.items().filter(it => highlight(slipped, it) == :taken) == [item]
+  }
 }
