@@ -106,7 +106,8 @@ fn skills_shown(row: Row) -> List<Skill> {
   Strand.all.filter(strand => row.passes(strand)).map(strand => skill_in(row, strand))
 }
 
-// Leaving a field out isn't the same as choosing well, so the right facts have to be there.
+// Leaving a field out isn't the same as choosing well, so the right facts have to be there. And
+// extra words that couldn't be traced may be what's left of the distraction.
 fn was_avoided(trap: Trap, source: Source, marking: Marking) -> Bool {
   rivals: List<Field> = match trap {
     :honorific => [:author]
@@ -115,6 +116,7 @@ fn was_avoided(trap: Trap, source: Source, marking: Marking) -> Bool {
   }
 
   source.prints(:decoy(trap))
+    and marking.extras.all(extra => extra.trap is not none)
     and marking.rows.all(row => row.passes(:facts) or not rivals.has(row.part.field))
 }
 

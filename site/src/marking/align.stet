@@ -57,7 +57,8 @@ fn widen_facts(edit alignment: Alignment) {
 fn place_miscopies(edit alignment: Alignment) {
   for i in alignment.unplaced() {
     :text(text) = alignment.parts[i].fact else continue
-    if search.find_miscopy(alignment, text) is some(span) { alignment.place(i, span, :miscopied) }
+    span = search.find_miscopy(alignment.typed.words, alignment.free_keys(), text) else continue
+    alignment.place(i, span, :miscopied)
   }
 }
 
@@ -75,7 +76,7 @@ fn place_decoys(edit alignment: Alignment, source: Source) {
     :decoy(trap) = item.role else continue
     found = match item.fact {
       :name(name) => search.find_name(alignment, name)
-      :text(text) => search.find_text(alignment, text)
+      :text(text) => search.find_copy(alignment.typed.words, alignment.free_keys(), text)
     }
 
     span = search.with_label(alignment, found else continue, "{line.before} {line.after}")

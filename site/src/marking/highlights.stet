@@ -3,7 +3,8 @@ import ../house/style { Fact }
 import ../sources/source { Item }
 import ../sources/traps { Trap }
 import ./marking { Marking }
-import ./words { Span, find_run, keys_of }
+import ./search { find_copy }
+import ./words { Span }
 import ./written_names { meant_word }
 
 // A wanted fact is found or overlooked, and a distraction is taken or avoided.
@@ -29,9 +30,10 @@ fn spans_from(marking: Marking, trap: Trap) -> List<Span> {
 
 // A contents page has several facts that are the same trap, and only one may have been taken.
 fn has_fact(marking: Marking, span: Span, fact: Fact) -> Bool {
-  keys = marking.typed.keys()
+  words = marking.typed.words[span.start..span.end]
+  keys = words.map(word => word.key)
   match fact {
-    :name(name) => keys[span.start..span.end].any(key => meant_word(name, key) is not none)
-    :text(text) => find_run(keys[span.start..span.end], keys_of(text)) is not none
+    :name(name) => keys.any(key => meant_word(name, key) is not none)
+    :text(text) => find_copy(words, keys, text) is not none
   }
 }

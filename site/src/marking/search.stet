@@ -1,7 +1,7 @@
 // The ways to look for one fact among the words of an answer that are still free.
 import ../house/names { Name }
 import ./alignment { Alignment }
-import ./spellings { other_spellings }
+import ./spellings { find_other_spelling, other_spellings }
 import ./words { Span, Word, distance, find_run, is_number, keys_of }
 import ./written_names { meant_word, widen }
 
@@ -11,12 +11,15 @@ pub const style_words: List<Text> = [
   "vol", "volume", "no", "number", "issue", "thesis", "dissertation", "unpublished",
 ]
 
-pub fn find_text(alignment: Alignment, text: Str) -> Span? {
-  claim if result is some(span) { span.fits(alignment.typed.words.size) }
+// Finds the text as it's printed, or else in another spelling, or else miscopied. `keys` are those
+// of the words, and are blank where a word isn't free.
+pub fn find_copy(words: [Word], keys: [Text], text: Str) -> Span? {
+  proved require keys.size == words.size
+  claim if result is some(span) { span.fits(words.size) }
 
-  // A blank would match a word that's been taken.
-  run = keys_of(text)
-  if run.has("") { none } else { find_run(alignment.free_keys(), run) }
+  if find_run(keys, keys_of(text)) is some(span) { return span }
+  if find_other_spelling(text, keys) is some(span) { return span }
+  find_miscopy(words, keys, text)
 }
 
 // Stretches a fact over a longer spelling that it's part of, as "MA" is of "Master of Arts (MA)".
@@ -43,14 +46,14 @@ pub fn find_name(alignment: Alignment, name: Name) -> Span? {
 
 // Finds the closest copy that has at most a quarter of its letters wrong. A number or a short word
 // with one slip in it is another number or word, so those are left alone.
-pub fn find_miscopy(alignment: Alignment, text: Str) -> Span? {
-  claim if result is some(span) { span.fits(alignment.typed.words.size) }
+pub fn find_miscopy(words: [Word], keys: [Text], text: Str) -> Span? {
+  proved require keys.size == words.size
+  claim if result is some(span) { span.fits(words.size) }
 
   run = keys_of(text)
   target = run.join("")
   if is_number(text) or target.size < 5 { return none }
 
-  keys = alignment.free_keys()
   var best: Span? = none, best_distance = target.size / 4 + 1
   for start in 0..keys.size {
     var written = ""
@@ -59,7 +62,7 @@ pub fn find_miscopy(alignment: Alignment, text: Str) -> Span? {
       written.add(keys[end - 1])
       if (written.size - target.size).abs() >= best_distance { continue }
       slips = distance(written, target)
-      if slips < best_distance and is_all_one_fact(alignment.typed.words[start..end], run) {
+      if slips < best_distance and is_all_one_fact(words[start..end], run) {
         (best, best_distance) = (Span { start, end }, slips)
       }
     }

@@ -1,7 +1,7 @@
-// The other ways to write a fact that still count as the right fact.
+// The other ways to write a fact or a distraction that still count as the same thing.
 import ./words { Span, find_run, has_run, keys_of }
 
-// These say the right thing, though not as the house does.
+// These say the same thing, though not as the source prints it.
 pub fn other_spellings(text: Str) -> List<Text> {
   match text {
     "2nd" => ["second", "2"]
@@ -9,6 +9,12 @@ pub fn other_spellings(text: Str) -> List<Text> {
     "MA" => degree_spellings(text, "M.A.", "Master of Arts") + ["Master's", "Masters"]
     "MSc" => degree_spellings(text, "M.Sc.", "Master of Science") + ["Master's", "Masters"]
     "PhD" => degree_spellings(text, "Ph.D.", "Doctor of Philosophy") + ["Doctoral"]
+    "BA" => degree_spellings(text, "B.A.", "Bachelor of Arts")
+    "BSc" => degree_spellings(text, "B.Sc.", "Bachelor of Science")
+    "MPhil" => degree_spellings(text, "M.Phil.", "Master of Philosophy")
+    "Dr" => ["Doctor"]
+    "Prof." => ["Professor"]
+    "June" => ["Jun"]
     else => []
   }
 }
