@@ -558,3 +558,13 @@ test "a pair of marks round any one field is one mistake, and it's that field's"
     }
   }
 }
+
+test "two distractions are no mistake of order when one is in the lost fact's place" {
+  book = samples.source(:book)
+  authors = samples.book.replace("Tigist Bekele and Kamau, N.", "Dawit Alemu and Tanaka, H.")
+  expect tally(book, authors) == [2, 0, 0, 0]
+
+  years = samples.book.replace("2015", "2018") + " First edition 2012."
+  expect tally(book, years) == [2, 0, 0, 0]
+  expect mark(book, years).rows[2].faults == [:lured(:reprint_year)]
+}
