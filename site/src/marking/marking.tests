@@ -568,3 +568,27 @@ test "two distractions are no mistake of order when one is in the lost fact's pl
   expect tally(book, years) == [2, 0, 0, 0]
   expect mark(book, years).rows[2].faults == [:lured(:reprint_year)]
 }
+
+test "a distraction in its rival's place is taken for that, though another is added elsewhere" (
+  kind: Kind,
+  seed: u32,
+) {
+  source = invent(kind, [], seed)
+  decoys = source.items().filter(item => item.role is :decoy(_))
+  for item in decoys {
+    :decoy(trap) = item.role else continue
+    var parts = source.reference()
+    at = parts.find_where(part => is_rival(part, trap, item.fact.cited())) else continue
+    parts[at].fact = item.fact
+    for other in decoys.filter(it => it != item) {
+      far_end = if at == parts.size - 1 {
+        "{other.fact.cited()}: {write(parts)}"
+      } else {
+        "{write(parts)} {other.fact.cited()}"
+      }
+
+      expect mark(source, far_end).rows[at].faults == [:lured(trap)]
+      expect tally(source, far_end) == [2, 0, 0, 0]
+    }
+  }
+}
