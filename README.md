@@ -65,7 +65,7 @@ The proofs are about the rules' functions, for calls that return. Inventing a so
 - A spare pair of quotation marks, brackets or asterisks round a field is one mistake of punctuation, and is that field's.
 - Punctuation isn't marked beside a fact that's missing, out of order or not on the source, or beside extra words.
 - As few facts are blamed as will explain the order. Where there's a choice, two that changed places are blamed, and not the one between them. If two neighbours change places, one of them is blamed.
-- A distraction or a miscopy can be out of order as well. A fact that isn't on the source is only recognised in its own place, so two facts that change places around it count as neighbours.
+- A distraction is taken for a fact that's left out, if it rivals that fact, and one that stands in the fact's own place is preferred. So it can be out of order as well, as can a miscopy. A fact that isn't on the source is only recognised in its own place, so two facts that change places around it count as neighbours.
 - A distraction that's cited beside the right fact is a mistake of fact. It's recognised even if it's miscopied, or written as "Doctor" for "Dr". Extra words from nowhere are a mistake of fact too, but have no skill to retest, and aren't in the bars on *Progress*. An answer that has some gets no credit for passing over a distraction.
 - The month beside a thesis's Gregorian year is a distraction, and the year is still right when they're cited together. A month that's copied with a wrong date, as in "Sene 2007 E.C.", is part of that one mistake.
 - An answer can be up to 600 characters long. A skipped source isn't counted, and its retests wait for the next.

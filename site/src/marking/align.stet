@@ -69,29 +69,61 @@ fn place_misspelled_names(edit alignment: Alignment) {
   }
 }
 
-// A distraction takes the place of the fact that it rivals, or is an extra if that's there too.
-fn place_decoys(edit alignment: Alignment, source: Source) {
-  for line in source.lines() {
-    item = line.item else continue
-    :decoy(trap) = item.role else continue
-    found = match item.fact {
-      :name(name) => search.find_name(alignment, name)
-      :text(text) => search.find_copy(alignment.typed.words, alignment.free_keys(), text)
-    }
+// A distraction that the answer cites.
+data Decoy { span: Span, trap: Trap, fact: Fact }
 
-    span = search.with_label(alignment, found else continue, "{line.before} {line.after}")
-    match displaced_field(alignment, trap, item.fact) {
-      some(i) => alignment.place(i, span, :lured(trap))
-      none => alignment.add_extra(span, trap)
+// A distraction takes the place of the fact that it rivals, or is an extra if that's there too.
+// Those that stand in such a fact's own place have the first claim to it.
+fn place_decoys(edit alignment: Alignment, source: Source) {
+  moved = misplaced(alignment.starts())
+  var elsewhere = List<Decoy>()
+  for decoy in cited_decoys(alignment, source) {
+    in_place = displaced_fields(alignment, decoy)
+      .first_where(i => room_for(alignment, moved, i).has(decoy.span.start))
+
+    match in_place {
+      some(i) => alignment.place(i, decoy.span, :lured(decoy.trap))
+      none => elsewhere.push(decoy)
+    }
+  }
+
+  for decoy in elsewhere {
+    match displaced_fields(alignment, decoy).first() {
+      some(i) => alignment.place(i, decoy.span, :lured(decoy.trap))
+      none => alignment.add_extra(decoy.span, decoy.trap)
     }
   }
 }
 
-fn displaced_field(alignment: Alignment, trap: Trap, decoy: Fact) -> Int? {
-  alike = alignment.unplaced().filter(i => are_alike(alignment.parts[i].fact, decoy))
-  trap.rivals()
-    .filter_map(rival => alike.first_where(i => alignment.parts[i].field == rival))
-    .first()
+// These are in the answer's order.
+fn cited_decoys(alignment: Alignment, source: Source) -> List<Decoy> {
+  claim every decoy in result { decoy.span.fits(alignment.typed.words.size) }
+
+  // Each one's words are set aside in a copy, so that no word is taken for two.
+  var rest = copy alignment, found = List<Decoy>()
+  for line in source.lines() {
+    item = line.item else continue
+    :decoy(trap) = item.role else continue
+    core = match item.fact {
+      :name(name) => search.find_name(rest, name)
+      :text(text) => search.find_copy(rest.typed.words, rest.free_keys(), text)
+    }
+
+    span = search.with_label(rest, core else continue, "{line.before} {line.after}")
+    rest.add_extra(span, trap)
+    found.push(Decoy { span, trap, fact: item.fact })
+  }
+
+  found.sorted_by(decoy => decoy.span.start)
+}
+
+// The fields with no words yet that the distraction could stand for, with the likeliest first.
+fn displaced_fields(alignment: Alignment, decoy: Decoy) -> List<Int> {
+  claim never panics
+  claim every i in result { 0 <= i < alignment.parts.size }
+
+  alike = alignment.unplaced().filter(i => are_alike(alignment.parts[i].fact, decoy.fact))
+  decoy.trap.rivals().filter_map(rival => alike.first_where(i => alignment.parts[i].field == rival))
 }
 
 fn are_alike(one: Fact, other: Fact) -> Bool {
