@@ -104,3 +104,22 @@ test "two facts that changed places are listed, and the one between them counts 
   expect tab.texts(css("tbody td:first-child"))
     == ["Where the title goes", "Where the publisher goes"]
 }
+
+test "Practise asks before it drops a half-written answer" {
+  set_time_limit(120s)
+  tab = open_tab("/")
+  make_two_mistakes(tab)
+  tab.click("Next source")
+  tab.type("Your reference", "Half an answer")
+  tab.click("Progress")
+  tab.click("Practise: Ethiopian names")
+  tab.press("escape")
+  tab.click("Drill")
+  expect tab.value("Your reference") == "Half an answer"
+
+  tab.click("Progress")
+  tab.click("Practise: Ethiopian names")
+  tab.click("Drop it and practise")
+  expect tab.is_visible("You asked to practise") and tab.is_focused("Your reference")
+  expect tab.value("Your reference") == ""
+}
