@@ -10,6 +10,11 @@ import ./views/progress { Progress }
 // No screen throws a student's progress away without asking.
 claim before session.start_over() { dialog.confirm returned true }
 
+// Nor does Practise drop an answer that's half written, since it can't be seen from there.
+claim before session.practise(_) {
+  session.has_draft() returned false or dialog.confirm returned true
+}
+
 table Screen | label: Str {
   drill      | "Drill"
   guide      | "House style"

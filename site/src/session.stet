@@ -13,6 +13,8 @@ pub live source = @round.source()
 // This is none while the answer is still being written.
 pub live marking: Marking? = if @round.is_open() { none } else { @round.marking() }
 
+pub fn has_draft() -> Bool { @round.is_open() and not @round.answer.is_blank() }
+
 pub fn write(answer: Text) { @saved.change(drill => drill.write(answer)) }
 
 pub fn hand_in() { @saved.change(drill => drill.hand_in()) }
