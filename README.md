@@ -52,9 +52,9 @@ The proofs are about the rules' functions, for calls that return. Inventing a so
 - *Proved, over any run of answers:* a skill waits from when it's missed until it has been got right twice in a row. A miss starts the count again, and an answer that doesn't use the skill leaves the count alone. A field's or a name's skill is got right just when the answer was marked for it and made no such mistake.
 - *Tested:* tracing a mistake to its skill, when a distraction counts as passed over, that right answers empty the queue, and the figures on *Progress*.
 
-**Starting over asks first.**
-- *Proved:* it only happens after a yes in its dialog. That rests on Stet's experimental model of a page.
-- *Tested:* that progress outlasts a reload and is shared between tabs, and that a save that can't be read starts the drill afresh.
+**Starting over asks first, and so does *Practise* if an answer is half written.**
+- *Proved:* neither then happens without a yes in a dialog. That rests on Stet's experimental model of a page.
+- *Tested:* what counts as half written, that progress outlasts a reload and is shared between tabs, and that a save that can't be read starts the drill afresh.
 
 ## Smaller rules
 

@@ -24,7 +24,20 @@ table Screen | label: Str {
 view Page() {
   var screen = Screen.drill
 
-  fn practise(skill: Skill) {
+  action practise(skill: Skill) {
+    skip if running
+
+    if session.has_draft() {
+      is_agreed = await dialog.confirm(
+        "Drop your half-written answer?",
+        detail: "Practising brings a new source, in place of the one that you’re citing.",
+        accept: "Drop it and practise",
+        is_destructive: true,
+      )
+
+      if not is_agreed { return }
+    }
+
     session.practise(skill)
     @screen = :drill
     Window.focus("answer")
