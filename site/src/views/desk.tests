@@ -1,6 +1,6 @@
-import test_tabs { css }
+import test_tabs { css, wait }
 import ../sources/skills { Skill }
-import ../visits { open_at, round_of }
+import ../visits { hand_in, open_at, round_of }
 
 with test_tabs
 
@@ -32,4 +32,14 @@ test "a year in the Ethiopian calendar says that it is" {
   round = round_of(:thesis, 1, skills: [:avoid(:ethiopian_year)])
   year = round.source().reference()[1].fact.printed().to_int() else panic("a year is a number")
   expect open_at(round).texts(css(".look-imprint .line")) == ["Sene {year - 8} E.C.", "June {year}"]
+}
+
+test "the keyboard can find out why a distraction didn't belong" {
+  set_time_limit(120s)
+  tab = open_at(round_of(:thesis, 1, skills: [:avoid(:deposit_year)]))
+  hand_in(tab, "Half an answer")
+  tab.press("shift+tab")
+  wait(1s)
+  expect tab.texts(css("[role=tooltip]"))
+    == ["The stamp says when the library got its copy. Cite the year on the title page."]
 }
