@@ -43,3 +43,11 @@ test "the keyboard can find out why a distraction didn't belong" {
   expect tab.texts(css("[role=tooltip]"))
     == ["The stamp says when the library got its copy. Cite the year on the title page."]
 }
+
+test "whatever has a tooltip can take the focus, and a fact with none can't" {
+  tab = open_at(round_of(each(Kind.all), 1))
+  expect tab.count(css(".leaf [tabindex]")) == 0
+  hand_in(tab, "Half an answer")
+  expect tab.count(css("[data-tip]")) > 0
+  expect tab.count(css("[data-tip]:not(button):not([tabindex='0'])")) == 0
+}
