@@ -2,7 +2,7 @@
 
 A referencing drill for students who write for an Ethiopian thesis repository. The page invents a book, a chapter, an article or a thesis, with distractions such as reprint dates, series editors and years in the Ethiopian calendar. You type its reference, and it's marked four ways, each apart from the others: **facts**, **names**, **order** and **punctuation**. Whatever you miss comes back on later sources until you get it right twice in a row.
 
-Read the two pages and the cataloguer's slip, type the reference, and press Enter. *Correct it* lets you mend an answer while its notes update. The *House style* tab has the rules, and *Progress* lists what has caught you out. There's no server, and your progress stays in the browser.
+Read the two pages and the cataloguer's slip, type the reference, and press Enter. Point at a fact on the marked source, or tab to it, to see why it's there. *Correct it* lets you mend an answer while its notes update. The *House style* tab has the rules, and *Progress* lists what has caught you out. There's no server, and your progress stays in the browser.
 
     stet run --watch    # serves it at http://127.0.0.1:8080 (needs Node 22.15 or later)
     stet test           # runs the tests

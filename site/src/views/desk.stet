@@ -60,6 +60,7 @@ view Printed(line: Line, marking: Marking?) {
       class="fact"
       data-highlight={marking.map(it => highlight(it, item).name)}
       data-tip={if marking is not none { tip(item) }}
+      tabindex={if marking is not none { 0 }}
     >
       {item.fact.printed()}
     </span>
