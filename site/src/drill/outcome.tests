@@ -87,3 +87,8 @@ test "any distraction with a slip in it comes back, and no part of one counts as
     expect source.items().filter(it => highlight(slipped, it) == :taken) == [item]
   }
 }
+
+test "the skill of placing the pages is named in the plural" {
+  answer = samples.chapter.replace(", pp. 60–84", "") + " pp. 60–84."
+  expect outcome(:chapter, answer).missed.map(skill => skill.label()) == ["Where the pages go"]
+}
