@@ -29,6 +29,7 @@ pub fn Skill.label(self) -> Text {
     :find(field) => "Finding the {field.label.lower_ascii()}"
     :avoid(trap) => "Passing over the {trap.label}"
     :name(case) => case.label
+    :order(:pages) => "Where the pages go"
     :order(field) => "Where the {field.label.lower_ascii()} goes"
     :punctuate(field) => "Punctuating the {field.label.lower_ascii()}"
   }
