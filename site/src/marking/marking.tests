@@ -592,3 +592,25 @@ test "a distraction in its rival's place is taken for that, though another is ad
     }
   }
 }
+
+test "a slip before a title's own comma is part of one miscopy" {
+  var rng = random.new(0)
+  drawn = details.draw(edit rng, :ethiopian)
+  book = lay_out(:book, Details { ..drawn, book: ("Wax, Gold and Chalk", "Poetry in Class") })
+  expect tally(book, write(book.reference()).replace("Wax", each("Wx", "Ink"))) == [1, 0, 0, 0]
+}
+
+test "any letter that's dropped from a long fact is one miscopy" (kind: Kind, seed: u32, at: u8) {
+  source = invent(kind, [], seed)
+  for field, part in source.reference() {
+    :text(text) = part.fact else continue
+    if text.size < 5 or text[0].is_digit() { continue }
+    lost = Int(at) % text.size
+
+    // Losing a comma, or the space after one, is a slip of punctuation.
+    if text[lost] == ',' or text[..lost].ends_with(",") { continue }
+    answer = write(source.reference()).replace(text, "{text[..lost]}{text[lost + 1..]}")
+    expect tally(source, answer) == [1, 0, 0, 0]
+    expect mark(source, answer).rows[field].faults == [:miscopied]
+  }
+}

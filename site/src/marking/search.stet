@@ -2,7 +2,7 @@
 import ../house/names { Name }
 import ./alignment { Alignment }
 import ./spellings { find_other_spelling, other_spellings }
-import ./words { Span, Word, distance, find_run, is_number, keys_of }
+import ./words { Span, Word, distance, find_run, is_number, keys_of, split }
 import ./written_names { meant_word, widen }
 
 // These words are part of a style and not of a fact, so a wrong one is a slip of punctuation.
@@ -50,19 +50,19 @@ pub fn find_miscopy(words: [Word], keys: [Text], text: Str) -> Span? {
   proved require keys.size == words.size
   claim if result is some(span) { span.fits(words.size) }
 
-  run = keys_of(text)
-  target = run.join("")
+  fact = split(text).words
+  target = fact.map(word => word.key).join("")
   if is_number(text) or target.size < 5 { return none }
 
   var best: Span? = none, best_distance = target.size / 4 + 1
   for start in 0..keys.size {
     var written = ""
-    for end in (start + 1)..=min(keys.size, start + run.size + 1) {
+    for end in (start + 1)..=min(keys.size, start + fact.size + 1) {
       if keys[end - 1].is_empty() { break }
       written.add(keys[end - 1])
       if (written.size - target.size).abs() >= best_distance { continue }
       slips = distance(written, target)
-      if slips < best_distance and is_all_one_fact(words[start..end], run) {
+      if slips < best_distance and is_all_one_fact(words[start..end], fact) {
         (best, best_distance) = (Span { start, end }, slips)
       }
     }
@@ -73,10 +73,12 @@ pub fn find_miscopy(words: [Word], keys: [Text], text: Str) -> Span? {
 
 // Any letters make a copy that's been cut short look closer, even those of the next field. So a
 // copy only runs past punctuation, as "Hist. Quarterly" does, if each phrase has part of the fact.
-fn is_all_one_fact(words: [Word], fact: [Text]) -> Bool {
+fn is_all_one_fact(words: [Word], fact: [Word]) -> Bool {
   var phrases = List<List<Text>>()
   for word in words {
-    if edit phrases.last() is some(phrase) and not (word.follows_stop() and word.gap.has(' ')) {
+    is_as_printed = fact.any(it => it.key == word.key and it.gap == word.gap)
+    is_break = word.follows_stop() and word.gap.has(' ') and not is_as_printed
+    if edit phrases.last() is some(phrase) and not is_break {
       phrase.push(word.key)
     } else {
       phrases.push([word.key])
@@ -86,10 +88,10 @@ fn is_all_one_fact(words: [Word], fact: [Text]) -> Bool {
   phrases.size == 1 or phrases.all(phrase => phrase.any(key => resembles(key, fact)))
 }
 
-fn resembles(key: Str, fact: [Text]) -> Bool {
+fn resembles(key: Str, fact: [Word]) -> Bool {
   key.size >= 3
     and not style_words.has(key)
-    and fact.any(word => word.starts_with(key.first_chars(3)) or distance(word, key) <= 1)
+    and fact.any(word => word.key.starts_with(key.first_chars(3)) or distance(word.key, key) <= 1)
 }
 
 // Stretches a copied fact over the words that were printed beside it, as in "Reprinted 2008".
