@@ -11,6 +11,17 @@ Read the two pages and the cataloguer's slip, type the reference, and press Ente
 
 It's written in Stet, whose pages are experimental. This one has only been tried in Chromium.
 
+## Questions for the owner
+
+The spec doesn't settle these. Each says what the page does today, and then the alternative.
+
+1. **Should a family name's punctuation be retested on a family name?** "Kamau N" brings back "Punctuating the author", but about two in three of those retests have an Ethiopian author, with no comma or initial to get right, and still count. It could be a skill of its own.
+2. **When two neighbours change places, should the other one count as right?** "Wanza Books: Nairobi" blames the place, and counts towards clearing "Where the publisher goes". It could count for nothing.
+3. **Should a distraction far from a missing fact stand for it?** Leaving out the subtitle and adding the series title after the edition is marked as the wrong subtitle, out of order. It could be a missing subtitle and an extra, which would retest finding the subtitle.
+4. **Is one word of a name the right person?** "Wolde" alone, the grandfather's name, is the right fact with a mistake under names. "John Bekele" for "Tigist Bekele" is that and an extra word. Either could be the wrong author.
+5. **Should extra words from nowhere come back?** They cost a mark, but nothing is retested, even for "2015 E.C." where 2015 is the Gregorian year. They could have a skill.
+6. **Can one wrong fact cost two marks?** "Third edn" for "2nd edn" is a missing edition and an extra word, and a wrong title with a comma in it is a wrong title and extra words. Each could be one.
+
 ## The house style
 
 A book, a chapter, an article and a thesis are cited like this. The style is defined in site/src/house/.
@@ -35,9 +46,9 @@ The proofs are about the rules' functions, for calls that return. Inventing a so
 - *Tested:* that an invented source's reference, once it's written out, is such an answer. Also that one wrong character spoils it, which spellings are accepted, and whether a mistake of fact is called missing, a miscopy, a distraction or something that isn't on the source.
 
 **A right fact in the wrong place is one ordering mistake, and is never also called missing.**
-- *Proved:* if a fact's words are together anywhere in the answer, it's never marked missing or wrong. That includes another accepted spelling, such as "M.A.", and a person's two names in full, either way round, as in "Nora Kamau" for "Kamau, N.". A name in any other form is never called missing if one word of it is rightly spelled, and is only a mistake of fact if the answer also has a misspelling of it. A fact that's out of order isn't also marked missing, or blamed for punctuation.
+- *Proved:* if a fact's words are together anywhere in the answer, it's never marked missing or wrong. That includes another accepted spelling, such as "M.A.", and a person's two names in full, either way round, as in "Nora Kamau" for "Kamau, N.". A name in any other form is never called missing if one word of it is rightly spelled, and that person is only marked wrong if the answer also has a misspelling of it. Any words of it that aren't taken for the name would still be extra words, and which are taken is only tested. A fact that's out of order isn't also marked missing, or blamed for punctuation.
 - *Proved, of the facts that were found:* if they're in order there's no ordering mistake, and if moving one would put them in order there's exactly one. That one is the fact that moved, if it passed two others or more, and otherwise it's one of the two neighbours. However many have moved, the rest are in order, and blaming fewer wouldn't do.
-- *Tested:* where in the answer a fact is found; what counts as a misspelling; recognising a miscopy or a distraction, and where it ends; which of two neighbours is blamed; and the marking of wrong punctuation.
+- *Tested:* where in the answer a fact is found, and which copy is taken if it's there twice; what counts as a misspelling; recognising a miscopy or a distraction, and where it ends; which of two neighbours is blamed; and the marking of wrong punctuation, apart from one step that's proved: wrong marks between two facts that are side by side and in place are blamed on one of them.
 
 **When two facts change places around a third, and nothing else has moved, those two are blamed and retested, and no other.**
 - *Proved:* if that's the order of the facts that were found, those two are marked out of order and no other is, whichever facts are wrong or left out.
@@ -49,8 +60,8 @@ The proofs are about the rules' functions, for calls that return. Inventing a so
 
 **The sources that follow retest what was missed.**
 - *Proved:* every missed skill joins the queue, and none leaves it without being got right. The very next source tests the first one that was missed, and each later source tests the head of the queue. A source that you ask for with *Practise* tests that skill instead. An answer is counted once, so correcting it or skipping a source doesn't change the record.
-- *Proved, over any run of answers:* a skill waits from when it's missed until it has been got right twice in a row. A miss starts the count again, and an answer that doesn't use the skill leaves the count alone. A field's or a name's skill is got right just when the answer was marked for it and made no such mistake.
-- *Tested:* tracing a mistake to its skill, when a distraction counts as passed over, that right answers empty the queue, and the figures on *Progress*.
+- *Proved, over any run of answers:* a skill waits from when it's missed until it has been got right twice in a row. A miss starts the count again, and an answer that doesn't use the skill leaves the count alone. A field's or a name's skill is got right just when the answer was marked for it and made no such mistake. No distraction counts as passed over in an answer that has extra words from nowhere.
+- *Tested:* tracing a mistake to its skill, when else a distraction counts as passed over, that right answers empty the queue, and the figures on *Progress*.
 
 **Starting over asks first, and so does *Practise* if an answer is half written.**
 - *Proved:* neither then happens without a yes in a dialog. That rests on Stet's experimental model of a page.
@@ -66,7 +77,7 @@ The proofs are about the rules' functions, for calls that return. Inventing a so
 - Punctuation isn't marked beside a fact that's missing, out of order or not on the source, or beside extra words.
 - As few facts are blamed as will explain the order. Where there's a choice, two that changed places are blamed, and not the one between them. If two neighbours change places, one of them is blamed.
 - A distraction is taken for a fact that's left out, if it rivals that fact, and one that stands in the fact's own place is preferred. So it can be out of order as well, as can a miscopy. A fact that isn't on the source is only recognised in its own place, so two facts that change places around it count as neighbours.
-- A distraction that's cited beside the right fact is a mistake of fact. It's recognised even if it's miscopied, or written as "Doctor" for "Dr". Extra words from nowhere are a mistake of fact too, but have no skill to retest, and aren't in the bars on *Progress*. An answer that has some gets no credit for passing over a distraction.
+- A distraction that's cited beside the right fact is a mistake of fact. It's recognised even if it's miscopied, or written as "Doctor" for "Dr". Extra words from nowhere are a mistake of fact too, but have no skill to retest, and aren't in the bars on *Progress*.
 - The month beside a thesis's Gregorian year is a distraction, and the year is still right when they're cited together. A month that's copied with a wrong date, as in "Sene 2007 E.C.", is part of that one mistake.
 - An answer can be up to 600 characters long. A skipped source isn't counted, and its retests wait for the next.
 
