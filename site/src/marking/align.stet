@@ -1,6 +1,6 @@
 // Aligns an answer with a source's fields. The surest matches are made first, and each search sees
-// only the words that those before it left. Where a word is never decides whether a fact is
-// there, but it does choose between two copies of one, and says what a wrong fact was meant for.
+// only the words that those before it left. A right fact is found wherever it is. Position only
+// chooses between two copies of one, and says which field a wrong fact was meant for.
 import ../house/style { Fact }
 import ../sources/source { Source }
 import ../sources/traps { Trap }
