@@ -1,5 +1,6 @@
 import ../house/style { write }
 import ../marking/words { split }
+import ../samples
 import ../sources/skills { Strand }
 
 fn Drill.answer(edit self, answer: Str) {
@@ -97,4 +98,17 @@ test "any date that's copied with its month is one mistake, and is retested unti
 
     expect drill.record.queue == []
   }
+}
+
+// Counts an answer to one of the samples, as if that had been on the desk.
+fn Drill.answer_sample(edit self, kind: Kind, answer: Str) {
+  @record.add(outcome_of(samples.source(kind), mark(samples.source(kind), answer)))
+}
+
+test "a right answer with no family name leaves a slip in one waiting" {
+  var drill = Drill {}
+  drill.answer_sample(:book, samples.book.replace("Kamau, N.", "Kamau N"))
+  drill.answer_sample(:thesis, samples.thesis)
+  expect drill.record.queue.map(it => (it.skill.label(), it.passes))
+    == [("Punctuating a family name", 0)]
 }

@@ -92,3 +92,15 @@ test "the skill of placing the pages is named in the plural" {
   answer = samples.chapter.replace(", pp. 60–84", "") + " pp. 60–84."
   expect outcome(:chapter, answer).missed.map(skill => skill.label()) == ["Where the pages go"]
 }
+
+fn comes_back(kind: Kind, answer: Str) -> List<Text> {
+  outcome(kind, answer).missed.map(skill => skill.label())
+}
+
+test "a family name's punctuation is a skill apart from the marks between fields" {
+  (family, field) = ("Punctuating a family name", "Punctuating the second author")
+  expect comes_back(:book, samples.book.replace("and Kamau, N.", "and Kamau N")) == [family]
+  expect comes_back(:book, samples.book.replace("and Kamau, N.", "& Kamau, N.")) == [field]
+  expect comes_back(:book, samples.book.replace("and Kamau, N.", "& Kamau N")) == [field, family]
+  expect comes_back(:chapter, samples.chapter.replace("Kamau, N.", "Kamau, N")) == [family]
+}
