@@ -1,3 +1,4 @@
+import ../house/names { Name }
 import ../house/style { write }
 import ../marking/words { split }
 import ../samples
@@ -111,4 +112,52 @@ test "a right answer with no family name leaves a slip in one waiting" {
   drill.answer_sample(:thesis, samples.thesis)
   expect drill.record.queue.map(it => (it.skill.label(), it.passes))
     == [("Punctuating a family name", 0)]
+}
+
+fn family_names(source: Source) -> List<Name> {
+  source.reference().filter_map(part => match part.fact {
+    :name(name) if name.kind() != :ethiopian => some(name)
+    else => none
+  })
+}
+
+test "any slip in a family name is retested on family names, until two are right" (
+  kind: Kind,
+  seeds: [u32; 3],
+) {
+  round = Round { kind, skills: [:name(:family_first)], seed: seeds[0], purpose: :fresh }
+  for name in family_names(round.source()) {
+    for (house, slip) in [(",", ""), (".", ""), (", ", ","), (",", ".")] {
+      var drill = Drill { round }
+      drill.answer(drill.right_answer().replace(name.cited(), name.cited().replace(house, slip)))
+      expect Strand.all.map(strand => drill.round.marking().mistakes_in(strand)) == [0, 0, 0, 1]
+      for seed in seeds[1..] {
+        expect drill.record.queue.size == 1
+        drill.move_on(seed)
+        expect not family_names(drill.round.source()).is_empty()
+        drill.answer(drill.right_answer())
+      }
+
+      expect drill.record.queue == []
+    }
+  }
+}
+
+test "whatever else is waiting, a slip in a family name outlasts any answer that has none" (
+  others: List<Skill>,
+  seeds: [u32; 6],
+) {
+  var drill = Drill {}
+  drill.answer_sample(:book, samples.book.replace("Kamau, N.", "Kamau N"))
+  slip = drill.record.queue[0].skill
+  missed = Set.of(others).keys().filter(skill => skill != slip)
+  drill.record.add(Outcome { missed, passed: [], is_flawless: false })
+
+  var tries = 0
+  for seed in seeds {
+    drill.move_on(seed)
+    if not family_names(drill.round.source()).is_empty() { tries += 1 }
+    drill.answer(drill.right_answer())
+    expect drill.record.retest_of(slip)?.passes == if tries < 2 { some(tries) } else { none }
+  }
 }
