@@ -15,7 +15,6 @@ It's written in Stet, whose pages are experimental. This one has only been tried
 
 The spec doesn't settle these. Each says what the page does today, and then the alternative.
 
-1. **Should a family name's punctuation be retested on a family name?** "Kamau N" brings back "Punctuating the author", but about two in three of those retests have an Ethiopian author, with no comma or initial to get right, and still count. It could be a skill of its own.
 2. **When two neighbours change places, should the other one count as right?** "Wanza Books: Nairobi" blames the place, and counts towards clearing "Where the publisher goes". It could count for nothing.
 3. **Should a distraction far from a missing fact stand for it?** Leaving out the subtitle and adding the series title after the edition is marked as the wrong subtitle, out of order. It could be a missing subtitle and an extra, which would retest finding the subtitle.
 4. **Is one word of a name the right person?** "Wolde" alone, the grandfather's name, is the right fact with a mistake under names. "John Bekele" for "Tigist Bekele" is that and an extra word. Either could be the wrong author.
@@ -63,6 +62,10 @@ The proofs are about the rules' functions, for calls that return. Inventing a so
 - *Proved, over any run of answers:* a skill waits from when it's missed until it has been got right twice in a row. A miss starts the count again, and an answer that doesn't use the skill leaves the count alone. A field's or a name's skill is got right just when the answer was marked for it and made no such mistake. No distraction counts as passed over in an answer that has extra words from nowhere.
 - *Tested:* tracing a mistake to its skill, when else a distraction counts as passed over, that right answers empty the queue, and the figures on *Progress*.
 
+**A family name's punctuation is retested on a family name, and never clears without one.**
+- *Proved:* a source that's chosen for this skill has a family name in its reference. The skill is only got right by an answer that has one of the reference's family names in the house form, and no slip that was found in another.
+- *Tested:* which slips are the name's and which the field's, finding a slip that costs no mark, and that two right answers clear it.
+
 **Starting over asks first, and so does *Practise* if an answer is half written.**
 - *Proved:* neither then happens without a yes in a dialog. That rests on Stet's experimental model of a page.
 - *Tested:* what counts as half written, that progress outlasts a reload and is shared between tabs, and that a save that can't be read starts the drill afresh.
@@ -73,6 +76,8 @@ The proofs are about the rules' functions, for calls that return. Inventing a so
 - Words such as "and", "In", "pp." and "edn" count as punctuation. "Second" for "2nd" is the right fact with the wrong punctuation. So is a degree's full name, alone or on either side of its letters, as in "Master of Arts (MA)". Another degree's name is a mistake of fact.
 - One rightly spelled word of a name is enough to find a person, even the grandfather's name, and even in the middle of a title.
 - Where a fact is given twice, the copy that leaves the most facts in order is the fact, and the other is a mistake of fact. If that doesn't settle it, it's the first that's as the house cites it, or else the first.
+- A family name's comma and its initial's full stop are one skill, "Punctuating a family name", for authors and editors alike. Marks between fields, such as "&" for "and", belong to the field. "& Kamau N" is one mistake that brings back both skills, and either skill counts as right when only the other slipped.
+- A slip in a family name that's out of order, misspelled or in another form costs no mistake of punctuation and brings nothing back, but that answer doesn't count towards clearing the skill.
 - A spare pair of quotation marks, brackets or asterisks round a field is one mistake of punctuation, and is that field's.
 - Punctuation isn't marked beside a fact that's missing, out of order or not on the source, or beside extra words.
 - As few facts are blamed as will explain the order. Where there's a choice, two that changed places are blamed, and not the one between them. If two neighbours change places, one of them is blamed.

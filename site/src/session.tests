@@ -77,3 +77,20 @@ test "a drill that the first release saved opens with the same source, answer an
   after = saved_drill(tab).record
   expect (after.answered, after.flawless, after.streak) == (3, 2, 2) and after.queue == []
 }
+
+test "a save from before family names had their own skill keeps its source and its retests" {
+  skills = `[{"punctuate":"author"},{"punctuate":"coauthor"}]`
+  on_desk =
+    `{"kind":"article","skills":SKILLS,"seed":3,"purpose":"retest"}`.replace("SKILLS", skills)
+  progress = `{"queue":[{"skill":{"punctuate":"author"},"passes":1},{"skill":{"punctuate":"coauthor"},"passes":0}]}`
+  tab = open_blank_tab()
+  tab.store(:local, "drill", "\{\"round\":{on_desk},\"record\":{progress}}")
+  tab.visit("/")
+  expect tab.texts(css("#aims li")) == ["Punctuating the author", "Punctuating the second author"]
+  visits.hand_in(
+    tab,
+    "Okafor, O. and Selamawit Wolde (2013). “What the Telegraph Clerks Knew”. Red Sea Historical Quarterly, 24(3), pp. 72–90.",
+  )
+  expect tab.is_visible("Ready for the shelf")
+  expect tab.texts(css("#waiting li")) == ["Punctuating the second author"]
+}

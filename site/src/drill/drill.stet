@@ -1,7 +1,7 @@
 // The drill as a whole: the source that's on the desk, and how the next one is chosen.
 import json { Json }
 import ../house/style { Kind }
-import ../marking/marking { Marking, mark }
+import ../marking/marking { Marking, is_house_family_name, mark }
 import ../sources/invent { invent }
 import ../sources/skills { Skill }
 import ../sources/source { Source }
@@ -42,6 +42,11 @@ pub fn Round.marking(self) -> Marking { mark(@source(), @answer) }
 pub fn Round.outcome(self) -> Outcome {
   claim never panics except ["deep recursion"]
   claim terminates
+
+  // A family name's punctuation is never got right without a family name in the house form.
+  claim if result.passed.has(:punctuate_family_name) {
+    @marking().rows.any(row => is_house_family_name(row, @marking().typed))
+  }
 
   outcome_of(@source(), @marking())
 }

@@ -11,7 +11,10 @@ pub data Outcome { missed: List<Skill>, passed: List<Skill>, is_flawless: Bool }
 pub fn outcome_of(source: Source, marking: Marking) -> Outcome {
   proved require every row in marking.rows { is_name_if_marked_so(row) }
   claim every row in marking.rows {
-    every fault in row.faults { result.missed.has(skill_behind(row, fault)) }
+    every fault in row.faults {
+      not skills_behind(row, fault).is_empty()
+        and skills_behind(row, fault).all(skill => result.missed.has(skill))
+    }
   }
 
   claim every extra in marking.extras {
@@ -28,7 +31,7 @@ pub fn outcome_of(source: Source, marking: Marking) -> Outcome {
 
   // Nothing comes back but what went wrong.
   claim every skill in result.missed {
-    marking.rows.any(row => row.faults.any(fault => skill_behind(row, fault) == skill))
+    marking.rows.any(row => row.faults.any(fault => skills_behind(row, fault).has(skill)))
       or (skill is :avoid(trap) and marking.extras.any(extra => extra.trap == trap))
   }
 
@@ -37,7 +40,7 @@ pub fn outcome_of(source: Source, marking: Marking) -> Outcome {
     result.passed.has(skill) == (is_shown(skill, source, marking) and not result.missed.has(skill))
   }
 
-  in_rows = marking.rows.flat_map(row => row.faults.map(fault => skill_behind(row, fault)))
+  in_rows = marking.rows.flat_map(row => row.faults.flat_map(fault => skills_behind(row, fault)))
   in_extras = marking.extras.filter_map(extra => extra.trap.map(trap => Skill.avoid(trap)))
   missed = distinct((in_rows + in_extras).sorted_by(skill => Int(skill.strand())))
   passed = distinct(all_shown(source, marking)).filter(skill => not missed.has(skill))
@@ -58,6 +61,7 @@ fn all_shown(source: Source, marking: Marking) -> List<Skill> {
   }
 
   avoided = traps_in(source.kind).filter(trap => was_avoided(trap, source, marking))
+  if shows_family_marks(marking) { shown.push(:punctuate_family_name) }
   shown + avoided.map(trap => Skill.avoid(trap))
 }
 
@@ -66,10 +70,10 @@ spec fn is_name_if_marked_so(row: Row) -> Bool {
 }
 
 spec fn is_shown(skill: Skill, source: Source, marking: Marking) -> Bool {
-  if skill is :avoid(trap) {
-    traps_in(source.kind).has(trap) and was_avoided(trap, source, marking)
-  } else {
-    marking.rows.any(row => is_shown_by(skill, row))
+  match skill {
+    :avoid(trap) => traps_in(source.kind).has(trap) and was_avoided(trap, source, marking)
+    :punctuate_family_name => shows_family_marks(marking)
+    else => marking.rows.any(row => is_shown_by(skill, row))
   }
 }
 
@@ -79,15 +83,24 @@ spec fn is_shown_by(skill: Skill, row: Row) -> Bool {
   match skill {
     :find(field) => row.part.field == field and row.passes(:facts)
     :order(field) => row.part.field == field and row.passes(:order)
-    :punctuate(field) => row.part.field == field and row.passes(:punctuation)
+    :punctuate(field) =>
+      row.part.field == field and (row.passes(:punctuation) or row.family_marks == :wrong(:right))
     :name(case) => row.part.fact is :name(name) and name.case == case and row.passes(:names)
-    :avoid(_) => false
+    :avoid(_) | :punctuate_family_name => false
   }
 }
 
 // Someone who took the reprint date can find a year, so it's that distinction that they missed.
-fn skill_behind(row: Row, fault: Fault) -> Skill {
-  if fault is :lured(trap) { :avoid(trap) } else { skill_in(row, fault.strand()) }
+fn skills_behind(row: Row, fault: Fault) -> List<Skill> {
+  match (fault, row.family_marks) {
+    (:lured(trap), _) => [:avoid(trap)]
+    (:punctuation(_, _), :wrong(:wrong(_, _))) => [
+      :punctuate(row.part.field),
+      :punctuate_family_name,
+    ]
+    (:punctuation(_, _), :wrong(_)) => [:punctuate_family_name]
+    else => [skill_in(row, fault.strand())]
+  }
 }
 
 fn skill_in(row: Row, strand: Strand) -> Skill {
@@ -103,7 +116,14 @@ fn skills_shown(row: Row) -> List<Skill> {
   proved require is_name_if_marked_so(row)
   claim every skill: Skill { result.has(skill) == is_shown_by(skill, row) }
 
-  Strand.all.filter(strand => row.passes(strand)).map(strand => skill_in(row, strand))
+  var strands = Strand.all.filter(strand => row.passes(strand))
+  if row.family_marks == :wrong(:right) { strands.push(:punctuation) }
+  strands.map(strand => skill_in(row, strand))
+}
+
+fn shows_family_marks(marking: Marking) -> Bool {
+  marking.rows.any(row => row.family_marks == :right)
+    and not marking.rows.any(row => row.family_marks is :wrong(_) | :excused)
 }
 
 // Leaving a field out isn't the same as choosing well, so the right facts have to be there. And

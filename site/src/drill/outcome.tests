@@ -1,8 +1,12 @@
+import random
+import ../house/names { Name }
 import ../house/style { Kind, write }
 import ../marking/highlights { highlight }
 import ../marking/marking { mark }
 import ../samples
+import ../sources/details { Details }
 import ../sources/invent { invent }
+import ../sources/layouts { lay_out }
 
 fn outcome(kind: Kind, answer: Str) -> Outcome {
   outcome_of(samples.source(kind), mark(samples.source(kind), answer))
@@ -103,4 +107,38 @@ test "a family name's punctuation is a skill apart from the marks between fields
   expect comes_back(:book, samples.book.replace("and Kamau, N.", "& Kamau, N.")) == [field]
   expect comes_back(:book, samples.book.replace("and Kamau, N.", "& Kamau N")) == [field, family]
   expect comes_back(:chapter, samples.chapter.replace("Kamau, N.", "Kamau, N")) == [family]
+}
+
+test "the marks between fields count as right beside a slip in a family name, and the reverse" {
+  slipped = outcome(:book, samples.book.replace("Kamau, N.", "Kamau N"))
+  expect slipped.passed.has(:punctuate(:coauthor))
+  expect outcome(:book, samples.book.replace("e and K", "e & K")).passed.has(:punctuate_family_name)
+}
+
+test "a family name's punctuation is only got right in the house form" {
+  other = each("Nora Kamau", "N. Kamau", "Kamau, Nora", "Kamua, N.", "Tanaka, H.", "et al.")
+  found = outcome(:book, samples.book.replace("Kamau, N.", other))
+  expect not (found.passed + found.missed).has(:punctuate_family_name)
+}
+
+test "one family name doesn't make up for a slip in another, even one that costs no mark" {
+  var rng = random.new(0)
+  book = lay_out(:book, Details {
+    ..details.draw(edit rng, :ethiopian),
+    author: Name { case: :family_first, first: "Choi", second: "Minji" },
+    colleague: Name { case: :family_last, first: "Nora", second: "Kamau" },
+  })
+
+  house = write(book.reference())
+  without = house.replace(" and Kamau, N.", "")
+  (answer, is_passed) = each(
+    (house.replace("Kamau, N.", "Kamau N"), false),
+    (house.replace("Kamau, N.", "Kamua N."), false),
+    (house.replace("Kamau, N.", "N Kamau"), false),
+    ("{without} Kamau, N", false),
+    ("{without} Kamau, N.", true),
+    (house.replace("Kamau, N.", "Nora Kamau"), true),
+  )
+
+  expect outcome_of(book, mark(book, answer)).passed.has(:punctuate_family_name) == is_passed
 }

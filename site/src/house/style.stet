@@ -66,6 +66,9 @@ pub fn Fact.cited(self) -> Text {
   }
 }
 
+// Whether it's a name that's cited as a family name, a comma and an initial.
+pub fn Fact.is_family_name(self) -> Bool { self is :name(name) and name.kind() != :ethiopian }
+
 // One field of a reference, with the fact that belongs in it.
 pub data Part { key field: Field, fact: Fact }
 

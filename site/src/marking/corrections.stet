@@ -75,7 +75,7 @@ table punctuation_rule(field: Field) -> Str {
   :subtitle                        => "A colon and a space join the subtitle to the title."
   :edition                         => "After a full stop, write the edition as “2nd edn” or “3rd edn”."
   :chapter_title or :article_title => "It goes in double quotation marks, with a full stop outside them on each side."
-  :editor                          => "After a full stop, write “In”, the editor’s name and “(ed.)”."
+  :editor                          => "After a full stop, write “In”, the editor’s name and “(ed.)”. A family name takes a comma, and an initial a full stop."
   :book_title                      => "The book’s title follows a comma, and has no quotation marks."
   :journal                         => "The journal follows a full stop, with no “In” and no quotation marks."
   :volume                          => "The volume is a bare number, after a comma."

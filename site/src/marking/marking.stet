@@ -7,7 +7,7 @@ import ./align { align }
 import ./alignment { Alignment, Extra, Spot, is_given, is_written }
 import ./house_copy { copy_is_in_order, is_house_copy }
 import ./order { are_crossed, is_in_order, is_only_move, is_only_swap, misplaced }
-import ./punctuation { Punctuation }
+import ./punctuation { FamilyMarks, plain }
 import ./words { Span, Typed, split }
 import ./written_names { NameSlip, follows_rule, has_misspelling, is_mentioned, slip }
 
@@ -28,7 +28,13 @@ pub table Fault.strand(self) -> Strand {
 }
 
 // How one field fared. `marked` has the strands that could be judged for it.
-pub data Row { part: Part, span: Span?, faults: List<Fault>, marked: List<Strand> }
+pub data Row {
+  part: Part,
+  span: Span?,
+  faults: List<Fault>,
+  marked: List<Strand>,
+  family_marks: FamilyMarks = :untried,
+}
 
 pub fn Row.fails(self, strand: Strand) -> Bool { @faults.any(fault => fault.strand() == strand) }
 
@@ -58,6 +64,14 @@ spec fn is_judged_by_kind(row: Row, typed: Typed) -> Bool {
   if not span.fits(typed.words.size) { return false }
   words = typed.words[span.start..span.end]
   has_misspelling(name, words) or row.fails(:names) == not follows_rule(name, words)
+}
+
+// Whether the row is a family name, and the answer has it just as the house writes it.
+pub spec fn is_house_family_name(row: Row, typed: Typed) -> Bool {
+  span = row.span else return false
+  row.part.fact.is_family_name()
+    and span.fits(typed.words.size)
+    and plain(typed.text(span)) == plain(row.part.fact.cited())
 }
 
 // Whether the field is the wrong way round with one that isn't blamed for order.
@@ -105,6 +119,16 @@ pub fn mark(source: Source, answer: Str) -> Marking {
   // A name that's rightly spelled costs a mistake under names just when it breaks its kind's rule.
   claim every row in result.rows {
     if row.marked.has(:names) { is_judged_by_kind(row, result.typed) }
+  }
+
+  // A family name's marks are right just when it's in the house form. A slip in them is only
+  // charged to a family name, and is its row's one mistake of punctuation.
+  claim every row in result.rows {
+    (row.family_marks == :right) == is_house_family_name(row, result.typed)
+  }
+
+  claim every row in result.rows {
+    if row.family_marks is :wrong(_) { row.part.fact.is_family_name() and row.fails(:punctuation) }
   }
 
   // An answer that lacks a fact is marked for it.
@@ -215,6 +239,11 @@ fn mark_field(alignment: Alignment, moved: [Int], field: Int) -> Row {
     == (result.part.fact is :name(_) and choice is some(:right | :miscopied))
   claim if result.marked.has(:names) { is_judged_by_kind(result, alignment.typed) }
 
+  claim (result.family_marks == :right) == is_house_family_name(result, alignment.typed)
+  claim if result.family_marks is :wrong(_) {
+    result.part.fact.is_family_name() and result.fails(:punctuation)
+  }
+
   claim result.fails(:order) == (moved.has(field) and alignment.spots[field] is not none)
   claim if result.fails(:order) {
     not result.faults.has(:missing) and not result.fails(:punctuation)
@@ -246,6 +275,7 @@ fn mark_field(alignment: Alignment, moved: [Int], field: Int) -> Row {
     :unmarked => {}
   }
 
+  row.family_marks = punctuation.mark_family_name(alignment, moved, field, has_house_words)
   row
 }
 

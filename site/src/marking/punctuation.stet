@@ -5,9 +5,15 @@ import ../house/style { Part, ending }
 import ./alignment { Alignment }
 import ./house_copy { has_house_joint, is_copied }
 import ./words { Span, split }
+import ./written_names { lacks_family_marks }
 
 // `wrong` quotes the field with the joints that are at fault, as typed and as it should be.
 pub type Punctuation = right | wrong(wrote: Text, expected: Text) | unmarked
+
+// How a family name's comma and its initial's full stop fared. `wrong` also says how the marks
+// round the name did. A slip is `excused` if the name is out of order or its words are wrong
+// already.
+pub type FamilyMarks = right | wrong(around: Punctuation) | excused | untried
 
 // Joint i comes before field i, and one more ends the reference. It should have the marks that
 // `close` the field before, and then those that `open` the next. `before` and `after` are the words
@@ -116,6 +122,27 @@ pub fn mark(alignment: Alignment, moved: [Int], field: Int, has_house_words: Boo
 
   if is_wrong { return :wrong(wrote, expected) }
   if left is some(it) and it.opens() and right is not none { :right } else { :unmarked }
+}
+
+pub fn mark_family_name(
+  alignment: Alignment,
+  moved: [Int],
+  field: Int,
+  has_house_words: Bool,
+) -> FamilyMarks {
+  proved require 0 <= field < alignment.parts.size
+
+  fact = alignment.parts[field].fact
+  :name(name) = fact else return :untried
+  span = alignment.spots[field]?.span else return :untried
+  if not fact.is_family_name() { return :untried }
+  if plain(alignment.typed.text(span)) == plain(fact.cited()) { return :right }
+  if has_house_words and not moved.has(field) {
+    return :wrong(mark(alignment, moved, field, false))
+  }
+
+  words = alignment.typed.words[span.start..span.end]
+  if lacks_family_marks(name, words) { :excused } else { :untried }
 }
 
 // Whichever field is blamed for a wrong joint, one of them is.

@@ -113,6 +113,13 @@ pub spec fn follows_rule(name: Name, words: [Word]) -> Bool {
   }
 }
 
+// Whether a family name that comes first lacks its comma, or an initial lacks its full stop.
+pub fn lacks_family_marks(name: Name, words: [Word]) -> Bool {
+  family = keys(name)[if name.kind() == :family_first { 0 } else { 1 }]
+  (words is [start, next, ..] and meant_word(name, start.key) == family and next.gap != ", ")
+    or words.any(word => is_one_letter(word.text))
+}
+
 pub fn slip(name: Name, words: [Word]) -> NameSlip? {
   claim if follows_rule(name, words) { result is none }
   claim if result is none { follows_rule(name, words) or has_misspelling(name, words) }

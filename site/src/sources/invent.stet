@@ -4,27 +4,32 @@ import ../house/names { NameCase }
 import ../house/style { Kind }
 import ./details
 import ./layouts { lay_out }
-import ./people { usual_case }
+import ./people { pick, usual_case }
 import ./skills { Skill }
 import ./source { Line, Role, Source }
 import ./traps { traps_in }
 
-// The same arguments always give the same source. There's one first author, so where `skills` has
-// several kinds of name, the earliest is the one that's tested.
+// The same arguments always give the same source. There's one first author, so where `skills` need
+// different kinds of name, the earliest is the one that's tested.
 pub fn invent(kind: Kind, skills: [Skill], seed: Int) -> Source {
   claim never panics
   claim terminates
   claim result.kind == kind and result.is_complete()
   claim if skills.first() is some(skill) and skill.fits(kind) { skill.is_tested_by(result) }
   claim every skill in skills {
-    if skill.fits(kind) and skill is not :name(_) { skill.is_tested_by(result) }
+    if skill.fits(kind) and not needs_name(skill) { skill.is_tested_by(result) }
+  }
+
+  claim if skills.has(:punctuate_family_name) {
+    Skill.punctuate_family_name.is_tested_by(result)
+      or skills.any(skill => skill is :name(case) and case.kind == :ethiopian)
   }
 
   // A student is never left to work out that a book is a later edition without being told which.
   claim if result.prints(:decoy(:first_edition_year)) { result.prints(:wanted(:edition)) }
 
   var rng = random.new(seed)
-  case = asked_case(skills) else usual_case(edit rng)
+  case = author_case(edit rng, skills)
   full = lay_out(kind, details.draw(edit rng, case))
   var roles = skills.map(skill => skill.role()) + chance_roles(edit rng, kind)
   if roles.has(:decoy(:first_edition_year)) { roles.push(:wanted(:edition)) }
@@ -32,9 +37,15 @@ pub fn invent(kind: Kind, skills: [Skill], seed: Int) -> Source {
   Source { kind, front: kept(full.front, roles), back: kept(full.back, roles) }
 }
 
-fn asked_case(skills: [Skill]) -> NameCase? {
-  :name(case) = try skills.first_where(skill => skill is :name(_)) else return none
-  case
+fn needs_name(skill: Skill) -> Bool { skill is :name(_) | :punctuate_family_name }
+
+fn author_case(edit rng: Rng, skills: [Skill]) -> NameCase {
+  first = skills.first_where(needs_name) else return usual_case(edit rng)
+  if first is :name(case) { return case }
+
+  // Any family name will do for its punctuation, so one that's asked for as well is preferred.
+  cases = NameCase.all.filter(case => case.kind != :ethiopian)
+  cases.first_where(case => skills.has(:name(case))) else pick(edit rng, cases)
 }
 
 // Some optional facts and distractions for variety, so that a retest doesn't stand alone.

@@ -56,3 +56,12 @@ test "a seed gives the source that it always has" {
   expect Kind.all.map(fingerprint)
     == ["a960c52e1828", "e8497faeb4b7", "b99d9d1b935c", "5fbdd9efca62"]
 }
+
+test "a family name's punctuation shares its author with a kind of family name that's asked for" (
+  kind: Kind,
+  seed: u32,
+) {
+  skills: List<Skill> = [:punctuate_family_name, :name(:ethiopian), :name(:family_first)]
+  source = invent(kind, skills, seed)
+  expect skills[0].is_tested_by(source) and skills[2].is_tested_by(source)
+}

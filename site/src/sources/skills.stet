@@ -6,7 +6,14 @@ import ./layouts { can_print }
 import ./source { Item, Role, Source }
 import ./traps { Trap }
 
-pub type Skill = find(Field) | avoid(Trap) | name(NameCase) | order(Field) | punctuate(Field)
+pub type Skill =
+  | find(Field)
+  | avoid(Trap)
+  | name(NameCase)
+  | order(Field)
+  | punctuate(Field)
+  | punctuate_family_name
+
 pub Skill is Json
 
 // The four things that are marked apart from each other.
@@ -18,10 +25,10 @@ pub table Strand | label: Str {
 }
 
 pub table Skill.strand(self) -> Strand {
-  :find(_) or :avoid(_) => :facts
-  :name(_)              => :names
-  :order(_)             => :order
-  :punctuate(_)         => :punctuation
+  :find(_) or :avoid(_)                   => :facts
+  :name(_)                                => :names
+  :order(_)                               => :order
+  :punctuate(_) or :punctuate_family_name => :punctuation
 }
 
 pub fn Skill.label(self) -> Text {
@@ -32,6 +39,7 @@ pub fn Skill.label(self) -> Text {
     :order(:pages) => "Where the pages go"
     :order(field) => "Where the {field.label.lower_ascii()} goes"
     :punctuate(field) => "Punctuating the {field.label.lower_ascii()}"
+    :punctuate_family_name => "Punctuating a family name"
   }
 }
 
@@ -40,7 +48,7 @@ pub fn Skill.role(self) -> Role {
   match self {
     :find(field) | :order(field) | :punctuate(field) => :wanted(field)
     :avoid(trap) => :decoy(trap)
-    :name(_) => :wanted(:author)
+    :name(_) | :punctuate_family_name => :wanted(:author)
   }
 }
 
@@ -50,6 +58,7 @@ pub fn Skill.fits(self, kind: Kind) -> Bool { can_print(kind, @role()) }
 pub fn Skill.is_tested_by(self, source: Source) -> Bool {
   match self {
     :name(case) => source.lines().any(line => line.item is some(item) and is_cited(item, case))
+    :punctuate_family_name => source.reference().any(part => part.fact.is_family_name())
     else => source.prints(@role())
   }
 }

@@ -1,5 +1,5 @@
 import test_tabs { BrowserTab, css, open_tab }
-import ../visits { first_answer, hand_in, right_answer }
+import ../visits { first_answer, hand_in, open_at, right_answer, round_of }
 
 // The table needs layout, so these tests run in Chromium and are given more time.
 with test_tabs
@@ -122,4 +122,19 @@ test "Practise asks before it drops a half-written answer" {
   tab.click("Drop it and practise")
   expect tab.is_visible("You asked to practise") and tab.is_focused("Your reference")
   expect tab.value("Your reference") == ""
+}
+
+test "a slip in a family name is listed by itself, outlasts a reload and can be practised" {
+  set_time_limit(120s)
+  tab = open_at(round_of(:thesis, 3))
+  hand_in(tab, right_answer(tab).replace("Okafor, O.", "Okafor O"))
+  expect tab.texts(css(".marks dd")) == ["Right", "Right", "Right", "1 mistake"]
+  tab.reload()
+  tab.click("Progress")
+  expect tab.texts(css("tbody td"))
+    == ["Punctuating a family name", "Punctuation", "1", "0", "Coming back", "Practise"]
+  tab.click("Practise: Punctuating a family name")
+  expect tab.texts(css("#aims li")) == ["Punctuating a family name"]
+  hand_in(tab, right_answer(tab))
+  expect tab.count(css("#waiting .done")) == 1
 }
