@@ -161,3 +161,17 @@ test "whatever else is waiting, a slip in a family name outlasts any answer that
     expect drill.record.retest_of(slip)?.passes == if tries < 2 { some(tries) } else { none }
   }
 }
+
+test "a publisher that changed places with the place is neither right nor missed for order" {
+  (year, publisher) = (Skill.order(:year), Skill.order(:publisher))
+  var drill = Drill {}
+  drill.record.add(Outcome { missed: [publisher, year], passed: [], is_flawless: false })
+  drill.record.add(Outcome { missed: [], passed: [publisher, year], is_flawless: true })
+  drill.answer_sample(:book, samples.book.replace("Nairobi: Wanza Books", "Wanza Books: Nairobi"))
+  expect drill.record.queue
+    == [Retest { skill: :order(:place), passes: 0 }, Retest { skill: publisher, passes: 1 }]
+  expect drill.record.tallies
+      .filter(it => it.skill == publisher or it.skill == year)
+      .map(it => (it.right, it.missed))
+    == [(1, 1), (2, 1)]
+}
