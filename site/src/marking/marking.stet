@@ -6,7 +6,7 @@ import ../sources/traps { Trap }
 import ./align { align }
 import ./alignment { Alignment, Extra, Spot, is_given, is_written }
 import ./house_copy { copy_is_in_order, is_house_copy }
-import ./order { are_crossed, is_in_order, is_only_move, is_only_swap, misplaced }
+import ./order { are_crossed, is_in_order, is_only_exchange, is_only_move, is_only_swap, misplaced }
 import ./punctuation { FamilyMarks, plain }
 import ./words { Span, Typed, split }
 import ./written_names { NameSlip, follows_rule, has_misspelling, is_mentioned, slip }
@@ -172,6 +172,15 @@ pub fn mark(source: Source, answer: Str) -> Marking {
   claim every first: Int, middle: Int, last: Int {
     if is_only_swap(starts, first, middle, last) {
       every i, row in result.rows { row.fails(:order) == (i == first or i == last) }
+    }
+  }
+
+  // Of two neighbours that changed places, neither counts as right, and every other fact does.
+  claim every one: Int, other: Int {
+    if is_only_exchange(starts, one, other) {
+      every i, row in result.rows {
+        row.passes(:order) == (row.span is not none and i != one and i != other)
+      }
     }
   }
 

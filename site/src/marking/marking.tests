@@ -614,3 +614,37 @@ test "any letter that's dropped from a long fact is one miscopy" (kind: Kind, se
     expect mark(source, answer).rows[field].faults == [:miscopied]
   }
 }
+
+test "neither of two neighbours that changed places counts as right, and the rest do" (
+  kind: Kind,
+  seed: u32,
+  at: u8,
+  pick: u8,
+  is_one_left_out: Bool,
+) {
+  source = invent(kind, [], seed)
+  var parts = source.reference()
+  if is_one_left_out { _ = parts.remove(Int(pick) % parts.size) }
+  first = Int(at) % (parts.size - 1)
+  parts.swap(first, first + 1)
+  marking = mark(source, write_with_spaces(parts))
+  expect marking.mistakes_in(:order) == 1
+  for i, part in parts {
+    is_right = marking.rows.any(row => row.part == part and row.passes(:order))
+    expect is_right == (i != first and i != first + 1)
+  }
+}
+
+test "nor does either count as right when another fact has moved as well" {
+  answer = samples.book
+    .replace(" (2015)", "")
+    .replace(
+      "Nairobi: Wanza Books",
+      each("Wanza Books: Nairobi, 2015", "Wanza Books, 2015: Nairobi"),
+    )
+
+  rows = mark(samples.source(:book), answer).rows
+  expect rows.filter(row => row.fails(:order)).map(row => row.part.field) == [:year, :place]
+  expect rows.filter(row => row.passes(:order)).map(row => row.part.field)
+    == [:author, :coauthor, :title, :subtitle, :edition]
+}

@@ -50,6 +50,14 @@ pub spec fn is_only_move(starts: [Int?], field: Int) -> Bool {
   }
 }
 
+// Whether two neighbours have changed places and nothing else has moved, so that moving either
+// would mend the order.
+pub spec fn is_only_exchange(starts: [Int?], one: Int, other: Int) -> Bool {
+  are_crossed(starts, one, other)
+    and is_in_order(starts, [one], 0, Int.min_value())
+    and is_in_order(starts, [other], 0, Int.min_value())
+}
+
 // Returns the positions in `starts` of the fields that are out of place.
 pub fn misplaced(starts: [Int?]) -> List<Int> {
   claim every field in result { 0 <= field < starts.size and starts[field] is not none }
