@@ -15,7 +15,6 @@ It's written in Stet, whose pages are experimental. This one has only been tried
 
 The spec doesn't settle these. Each says what the page does today, and then the alternative.
 
-2. **When two neighbours change places, should the other one count as right?** "Wanza Books: Nairobi" blames the place, and counts towards clearing "Where the publisher goes". It could count for nothing.
 3. **Should a distraction far from a missing fact stand for it?** Leaving out the subtitle and adding the series title after the edition is marked as the wrong subtitle, out of order. It could be a missing subtitle and an extra, which would retest finding the subtitle.
 4. **Is one word of a name the right person?** "Wolde" alone, the grandfather's name, is the right fact with a mistake under names. "John Bekele" for "Tigist Bekele" is that and an extra word. Either could be the wrong author.
 5. **Should extra words from nowhere come back?** They cost a mark, but nothing is retested, even for "2015 E.C." where 2015 is the Gregorian year. They could have a skill.
@@ -46,8 +45,8 @@ The proofs are about the rules' functions, for calls that return. Inventing a so
 
 **A right fact in the wrong place is one ordering mistake, and is never also called missing.**
 - *Proved:* if a fact's words are together anywhere in the answer, it's never marked missing or wrong. That includes another accepted spelling, such as "M.A.", and a person's two names in full, either way round, as in "Nora Kamau" for "Kamau, N.". A name in any other form is never called missing if one word of it is rightly spelled, and that person is only marked wrong if the answer also has a misspelling of it. Any words of it that aren't taken for the name would still be extra words, and which are taken is only tested. A fact that's out of order isn't also marked missing, or blamed for punctuation.
-- *Proved, of the facts that were found:* if they're in order there's no ordering mistake, and if moving one would put them in order there's exactly one. That one is the fact that moved, if it passed two others or more, and otherwise it's one of the two neighbours. However many have moved, the rest are in order, and blaming fewer wouldn't do.
-- *Tested:* where in the answer a fact is found, and which copy is taken if it's there twice; what counts as a misspelling; recognising a miscopy or a distraction, and where it ends; which of two neighbours is blamed; and the marking of wrong punctuation, apart from one step that's proved: wrong marks between two facts that are side by side and in place are blamed on one of them.
+- *Proved, of the facts that were found:* if they're in order there's no ordering mistake, and if moving one would put them in order there's exactly one. That one is the fact that moved, if it passed two others or more, and otherwise it's one of the two neighbours, and neither of those counts as right. However many have moved, the rest are in order, and blaming fewer wouldn't do.
+- *Tested:* where in the answer a fact is found, and which copy is taken if it's there twice; what counts as a misspelling; recognising a miscopy or a distraction, and where it ends; which of two neighbours is blamed, and that the other gets no credit when a third fact has moved too; and the marking of wrong punctuation, apart from one step that's proved: wrong marks between two facts that are side by side and in place are blamed on one of them.
 
 **When two facts change places around a third, and nothing else has moved, those two are blamed and retested, and no other.**
 - *Proved:* if that's the order of the facts that were found, those two are marked out of order and no other is, whichever facts are wrong or left out.
@@ -80,7 +79,7 @@ The proofs are about the rules' functions, for calls that return. Inventing a so
 - A slip in a family name that's out of order, misspelled or in another form costs no mistake of punctuation and brings nothing back, but that answer doesn't count towards clearing the skill.
 - A spare pair of quotation marks, brackets or asterisks round a field is one mistake of punctuation, and is that field's.
 - Punctuation isn't marked beside a fact that's missing, out of order or not on the source, or beside extra words.
-- As few facts are blamed as will explain the order. Where there's a choice, two that changed places are blamed, and not the one between them. If two neighbours change places, one of them is blamed.
+- As few facts are blamed as will explain the order. Where there's a choice, two that changed places are blamed, and not the one between them. If two neighbours change places, one of them is blamed, and the other counts as neither right nor missed for order, in the retests and on *Progress*.
 - A distraction is taken for a fact that's left out, if it rivals that fact, and one that stands in the fact's own place is preferred. So it can be out of order as well, as can a miscopy. A fact that isn't on the source is only recognised in its own place, so two facts that change places around it count as neighbours.
 - A distraction that's cited beside the right fact is a mistake of fact. It's recognised even if it's miscopied, or written as "Doctor" for "Dr". Extra words from nowhere are a mistake of fact too, but have no skill to retest, and aren't in the bars on *Progress*.
 - The month beside a thesis's Gregorian year is a distraction, and the year is still right when they're cited together. A month that's copied with a wrong date, as in "Sene 2007 E.C.", is part of that one mistake.

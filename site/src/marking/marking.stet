@@ -6,7 +6,9 @@ import ../sources/traps { Trap }
 import ./align { align }
 import ./alignment { Alignment, Extra, Spot, is_given, is_written }
 import ./house_copy { copy_is_in_order, is_house_copy }
-import ./order { are_crossed, is_in_order, is_only_exchange, is_only_move, is_only_swap, misplaced }
+import ./order {
+  are_crossed, is_in_order, is_only_exchange, is_only_move, is_only_swap, misplaced, was_exchanged,
+}
 import ./punctuation { FamilyMarks, plain }
 import ./words { Span, Typed, split }
 import ./written_names { NameSlip, follows_rule, has_misspelling, is_mentioned, slip }
@@ -274,7 +276,8 @@ fn mark_field(alignment: Alignment, moved: [Int], field: Int) -> Row {
   has_house_words = row.faults.is_empty()
   if moved.has(field) {
     row.note(:order, :misplaced)
-  } else if alignment.spots.count(other => other is not none) > 1 {
+  } else if alignment.spots.count(other => other is not none) > 1
+      and not was_exchanged(alignment.starts(), moved, field) {
     row.note(:order, none)
   }
 

@@ -116,6 +116,24 @@ pub fn misplaced(starts: [Int?]) -> List<Int> {
   best
 }
 
+// Whether the field changed places with a neighbour that took the blame, which shows in that one
+// having passed nothing else that stayed. If two did, they changed places around it instead.
+pub fn was_exchanged(starts: [Int?], moved: [Int], field: Int) -> Bool {
+  moved.count(mover => passed_only(starts, moved, mover, field)) == 1
+}
+
+fn passed_only(starts: [Int?], moved: [Int], mover: Int, field: Int) -> Bool {
+  some(some(from)) = starts.get(mover) else return false
+  for other, start in starts {
+    at = start else continue
+    if moved.has(other) { continue }
+    is_passed = if other < mover { from < at } else { at < from }
+    if is_passed != (other == field) { return false }
+  }
+
+  true
+}
+
 // If a blamed fact crossed none of those that stayed, a shorter list would explain the order.
 proof fn blame_is_needed(starts: [Int?], best: [Int], at: Int) {
   require 0 <= at < best.size and is_in_order(starts, best, 0, Int.min_value())

@@ -138,3 +138,12 @@ test "a slip in a family name is listed by itself, outlasts a reload and can be 
   hand_in(tab, right_answer(tab))
   expect tab.count(css("#waiting .done")) == 1
 }
+
+test "of two neighbours that changed places, one is missed and the other isn't counted" {
+  set_time_limit(120s)
+  tab = open_tab("/")
+  hand_in(tab, first_answer.replace("Uppsala: Wanza Books", "Wanza Books: Uppsala"))
+  tab.click("Progress")
+  expect tab.texts(css(".score[data-strand=order] span")) == ["4 of 5 right"]
+  expect tab.texts(css("tbody td:first-child")) == ["Where the place goes"]
+}
