@@ -142,3 +142,11 @@ test "one family name doesn't make up for a slip in another, even one that costs
 
   expect outcome_of(book, mark(book, answer)).passed.has(:punctuate_family_name) == is_passed
 }
+
+test "one wrong fact brings back finding that fact, and extra words bring back nothing" {
+  expect outcome(:thesis, samples.thesis.replace("2015", "n.d.")).missed == [:find(:year)]
+  expect outcome(:book, samples.book.replace("2nd", "Third")).missed == [:find(:edition)]
+  expect outcome(:book, samples.book.replace("Salt Roads", "Gold, Ivory and Slaves")).missed
+    == [:find(:title)]
+  expect outcome(:book, samples.book.replace("Nairobi", "Nairobi, Kenya")).missed == []
+}

@@ -56,3 +56,25 @@ test "a wrong date's own month is part of that one mistake" {
   expect found.map(it => (it.strand, it.heading, it.wrote))
     == [(:facts, "You took the Ethiopian calendar year for the year", "Sene 2007 E.C.")]
 }
+
+fn notes(kind: Kind, answer: Str) -> List<Text> {
+  listed(kind, answer).map(it => "{it.heading}|{it.wrote}")
+}
+
+test "one wrong fact is one note, which quotes all of it" {
+  expect notes(:thesis, samples.thesis.replace("2015", "n.d."))
+    == ["The source doesn’t give that for the year|n.d."]
+  expect notes(:book, samples.book.replace("2nd", "Third"))
+    == ["The source doesn’t give that for the edition|Third"]
+  expect notes(:book, samples.book.replace("Salt Roads", "Gold, Ivory and Slaves"))
+    == ["The source doesn’t give that for the title|Gold, Ivory and Slaves"]
+}
+
+test "a wrong fact is one note even if a word of it is like one on the source" {
+  expect notes(:book, samples.book.replace("Tigist Bekele", "Adam Smith"))
+    == ["The source doesn’t give that for the author|Adam Smith"]
+  expect notes(:book, samples.book.replace("Kamau, N.", "Cora Smith"))
+    == ["The source doesn’t give that for the second author|Cora Smith"]
+  expect notes(:book, samples.book.replace("Salt Roads", "The Truth about Coffee"))
+    == ["The source doesn’t give that for the title|The Truth about Coffee"]
+}
