@@ -648,3 +648,44 @@ test "nor does either count as right when another fact has moved as well" {
   expect rows.filter(row => row.passes(:order)).map(row => row.part.field)
     == [:author, :coauthor, :title, :subtitle, :edition]
 }
+
+// No source prints any of these, though some are a style's words and some are like a name or a town
+// that one does print.
+const stray_words: List<Text> = [
+  "Amber", "Ivory", "1887", "999", "7th", "Fourth", "Q.", "u", "and", "in", "no", "edition", "Adam",
+  "Truth", "Cora", "Delta", "Games", "Simone", "Victory",
+]
+
+const stray_gaps: List<Text> = [" ", ", ", ". ", ": ", "; ", " (", ") ", "-", " & ", "? "]
+
+type Strays = List<(u8, u8)> where it.size <= 4
+
+test "any words from nowhere in place of any one fact are that one wrong fact" (
+  kind: Kind,
+  seed: u32,
+  before: Strays,
+  after: Strays,
+  is_numbered: Bool,
+) {
+  var made_up = Text(if is_numbered { "1066" } else { "Xyzzy" })
+  for (word, gap) in before {
+    made_up = one_of(stray_words, word) + one_of(stray_gaps, gap) + made_up
+  }
+
+  for (word, gap) in after {
+    made_up.add(one_of(stray_gaps, gap) + one_of(stray_words, word))
+  }
+
+  source = invent(kind, [], seed)
+  for lost in 0..source.reference().size {
+    var parts = source.reference()
+    parts[lost].fact = :text(made_up)
+    marking = mark(source, write(parts))
+    expect marking.extras == []
+    for at, row in marking.rows {
+      expect row.faults == if at == lost { [:unknown] } else { [] }
+    }
+  }
+}
+
+fn one_of(choices: [Text], pick: u8) -> Text { choices[Int(pick) % choices.size] }
