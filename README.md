@@ -18,7 +18,6 @@ The spec doesn't settle these. Each says what the page does today, and then the 
 3. **Should a distraction far from a missing fact stand for it?** Leaving out the subtitle and adding the series title after the edition is marked as the wrong subtitle, out of order. It could be a missing subtitle and an extra, which would retest finding the subtitle.
 4. **Is one word of a name the right person?** "Wolde" alone, the grandfather's name, is the right fact with a mistake under names. "John Bekele" for "Tigist Bekele" is that and an extra word. Either could be the wrong author.
 5. **Should extra words from nowhere come back?** They cost a mark, but nothing is retested, even for "2015 E.C." where 2015 is the Gregorian year. They could have a skill.
-6. **Can one wrong fact cost two marks?** "Third edn" for "2nd edn" is a missing edition and an extra word, and a wrong title with a comma in it is a wrong title and extra words. Each could be one.
 
 ## The house style
 
@@ -42,6 +41,9 @@ The proofs are about the rules' functions, for calls that return. Inventing a so
 **The house reference is flawless, and an answer that lacks a fact is marked for it.**
 - *Proved:* an answer is flawless if each fact first appears in its own place, as the house cites it, with just the house's marks and words between. Any answer costs a mistake of fact for each fact whose words it doesn't have together, in any accepted spelling, and for each person of whose name it has no word.
 - *Tested:* that an invented source's reference, once it's written out, is such an answer. Also that one wrong character spoils it, which spellings are accepted, and whether a mistake of fact is called missing, a miscopy, a distraction or something that isn't on the source.
+
+**Putting words from nowhere in place of one fact of a right reference costs one mistake of fact, and nothing else.**
+- *Tested,* with made-up words, numbers and punctuation in place of each fact of any source. Only the mistake itself is proved, as above, and not that there's no other.
 
 **A right fact in the wrong place is one ordering mistake, and is never also called missing.**
 - *Proved:* if a fact's words are together anywhere in the answer, it's never marked missing or wrong. That includes another accepted spelling, such as "M.A.", and a person's two names in full, either way round, as in "Nora Kamau" for "Kamau, N.". A name in any other form is never called missing if one word of it is rightly spelled, and that person is only marked wrong if the answer also has a misspelling of it. Any words of it that aren't taken for the name would still be extra words, and which are taken is only tested. A fact that's out of order isn't also marked missing, or blamed for punctuation.
@@ -81,6 +83,7 @@ The proofs are about the rules' functions, for calls that return. Inventing a so
 - Punctuation isn't marked beside a fact that's missing, out of order or not on the source, or beside extra words.
 - As few facts are blamed as will explain the order. Where there's a choice, two that changed places are blamed, and not the one between them. If two neighbours change places, one of them is blamed, and the other counts as neither right nor missed for order, in the retests and on *Progress*.
 - A distraction is taken for a fact that's left out, if it rivals that fact, and one that stands in the fact's own place is preferred. So it can be out of order as well, as can a miscopy. A fact that isn't on the source is only recognised in its own place, so two facts that change places around it count as neighbours.
+- Where just one fact is lacking at some place in the order, all the words from nowhere in that place are that one wrong fact, whatever their punctuation, and whether or not they're numbers. That includes one that's only like a name or a distraction, as "Adam" in "Adam Smith" is like "Adama", unless it's all that's there and could stand for that fact. Where more are lacking, each takes one phrase, which has to be a number just if the fact is, and the rest are extra words.
 - A distraction that's cited beside the right fact is a mistake of fact. It's recognised even if it's miscopied, or written as "Doctor" for "Dr". Extra words from nowhere are a mistake of fact too, but have no skill to retest, and aren't in the bars on *Progress*.
 - The month beside a thesis's Gregorian year is a distraction, and the year is still right when they're cited together. A month that's copied with a wrong date, as in "Sene 2007 E.C.", is part of that one mistake.
 - An answer can be up to 600 characters long. A skipped source isn't counted, and its retests wait for the next.

@@ -9,7 +9,7 @@ import ./house_copy { is_house_copy }
 import ./order { misplaced }
 import ./repeats { settle_repeats }
 import ./search
-import ./words { Span, Typed, find_run, is_number, keys_of }
+import ./words { Span, Typed, find_run, is_number, is_one_letter, keys_of }
 import ./written_names { widen }
 
 pub fn align(source: Source, typed: Typed) -> Alignment {
@@ -26,7 +26,7 @@ pub fn align(source: Source, typed: Typed) -> Alignment {
   settle_repeats(edit alignment)
   widen_facts(edit alignment)
   place_miscopies(edit alignment)
-  place_misspelled_names(edit alignment)
+  place_misspelled_names(edit alignment, source)
   place_decoys(edit alignment, source)
   place_unknowns(edit alignment)
   for span in search.leftovers(alignment, false) { alignment.add_extra(span, none) }
@@ -62,11 +62,41 @@ fn place_miscopies(edit alignment: Alignment) {
   }
 }
 
-fn place_misspelled_names(edit alignment: Alignment) {
+fn place_misspelled_names(edit alignment: Alignment, source: Source) {
   for i in alignment.unplaced() {
     :name(name) = alignment.parts[i].fact else continue
-    if search.find_name(alignment, name) is some(span) { alignment.place(i, span, :miscopied) }
+    span = search.find_name(alignment, name) else continue
+    if not is_chance_likeness(alignment, source, span, :name(name), [i]) {
+      alignment.place(i, span, :miscopied)
+    }
   }
+}
+
+// One word can be like `fact` by chance, as "Adam" is like "Adama". Where just one fact is lacking,
+// it's part of that wrong fact, unless it's all that's there and that's one of the `fields` that
+// `fact` could stand for.
+fn is_chance_likeness(
+  alignment: Alignment,
+  source: Source,
+  span: Span,
+  fact: Fact,
+  fields: [Int],
+) -> Bool {
+  proved require span.fits(alignment.typed.words.size)
+
+  keys = alignment.free_keys()
+  initials = keys_of(fact.printed()).map(key => key.first_chars(1))
+  [likeness] = keys[span.start..span.end].filter(key => not is_one_letter(key) or initials.has(key))
+    else return false
+
+  (field, room) = lone_rooms(alignment).first_where(it => it.1.has(span.start)) else return false
+  if not search.is_from_nowhere(source, likeness) { return false }
+  if not fields.has(field) { return true }
+  for at, key in keys {
+    if room.has(at) and not span.has(at) and search.is_from_nowhere(source, key) { return true }
+  }
+
+  false
 }
 
 // A distraction that the answer cites.
@@ -109,9 +139,12 @@ fn cited_decoys(alignment: Alignment, source: Source) -> List<Decoy> {
       :text(text) => search.find_copy(rest.typed.words, rest.free_keys(), text)
     }
 
-    span = search.with_label(rest, core else continue, "{line.before} {line.after}")
+    decoy = Decoy { span: core else continue, trap, fact: item.fact }
+    fields = displaced_fields(alignment, decoy)
+    if is_chance_likeness(alignment, source, decoy.span, item.fact, fields) { continue }
+    span = search.with_label(rest, decoy.span, "{line.before} {line.after}")
     rest.add_extra(span, trap)
-    found.push(Decoy { span, trap, fact: item.fact })
+    found.push(Decoy { ..decoy, span })
   }
 
   found.sorted_by(decoy => decoy.span.start)
@@ -130,9 +163,16 @@ fn are_alike(one: Fact, other: Fact) -> Bool {
   (one is :name(_)) == (other is :name(_)) and is_number(one.cited()) == is_number(other.cited())
 }
 
-// A phrase that's on neither page is taken as an attempt at the field whose place it's in.
+// Words that are on neither page are taken as an attempt at the field whose place they're in. A
+// field takes them all if it's the only one that's lacking there, and otherwise one phrase.
 fn place_unknowns(edit alignment: Alignment) {
   moved = misplaced(alignment.starts())
+  for (i, room) in lone_rooms(alignment) {
+    runs = search.leftovers(alignment, false).filter(run => room.has(run.start))
+    first = runs.first() else continue
+    alignment.place(i, first.through(runs[runs.size - 1]), :unknown)
+  }
+
   for i in alignment.unplaced() {
     room = room_for(alignment, moved, i)
     wants_number = is_number(alignment.parts[i].fact.cited())
@@ -142,6 +182,15 @@ fn place_unknowns(edit alignment: Alignment) {
 
     if attempt is some(span) { alignment.place(i, span, :unknown) }
   }
+}
+
+// Each field that's the only one lacking at its place in the order, with the words that are there.
+fn lone_rooms(alignment: Alignment) -> List<(Int, Span)> {
+  claim every it in result { 0 <= it.0 < alignment.parts.size }
+
+  moved = misplaced(alignment.starts())
+  rooms = alignment.unplaced().map(i => (i, room_for(alignment, moved, i)))
+  rooms.filter(it => rooms.count(other => other.1 == it.1) == 1)
 }
 
 // The words between a field's nearest neighbours that are in their own places.

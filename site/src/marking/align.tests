@@ -86,3 +86,30 @@ test "a miscopy can have punctuation in it" {
   expect odd_ones(:book, samples.book.replace("Wanza Books", "Wanza Boo.ks"))
     == ["publisher: miscopied: Wanza Boo.ks"]
 }
+
+test "where two facts are lacking, each takes one phrase and the rest are extra" {
+  expect odd_ones(:book, samples.book.replace("Nairobi: Wanza Books", "York, Maine: Penguin"))
+    == ["place: unknown: York", "publisher: unknown: Maine", "extra: stray: Penguin"]
+  expect odd_ones(:thesis, samples.thesis.replace("Tigist Bekele (2015)", "Brown (n.d.)"))
+    == ["author: unknown: Brown", "year: missing", "extra: stray: n.d."]
+  expect odd_ones(:book, samples.book.replace("Nairobi", "Nairobi, Kenya"))
+    == ["extra: stray: Kenya"]
+}
+
+test "a misspelling that's all that stands in a fact's place is still recognised" {
+  expect odd_ones(:book, samples.book.replace("Nairobi", "Adma")) == ["place: printing_town: Adma"]
+  expect odd_ones(:thesis, samples.thesis.replace("Tigist Bekele", "Bekelle"))
+    == ["author: miscopied: Bekelle"]
+  expect odd_ones(:book, samples.book.replace("Kamau, N.", "Kamua, N. et al."))
+    == ["coauthor: miscopied: Kamua, N.", "extra: stray: et al"]
+}
+
+test "two words that are like one person's names are that person, even beside other words" {
+  expect odd_ones(:chapter, samples.chapter.replace("Tigist Bekele", "Truth Simone, Xyzzy"))
+    == ["author: other_chapter: Truth Simone", "extra: stray: Xyzzy"]
+}
+
+test "a wrong year that's like the grandfather's name isn't taken for it" {
+  expect odd_ones(:thesis, samples.thesis.replace("2015", "Wilde 1999"))
+    == ["year: unknown: Wilde 1999"]
+}

@@ -4,6 +4,7 @@ import ../house/style { Field }
 import ../sources/skills { Strand }
 import ./alignment { Extra }
 import ./marking { Fault, Marking }
+import ./words { Span }
 
 // `wrote` or `expected` is empty where there's nothing to quote.
 pub data Correction { strand: Strand, heading: Text, wrote: Text, expected: Text, advice: Text }
@@ -26,10 +27,14 @@ fn for_fault(marking: Marking, at: Int, fault: Fault) -> Correction {
   (wrote, expected) = match fault {
     :punctuation(typed, house) => (typed, house)
     :misplaced => (Text(""), Text(""))
-    else => (row.span.map(span => marking.typed.text(span)) else "", row.part.fact.cited())
+    else => (row.span.map(span => quote(marking, span)) else "", row.part.fact.cited())
   }
 
   Correction { strand: fault.strand(), heading, wrote, expected, advice }
+}
+
+fn quote(marking: Marking, span: Span) -> Text {
+  marking.own_runs(span).map(run => marking.typed.text(run)).join(" … ")
 }
 
 fn explain(marking: Marking, at: Int, fault: Fault) -> (Text, Text) {
@@ -61,7 +66,7 @@ fn for_extra(marking: Marking, extra: Extra) -> Correction {
   Correction {
     strand: :facts,
     heading: "Leave out the {extra.trap?.label else "extra words"}",
-    wrote: marking.typed.text(extra.span),
+    wrote: quote(marking, extra.span),
     expected: "",
     advice: extra.trap?.lesson else "They aren’t part of a reference in the house style.",
   }

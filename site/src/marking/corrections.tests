@@ -78,3 +78,15 @@ test "a wrong fact is one note even if a word of it is like one on the source" {
   expect notes(:book, samples.book.replace("Salt Roads", "The Truth about Coffee"))
     == ["The source doesn’t give that for the title|The Truth about Coffee"]
 }
+
+test "a wrong fact takes the words on both sides of something else in its place" {
+  expect notes(:thesis, samples.thesis.replace("2015", "early June 1999"))
+    == ["The source doesn’t give that for the year|early … 1999", "Leave out the month|June"]
+}
+
+test "half a name doesn't take its initial from a wrong year" {
+  expect notes(:thesis, samples.thesis.replace("Tigist Bekele (2015)", "Bekele (n.d.)")) == [
+    "The source doesn’t give that for the year|n.d.",
+    "The author’s name breaks its rule|Bekele",
+  ]
+}

@@ -49,6 +49,20 @@ pub fn Marking.mistakes_in(self, strand: Strand) -> Int {
   if strand == :facts { in_rows + @extras.size } else { in_rows }
 }
 
+// One mistake can have words on both sides of something else, as a wrong year has of the month in
+// "early June 1999". These are the runs of words that are its own.
+pub fn Marking.own_runs(self, span: Span) -> List<Span> {
+  others = @rows.filter_map(row => row.span) + @extras.map(extra => extra.span)
+  inside = others.filter(other => span.start < other.start and other.end < span.end)
+  var runs = List<Span>(), start = span.start
+  for other in inside.sorted_by(it => it.start) {
+    if start < other.start { runs.push(Span { start, end: other.start }) }
+    start = max(start, other.end)
+  }
+
+  runs + [Span { start, end: span.end }]
+}
+
 pub fn Marking.is_marked_for(self, strand: Strand) -> Bool {
   @rows.any(row => row.marked.has(strand))
 }

@@ -650,10 +650,10 @@ test "nor does either count as right when another fact has moved as well" {
 }
 
 // No source prints any of these, though some are a style's words and some are like a name or a town
-// that one does print.
+// that one does print. No two are like one person's names, since together they'd be a misspelling.
 const stray_words: List<Text> = [
   "Amber", "Ivory", "1887", "999", "7th", "Fourth", "Q.", "u", "and", "in", "no", "edition", "Adam",
-  "Truth", "Cora", "Delta", "Games", "Simone", "Victory",
+  "Truth", "Cora", "Delta", "Games", "Olive", "Victory",
 ]
 
 const stray_gaps: List<Text> = [" ", ", ", ". ", ": ", "; ", " (", ") ", "-", " & ", "? "]

@@ -50,10 +50,13 @@ fn labelled_spans(marking: Marking) -> List<(Span, Field?, Strand?)> {
   var spans = List<(Span, Field?, Strand?)>()
   for row in marking.rows {
     span = row.span else continue
-    spans.push((span, row.part.field, row.faults.first()?.strand()))
+    fault = row.faults.first()?.strand()
+    for run in marking.own_runs(span) { spans.push((run, row.part.field, fault)) }
   }
 
-  for extra in marking.extras { spans.push((extra.span, none, :facts)) }
+  for extra in marking.extras {
+    for run in marking.own_runs(extra.span) { spans.push((run, none, :facts)) }
+  }
 
   spans.sorted_by(it => it.0.start)
 }

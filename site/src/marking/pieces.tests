@@ -21,3 +21,10 @@ test "a volume and its issue stay together" {
   found = clusters(pieces(mark(samples.source(:article), samples.article)))
   expect found.map(cluster => cluster.size) == [1, 1, 1, 1, 1, 2, 1]
 }
+
+test "a mistake that has words on both sides of another piece is labelled on both" {
+  found =
+    pieces(mark(samples.source(:thesis), "Tigist Bekele (early June 1999). Weavers in Chencha."))
+  expect found.map(it => (it.words, it.field))[1..4]
+    == [("early", :year), ("June", none), ("1999", :year)]
+}

@@ -1,5 +1,6 @@
 // The ways to look for one fact among the words of an answer that are still free.
 import ../house/names { Name }
+import ../sources/source { Source }
 import ./alignment { Alignment }
 import ./spellings { find_other_spelling, other_spellings }
 import ./words { Span, Word, distance, find_run, is_number, keys_of, split }
@@ -10,6 +11,14 @@ pub const style_words: List<Text> = [
   "and", "in", "ed", "eds", "edn", "edition", "editor", "edited", "by", "p", "pp", "page", "pages",
   "vol", "volume", "no", "number", "issue", "thesis", "dissertation", "unpublished",
 ]
+
+// Whether the word is neither a style's nor anywhere on the source, in any accepted spelling.
+pub fn is_from_nowhere(source: Source, key: Str) -> Bool {
+  not key.is_empty() and not style_words.has(key) and not source.lines().any(line => {
+    fact = line.item?.fact.printed() else ""
+    ([line.before, fact, line.after] + other_spellings(fact)).any(text => keys_of(text).has(key))
+  })
+}
 
 // Finds the text as it's printed, or else in another spelling, or else miscopied. `keys` are those
 // of the words, and are blank where a word isn't free.

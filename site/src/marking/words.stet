@@ -16,6 +16,11 @@ pub data Span { start: Int, end: Int }
 
 pub fn Span.has(self, at: Int) -> Bool { @start <= at < @end }
 
+// The span from the first word of either to the last.
+pub fn Span.through(self, other: Span) -> Span {
+  Span { start: min(@start, other.start), end: max(@end, other.end) }
+}
+
 // Whether the span is one or more of `size` words.
 pub spec fn Span.fits(self, size: Int) -> Bool { 0 <= @start < @end <= size }
 

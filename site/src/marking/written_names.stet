@@ -72,8 +72,10 @@ pub fn widen(name: Name, words: [Word], is_free: [Bool], core: Span) -> Span {
     next = words[span.end]
 
     // In "Kamau, K." the initial is wrong, but it's still meant as part of this name.
-    is_first_initial =
-      span.end - span.start == 1 and is_one_letter(next.key) and not parts_people(next.gap)
+    is_first_initial = span.end - span.start == 1
+      and is_one_letter(next.key)
+      and not parts_people(next.gap)
+      and not opens_date(name, words[span.end..])
     if not is_first_initial and not belongs(name, words, span, next.key, next.gap) { break }
     span.end += 1
   }
@@ -83,12 +85,24 @@ pub fn widen(name: Name, words: [Word], is_free: [Bool], core: Span) -> Span {
 
 fn parts_people(gap: Str) -> Bool { gap.bytes.any(c => "&;/".has(c)) }
 
+// Letters in brackets that aren't the name's initials stand for the year, as in "Bekele (n.d.)".
+fn opens_date(name: Name, words: [Word]) -> Bool {
+  initials = keys(name).map(key => key.first_chars(1))
+  words.first() is some(first)
+    and first.gap.has('(')
+    and words.first_items(2).any(word => is_one_letter(word.key) and not initials.has(word.key))
+}
+
 // Whether `key`, which is across `gap` from the words in `span`, is more of the name.
 fn belongs(name: Name, words: [Word], span: Span, key: Str, gap: Str) -> Bool {
   written = respelled(name, words[span.start..span.end])
   if written.size >= keys(name).size { return false }
   unwritten = keys(name).filter(word => not written.has(word))
-  if meant_word(name, key) is some(word) { return unwritten.has(word) }
+  if meant_word(name, key) is some(word) {
+    // After two names and a bracket, a word that's only like the third is part of a wrong year.
+    is_year = word != key and written.size == 2 and gap.has('(')
+    return unwritten.has(word) and not is_year
+  }
 
   // Initials that are set apart may be the next author's, unless they start with the first name's,
   // as in "Bekele Wolde, T.". They may be run together too, as in "Wolde TB".
