@@ -150,3 +150,10 @@ test "one wrong fact brings back finding that fact, and extra words bring back n
     == [:find(:title)]
   expect outcome(:book, samples.book.replace("Nairobi", "Nairobi, Kenya")).missed == []
 }
+
+test "one wrong word in an Ethiopian name is a miscopy, and its form counts as right" {
+  answer = samples.thesis.replace("Tigist Bekele", each("Tigist Kebede", "John Bekele"))
+  expect mark(samples.source(:thesis), answer).rows[0].faults == [:miscopied]
+  expect comes_back(:thesis, answer) == ["Finding the author"]
+  expect outcome(:thesis, answer).passed.has(:name(:three_part))
+}

@@ -689,3 +689,20 @@ test "any words from nowhere in place of any one fact are that one wrong fact" (
 }
 
 fn one_of(choices: [Text], pick: u8) -> Text { choices[Int(pick) % choices.size] }
+
+test "half a name, an initial, a title or the grandfather's name is still a mistake under names" {
+  thesis = samples.source(:thesis)
+  for name in ["Bekele", "Tigist K.", "Tigist Wolde", "Tigist BW"] {
+    expect tally(thesis, samples.thesis.replace("Tigist Bekele", name)) == [0, 1, 0, 0]
+  }
+
+  for name in [
+    "Dr Bekele", "Prof Bekele", "Ato Bekele", "W/ro Bekele", "Tigist, Kebede", "Kebede Tigist",
+    "Bekele Kebede", "Tigist et al.", "Tigist Maria Bekele", "Tigist Tanaka",
+  ] {
+    expect tally(thesis, samples.thesis.replace("Tigist Bekele", name)) == [1, 1, 0, 0]
+  }
+
+  expect tally(samples.source(:book), samples.book.replace("Kamau, N.", "John Kamau"))
+    == [1, 1, 0, 0]
+}
