@@ -706,3 +706,31 @@ test "half a name, an initial, a title or the grandfather's name is still a mist
   expect tally(samples.source(:book), samples.book.replace("Kamau, N.", "John Kamau"))
     == [1, 1, 0, 0]
 }
+
+test "another word for either of an Ethiopian's names is marked as a misspelling of it is" (
+  kind: Kind,
+  seed: u32,
+  pick: u8,
+  is_first: Bool,
+  surround: u8,
+) {
+  source = invent(kind, [], seed)
+  house = write(source.reference())
+  other = one_of(["John", "Gebre", "Jo", "Adam", "Xyzzy"], pick)
+  around = one_of(["_", "Dr _", "_, B.A.", "_ et al.", "(_)"], surround)
+  for item in source.items() {
+    :name(name) = item.fact else continue
+    if name.kind() != :ethiopian { continue }
+
+    // A bystander is put in the author's place.
+    cited = if item.role is :wanted(_) { name.cited() } else { source.reference()[0].fact.cited() }
+    word = if is_first { name.first } else { name.second }
+    [wrong, misspelled] = [other, "{word}q"].map(it => {
+      mark(source, house.replace(cited, around.replace("_", name.cited().replace(word, it))))
+    }) else panic("there are two")
+
+    expect corrections(wrong).map(it => it.heading) == corrections(misspelled).map(it => it.heading)
+    expect wrong.rows.map(row => (row.span, row.marked))
+      == misspelled.rows.map(row => (row.span, row.marked))
+  }
+}
