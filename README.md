@@ -16,7 +16,6 @@ It's written in Stet, whose pages are experimental. This one has only been tried
 The spec doesn't settle these. Each says what the page does today, and then the alternative.
 
 3. **Should a distraction far from a missing fact stand for it?** Leaving out the subtitle and adding the series title after the edition is marked as the wrong subtitle, out of order. It could be a missing subtitle and an extra, which would retest finding the subtitle.
-4. **Is one word of a name the right person?** "Wolde" alone, the grandfather's name, is the right fact with a mistake under names. "John Bekele" for "Tigist Bekele" is that and an extra word. Either could be the wrong author.
 5. **Should extra words from nowhere come back?** They cost a mark, but nothing is retested, even for "2015 E.C." where 2015 is the Gregorian year. They could have a skill.
 
 ## The house style
@@ -46,7 +45,7 @@ The proofs are about the rules' functions, for calls that return. Inventing a so
 - *Tested,* with made-up words, numbers and punctuation in place of each fact of any source. Only the mistake itself is proved, as above, and not that there's no other.
 
 **A right fact in the wrong place is one ordering mistake, and is never also called missing.**
-- *Proved:* if a fact's words are together anywhere in the answer, it's never marked missing or wrong. That includes another accepted spelling, such as "M.A.", and a person's two names in full, either way round, as in "Nora Kamau" for "Kamau, N.". A name in any other form is never called missing if one word of it is rightly spelled, and that person is only marked wrong if the answer also has a misspelling of it. Any words of it that aren't taken for the name would still be extra words, and which are taken is only tested. A fact that's out of order isn't also marked missing, or blamed for punctuation.
+- *Proved:* if a fact's words are together anywhere in the answer, it's never marked missing or wrong. That includes another accepted spelling, such as "M.A.", and a person's two names in full, either way round, as in "Nora Kamau" for "Kamau, N.". A name in any other form is never called missing if one word of it is rightly spelled, and that person is only marked wrong if the answer also has a misspelling of it, which includes another word for one of an Ethiopian's names. Any words of it that aren't taken for the name would still be extra words, and which are taken is only tested. A fact that's out of order isn't also marked missing, or blamed for punctuation.
 - *Proved, of the facts that were found:* if they're in order there's no ordering mistake, and if moving one would put them in order there's exactly one. That one is the fact that moved, if it passed two others or more, and otherwise it's one of the two neighbours, and neither of those counts as right. However many have moved, the rest are in order, and blaming fewer wouldn't do.
 - *Tested:* where in the answer a fact is found, and which copy is taken if it's there twice; what counts as a misspelling; recognising a miscopy or a distraction, and where it ends; which of two neighbours is blamed, and that the other gets no credit when a third fact has moved too; and the marking of wrong punctuation, apart from one step that's proved: wrong marks between two facts that are side by side and in place are blamed on one of them.
 
@@ -76,6 +75,7 @@ The proofs are about the rules' functions, for calls that return. Inventing a so
 - Capitals, accents, italics, repeated spaces, curly or straight double quotes, and the length of a dash aren't marked.
 - Words such as "and", "In", "pp." and "edn" count as punctuation. "Second" for "2nd" is the right fact with the wrong punctuation. So is a degree's full name, alone or on either side of its letters, as in "Master of Arts (MA)". Another degree's name is a mistake of fact.
 - One rightly spelled word of a name is enough to find a person, even the grandfather's name, and even in the middle of a title.
+- In an Ethiopian name, two words with only a space between, one right and in its own position and the other from nowhere, are one miscopied name, and are marked as a misspelling is. So "Tigist Kebede" for "Tigist Bekele" is one mistake of fact, and a bystander is recognised in the same way. An initial, a number or a title such as "Dr" or "Ato" isn't such a word, and nor is one that's added, as in "Tigist Maria Bekele".
 - Where a fact is given twice, the copy that leaves the most facts in order is the fact, and the other is a mistake of fact. If that doesn't settle it, it's the first that's as the house cites it, or else the first.
 - A family name's comma and its initial's full stop are one skill, "Punctuating a family name", for authors and editors alike. Marks between fields, such as "&" for "and", belong to the field. "& Kamau N" is one mistake that brings back both skills, and either skill counts as right when only the other slipped.
 - A slip in a family name that's out of order, misspelled or in another form costs no mistake of punctuation and brings nothing back, but that answer doesn't count towards clearing the skill.

@@ -10,7 +10,6 @@ import ./order { misplaced }
 import ./repeats { settle_repeats }
 import ./search
 import ./words { Span, Typed, find_run, is_number, is_one_letter, keys_of }
-import ./written_names { widen }
 
 pub fn align(source: Source, typed: Typed) -> Alignment {
   claim result.typed == typed and result.parts == source.reference()
@@ -24,7 +23,7 @@ pub fn align(source: Source, typed: Typed) -> Alignment {
   if is_word_for_word(alignment) { return alignment }
 
   settle_repeats(edit alignment)
-  widen_facts(edit alignment)
+  widen_facts(edit alignment, source)
   place_miscopies(edit alignment)
   place_misspelled_names(edit alignment, source)
   place_decoys(edit alignment, source)
@@ -42,11 +41,11 @@ fn is_word_for_word(alignment: Alignment) -> Bool {
 }
 
 // This comes before the search for miscopies, which could take half of a name for part of a title.
-fn widen_facts(edit alignment: Alignment) {
+fn widen_facts(edit alignment: Alignment, source: Source) {
   for i in 0..alignment.parts.size {
     spot = alignment.spots[i] else continue
     whole = match alignment.parts[i].fact {
-      :name(name) => widen(name, alignment.typed.words, alignment.free_words(), spot.span)
+      :name(name) => search.whole_name(alignment, source, name, spot.span)
       :text(text) => search.with_longer_spelling(alignment, spot.span, text)
     }
 
@@ -65,7 +64,7 @@ fn place_miscopies(edit alignment: Alignment) {
 fn place_misspelled_names(edit alignment: Alignment, source: Source) {
   for i in alignment.unplaced() {
     :name(name) = alignment.parts[i].fact else continue
-    span = search.find_name(alignment, name) else continue
+    span = search.find_name(alignment, source, name) else continue
     if not is_chance_likeness(alignment, source, span, :name(name), [i]) {
       alignment.place(i, span, :miscopied)
     }
@@ -135,7 +134,7 @@ fn cited_decoys(alignment: Alignment, source: Source) -> List<Decoy> {
     item = line.item else continue
     :decoy(trap) = item.role else continue
     core = match item.fact {
-      :name(name) => search.find_name(rest, name)
+      :name(name) => search.find_name(rest, source, name)
       :text(text) => search.find_copy(rest.typed.words, rest.free_keys(), text)
     }
 

@@ -90,3 +90,12 @@ test "half a name doesn't take its initial from a wrong year" {
     "The author’s name breaks its rule|Bekele",
   ]
 }
+
+test "a name with a wrong word is quoted whole, and takes no number" {
+  expect notes(:thesis, samples.thesis.replace("Tigist Bekele (2015)", "Tigist Kebede 1999"))
+    == ["You miscopied the author|Tigist Kebede", "The source doesn’t give that for the year|1999"]
+  expect notes(:thesis, samples.thesis.replace("Tigist Bekele (2015)", "Tigist 1999")) == [
+    "The source doesn’t give that for the year|1999",
+    "The author’s name breaks its rule|Tigist",
+  ]
+}

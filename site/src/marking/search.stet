@@ -4,7 +4,7 @@ import ../sources/source { Source }
 import ./alignment { Alignment }
 import ./spellings { find_other_spelling, other_spellings }
 import ./words { Span, Word, distance, find_run, is_number, keys_of, split }
-import ./written_names { meant_word, widen }
+import ./written_names { has_wrong_word, meant_word, widen }
 
 // These words are part of a style and not of a fact, so a wrong one is a slip of punctuation.
 pub const style_words: List<Text> = [
@@ -46,11 +46,41 @@ pub fn with_longer_spelling(alignment: Alignment, fact: Span, text: Str) -> Span
   found.first_where(span => span.has(fact.start)) else fact
 }
 
-pub fn find_name(alignment: Alignment, name: Name) -> Span? {
+pub fn find_name(alignment: Alignment, source: Source, name: Name) -> Span? {
   claim if result is some(span) { span.fits(alignment.typed.words.size) }
 
   start = try alignment.free_keys().find_where(key => meant_word(name, key) is not none)
-  widen(name, alignment.typed.words, alignment.free_words(), Span { start, end: start + 1 })
+  whole_name(alignment, source, name, Span { start, end: start + 1 })
+}
+
+// Stretches `core`, which has part of the name, over the rest of it, however that's written.
+pub fn whole_name(alignment: Alignment, source: Source, name: Name, core: Span) -> Span {
+  proved require core.fits(alignment.typed.words.size)
+  claim result.fits(alignment.typed.words.size)
+
+  span = with_wrong_word(alignment, source, name, core)
+  widen(name, alignment.typed.words, alignment.free_words(), span)
+}
+
+// Takes in a word from nowhere that stands for one of an Ethiopian's names. It doesn't if the
+// answer has that name as well, as in "Tigist Maria Bekele".
+fn with_wrong_word(alignment: Alignment, source: Source, name: Name, core: Span) -> Span {
+  proved require core.fits(alignment.typed.words.size)
+  claim result.fits(alignment.typed.words.size)
+
+  if core.end - core.start > 1 { return core }
+  (words, keys) = (alignment.typed.words, alignment.free_keys())
+  for (at, lost) in [(core.start - 1, name.first), (core.end, name.second)] {
+    key = keys.get(at) else continue
+    pair = core.through(Span { start: at, end: at + 1 })
+    if has_wrong_word(name, words[pair.start], words[pair.start + 1])
+        and find_run(keys, keys_of(lost)) is none
+        and is_from_nowhere(source, key) {
+      return pair
+    }
+  }
+
+  core
 }
 
 // Finds the closest copy that has at most a quarter of its letters wrong. A number or a short word

@@ -2,7 +2,8 @@
 // Whom they chose and how they wrote the name are marked apart.
 import text_search
 import ../house/names { Name }
-import ./words { Span, Word, distance, is_one_letter }
+import ./search { style_words }
+import ./words { Span, Word, distance, is_number, is_one_letter }
 
 pub table NameSlip | advice: Str {
   grandfather_kept | "The grandfather’s name is left out, and is never a surname."
@@ -41,18 +42,53 @@ pub fn meant_word(name: Name, key: Str) -> Text? {
   keys(name).first_where(word => distance(word, key) <= if word.size >= 8 { 2 } else { 1 })
 }
 
+// These stand beside a name and are no part of it. "ro" and "rt" end "W/ro" and "W/rt".
+const titles: List<Text> = [
+  "dr", "doctor", "prof", "professor", "mr", "mrs", "ms", "miss", "sir", "dame", "rev", "eng",
+  "ato", "weizero", "weyzero", "woizero", "wro", "ro", "weizerit", "weyzerit", "woizerit", "wrt",
+  "rt", "abba", "sheikh", "phd", "jr", "et",
+]
+
+// Whether two words are an Ethiopian's names with one of them right and in its own position, and
+// some other name for the other, as "Tigist Kebede" is for "Tigist Bekele".
+pub fn has_wrong_word(name: Name, one: Word, next: Word) -> Bool {
+  name.kind() == :ethiopian
+    and next.gap == " "
+    and ((one.key == keys(name)[0] and is_other_name(name, next.key))
+      or (next.key == keys(name)[1] and is_other_name(name, one.key)))
+}
+
+fn is_other_name(name: Name, key: Str) -> Bool {
+  // The person's own initials may be run together, as in "Tigist BW".
+  is_initials = key.char_count() == 2 and key.char_list().all(c => initials(name).has("{c}"))
+  meant_word(name, key) is none
+    and not (is_one_letter(key) or is_initials or is_number(key))
+    and not (titles.has(key) or style_words.has(key))
+}
+
+fn initials(name: Name) -> List<Text> { keys(name).map(key => key.first_chars(1)) }
+
 fn respelled(name: Name, words: [Word]) -> List<Text> {
-  words.map(word => meant_word(name, word.key) else word.key)
+  List.filled_by(words.size, at => {
+    word = words[at]
+    if at + 1 < words.size and has_wrong_word(name, word, words[at + 1]) { return keys(name)[0] }
+    if at > 0 and has_wrong_word(name, words[at - 1], word) { return keys(name)[1] }
+    meant_word(name, word.key) else word.key
+  })
 }
 
 pub spec fn has_misspelling(name: Name, words: [Word]) -> Bool {
-  any word in words {
+  (any word in words {
     meant_word(name, word.key) is some(meant) and meant != word.key
-  }
+  }) or any at in 1..words.size { has_wrong_word(name, words[at - 1], words[at]) }
 }
 
 pub fn is_misspelled(name: Name, words: [Word]) -> Bool {
   claim result == has_misspelling(name, words)
+
+  for at in 1..words.size {
+    if has_wrong_word(name, words[at - 1], words[at]) { return true }
+  }
 
   words.any(word => meant_word(name, word.key) is some(meant) and meant != word.key)
 }
@@ -87,10 +123,10 @@ fn parts_people(gap: Str) -> Bool { gap.bytes.any(c => "&;/".has(c)) }
 
 // Letters in brackets that aren't the name's initials stand for the year, as in "Bekele (n.d.)".
 fn opens_date(name: Name, words: [Word]) -> Bool {
-  initials = keys(name).map(key => key.first_chars(1))
   words.first() is some(first)
     and first.gap.has('(')
-    and words.first_items(2).any(word => is_one_letter(word.key) and not initials.has(word.key))
+    and words.first_items(2)
+      .any(word => is_one_letter(word.key) and not initials(name).has(word.key))
 }
 
 // Whether `key`, which is across `gap` from the words in `span`, is more of the name.
@@ -106,13 +142,13 @@ fn belongs(name: Name, words: [Word], span: Span, key: Str, gap: Str) -> Bool {
 
   // Initials that are set apart may be the next author's, unless they start with the first name's,
   // as in "Bekele Wolde, T.". They may be run together too, as in "Wolde TB".
-  initials = unwritten.map(word => word.first_chars(1))
+  letters = unwritten.map(word => word.first_chars(1))
   is_joined = gap.trim() is "" | "-"
     or (gap.trim() == ","
       and not written.has(keys(name)[0])
-      and initials.first() == key.first_chars(1))
+      and letters.first() == key.first_chars(1))
 
-  is_joined and (initials.has(key) or initials.join("") == key)
+  is_joined and (letters.has(key) or letters.join("") == key)
 }
 
 // Whether the words are the name as its stated kind has it. The comma after a family name and the
