@@ -157,3 +157,15 @@ test "one wrong word in an Ethiopian name is a miscopy, and its form counts as r
   expect comes_back(:thesis, answer) == ["Finding the author"]
   expect outcome(:thesis, answer).passed.has(:name(:three_part))
 }
+
+test "the right year in the wrong calendar brings back the calendar, or else the month" {
+  (date, skill) = each(
+    ("2015 E.C.", "Passing over the Ethiopian calendar year"),
+    ("Sene 2015 E.C.", "Passing over the Ethiopian calendar year"),
+    ("Sene 2015", "Passing over the month"),
+  )
+
+  answer = samples.thesis.replace("2015", date)
+  expect comes_back(:thesis, answer) == [skill]
+  expect mark(samples.source(:thesis), answer).mistakes_in(:facts) == 1
+}
