@@ -7,6 +7,7 @@ import ../samples
 import ../sources/details { Details }
 import ../sources/invent { invent }
 import ../sources/layouts { lay_out }
+import ../sources/skills { Strand }
 
 fn outcome(kind: Kind, answer: Str) -> Outcome {
   outcome_of(samples.source(kind), mark(samples.source(kind), answer))
@@ -168,4 +169,26 @@ test "the right year in the wrong calendar brings back the calendar, or else the
   answer = samples.thesis.replace("2015", date)
   expect comes_back(:thesis, answer) == [skill]
   expect mark(samples.source(:thesis), answer).mistakes_in(:facts) == 1
+}
+
+test "any Ethiopian dating round the right year is one mistake, and isn't counted as passed over" (
+  seed: u32,
+) {
+  source = invent(:thesis, [Skill.avoid(:ethiopian_year)], seed)
+  year = source.reference()[1].fact.cited()
+  for with_month in ["_", "Sene _", "sene, _", "_ Sene", "_, Sene"] {
+    for era in ["", " E.C.", " EC", " E.C", " e. c.", ", E.C.", " (EC)"] {
+      date = with_month.replace("_", year) + era
+      if date == year { continue }
+      marking = mark(source, write(source.reference()).replace(year, date))
+      expect Strand.all.map(strand => marking.mistakes_in(strand)) == [1, 0, 0, 0]
+
+      (found, trap) =
+        (outcome_of(source, marking), if era == "" { Trap.month } else { :ethiopian_year })
+      expect found.missed == [:avoid(trap)] and found.passed.has(:find(:year))
+      expect found.passed.has(:avoid(:month)) == (with_month == "_")
+      expect source.items().filter(it => highlight(marking, it) == :taken).map(it => it.role)
+        == [:decoy(trap)]
+    }
+  }
 }
