@@ -16,7 +16,6 @@ It's written in Stet, whose pages are experimental. This one has only been tried
 The spec doesn't settle these. Each says what the page does today, and then the alternative.
 
 3. **Should a distraction far from a missing fact stand for it?** Leaving out the subtitle and adding the series title after the edition is marked as the wrong subtitle, out of order. It could be a missing subtitle and an extra, which would retest finding the subtitle.
-5. **Should extra words from nowhere come back?** They cost a mark, but nothing is retested, even for "2015 E.C." where 2015 is the Gregorian year. They could have a skill.
 
 ## The house style
 
@@ -84,8 +83,9 @@ The proofs are about the rules' functions, for calls that return. Inventing a so
 - As few facts are blamed as will explain the order. Where there's a choice, two that changed places are blamed, and not the one between them. If two neighbours change places, one of them is blamed, and the other counts as neither right nor missed for order, in the retests and on *Progress*.
 - A distraction is taken for a fact that's left out, if it rivals that fact, and one that stands in the fact's own place is preferred. So it can be out of order as well, as can a miscopy. A fact that isn't on the source is only recognised in its own place, so two facts that change places around it count as neighbours.
 - Where just one fact is lacking at some place in the order, all the words from nowhere in that place are that one wrong fact, whatever their punctuation, and whether or not they're numbers. That includes one that's only like a name or a distraction, as "Adam" in "Adam Smith" is like "Adama", unless it's all that's there and could stand for that fact. Where more are lacking, each takes one phrase, which has to be a number just if the fact is, and the rest are extra words.
-- A distraction that's cited beside the right fact is a mistake of fact. It's recognised even if it's miscopied, or written as "Doctor" for "Dr". Extra words from nowhere are a mistake of fact too, but have no skill to retest, and aren't in the bars on *Progress*.
+- A distraction that's cited beside the right fact is a mistake of fact. It's recognised even if it's miscopied, or written as "Doctor" for "Dr". Other extra words from nowhere, and labels such as "First published", are a mistake of fact too, but have no skill to retest, and aren't in the bars on *Progress*.
 - The month beside a thesis's Gregorian year is a distraction, and the year is still right when they're cited together. A month that's copied with a wrong date, as in "Sene 2007 E.C.", is part of that one mistake.
+- On a thesis that prints both calendars, "E.C." or "EC" after the right year is the Ethiopian calendar distraction, and "Sene" beside it is the month. Each is one mistake of fact, and the year stays right. Both together are one mistake, the calendar's, and the month then counts as neither passed over nor missed.
 - An answer can be up to 600 characters long. A skipped source isn't counted, and its retests wait for the next.
 
 ## The code

@@ -1,5 +1,6 @@
 // Turns a marked answer into the skills that it got right and wrong.
 import ../house/style { Field }
+import ../marking/calendars { hides_month }
 import ../marking/marking { Fault, Marking, Row }
 import ../sources/skills { Skill, Strand }
 import ../sources/source { Source }
@@ -137,6 +138,7 @@ fn was_avoided(trap: Trap, source: Source, marking: Marking) -> Bool {
 
   source.prints(:decoy(trap))
     and marking.extras.all(extra => extra.trap is not none)
+    and not (trap == :month and marking.extras.any(extra => hides_month(extra, marking.typed)))
     and marking.rows.all(row => row.passes(:facts) or not rivals.has(row.part.field))
 }
 

@@ -5,6 +5,7 @@ import ../house/style { Fact }
 import ../sources/source { Source }
 import ../sources/traps { Trap }
 import ./alignment { Alignment }
+import ./calendars { place_mixed_date }
 import ./house_copy { is_house_copy }
 import ./order { misplaced }
 import ./repeats { settle_repeats }
@@ -27,6 +28,7 @@ pub fn align(source: Source, typed: Typed) -> Alignment {
   place_miscopies(edit alignment)
   place_misspelled_names(edit alignment, source)
   place_decoys(edit alignment, source)
+  place_mixed_date(edit alignment, source)
   place_unknowns(edit alignment)
   for span in search.leftovers(alignment, false) { alignment.add_extra(span, none) }
 

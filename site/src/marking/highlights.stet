@@ -17,7 +17,10 @@ pub fn highlight(marking: Marking, item: Item) -> Highlight {
       if is_wrong { :overlooked } else { :found }
     }
     :decoy(trap) => {
-      is_taken = spans_from(marking, trap).any(span => has_fact(marking, span, item.fact))
+      // A contents page has several facts that are the same trap, and only one may have been taken.
+      is_taken = spans_from(marking, trap)
+        .any(span => trap != :other_chapter or has_fact(marking, span, item.fact))
+
       if is_taken { :taken } else { :avoided }
     }
   }
@@ -28,7 +31,6 @@ fn spans_from(marking: Marking, trap: Trap) -> List<Span> {
   in_fields + marking.extras.filter(extra => extra.trap == trap).map(extra => extra.span)
 }
 
-// A contents page has several facts that are the same trap, and only one may have been taken.
 fn has_fact(marking: Marking, span: Span, fact: Fact) -> Bool {
   words = marking.typed.words[span.start..span.end]
   keys = words.map(word => word.key)

@@ -70,3 +70,14 @@ test "a degree that's copied as printed is one note, and comes back for its punc
   expect tab.texts(css(".corrections ins")) == ["MSc thesis, Mekelle"]
   expect tab.texts(css("#waiting li")) == ["Punctuating the degree"]
 }
+
+test "a date that mixes the calendars is one note, which leaves the year right" {
+  tab = open_at(round_of(:thesis, 3, skills: [:avoid(:ethiopian_year)]))
+  hand_in(tab, right_answer(tab).replace("2013", "Sene 2013 E.C."))
+  expect tab.texts(css(".marks dd")) == ["1 mistake", "Right", "Right", "Right"]
+  expect tab.texts(css(".corrections strong")) == ["Leave out the Ethiopian calendar year"]
+  expect tab.texts(css(".corrections del")) == ["Sene … E.C."]
+  expect tab.texts(css("#written [data-strand]")) == ["Sene", "E.C."]
+  expect tab.texts(css(".leaf [data-highlight=taken]")) == ["2005"]
+  expect tab.texts(css("#waiting li")) == ["Passing over the Ethiopian calendar year"]
+}
