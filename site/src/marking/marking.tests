@@ -734,3 +734,9 @@ test "another word for either of an Ethiopian's names is marked as a misspelling
       == misspelled.rows.map(row => (row.span, row.marked))
   }
 }
+
+test "Master's beside its letters is one mistake of punctuation, the degree's" {
+  answer = samples.thesis.replace("MA", "Master's (MA)")
+  expect tally(samples.source(:thesis), answer) == [0, 0, 0, 1]
+  expect mark(samples.source(:thesis), answer).rows[4].fails(:punctuation)
+}
