@@ -740,3 +740,23 @@ test "Master's beside its letters is one mistake of punctuation, the degree's" {
   expect tally(samples.source(:thesis), answer) == [0, 0, 0, 1]
   expect mark(samples.source(:thesis), answer).rows[4].fails(:punctuation)
 }
+
+test "Master's is the right fact on either side of any master's letters, and beside no others" {
+  for degree in stock.subjects.map(subject => subject.degree) + [stock.doctorate] {
+    var rng = random.new(0)
+    thesis = lay_out(:thesis, Details { ..details.draw(edit rng, :ethiopian), degree })
+    for level in ["Master's", "Master’s", "Masters"] {
+      for written in side_by_side(level, degree.short) + side_by_side(level, dotted(degree.short)) {
+        answer = write(thesis.reference()).replace(degree.short, written)
+        if degree.full.starts_with("Master") {
+          expect tally(thesis, answer) == [0, 0, 0, 1]
+          expect mark(thesis, answer).rows[4].fails(:punctuation)
+        } else {
+          expect tally(thesis, answer)[0] == 1
+        }
+      }
+    }
+  }
+
+  expect tally(samples.source(:thesis), samples.thesis.replace("MA", "Master's (MSc)"))[0] == 1
+}
