@@ -72,7 +72,7 @@ The proofs are about the rules' functions, for calls that return. Inventing a so
 ## Smaller rules
 
 - Capitals, accents, italics, repeated spaces, curly or straight double quotes, and the length of a dash aren't marked.
-- Words such as "and", "In", "pp." and "edn" count as punctuation. "Second" for "2nd" is the right fact with the wrong punctuation. So is a degree's full name, alone or on either side of its letters, as in "Master of Arts (MA)". Another degree's name is a mistake of fact.
+- Words such as "and", "In", "pp." and "edn" count as punctuation. "Second" for "2nd" is the right fact with the wrong punctuation. So is a degree's full name, alone or on either side of its letters, as in "Master of Arts (MA)", and so is "Master's" or "Masters" for a master's degree, as in "Master's (MA)". Another degree's name is a mistake of fact.
 - One rightly spelled word of a name is enough to find a person, even the grandfather's name, and even in the middle of a title.
 - In an Ethiopian name, two words with only a space between, one right and in its own position and the other from nowhere, are one miscopied name, and are marked as a misspelling is. So "Tigist Kebede" for "Tigist Bekele" is one mistake of fact, and a bystander is recognised in the same way. An initial, a number or a title such as "Dr" or "Ato" isn't such a word, and nor is one that's added, as in "Tigist Maria Bekele".
 - Where a fact is given twice, the copy that leaves the most facts in order is the fact, and the other is a mistake of fact. If that doesn't settle it, it's the first that's as the house cites it, or else the first.

@@ -48,7 +48,7 @@ fn widen_facts(edit alignment: Alignment, source: Source) {
     spot = alignment.spots[i] else continue
     whole = match alignment.parts[i].fact {
       :name(name) => search.whole_name(alignment, source, name, spot.span)
-      :text(text) => search.with_longer_spelling(alignment, spot.span, text)
+      :text(text) => search.with_longer_spelling(alignment, i, spot.span, text)
     }
 
     alignment.move(i, whole)

@@ -760,3 +760,8 @@ test "Master's is the right fact on either side of any master's letters, and bes
 
   expect tally(samples.source(:thesis), samples.thesis.replace("MA", "Master's (MSc)"))[0] == 1
 }
+
+test "a wrong subtitle that ends in Masters isn't part of the degree" {
+  answer = samples.thesis.replace("An Exploratory Survey", "Old Masters")
+  expect tally(samples.source(:thesis), answer) == [1, 0, 0, 0]
+}

@@ -32,7 +32,7 @@ pub fn find_copy(words: [Word], keys: [Text], text: Str) -> Span? {
 }
 
 // Stretches a fact over a longer spelling that it's part of, as "MA" is of "Master of Arts (MA)".
-pub fn with_longer_spelling(alignment: Alignment, fact: Span, text: Str) -> Span {
+pub fn with_longer_spelling(alignment: Alignment, field: Int, fact: Span, text: Str) -> Span {
   proved require fact.fits(alignment.typed.words.size)
   claim result.fits(alignment.typed.words.size)
 
@@ -41,6 +41,12 @@ pub fn with_longer_spelling(alignment: Alignment, fact: Span, text: Str) -> Span
 
   var keys = alignment.free_keys()
   for at in fact.start..fact.end { keys[at] = alignment.typed.words[at].key }
+
+  // What comes before a full stop is the fact before, if that's lacking, as in "Old Masters. MA".
+  is_parted = alignment.typed.words[fact.start].gap.has('.')
+  if fact.start > 0 and is_parted and alignment.unplaced().any(i => i + 1 == field) {
+    keys[fact.start - 1] = ""
+  }
 
   found = spellings.filter_map(spelling => find_run(keys, keys_of(spelling)))
   found.first_where(span => span.has(fact.start)) else fact
