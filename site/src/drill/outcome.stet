@@ -30,6 +30,11 @@ pub fn outcome_of(source: Source, marking: Marking) -> Outcome {
     if result.passed.has(:avoid(trap)) { marking.extras.all(extra => extra.trap is not none) }
   }
 
+  // One family name doesn't make up for a slip in another, even one that cost no mark.
+  claim if result.passed.has(:punctuate_family_name) {
+    marking.rows.all(row => row.family_marks is :right | :untried)
+  }
+
   // Nothing comes back but what went wrong.
   claim every skill in result.missed {
     marking.rows.any(row => row.faults.any(fault => skills_behind(row, fault).has(skill)))
@@ -42,6 +47,10 @@ pub fn outcome_of(source: Source, marking: Marking) -> Outcome {
   }
 
   in_rows = marking.rows.flat_map(row => row.faults.flat_map(fault => skills_behind(row, fault)))
+  prove every skill in in_rows {
+    marking.rows.any(row => row.faults.any(fault => skills_behind(row, fault).has(skill)))
+  }
+
   in_extras = marking.extras.filter_map(extra => extra.trap.map(trap => Skill.avoid(trap)))
   missed = distinct((in_rows + in_extras).sorted_by(skill => Int(skill.strand())))
   passed = distinct(all_shown(source, marking)).filter(skill => not missed.has(skill))

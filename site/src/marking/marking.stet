@@ -7,7 +7,8 @@ import ./align { align }
 import ./alignment { Alignment, Extra, Spot, is_given, is_written }
 import ./house_copy { copy_is_in_order, is_house_copy }
 import ./order {
-  are_crossed, is_in_order, is_only_exchange, is_only_move, is_only_swap, misplaced, was_exchanged,
+  are_crossed, exchange_is_found, is_in_order, is_only_exchange, is_only_move, is_only_swap,
+  misplaced, was_exchanged,
 }
 import ./punctuation { FamilyMarks, plain }
 import ./words { Span, Typed, split }
@@ -84,6 +85,8 @@ spec fn is_judged_by_kind(row: Row, typed: Typed) -> Bool {
 
 // Whether the row is a family name, and the answer has it just as the house writes it.
 pub spec fn is_house_family_name(row: Row, typed: Typed) -> Bool {
+  opaque
+
   span = row.span else return false
   row.part.fact.is_family_name()
     and span.fits(typed.words.size)
@@ -211,6 +214,18 @@ pub fn mark(source: Source, answer: Str) -> Marking {
   proof blamed_are_crossed(rows, moved)
   proof blamed_are_few(rows, moved)
 
+  prove every one: Int, other: Int {
+    if is_only_exchange(alignment.starts(), one, other) {
+      every i, row in rows {
+        row.passes(:order) == (row.span is not none and i != one and i != other)
+      }
+    }
+  } by {
+    exchange_is_found(alignment.starts(), moved, one, other)
+    prove alignment.spots[one] is not none and alignment.spots[other] is not none and one != other
+    prove alignment.spots.count(it => it is not none) > 1
+  }
+
   // In the house reference each fact is found in its own place, so none has moved.
   prove every spans: List<Span> {
     if is_house_copy(alignment.typed, alignment.parts, spans) {
@@ -270,6 +285,13 @@ fn mark_field(alignment: Alignment, moved: [Int], field: Int) -> Row {
   }
 
   claim result.fails(:order) == (moved.has(field) and alignment.spots[field] is not none)
+  claim if alignment.spots.count(other => other is not none) > 1 {
+    result.passes(:order)
+      == (alignment.spots[field] is not none
+        and not moved.has(field)
+        and not was_exchanged(alignment.starts(), moved, field))
+  }
+
   claim if result.fails(:order) {
     not result.faults.has(:missing) and not result.fails(:punctuation)
   }

@@ -119,10 +119,32 @@ pub fn misplaced(starts: [Int?]) -> List<Int> {
 // Whether the field changed places with a neighbour that took the blame, which shows in that one
 // having passed nothing else that stayed. If two did, they changed places around it instead.
 pub fn was_exchanged(starts: [Int?], moved: [Int], field: Int) -> Bool {
+  claim never panics
+  claim if moved.is_empty() { not result }
+
   moved.count(mover => passed_only(starts, moved, mover, field)) == 1
 }
 
+pub proof fn exchange_is_found(starts: [Int?], moved: [Int], one: Int, other: Int) {
+  require is_only_exchange(starts, one, other)
+  require moved.size <= 1 and is_in_order(starts, moved, 0, Int.min_value())
+  claim every field in 0..starts.size {
+    if starts[field] is not none {
+      (moved.has(field) or was_exchanged(starts, moved, field)) == (field == one or field == other)
+    }
+  }
+
+  prove moved == [one] or moved == [other]
+}
+
 fn passed_only(starts: [Int?], moved: [Int], mover: Int, field: Int) -> Bool {
+  claim result
+    == (starts.get(mover) is some(some(_)) and every other in 0..starts.size {
+      if starts[other] is not none and not moved.has(other) {
+        are_crossed(starts, mover, other) == (other == field)
+      }
+    })
+
   some(some(from)) = starts.get(mover) else return false
   for other, start in starts {
     at = start else continue

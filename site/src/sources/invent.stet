@@ -1,12 +1,12 @@
 // Invents a source that tests the skills that it's asked to.
 import random { Rng }
 import ../house/names { NameCase }
-import ../house/style { Kind }
+import ../house/style { Fact, Kind }
 import ./details
 import ./layouts { lay_out }
 import ./people { pick, usual_case }
 import ./skills { Skill }
-import ./source { Line, Role, Source }
+import ./source { Item, Line, Role, Source }
 import ./traps { traps_in }
 
 // The same arguments always give the same source. There's one first author, so where `skills` need
@@ -34,12 +34,42 @@ pub fn invent(kind: Kind, skills: [Skill], seed: Int) -> Source {
   var roles = skills.map(skill => skill.role()) + chance_roles(edit rng, kind)
   if roles.has(:decoy(:first_edition_year)) { roles.push(:wanted(:edition)) }
 
-  Source { kind, front: kept(full.front, roles), back: kept(full.back, roles) }
+  source = Source { kind, front: kept(full.front, roles), back: kept(full.back, roles) }
+  prove source.prints(:wanted(:author))
+  prove every item: Item {
+    if source.shows(item) { full.shows(item) }
+  }
+
+  prove if source.prints(:decoy(:first_edition_year)) {
+    full.prints(:decoy(:first_edition_year)) and roles.has(:decoy(:first_edition_year))
+  }
+
+  prove if full.prints(:decoy(:first_edition_year)) { full.prints(:wanted(:edition)) }
+  proof cites_author(source, case)
+  source
+}
+
+proof fn cites_author(source: Source, case: NameCase) {
+  require source.prints(:wanted(:author))
+  require every fact: Fact {
+    if source.shows(Item { role: :wanted(:author), fact }) {
+      fact is :name(name) and name.case == case
+    }
+  }
+
+  claim case.kind == :ethiopian or Skill.punctuate_family_name.is_tested_by(source)
 }
 
 fn needs_name(skill: Skill) -> Bool { skill is :name(_) | :punctuate_family_name }
 
 fn author_case(edit rng: Rng, skills: [Skill]) -> NameCase {
+  claim never panics
+  claim if skills.first() is some(:name(case)) { result == case }
+  claim if skills.first() == :punctuate_family_name { result.kind != :ethiopian }
+  claim if skills.has(:punctuate_family_name) {
+    result.kind != :ethiopian or skills.has(:name(result))
+  }
+
   first = skills.first_where(needs_name) else return usual_case(edit rng)
   if first is :name(case) { return case }
 

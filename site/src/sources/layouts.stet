@@ -1,6 +1,6 @@
 // The two pages of each kind of source, with every optional fact and every distraction on them.
 import ../house/names { Name }
-import ../house/style { Field, Kind }
+import ../house/style { Fact, Field, Kind }
 import ./details { Details }
 import ./source { Item, Line, Look, Role, Source }
 import ./traps { Trap, traps_in }
@@ -16,6 +16,11 @@ pub fn lay_out(kind: Kind, details: Details) -> Source {
   claim result.kind == kind
   claim every role: Role { result.prints(role) == can_print(kind, role) }
   claim result.shows(Item { role: :wanted(:author), fact: :name(details.author) })
+  claim every author: Fact {
+    if result.shows(Item { role: :wanted(:author), fact: author }) {
+      author == :name(details.author)
+    }
+  }
 
   match kind {
     :book => book(details)
