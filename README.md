@@ -11,12 +11,6 @@ Read the two pages and the cataloguer's slip, type the reference, and press Ente
 
 It's written in Stet, whose pages are experimental. This one has only been tried in Chromium.
 
-## Questions for the owner
-
-The spec doesn't settle these. Each says what the page does today, and then the alternative.
-
-3. **Should a distraction far from a missing fact stand for it?** Leaving out the subtitle and adding the series title after the edition is marked as the wrong subtitle, out of order. It could be a missing subtitle and an extra, which would retest finding the subtitle.
-
 ## The house style
 
 A book, a chapter, an article and a thesis are cited like this. The style is defined in site/src/house/.
@@ -62,7 +56,7 @@ The proofs are about the rules' functions, for calls that return. Inventing a so
 - *Tested:* tracing a mistake to its skill, when else a distraction counts as passed over, that right answers empty the queue, and the figures on *Progress*.
 
 **A family name's punctuation is retested on a family name, and never clears without one.**
-- *Proved:* a source that's chosen for this skill has a family name in its reference. The skill is only got right by an answer that has one of the reference's family names in the house form, and no slip that was found in another.
+- *Proved:* when this skill heads the queue or is practised, the source's reference has a family name. It has one when the skill is further back too, unless a kind of Ethiopian name is waiting. The skill is only got right by an answer that has one of the reference's family names in the house form, and no slip that was found in another.
 - *Tested:* which slips are the name's and which the field's, finding a slip that costs no mark, and that two right answers clear it.
 
 **Starting over asks first, and so does *Practise* if an answer is half written.**
@@ -73,7 +67,7 @@ The proofs are about the rules' functions, for calls that return. Inventing a so
 
 - Capitals, accents, italics, repeated spaces, curly or straight double quotes, and the length of a dash aren't marked.
 - Words such as "and", "In", "pp." and "edn" count as punctuation. "Second" for "2nd" is the right fact with the wrong punctuation. So is a degree's full name, alone or on either side of its letters, as in "Master of Arts (MA)", and so is "Master's" or "Masters" for a master's degree, as in "Master's (MA)". Another degree's name is a mistake of fact.
-- One rightly spelled word of a name is enough to find a person, even the grandfather's name, and even in the middle of a title.
+- One rightly spelled word of a name is enough to find a person, even the grandfather's name, and even in the middle of a title. Alone, it's the right person with a mistake under names.
 - In an Ethiopian name, two words with only a space between, one right and in its own position and the other from nowhere, are one miscopied name, and are marked as a misspelling is. So "Tigist Kebede" for "Tigist Bekele" is one mistake of fact, and a bystander is recognised in the same way. An initial, a number or a title such as "Dr" or "Ato" isn't such a word, and nor is one that's added, as in "Tigist Maria Bekele".
 - Where a fact is given twice, the copy that leaves the most facts in order is the fact, and the other is a mistake of fact. If that doesn't settle it, it's the first that's as the house cites it, or else the first.
 - A family name's comma and its initial's full stop are one skill, "Punctuating a family name", for authors and editors alike. Marks between fields, such as "&" for "and", belong to the field. "& Kamau N" is one mistake that brings back both skills, and either skill counts as right when only the other slipped.
@@ -81,12 +75,18 @@ The proofs are about the rules' functions, for calls that return. Inventing a so
 - A spare pair of quotation marks, brackets or asterisks round a field is one mistake of punctuation, and is that field's.
 - Punctuation isn't marked beside a fact that's missing, out of order or not on the source, or beside extra words.
 - As few facts are blamed as will explain the order. Where there's a choice, two that changed places are blamed, and not the one between them. If two neighbours change places, one of them is blamed, and the other counts as neither right nor missed for order, in the retests and on *Progress*.
-- A distraction is taken for a fact that's left out, if it rivals that fact, and one that stands in the fact's own place is preferred. So it can be out of order as well, as can a miscopy. A fact that isn't on the source is only recognised in its own place, so two facts that change places around it count as neighbours.
+- A distraction is taken for a fact that's left out, if it rivals that fact, however far from that fact's place it is, though one that stands in the fact's own place is preferred. So it can be out of order as well, as can a miscopy. A fact that isn't on the source is only recognised in its own place, so two facts that change places around it count as neighbours.
 - Where just one fact is lacking at some place in the order, all the words from nowhere in that place are that one wrong fact, whatever their punctuation, and whether or not they're numbers. That includes one that's only like a name or a distraction, as "Adam" in "Adam Smith" is like "Adama", unless it's all that's there and could stand for that fact. Where more are lacking, each takes one phrase, which has to be a number just if the fact is, and the rest are extra words.
 - A distraction that's cited beside the right fact is a mistake of fact. It's recognised even if it's miscopied, or written as "Doctor" for "Dr". Other extra words from nowhere, and labels such as "First published", are a mistake of fact too, but have no skill to retest, and aren't in the bars on *Progress*.
 - The month beside a thesis's Gregorian year is a distraction, and the year is still right when they're cited together. A month that's copied with a wrong date, as in "Sene 2007 E.C.", is part of that one mistake.
 - On a thesis that prints both calendars, "E.C." or "EC" after the right year is the Ethiopian calendar distraction, and "Sene" beside it is the month. Each is one mistake of fact, and the year stays right. Both together are one mistake, the calendar's, and the month then counts as neither passed over nor missed.
 - An answer can be up to 600 characters long. A skipped source isn't counted, and its retests wait for the next.
+
+## Limits
+
+- Initials "M. A." may be taken for a degree that the answer lacks. So may "B. A." for the candidate's earlier degree, since another spelling of something on the source isn't from nowhere.
+- Titles such as "Dr" and "Ato" are known from a list, in site/src/marking/written_names.stet. Any other, before a father's name alone, is taken for a wrong first name.
+- Part of a distraction that's too short to recognise can be taken into a wrong fact beside it, as in "Diploma thesis, Department of History". That distraction then counts as passed over.
 
 ## The code
 
