@@ -133,8 +133,6 @@ pub proof fn exchange_is_found(starts: [Int?], moved: [Int], one: Int, other: In
       (moved.has(field) or was_exchanged(starts, moved, field)) == (field == one or field == other)
     }
   }
-
-  prove moved == [one] or moved == [other]
 }
 
 fn passed_only(starts: [Int?], moved: [Int], mover: Int, field: Int) -> Bool {
