@@ -192,3 +192,10 @@ test "any Ethiopian dating round the right year is one mistake, and isn't counte
     }
   }
 }
+
+test "half of a distraction doesn't count as passing it over when it's part of a wrong fact" {
+  answer = samples.thesis.replace("MA thesis", "Diploma thesis, Department of History")
+  found = outcome(:thesis, answer)
+  expect found.missed == [:find(:degree)]
+  expect not found.passed.has(:avoid(:department)) and found.passed.has(:avoid(:advisor))
+}
