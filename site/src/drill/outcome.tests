@@ -199,3 +199,19 @@ test "half of a distraction doesn't count as passing it over when it's part of a
   expect found.missed == [:find(:degree)]
   expect not found.passed.has(:avoid(:department)) and found.passed.has(:avoid(:advisor))
 }
+
+test "the start of any long distraction in any wrong fact doesn't count as passing it over" (
+  kind: Kind,
+  seed: u32,
+  at: u8,
+) {
+  source = invent(kind, [], seed)
+  for item in source.items() {
+    :decoy(trap) = item.role else continue
+    [one, two, _, ..] = item.fact.printed().split(' ').list() else continue
+    var parts = source.reference()
+    lost = Int(at) % parts.size
+    parts[lost].fact = :text("Xyzzy, {one} {two}")
+    expect not outcome_of(source, mark(source, write(parts))).passed.has(:avoid(trap))
+  }
+}
