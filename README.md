@@ -76,7 +76,7 @@ The proofs are about the rules' functions, for calls that return. Inventing a so
 - Punctuation isn't marked beside a fact that's missing, out of order or not on the source, or beside extra words.
 - As few facts are blamed as will explain the order. Where there's a choice, two that changed places are blamed, and not the one between them. If two neighbours change places, one of them is blamed, and the other counts as neither right nor missed for order, in the retests and on *Progress*.
 - A distraction is taken for a fact that's left out, if it rivals that fact, however far from that fact's place it is, though one that stands in the fact's own place is preferred. So it can be out of order as well, as can a miscopy. A fact that isn't on the source is only recognised in its own place, so two facts that change places around it count as neighbours.
-- Where just one fact is lacking at some place in the order, all the words from nowhere in that place are that one wrong fact, whatever their punctuation, and whether or not they're numbers. That includes one that's only like a name or a distraction, as "Adam" in "Adam Smith" is like "Adama", unless it's all that's there and could stand for that fact. Where more are lacking, each takes one phrase, which has to be a number just if the fact is, and the rest are extra words.
+- Where just one fact is lacking at some place in the order, all the words from nowhere in that place are that one wrong fact, whatever their punctuation, and whether or not they're numbers. That includes one that's only like a name or a distraction, as "Adam" in "Adam Smith" is like "Adama", unless it's all that's there and could stand for that fact. Where more are lacking, each takes one phrase, which has to be a number just if the fact is, and the rest are extra words. A distraction doesn't count as passed over if a wrong fact has two of its words together, as in "Diploma thesis, Department of History".
 - A distraction that's cited beside the right fact is a mistake of fact. It's recognised even if it's miscopied, or written as "Doctor" for "Dr". Other extra words from nowhere, and labels such as "First published", are a mistake of fact too, but have no skill to retest, and aren't in the bars on *Progress*.
 - The month beside a thesis's Gregorian year is a distraction, and the year is still right when they're cited together. A month that's copied with a wrong date, as in "Sene 2007 E.C.", is part of that one mistake.
 - On a thesis that prints both calendars, "E.C." or "EC" after the right year is the Ethiopian calendar distraction, and "Sene" beside it is the month. Each is one mistake of fact, and the year stays right. Both together are one mistake, the calendar's, and the month then counts as neither passed over nor missed.
@@ -86,7 +86,6 @@ The proofs are about the rules' functions, for calls that return. Inventing a so
 
 - Initials "M. A." may be taken for a degree that the answer lacks. So may "B. A." for the candidate's earlier degree, since another spelling of something on the source isn't from nowhere.
 - Titles such as "Dr" and "Ato" are known from a list, in site/src/marking/written_names.stet. Any other, before a father's name alone, is taken for a wrong first name.
-- Part of a distraction that's too short to recognise can be taken into a wrong fact beside it, as in "Diploma thesis, Department of History". That distraction then counts as passed over.
 
 ## The code
 

@@ -2,6 +2,7 @@
 import ../house/style { Field }
 import ../marking/calendars { hides_month }
 import ../marking/marking { Fault, Marking, Row }
+import ../marking/words { find_runs, keys_of }
 import ../sources/skills { Skill, Strand }
 import ../sources/source { Source }
 import ../sources/traps { Trap, traps_in }
@@ -147,8 +148,28 @@ fn was_avoided(trap: Trap, source: Source, marking: Marking) -> Bool {
 
   source.prints(:decoy(trap))
     and marking.extras.all(extra => extra.trap is not none)
+    and not is_in_wrong_fact(trap, source, marking)
     and not (trap == :month and marking.extras.any(extra => hides_month(extra, marking.typed)))
     and marking.rows.all(row => row.passes(:facts) or not rivals.has(row.part.field))
+}
+
+// Whether two of the distraction's words are together in a fact that isn't on the source, other
+// than a pair as slight as "for the". The second may be a style's word, which such a fact leaves
+// off.
+fn is_in_wrong_fact(trap: Trap, source: Source, marking: Marking) -> Bool {
+  wrong = marking.rows.filter(row => row.faults.has(:unknown)).filter_map(row => row.span)
+  if wrong.is_empty() { return false }
+  for item in source.items().filter(item => item.role == :decoy(trap)) {
+    keys = keys_of(item.fact.printed())
+    for at in 1..keys.size {
+      pair = keys[at - 1..at + 1]
+      if pair.all(key => key.size <= 3) { continue }
+      runs = find_runs(marking.typed.keys(), pair)
+      if runs.any(run => wrong.any(span => span.has(run.start))) { return true }
+    }
+  }
+
+  false
 }
 
 fn distinct(skills: [Skill]) -> List<Skill> {
