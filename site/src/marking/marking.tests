@@ -765,3 +765,8 @@ test "a wrong subtitle that ends in Masters isn't part of the degree" {
   answer = samples.thesis.replace("An Exploratory Survey", "Old Masters")
   expect tally(samples.source(:thesis), answer) == [1, 0, 0, 0]
 }
+
+test "a slip in a family name and another before it are still one mistake" {
+  answer = samples.book.replace("and Kamau, N.", each("and Kamau N", "& Kamau, N.", "& Kamau N"))
+  expect tally(samples.source(:book), answer) == [0, 0, 0, 1]
+}
