@@ -22,6 +22,32 @@ A book, a chapter, an article and a thesis are cited like this. The style is def
 
 A grandfather's name is left out. Where a thesis gives its year in both calendars, the Gregorian year is cited.
 
+## Citing in the text
+
+The desk also shows a sentence to quote, on an inside page that prints its number. You type the author, any second author, the year and that page.
+
+    (Almaz Getachew and Mwangi, 1999, p. 17)
+
+- An Ethiopian name is written as in a reference. Any other is the family name alone.
+- A chapter's or an article's page lies inside its range, and no page equals another number on the desk.
+- Three distractions are a citation's own, each with a skill: a PDF reader's counter, the page range ("pp." and all), and the editor of a chapter's book.
+- Marks, notes and *Correct it* follow a reference's rules. Leaving off both brackets is one mistake of punctuation, the author's. A full stop after the citation isn't marked.
+- Finding the author, the second author and the year, and passing over their distractions, are the same skills as in a reference. Anything else from a reference's pages is extra words, with no skill. Finding the page is a skill too. Names, order and punctuation have separate skills, whose labels end ", in the text".
+
+## Filing
+
+The desk also shows five other references, in order. You pick the gap where the source's own belongs, which is only shown after marking.
+
+- References are ordered by the first author's name as a reference gives it, word by word, ignoring capitals, accents and punctuation, and then by year, earliest first. None ties.
+- Some lists have another work by the same author. Every year that the source prints then gives the same gap, so filing marks neither facts nor punctuation.
+- A wrong gap is one mistake, the first of these that applies. Where another word of the author's name would go alone, it's under names, with a skill for each sort of name, ending ", in filing". Next to the author's other work, it's "Filing by year". Anywhere else, it's "Filing alphabetically". Those two are under order.
+- The note shows the right gap and says why. Only the right gap counts any skill as right.
+- A gap that's picked but not handed in is a half-written answer.
+
+## Which task comes next
+
+The head of the queue decides. A citing or filing skill brings that task, and any other brings a reference, even one that a citation marks too. *Practise* chooses likewise. With nothing waiting, the tasks take turns: reference, citation, filing. Each counts once on *Progress*. *House style* has a button that starts a citation and one that starts a filing.
+
 ## The rules that it keeps
 
 The proofs are about the rules' functions, for calls that return. Inventing a source and marking an answer are proved to return, short of running out of memory or stack. Those about marking start from the answer's words, so splitting text into words, and setting aside capitals and accents, is only tested. So is what the page draws and saves. No rule relies on a check at run time.
@@ -59,7 +85,13 @@ The proofs are about the rules' functions, for calls that return. Inventing a so
 - *Proved:* when this skill heads the queue or is practised, the source's reference has a family name. It has one when the skill is further back too, unless a kind of Ethiopian name is waiting. The skill is only got right by an answer that has one of the reference's family names in the house form, and no slip that was found in another.
 - *Tested:* which slips are the name's and which the field's, finding a slip that costs no mark, and that two right answers clear it.
 
-**Starting over asks first, and so does *Practise* if an answer is half written.**
+**A filing has exactly one right gap, and no other word of the author's name would go there.**
+
+**A right citation begins with the word that its reference is filed under, and every fact in it is on the desk.**
+
+**No task counts towards a skill that it gave no chance to miss.**
+
+**Starting over asks first. So do *Practise* and the buttons on *House style*, if an answer is half written.**
 - *Proved:* neither then happens without a yes in a dialog. That rests on Stet's experimental model of a page.
 - *Tested:* what counts as half written, that progress outlasts a reload and is shared between tabs, and that a save that can't be read starts the drill afresh.
 
@@ -80,6 +112,8 @@ The proofs are about the rules' functions, for calls that return. Inventing a so
 - A distraction that's cited beside the right fact is a mistake of fact. It's recognised even if it's miscopied, or written as "Doctor" for "Dr". Other extra words from nowhere, and labels such as "First published", are a mistake of fact too, but have no skill to retest, and aren't in the bars on *Progress*.
 - The month beside a thesis's Gregorian year is a distraction, and the year is still right when they're cited together. A month that's copied with a wrong date, as in "Sene 2007 E.C.", is part of that one mistake.
 - On a thesis that prints both calendars, "E.C." or "EC" after the right year is the Ethiopian calendar distraction, and "Sene" beside it is the month. Each is one mistake of fact, and the year stays right. Both together are one mistake, the calendar's, and the month then counts as neither passed over nor missed.
+- The Ethiopian year is one mistake with "E.C." or "EC" beside it, as it is alone.
+- *Progress* shows each skill's name whole.
 - An answer can be up to 600 characters long. A skipped source isn't counted, and its retests wait for the next.
 
 ## Limits
