@@ -215,3 +215,11 @@ test "the start of any long distraction in any wrong fact doesn't count as passi
     expect not outcome_of(source, mark(source, write(parts))).passed.has(:avoid(trap))
   }
 }
+
+test "the Ethiopian year is one mistake, however its era is written" {
+  date = each("2007 EC", "2007 E.C.", "Sene 2007 EC", "EC 2007", "2007 ec")
+  answer = samples.thesis.replace("2015", date)
+  marking = mark(samples.source(:thesis), answer)
+  expect Strand.all.map(strand => marking.mistakes_in(strand)) == [1, 0, 0, 0]
+  expect comes_back(:thesis, answer) == ["Passing over the Ethiopian calendar year"]
+}

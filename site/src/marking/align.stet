@@ -5,7 +5,7 @@ import ../house/style { Fact }
 import ../sources/source { Source }
 import ../sources/traps { Trap }
 import ./alignment { Alignment }
-import ./calendars { place_mixed_date }
+import ./calendars { era_key, place_mixed_date }
 import ./house_copy { is_house_copy }
 import ./order { misplaced }
 import ./repeats { settle_repeats }
@@ -143,7 +143,8 @@ fn cited_decoys(alignment: Alignment, source: Source) -> List<Decoy> {
     decoy = Decoy { span: core else continue, trap, fact: item.fact }
     fields = displaced_fields(alignment, decoy)
     if is_chance_likeness(alignment, source, decoy.span, item.fact, fields) { continue }
-    span = search.with_label(rest, decoy.span, "{line.before} {line.after}")
+    era = if trap == :ethiopian_year { era_key } else { "" }
+    span = search.with_label(rest, decoy.span, "{line.before} {line.after} {era}")
     rest.add_extra(span, trap)
     found.push(Decoy { ..decoy, span })
   }

@@ -6,6 +6,9 @@ import ./words { Span, Typed }
 
 const month_key = "sene"
 
+// "E.C." is as often written without its stops.
+pub const era_key = "ec"
+
 // "E.C." after the right year is the calendar, and "Sene" beside it is the month. Both together are
 // one mistake, the calendar's.
 pub fn place_mixed_date(edit alignment: Alignment, source: Source) {
@@ -25,7 +28,7 @@ pub fn place_mixed_date(edit alignment: Alignment, source: Source) {
 
     match keys[date.end..] {
       ["e", "c", ..] => (date.end, has_era) = (date.end + 2, true)
-      ["ec", ..] => (date.end, has_era) = (date.end + 1, true)
+      [key, ..] if key == era_key => (date.end, has_era) = (date.end + 1, true)
       [key, ..] if key == month_key => date.end += 1
       else => break
     }
