@@ -88,11 +88,11 @@ view Score(strand: Strand, score: (Int, Int)) {
 
 view TroubleSpots(record: Record, on.practise: Skill) {
   live columns = [
-    data_table.column("skill", "Skill"),
-    data_table.column("strand", "Marked under"),
-    data_table.column("missed", "Missed", numeric: true),
-    data_table.column("right", "Right", numeric: true),
-    data_table.column("status", "Status"),
+    data_table.column("skill", "Skill", cell_class: "wrap"),
+    data_table.column("strand", "Marked under", width: 130),
+    data_table.column("missed", "Missed", width: 90, numeric: true),
+    data_table.column("right", "Right", width: 80, numeric: true),
+    data_table.column("status", "Status", width: 170),
     data_table.actions_column("Practise", width: 110),
   ]
 

@@ -147,3 +147,15 @@ test "of two neighbours that changed places, one is missed and the other isn't c
   expect tab.texts(css(".score[data-strand=order] span")) == ["4 of 5 right"]
   expect tab.texts(css("tbody td:first-child")) == ["Where the place goes"]
 }
+
+test "a skill's name isn't cut off, at any width" {
+  set_time_limit(120s)
+  tab = open_at(round_of(:thesis, 3, skills: [:avoid(:ethiopian_year)]))
+  hand_in(tab, right_answer(tab).replace("2013", "2005 EC"))
+  tab.click("Progress")
+  for width in [1280, 800, 340] {
+    tab.resize(width, 800)
+    expect tab.texts(css("tbody td:first-child")) == ["Passing over the Ethiopian calendar year"]
+    expect not tab.overflows_horizontally(css("tbody td:first-child"))
+  }
+}
