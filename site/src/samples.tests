@@ -3,6 +3,7 @@
 import random
 import ./house/names { Name }
 import ./house/style { Kind }
+import ./sources/citing { to_cite }
 import ./sources/details { Details }
 import ./sources/layouts { lay_out }
 import ./sources/source { Source }
@@ -46,3 +47,6 @@ pub fn source(kind: Kind) -> Source {
     page_starts: [41, 60, 85, 99],
   })
 }
+
+// The same source, to be cited in the text.
+pub fn quoted(kind: Kind) -> Source { to_cite(source(kind)) }

@@ -48,6 +48,26 @@ pub fn Name.cited(self) -> Text {
   }
 }
 
+// The word that a reference starts with, and so is filed under.
+pub fn Name.filed_under(self) -> Text {
+  claim @cited().starts_with(result + if @kind() == :ethiopian { " " } else { ", " })
+
+  if @kind() == :family_last { @second } else { @first }
+}
+
+pub fn Name.in_text(self) -> Text {
+  claim result == match @kind() {
+    :ethiopian => @first + " " + @second
+    :family_last => @second
+    :family_first => @first
+  }
+
+  // A reader who has only the citation can find its reference in the list.
+  claim result == @filed_under() or result.starts_with(@filed_under() + " ")
+
+  if @kind() == :ethiopian { @cited() } else { @filed_under() }
+}
+
 // Each word of the name, with what it is.
 pub fn Name.explained(self) -> List<(Text, Text)> {
   var parts: List<(Text, Text)> = [(@first, @kind().first_part), (@second, @kind().second_part)]
@@ -59,4 +79,9 @@ pub table rule_for(kind: NameKind) -> Str {
   :ethiopian    => "Write the person’s own name and then the father’s, both in full, with no comma. Leave out the grandfather’s."
   :family_last  => "Move the family name to the front, and follow it with a comma and the given name’s initial."
   :family_first => "Keep the family name at the front, and follow it with a comma and the given name’s initial."
+}
+
+pub table text_rule_for(kind: NameKind) -> Str {
+  :ethiopian                    => "Write it as in a reference: the person’s own name and then the father’s, with no comma."
+  :family_last or :family_first => "Write the family name alone."
 }

@@ -17,3 +17,14 @@ test "a grandfather's name is printed and explained, but isn't cited" {
   expect name.explained()
     == [("Tigist", "own name"), ("Bekele", "father’s name"), ("Worku", "grandfather’s name")]
 }
+
+test "in the text an Ethiopian name is whole, and any other is the family name alone" {
+  (case, in_text, filed_under) = each(
+    (NameCase.ethiopian_lookalike, "Hanna Simon", "Hanna"),
+    (NameCase.family_last, "Simon", "Simon"),
+    (NameCase.family_first, "Hanna", "Hanna"),
+  )
+
+  name = Name { case, first: "Hanna", second: "Simon" }
+  expect name.in_text() == in_text and name.filed_under() == filed_under
+}

@@ -26,7 +26,11 @@ pub table Field | label: Str      | lead: Str | open: Str | close: Str {
 
 pub Field is Json
 
-pub const ending = "."
+// A source is referred to in full in the list of references, and briefly in the text.
+pub table Form | noun: Str   | ending: Str {
+  full         | "reference" | "."
+  in_text      | "citation"  | ")"
+}
 
 // A source may not have these. If it prints one, the reference needs it.
 pub fn Field.is_optional(self) -> Bool { self is :coauthor | :subtitle | :edition }
@@ -50,6 +54,9 @@ pub fn Kind.fields(self) -> List<Field> {
   }
 }
 
+// The fields of a citation in the text, whatever the kind of source.
+pub const text_fields: List<Field> = [:author, :coauthor, :year]
+
 pub type Fact = name(Name) | text(Text)
 
 pub fn Fact.printed(self) -> Text {
@@ -70,12 +77,27 @@ pub fn Fact.cited(self) -> Text {
 pub fn Fact.is_family_name(self) -> Bool { self is :name(name) and name.kind() != :ethiopian }
 
 // One field of a reference, with the fact that belongs in it.
-pub data Part { key field: Field, fact: Fact }
+pub data Part { key field: Field, fact: Fact, form: Form = :full }
+
+pub fn Part.cited(self) -> Text {
+  if @form == :in_text and @fact is :name(name) { name.in_text() } else { @fact.cited() }
+}
+
+// The marks that join the part to the one before it, and those that open it.
+pub fn Part.opening(self) -> Text {
+  match (@form, @field) {
+    (:in_text, :author) => "("
+    (:in_text, :year) => ", "
+    else => @field.lead + @field.open
+  }
+}
+
+pub fn Part.closing(self) -> Str {
+  if @form == :in_text { "" } else { @field.close }
+}
+
+pub fn ending(parts: [Part]) -> Str { (parts.last()?.form else :full).ending }
 
 pub fn write(parts: [Part]) -> Text {
-  pieces = parts.map(part => {
-    "{part.field.lead}{part.field.open}{part.fact.cited()}{part.field.close}"
-  })
-
-  pieces.join("") + ending
+  parts.map(part => "{part.opening()}{part.cited()}{part.closing()}").join("") + ending(parts)
 }

@@ -50,5 +50,5 @@ pub spec fn has_house_joint(typed: Typed, parts: [Part], spans: [Span], i: Int) 
 
 pub fn house_joint(parts: [Part], i: Int) -> Text {
   close = if i == 0 { "" } else { parts[i - 1].field.close }
-  close + if i == parts.size { Text(ending) } else { parts[i].field.lead + parts[i].field.open }
+  close + if i == parts.size { Text(ending(parts)) } else { parts[i].field.lead + parts[i].field.open }
 }

@@ -80,7 +80,7 @@ fn joint(alignment: Alignment, moved: [Int], at: Int) -> Joint? {
   if from > to or alignment.free_words()[from..to].has(false) { return none }
 
   close = if is_first { "" } else { parts[at - 1].field.close }
-  open = if is_last { Text(ending) } else { parts[at].field.lead + parts[at].field.open }
+  open = if is_last { Text(ending(parts)) } else { parts[at].field.lead + parts[at].field.open }
   (before, after) = (words.get(from - 1)?.text else "", words.get(to)?.text else "")
   earlier = if is_first { "" } else { alignment.typed.text(Span { start: 0, end: from }) }
   Joint { earlier, before, typed: alignment.typed.between(from, to), after, close, open }

@@ -1,7 +1,7 @@
 // A source is the two pages that the student sees. There's no separate answer key: the reference is
 // read off those pages, so it can't ask for anything that they don't show.
 import ../house/names { Name }
-import ../house/style { Fact, Field, Kind, Part }
+import ../house/style { Fact, Field, Form, Kind, Part, text_fields }
 import ./traps { Trap }
 
 // Why a fact is on the page.
@@ -41,7 +41,12 @@ pub data Line {
 
 pub fn Line.has(self, role: Role) -> Bool { @item is some(item) and item.role == role }
 
-pub data Source { kind: Kind, front: List<Line>, back: List<Line> }
+// `form` says what the student has to write for it, which is what its facts' roles are about.
+pub data Source { kind: Kind, front: List<Line>, back: List<Line>, form: Form = :full }
+
+pub fn Source.fields(self) -> List<Field> {
+  if @form == :in_text { text_fields } else { @kind.fields() }
+}
 
 pub fn Source.lines(self) -> List<Line> { @front + @back }
 
@@ -57,7 +62,7 @@ pub fn Source.items(self) -> List<Item> { @lines().filter_map(line => line.item)
 
 // Whether the pages have every fact that a reference of this kind can't do without.
 pub fn Source.is_complete(self) -> Bool {
-  @kind.fields().all(field => field.is_optional() or @prints(:wanted(field)))
+  @fields().all(field => field.is_optional() or @prints(:wanted(field)))
 }
 
 fn Source.fact_for(self, field: Field) -> Fact? {
@@ -68,14 +73,15 @@ fn Source.fact_for(self, field: Field) -> Fact? {
   line.item?.fact
 }
 
-// The parts of the right answer, in the house order.
+// The parts of the right answer, in the house order and the source's form.
 pub fn Source.reference(self) -> List<Part> {
+  claim every part in result { part.form == @form }
   claim every part in result { @shows(Item { role: :wanted(part.field), fact: part.fact }) }
-  claim result.map(part => part.field) == @kind.fields().filter(field => @prints(:wanted(field)))
+  claim result.map(part => part.field) == @fields().filter(field => @prints(:wanted(field)))
 
   var parts = List<Part>()
-  for field in @kind.fields() {
-    if @fact_for(field) is some(fact) { parts.push(Part { field, fact }) }
+  for field in @fields() {
+    if @fact_for(field) is some(fact) { parts.push(Part { field, fact, form: @form }) }
   }
 
   parts

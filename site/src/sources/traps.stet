@@ -45,6 +45,11 @@ pub fn Trap.rivals(self) -> List<Field> {
   }
 }
 
+// Whether it distracts from an author or the year, and so matters to a citation as to a reference.
+pub fn Trap.is_shared(self) -> Bool {
+  self is :honorific | :month or @rivals().any(field => field is :author | :year)
+}
+
 // Each of these takes a draw from a saved round's seed, in this order. So add a new one at the end,
 // or the source on a student's desk will change.
 pub fn traps_in(kind: Kind) -> List<Trap> {
