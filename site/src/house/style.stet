@@ -73,14 +73,16 @@ pub fn Fact.cited(self) -> Text {
   }
 }
 
-// Whether it's a name that's cited as a family name, a comma and an initial.
-pub fn Fact.is_family_name(self) -> Bool { self is :name(name) and name.kind() != :ethiopian }
-
 // One field of a reference, with the fact that belongs in it.
 pub data Part { key field: Field, fact: Fact, form: Form = :full }
 
 pub fn Part.cited(self) -> Text {
   if @form == :in_text and @fact is :name(name) { name.in_text() } else { @fact.cited() }
+}
+
+// Whether it's a name that's cited as a family name, a comma and an initial.
+pub fn Part.has_initial(self) -> Bool {
+  @form == :full and @fact is :name(name) and name.kind() != :ethiopian
 }
 
 // The marks that join the part to the one before it, and those that open it.

@@ -39,7 +39,7 @@ pub fn align(source: Source, typed: Typed) -> Alignment {
 fn is_word_for_word(alignment: Alignment) -> Bool {
   keys = alignment.typed.keys()
   search.has_only_style_words(alignment)
-    and alignment.parts.all(part => find_run(keys, keys_of(part.fact.cited())) is not none)
+    and alignment.parts.all(part => find_run(keys, keys_of(part.cited())) is not none)
 }
 
 // This comes before the search for miscopies, which could take half of a name for part of a title.
@@ -177,7 +177,7 @@ fn place_unknowns(edit alignment: Alignment) {
 
   for i in alignment.unplaced() {
     room = room_for(alignment, moved, i)
-    wants_number = is_number(alignment.parts[i].fact.cited())
+    wants_number = is_number(alignment.parts[i].cited())
     attempt = search.leftovers(alignment, true).first_where(span => {
       room.has(span.start) and is_number(alignment.typed.words[span.start].key) == wants_number
     })

@@ -1,8 +1,7 @@
 // Which words of an answer stand for which field. The searches in align.stet may guess as cleverly
 // as they like, since the claims here hold whatever they do.
 import text_search
-import ../house/names { Name }
-import ../house/style { Fact, Part }
+import ../house/style { Part }
 import ../sources/traps { Trap }
 import ./spellings { find_other_spelling, other_spellings }
 import ./words { Span, Typed, find_run, has_run, keys_of }
@@ -18,16 +17,16 @@ pub data Extra { span: Span, trap: Trap? }
 
 // Whether the answer has the fact's words together anywhere, whatever the punctuation. A person's
 // two names may also be in full, and either way round.
-pub spec fn is_written(fact: Fact, typed: Typed) -> Bool {
-  if has_run(typed.keys(), keys_of(fact.cited())) { return true }
-  :name(name) = fact else return false
+pub spec fn is_written(part: Part, typed: Typed) -> Bool {
+  if has_run(typed.keys(), keys_of(part.cited())) { return true }
+  :name(name) = part.fact else return false
   (first, second) = (text_search.fold(name.first), text_search.fold(name.second))
   has_run(typed.keys(), [first, second]) or has_run(typed.keys(), [second, first])
 }
 
 // Whether the answer has the fact in any form that the house allows to count as the right fact.
-pub spec fn is_given(fact: Fact, typed: Typed) -> Bool {
-  is_written(fact, typed) or match fact {
+pub spec fn is_given(part: Part, typed: Typed) -> Bool {
+  is_written(part, typed) or match part.fact {
     :name(name) => is_mentioned(name, typed.keys())
     :text(text) => any spelling in other_spellings(text) {
       has_run(typed.keys(), keys_of(spelling))
@@ -49,12 +48,12 @@ pub type Alignment {
 
   // A fact that's written anywhere counts as right, wherever it is.
   claim every i in 0..@parts.size {
-    if is_written(@parts[i].fact, @typed) { @spots[i] is some(spot) and spot.choice == :right }
+    if is_written(@parts[i], @typed) { @spots[i] is some(spot) and spot.choice == :right }
   }
 
   // So does one in another spelling that the house accepts.
   claim every i in 0..@parts.size {
-    if @parts[i].fact is :text(_) and is_given(@parts[i].fact, @typed) {
+    if @parts[i].fact is :text(_) and is_given(@parts[i], @typed) {
       @spots[i] is some(spot) and spot.choice == :right
     }
   }
@@ -70,7 +69,7 @@ pub type Alignment {
 
   // No guess makes a fact right that the answer doesn't have.
   claim every i in 0..@parts.size {
-    if @spots[i] is some(spot) and spot.choice == :right { is_given(@parts[i].fact, @typed) }
+    if @spots[i] is some(spot) and spot.choice == :right { is_given(@parts[i], @typed) }
   }
 
 // Whether each field has the right fact, at its span.
@@ -84,23 +83,23 @@ pub spec fn Alignment.is_at(self, spans: [Span]) -> Bool {
 pub fn Alignment.new(typed: Typed, parts: [Part]) -> Alignment {
   claim result.typed == typed and result.parts == parts and result.extras.is_empty()
   claim every i, part in parts {
-    if find_run(typed.keys(), keys_of(part.fact.cited())) is some(span) {
+    if find_run(typed.keys(), keys_of(part.cited())) is some(span) {
       result.spots[i] == Spot { span, choice: :right }
     }
   }
 
-  spots = parts.map(part => sure_spot(part.fact, typed))
+  spots = parts.map(part => sure_spot(part, typed))
   Alignment { typed, parts, spots, extras: [] }
 }
 
-fn sure_spot(fact: Fact, typed: Typed) -> Spot? {
-  claim if find_run(typed.keys(), keys_of(fact.cited())) is some(span) { result?.span == span }
-  claim (result is not none) == is_given(fact, typed)
+fn sure_spot(part: Part, typed: Typed) -> Spot? {
+  claim if find_run(typed.keys(), keys_of(part.cited())) is some(span) { result?.span == span }
+  claim (result is not none) == is_given(part, typed)
   claim if result is some(spot) { spot.choice == :right and spot.span.fits(typed.words.size) }
 
   keys = typed.keys()
-  if find_run(keys, keys_of(fact.cited())) is some(span) { return Spot { span, choice: :right } }
-  found = match fact {
+  if find_run(keys, keys_of(part.cited())) is some(span) { return Spot { span, choice: :right } }
+  found = match part.fact {
     :name(name) => find_mention(name, keys)
     :text(text) => find_other_spelling(text, keys)
   }
@@ -108,12 +107,13 @@ fn sure_spot(fact: Fact, typed: Typed) -> Spot? {
   Spot { span: try found, choice: :right }
 }
 
-fn is_written_out(name: Name, typed: Typed) -> Bool {
-  claim result == is_written(:name(name), typed)
+fn is_name_written_out(part: Part, typed: Typed) -> Bool {
+  claim result == (part.fact is :name(_) and is_written(part, typed))
 
+  :name(name) = part.fact else return false
   keys = typed.keys()
   (first, second) = (text_search.fold(name.first), text_search.fold(name.second))
-  find_run(keys, keys_of(name.cited())) is not none
+  find_run(keys, keys_of(part.cited())) is not none
     or find_run(keys, [first, second]) is not none
     or find_run(keys, [second, first]) is not none
 }
@@ -121,7 +121,7 @@ fn is_written_out(name: Name, typed: Typed) -> Bool {
 // Gives a field its words, unless it has some already.
 pub fn Alignment.place(edit self, field: Int, span: Span, choice: Choice) {
   proved require 0 <= field < @parts.size and span.fits(@typed.words.size)
-  proved require choice != :right or is_given(@parts[field].fact, @typed)
+  proved require choice != :right or is_given(@parts[field], @typed)
 
   if @spots[field] is none { @spots[field] = Spot { span, choice } }
 }
@@ -130,10 +130,10 @@ pub fn Alignment.place(edit self, field: Int, span: Span, choice: Choice) {
 pub fn Alignment.move(edit self, field: Int, span: Span) {
   proved require 0 <= field < @parts.size and span.fits(@typed.words.size)
 
-  fact = @parts[field].fact
-  is_miscopied = fact is :name(name)
+  part = @parts[field]
+  is_miscopied = part.fact is :name(name)
     and is_misspelled(name, @typed.words[span.start..span.end])
-    and not is_written_out(name, @typed)
+    and not is_name_written_out(part, @typed)
 
   if edit @spots[field] is some(spot) {
     spot.span = span

@@ -1,6 +1,6 @@
 // Puts each mistake into words for the student.
-import ../house/names { rule_for }
-import ../house/style { Field }
+import ../house/names { rule_for, text_rule_for }
+import ../house/style { Field, Form }
 import ../sources/skills { Strand }
 import ./alignment { Extra }
 import ./marking { Fault, Marking }
@@ -27,7 +27,7 @@ fn for_fault(marking: Marking, at: Int, fault: Fault) -> Correction {
   (wrote, expected) = match fault {
     :punctuation(typed, house) => (typed, house)
     :misplaced => (Text(""), Text(""))
-    else => (row.span.map(span => quote(marking, span)) else "", row.part.fact.cited())
+    else => (row.span.map(span => quote(marking, span)) else "", row.part.cited())
   }
 
   Correction { strand: fault.strand(), heading, wrote, expected, advice }
@@ -46,11 +46,13 @@ fn explain(marking: Marking, at: Int, fault: Fault) -> (Text, Text) {
     :unknown => ("The source doesn’t give that for the {field}", "Copy it in full from the page.")
     :lured(trap) => ("You took the {trap.label} for the {field}", trap.lesson)
     :misplaced => ("You put the {field} out of order", proper_place(marking, at))
-    :punctuation(_, _) => ("Check the punctuation of the {field}", punctuation_rule(part.field))
+    :punctuation(_, _) =>
+      ("Check the punctuation of the {field}", punctuation_rule(part.field, part.form))
     :name(slip) => {
       :name(name) = part.fact else panic("only a name can break the rule for names")
       stated = "The slip says “{name.kind().label}”."
-      ("The {field}’s name breaks its rule", "{stated} {slip.advice} {rule_for(name.kind())}")
+      rule = if part.form == :full { rule_for(name.kind()) } else { text_rule_for(name.kind()) }
+      ("The {field}’s name breaks its rule", "{stated} {slip.advice} {rule}")
     }
   }
 }
@@ -63,31 +65,35 @@ fn proper_place(marking: Marking, at: Int) -> Text {
 }
 
 fn for_extra(marking: Marking, extra: Extra) -> Correction {
+  form = marking.rows.first()?.part.form else :full
   Correction {
     strand: :facts,
     heading: "Leave out the {extra.trap?.label else "extra words"}",
     wrote: quote(marking, extra.span),
     expected: "",
-    advice: extra.trap?.lesson else "They aren’t part of a reference in the house style.",
+    advice: extra.trap?.lesson else "They aren’t part of a {form.noun} in the house style.",
   }
 }
 
-table punctuation_rule(field: Field) -> Str {
-  :author                          => "Nothing comes before the author. A family name takes a comma, and an initial a full stop."
-  :coauthor                        => "Join two authors with “and”. A family name takes a comma, and an initial a full stop."
-  :year                            => "The year goes in round brackets, with just a space before them."
-  :title                           => "The title follows a full stop, and has no quotation marks."
-  :subtitle                        => "A colon and a space join the subtitle to the title."
-  :edition                         => "After a full stop, write the edition as “2nd edn” or “3rd edn”."
-  :chapter_title or :article_title => "It goes in double quotation marks, with a full stop outside them on each side."
-  :editor                          => "After a full stop, write “In”, the editor’s name and “(ed.)”. A family name takes a comma, and an initial a full stop."
-  :book_title                      => "The book’s title follows a comma, and has no quotation marks."
-  :journal                         => "The journal follows a full stop, with no “In” and no quotation marks."
-  :volume                          => "The volume is a bare number, after a comma."
-  :issue                           => "The issue goes in round brackets, touching the volume."
-  :pages                           => "After a comma, write “pp.” and the pages with a dash between them, and then a full stop."
-  :place                           => "The place follows a full stop."
-  :publisher                       => "The publisher follows a colon, and a full stop ends the reference."
-  :degree                          => "After a full stop, write the degree’s letters with no dots, and then “thesis”."
-  :university                      => "The university follows a comma, and a full stop ends the reference."
+table punctuation_rule(field: Field, form: Form) -> Str {
+  :author                          | :in_text => "The whole citation goes in round brackets, and the author comes straight after the first."
+  :coauthor                        | :in_text => "Join two authors with “and”."
+  :year                            | :in_text => "The year follows a comma, with no brackets of its own."
+  :author                          | _        => "Nothing comes before the author. A family name takes a comma, and an initial a full stop."
+  :coauthor                        | _        => "Join two authors with “and”. A family name takes a comma, and an initial a full stop."
+  :year                            | _        => "The year goes in round brackets, with just a space before them."
+  :title                           | _        => "The title follows a full stop, and has no quotation marks."
+  :subtitle                        | _        => "A colon and a space join the subtitle to the title."
+  :edition                         | _        => "After a full stop, write the edition as “2nd edn” or “3rd edn”."
+  :chapter_title or :article_title | _        => "It goes in double quotation marks, with a full stop outside them on each side."
+  :editor                          | _        => "After a full stop, write “In”, the editor’s name and “(ed.)”. A family name takes a comma, and an initial a full stop."
+  :book_title                      | _        => "The book’s title follows a comma, and has no quotation marks."
+  :journal                         | _        => "The journal follows a full stop, with no “In” and no quotation marks."
+  :volume                          | _        => "The volume is a bare number, after a comma."
+  :issue                           | _        => "The issue goes in round brackets, touching the volume."
+  :pages                           | _        => "After a comma, write “pp.” and the pages with a dash between them, and then a full stop."
+  :place                           | _        => "The place follows a full stop."
+  :publisher                       | _        => "The publisher follows a colon, and a full stop ends the reference."
+  :degree                          | _        => "After a full stop, write the degree’s letters with no dots, and then “thesis”."
+  :university                      | _        => "The university follows a comma, and a full stop ends the reference."
 }

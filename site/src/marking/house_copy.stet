@@ -33,9 +33,11 @@ pub proof fn copy_is_in_order(typed: Typed, parts: [Part], spans: [Span], starts
 // The fact first appears at `span`, as the house cites it.
 pub spec fn is_copied(typed: Typed, part: Part, span: Span) -> Bool {
   span.fits(typed.words.size)
-    and find_run(typed.keys(), keys_of(part.fact.cited())) == span
-    and plain(typed.text(span)) == plain(part.fact.cited())
-    and if part.fact is :name(name) { follows_rule(name, typed.words[span.start..span.end]) }
+    and find_run(typed.keys(), keys_of(part.cited())) == span
+    and plain(typed.text(span)) == plain(part.cited())
+    and if part.fact is :name(name) {
+      follows_rule(name, part.form, typed.words[span.start..span.end])
+    }
 }
 
 // Joint i comes before part i, and one more ends the reference.
@@ -49,6 +51,6 @@ pub spec fn has_house_joint(typed: Typed, parts: [Part], spans: [Span], i: Int) 
 }
 
 pub fn house_joint(parts: [Part], i: Int) -> Text {
-  close = if i == 0 { "" } else { parts[i - 1].field.close }
-  close + if i == parts.size { Text(ending(parts)) } else { parts[i].field.lead + parts[i].field.open }
+  close = if i == 0 { "" } else { parts[i - 1].closing() }
+  close + if i == parts.size { Text(ending(parts)) } else { parts[i].opening() }
 }

@@ -80,17 +80,18 @@ spec fn is_judged_by_kind(row: Row, typed: Typed) -> Bool {
   span = row.span else return false
   if not span.fits(typed.words.size) { return false }
   words = typed.words[span.start..span.end]
-  has_misspelling(name, words) or row.fails(:names) == not follows_rule(name, words)
+  has_misspelling(name, words) or row.fails(:names) == not follows_rule(name, row.part.form, words)
 }
 
-// Whether the row is a family name, and the answer has it just as the house writes it.
+// Whether the row is a family name with an initial, and the answer has it just as the house writes
+// it.
 pub spec fn is_house_family_name(row: Row, typed: Typed) -> Bool {
   opaque
 
   span = row.span else return false
-  row.part.fact.is_family_name()
+  row.part.has_initial()
     and span.fits(typed.words.size)
-    and plain(typed.text(span)) == plain(row.part.fact.cited())
+    and plain(typed.text(span)) == plain(row.part.cited())
 }
 
 // Whether the field is the wrong way round with one that isn't blamed for order.
@@ -117,12 +118,12 @@ pub fn mark(source: Source, answer: Str) -> Marking {
 
   // A right fact is never called missing or wrong, wherever it is and however it's punctuated.
   claim every row in result.rows {
-    if is_written(row.part.fact, split(answer)) { row.passes(:facts) }
+    if is_written(row.part, split(answer)) { row.passes(:facts) }
   }
 
   // Nor is a fact in another spelling that the house accepts, such as "M.A.".
   claim every row in result.rows {
-    if row.part.fact is :text(_) and is_given(row.part.fact, split(answer)) { row.passes(:facts) }
+    if row.part.fact is :text(_) and is_given(row.part, split(answer)) { row.passes(:facts) }
   }
 
   // Nor is a name in any other form, so long as one word of it is there. It's marked by the rule
@@ -147,16 +148,16 @@ pub fn mark(source: Source, answer: Str) -> Marking {
   }
 
   claim every row in result.rows {
-    if row.family_marks is :wrong(_) { row.part.fact.is_family_name() and row.fails(:punctuation) }
+    if row.family_marks is :wrong(_) { row.part.has_initial() and row.fails(:punctuation) }
   }
 
   // An answer that lacks a fact is marked for it.
   claim every row in result.rows {
-    if not is_given(row.part.fact, split(answer)) { row.fails(:facts) }
+    if not is_given(row.part, split(answer)) { row.fails(:facts) }
   }
 
   claim if result.is_flawless() {
-    every part in source.reference() { is_given(part.fact, split(answer)) }
+    every part in source.reference() { is_given(part, split(answer)) }
   }
 
   // A fact that's out of place isn't also called missing, or blamed for its punctuation.
@@ -281,7 +282,7 @@ fn mark_field(alignment: Alignment, moved: [Int], field: Int) -> Row {
 
   claim (result.family_marks == :right) == is_house_family_name(result, alignment.typed)
   claim if result.family_marks is :wrong(_) {
-    result.part.fact.is_family_name() and result.fails(:punctuation)
+    result.part.has_initial() and result.fails(:punctuation)
   }
 
   claim result.fails(:order) == (moved.has(field) and alignment.spots[field] is not none)
@@ -306,7 +307,7 @@ fn mark_field(alignment: Alignment, moved: [Int], field: Int) -> Row {
   // The rule for a name only applies if it's the right person's.
   if part.fact is :name(name) and spot.choice is :right | :miscopied {
     words = alignment.typed.words[spot.span.start..spot.span.end]
-    row.note(:names, slip(name, words).map(it => Fault.name(it)))
+    row.note(:names, slip(name, words, form: part.form).map(it => Fault.name(it)))
   }
 
   has_house_words = row.faults.is_empty()

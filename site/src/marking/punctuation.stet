@@ -18,7 +18,16 @@ pub type FamilyMarks = right | wrong(around: Punctuation) | excused | untried
 // Joint i comes before field i, and one more ends the reference. It should have the marks that
 // `close` the field before, and then those that `open` the next. `before` and `after` are the words
 // that were typed on each side of it, and `earlier` is all of the answer up to it.
-data Joint { earlier: Text, before: Text, typed: Text, after: Text, close: Text, open: Text }
+data Joint {
+  earlier: Text,
+  before: Text,
+  typed: Text,
+  after: Text,
+  close: Text,
+  open: Text,
+  // A full stop after a citation belongs to the student's sentence.
+  may_add_stop: Bool,
+}
 
 // These are as `plain` gives them. Asterisks and underscores are how people type italics.
 const paired_marks: List<(Text, Text)> = [
@@ -28,7 +37,9 @@ const paired_marks: List<(Text, Text)> = [
 // A lone letter keeps its full stop, as an initial does, and that stop can end the field too.
 fn Joint.is_right(self) -> Bool {
   house = plain(@close + @open)
-  plain(@typed) == house or (@before.ends_with(".") and plain(".{@typed}") == house)
+  plain(@typed) == house
+    or (@before.ends_with(".") and plain(".{@typed}") == house)
+    or (@may_add_stop and plain(@typed).strip_suffix(".")?.trim() == house)
 }
 
 // A spare closing mark belongs to the field before, whichever side of the full stop it's on. If it
@@ -63,6 +74,15 @@ fn settled(alignment: Alignment, moved: [Int], field: Int) -> Span? {
   if moved.has(field) or spot.choice == :unknown { none } else { spot.span }
 }
 
+// Whether a citation has neither of its round brackets. That's one mistake, and it's the author's.
+fn lacks_brackets(alignment: Alignment) -> Bool {
+  author = alignment.parts.first() else return false
+  start = alignment.spots[0]?.span.start else alignment.typed.words.size
+  author.form == :in_text
+    and not plain(alignment.typed.between(0, start)).contains(plain(author.opening()))
+    and not alignment.typed.tail.contains(ending(alignment.parts))
+}
+
 fn joint(alignment: Alignment, moved: [Int], at: Int) -> Joint? {
   proved require 0 <= at <= alignment.parts.size
   claim every spans: List<Span> {
@@ -78,12 +98,15 @@ fn joint(alignment: Alignment, moved: [Int], at: Int) -> Joint? {
   from = if is_first { 0 } else { (try settled(alignment, moved, at - 1)).end }
   to = if is_last { words.size } else { (try settled(alignment, moved, at)).start }
   if from > to or alignment.free_words()[from..to].has(false) { return none }
+  if is_last and lacks_brackets(alignment) { return none }
 
-  close = if is_first { "" } else { parts[at - 1].field.close }
-  open = if is_last { Text(ending(parts)) } else { parts[at].field.lead + parts[at].field.open }
+  close = if is_first { "" } else { parts[at - 1].closing() }
+  open = if is_last { Text(ending(parts)) } else { parts[at].opening() }
   (before, after) = (words.get(from - 1)?.text else "", words.get(to)?.text else "")
   earlier = if is_first { "" } else { alignment.typed.text(Span { start: 0, end: from }) }
-  Joint { earlier, before, typed: alignment.typed.between(from, to), after, close, open }
+  typed = alignment.typed.between(from, to)
+  may_add_stop = is_last and parts.last()?.form == :in_text
+  Joint { earlier, before, typed, after, close, open, may_add_stop }
 }
 
 // `has_house_words` is false if the field's words are wrong already, and then only the marks round
@@ -103,7 +126,7 @@ pub fn mark(alignment: Alignment, moved: [Int], field: Int, has_house_words: Boo
   if moved.has(field) { return :unmarked }
   spot = alignment.spots[field] else return :unmarked
   parts = alignment.parts
-  var wrote = alignment.typed.text(spot.span), expected = parts[field].fact.cited()
+  var wrote = alignment.typed.text(spot.span), expected = parts[field].cited()
   var is_wrong = has_house_words and plain(wrote) != plain(expected)
 
   // A wrong joint is one mistake. It's the earlier field's if that isn't closed properly.
@@ -120,6 +143,11 @@ pub fn mark(alignment: Alignment, moved: [Int], field: Int, has_house_words: Boo
     expected.add("{it.close}{it.open}{house_words(parts, field + 1).first() else ""}")
   }
 
+  if field == 0 and lacks_brackets(alignment) and settled(alignment, moved, 0) is not none {
+    opening = if left is none { parts[0].opening() } else { "" }
+    return :wrong("{wrote} …{alignment.typed.tail}", "{opening}{expected} …{ending(parts)}")
+  }
+
   if is_wrong { return :wrong(wrote, expected) }
   if left is some(it) and it.opens() and right is not none { :right } else { :unmarked }
 }
@@ -132,11 +160,11 @@ pub fn mark_family_name(
 ) -> FamilyMarks {
   proved require 0 <= field < alignment.parts.size
 
-  fact = alignment.parts[field].fact
-  :name(name) = fact else return :untried
+  part = alignment.parts[field]
+  :name(name) = part.fact else return :untried
   span = alignment.spots[field]?.span else return :untried
-  if not fact.is_family_name() { return :untried }
-  if plain(alignment.typed.text(span)) == plain(fact.cited()) { return :right }
+  if not part.has_initial() { return :untried }
+  if plain(alignment.typed.text(span)) == plain(part.cited()) { return :right }
   if has_house_words and not moved.has(field) {
     return :wrong(mark(alignment, moved, field, false))
   }
@@ -160,5 +188,5 @@ pub proof fn wrong_joint_is_blamed(
 
 fn house_words(parts: [Part], field: Int) -> List<Text> {
   part = parts.get(field) else return []
-  split(part.fact.cited()).words.map(word => word.text)
+  split(part.cited()).words.map(word => word.text)
 }

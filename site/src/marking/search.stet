@@ -65,8 +65,19 @@ pub fn whole_name(alignment: Alignment, source: Source, name: Name, core: Span) 
   claim result.fits(alignment.typed.words.size)
 
   span = with_wrong_word(alignment, source, name, core)
-  widen(name, alignment.typed.words, alignment.free_words(), span)
+  words = alignment.typed.words
+  var is_free = alignment.free_words()
+  for at in 1..words.size {
+    if source.form == :in_text and is_no_initial(words[at - 1], words[at]) {
+      is_free[at - 1] = false
+    }
+  }
+
+  widen(name, words, is_free, span)
 }
+
+// In the text, only a comma parts a name from what's next, so "n.d." could pass for initials.
+fn is_no_initial(word: Word, next: Word) -> Bool { word.key == "n" and next.key == "d" }
 
 // Takes in a word from nowhere that stands for one of an Ethiopian's names. It doesn't if the
 // answer has that name as well, as in "Tigist Maria Bekele".

@@ -2,6 +2,7 @@
 // Whom they chose and how they wrote the name are marked apart.
 import text_search
 import ../house/names { Name }
+import ../house/style { Form }
 import ./search { style_words }
 import ./words { Span, Word, distance, is_number, is_one_letter }
 
@@ -13,6 +14,7 @@ pub table NameSlip | advice: Str {
   given_as_family  | "You treated the given name as the family name."
   family_not_first | "The family name has to come first."
   spelled_out      | "The given name is cut down to its initial."
+  not_alone        | "A given name or an initial belongs in the reference, and not in the text."
   incomplete       | "Part of the name is missing or wrong."
 }
 
@@ -153,7 +155,12 @@ fn belongs(name: Name, words: [Word], span: Span, key: Str, gap: Str) -> Bool {
 
 // Whether the words are the name as its stated kind has it. The comma after a family name and the
 // full stop after an initial are left to punctuation.
-pub spec fn follows_rule(name: Name, words: [Word]) -> Bool {
+pub spec fn follows_rule(name: Name, form: Form, words: [Word]) -> Bool {
+  if form == :in_text and name.kind() != :ethiopian {
+    family = if name.kind() == :family_last { name.second } else { name.first }
+    return words is [only] and only.key == text_search.fold(family)
+  }
+
   [start, end] = words else return false
   (first, second) = (text_search.fold(name.first), text_search.fold(name.second))
   match name.kind() {
@@ -170,17 +177,20 @@ pub fn lacks_family_marks(name: Name, words: [Word]) -> Bool {
     or words.any(word => is_one_letter(word.text))
 }
 
-pub fn slip(name: Name, words: [Word]) -> NameSlip? {
-  claim if follows_rule(name, words) { result is none }
-  claim if result is none { follows_rule(name, words) or has_misspelling(name, words) }
+pub fn slip(name: Name, words: [Word], form: Form = :full) -> NameSlip? {
+  claim if follows_rule(name, form, words) { result is none }
+  claim if result is none {
+    follows_rule(name, form, words) or has_misspelling(name, words)
+  }
 
   written = respelled(name, words)
   has_comma = words[1..].any(word => word.gap.contains(","))
   (first, second) = (keys(name)[0], keys(name)[1])
-  match name.kind() {
-    :ethiopian => ethiopian_slip(written, keys(name), has_comma)
-    :family_last => family_slip(written, second, first, has_comma)
-    :family_first => family_slip(written, first, second, has_comma)
+  (family, given) = if name.kind() == :family_last { (second, first) } else { (first, second) }
+  match (name.kind(), form) {
+    (:ethiopian, _) => ethiopian_slip(written, keys(name), has_comma)
+    (_, :full) => family_slip(written, family, given, has_comma)
+    (_, :in_text) => lone_family_slip(written, family)
   }
 }
 
@@ -206,4 +216,9 @@ fn family_slip(written: [Text], family: Str, given: Str, has_comma: Bool) -> Nam
   } else {
     :family_not_first
   }
+}
+
+fn lone_family_slip(written: [Text], family: Str) -> NameSlip? {
+  if not written.has(family) { return :given_as_family }
+  if written.size > 1 { :not_alone } else { none }
 }

@@ -58,7 +58,7 @@ pub fn Skill.fits(self, kind: Kind) -> Bool { can_print(kind, @role()) }
 pub fn Skill.is_tested_by(self, source: Source) -> Bool {
   match self {
     :name(case) => source.lines().any(line => line.item is some(item) and is_cited(item, case))
-    :punctuate_family_name => source.reference().any(part => part.fact.is_family_name())
+    :punctuate_family_name => source.reference().any(part => part.has_initial())
     else => source.prints(@role())
   }
 }

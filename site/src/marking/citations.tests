@@ -1,0 +1,114 @@
+// How a citation in the text is marked.
+import ../house/names { Name, NameCase }
+import ../house/style { Kind, write }
+import ../samples
+import ../sources/citing { to_cite }
+import ../sources/invent { invent }
+import ../sources/skills { Skill, Strand }
+import ../sources/source { Source }
+import ./corrections { corrections }
+import ./marking { mark }
+
+// The mistakes in facts, names, order and punctuation.
+fn tally(source: Source, answer: Str) -> List<Int> {
+  marking = mark(source, answer)
+  Strand.all.map(strand => marking.mistakes_in(strand))
+}
+
+fn notes(kind: Kind, answer: Str) -> List<Text> {
+  corrections(mark(samples.quoted(kind), answer)).map(it => "{it.heading}|{it.wrote}|{it.expected}")
+}
+
+fn invented(kind: Kind, seed: Int, skills: [Skill] = []) -> Source {
+  to_cite(invent(kind, skills, seed))
+}
+
+test "the house citation is flawless, with or without a full stop after it" (
+  kind: Kind,
+  seed: u32,
+) {
+  source = invented(kind, seed)
+  for stop in ["", "."] {
+    marking = mark(source, write(source.reference()) + stop)
+    expect marking.is_flawless()
+    for row in marking.rows {
+      expect row.passes(:facts) and row.passes(:order) and row.passes(:punctuation)
+      expect row.passes(:names) == (row.part.fact is :name(_))
+    }
+  }
+}
+
+test "a father's name alone and a family name with its initial are mistakes under names" {
+  expect notes(:book, "(Bekele and Kamau, N., 2015)") == [
+    "The author’s name breaks its rule|Bekele|Tigist Bekele",
+    "The second author’s name breaks its rule|Kamau, N.|Kamau",
+  ]
+}
+
+fn forms_of(name: Name) -> List<Text> {
+  [(name.first, name.second), (name.second, name.first)].flat_map(((one, other)) => [
+    "{one} {other}",
+    "{one}, {other}",
+    "{one}, {other.first_chars(1)}.",
+    "{one.first_chars(1)}. {other}",
+    one,
+  ]) + [name.printed()]
+}
+
+test "a name in any other form costs one mistake under names, and nothing else" (
+  kind: Kind,
+  seed: u32,
+  case: NameCase,
+) {
+  source = invented(kind, seed, skills: [:name(case)])
+  for part in source.reference() {
+    :name(name) = part.fact else continue
+    for form in forms_of(name).filter(form => form != part.cited()) {
+      expect tally(source, write(source.reference()).replace(part.cited(), form)) == [0, 1, 0, 0]
+    }
+  }
+}
+
+test "an ampersand is the second author's punctuation" {
+  expect notes(:book, "(Tigist Bekele & Kamau, 2015)")
+    == ["Check the punctuation of the second author|Bekele & Kamau|Bekele and Kamau"]
+}
+
+test "leaving off both brackets is one mistake, the author's" (kind: Kind, seed: u32) {
+  source = invented(kind, seed)
+  house = write(source.reference())
+  for (open, close) in [("", ""), ("", "."), ("[", "]"), ("[", "]."), ("“", "”")] {
+    answer = "{open}{house[1..house.size - 1]}{close}"
+    expect tally(source, answer) == [0, 0, 0, 1]
+      and mark(source, answer).rows[0].fails(:punctuation)
+  }
+}
+
+test "the note on both brackets shows both, even after a distraction" {
+  note = "Check the punctuation of the author|Tigist Bekele …|(Tigist Bekele …)"
+  expect notes(:thesis, "Tigist Bekele, 2015") == [note]
+  expect notes(:book, "Dr Tigist Bekele and Kamau, 2015") == ["Leave out the honorific|Dr|", note]
+}
+
+test "one bracket that's left off is the mistake of the field beside it" {
+  expect notes(:thesis, "Tigist Bekele, 2015)")
+    == ["Check the punctuation of the author|Tigist Bekele|(Tigist Bekele"]
+  expect notes(:thesis, "(Tigist Bekele, 2015.")
+    == ["Check the punctuation of the year|2015.|2015)"]
+}
+
+test "a year that's put first is one mistake of order, and nothing is called missing" {
+  expect notes(:chapter, "(2015, Tigist Bekele)") == ["You put the year out of order||"]
+}
+
+test "anything else from the pages is extra words" {
+  for words in ["Salt Roads", "Unity Offset", "Adama", "Sources for the African Past", "2nd"] {
+    expect notes(:book, "(Tigist Bekele and Kamau, {words}, 2015)")
+      == ["Leave out the extra words|{words}|"]
+  }
+}
+
+test "n.d. after a family name is a wrong year, and not an initial" {
+  expect notes(:book, "(Tigist Bekele and Kamau, n.d.)")
+    == ["The source doesn’t give that for the year|n.d.|2015"]
+}
