@@ -2,8 +2,9 @@
 import json { Json }
 import ../house/style { Kind }
 import ../marking/marking { Marking, is_house_family_name, mark }
+import ../sources/citing { to_cite }
 import ../sources/invent { invent }
-import ../sources/skills { Skill }
+import ../sources/skills { Skill, Task }
 import ../sources/source { Source }
 import ./outcome { Outcome, outcome_of }
 import ./record { Record, Retest, is_due }
@@ -21,6 +22,7 @@ pub data Round {
   skills: List<Skill>,
   seed: Int,
   purpose: Purpose,
+  task: Task = :reference,
   answer: Text = "",
   stage: Stage = :writing,
 }
@@ -32,8 +34,11 @@ pub fn Round.source(self) -> Source {
   claim never panics
   claim terminates
 
-  invent(@kind, @skills, @seed)
+  source = invent(@kind, counterparts(@skills), @seed)
+  if @task == :citation { to_cite(source) } else { source }
 }
+
+fn counterparts(skills: [Skill]) -> List<Skill> { skills.map(skill => skill.counterpart()) }
 
 spec fn Round.tests(self, skill: Skill) -> Bool { skill.is_tested_by(@source()) }
 
@@ -112,30 +117,34 @@ pub fn Drill.move_on(edit self, seed: Int) {
   claim never panics
   claim terminates
   claim identical(@record, old @record)
-  claim if @record.queue.first() is some(retest) { @round.tests(retest.skill) }
+  claim if @record.queue.first() is some(retest) {
+    @round.task == retest.skill.task() and @round.tests(retest.skill)
+  }
 
-  owed = @record.queue.map(retest => retest.skill)
-  @start(owed, if owed.is_empty() { :fresh } else { :retest }, seed)
+  task = @record.queue.first()?.skill.task() else :reference
+  owed = @record.queue.map(retest => retest.skill).filter(skill => skill.is_marked_in(task))
+  @start(task, owed, if owed.is_empty() { :fresh } else { :retest }, seed)
 }
 
 pub fn Drill.practise(edit self, skill: Skill, seed: Int) {
   claim never panics
   claim terminates
-  claim identical(@record, old @record) and @round.tests(skill)
+  claim identical(@record, old @record) and @round.task == skill.task() and @round.tests(skill)
 
-  @start([skill], :practice, seed)
+  @start(skill.task(), [skill], :practice, seed)
 }
 
-fn Drill.start(edit self, skills: [Skill], purpose: Purpose, seed: Int) {
-  claim identical(@record, old @record)
-  claim if skills.first() is some(skill) { @round.tests(skill) }
+fn Drill.start(edit self, task: Task, skills: [Skill], purpose: Purpose, seed: Int) {
+  claim identical(@record, old @record) and @round.task == task
+  claim if skills.first() is some(skill) and skill.task() == task { @round.tests(skill) }
 
-  @round = Round { kind: best_kind(skills, @round.kind), skills, seed, purpose }
+  @round = Round { kind: best_kind(counterparts(skills), @round.kind), skills, seed, purpose, task }
 }
 
 // Of the kinds that fit the first skill, this is the one that fits the most. Ties go to whichever
 // is next in turn, so with nothing to retest the kinds just rotate.
 fn best_kind(skills: [Skill], last: Kind) -> Kind {
+  proved require every skill in skills { skill.task() == :reference }
   claim if skills.first() is some(skill) { skill.fits(result) }
 
   fitting = Kind.all.filter(kind => skills.is_empty() or skills[0].fits(kind))

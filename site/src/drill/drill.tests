@@ -156,7 +156,8 @@ test "whatever else is waiting, a slip in a family name outlasts any answer that
   var tries = 0
   for seed in seeds {
     drill.move_on(seed)
-    if not family_names(drill.round.source()).is_empty() { tries += 1 }
+    is_reference = drill.round.task == :reference
+    if is_reference and not family_names(drill.round.source()).is_empty() { tries += 1 }
     drill.answer(drill.right_answer())
     expect drill.record.retest_of(slip)?.passes == if tries < 2 { some(tries) } else { none }
   }
@@ -174,4 +175,63 @@ test "a publisher that changed places with the place is neither right nor missed
       .filter(it => it.skill == publisher or it.skill == year)
       .map(it => (it.right, it.missed))
     == [(1, 1), (2, 1)]
+}
+
+fn Drill.cite_sample(edit self, kind: Kind, answer: Str) {
+  @record.add(outcome_of(samples.quoted(kind), mark(samples.quoted(kind), answer)))
+}
+
+fn Drill.waiting(self) -> List<(Text, Int)> {
+  @record.queue.map(it => (it.skill.label(), it.passes))
+}
+
+test "a name that's miswritten in the text brings two citations, and no reference clears it" (
+  seeds: [Int; 2],
+) {
+  var drill = Drill {}
+  drill.cite_sample(:thesis, "(Bekele, 2015)")
+  for passes, seed in seeds {
+    drill.answer_sample(:thesis, samples.thesis)
+    expect drill.waiting() == [("Ethiopian names with a grandfather’s name, in the text", passes)]
+    drill.move_on(seed)
+    expect drill.round.task == :citation
+    expect drill.round.source().reference()[0].fact is :name(name) and name.grandfather is not none
+    drill.answer(drill.right_answer())
+  }
+
+  expect drill.waiting() == []
+}
+
+fn four_waiting() -> Drill {
+  var drill = Drill {}
+  missed: List<Skill> = [
+    :avoid(:reprint_year), :avoid(:printer), :order(:year), :punctuate_family_name,
+  ]
+  drill.record.add(Outcome { missed, passed: [], is_flawless: false })
+  drill
+}
+
+test "a citation counts for the year's distractions, and for no other skill of a reference" {
+  var drill = four_waiting()
+  drill.cite_sample(:book, "(Tigist Bekele and Kamau, 2015)")
+  expect drill.waiting() == [
+    ("Passing over the printer", 0),
+    ("Where the year goes", 0),
+    ("Punctuating a family name", 0),
+    ("Passing over the reprint date", 1),
+  ]
+}
+
+test "a reprint date that's taken in a citation brings a reference that has one" (seed: Int) {
+  var drill = four_waiting()
+  drill.cite_sample(:book, "(Tigist Bekele and Kamau, 2018)")
+  drill.move_on(seed)
+  expect drill.round.task == :reference and drill.round.source().prints(:decoy(:reprint_year))
+}
+
+test "a citation also retests the waiting skills that it shares with a reference" (seed: Int) {
+  var drill = four_waiting()
+  drill.cite_sample(:book, "(Tigist Bekele & Kamau, 2015)")
+  drill.move_on(seed)
+  expect drill.round.aims() == [:punctuate_in_text(:coauthor), :avoid(:reprint_year)]
 }

@@ -3,7 +3,7 @@ import ../house/style { Field }
 import ../marking/calendars { hides_month }
 import ../marking/marking { Fault, Marking, Row }
 import ../marking/words { find_runs, keys_of }
-import ../sources/skills { Skill, Strand }
+import ../sources/skills { SharedField, Skill, Strand }
 import ../sources/source { Source }
 import ../sources/traps { Trap, traps_in }
 
@@ -91,12 +91,24 @@ spec fn is_shown(skill: Skill, source: Source, marking: Marking) -> Bool {
 spec fn is_shown_by(skill: Skill, row: Row) -> Bool {
   opaque
 
+  is_in_text = row.part.form == :in_text
+  is_own_skill = is_in_text and row.part.field is :author | :coauthor | :year
+  is_placed = row.passes(:order)
+  is_punctuated = row.passes(:punctuation) or row.family_marks == :wrong(:right)
+  case_shown = if row.part.fact is :name(name) and row.passes(:names) {
+    some(name.case)
+  } else {
+    none
+  }
+
   match skill {
     :find(field) => row.part.field == field and row.passes(:facts)
-    :order(field) => row.part.field == field and row.passes(:order)
-    :punctuate(field) =>
-      row.part.field == field and (row.passes(:punctuation) or row.family_marks == :wrong(:right))
-    :name(case) => row.part.fact is :name(name) and name.case == case and row.passes(:names)
+    :order(field) => row.part.field == field and is_placed and not is_own_skill
+    :order_in_text(field) => row.part.field == field and is_placed and is_in_text
+    :punctuate(field) => row.part.field == field and is_punctuated and not is_own_skill
+    :punctuate_in_text(field) => row.part.field == field and is_punctuated and is_in_text
+    :name(case) => case_shown == case and not is_in_text
+    :name_in_text(case) => case_shown == case and is_in_text
     :avoid(_) | :punctuate_family_name => false
   }
 }
@@ -115,10 +127,14 @@ fn skills_behind(row: Row, fault: Fault) -> List<Skill> {
 }
 
 fn skill_in(row: Row, strand: Strand) -> Skill {
-  match (strand, row.part.fact) {
-    (:names, :name(name)) => :name(name.case)
-    (:order, _) => :order(row.part.field)
-    (:punctuation, _) => :punctuate(row.part.field)
+  is_in_text = row.part.form == :in_text
+  shared = if is_in_text { SharedField.of(row.part.field) } else { none }
+  match (strand, row.part.fact, shared) {
+    (:names, :name(name), _) => if is_in_text { :name_in_text(name.case) } else { :name(name.case) }
+    (:order, _, some(field)) => :order_in_text(field)
+    (:order, _, none) => :order(row.part.field)
+    (:punctuation, _, some(field)) => :punctuate_in_text(field)
+    (:punctuation, _, none) => :punctuate(row.part.field)
     else => :find(row.part.field)
   }
 }

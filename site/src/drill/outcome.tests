@@ -223,3 +223,27 @@ test "the Ethiopian year is one mistake, however its era is written" {
   expect Strand.all.map(strand => marking.mistakes_in(strand)) == [1, 0, 0, 0]
   expect comes_back(:thesis, answer) == ["Passing over the Ethiopian calendar year"]
 }
+
+fn citing_brings_back(kind: Kind, answer: Str) -> List<Text> {
+  source = samples.quoted(kind)
+  outcome_of(source, mark(source, answer)).missed.map(skill => skill.label())
+}
+
+test "a citation's names, order and punctuation have their own skills" {
+  expect citing_brings_back(:book, "(Bekele and Kamau, N., 2015)") == [
+    "Ethiopian names with a grandfather’s name, in the text",
+    "Family names printed last, in the text",
+  ]
+
+  expect citing_brings_back(:chapter, "(2015, Tigist Bekele)")
+    == ["Where the year goes, in the text"]
+  expect citing_brings_back(:thesis, "Tigist Bekele, 2015")
+    == ["Punctuating the author, in the text"]
+}
+
+test "a citation's authors and year are found by the same skills as a reference's" {
+  expect citing_brings_back(:book, "(Dr Tigist Bekele, 2018)")
+    == ["Finding the second author", "Passing over the reprint date", "Passing over the honorific"]
+  expect citing_brings_back(:chapter, "(Simon, 2015)") == ["Passing over the neighbouring chapter"]
+  expect citing_brings_back(:book, "(Tigist Bekele and Kamau, 2015, Unity Offset)") == []
+}

@@ -14,7 +14,7 @@ test "a source has all that its reference needs, and tests what it was asked to"
 }
 
 test "every skill fits some kind of source" (skill: Skill) {
-  expect Kind.all.any(kind => skill.fits(kind))
+  expect Kind.all.any(kind => skill.counterpart().fits(kind))
 }
 
 test "no fact on a source is part of another" {

@@ -6,6 +6,13 @@ import ./layouts { can_print }
 import ./source { Item, Role, Source }
 import ./traps { Trap }
 
+// What a student can be asked to do with a source, in the order that they take turns.
+pub type Task = reference | citation
+pub Task is Json
+
+// A field that both forms have. Each form places and punctuates it in its own way.
+pub type SharedField = Field where it is :author | :coauthor | :year
+
 pub type Skill =
   | find(Field)
   | avoid(Trap)
@@ -13,6 +20,9 @@ pub type Skill =
   | order(Field)
   | punctuate(Field)
   | punctuate_family_name
+  | name_in_text(NameCase)
+  | order_in_text(SharedField)
+  | punctuate_in_text(SharedField)
 
 pub Skill is Json
 
@@ -25,10 +35,41 @@ pub table Strand | label: Str {
 }
 
 pub table Skill.strand(self) -> Strand {
-  :find(_) or :avoid(_)                   => :facts
-  :name(_)                                => :names
-  :order(_)                               => :order
-  :punctuate(_) or :punctuate_family_name => :punctuation
+  :find(_) or :avoid(_)          => :facts
+  :name(_) or :name_in_text(_)   => :names
+  :order(_) or :order_in_text(_) => :order
+  :punctuate(_) or :punctuate_family_name or :punctuate_in_text(_) => :punctuation
+}
+
+// The task that the skill brings when it's retested or practised.
+pub fn Skill.task(self) -> Task {
+  match self {
+    :name_in_text(_) | :order_in_text(_) | :punctuate_in_text(_) => :citation
+    else => :reference
+  }
+}
+
+// A citation also marks finding the authors and the year, and passing over their distractions.
+pub fn Skill.is_marked_in(self, task: Task) -> Bool {
+  is_shared = match self {
+    :find(field) => field is :author | :coauthor | :year
+    :avoid(trap) => trap.is_shared()
+    else => false
+  }
+
+  task == @task() or (task == :citation and is_shared)
+}
+
+// Every task starts from a reference's pages. This is the reference's skill that needs the same of
+// them.
+pub fn Skill.counterpart(self) -> Skill {
+  claim result.task() == :reference and if @task() == :reference { result == self }
+
+  match self {
+    :name_in_text(case) => :name(case)
+    :order_in_text(field) | :punctuate_in_text(field) => :find(field)
+    else => self
+  }
 }
 
 pub fn Skill.label(self) -> Text {
@@ -37,27 +78,38 @@ pub fn Skill.label(self) -> Text {
     :avoid(trap) => "Passing over the {trap.label}"
     :name(case) => case.label
     :order(:pages) => "Where the pages go"
-    :order(field) => "Where the {field.label.lower_ascii()} goes"
-    :punctuate(field) => "Punctuating the {field.label.lower_ascii()}"
+    :order(field) => placing(field)
+    :punctuate(field) => punctuating(field)
     :punctuate_family_name => "Punctuating a family name"
+    :name_in_text(case) => "{case.label}, in the text"
+    :order_in_text(field) => "{placing(field)}, in the text"
+    :punctuate_in_text(field) => "{punctuating(field)}, in the text"
   }
 }
+
+fn placing(field: Field) -> Text { "Where the {field.label.lower_ascii()} goes" }
+
+fn punctuating(field: Field) -> Text { "Punctuating the {field.label.lower_ascii()}" }
 
 // What a source has to print for this skill to come up.
 pub fn Skill.role(self) -> Role {
   match self {
     :find(field) | :order(field) | :punctuate(field) => :wanted(field)
+    :order_in_text(field) | :punctuate_in_text(field) => :wanted(field)
     :avoid(trap) => :decoy(trap)
-    :name(_) | :punctuate_family_name => :wanted(:author)
+    :name(_) | :name_in_text(_) | :punctuate_family_name => :wanted(:author)
   }
 }
 
-pub fn Skill.fits(self, kind: Kind) -> Bool { can_print(kind, @role()) }
+// Whether the reference for a source of this kind can test the skill.
+pub fn Skill.fits(self, kind: Kind) -> Bool { @task() == :reference and can_print(kind, @role()) }
 
 // Whether someone who cites this source has to use the skill.
 pub fn Skill.is_tested_by(self, source: Source) -> Bool {
-  match self {
-    :name(case) => source.lines().any(line => line.item is some(item) and is_cited(item, case))
+  task = if source.form == :in_text { Task.citation } else { :reference }
+  @is_marked_in(task) and match self {
+    :name(case) | :name_in_text(case) =>
+      source.lines().any(line => line.item is some(item) and is_cited(item, case))
     :punctuate_family_name => source.reference().any(part => part.has_initial())
     else => source.prints(@role())
   }
