@@ -3,7 +3,7 @@
 import random
 import ./house/names { Name }
 import ./house/style { Kind }
-import ./sources/citing { to_cite }
+import ./sources/citing { Quote, to_cite }
 import ./sources/details { Details }
 import ./sources/layouts { lay_out }
 import ./sources/source { Source }
@@ -49,4 +49,6 @@ pub fn source(kind: Kind) -> Source {
 }
 
 // The same source, to be cited in the text.
-pub fn quoted(kind: Kind) -> Source { to_cite(source(kind)) }
+pub fn quoted(kind: Kind) -> Source {
+  to_cite(source(kind), Quote { sentence: "Salt was money.", page: 63, pdf_page: 71, pdf_pages: 240 })
+}

@@ -2,8 +2,7 @@
 import json { Json }
 import ../house/style { Kind }
 import ../marking/marking { Marking, is_house_family_name, mark }
-import ../sources/citing { to_cite }
-import ../sources/invent { invent }
+import ../sources/invent { invent, invent_to_cite }
 import ../sources/skills { Skill, Task }
 import ../sources/source { Source }
 import ./outcome { Outcome, outcome_of }
@@ -34,8 +33,12 @@ pub fn Round.source(self) -> Source {
   claim never panics
   claim terminates
 
-  source = invent(@kind, counterparts(@skills), @seed)
-  if @task == :citation { to_cite(source) } else { source }
+  skills = counterparts(@skills)
+  if @task == :citation {
+    invent_to_cite(@kind, skills, @seed)
+  } else {
+    invent(@kind, skills, @seed)
+  }
 }
 
 fn counterparts(skills: [Skill]) -> List<Skill> { skills.map(skill => skill.counterpart()) }

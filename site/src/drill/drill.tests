@@ -189,7 +189,7 @@ test "a name that's miswritten in the text brings two citations, and no referenc
   seeds: [Int; 2],
 ) {
   var drill = Drill {}
-  drill.cite_sample(:thesis, "(Bekele, 2015)")
+  drill.cite_sample(:thesis, "(Bekele, 2015, p. 63)")
   for passes, seed in seeds {
     drill.answer_sample(:thesis, samples.thesis)
     expect drill.waiting() == [("Ethiopian names with a grandfather’s name, in the text", passes)]
@@ -213,7 +213,7 @@ fn four_waiting() -> Drill {
 
 test "a citation counts for the year's distractions, and for no other skill of a reference" {
   var drill = four_waiting()
-  drill.cite_sample(:book, "(Tigist Bekele and Kamau, 2015)")
+  drill.cite_sample(:book, "(Tigist Bekele and Kamau, 2015, p. 63)")
   expect drill.waiting() == [
     ("Passing over the printer", 0),
     ("Where the year goes", 0),
@@ -224,14 +224,14 @@ test "a citation counts for the year's distractions, and for no other skill of a
 
 test "a reprint date that's taken in a citation brings a reference that has one" (seed: Int) {
   var drill = four_waiting()
-  drill.cite_sample(:book, "(Tigist Bekele and Kamau, 2018)")
+  drill.cite_sample(:book, "(Tigist Bekele and Kamau, 2018, p. 63)")
   drill.move_on(seed)
   expect drill.round.task == :reference and drill.round.source().prints(:decoy(:reprint_year))
 }
 
 test "a citation also retests the waiting skills that it shares with a reference" (seed: Int) {
   var drill = four_waiting()
-  drill.cite_sample(:book, "(Tigist Bekele & Kamau, 2015)")
+  drill.cite_sample(:book, "(Tigist Bekele & Kamau, 2015, p. 63)")
   drill.move_on(seed)
   expect drill.round.aims() == [:punctuate_in_text(:coauthor), :avoid(:reprint_year)]
 }

@@ -5,7 +5,7 @@ import ../marking/marking { Fault, Marking, Row }
 import ../marking/words { find_runs, keys_of }
 import ../sources/skills { SharedField, Skill, Strand }
 import ../sources/source { Source }
-import ../sources/traps { Trap, traps_in }
+import ../sources/traps { Trap }
 
 // No skill is listed twice, and `missed` has the facts first, since those matter most.
 pub data Outcome { missed: List<Skill>, passed: List<Skill>, is_flawless: Bool }
@@ -71,7 +71,7 @@ fn all_shown(source: Source, marking: Marking) -> List<Skill> {
     shown.append(skills_shown(row))
   }
 
-  avoided = traps_in(source.kind).filter(trap => was_avoided(trap, source, marking))
+  avoided = source.traps().filter(trap => was_avoided(trap, source, marking))
   if shows_family_marks(marking) { shown.push(:punctuate_family_name) }
   shown + avoided.map(trap => Skill.avoid(trap))
 }
@@ -82,7 +82,7 @@ spec fn is_name_if_marked_so(row: Row) -> Bool {
 
 spec fn is_shown(skill: Skill, source: Source, marking: Marking) -> Bool {
   match skill {
-    :avoid(trap) => traps_in(source.kind).has(trap) and was_avoided(trap, source, marking)
+    :avoid(trap) => source.traps().has(trap) and was_avoided(trap, source, marking)
     :punctuate_family_name => shows_family_marks(marking)
     else => marking.rows.any(row => is_shown_by(skill, row))
   }
@@ -162,8 +162,7 @@ fn was_avoided(trap: Trap, source: Source, marking: Marking) -> Bool {
     else => trap.rivals()
   }
 
-  source.prints(:decoy(trap))
-    and marking.extras.all(extra => extra.trap is not none)
+  marking.extras.all(extra => extra.trap is not none)
     and not is_in_wrong_fact(trap, source, marking)
     and not (trap == :month and marking.extras.any(extra => hides_month(extra, marking.typed)))
     and marking.rows.all(row => row.passes(:facts) or not rivals.has(row.part.field))

@@ -230,20 +230,34 @@ fn citing_brings_back(kind: Kind, answer: Str) -> List<Text> {
 }
 
 test "a citation's names, order and punctuation have their own skills" {
-  expect citing_brings_back(:book, "(Bekele and Kamau, N., 2015)") == [
+  expect citing_brings_back(:book, "(Bekele and Kamau, N., 2015, p. 63)") == [
     "Ethiopian names with a grandfather’s name, in the text",
     "Family names printed last, in the text",
   ]
 
-  expect citing_brings_back(:chapter, "(2015, Tigist Bekele)")
+  expect citing_brings_back(:chapter, "(2015, Tigist Bekele, p. 63)")
     == ["Where the year goes, in the text"]
-  expect citing_brings_back(:thesis, "Tigist Bekele, 2015")
+  expect citing_brings_back(:thesis, "Tigist Bekele, 2015, p. 63")
     == ["Punctuating the author, in the text"]
 }
 
 test "a citation's authors and year are found by the same skills as a reference's" {
-  expect citing_brings_back(:book, "(Dr Tigist Bekele, 2018)")
+  expect citing_brings_back(:book, "(Dr Tigist Bekele, 2018, p. 63)")
     == ["Finding the second author", "Passing over the reprint date", "Passing over the honorific"]
-  expect citing_brings_back(:chapter, "(Simon, 2015)") == ["Passing over the neighbouring chapter"]
-  expect citing_brings_back(:book, "(Tigist Bekele and Kamau, 2015, Unity Offset)") == []
+  expect citing_brings_back(:chapter, "(Simon, 2015, p. 63)")
+    == ["Passing over the neighbouring chapter"]
+  expect citing_brings_back(:book, "(Tigist Bekele and Kamau, 2015, p. 63, Unity Offset)") == []
+}
+
+test "each of a citation's own distractions brings back its own skill" {
+  (answer, skill) = each(
+    ("(Kamau, 2015, p. 63)", "Passing over the book’s editor"),
+    ("(Tigist Bekele, 2015, p. 71)", "Passing over the PDF reader’s counter"),
+    ("(Tigist Bekele, 2015, pp. 60–84)", "Passing over the page range"),
+    ("(Tigist Bekele, 2015)", "Finding the page"),
+    ("(Tigist Bekele, 2015, pp. 41–59)", "Finding the page"),
+    ("(Tigist Bekele, 2015: 63)", "Punctuating the page, in the text"),
+  )
+
+  expect citing_brings_back(:chapter, answer) == [skill]
 }

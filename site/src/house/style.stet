@@ -22,6 +22,7 @@ pub table Field | label: Str      | lead: Str | open: Str | close: Str {
   publisher     | "Publisher"     | ": "      | ""        | ""
   degree        | "Degree"        | ". "      | ""        | " thesis"
   university    | "University"    | ", "      | ""        | ""
+  page | "Page" | ", " | "p. " | ""
 }
 
 pub Field is Json
@@ -55,7 +56,7 @@ pub fn Kind.fields(self) -> List<Field> {
 }
 
 // The fields of a citation in the text, whatever the kind of source.
-pub const text_fields: List<Field> = [:author, :coauthor, :year]
+pub const text_fields: List<Field> = [:author, :coauthor, :year, :page]
 
 pub type Fact = name(Name) | text(Text)
 

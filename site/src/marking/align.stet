@@ -8,6 +8,7 @@ import ./alignment { Alignment }
 import ./calendars { era_key, place_mixed_date }
 import ./house_copy { is_house_copy }
 import ./order { misplaced }
+import ./page_numbers { find_page_rival, is_page_mark }
 import ./repeats { settle_repeats }
 import ./search
 import ./words { Span, Typed, find_run, is_number, is_one_letter, keys_of }
@@ -135,7 +136,9 @@ fn cited_decoys(alignment: Alignment, source: Source) -> List<Decoy> {
   for line in source.lines() {
     item = line.item else continue
     :decoy(trap) = item.role else continue
+    is_pages = trap is :pdf_counter | :page_range
     core = match item.fact {
+      :text(text) if is_pages => find_page_rival(rest, trap, text)
       :name(name) => search.find_name(rest, source, name)
       :text(text) => search.find_copy(rest.typed.words, rest.free_keys(), text)
     }
@@ -144,7 +147,8 @@ fn cited_decoys(alignment: Alignment, source: Source) -> List<Decoy> {
     fields = displaced_fields(alignment, decoy)
     if is_chance_likeness(alignment, source, decoy.span, item.fact, fields) { continue }
     era = if trap == :ethiopian_year { era_key } else { "" }
-    span = search.with_label(rest, decoy.span, "{line.before} {line.after} {era}")
+    label = "{line.before} {line.after} {era}"
+    span = if is_pages { decoy.span } else { search.with_label(rest, decoy.span, label) }
     rest.add_extra(span, trap)
     found.push(Decoy { ..decoy, span })
   }
@@ -179,11 +183,22 @@ fn place_unknowns(edit alignment: Alignment) {
     room = room_for(alignment, moved, i)
     wants_number = is_number(alignment.parts[i].cited())
     attempt = search.leftovers(alignment, true).first_where(span => {
-      room.has(span.start) and is_number(alignment.typed.words[span.start].key) == wants_number
+      room.has(span.start)
+        and is_number(alignment.typed.words[span.start].key) == wants_number
+        and (alignment.parts[i].field == :page or not is_given_as_page(alignment, span))
     })
 
     if attempt is some(span) { alignment.place(i, span, :unknown) }
   }
+}
+
+fn is_given_as_page(alignment: Alignment, span: Span) -> Bool {
+  proved require span.fits(alignment.typed.words.size)
+
+  words = alignment.typed.words
+  alignment.is_in_text()
+    and span.start > 0
+    and is_page_mark(words[span.start - 1], words[span.start])
 }
 
 // Each field that's the only one lacking at its place in the order, with the words that are there.

@@ -147,6 +147,8 @@ pub fn Alignment.add_extra(edit self, span: Span, trap: Trap?) {
   @extras.push(Extra { span, trap })
 }
 
+pub fn Alignment.is_in_text(self) -> Bool { @parts.first()?.form == :in_text }
+
 // The positions of the fields that have no words yet.
 pub fn Alignment.unplaced(self) -> List<Int> {
   List.filled_by(@parts.size, i => i).filter(i => @spots[i] is none)

@@ -2,8 +2,7 @@
 import ../house/names { Name, NameCase }
 import ../house/style { Kind, write }
 import ../samples
-import ../sources/citing { to_cite }
-import ../sources/invent { invent }
+import ../sources/invent { invent_to_cite }
 import ../sources/skills { Skill, Strand }
 import ../sources/source { Source }
 import ./corrections { corrections }
@@ -20,7 +19,7 @@ fn notes(kind: Kind, answer: Str) -> List<Text> {
 }
 
 fn invented(kind: Kind, seed: Int, skills: [Skill] = []) -> Source {
-  to_cite(invent(kind, skills, seed))
+  invent_to_cite(kind, skills, seed)
 }
 
 test "the house citation is flawless, with or without a full stop after it" (
@@ -39,7 +38,7 @@ test "the house citation is flawless, with or without a full stop after it" (
 }
 
 test "a father's name alone and a family name with its initial are mistakes under names" {
-  expect notes(:book, "(Bekele and Kamau, N., 2015)") == [
+  expect notes(:book, "(Bekele and Kamau, N., 2015, p. 63)") == [
     "The author’s name breaks its rule|Bekele|Tigist Bekele",
     "The second author’s name breaks its rule|Kamau, N.|Kamau",
   ]
@@ -70,7 +69,7 @@ test "a name in any other form costs one mistake under names, and nothing else" 
 }
 
 test "an ampersand is the second author's punctuation" {
-  expect notes(:book, "(Tigist Bekele & Kamau, 2015)")
+  expect notes(:book, "(Tigist Bekele & Kamau, 2015, p. 63)")
     == ["Check the punctuation of the second author|Bekele & Kamau|Bekele and Kamau"]
 }
 
@@ -86,29 +85,76 @@ test "leaving off both brackets is one mistake, the author's" (kind: Kind, seed:
 
 test "the note on both brackets shows both, even after a distraction" {
   note = "Check the punctuation of the author|Tigist Bekele …|(Tigist Bekele …)"
-  expect notes(:thesis, "Tigist Bekele, 2015") == [note]
-  expect notes(:book, "Dr Tigist Bekele and Kamau, 2015") == ["Leave out the honorific|Dr|", note]
+  expect notes(:thesis, "Tigist Bekele, 2015, p. 63") == [note]
+  expect notes(:book, "Dr Tigist Bekele and Kamau, 2015, p. 63")
+    == ["Leave out the honorific|Dr|", note]
 }
 
 test "one bracket that's left off is the mistake of the field beside it" {
-  expect notes(:thesis, "Tigist Bekele, 2015)")
+  expect notes(:thesis, "Tigist Bekele, 2015, p. 63)")
     == ["Check the punctuation of the author|Tigist Bekele|(Tigist Bekele"]
-  expect notes(:thesis, "(Tigist Bekele, 2015.")
-    == ["Check the punctuation of the year|2015.|2015)"]
+  expect notes(:thesis, "(Tigist Bekele, 2015, p. 63.")
+    == ["Check the punctuation of the page|63.|63)"]
 }
 
 test "a year that's put first is one mistake of order, and nothing is called missing" {
-  expect notes(:chapter, "(2015, Tigist Bekele)") == ["You put the year out of order||"]
+  expect notes(:chapter, "(2015, Tigist Bekele, p. 63)") == ["You put the year out of order||"]
 }
 
 test "anything else from the pages is extra words" {
   for words in ["Salt Roads", "Unity Offset", "Adama", "Sources for the African Past", "2nd"] {
-    expect notes(:book, "(Tigist Bekele and Kamau, {words}, 2015)")
+    expect notes(:book, "(Tigist Bekele and Kamau, {words}, 2015, p. 63)")
       == ["Leave out the extra words|{words}|"]
   }
 }
 
 test "n.d. after a family name is a wrong year, and not an initial" {
-  expect notes(:book, "(Tigist Bekele and Kamau, n.d.)")
+  expect notes(:book, "(Tigist Bekele and Kamau, n.d., p. 63)")
     == ["The source doesn’t give that for the year|n.d.|2015"]
+}
+
+test "the editor, the counter and the range are each one mistake, and the page can be left out" {
+  (answer, note) = each(
+    ("(Kamau, 2015, p. 63)", "You took the book’s editor for the author|Kamau|Tigist Bekele"),
+    ("(Tigist Bekele, 2015, p. 71)", "You took the PDF reader’s counter for the page|71|63"),
+    ("(Tigist Bekele, 2015, pp. 60–84)", "You took the page range for the page|pp. 60–84|63"),
+    ("(Tigist Bekele, 2015)", "You left out the page||63"),
+  )
+
+  expect notes(:chapter, answer) == [note]
+}
+
+test "however much of the counter or the range is copied, it's that one mistake" {
+  for page in ["p. 71 of 240", "p. 240", "p. 71/240", "p. 71–72"] {
+    expect notes(:chapter, "(Tigist Bekele, 2015, {page})")
+      == ["You took the PDF reader’s counter for the page|{page[3..]}|63"]
+  }
+
+  for page in ["pp. 60-84", "pp.60–84", "pp. 60–85", "pp. 59–84", "p. 60–84", "p. 60"] {
+    expect notes(:chapter, "(Tigist Bekele, 2015, {page}).")
+      == ["You took the page range for the page|{page.trim_prefix("p. ")}|63"]
+  }
+
+  expect notes(:chapter, "(Tigist Bekele, 2015, p. 63 of 240)")
+    == ["Leave out the PDF reader’s counter|of 240|"]
+  expect notes(:chapter, "(Tigist Bekele, 2015, pp. 60–84, p. 63)")
+    == ["Leave out the page range|pp. 60–84|"]
+}
+
+test "pp. is a slip of punctuation before one page, and a range still needs its comma" {
+  chapter = samples.quoted(:chapter)
+  expect tally(chapter, "(Tigist Bekele, 2015, pp. 63)") == [0, 0, 0, 1]
+  expect notes(:chapter, "(Tigist Bekele, 2015 pp. 60–84)")[1..]
+    == ["Check the punctuation of the page|2015 pp. 60–84|2015, p. 63"]
+}
+
+test "a number after p. is a try at the page, and not at the year" {
+  (year, page) =
+    ("The source doesn’t give that for the year", "The source doesn’t give that for the page")
+  expect notes(:thesis, "(Tigist Bekele, 1999, p. 99)") == ["{year}|1999|2015", "{page}|99|63"]
+  expect notes(:thesis, "(Tigist Bekele, p. 99)") == ["You left out the year||2015", "{page}|99|63"]
+}
+
+test "p. isn't taken for a family name's initial" {
+  expect notes(:book, "(Tigist Bekele and Kamau, p. 63)") == ["You left out the year||2015"]
 }

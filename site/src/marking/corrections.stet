@@ -92,6 +92,7 @@ table punctuation_rule(field: Field, form: Form) -> Str {
   :volume                          | _        => "The volume is a bare number, after a comma."
   :issue                           | _        => "The issue goes in round brackets, touching the volume."
   :pages                           | _        => "After a comma, write “pp.” and the pages with a dash between them, and then a full stop."
+  :page                            | _        => "After a comma, write “p.”, a space and the number, and then close the bracket."
   :place                           | _        => "The place follows a full stop."
   :publisher                       | _        => "The publisher follows a colon, and a full stop ends the reference."
   :degree                          | _        => "After a full stop, write the degree’s letters with no dots, and then “thesis”."

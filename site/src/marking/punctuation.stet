@@ -25,8 +25,7 @@ data Joint {
   after: Text,
   close: Text,
   open: Text,
-  // A full stop after a citation belongs to the student's sentence.
-  may_add_stop: Bool,
+  also_right: List<Text>,
 }
 
 // These are as `plain` gives them. Asterisks and underscores are how people type italics.
@@ -39,7 +38,7 @@ fn Joint.is_right(self) -> Bool {
   house = plain(@close + @open)
   plain(@typed) == house
     or (@before.ends_with(".") and plain(".{@typed}") == house)
-    or (@may_add_stop and plain(@typed).strip_suffix(".")?.trim() == house)
+    or @also_right.has(plain(@typed))
 }
 
 // A spare closing mark belongs to the field before, whichever side of the full stop it's on. If it
@@ -78,7 +77,7 @@ fn settled(alignment: Alignment, moved: [Int], field: Int) -> Span? {
 fn lacks_brackets(alignment: Alignment) -> Bool {
   author = alignment.parts.first() else return false
   start = alignment.spots[0]?.span.start else alignment.typed.words.size
-  author.form == :in_text
+  alignment.is_in_text()
     and not plain(alignment.typed.between(0, start)).contains(plain(author.opening()))
     and not alignment.typed.tail.contains(ending(alignment.parts))
 }
@@ -105,8 +104,18 @@ fn joint(alignment: Alignment, moved: [Int], at: Int) -> Joint? {
   (before, after) = (words.get(from - 1)?.text else "", words.get(to)?.text else "")
   earlier = if is_first { "" } else { alignment.typed.text(Span { start: 0, end: from }) }
   typed = alignment.typed.between(from, to)
-  may_add_stop = is_last and parts.last()?.form == :in_text
-  Joint { earlier, before, typed, after, close, open, may_add_stop }
+  Joint { earlier, before, typed, after, close, open, also_right: other_joints(alignment, at) }
+}
+
+// What may stand at a joint in place of the house's marks.
+fn other_joints(alignment: Alignment, at: Int) -> List<Text> {
+  // A full stop after a citation belongs to the student's sentence.
+  if at == alignment.parts.size and alignment.is_in_text() { return [").", ") ."] }
+
+  // A range that's taken with its "pp." needs no "p." as well.
+  some(some(spot)) = alignment.spots.get(at) else return []
+  has_mark = alignment.typed.words[spot.span.start].key == "pp"
+  if spot.choice == :lured(:page_range) and has_mark { [", "] } else { [] }
 }
 
 // `has_house_words` is false if the field's words are wrong already, and then only the marks round

@@ -2,6 +2,7 @@
 import ../house/names { Name }
 import ../sources/source { Source }
 import ./alignment { Alignment }
+import ./page_numbers { is_page_mark }
 import ./spellings { find_other_spelling, other_spellings }
 import ./words { Span, Word, distance, find_run, is_number, keys_of, split }
 import ./written_names { has_wrong_word, meant_word, widen }
@@ -68,7 +69,7 @@ pub fn whole_name(alignment: Alignment, source: Source, name: Name, core: Span) 
   words = alignment.typed.words
   var is_free = alignment.free_words()
   for at in 1..words.size {
-    if source.form == :in_text and is_no_initial(words[at - 1], words[at]) {
+    if alignment.is_in_text() and is_no_initial(words[at - 1], words[at]) {
       is_free[at - 1] = false
     }
   }
@@ -76,8 +77,11 @@ pub fn whole_name(alignment: Alignment, source: Source, name: Name, core: Span) 
   widen(name, words, is_free, span)
 }
 
-// In the text, only a comma parts a name from what's next, so "n.d." could pass for initials.
-fn is_no_initial(word: Word, next: Word) -> Bool { word.key == "n" and next.key == "d" }
+// In the text, only a comma parts a name from what's next, so "n.d." or "p." could pass for
+// initials.
+fn is_no_initial(word: Word, next: Word) -> Bool {
+  (word.key == "n" and next.key == "d") or is_page_mark(word, next)
+}
 
 // Takes in a word from nowhere that stands for one of an Ethiopian's names. It doesn't if the
 // answer has that name as well, as in "Tigist Maria Bekele".
@@ -176,7 +180,10 @@ pub fn leftovers(alignment: Alignment, by_phrase: Bool) -> List<Span> {
   for at, word in alignment.typed.words {
     if keys[at].is_empty() { continue }
     is_initial = word.key.size == 1 and not is_number(word.key) and not word.gap.has('(')
-    is_break = by_phrase and not is_initial and word.follows_stop()
+    starts_page = alignment.is_in_text()
+      and alignment.typed.words.get(at + 1) is some(next)
+      and is_page_mark(word, next)
+    is_break = by_phrase and (starts_page or (not is_initial and word.follows_stop()))
     if edit runs.last() is some(run) and run.end == at and not is_break {
       run.end += 1
     } else {

@@ -1,12 +1,39 @@
-// Turns a source into one to cite in the text. Its pages read the same, but less of them matters.
-import ../house/style { text_fields }
+// Turns a source into one to cite in the text. It gains an inside page, and its other two read the
+// same, though less of them matters.
+import random { Rng }
+import ../house/style { Kind, text_fields }
+import ./details { Details }
+import ./people { pick }
 import ./source { Item, Line, Role, Source }
 
-pub fn to_cite(source: Source) -> Source {
+// A sentence and the page that it's on, which a PDF reader counts as `pdf_page` of `pdf_pages`.
+pub data Quote { sentence: Text, page: Int, pdf_page: Int, pdf_pages: Int }
+
+// Both pages are between the ends of one paper's range, where a source prints no other number.
+pub fn draw_quote(edit rng: Rng, kind: Kind, details: Details) -> Quote {
+  paper = if kind == :chapter { 1 } else { 0 }
+  (first, last) = (details.page_starts[paper], details.page_starts[paper + 1] - 1)
+  front_matter = rng.between(4, 9)
+  page = rng.between(first + 1, last - 1 - front_matter)
+  Quote {
+    sentence: pick(edit rng, details.subject.sentences),
+    page,
+    pdf_page: page + front_matter,
+    pdf_pages: details.page_starts[3] + rng.between(20, 120),
+  }
+}
+
+pub fn to_cite(source: Source, quote: Quote) -> Source {
+  counter = "{quote.pdf_page} of {quote.pdf_pages}"
   Source {
     kind: source.kind,
     front: source.front.map(recast),
     back: source.back.map(recast),
+    inside: [
+      Line { look: :reader, item: Item { role: :decoy(:pdf_counter), fact: :text(counter) } },
+      Line { look: :quotation, before: quote.sentence },
+      Line { look: :folio, item: Item { role: :wanted(:page), fact: :text("{quote.page}") } },
+    ],
     form: :in_text,
   }
 }
@@ -22,6 +49,8 @@ fn recast(line: Line) -> Line {
 
 fn role_in_text(item: Item) -> Role? {
   match item.role {
+    :wanted(:editor) => :decoy(:book_editor)
+    :wanted(:pages) => :decoy(:page_range)
     :wanted(field) if text_fields.has(field) => item.role
     // Of a neighbouring chapter, only the author rivals anything that a reference and a citation
     // share.

@@ -23,6 +23,7 @@ table example_fact(field: Field) -> Fact {
   :volume                          => :text("10")
   :issue                           => :text("6")
   :pages                           => :text("15–32")
+  :page                            => :text("17")
   :place                           => :text("Accra")
   :publisher                       => :text("Baobab Press")
   :degree                          => :text("MA")

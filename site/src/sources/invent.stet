@@ -2,6 +2,7 @@
 import random { Rng }
 import ../house/names { NameCase }
 import ../house/style { Fact, Kind }
+import ./citing { draw_quote, to_cite }
 import ./details
 import ./layouts { lay_out }
 import ./people { pick, usual_case }
@@ -47,6 +48,15 @@ pub fn invent(kind: Kind, skills: [Skill], seed: Int) -> Source {
   prove if full.prints(:decoy(:first_edition_year)) { full.prints(:wanted(:edition)) }
   proof cites_author(source, case)
   source
+}
+
+// The source that `invent` gives, with a sentence to quote from it.
+pub fn invent_to_cite(kind: Kind, skills: [Skill], seed: Int) -> Source {
+  // These are the draws that `invent` starts with, so the sentence suits its subject and its pages.
+  var rng = random.new(seed)
+  case = author_case(edit rng, skills)
+  drawn = details.draw(edit rng, case)
+  to_cite(invent(kind, skills, seed), draw_quote(edit rng, kind, drawn))
 }
 
 proof fn cites_author(source: Source, case: NameCase) {

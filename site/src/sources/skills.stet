@@ -4,7 +4,7 @@ import ../house/names { NameCase }
 import ../house/style { Field, Kind }
 import ./layouts { can_print }
 import ./source { Item, Role, Source }
-import ./traps { Trap }
+import ./traps { Trap, text_traps }
 
 // What a student can be asked to do with a source, in the order that they take turns.
 pub type Task = reference | citation
@@ -13,6 +13,7 @@ pub Task is Json
 // A field that both forms have. Each form places and punctuates it in its own way.
 pub type SharedField = Field where it is :author | :coauthor | :year
 
+// Only a citation has a page, so the page's skills need no cases of their own.
 pub type Skill =
   | find(Field)
   | avoid(Trap)
@@ -45,6 +46,8 @@ pub table Skill.strand(self) -> Strand {
 pub fn Skill.task(self) -> Task {
   match self {
     :name_in_text(_) | :order_in_text(_) | :punctuate_in_text(_) => :citation
+    :find(:page) | :order(:page) | :punctuate(:page) => :citation
+    :avoid(trap) if text_traps.has(trap) => :citation
     else => :reference
   }
 }
@@ -68,7 +71,9 @@ pub fn Skill.counterpart(self) -> Skill {
   match self {
     :name_in_text(case) => :name(case)
     :order_in_text(field) | :punctuate_in_text(field) => :find(field)
-    else => self
+    :avoid(:page_range) => :find(:pages)
+    :avoid(:book_editor) => :find(:editor)
+    else => if @task() == :reference { self } else { :find(:author) }
   }
 }
 
@@ -78,6 +83,8 @@ pub fn Skill.label(self) -> Text {
     :avoid(trap) => "Passing over the {trap.label}"
     :name(case) => case.label
     :order(:pages) => "Where the pages go"
+    :order(:page) => "{placing(:page)}, in the text"
+    :punctuate(:page) => "{punctuating(:page)}, in the text"
     :order(field) => placing(field)
     :punctuate(field) => punctuating(field)
     :punctuate_family_name => "Punctuating a family name"

@@ -1,8 +1,8 @@
-// A source is the two pages that the student sees. There's no separate answer key: the reference is
+// A source is the pages that the student sees. There's no separate answer key: the reference is
 // read off those pages, so it can't ask for anything that they don't show.
 import ../house/names { Name }
 import ../house/style { Fact, Field, Form, Kind, Part, text_fields }
-import ./traps { Trap }
+import ./traps { Trap, text_traps, traps_in }
 
 // Why a fact is on the page.
 pub type Role = wanted(Field) | decoy(Trap)
@@ -28,6 +28,9 @@ pub type Look =
   | summary
   | signature
   | stamp
+  | reader
+  | quotation
+  | folio
 
 // A line prints at most one fact, between some plain words. If it `runs_on`, the next line is
 // printed straight after it, as a year is after its month.
@@ -42,23 +45,39 @@ pub data Line {
 pub fn Line.has(self, role: Role) -> Bool { @item is some(item) and item.role == role }
 
 // `form` says what the student has to write for it, which is what its facts' roles are about.
-pub data Source { kind: Kind, front: List<Line>, back: List<Line>, form: Form = :full }
+// Only one that's cited in the text has an `inside` page.
+pub data Source {
+  kind: Kind,
+  front: List<Line>,
+  back: List<Line>,
+  inside: List<Line> = [],
+  form: Form = :full,
+}
 
 pub fn Source.fields(self) -> List<Field> {
   if @form == :in_text { text_fields } else { @kind.fields() }
 }
 
-pub fn Source.lines(self) -> List<Line> { @front + @back }
+pub fn Source.lines(self) -> List<Line> { @front + @back + @inside }
 
 pub fn Source.prints(self, role: Role) -> Bool {
-  @front.any(line => line.has(role)) or @back.any(line => line.has(role))
+  @front.any(line => line.has(role))
+    or @back.any(line => line.has(role))
+    or @inside.any(line => line.has(role))
 }
 
 pub fn Source.shows(self, item: Item) -> Bool {
-  @front.any(line => line.item == item) or @back.any(line => line.item == item)
+  @front.any(line => line.item == item)
+    or @back.any(line => line.item == item)
+    or @inside.any(line => line.item == item)
 }
 
 pub fn Source.items(self) -> List<Item> { @lines().filter_map(line => line.item) }
+
+// The distractions that it prints.
+pub fn Source.traps(self) -> List<Trap> {
+  (traps_in(@kind) + text_traps).filter(trap => @prints(:decoy(trap)))
+}
 
 // Whether the pages have every fact that a reference of this kind can't do without.
 pub fn Source.is_complete(self) -> Bool {

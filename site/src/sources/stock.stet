@@ -76,6 +76,7 @@ pub data Subject {
   books: List<(Text, Text)>,
   papers: List<Text>,
   theses: List<Text>,
+  sentences: List<Text>,
 }
 
 pub const subjects: List<Subject> = [
@@ -95,6 +96,10 @@ pub const subjects: List<Subject> = [
       "Terraces That Outlast Their Builders",
     ],
     theses: ["Adoption of Row Planting", "Honey Markets and Household Income"],
+    sentences: [
+      "A farmer who sows three varieties is buying insurance, and knows its price.",
+      "The harvest was counted twice, once for the tax and once for the family.",
+    ],
   },
   Subject {
     series: "Sources for the African Past",
@@ -114,6 +119,10 @@ pub const subjects: List<Subject> = [
       "Silver Thalers in Village Markets",
     ],
     theses: ["Oral Traditions of Settlement", "Weavers and Their Guilds"],
+    sentences: [
+      "A road was only as safe as the last promise made along it.",
+      "What the chronicle leaves out, the market remembered.",
+    ],
   },
   Subject {
     series: "Community Medicine Monographs",
@@ -131,6 +140,10 @@ pub const subjects: List<Subject> = [
       "Midwives and the Mobile Phone",
     ],
     theses: ["Use of Antenatal Services", "Trachoma among Schoolchildren"],
+    sentences: [
+      "Mothers measured the journey in rivers crossed, and never in miles.",
+      "Trust reached the village long before the medicine did.",
+    ],
   },
   Subject {
     series: "Language and Society Library",
@@ -148,6 +161,10 @@ pub const subjects: List<Subject> = [
       "Politeness on Morning Radio",
     ],
     theses: ["Mother Tongue Instruction", "Wedding Songs and Social Memory"],
+    sentences: [
+      "A child who changes language at the school gate leaves half her questions outside.",
+      "The listener is expected to finish what the speaker is too polite to say.",
+    ],
   },
   Subject {
     series: "Earth and Climate Papers",
@@ -165,6 +182,10 @@ pub const subjects: List<Subject> = [
       "Reading Drought in Juniper Rings",
     ],
     theses: ["Gully Erosion and Land Cover", "Groundwater Recharge"],
+    sentences: [
+      "The spring did not fail in a dry year, but in the wet one that followed.",
+      "Every gully begins as a footpath.",
+    ],
   },
 ]
 

@@ -23,6 +23,9 @@ pub table Trap       | label: Str                | lesson: Str {
   earlier_degree     | "earlier degree"          | "That’s a degree that the candidate already held. Cite the one that this thesis is for."
   honorific          | "honorific"               | "Titles such as Dr and Prof. are no part of a name, so leave them out."
   month              | "month"                   | "The house style dates a work by its year alone, even where the title page gives a month."
+  pdf_counter        | "PDF reader’s counter"    | "A PDF reader counts the cover and all that follows it. Cite the number that’s printed on the page."
+  page_range         | "page range"              | "The range belongs in the reference. In the text, give just the page that the sentence is on."
+  book_editor        | "book’s editor"           | "The editor put the book together. Cite the person who wrote the chapter."
 }
 
 pub Trap is Json
@@ -42,11 +45,17 @@ pub fn Trap.rivals(self) -> List<Field> {
     :department => [:university]
     :earlier_degree => [:degree]
     :honorific | :month => []
+    :pdf_counter | :page_range => [:page]
+    :book_editor => [:author]
   }
 }
 
-// Whether it distracts from an author or the year, and so matters to a citation as to a reference.
+// Only a citation has these. A reference needs the last two.
+pub const text_traps: List<Trap> = [:pdf_counter, :page_range, :book_editor]
+
+// Whether it's a reference's distraction from an author or the year, which a citation has too.
 pub fn Trap.is_shared(self) -> Bool {
+  if text_traps.has(self) { return false }
   self is :honorific | :month or @rivals().any(field => field is :author | :year)
 }
 

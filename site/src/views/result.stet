@@ -5,7 +5,6 @@ import ../marking/marking { Marking }
 import ../session
 import ../sources/skills { Strand }
 import ../sources/source { Source }
-import ../sources/traps { traps_in }
 import ./notes { Corrections }
 import ./reference { HouseReference, Labelled }
 import ./retests { Waiting }
@@ -60,7 +59,7 @@ fn verdict(marking: Marking, mistakes: Int) -> Text {
 
 // A right answer may have been a lucky one, so it's worth saying why the rest didn't belong.
 view PassedOver(source: Source) {
-  live traps = traps_in(source.kind).filter(trap => source.prints(:decoy(trap)))
+  live traps = source.traps()
 
   if not @traps.is_empty() {
     <ul class="passed-over" aria-label="Distractions">
