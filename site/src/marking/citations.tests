@@ -1,12 +1,16 @@
 // How a citation in the text is marked.
 import ../house/names { Name, NameCase }
-import ../house/style { Kind, write }
+import ../house/style { Kind, Part, write }
 import ../samples
 import ../sources/invent { invent_to_cite }
 import ../sources/skills { Skill, Strand }
 import ../sources/source { Source }
 import ./corrections { corrections }
+import ./highlights { highlight }
+import ./house_copy { is_house_copy }
 import ./marking { mark }
+import ./pieces { pieces }
+import ./words { find_run, keys_of, split }
 
 // The mistakes in facts, names, order and punctuation.
 fn tally(source: Source, answer: Str) -> List<Int> {
@@ -108,7 +112,11 @@ test "anything else from the pages is extra words" {
   }
 }
 
-test "n.d. after a family name is a wrong year, and not an initial" {
+test "letters after a family name are a wrong year, unless they're an initial" {
+  expect notes(:book, "(Tigist Bekele and Kamau, c. 1887, p. 63)")
+    == ["The source doesn’t give that for the year|c. 1887|2015"]
+  expect tally(samples.quoted(:book), "(Tigist Bekele and Kamau, C., 2015, p. 63)") == [0, 1, 0, 0]
+  expect tally(samples.quoted(:book), "(Tigist Bekele and Kamau, N., p. 63)") == [1, 1, 0, 0]
   expect notes(:book, "(Tigist Bekele and Kamau, n.d., p. 63)")
     == ["The source doesn’t give that for the year|n.d.|2015"]
 }
@@ -157,4 +165,118 @@ test "a number after p. is a try at the page, and not at the year" {
 
 test "p. isn't taken for a family name's initial" {
   expect notes(:book, "(Tigist Bekele and Kamau, p. 63)") == ["You left out the year||2015"]
+}
+
+// This is where the proof that the house citation is flawless stops, since it starts from words.
+test "the house citation splits into the words that the proof asks for" (kind: Kind, seed: Int) {
+  parts = invented(kind, seed).reference()
+  typed = split(write(parts))
+  spans = parts.filter_map(part => find_run(typed.keys(), keys_of(part.cited())))
+  claim is_house_copy(typed, parts, spans)
+}
+
+test "any character that's dropped from a citation or added to it is a mistake" (
+  kind: Kind,
+  seed: u32,
+  at: u8,
+  pick: u8,
+) {
+  source = invented(kind, seed)
+  house = write(source.reference()).char_list()
+  typos = `.,:;()"-'&qP2`.char_list()
+  place = Int(at) % house.size
+  for middle in [List<Char>(), [typos[Int(pick) % typos.size], house[place]].list()] {
+    answer = (house[..place] + middle + house[place + 1..]).map(c => "{c}").join("")
+    expect not mark(source, answer).is_flawless()
+  }
+}
+
+// Each part keeps its own words, and the brackets stay outside them all.
+fn rearranged(parts: [Part]) -> Text {
+  var text = ""
+  for part in parts {
+    if not text.is_empty() {
+      text.add(if part.field == :coauthor { " and " } else { ", " })
+    }
+
+    text.add("{if part.field == :page { "p. " } else { "" }}{part.cited()}")
+  }
+
+  "({text})"
+}
+
+test "any fact of a citation that's moved or left out is that one mistake" (kind: Kind, seed: u32) {
+  source = invented(kind, seed)
+  for from, part in source.reference() {
+    rest = source.reference().filter(other => other != part)
+    expect tally(source, rearranged(rest)) == [1, 0, 0, 0]
+    expect mark(source, rearranged(rest)).rows[from].faults == [:missing]
+    for to in 0..=rest.size {
+      moved = rearranged(rest[..to] + [part] + rest[to..])
+      expect tally(source, moved) == [0, 0, if to == from { 0 } else { 1 }, 0]
+    }
+  }
+}
+
+test "any distraction that's cited in its rival's place is one mistake, and is named" (
+  kind: Kind,
+  seed: u32,
+) {
+  source = invented(kind, seed)
+  for item in source.items() {
+    :decoy(trap) = item.role else continue
+    var parts = source.reference()
+    at = parts.find_where(part => trap.rivals().has(part.field)) else continue
+    parts[at].fact = item.fact
+    marking = mark(source, write(parts))
+    expect marking.rows[at].faults == [:lured(trap)] and tally(source, write(parts)) == [1, 0, 0, 0]
+    expect source.items().filter(it => highlight(marking, it) == :taken) == [item]
+  }
+}
+
+test "words from nowhere in place of any fact of a citation are that one wrong fact" (
+  kind: Kind,
+  seed: u32,
+) {
+  source = invented(kind, seed)
+  for made_up in [
+    "Xyzzy",
+    "1066",
+    "n.d.",
+    "et al.",
+    "Adam Smith",
+    "Smith, Q.",
+    "xii",
+    "999–1001",
+    "q. 1887",
+    "n.p.",
+    "no date",
+    "Amber, Ivory and 7th",
+    "ibid.",
+  ] {
+    for lost in 0..source.reference().size {
+      var parts = source.reference()
+      parts[lost].fact = :text(made_up)
+      marking = mark(source, write(parts))
+      expect marking.extras == []
+      for at, row in marking.rows {
+        expect row.faults == if at == lost { [:unknown] } else { [] }
+      }
+    }
+  }
+}
+
+test "any jumble of the desk's words can be marked as a citation, and its marks can be shown" (
+  kind: Kind,
+  picks: List<(u8, u8)>,
+) {
+  source = samples.quoted(kind)
+  printed = source.lines().map(line => "{line.before} {line.item?.fact.printed() else ""} p. pp")
+  words = split(printed.join(" ")).words
+  gaps: List<Text> = [" ", ", ", "–", " (", ") "]
+  answer = picks.map(((word, gap)) => words[Int(word) % words.size].text + gaps[gap % 5]).join("")
+  marking = mark(source, answer)
+  expect corrections(marking).size == tally(source, answer).sum()
+  expect pieces(marking).map(it => it.before + it.words + it.after).join("")
+    == marking.typed.between(0, marking.typed.words.size)
 }

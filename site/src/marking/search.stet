@@ -5,7 +5,7 @@ import ./alignment { Alignment }
 import ./page_numbers { is_page_mark }
 import ./spellings { find_other_spelling, other_spellings }
 import ./words { Span, Word, distance, find_run, is_number, keys_of, split }
-import ./written_names { has_wrong_word, meant_word, widen }
+import ./written_names { has_wrong_word, meant_word, starts_date, widen }
 
 // These words are part of a style and not of a fact, so a wrong one is a slip of punctuation.
 pub const style_words: List<Text> = [
@@ -66,21 +66,25 @@ pub fn whole_name(alignment: Alignment, source: Source, name: Name, core: Span) 
   claim result.fits(alignment.typed.words.size)
 
   span = with_wrong_word(alignment, source, name, core)
-  words = alignment.typed.words
+  widen(name, alignment.typed.words, free_for_name(alignment, name), span)
+}
+
+// In the text, only a comma parts a name from what's next, so "p." could pass for an initial. So
+// could the start of a wrong year.
+fn free_for_name(alignment: Alignment, name: Name) -> List<Bool> {
+  claim result.size == alignment.typed.words.size
+
   var is_free = alignment.free_words()
-  for at in 1..words.size {
-    if alignment.is_in_text() and is_no_initial(words[at - 1], words[at]) {
+  if not alignment.is_in_text() { return is_free }
+  lacks_year = alignment.unplaced().any(i => alignment.parts[i].field == :year)
+  for at in 1..is_free.size {
+    (word, next) = (alignment.typed.words[at - 1], alignment.typed.words[at])
+    if is_page_mark(word, next) or (lacks_year and starts_date(name, word, next)) {
       is_free[at - 1] = false
     }
   }
 
-  widen(name, words, is_free, span)
-}
-
-// In the text, only a comma parts a name from what's next, so "n.d." or "p." could pass for
-// initials.
-fn is_no_initial(word: Word, next: Word) -> Bool {
-  (word.key == "n" and next.key == "d") or is_page_mark(word, next)
+  is_free
 }
 
 // Takes in a word from nowhere that stands for one of an Ethiopian's names. It doesn't if the

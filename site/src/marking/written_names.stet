@@ -131,6 +131,13 @@ fn opens_date(name: Name, words: [Word]) -> Bool {
       .any(word => is_one_letter(word.key) and not initials(name).has(word.key))
 }
 
+// Where there's no bracket to go by, a letter that's no initial of the name may start a date, as in
+// "c. 1999". So may "n.d." and "n.p.", whatever the name.
+pub fn starts_date(name: Name, word: Word, next: Word) -> Bool {
+  (is_one_letter(word.key) and not initials(name).has(word.key))
+    or (word.key == "n" and next.key is "d" | "p" and not next.gap.has(','))
+}
+
 // Whether `key`, which is across `gap` from the words in `span`, is more of the name.
 fn belongs(name: Name, words: [Word], span: Span, key: Str, gap: Str) -> Bool {
   written = respelled(name, words[span.start..span.end])
