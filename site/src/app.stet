@@ -2,7 +2,7 @@ import widgets/dialog
 import widgets/tabs
 import widgets/tooltips
 import ./session
-import ./sources/skills { Skill }
+import ./sources/skills { Skill, Task }
 import ./views/drill_screen { DrillScreen }
 import ./views/guide { Guide }
 import ./views/progress { Progress }
@@ -15,10 +15,25 @@ claim before session.practise(_) {
   session.has_draft() returned false or dialog.confirm returned true
 }
 
+// Nor do the buttons on House style.
+claim before session.try_task(_) {
+  session.has_draft() returned false or dialog.confirm returned true
+}
+
 table Screen | label: Str {
   drill      | "Drill"
   guide      | "House style"
   progress   | "Progress"
+}
+
+fn may_replace_source() -> Bool {
+  not session.has_draft()
+    or await dialog.confirm(
+      "Drop your half-written answer?",
+      detail: "Practising brings a new source, in place of the one that you’re working on.",
+      accept: "Drop it and practise",
+      is_destructive: true,
+    )
 }
 
 view Page() {
@@ -27,20 +42,23 @@ view Page() {
   action practise(skill: Skill) {
     skip if running
 
-    if session.has_draft() {
-      is_agreed = await dialog.confirm(
-        "Drop your half-written answer?",
-        detail: "Practising brings a new source, in place of the one that you’re citing.",
-        accept: "Drop it and practise",
-        is_destructive: true,
-      )
-
-      if not is_agreed { return }
-    }
-
+    if not await may_replace_source() { return }
     session.practise(skill)
+    show_drill()
+  }
+
+  action try_task(task: Task) {
+    skip if running
+
+    if not await may_replace_source() { return }
+    session.try_task(task)
+    show_drill()
+  }
+
+  fn show_drill() {
     @screen = :drill
     Window.focus("answer")
+    Window.scroll_into_view("top")
   }
 
   <header class="masthead" id="top">
@@ -59,7 +77,7 @@ view Page() {
     <tabs.Panel id="screens">
       match @screen {
         :drill => <DrillScreen/>
-        :guide => <Guide/>
+        :guide => <Guide on.start={try_task(value)}/>
         :progress => <Progress on.practise={practise(value)}/>
       }
     </tabs.Panel>

@@ -1,5 +1,5 @@
 import test_tabs { BrowserTab, css, open_tab }
-import ./visits { first_answer, hand_in }
+import ./visits { first_answer, hand_in, open_at, round_of }
 
 with test_tabs
 
@@ -130,4 +130,45 @@ test "the notes, the labels and the retests all blame two facts that changed pla
 
 test "an answer can be up to 600 characters long" {
   expect open_tab("/").attribute(css("#answer"), "maxlength") == "600"
+}
+
+// This is by Zewditu Bekele, from 2011, on pages 122–138 of a book that Ruth Abraham edited. The
+// sentence is on page 129, which the reader counts as 137.
+fn open_citation() -> BrowserTab { open_at(round_of(:chapter, 4, task: :citation)) }
+
+test "a citation is marked, explained and corrected as a reference is" {
+  tab = open_citation()
+  hand_in(tab, "Bekele, 2011, p. 137")
+  expect marks(tab) == ["1 mistake", "1 mistake", "Right", "1 mistake"]
+  expect tab.texts(css(".corrections ins")) == ["129", "Zewditu Bekele", "(Zewditu Bekele …)"]
+  expect tab.texts(css("#expected")) == ["(Zewditu Bekele, 2011, p. 129)"]
+  expect tab.texts(css(".leaf [data-highlight=taken]")) == ["137 of 218"]
+  expect tab.texts(css(".leaf [data-highlight=overlooked]")) == ["129"]
+  expect tab.texts(css("#waiting li")) == [
+    "Passing over the PDF reader’s counter",
+    "Ethiopian names, in the text",
+    "Punctuating the author, in the text",
+  ]
+
+  tab.click("Correct it")
+  expect tab.is_visible("Correct your citation")
+  tab.type("Your citation", "(Zewditu Bekele, 2011, p. 137)")
+  expect tab.texts(css(".corrections strong")) == ["You took the PDF reader’s counter for the page"]
+  tab.type("Your citation", "(Zewditu Bekele, 2011, p. 129).")
+  expect tab.is_visible("That’s everything mended.")
+}
+
+test "a right citation is told which of its own distractions it passed over" {
+  tab = open_citation()
+  hand_in(tab, "(Zewditu Bekele, 2011, p. 129)")
+  expect marks(tab) == ["Right", "Right", "Right", "Right"]
+  expect tab.texts(css(".passed-over strong"))
+      .map(it => Text(it.trim_prefix("You passed over the ")))
+    == [
+      "series editor",
+      "neighbouring chapter",
+      "PDF reader’s counter",
+      "page range",
+      "book’s editor",
+    ]
 }

@@ -50,5 +50,10 @@ pub fn source(kind: Kind) -> Source {
 
 // The same source, to be cited in the text.
 pub fn quoted(kind: Kind) -> Source {
-  to_cite(source(kind), Quote { sentence: "Salt was money.", page: 63, pdf_page: 71, pdf_pages: 240 })
+  to_cite(source(kind), Quote {
+    sentence: "Salt was money.",
+    page: 63,
+    pdf_page: 71,
+    pdf_pages: 240,
+  })
 }

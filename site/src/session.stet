@@ -2,7 +2,7 @@
 import storage
 import ./drill/drill { Drill }
 import ./marking/marking { Marking }
-import ./sources/skills { Skill }
+import ./sources/skills { Skill, Task }
 
 live saved = storage.slot("drill", Drill {})
 
@@ -29,6 +29,11 @@ pub fn move_on() {
 pub fn practise(skill: Skill) {
   seed = new_seed()
   @saved.change(drill => drill.practise(skill, seed))
+}
+
+pub fn try_task(task: Task) {
+  seed = new_seed()
+  @saved.change(drill => drill.try_task(task, seed))
 }
 
 pub fn start_over() { @saved.set(Drill {}) }

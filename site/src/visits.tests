@@ -1,16 +1,16 @@
 // Helpers for page tests.
 import json
-import test_tabs { BrowserTab, open_blank_tab }
+import test_tabs { BrowserTab, css, open_blank_tab }
 import ./drill/drill { Drill, Round }
 import ./house/style { Kind, write }
-import ./sources/skills { Skill }
+import ./sources/skills { Skill, Task }
 
 // The first book is the same for everyone. Its back page says "Reprinted 2014".
 pub const first_answer =
   "Meron Desta and Birtukan Gemechu (2012). Many Tongues, One Market. Uppsala: Wanza Books."
 
 pub fn hand_in(tab: BrowserTab, answer: Str) {
-  tab.type("Your reference", answer)
+  tab.type(css("#answer"), answer)
   tab.click("Mark it")
 }
 
@@ -21,8 +21,8 @@ pub fn saved_drill(tab: BrowserTab) -> Drill {
 // The right answer for whatever source is on the desk.
 pub fn right_answer(tab: BrowserTab) -> Text { write(saved_drill(tab).round.source().reference()) }
 
-pub fn round_of(kind: Kind, seed: Int, skills: [Skill] = []) -> Round {
-  Round { kind, skills, seed, purpose: :fresh }
+pub fn round_of(kind: Kind, seed: Int, skills: [Skill] = [], task: Task = :reference) -> Round {
+  Round { kind, skills, seed, purpose: :fresh, task }
 }
 
 // Opens the page with the given source on the desk.

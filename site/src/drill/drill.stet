@@ -137,6 +137,15 @@ pub fn Drill.practise(edit self, skill: Skill, seed: Int) {
   @start(skill.task(), [skill], :practice, seed)
 }
 
+// Starts a task that the student has asked for, whatever is waiting.
+pub fn Drill.try_task(edit self, task: Task, seed: Int) {
+  claim never panics
+  claim terminates
+  claim identical(@record, old @record) and @round.task == task
+
+  @start(task, [], :practice, seed)
+}
+
 fn Drill.start(edit self, task: Task, skills: [Skill], purpose: Purpose, seed: Int) {
   claim identical(@record, old @record) and @round.task == task
   claim if skills.first() is some(skill) and skill.task() == task { @round.tests(skill) }

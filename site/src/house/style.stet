@@ -22,7 +22,7 @@ pub table Field | label: Str      | lead: Str | open: Str | close: Str {
   publisher     | "Publisher"     | ": "      | ""        | ""
   degree        | "Degree"        | ". "      | ""        | " thesis"
   university    | "University"    | ", "      | ""        | ""
-  page | "Page" | ", " | "p. " | ""
+  page          | "Page"          | ", "      | "p. "     | ""
 }
 
 pub Field is Json

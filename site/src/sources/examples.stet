@@ -1,7 +1,7 @@
 // The guide's examples. None of their words are in the stock, so an example can't be mistaken for
 // the source that's on the desk.
 import ../house/names { Name, NameKind }
-import ../house/style { Fact, Field, Kind }
+import ../house/style { Fact, Field, Form, Kind, text_fields }
 import ./source { Item, Line, Source }
 
 pub table example_name(kind: NameKind) -> Name {
@@ -30,8 +30,9 @@ table example_fact(field: Field) -> Fact {
   :university                      => :text("Wollo University")
 }
 
-// An example has every field that its kind can have.
-pub fn example(kind: Kind) -> Source {
-  items = kind.fields().map(field => Item { role: :wanted(field), fact: example_fact(field) })
-  Source { kind, front: items.map(item => Line { look: :credit, item }), back: [] }
+// An example has every field that its kind and form can have.
+pub fn example(kind: Kind, form: Form = :full) -> Source {
+  fields = if form == :in_text { text_fields } else { kind.fields() }
+  items = fields.map(field => Item { role: :wanted(field), fact: example_fact(field) })
+  Source { kind, front: items.map(item => Line { look: :credit, item }), back: [], form }
 }

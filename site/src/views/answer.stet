@@ -1,4 +1,4 @@
-// Where the student writes the reference.
+// Where the student writes the reference or the citation.
 import ../session
 
 // The longest right answer is about a third of this.
@@ -13,7 +13,7 @@ pub view AnswerForm() {
 
   <form class="answer" on.submit={check()}>
     <label>
-      "Your reference"
+      "Your {session.source.form.noun}"
       <textarea
         id="answer"
         maxlength={max_answer}

@@ -140,6 +140,21 @@ figcaption {
   rotate: -7deg;
 }
 
+/* The inside page lies under a PDF reader's toolbar, with grey lines for the rest of its text. */
+.inside .leaf { --paper: #fffdf8; gap: 0.5rem; min-height: 0; padding: 0 0 0.6rem; background: var(--paper); overflow: hidden }
+.look-reader { padding: 0.35rem; background: #3b3f44; font: 0.8rem/1.5 var(--font-sans) }
+.look-reader .fact { padding: 0.1rem 0.7rem; border-radius: 3px }
+.look-reader .fact:not([data-highlight="taken"]) { background-color: #e4e6e9 }
+.look-quotation { padding-inline: 1.6rem; font-size: 1.02rem; text-align: start }
+
+.look-quotation::before, .look-quotation::after {
+  content: "";
+  display: block;
+  height: 11px;
+  margin-block: 0.2rem;
+  background: linear-gradient(transparent 32%, #0000001c 0 68%, transparent 0);
+}
+
 .fact { -webkit-box-decoration-break: clone; box-decoration-break: clone; transition: background-color 0.4s }
 [data-highlight] { border-radius: 2px }
 [data-highlight="found"] { background-color: #c6e8cf }

@@ -1,4 +1,4 @@
-// The source as it lies on the desk: its two pages, and the slip that states each name's kind.
+// The source as it lies on the desk: its pages, and the slip that states each name's kind.
 import ../house/names { Name }
 import ../house/style { Kind }
 import ../marking/highlights { highlight }
@@ -15,6 +15,14 @@ table captions(kind: Kind) -> (Str, Str) {
 // With a marking, the pages show which of their facts were wanted.
 pub view Desk(source: Source, marking: Marking?) {
   <section class="desk" aria-label="The source">
+    if not source.inside.is_empty() {
+      <Leaf
+        caption="Inside page, in a PDF reader"
+        lines={source.inside}
+        marking={marking}
+        class="inside"
+      />
+    }
     <div class="spread kind-{source.kind.name}">
       <Leaf caption={captions(source.kind).0} lines={source.front} marking={marking} class="front"/>
       <Leaf caption={captions(source.kind).1} lines={source.back} marking={marking} class="back"/>

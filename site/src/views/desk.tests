@@ -1,6 +1,7 @@
 import test_tabs { css, wait }
+import ../drill/drill { Round }
 import ../sources/skills { Skill }
-import ../visits { hand_in, open_at, round_of }
+import ../visits { hand_in, open_at, right_answer, round_of }
 
 with test_tabs
 
@@ -50,4 +51,20 @@ test "whatever has a tooltip can take the focus, and a fact with none can't" {
   hand_in(tab, "Half an answer")
   expect tab.count(css("[data-tip]")) > 0
   expect tab.count(css("[data-tip]:not(button):not([tabindex='0'])")) == 0
+}
+
+test "every fact that a citation needs is on the screen, with the sentence and the counter" {
+  round = round_of(each(Kind.all), each(0..3), task: :citation)
+  tab = open_at(round)
+  for part in round.source().reference() {
+    expect tab.is_visible(css(".leaf .fact", text: part.fact.printed()))
+  }
+
+  [counter, sentence, page] = tab.texts(css(".inside .line")) else panic("the page has three lines")
+  expect counter.contains(" of ") and sentence.ends_with(".")
+  expect right_answer(tab).ends_with(", p. {page})")
+
+  // The slip is the one that its reference has.
+  expect round.source().names() == Round { ..round, task: :reference }.source().names()
+  expect tab.count(css(".slip li")) == round.source().names().size
 }

@@ -22,7 +22,11 @@ pub view DrillScreen() {
       if session.round.stage == :correcting {
         <StillToCorrect/>
       } else {
-        <Reminder kind={session.round.kind} is_shown={edit @shows_example}/>
+        <Reminder
+          kind={session.round.kind}
+          form={session.source.form}
+          is_shown={edit @shows_example}
+        />
       }
     }
   </div>
@@ -31,10 +35,16 @@ pub view DrillScreen() {
 view Task() {
   <div class="task">
     if session.round.stage == :correcting {
-      <h2>"Correct your reference"</h2>
+      <h2>"Correct your {session.source.form.noun}"</h2>
       <p class="muted">
         "Each note goes away as you mend it. Only your first answer counts towards your progress."
       </p>
+    } else if session.round.task == :citation {
+      <h2>"Cite this {session.round.kind.name} in the text"</h2>
+      <p class="muted">
+        "You’re quoting the sentence on the inside page. Write the citation that follows it, brackets and all."
+      </p>
+      <Aims/>
     } else {
       <h2>"Write the reference for this {session.round.kind.name}"</h2>
       <p class="muted">

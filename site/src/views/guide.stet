@@ -1,50 +1,56 @@
 // The house style, in full on its own tab and in short under the answer. Its examples are written
 // by the code that marks answers, so the two can't disagree.
-import ../house/names { NameKind, rule_for }
-import ../house/style { Kind }
+import ../house/names { NameKind, rule_for, text_rule_for }
+import ../house/style { Form, Kind, Part }
 import ../sources/examples { example, example_name }
-import ../sources/traps { traps_in }
+import ../sources/skills { Task }
+import ../sources/source { Source }
+import ../sources/traps { text_traps, traps_in }
 import ./reference { HouseReference }
 
-fn optional_fields(kind: Kind) -> Text {
-  kind.fields()
+fn optional_fields(source: Source) -> Text {
+  source.fields()
     .filter(field => field.is_optional())
     .map(field => field.label.lower_ascii())
     .join(", ")
 }
 
-view Example(kind: Kind) {
-  <HouseReference source={example(kind)}/>
-  if not optional_fields(kind).is_empty() {
-    <p class="note">"Only if the source has one: {optional_fields(kind)}."</p>
+view Example(kind: Kind, form: Form = :full) {
+  source = example(kind, form: form)
+
+  <HouseReference source={source}/>
+  if not optional_fields(source).is_empty() {
+    <p class="note">"Only if the source has one: {optional_fields(source)}."</p>
   }
 }
 
-view NameExample(kind: NameKind) {
-  <span class="name">"{example_name(kind).printed()} → " <b>{example_name(kind).cited()}</b></span>
+view NameExample(kind: NameKind, form: Form = :full) {
+  author = Part { field: :author, fact: :name(example_name(kind)), form }
+
+  <span class="name">"{author.fact.printed()} → " <b>{author.cited()}</b></span>
 }
 
-pub view Reminder(kind: Kind, edit is_shown: Bool) {
+pub view Reminder(kind: Kind, form: Form, edit is_shown: Bool) {
   <section class="sheet" aria-label="Reminder">
     <div class="row">
-      <h3>"Another {kind.name}, in the house style"</h3>
+      <h3>"Another {if form == :full { kind.name } else { form.noun }}, in the house style"</h3>
       <button class="link small end" aria-expanded={@is_shown} on.click={@is_shown = not @is_shown}>
         if @is_shown { "Hide the example" } else { "Show an example" }
       </button>
     </div>
     if @is_shown {
-      <Example kind={kind}/>
+      <Example kind={kind} form={form}/>
       <dl class="names">
         for name_kind in NameKind.all {
           <dt>{name_kind.label}</dt>
-          <dd><NameExample kind={name_kind}/></dd>
+          <dd><NameExample kind={name_kind} form={form}/></dd>
         }
       </dl>
     }
   </section>
 }
 
-pub view Guide() {
+pub view Guide(on.start: Task) {
   <div class="screen">
     <section>
       <h2>"Names"</h2>
@@ -67,6 +73,7 @@ pub view Guide() {
         for kind in Kind.all { <KindCard kind={kind}/> }
       </div>
     </section>
+    <Citing on.start={on.start(:citation)}/>
     <HowMarked/>
   </div>
 }
@@ -77,6 +84,35 @@ view KindCard(kind: Kind) {
     <Example kind={kind}/>
     <p class="note">"Pass over: {traps_in(kind).map(trap => Text(trap.label)).join(", ")}."</p>
   </div>
+}
+
+view Citing(on.start) {
+  <section>
+    <div class="row">
+      <h2>"Citing in the text"</h2>
+      <button class="end" on.click={on.start()}>"Start a citation"</button>
+    </div>
+    <p>
+      "After a sentence that you quote, give the author, any second author, the year and the number that’s printed on its page. A citation is the same for every kind of source, and begins with the word that its reference is filed under."
+    </p>
+    <div class="cards wide-cards">
+      <div class="sheet">
+        <h3>"Citation"</h3>
+        <Example kind={:book} form={:in_text}/>
+        <p class="note">
+          "Pass over: {text_traps.map(trap => Text(trap.label)).join(", ")}, and whatever else could be taken for an author or the year."
+        </p>
+        <p class="note">"It’s marked as a reference is. A full stop after it isn’t marked."</p>
+      </div>
+      <div class="sheet">
+        <h3>"Names in the text"</h3>
+        for kind in NameKind.all {
+          <NameExample kind={kind} form={:in_text}/>
+          <p class="note">"{kind.label}. {text_rule_for(kind)}"</p>
+        }
+      </div>
+    </div>
+  </section>
 }
 
 view HowMarked() {
