@@ -40,3 +40,22 @@ test "a lookalike's spelling turns up under the other kind too" {
   expect lookalike.kind != other.kind
   expect spellings_of(lookalike).keys().any(spelling => others.has(spelling))
 }
+
+// Every name of the case that the stock can give.
+pub fn everyone(case: NameCase) -> List<Name> {
+  if case == :family_first {
+    return stock.family_first_names.map(((first, second)) => Name { case, first, second })
+  }
+
+  (firsts, seconds) = names_for(case)
+  names = firsts.flat_map(first => seconds.map(second => Name { case, first, second }))
+  if case != :three_part { return names }
+  names.flat_map(name => seconds
+    .filter(it => it != name.second)
+    .map(it => Name { ..name, grandfather: it }))
+}
+
+test "whoever is invented is one of those" (case: NameCase, seed: Int) {
+  var rng = random.new(seed), crowd = Crowd()
+  expect everyone(case).has(crowd.add(edit rng, case))
+}

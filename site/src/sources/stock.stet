@@ -33,6 +33,15 @@ pub const family_first_names: List<(Text, Text)> = [
   ("Szabó", "Gergely"), ("Tanaka", "Hiroshi"), ("Zhou", "Xiaolin"),
 ]
 
+// These are only in the lists to file a source in, so that nobody there can be taken for someone
+// on the slip. No given name above starts with P or U.
+pub const listed_fathers: List<Text> = ["Abate", "Demissie", "Gebre", "Regassa", "Seyoum", "Zewde"]
+pub const listed_given_names: List<Text> = ["Peter", "Ursula"]
+
+pub const listed_family_names: List<Text> = [
+  "Álvarez", "Fischer", "Ionescu", "Özkan", "Rossi", "Woods",
+]
+
 pub const publishers: List<Text> = [
   "Wanza Books", "Kosso Tree Press", "Lantern House", "Meskel Daisy Books", "Tamarind Academic",
   "Finch Court Press", "Red Terrace Press", "Walia Scholarly Books",
