@@ -1,11 +1,13 @@
 // The drill as a whole: the source that's on the desk, and how the next one is chosen.
 import json { Json }
+import ../filing/filing { Filing, Gap }
+import ../filing/invent_list { invent_list }
 import ../house/style { Kind }
 import ../marking/marking { Marking, is_house_family_name, mark }
 import ../sources/invent { invent, invent_to_cite }
 import ../sources/skills { Skill, Task }
 import ../sources/source { Source }
-import ./outcome { Outcome, outcome_of }
+import ./outcome { Outcome, can_miss, filing_outcome, outcome_of, skills_at_stake }
 import ./record { Record, Retest, is_due }
 
 // Why a source was chosen.
@@ -23,6 +25,8 @@ pub data Round {
   purpose: Purpose,
   task: Task = :reference,
   answer: Text = "",
+  // A filing is answered with this, and the other tasks in words.
+  gap: Gap? = none,
   stage: Stage = :writing,
 }
 
@@ -43,7 +47,15 @@ pub fn Round.source(self) -> Source {
 
 fn counterparts(skills: [Skill]) -> List<Skill> { skills.map(skill => skill.counterpart()) }
 
-spec fn Round.tests(self, skill: Skill) -> Bool { skill.is_tested_by(@source()) }
+pub fn Round.filing(self) -> Filing { invent_list(@source(), @skills.has(:file_by_year), @seed) }
+
+spec fn Round.tests(self, skill: Skill) -> Bool {
+  if @task == :filing { can_miss(@filing(), skill) } else { skill.is_tested_by(@source()) }
+}
+
+pub fn Round.has_answer(self) -> Bool {
+  if @task == :filing { @gap is not none } else { not @answer.is_blank() }
+}
 
 pub fn Round.marking(self) -> Marking { mark(@source(), @answer) }
 
@@ -56,7 +68,9 @@ pub fn Round.outcome(self) -> Outcome {
     @marking().rows.any(row => is_house_family_name(row, @marking().typed))
   }
 
-  outcome_of(@source(), @marking())
+  if @task != :filing { return outcome_of(@source(), @marking()) }
+  gap = @gap else return Outcome { missed: [], passed: [], is_flawless: false }
+  filing_outcome(@filing(), gap)
 }
 
 pub fn Round.is_open(self) -> Bool { @stage is :writing | :correcting }
@@ -78,9 +92,15 @@ pub fn Drill.write(edit self, answer: Str) {
   if @round.is_open() { @round.answer = answer }
 }
 
+pub fn Drill.pick(edit self, gap: Gap) {
+  claim identical(@record, old @record) and @round.stage == old @round.stage
+
+  if @round.is_open() { @round.gap = gap }
+}
+
 pub fn Drill.hand_in(edit self) {
   // An answer is counted once, when it's first handed in.
-  spec is_counted = old @round.stage == :writing and not (old @round).answer.is_blank()
+  spec is_counted = old @round.stage == :writing and (old @round).has_answer()
   claim if not is_counted { identical(@record, old @record) }
   claim if is_counted {
     @round.stage == :marked and @record.answered == old @record.answered + 1
@@ -99,7 +119,7 @@ pub fn Drill.hand_in(edit self) {
     }
   }
 
-  if @round.answer.is_blank() { return }
+  if not @round.has_answer() { return }
   if @round.stage == :writing {
     @record.add(@round.outcome())
     @round.stage = :marked
@@ -108,11 +128,12 @@ pub fn Drill.hand_in(edit self) {
   }
 }
 
+// A filing has nothing to correct, since its right gap has been shown.
 pub fn Drill.reopen(edit self) {
   claim identical(@record, old @record)
   claim (@round.stage == :writing) == (old @round.stage == :writing)
 
-  if not @round.is_open() { @round.stage = :correcting }
+  if not @round.is_open() and @round.task != :filing { @round.stage = :correcting }
 }
 
 // The next source retests the skill at the head of the queue, and as many others as it can.
@@ -150,7 +171,14 @@ fn Drill.start(edit self, task: Task, skills: [Skill], purpose: Purpose, seed: I
   claim identical(@record, old @record) and @round.task == task
   claim if skills.first() is some(skill) and skill.task() == task { @round.tests(skill) }
 
-  @round = Round { kind: best_kind(counterparts(skills), @round.kind), skills, seed, purpose, task }
+  @round = Round {
+    kind: best_kind(counterparts(skills), @round.kind),
+    skills,
+    seed,
+    purpose,
+    task,
+    gap: none,
+  }
 }
 
 // Of the kinds that fit the first skill, this is the one that fits the most. Ties go to whichever
@@ -169,6 +197,12 @@ fn best_kind(skills: [Skill], last: Kind) -> Kind {
 
 // The skills that this source was chosen for, leaving out any that it had no room for.
 pub fn Round.aims(self) -> List<Skill> {
+  if @purpose == :fresh { return [] }
+  if @task == :filing {
+    at_stake = skills_at_stake(@filing())
+    return @skills.filter(skill => at_stake.has(skill))
+  }
+
   source = @source()
-  if @purpose == :fresh { [] } else { @skills.filter(skill => skill.is_tested_by(source)) }
+  @skills.filter(skill => skill.is_tested_by(source))
 }

@@ -1,3 +1,4 @@
+import ../filing/lists
 import ../house/names { Name }
 import ../house/style { write }
 import ../marking/words { split }
@@ -10,6 +11,11 @@ fn Drill.answer(edit self, answer: Str) {
 }
 
 fn Drill.right_answer(self) -> Text { write(@round.source().reference()) }
+
+fn Drill.answer_rightly(edit self) {
+  if @round.task == :filing { @pick(@round.filing().right_gap()) } else { @write(@right_answer()) }
+  @hand_in()
+}
 
 test "with nothing to retest, the four kinds take turns" {
   var drill = Drill {}
@@ -52,7 +58,7 @@ test "right answers empty any queue, with each source testing its head" (owed: L
     head = drill.record.queue.first()?.skill else break
     drill.move_on(seed)
     expect drill.round.aims()[0] == head
-    drill.answer(drill.right_answer())
+    drill.answer_rightly()
   }
 
   expect drill.record.queue == []
@@ -158,7 +164,7 @@ test "whatever else is waiting, a slip in a family name outlasts any answer that
     drill.move_on(seed)
     is_reference = drill.round.task == :reference
     if is_reference and not family_names(drill.round.source()).is_empty() { tries += 1 }
-    drill.answer(drill.right_answer())
+    drill.answer_rightly()
     expect drill.record.retest_of(slip)?.passes == if tries < 2 { some(tries) } else { none }
   }
 }
@@ -234,4 +240,30 @@ test "a citation also retests the waiting skills that it shares with a reference
   drill.cite_sample(:book, "(Tigist Bekele & Kamau, 2015, p. 63)")
   drill.move_on(seed)
   expect drill.round.aims() == [:punctuate_in_text(:coauthor), :avoid(:reprint_year)]
+}
+
+test "a slip in filing by year brings a list with another work by its author" (seed: Int) {
+  var drill = Drill {}
+  drill.record.add(filing_outcome(lists.thesis(), 3))
+  drill.move_on(seed)
+  filing = drill.round.filing()
+  expect drill.round.task == :filing and drill.round.aims() == [:file_by_year]
+  expect filing.others.any(work => work.author == filing.own.author)
+
+  drill.record.add(filing_outcome(lists.ruths_book(:ethiopian_lookalike), 3))
+  expect drill.waiting() == [("Filing by year", 0)]
+}
+
+test "a filing needs a gap, is counted once, and can't be changed after that" {
+  var drill = Drill {}
+  drill.try_task(:filing, 1)
+  drill.answer("Words are no answer")
+  expect drill.round.stage == :writing
+  drill.pick(1)
+  drill.pick(2)
+  drill.hand_in()
+  drill.reopen()
+  drill.pick(3)
+  drill.hand_in()
+  expect drill.round.gap == 2 and drill.round.stage == :marked and drill.record.answered == 1
 }

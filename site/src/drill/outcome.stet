@@ -1,4 +1,5 @@
 // Turns a marked answer into the skills that it got right and wrong.
+import ../filing/filing { Filing, Gap, Misfiling, list_size }
 import ../house/style { Field }
 import ../marking/calendars { hides_month }
 import ../marking/marking { Fault, Marking, Row }
@@ -110,6 +111,7 @@ spec fn is_shown_by(skill: Skill, row: Row) -> Bool {
     :name(case) => case_shown == case and not is_in_text
     :name_in_text(case) => case_shown == case and is_in_text
     :avoid(_) | :punctuate_family_name => false
+    :name_in_filing(_) | :file_by_year | :file_alphabetically => false
   }
 }
 
@@ -185,6 +187,55 @@ fn is_in_wrong_fact(trap: Trap, source: Source, marking: Marking) -> Bool {
   }
 
   false
+}
+
+pub fn filing_outcome(filing: Filing, gap: Gap) -> Outcome {
+  claim result.is_flawless == (gap == filing.right_gap())
+  claim if not result.is_flawless { result.missed.size == 1 and result.passed.is_empty() }
+
+  // The right gap counts for just the skills that some other gap would have missed.
+  claim if result.is_flawless {
+    result.missed.is_empty()
+      and every skill: Skill { result.passed.has(skill) == can_miss(filing, skill) }
+  }
+
+  claim every skill in result.missed { can_miss(filing, skill) }
+
+  match filing.mistake_at(gap) {
+    some(mistake) => Outcome {
+      missed: [filing_skill(filing, mistake)],
+      passed: [],
+      is_flawless: false,
+    }
+    none => Outcome { missed: [], passed: skills_at_stake(filing), is_flawless: true }
+  }
+}
+
+pub spec fn can_miss(filing: Filing, skill: Skill) -> Bool {
+  any gap: Gap {
+    filing.mistake_at(gap) is some(mistake) and filing_skill(filing, mistake) == skill
+  }
+}
+
+pub fn skills_at_stake(filing: Filing) -> List<Skill> {
+  claim every skill: Skill { result.has(skill) == can_miss(filing, skill) }
+
+  var skills = List<Skill>()
+  for gap in 0..=list_size {
+    if filing.mistake_at(gap) is some(mistake) { skills.push(filing_skill(filing, mistake)) }
+  }
+
+  distinct(skills)
+}
+
+fn filing_skill(filing: Filing, mistake: Misfiling) -> Skill {
+  claim result.strand() == mistake.strand()
+
+  match mistake {
+    :under(_) => :name_in_filing(filing.own.author.case)
+    :by_year => :file_by_year
+    :alphabetically => :file_alphabetically
+  }
 }
 
 fn distinct(skills: [Skill]) -> List<Skill> {

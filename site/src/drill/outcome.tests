@@ -1,4 +1,5 @@
 import random
+import ../filing/lists
 import ../house/names { Name }
 import ../house/style { Kind, write }
 import ../marking/highlights { highlight }
@@ -260,4 +261,27 @@ test "each of a citation's own distractions brings back its own skill" {
   )
 
   expect citing_brings_back(:chapter, answer) == [skill]
+}
+
+fn labels(skills: [Skill]) -> List<Text> { skills.map(skill => skill.label()).sorted() }
+
+test "each wrong gap brings back one skill, and only the right gap counts any as right" {
+  (name, year, alphabet) = (
+    "Ethiopian names with a grandfather’s name, in filing",
+    "Filing by year",
+    "Filing alphabetically",
+  )
+
+  found = List.filled_by(6, gap => filing_outcome(lists.thesis(), gap))
+  expect found.map(it => labels(it.missed)) == [[alphabet], [name], [alphabet], [year], [], [name]]
+  expect found.map(it => labels(it.passed)) == [[], [], [], [], [name, alphabet, year], []]
+  expect found.map(it => it.missed.first()?.strand())
+    == [:order, :names, :order, :order, none, :names]
+}
+
+test "a list with no other work by the author doesn't count for filing by year" {
+  expect labels(filing_outcome(lists.ruths_book(:ethiopian_lookalike), 3).passed)
+    == ["Ethiopian names that look European, in filing", "Filing alphabetically"]
+  expect labels(filing_outcome(lists.ruths_book(:family_last), 4).passed)
+    == ["Family names printed last, in filing", "Filing alphabetically"]
 }

@@ -7,7 +7,7 @@ import ./source { Item, Role, Source }
 import ./traps { Trap, text_traps }
 
 // What a student can be asked to do with a source, in the order that they take turns.
-pub type Task = reference | citation
+pub type Task = reference | citation | filing
 pub Task is Json
 
 // A field that both forms have. Each form places and punctuates it in its own way.
@@ -24,6 +24,9 @@ pub type Skill =
   | name_in_text(NameCase)
   | order_in_text(SharedField)
   | punctuate_in_text(SharedField)
+  | name_in_filing(NameCase)
+  | file_by_year
+  | file_alphabetically
 
 pub Skill is Json
 
@@ -36,9 +39,9 @@ pub table Strand | label: Str {
 }
 
 pub table Skill.strand(self) -> Strand {
-  :find(_) or :avoid(_)          => :facts
-  :name(_) or :name_in_text(_)   => :names
-  :order(_) or :order_in_text(_) => :order
+  :find(_) or :avoid(_)                              => :facts
+  :name(_) or :name_in_text(_) or :name_in_filing(_) => :names
+  :order(_) or :order_in_text(_) or :file_by_year or :file_alphabetically => :order
   :punctuate(_) or :punctuate_family_name or :punctuate_in_text(_) => :punctuation
 }
 
@@ -48,6 +51,7 @@ pub fn Skill.task(self) -> Task {
     :name_in_text(_) | :order_in_text(_) | :punctuate_in_text(_) => :citation
     :find(:page) | :order(:page) | :punctuate(:page) => :citation
     :avoid(trap) if text_traps.has(trap) => :citation
+    :name_in_filing(_) | :file_by_year | :file_alphabetically => :filing
     else => :reference
   }
 }
@@ -69,7 +73,7 @@ pub fn Skill.counterpart(self) -> Skill {
   claim result.task() == :reference and if @task() == :reference { result == self }
 
   match self {
-    :name_in_text(case) => :name(case)
+    :name_in_text(case) | :name_in_filing(case) => :name(case)
     :order_in_text(field) | :punctuate_in_text(field) => :find(field)
     :avoid(:page_range) => :find(:pages)
     :avoid(:book_editor) => :find(:editor)
@@ -91,6 +95,9 @@ pub fn Skill.label(self) -> Text {
     :name_in_text(case) => "{case.label}, in the text"
     :order_in_text(field) => "{placing(field)}, in the text"
     :punctuate_in_text(field) => "{punctuating(field)}, in the text"
+    :name_in_filing(case) => "{case.label}, in filing"
+    :file_by_year => "Filing by year"
+    :file_alphabetically => "Filing alphabetically"
   }
 }
 
@@ -105,6 +112,7 @@ pub fn Skill.role(self) -> Role {
     :order_in_text(field) | :punctuate_in_text(field) => :wanted(field)
     :avoid(trap) => :decoy(trap)
     :name(_) | :name_in_text(_) | :punctuate_family_name => :wanted(:author)
+    :name_in_filing(_) | :file_by_year | :file_alphabetically => :wanted(:author)
   }
 }
 
