@@ -3,6 +3,7 @@ import widgets/tabs
 import widgets/tooltips
 import ./session
 import ./sources/skills { Skill, Task }
+import ./views/answer { show_task }
 import ./views/drill_screen { DrillScreen }
 import ./views/guide { Guide }
 import ./views/progress { Progress }
@@ -57,8 +58,7 @@ view Page() {
 
   fn show_drill() {
     @screen = :drill
-    Window.focus("answer")
-    Window.scroll_into_view("top")
+    show_task()
   }
 
   <header class="masthead" id="top">

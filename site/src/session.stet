@@ -1,6 +1,7 @@
 // The page's state. It's all in one saved value, so a reload or a second tab shows the same drill.
 import storage
 import ./drill/drill { Drill }
+import ./filing/filing { Filing, Gap }
 import ./marking/marking { Marking }
 import ./sources/skills { Skill, Task }
 
@@ -10,12 +11,20 @@ pub live round = @saved.value.round
 pub live record = @saved.value.record
 pub live source = @round.source()
 
-// This is none while the answer is still being written.
-pub live marking: Marking? = if @round.is_open() { none } else { @round.marking() }
+// This is none while the answer is still being written, and for a filing.
+pub live marking: Marking? = if @round.is_open() or @round.task == :filing {
+  none
+} else {
+  @round.marking()
+}
 
-pub fn has_draft() -> Bool { @round.is_open() and not @round.answer.is_blank() }
+pub live list: Filing? = if @round.task == :filing { @round.filing() } else { none }
+
+pub fn has_draft() -> Bool { @round.is_open() and @round.has_answer() }
 
 pub fn write(answer: Text) { @saved.change(drill => drill.write(answer)) }
+
+pub fn pick(gap: Gap) { @saved.change(drill => drill.pick(gap)) }
 
 pub fn hand_in() { @saved.change(drill => drill.hand_in()) }
 

@@ -1,5 +1,6 @@
 import test_tabs { css, open_blank_tab, open_tab }
 import ./house/style { Kind }
+import ./sources/skills { Task }
 import ./visits { first_answer, open_at, round_of, saved_drill }
 
 with test_tabs
@@ -43,6 +44,22 @@ test "every screen fits a small phone, even with the longest answer" {
     tab.click(screen)
     expect not tab.overflows_horizontally(css("html"))
   }
+}
+
+test "a citation and a filing fit a small phone, before and after they're marked" {
+  set_time_limit(5m)
+  task = each(Task.citation, Task.filing)
+  tab = open_at(round_of(:chapter, 5, task: task))
+  tab.resize(340, 700)
+  expect not tab.overflows_horizontally(css("html"))
+  if task == :filing {
+    tab.click(css("#answer"))
+    tab.click("Mark it")
+  } else {
+    visits.hand_in(tab, "Highlands".repeat(30) + "!".repeat(150) + " a, b".repeat(36))
+  }
+
+  expect tab.is_visible("Next source") and not tab.overflows_horizontally(css("html"))
 }
 
 test "nothing that someone clicks or types breaks the page" {

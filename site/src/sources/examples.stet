@@ -1,5 +1,6 @@
 // The guide's examples. None of their words are in the stock, so an example can't be mistaken for
 // the source that's on the desk.
+import ../house/filing_order { Work }
 import ../house/names { Name, NameKind }
 import ../house/style { Fact, Field, Form, Kind, text_fields }
 import ./source { Item, Line, Source }
@@ -35,4 +36,13 @@ pub fn example(kind: Kind, form: Form = :full) -> Source {
   fields = if form == :in_text { text_fields } else { kind.fields() }
   items = fields.map(field => Item { role: :wanted(field), fact: example_fact(field) })
   Source { kind, front: items.map(item => Line { look: :credit, item }), back: [], form }
+}
+
+pub fn example_list() -> List<Work> {
+  almaz = example_name(:ethiopian)
+  works: List<Work> = [(almaz, 1994), (Name { ..almaz, second: "Ayele" }, 2001)].map(
+    ((author, year)) => Work { author, year, parts: [] }
+  )
+  each_kind = NameKind.all.map(kind => Work { author: example_name(kind), year: 1999, parts: [] })
+  (works + each_kind).sorted_by(work => work.rank())
 }

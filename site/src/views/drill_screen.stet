@@ -4,8 +4,9 @@ import ../session
 import ./answer { AnswerForm }
 import ./notes { Corrections }
 import ./desk { Desk }
+import ./gaps { GapForm }
 import ./guide { Reminder }
-import ./result { Result }
+import ./result { FilingResult, Result }
 import ./retests { Aims }
 
 // This is kept outside the view, so that it lasts from one tab and one source to the next.
@@ -15,7 +16,13 @@ pub view DrillScreen() {
   <div class="drill">
     if session.round.is_open() { <Task/> }
     <Desk source={session.source} marking={session.marking}/>
-    if session.marking is some(marking) {
+    if session.list is some(filing) {
+      if session.round.gap is some(gap) and not session.round.is_open() {
+        <FilingResult filing={filing} gap={gap}/>
+      } else {
+        <GapForm filing={filing}/>
+      }
+    } else if session.marking is some(marking) {
       <Result marking={marking}/>
     } else {
       <AnswerForm/>
@@ -43,6 +50,12 @@ view Task() {
       <h2>"Cite this {session.round.kind.name} in the text"</h2>
       <p class="muted">
         "You’re quoting the sentence on the inside page. Write the citation that follows it, brackets and all."
+      </p>
+      <Aims/>
+    } else if session.round.task == :filing {
+      <h2>"File this {session.round.kind.name} in the list"</h2>
+      <p class="muted">
+        "Work out how its reference would begin, and pick the gap where it belongs. The list goes by the first author’s name, and then by year."
       </p>
       <Aims/>
     } else {

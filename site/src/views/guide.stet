@@ -2,7 +2,7 @@
 // by the code that marks answers, so the two can't disagree.
 import ../house/names { NameKind, rule_for, text_rule_for }
 import ../house/style { Form, Kind, Part }
-import ../sources/examples { example, example_name }
+import ../sources/examples { example, example_list, example_name }
 import ../sources/skills { Task }
 import ../sources/source { Source }
 import ../sources/traps { text_traps, traps_in }
@@ -74,6 +74,7 @@ pub view Guide(on.start: Task) {
       </div>
     </section>
     <Citing on.start={on.start(:citation)}/>
+    <FilingRules on.start={on.start(:filing)}/>
     <HowMarked/>
   </div>
 }
@@ -110,6 +111,35 @@ view Citing(on.start) {
           <NameExample kind={kind} form={:in_text}/>
           <p class="note">"{kind.label}. {text_rule_for(kind)}"</p>
         }
+      </div>
+    </div>
+  </section>
+}
+
+view FilingRules(on.start) {
+  <section>
+    <div class="row">
+      <h2>"Filing in the list"</h2>
+      <button class="end" on.click={on.start()}>"Start a filing"</button>
+    </div>
+    <p>
+      "References go in order of the first author’s name, as a reference gives it. Compare names word by word, ignoring capitals, accents and punctuation. One author’s works go by year, earliest first."
+    </p>
+    <div class="cards wide-cards">
+      <div class="sheet">
+        <h3>"What a name is filed under"</h3>
+        for kind in NameKind.all {
+          name = example_name(kind)
+          <span class="name">"{name.printed()} → " <b>{name.filed_under()}</b></span>
+          <p class="note">{kind.label}</p>
+        }
+      </div>
+      <div class="sheet">
+        <h3>"A list in order"</h3>
+        for i, work in example_list() key i { <span class="name">{work.heading()}</span> }
+        <p class="note">
+          "A wrong gap is one mistake. It’s under names if another word of the author’s name would go there, and otherwise under order."
+        </p>
       </div>
     </div>
   </section>

@@ -13,6 +13,14 @@ test "the guide gives each name rule and an example of each kind, and the answer
     "Almaz Getachew Lemma → Almaz Getachew",
     "Alice Mwangi → Mwangi",
     "Chen Wei → Chen",
+    "Almaz Getachew Lemma → Almaz",
+    "Alice Mwangi → Mwangi",
+    "Chen Wei → Chen",
+    "Almaz Ayele (2001)",
+    "Almaz Getachew (1994)",
+    "Almaz Getachew (1999)",
+    "Chen, W. (1999)",
+    "Mwangi, A. (1999)",
   ]
 
   expect tab.texts(css(".reference")) == [

@@ -35,3 +35,5 @@ h2 { outline: none }
 @keyframes arrive { from { opacity: 0; translate: 0 6px } }
 @media (prefers-reduced-motion: reduce) { .result { animation: none } }
 @media (max-width: 600px) { .marks { grid-template-columns: 1fr 1fr } }
+
+.reason { margin: 0; padding-left: 0.8rem; border-left: 3px solid var(--right); font-size: 0.92rem }

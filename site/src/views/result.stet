@@ -1,10 +1,14 @@
 // A marked answer: the four marks, the answer beside the house's, and the corrections.
 import icons { Icon }
+import ../filing/filing { Filing, Gap }
+import ../filing/reasons { correction_at, reason }
 import ../marking/corrections { corrections }
 import ../marking/marking { Marking }
 import ../session
 import ../sources/skills { Strand }
 import ../sources/source { Source }
+import ./answer { show_task }
+import ./gaps { Filed }
 import ./notes { Corrections }
 import ./reference { HouseReference, Labelled }
 import ./retests { Waiting }
@@ -12,29 +16,23 @@ import ./retests { Waiting }
 pub view Result(marking: Marking) {
   live found = corrections(marking)
 
-  fn next() {
-    session.move_on()
-    Window.focus("answer")
-    Window.scroll_into_view("top")
-  }
-
   fn reopen() {
     session.reopen()
     Window.focus("answer")
   }
 
   <div class="result">
-    <div class="row">
-      <h2 id="verdict" tabindex="-1">{verdict(marking, @found.size)}</h2>
-      <div class="row end">
-        if not marking.is_flawless() { <button on.click={reopen()}>"Correct it"</button> }
-        <button class="primary" on.click={next()}>
-          "Next source" <Icon name={icons.arrow_right}/>
-        </button>
-      </div>
-    </div>
+    <Verdict text={verdict(marking, @found.size)}>
+      if not marking.is_flawless() { <button on.click={reopen()}>"Correct it"</button> }
+    </Verdict>
     <dl class="marks">
-      for strand in Strand.all { <Mark marking={marking} strand={strand}/> }
+      for strand in Strand.all {
+        <Mark
+          strand={strand}
+          mistakes={marking.mistakes_in(strand)}
+          is_marked={marking.is_marked_for(strand)}
+        />
+      }
     </dl>
     <div class="sheet">
       <h3>"You wrote"</h3>
@@ -53,8 +51,52 @@ pub view Result(marking: Marking) {
   </div>
 }
 
+// A filing's result is its list with the reference in place, and at most one note.
+pub view FilingResult(filing: Filing, gap: Gap) {
+  live note = correction_at(filing, gap)
+
+  <div class="result">
+    <Verdict text={if @note is none { flawless } else { "Misfiled" }}/>
+    <dl class="marks">
+      for strand in Strand.all {
+        <Mark
+          strand={strand}
+          mistakes={Int(@note?.strand == strand)}
+          is_marked={@note is none and strand is :names | :order}
+        />
+      }
+    </dl>
+    if @note is some(note) {
+      <Corrections found={[note]}/>
+    } else {
+      <p class="reason">{reason(filing)}</p>
+    }
+    <Filed filing={filing} picked={gap}/>
+    <Waiting/>
+  </div>
+}
+
+view Verdict(text: Str, children: view() = view() {}) {
+  fn next() {
+    session.move_on()
+    show_task()
+  }
+
+  <div class="row">
+    <h2 id="verdict" tabindex="-1">{text}</h2>
+    <div class="row end">
+      children()
+      <button class="primary" on.click={next()}>
+        "Next source" <Icon name={icons.arrow_right}/>
+      </button>
+    </div>
+  </div>
+}
+
+const flawless = "Ready for the shelf"
+
 fn verdict(marking: Marking, mistakes: Int) -> Text {
-  if marking.is_flawless() { "Ready for the shelf" } else { "{mistakes} to correct" }
+  if marking.is_flawless() { flawless } else { "{mistakes} to correct" }
 }
 
 // A right answer may have been a lucky one, so it's worth saying why the rest didn't belong.
@@ -70,18 +112,17 @@ view PassedOver(source: Source) {
   }
 }
 
-view Mark(marking: Marking, strand: Strand) {
-  live mistakes = marking.mistakes_in(strand)
-  live is_right = @mistakes == 0 and marking.is_marked_for(strand)
+view Mark(strand: Strand, mistakes: Int, is_marked: Bool) {
+  live is_right = mistakes == 0 and is_marked
 
-  <div data-strand={if @mistakes > 0 { strand.name }} class.right={@is_right}>
+  <div data-strand={if mistakes > 0 { strand.name }} class.right={@is_right}>
     <dt>{strand.label}</dt>
     <dd>
       if @is_right {
         <Icon name={icons.check}/>
         "Right"
-      } else if @mistakes > 0 {
-        {@mistakes.with_noun("mistake", "mistakes")}
+      } else if mistakes > 0 {
+        {mistakes.with_noun("mistake", "mistakes")}
       } else {
         "Not marked"
       }
