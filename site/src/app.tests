@@ -15,8 +15,8 @@ test "a right answer is right in all four ways, and Enter hands it in" {
   expect not tab.is_visible("Correct it")
 
   tab.click("Next source")
-  expect tab.is_visible("Write the reference for this chapter")
-  expect tab.value("Your reference") == "" and tab.is_focused("Your reference")
+  expect tab.is_visible("Cite this chapter in the text")
+  expect tab.value("Your citation") == "" and tab.is_focused("Your citation")
 }
 
 test "each mistake is counted in its own strand, and explained" {
@@ -76,8 +76,7 @@ test "skipping clears the answer and brings another source" {
   tab = open_tab("/")
   tab.type("Your reference", "Meron")
   tab.click("Skip this one")
-  expect tab.is_visible("Write the reference for this chapter")
-    and tab.value("Your reference") == ""
+  expect tab.is_visible("Cite this chapter in the text") and tab.value("Your citation") == ""
 }
 
 test "the source gives nothing away until the answer is marked" {

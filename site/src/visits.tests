@@ -2,6 +2,7 @@
 import json
 import test_tabs { BrowserTab, css, open_blank_tab }
 import ./drill/drill { Drill, Round }
+import ./filing/reasons { describe }
 import ./house/style { Kind, write }
 import ./sources/skills { Skill, Task }
 
@@ -20,6 +21,14 @@ pub fn saved_drill(tab: BrowserTab) -> Drill {
 
 // The right answer for whatever source is on the desk.
 pub fn right_answer(tab: BrowserTab) -> Text { write(saved_drill(tab).round.source().reference()) }
+
+// Hands in the right answer, whatever the task is.
+pub fn answer_rightly(tab: BrowserTab) {
+  round = saved_drill(tab).round
+  if round.task != :filing { return hand_in(tab, right_answer(tab)) }
+  tab.click(describe(round.filing(), round.filing().right_gap()))
+  tab.click("Mark it")
+}
 
 pub fn round_of(kind: Kind, seed: Int, skills: [Skill] = [], task: Task = :reference) -> Round {
   Round { kind, skills, seed, purpose: :fresh, task }

@@ -136,7 +136,8 @@ pub fn Drill.reopen(edit self) {
   if not @round.is_open() and @round.task != :filing { @round.stage = :correcting }
 }
 
-// The next source retests the skill at the head of the queue, and as many others as it can.
+// The next source retests the skill at the head of the queue, and as many others as it can. With
+// nothing waiting, the tasks take turns.
 pub fn Drill.move_on(edit self, seed: Int) {
   claim never panics
   claim terminates
@@ -145,7 +146,9 @@ pub fn Drill.move_on(edit self, seed: Int) {
     @round.task == retest.skill.task() and @round.tests(retest.skill)
   }
 
-  task = @record.queue.first()?.skill.task() else :reference
+  claim if @record.queue.is_empty() { @round.task == (old @round).task.next() }
+
+  task = @record.queue.first()?.skill.task() else @round.task.next()
   owed = @record.queue.map(retest => retest.skill).filter(skill => skill.is_marked_in(task))
   @start(task, owed, if owed.is_empty() { :fresh } else { :retest }, seed)
 }

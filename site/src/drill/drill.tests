@@ -20,7 +20,7 @@ fn Drill.answer_rightly(edit self) {
 test "with nothing to retest, the four kinds take turns" {
   var drill = Drill {}
   for seed, kind in [Kind.chapter, Kind.article, Kind.thesis, Kind.book] {
-    drill.answer(drill.right_answer())
+    drill.answer_rightly()
     drill.move_on(seed)
     expect drill.round.kind == kind and drill.round.aims() == []
   }
@@ -266,4 +266,16 @@ test "a filing needs a gap, is counted once, and can't be changed after that" {
   drill.pick(3)
   drill.hand_in()
   expect drill.round.gap == 2 and drill.round.stage == :marked and drill.record.answered == 1
+}
+
+test "with nothing to retest, each task comes with each kind of source" {
+  var drill = Drill {}, seen = Set<(Task, Kind)>()
+  for seed in 0..12 {
+    expect drill.round.task == [Task.reference, Task.citation, Task.filing][seed % 3]
+    seen.add((drill.round.task, drill.round.kind))
+    drill.answer_rightly()
+    drill.move_on(seed)
+  }
+
+  expect seen.size == 12 and drill.record.flawless == 12
 }

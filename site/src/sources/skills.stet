@@ -6,9 +6,15 @@ import ./layouts { can_print }
 import ./source { Item, Role, Source }
 import ./traps { Trap, text_traps }
 
-// What a student can be asked to do with a source, in the order that they take turns.
+// What a student can be asked to do with a source.
 pub type Task = reference | citation | filing
 pub Task is Json
+
+pub table Task.next(self) -> Task {
+  :reference => :citation
+  :citation  => :filing
+  :filing    => :reference
+}
 
 // A field that both forms have. Each form places and punctuates it in its own way.
 pub type SharedField = Field where it is :author | :coauthor | :year

@@ -1,4 +1,4 @@
-import test_tabs { css, open_tab }
+import test_tabs { BrowserTab, css, open_tab }
 
 with test_tabs
 
@@ -38,13 +38,17 @@ test "the guide gives each name rule and an example of each kind, and the answer
   expect tab.value("Your reference") == "Meron"
 }
 
+fn skip_to_reference(tab: BrowserTab) {
+  for _ in 0..3 { tab.click("Skip this one") }
+}
+
 test "the example under the answer follows the kind of source, and stays hidden once it's hidden" {
   tab = open_tab("/")
   expect tab.has_text(css(".reference"), " edn. ")
-  tab.click("Skip this one")
-  expect tab.has_text(css(".reference"), " (ed.), ")
+  skip_to_reference(tab)
+  expect tab.has_text(css(".reference"), " thesis, ")
   tab.click("Hide the example")
-  tab.click("Skip this one")
+  skip_to_reference(tab)
   expect tab.count(css(".reference")) == 0
   tab.click("Show an example")
   expect tab.count(css(".reference [data-label=Journal]")) == 1

@@ -1,5 +1,8 @@
 import test_tabs { BrowserTab, css, open_tab }
-import ../visits { first_answer, hand_in, open_at, right_answer, round_of }
+import ../filing/reasons { describe }
+import ../visits {
+  answer_rightly, first_answer, hand_in, open_at, right_answer, round_of, saved_drill,
+}
 
 // The table needs layout, so these tests run in Chromium and are given more time.
 with test_tabs
@@ -157,5 +160,45 @@ test "a skill's name isn't cut off, at any width" {
     tab.resize(width, 800)
     expect tab.texts(css("tbody td:first-child")) == ["Passing over the Ethiopian calendar year"]
     expect not tab.overflows_horizontally(css("tbody td:first-child"))
+  }
+}
+
+test "flawless answers bring a reference, a citation, a filing and a reference, and each counts once" {
+  set_time_limit(120s)
+  tab = open_tab("/")
+  hand_in(tab, first_answer)
+  for task in [
+    "Cite this chapter in the text",
+    "File this article in the list",
+    "Write the reference for this thesis",
+  ] {
+    tab.click("Next source")
+    expect tab.is_visible(task)
+    answer_rightly(tab)
+  }
+
+  tab.click("Progress")
+  expect stats(tab) == ["4", "4", "4", "0"]
+}
+
+test "Practise brings the task that a skill belongs to" {
+  set_time_limit(120s)
+  tab = open_at(round_of(:chapter, 4, task: :citation))
+  hand_in(tab, "(Bekele, 2015, p. 129)")
+  tab.click("House style")
+  tab.click("Start a filing")
+  filing = saved_drill(tab).round.filing()
+  wrong =
+    List.filled_by(6, gap => gap).first_where(gap => filing.mistake_at(gap) == :alphabetically)
+  tab.click(describe(filing, wrong else panic("some gap is only out of order")))
+  tab.click("Mark it")
+  for (skill, task) in [
+    ("Ethiopian names, in the text", "Cite this"),
+    ("Filing alphabetically", "File this"),
+    ("Finding the year", "Write the reference"),
+  ] {
+    tab.click("Progress")
+    tab.click("Practise: {skill}")
+    expect tab.has_text(css(".task h2"), task) and tab.texts(css("#aims li")) == [skill]
   }
 }
