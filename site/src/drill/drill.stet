@@ -7,7 +7,7 @@ import ../marking/marking { Marking, is_house_family_name, mark }
 import ../sources/invent { invent, invent_to_cite }
 import ../sources/skills { Skill, Task }
 import ../sources/source { Source }
-import ./outcome { Outcome, can_miss, filing_outcome, outcome_of, skills_at_stake }
+import ./outcome { Outcome, can_miss, filing_outcome, outcome_of, shown_is_tested, skills_at_stake }
 import ./record { Record, Retest, is_due }
 
 // Why a source was chosen.
@@ -36,6 +36,14 @@ pub Round is Json
 pub fn Round.source(self) -> Source {
   claim never panics
   claim terminates
+  claim result.is_in_form() and (result.form == :in_text) == (@task == :citation)
+  claim if @first_aim() is some(skill) {
+    if @task == :filing {
+      if skill is :name_in_filing(case) { result.author()?.case == case }
+    } else {
+      skill.is_tested_by(result)
+    }
+  }
 
   skills = counterparts(@skills)
   if @task == :citation {
@@ -45,13 +53,21 @@ pub fn Round.source(self) -> Source {
   }
 }
 
+// The first of the round's skills, if its task and its kind of source are right for that.
+spec fn Round.first_aim(self) -> Skill? {
+  skill = try @skills.first()
+  if skill.task() == @task and skill.counterpart().fits(@kind) { skill } else { none }
+}
+
 fn counterparts(skills: [Skill]) -> List<Skill> { skills.map(skill => skill.counterpart()) }
 
-pub fn Round.filing(self) -> Filing { invent_list(@source(), @skills.has(:file_by_year), @seed) }
+pub fn Round.filing(self) -> Filing {
+  claim if @task == :filing and @first_aim() is some(skill) { can_miss(result, skill) }
 
-spec fn Round.tests(self, skill: Skill) -> Bool {
-  if @task == :filing { can_miss(@filing(), skill) } else { skill.is_tested_by(@source()) }
+  invent_list(@source(), @skills.has(:file_by_year), @seed)
 }
+
+spec fn Round.tests(self, skill: Skill) -> Bool { skill.is_tested_by(@source()) }
 
 pub fn Round.has_answer(self) -> Bool {
   if @task == :filing { @gap is not none } else { not @answer.is_blank() }
@@ -60,17 +76,34 @@ pub fn Round.has_answer(self) -> Bool {
 pub fn Round.marking(self) -> Marking { mark(@source(), @answer) }
 
 pub fn Round.outcome(self) -> Outcome {
-  claim never panics except ["deep recursion"]
-  claim terminates
+  // No task counts towards a skill that it gave no chance to miss.
+  claim every skill in result.passed {
+    skill.is_marked_in(@task)
+      and if @task == :filing { can_miss(@filing(), skill) } else { @tests(skill) }
+  }
 
   // A family name's punctuation is never got right without a family name in the house form.
   claim if result.passed.has(:punctuate_family_name) {
     @marking().rows.any(row => is_house_family_name(row, @marking().typed))
   }
 
-  if @task != :filing { return outcome_of(@source(), @marking()) }
+  if @task != :filing { return @written_outcome() }
   gap = @gap else return Outcome { missed: [], passed: [], is_flawless: false }
   filing_outcome(@filing(), gap)
+}
+
+fn Round.written_outcome(self) -> Outcome {
+  claim never panics except ["deep recursion"]
+  claim terminates
+  claim every skill in result.passed { skill.is_tested_by(@source()) }
+  claim if result.passed.has(:punctuate_family_name) {
+    @marking().rows.any(row => is_house_family_name(row, @marking().typed))
+  }
+
+  source = @source()
+  marking = mark(source, @answer)
+  proof shown_is_tested(source, marking)
+  outcome_of(source, marking)
 }
 
 pub fn Round.is_open(self) -> Bool { @stage is :writing | :correcting }
@@ -143,7 +176,13 @@ pub fn Drill.move_on(edit self, seed: Int) {
   claim terminates
   claim identical(@record, old @record)
   claim if @record.queue.first() is some(retest) {
-    @round.task == retest.skill.task() and @round.tests(retest.skill)
+    @round.task == retest.skill.task() and (@round.task == :filing or @round.tests(retest.skill))
+  }
+
+  claim if @record.queue.first() is some(retest)
+      and @round.task == :filing
+      and @round.filing() returns filing {
+    can_miss(filing, retest.skill)
   }
 
   claim if @record.queue.is_empty() { @round.task == (old @round).task.next() }
@@ -156,7 +195,9 @@ pub fn Drill.move_on(edit self, seed: Int) {
 pub fn Drill.practise(edit self, skill: Skill, seed: Int) {
   claim never panics
   claim terminates
-  claim identical(@record, old @record) and @round.task == skill.task() and @round.tests(skill)
+  claim identical(@record, old @record) and @round.task == skill.task()
+  claim @round.task == :filing or @round.tests(skill)
+  claim if @round.task == :filing and @round.filing() returns filing { can_miss(filing, skill) }
 
   @start(skill.task(), [skill], :practice, seed)
 }
@@ -172,7 +213,7 @@ pub fn Drill.try_task(edit self, task: Task, seed: Int) {
 
 fn Drill.start(edit self, task: Task, skills: [Skill], purpose: Purpose, seed: Int) {
   claim identical(@record, old @record) and @round.task == task
-  claim if skills.first() is some(skill) and skill.task() == task { @round.tests(skill) }
+  claim if skills.first() is some(skill) and skill.task() == task { @round.first_aim() == skill }
 
   @round = Round {
     kind: best_kind(counterparts(skills), @round.kind),

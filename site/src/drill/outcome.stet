@@ -77,6 +77,19 @@ fn all_shown(source: Source, marking: Marking) -> List<Skill> {
   shown + avoided.map(trap => Skill.avoid(trap))
 }
 
+// An answer can only show a skill that its source tests.
+pub proof fn shown_is_tested(source: Source, marking: Marking) {
+  require marking.rows.map(row => row.part) == source.reference()
+  require source.is_in_form()
+  require every row in marking.rows {
+    if row.family_marks == :right { row.part.has_initial() }
+  }
+
+  claim every skill: Skill {
+    if is_shown(skill, source, marking) { skill.is_tested_by(source) }
+  }
+}
+
 spec fn is_name_if_marked_so(row: Row) -> Bool {
   row.part.fact is :name(_) or not row.marked.has(:names)
 }
@@ -232,7 +245,7 @@ fn filing_skill(filing: Filing, mistake: Misfiling) -> Skill {
   claim result.strand() == mistake.strand()
 
   match mistake {
-    :under(_) => :name_in_filing(filing.own.author.case)
+    :under(_) => :name_in_filing(filing.own.author.name.case)
     :by_year => :file_by_year
     :alphabetically => :file_alphabetically
   }

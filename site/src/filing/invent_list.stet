@@ -1,71 +1,134 @@
 // Invents the five references that a source is filed among.
 import random { Rng }
-import ../house/filing_order { NameKey, Work, name_key, other_words, word_key }
+import ../house/filing_order { Author, Work }
 import ../house/names { Name }
-import ../house/style { Fact, Field, Kind, Part }
+import ../house/style { Fact, Kind, Part }
 import ../sources/people { pick }
 import ../sources/source { Item, Source }
 import ../sources/stock { Subject }
-import ./filing { Filing, list_size }
+import ./filing { Filing, Gap, is_in_order, list_size }
+import ./parting { is_between, is_parted }
 
 // The same arguments always give the same list. It may have another work by the source's author
 // even if it doesn't need one.
 pub fn invent_list(source: Source, needs_other_work: Bool, seed: Int) -> Filing {
-  var rng = random.stream(seed, 1)
-  own = own_work(source)
-  var entries = parting_entries(edit rng, own.author)
-  if needs_other_work or rng.chance(0.3) {
-    entries.push(Entry { author: own.author, year: year_apart(edit rng, printed_years(source)) })
+  // The list is fair by how it's made. The rest only panic if the source or the stock lacks
+  // something.
+  claim never panics except [own_work, year_apart, entry_from, publish]
+  claim terminates
+  claim source.author() == result.own.author.name and result.own.parts == source.reference()
+
+  // Each kind of mistake can be made, and the one of the year whenever it's needed.
+  claim any gap: Gap { result.mistake_at(gap) is some(:under(_)) }
+  claim any gap: Gap { result.mistake_at(gap) == :alphabetically }
+  claim if needs_other_work {
+    any gap: Gap { result.mistake_at(gap) == :by_year }
   }
 
-  while entries.size < list_size { entries.push(any_entry(edit rng, own.author, entries)) }
+  var rng = random.stream(seed, 1)
+  own = own_work(source)
+  years = printed_years(source) + [own.year]
+  entries = draw_entries(edit rng, listed, own.author, years, needs_other_work)
+  filing = shelve(own, published(edit rng, entries, source))
+  proof parting.name_can_be_missed(filing)
+  proof parting.alphabet_can_be_missed(filing)
+  proof if filing.others.find_where(work => filing.is_other_work(work)) is some(at) {
+    parting.year_can_be_missed(filing, at)
+  }
 
-  // Each has a subject to itself, so no title is there twice.
-  subjects = rng.sample(stock.subjects, list_size)
-  var others = List<Work>()
-  for i, entry in entries { others.push(publish(edit rng, entry, subjects[i], source)) }
-
-  Filing.of(own, others.sorted_by(work => work.rank())) else panic("the list was made to be fair")
+  filing
 }
 
 fn own_work(source: Source) -> Work {
+  claim source.author() == result.author.name and result.parts == source.reference()
+
   parts = source.reference()
-  some(:name(author)) = parts.first()?.fact else panic("a reference starts with its author")
+  name = source.author() else panic("a source has an author")
   year = parts.first_where(part => part.field == :year)?.cited().to_int()
-  Work { author, year: year else panic("a reference has a year"), parts }
+  Work { author: Author(name), year: year else panic("a reference has a year"), parts }
 }
 
-data Entry { author: Name, year: Int }
+fn shelve(own: Work, works: [Work]) -> Filing {
+  proved require works.size == list_size and is_parted(own.author, works)
+  proved require works.all_distinct(work => work.author.key)
+  proved require every work in works { work.rank() != own.rank() }
+  claim never panics
+  claim result.own == own and is_parted(own.author, result.others)
+  claim result.others.all_distinct(work => work.author.key)
+  claim every work in works { result.others.has(work) }
 
-// Somebody stands between the author and where each other word of the name would go.
-fn parting_entries(edit rng: Rng, author: Name) -> List<Entry> {
-  var entries = List<Entry>()
-  for word in other_words(author) {
-    if entries.any(entry => is_between(name_key(entry.author), author, word)) { continue }
-    entries.push(entry_from(edit rng, listed.filter(it => is_between(name_key(it), author, word))))
+  others = works.sorted_by(work => work.rank())
+  prove others.all_distinct(work => work.author.key) and is_in_order(others)
+  proof parting.words_are_apart(own, others)
+  Filing.of(own, others) else panic("the list was made to be fair")
+}
+
+// The authors and years of the other five, which have no parts yet.
+fn draw_entries(
+  edit rng: Rng,
+  authors: [Author],
+  own: Author,
+  years: [Int],
+  needs_other_work: Bool,
+) -> List<Work> {
+  claim result.size == list_size and is_parted(own, result)
+  claim result.all_distinct(entry => entry.author.key)
+  claim if needs_other_work { result.any(entry => entry.author == own) }
+
+  // Whichever year the student takes from the source, it goes on the same side of the other work.
+  claim every entry in result {
+    if entry.author.key == own.key { is_outside(entry.year, years) }
+  }
+
+  var entries = List<Work>()
+  for done, stray in own.strays {
+    invariant entries.size <= done and entries.all_distinct(entry => entry.author.key)
+    invariant every entry in entries { entry.author.key != own.key }
+    invariant every earlier in own.strays[..done] {
+      entries.any(entry => is_between(entry.author, own, earlier))
+    }
+
+    if entries.any(entry => is_between(entry.author, own, stray)) { continue }
+    entries.push(entry_from(edit rng, authors.filter(it => is_between(it, own, stray))))
+  }
+
+  if needs_other_work or rng.chance(0.3) {
+    entries.push(Work { author: own, year: year_apart(edit rng, years) })
+  }
+
+  while entries.size < list_size {
+    invariant entries.size <= list_size and is_parted(own, entries)
+    invariant entries.all_distinct(entry => entry.author.key)
+    invariant if needs_other_work { entries.any(entry => entry.author == own) }
+    invariant every entry in entries {
+      if entry.author.key == own.key { is_outside(entry.year, years) }
+    }
+
+    entries.push(any_entry(edit rng, authors, own, entries))
   }
 
   entries
 }
 
-fn is_between(key: NameKey, author: Name, word: Str) -> Bool {
-  word_key(word) < key < name_key(author) or name_key(author) < key < word_key(word)
-}
-
 // Some share the author's first word, so that the second has to be compared too.
-fn any_entry(edit rng: Rng, author: Name, entries: [Entry]) -> Entry {
-  taken = entries.map(entry => name_key(entry.author)) + [name_key(author)]
-  free = listed.filter(it => not taken.has(name_key(it)))
-  namesakes = free.filter(it => it.filed_under() == author.filed_under())
+fn any_entry(edit rng: Rng, authors: [Author], own: Author, entries: [Work]) -> Work {
+  claim result.author.key != own.key
+  claim every entry in entries { entry.author.key != result.author.key }
+
+  free =
+    authors.filter(it => it.key != own.key and entries.all(entry => entry.author.key != it.key))
+  namesakes = free.filter(it => it.key.0 == own.key.0)
   entry_from(edit rng, if rng.chance(0.2) and not namesakes.is_empty() { namesakes } else { free })
 }
 
-fn entry_from(edit rng: Rng, choices: [Name]) -> Entry {
+fn entry_from(edit rng: Rng, choices: [Author]) -> Work {
+  claim choices.has(result.author)
+
   author = rng.choice(choices) else panic("the stock has somebody for every place")
-  Entry { author, year: rng.between(1995, 2022) }
+  Work { author, year: rng.between(1995, 2022) }
 }
 
-const listed: List<Name> = listed_people()
+const listed: List<Author> = listed_people().map(name => Author(name))
 
 fn listed_people() -> List<Name> {
   own_names = stock.ethiopian_own_names + stock.shared_given_names
@@ -98,16 +161,37 @@ fn is_year(item: Item) -> Bool {
   }
 }
 
+spec fn is_outside(other: Int, years: [Int]) -> Bool {
+  (every year in years { other < year }) or every year in years { year < other }
+}
+
 // A year before all of these or after them all, so that taking the wrong one can't change the gap.
 fn year_apart(edit rng: Rng, years: [Int]) -> Int {
-  claim (every year in years { result < year }) or every year in years { year < result }
+  claim is_outside(result, years)
 
   (some(first), some(last)) = (years.min(), years.max()) else panic("a source prints its year")
   if rng.chance(0.5) { first - rng.between(1, 5) } else { last + 1 }
 }
 
+// Each has a subject to itself, so no title is there twice.
+fn published(edit rng: Rng, entries: [Work], source: Source) -> List<Work> {
+  proved require entries.size == list_size
+  claim result.size == entries.size
+  claim every i, work in result {
+    work.author == entries[i].author and work.year == entries[i].year
+  }
+
+  subjects = rng.sample(stock.subjects, list_size)
+  var works = entries.list()
+  for i in 0..works.size {
+    works[i].parts = publish(edit rng, entries[i], subjects[i], source)
+  }
+
+  works
+}
+
 // A chapter would need an editor too, so the list has the other three kinds.
-fn publish(edit rng: Rng, entry: Entry, subject: Subject, source: Source) -> Work {
+fn publish(edit rng: Rng, entry: Work, subject: Subject, source: Source) -> List<Part> {
   kind = pick(edit rng, [Kind.book, Kind.article, Kind.thesis])
   titles = match kind {
     :book => subject.books.map(book => book.0)
@@ -122,7 +206,7 @@ fn publish(edit rng: Rng, entry: Entry, subject: Subject, source: Source) -> Wor
   var parts = List<Part>()
   for field in kind.fields() {
     fact: Fact = match field {
-      :author => :name(entry.author)
+      :author => :name(entry.author.name)
       :year => :text("{entry.year}")
       :title | :article_title => :text(title)
       :journal => :text(subject.journal)
@@ -139,5 +223,5 @@ fn publish(edit rng: Rng, entry: Entry, subject: Subject, source: Source) -> Wor
     parts.push(Part { field, fact })
   }
 
-  Work { author: entry.author, year: entry.year, parts }
+  parts
 }

@@ -11,14 +11,11 @@ import ../sources/traps { traps_in }
 
 test "whoever wrote the source, the stock can part them from each other word of their name" {
   set_time_limit(120s)
-  keys = listed.map(name_key)
+  keys = listed.map(author => author.key)
   expect Set.of(keys).size == keys.size
-  for author in NameCase.all.flat_map(everyone) {
-    (own, words) = (name_key(author), other_words(author).map(word => word_key(word)))
-    expect not keys.has(own)
-    for word in words {
-      expect keys.any(key => min(own, word) < key < max(own, word))
-    }
+  for own in NameCase.all.flat_map(everyone).map(name => Author(name)) {
+    expect not keys.has(own.key)
+    for stray in own.strays { expect listed.any(other => is_between(other, own, stray)) }
   }
 }
 

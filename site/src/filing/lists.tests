@@ -1,10 +1,10 @@
 // Lists for tests whose gaps are worked out by hand.
-import ../house/filing_order { Work }
+import ../house/filing_order { Author, Work }
 import ../house/names { Name, NameCase }
 import ./filing { Filing }
 
 pub fn work(case: NameCase, first: Str, second: Str, year: Int) -> Work {
-  Work { author: Name { case, first, second }, year, parts: [] }
+  Work { author: Author(Name { case, first, second }), year }
 }
 
 fn first_three() -> List<Work> {
@@ -22,7 +22,8 @@ pub fn tigists_list() -> List<Work> {
 
 pub fn thesis() -> Filing {
   author = Name { case: :three_part, first: "Tigist", second: "Bekele", grandfather: "Wolde" }
-  Filing.of(Work { author, year: 2015, parts: [] }, tigists_list()) else panic("it's a fair list")
+  Filing.of(Work { author: Author(author), year: 2015 }, tigists_list())
+    else panic("it's a fair list")
 }
 
 pub fn ruths_book(case: NameCase) -> Filing {

@@ -10,7 +10,7 @@ pub fn describe(filing: Filing, gap: Gap) -> Text {
 }
 
 pub fn reason(filing: Filing) -> Text {
-  author = filing.own.author
+  author = filing.own.author.name
   word = author.filed_under()
   by_name = "The slip says “{author.kind().label}”, so the reference starts “{author.cited()}” and is filed under “{word}”."
   if filing.others.any(work => filing.is_other_work(work)) {
@@ -25,7 +25,7 @@ pub fn correction_at(filing: Filing, gap: Gap) -> Correction? {
   mistake = try filing.mistake_at(gap)
   (heading, more) = match mistake {
     :under(word) => {
-      (_, meaning) = filing.own.author.explained().first_where(part => part.0 == word)
+      (_, meaning) = filing.own.author.name.explained().first_where(part => part.0 == word)
         else panic("it's a word of the name")
 
       ("You filed it under the {meaning}, “{word}”", "")

@@ -7,7 +7,7 @@ import ./style { Part }
 pub type NameKey = (Text, Text)
 
 // The name's words as a reference gives them.
-pub fn name_key(name: Name) -> NameKey {
+fn name_key(name: Name) -> NameKey {
   rest = match name.kind() {
     :ethiopian => name.second
     :family_last => name.first.first_chars(1)
@@ -18,10 +18,10 @@ pub fn name_key(name: Name) -> NameKey {
 }
 
 // One word alone comes before any name that starts with it.
-pub fn word_key(word: Str) -> NameKey { (text_search.fold(word), "") }
+fn word_key(word: Str) -> NameKey { (text_search.fold(word), "") }
 
 // The words of a name that it isn't filed under.
-pub fn other_words(name: Name) -> List<Text> {
+fn other_words(name: Name) -> List<Text> {
   claim 1 <= result.size <= 2
   claim every (word, _) in name.explained() { word == name.filed_under() or result.has(word) }
 
@@ -29,10 +29,29 @@ pub fn other_words(name: Name) -> List<Text> {
   if name.grandfather is some(grandfather) { [other, grandfather] } else { [other] }
 }
 
-// A reference, with the first author and the year that it's filed by.
-pub data Work { author: Name, year: Int, parts: List<Part> }
+// A word that a student might file a name under by mistake.
+pub data Stray { word: Text, key: NameKey }
 
-pub fn Work.rank(self) -> (NameKey, Int) { (name_key(@author), @year) }
+// A name with its keys worked out, since a list compares them many times.
+pub type Author {
+  pub readonly name: Name,
+  pub readonly key: NameKey,
+  pub readonly strays: List<Stray>,
+}
+  claim 1 <= @strays.size <= 2
+
+pub fn Author.new(name: Name) -> Author {
+  claim result.name == name and result.key.0 == text_search.fold(name.filed_under())
+  claim result.strays.map(stray => stray.word) == other_words(name)
+
+  strays = other_words(name).map(word => Stray { word, key: word_key(word) })
+  Author { name, key: name_key(name), strays }
+}
+
+// A reference, with the first author and the year that it's filed by.
+pub data Work { author: Author, year: Int, parts: List<Part> = [] }
+
+pub fn Work.rank(self) -> (NameKey, Int) { (@author.key, @year) }
 
 // Enough of the reference to pick it out of a list.
-pub fn Work.heading(self) -> Text { "{@author.cited()} ({@year})" }
+pub fn Work.heading(self) -> Text { "{@author.name.cited()} ({@year})" }

@@ -1,7 +1,7 @@
 import ./names { NameCase }
 
 fn work(case: NameCase, first: Str, second: Str, year: Int = 2000) -> Work {
-  Work { author: Name { case, first, second }, year, parts: [] }
+  Work { author: Author(Name { case, first, second }), year }
 }
 
 test "references go word by word, without capitals, accents or punctuation, and then by year" {
@@ -23,6 +23,6 @@ test "references go word by word, without capitals, accents or punctuation, and 
 test "the other words are those that a name isn't filed under" {
   name = Name { case: :three_part, first: "Tigist", second: "Bekele", grandfather: "Wolde" }
   expect other_words(name) == ["Bekele", "Wolde"]
-  expect other_words(work(:family_last, "Nora", "Kamau").author) == ["Nora"]
-  expect other_words(work(:family_first, "Tanaka", "Hiroshi").author) == ["Hiroshi"]
+  expect other_words(work(:family_last, "Nora", "Kamau").author.name) == ["Nora"]
+  expect other_words(work(:family_first, "Tanaka", "Hiroshi").author.name) == ["Hiroshi"]
 }

@@ -102,5 +102,26 @@ pub fn Part.closing(self) -> Str {
 pub fn ending(parts: [Part]) -> Str { (parts.last()?.form else :full).ending }
 
 pub fn write(parts: [Part]) -> Text {
-  parts.map(part => "{part.opening()}{part.cited()}{part.closing()}").join("") + ending(parts)
+  claim if parts.size > 0 { result.starts_with(parts[0].opening() + parts[0].cited()) }
+
+  var text = ""
+  for at, part in parts {
+    invariant if at == 0 {
+      text == ""
+    } else {
+      text.starts_with(parts[0].opening() + parts[0].cited())
+    }
+
+    text.add(part.opening() + part.cited() + part.closing())
+  }
+
+  text + ending(parts)
+}
+
+// Whoever reads a citation can find its reference in the list, since both begin with the same word.
+pub proof fn begins_as_filed(parts: [Part], author: Name, form: Form) {
+  require parts.first() == Part { field: :author, fact: :name(author), form }
+  claim if parts[0].cited() returns _ and write(parts) returns text {
+    text.starts_with((if form == :in_text { "(" } else { "" }) + author.filed_under())
+  }
 }

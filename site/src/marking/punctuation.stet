@@ -75,6 +75,12 @@ fn settled(alignment: Alignment, moved: [Int], field: Int) -> Span? {
 
 // Whether a citation has neither of its round brackets. That's one mistake, and it's the author's.
 fn lacks_brackets(alignment: Alignment) -> Bool {
+  claim every spans: List<Span> {
+    if alignment.is_at(spans) and has_house_joint(alignment.typed, alignment.parts, spans, 0) {
+      not result
+    }
+  }
+
   author = alignment.parts.first() else return false
   start = alignment.spots[0]?.span.start else alignment.typed.words.size
   alignment.is_in_text()
@@ -136,6 +142,11 @@ pub fn mark(alignment: Alignment, moved: [Int], field: Int, has_house_words: Boo
   spot = alignment.spots[field] else return :unmarked
   parts = alignment.parts
   var wrote = alignment.typed.text(spot.span), expected = parts[field].cited()
+  if field == 0 and spot.choice != :unknown and lacks_brackets(alignment) {
+    opening = alignment.typed.words[spot.span.start].gap.trim()
+    return :wrong("{opening}{wrote} …{alignment.typed.tail}", "({expected} …)")
+  }
+
   var is_wrong = has_house_words and plain(wrote) != plain(expected)
 
   // A wrong joint is one mistake. It's the earlier field's if that isn't closed properly.
@@ -150,11 +161,6 @@ pub fn mark(alignment: Alignment, moved: [Int], field: Int, has_house_words: Boo
     is_wrong = true
     wrote.add("{it.typed}{it.after}")
     expected.add("{it.close}{it.open}{house_words(parts, field + 1).first() else ""}")
-  }
-
-  if field == 0 and lacks_brackets(alignment) and settled(alignment, moved, 0) is not none {
-    opening = if left is none { parts[0].opening() } else { "" }
-    return :wrong("{wrote} …{alignment.typed.tail}", "{opening}{expected} …{ending(parts)}")
   }
 
   if is_wrong { return :wrong(wrote, expected) }

@@ -2,8 +2,9 @@
 // same, though less of them matters.
 import random { Rng }
 import ../house/style { Kind, text_fields }
-import ./details { Details }
+import ./details { Details, are_spaced }
 import ./people { pick }
+import ./skills { SharedField }
 import ./source { Item, Line, Role, Source }
 
 // A sentence and the page that it's on, which a PDF reader counts as `pdf_page` of `pdf_pages`.
@@ -11,6 +12,8 @@ pub data Quote { sentence: Text, page: Int, pdf_page: Int, pdf_pages: Int }
 
 // Both pages are between the ends of one paper's range, where a source prints no other number.
 pub fn draw_quote(edit rng: Rng, kind: Kind, details: Details) -> Quote {
+  proved require are_spaced(details.page_starts) and not details.subject.sentences.is_empty()
+
   paper = if kind == :chapter { 1 } else { 0 }
   (first, last) = (details.page_starts[paper], details.page_starts[paper + 1] - 1)
   front_matter = rng.between(4, 9)
@@ -24,6 +27,15 @@ pub fn draw_quote(edit rng: Rng, kind: Kind, details: Details) -> Quote {
 }
 
 pub fn to_cite(source: Source, quote: Quote) -> Source {
+  proved require source.inside.is_empty()
+  claim result.kind == source.kind and result.form == :in_text and result.is_in_form()
+  claim result.prints(:wanted(:page)) and result.prints(:decoy(:pdf_counter))
+  claim if source.prints(:wanted(:editor)) { result.prints(:decoy(:book_editor)) }
+  claim if source.prints(:wanted(:pages)) { result.prints(:decoy(:page_range)) }
+
+  // The authors and the year are those of the reference.
+  claim every field: SharedField { result.fact_for(field) == source.fact_for(field) }
+
   counter = "{quote.pdf_page} of {quote.pdf_pages}"
   Source {
     kind: source.kind,

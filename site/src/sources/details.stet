@@ -41,9 +41,16 @@ pub spec fn Details.has_room(self) -> Bool {
     and 0 < @year < 10_000
 }
 
+// Each paper is long enough to quote from.
+pub spec fn are_spaced(starts: [Int]) -> Bool {
+  starts.size == 4
+    and every i in 1..4 { 0 < starts[i - 1] and starts[i - 1] + 14 <= starts[i] < 1000 }
+}
+
 pub fn draw(edit rng: Rng, author_case: NameCase) -> Details {
   claim never panics
   claim result.author.case == author_case and result.has_room()
+  claim are_spaced(result.page_starts) and not result.subject.sentences.is_empty()
 
   var crowd = Crowd()
   subject = pick(edit rng, stock.subjects)
@@ -89,7 +96,7 @@ fn anyone(edit rng: Rng, edit crowd: Crowd) -> Name {
 
 fn page_starts(edit rng: Rng) -> List<Int> {
   claim never panics
-  claim result.size == 4 and result.all(page => page > 0)
+  claim result.size == 4 and result.all(page => page > 0) and are_spaced(result)
 
   var starts = List<Int>(), page = rng.between(41, 160)
   for _ in 0..4 {

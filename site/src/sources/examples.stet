@@ -1,6 +1,6 @@
 // The guide's examples. None of their words are in the stock, so an example can't be mistaken for
 // the source that's on the desk.
-import ../house/filing_order { Work }
+import ../house/filing_order { Author, Work }
 import ../house/names { Name, NameKind }
 import ../house/style { Fact, Field, Form, Kind, text_fields }
 import ./source { Item, Line, Source }
@@ -41,8 +41,8 @@ pub fn example(kind: Kind, form: Form = :full) -> Source {
 pub fn example_list() -> List<Work> {
   almaz = example_name(:ethiopian)
   works: List<Work> = [(almaz, 1994), (Name { ..almaz, second: "Ayele" }, 2001)].map(
-    ((author, year)) => Work { author, year, parts: [] }
+    ((author, year)) => Work { author: Author(author), year }
   )
-  each_kind = NameKind.all.map(kind => Work { author: example_name(kind), year: 1999, parts: [] })
+  each_kind = NameKind.all.map(kind => Work { author: Author(example_name(kind)), year: 1999 })
   (works + each_kind).sorted_by(work => work.rank())
 }

@@ -6,7 +6,7 @@ import ./citing { draw_quote, to_cite }
 import ./details
 import ./layouts { lay_out }
 import ./people { pick, usual_case }
-import ./skills { Skill }
+import ./skills { SharedField, Skill }
 import ./source { Item, Line, Role, Source }
 import ./traps { traps_in }
 
@@ -16,6 +16,9 @@ pub fn invent(kind: Kind, skills: [Skill], seed: Int) -> Source {
   claim never panics
   claim terminates
   claim result.kind == kind and result.is_complete()
+  claim result.form == :full and result.inside.is_empty() and result.is_in_form()
+  claim result.author() is some(name)
+    and if skills.first() is some(:name(case)) { name.case == case }
   claim if skills.first() is some(skill) and skill.fits(kind) { skill.is_tested_by(result) }
   claim every skill in skills {
     if skill.fits(kind) and not needs_name(skill) { skill.is_tested_by(result) }
@@ -52,15 +55,37 @@ pub fn invent(kind: Kind, skills: [Skill], seed: Int) -> Source {
 
 // The source that `invent` gives, with a sentence to quote from it.
 pub fn invent_to_cite(kind: Kind, skills: [Skill], seed: Int) -> Source {
+  claim never panics
+  claim terminates
+  claim result.kind == kind and result.form == :in_text and result.is_in_form()
+  claim result.is_complete()
+  claim result.author() == invent(kind, skills, seed).author()
+  claim every skill: Skill {
+    if skill.task() == :citation
+        and skills.first() == skill.counterpart()
+        and skill.counterpart().fits(kind) {
+      skill.is_tested_by(result)
+    }
+  }
+
   // These are the draws that `invent` starts with, so the sentence suits its subject and its pages.
   var rng = random.new(seed)
   case = author_case(edit rng, skills)
   drawn = details.draw(edit rng, case)
-  to_cite(invent(kind, skills, seed), draw_quote(edit rng, kind, drawn))
+  source = invent(kind, skills, seed)
+  quoted = to_cite(source, draw_quote(edit rng, kind, drawn))
+  prove source.prints(:wanted(:author)) and source.prints(:wanted(:year))
+  prove quoted.prints(:wanted(:author)) and quoted.prints(:wanted(:year))
+  prove every field: SharedField {
+    if source.prints(:wanted(field)) { quoted.prints(:wanted(field)) }
+  }
+
+  prove if quoted.author() is some(name) { Skill.name_in_text(name.case).is_tested_by(quoted) }
+  quoted
 }
 
 proof fn cites_author(source: Source, case: NameCase) {
-  require source.prints(:wanted(:author))
+  require source.form == :full and source.prints(:wanted(:author))
   require every fact: Fact {
     if source.shows(Item { role: :wanted(:author), fact }) {
       fact is :name(name) and name.case == case

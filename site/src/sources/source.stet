@@ -79,12 +79,25 @@ pub fn Source.traps(self) -> List<Trap> {
   (traps_in(@kind) + text_traps).filter(trap => @prints(:decoy(trap)))
 }
 
+// Whether it has no distraction that's only the other form's.
+pub spec fn Source.is_in_form(self) -> Bool {
+  every trap: Trap {
+    if @prints(:decoy(trap)) {
+      if @form == :full {
+        not text_traps.has(trap)
+      } else {
+        text_traps.has(trap) or trap.is_shared()
+      }
+    }
+  }
+}
+
 // Whether the pages have every fact that a reference of this kind can't do without.
 pub fn Source.is_complete(self) -> Bool {
   @fields().all(field => field.is_optional() or @prints(:wanted(field)))
 }
 
-fn Source.fact_for(self, field: Field) -> Fact? {
+pub fn Source.fact_for(self, field: Field) -> Fact? {
   claim (result is not none) == @prints(:wanted(field))
   claim if result is some(fact) { @shows(Item { role: :wanted(field), fact }) }
 
@@ -92,9 +105,18 @@ fn Source.fact_for(self, field: Field) -> Fact? {
   line.item?.fact
 }
 
+pub fn Source.author(self) -> Name? {
+  claim if result is some(name) {
+    @reference().first() == Part { field: :author, fact: :name(name), form: @form }
+  }
+
+  some(:name(name)) = @fact_for(:author) else return none
+  name
+}
+
 // The parts of the right answer, in the house order and the source's form.
 pub fn Source.reference(self) -> List<Part> {
-  claim every part in result { part.form == @form }
+  claim every part in result { part.form == @form and @fact_for(part.field) == part.fact }
   claim every part in result { @shows(Item { role: :wanted(part.field), fact: part.fact }) }
   claim result.map(part => part.field) == @fields().filter(field => @prints(:wanted(field)))
 
