@@ -1,6 +1,6 @@
 import ../filing/lists
 import ../house/names { Name }
-import ../house/style { write }
+import ../house/style { Part, write }
 import ../marking/words { split }
 import ../samples
 import ../sources/skills { Strand }
@@ -278,4 +278,37 @@ test "with nothing to retest, each task comes with each kind of source" {
   }
 
   expect seen.size == 12 and drill.record.flawless == 12
+}
+
+// For each part and each distraction, some answers that get just that wrong.
+fn slips(source: Source) -> List<Text> {
+  (parts, house) = (source.reference(), write(source.reference()))
+  var answers = source.items().map(item => "{house} {item.fact.printed()}")
+  for at, part in parts {
+    rest = parts.filter(other => other != part)
+    answers.push(write(rest))
+    answers.push(house.replace_first(part.cited(), "*{part.cited()}*"))
+    for to in 0..=rest.size { answers.push(spaced(rest[..to] + [part] + rest[to..])) }
+
+    answers.push(write(parts[..at]).trim_suffix(source.form.ending) + "*" + write(parts[at..]))
+    :name(name) = part.fact else continue
+    answers.push(house.replace(part.cited(), "{name.second}, {name.first}"))
+    answers.push(house.replace(part.cited(), part.cited().replace(",", "")))
+  }
+
+  answers
+}
+
+fn spaced(parts: [Part]) -> Text { parts.map(part => part.cited()).join("; ") }
+
+test "every skill that a right answer counts for could have been missed in that task" {
+  set_time_limit(120s)
+  (task, kind) = (each(Task.reference, Task.citation), each(Kind.all))
+  for seed in 0..4 {
+    round = Round { kind, skills: [], seed, purpose: :fresh, task }
+    source = round.source()
+    at_stake = slips(source).flat_map(answer => outcome_of(source, mark(source, answer)).missed)
+    passed = Round { ..round, answer: write(source.reference()) }.outcome().passed
+    expect passed.sorted_by(it => it.label()) == Set.of(at_stake).keys().sorted_by(it => it.label())
+  }
 }

@@ -1,3 +1,4 @@
+import ../house/names { NameCase }
 import ../house/style { Kind, write }
 import ../marking/words { keys_of }
 import ../samples
@@ -46,4 +47,14 @@ test "the page is inside its range, and no page is any other number on the desk"
   range = invent(kind, skills, seed).reference().first_where(part => part.field == :pages)
   ends = keys_of(range?.cited() else "").filter_map(key => key.to_int())
   expect if kind is :chapter | :article { ends[0] < page < ends[1] } else { ends == [] }
+}
+
+test "a citation and its reference begin with the same word" (
+  kind: Kind,
+  case: NameCase,
+  seed: Int,
+) {
+  (full, quoted) =
+    (invent(kind, [Skill.name(case)], seed), invent_to_cite(kind, [Skill.name(case)], seed))
+  expect keys_of(write(quoted.reference()))[0] == keys_of(write(full.reference()))[0]
 }
