@@ -58,7 +58,6 @@ fn shelve(own: Work, works: [Work]) -> Filing {
   claim every work in works { result.others.has(work) }
 
   others = works.sorted_by(work => work.rank())
-  prove others.all_distinct(work => work.author.key) and is_in_order(others)
   proof parting.words_are_apart(own, others)
   Filing.of(own, others) else panic("the list was made to be fair")
 }

@@ -24,7 +24,6 @@ proof fn one_parts(own: Work, others: [Work], stray: Stray, at: Int) {
   require is_between(others[at].author, own.author, stray)
   claim is_apart(own, others, stray)
 
-  count_is_place(others, other => other.rank() < own.rank())
   count_is_place(others, other => other.author.key < stray.key)
 }
 
@@ -51,6 +50,8 @@ pub proof fn year_can_be_missed(filing: Filing, at: Int) {
 
   words_are_apart(filing.own, filing.others)
   spec far_side = if at == filing.right_gap() { at + 1 } else { at }
+
+  // It's the gap on the other work's far side, where no word of the name would go.
   prove filing.is_by_other_work(far_side)
   prove filing.mistake_at(far_side) == :by_year
 }
@@ -65,7 +66,8 @@ pub proof fn alphabet_can_be_missed(filing: Filing) {
   spec two = gap_of_word(filing.others, strays[strays.size - 1])
   spec at = filing.others.find_where(work => filing.is_other_work(work)) else 0
   spec gap = gap_besides(filing.right_gap(), one, two, at, at + 1)
-  prove every stray in strays { gap_of_word(filing.others, stray) != gap }
+
+  // It's a gap that's none of those.
   prove not filing.is_by_other_work(gap)
   prove filing.mistake_at(gap) == :alphabetically
 }

@@ -1,7 +1,7 @@
 // Invents a source that tests the skills that it's asked to.
 import random { Rng }
 import ../house/names { NameCase }
-import ../house/style { Fact, Kind }
+import ../house/style { Fact, Field, Kind }
 import ./citing { draw_quote, to_cite }
 import ./details
 import ./layouts { lay_out }
@@ -39,7 +39,11 @@ pub fn invent(kind: Kind, skills: [Skill], seed: Int) -> Source {
   if roles.has(:decoy(:first_edition_year)) { roles.push(:wanted(:edition)) }
 
   source = Source { kind, front: kept(full.front, roles), back: kept(full.back, roles) }
-  prove source.prints(:wanted(:author))
+  prove every field: Field {
+    if full.prints(:wanted(field)) and not field.is_optional() { source.prints(:wanted(field)) }
+  }
+
+  prove source.is_complete() and source.prints(:wanted(:author))
   prove every item: Item {
     if source.shows(item) { full.shows(item) }
   }
