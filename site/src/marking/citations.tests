@@ -92,6 +92,9 @@ test "the note on both brackets shows both, even after a distraction" {
   expect notes(:thesis, "Tigist Bekele, 2015, p. 63") == [note]
   expect notes(:book, "Dr Tigist Bekele and Kamau, 2015, p. 63")
     == ["Leave out the honorific|Dr|", note]
+  expect notes(:thesis, "2015, Tigist Bekele, p. 63.") == ["You put the year out of order||", note]
+  expect notes(:thesis, "[Tigist Bekele, 2015, p. 63]")
+    == ["Check the punctuation of the author|[Tigist Bekele …]|(Tigist Bekele …)"]
 }
 
 test "one bracket that's left off is the mistake of the field beside it" {

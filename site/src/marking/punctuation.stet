@@ -143,8 +143,8 @@ pub fn mark(alignment: Alignment, moved: [Int], field: Int, has_house_words: Boo
   parts = alignment.parts
   var wrote = alignment.typed.text(spot.span), expected = parts[field].cited()
   if field == 0 and spot.choice != :unknown and lacks_brackets(alignment) {
-    opening = alignment.typed.words[spot.span.start].gap.trim()
-    return :wrong("{opening}{wrote} …{alignment.typed.tail}", "({expected} …)")
+    opening = if spot.span.start == 0 { alignment.typed.words[0].gap } else { "" }
+    return :wrong("{opening}{wrote} …{alignment.typed.tail.trim_suffix(".")}", "({expected} …)")
   }
 
   var is_wrong = has_house_words and plain(wrote) != plain(expected)
