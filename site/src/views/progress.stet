@@ -92,7 +92,7 @@ view TroubleSpots(record: Record, on.practise: Skill) {
     data_table.column("strand", "Marked under", width: 130),
     data_table.column("missed", "Missed", width: 90, numeric: true),
     data_table.column("right", "Right", width: 80, numeric: true),
-    data_table.column("status", "Status", width: 170),
+    data_table.column("status", "Status", width: 185),
     data_table.actions_column("Practise", width: 110),
   ]
 

@@ -202,3 +202,17 @@ test "Practise brings the task that a skill belongs to" {
     expect tab.has_text(css(".task h2"), task) and tab.texts(css("#aims li")) == [skill]
   }
 }
+
+test "nor is the longest name, or anything beside it" {
+  set_time_limit(120s)
+  tab = open_at(round_of(:thesis, 4, skills: [:name_in_text(:three_part)], task: :citation))
+  hand_in(tab, right_answer(tab).replace("Hiwot ", ""))
+  tab.click("Progress")
+  for width in [1280, 800, 769, 721, 701, 340] {
+    tab.resize(width, 800)
+    expect tab.is_visible("Ethiopian names with a grandfather’s name, in the text")
+    for column in 1..=5 {
+      expect not tab.overflows_horizontally(css("tbody td:nth-child({column})"))
+    }
+  }
+}
