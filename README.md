@@ -1,6 +1,6 @@
 # Citations From Title Pages
 
-A referencing drill for students who write for an Ethiopian thesis repository. The page invents a book, a chapter, an article or a thesis, with distractions such as reprint dates, series editors and years in the Ethiopian calendar. You type its reference, and it's marked four ways, each apart from the others: **facts**, **names**, **order** and **punctuation**. Whatever you miss comes back on later sources until you get it right twice in a row.
+A referencing drill for students who write for an Ethiopian thesis repository. The page invents a book, a chapter, an article or a thesis, with distractions such as reprint dates, series editors and years in the Ethiopian calendar. You type its reference, and it's marked four ways, each apart from the others: **facts**, **names**, **order** and **punctuation**. Other tasks have you cite a source in the text, or file it in a list of references. Whatever you miss comes back on later sources until you get it right twice in a row.
 
 Read the two pages and the cataloguer's slip, type the reference, and press Enter. Point at a fact on the marked source, or tab to it, to see why it's there. *Correct it* lets you mend an answer while its notes update. The *House style* tab has the rules, and *Progress* lists what has caught you out. There's no server, and your progress stays in the browser.
 
@@ -50,7 +50,7 @@ The head of the queue decides. A citing or filing skill brings that task, and an
 
 ## The rules that it keeps
 
-The proofs are about the rules' functions, for calls that return. Inventing a source and marking an answer are proved to return, short of running out of memory or stack. Those about marking start from the answer's words, so splitting text into words, and setting aside capitals and accents, is only tested. So is what the page draws and saves. No rule relies on a check at run time.
+The proofs are about the rules' functions, for calls that return. Inventing a source and marking a reference or a citation are proved to return, short of running out of memory or stack. That a list can be invented to file any source in is only tested. Those about marking start from the answer's words, so splitting text into words, and setting aside capitals and accents, is only tested. So is what the page draws and saves. No rule relies on a check at run time. What's proved of marking a reference is proved of marking a citation too, apart from a family name's comma and initial.
 
 **Every required fact appears on the displayed source.** There's no answer key: the reference is read off the source's printed lines.
 - *Proved:* a source can be invented for any kind, skills and seed, and the stock never runs out. It prints all the facts that its kind needs, every part of the reference is one of its printed facts, and every name that it prints is among those for the slip.
@@ -73,26 +73,32 @@ The proofs are about the rules' functions, for calls that return. Inventing a so
 - *Tested:* that the same two are blamed when another fact has moved as well, and that the notes, the labels, *Progress* and the retests follow the blame.
 
 **Names follow the house rule for their stated kind, without guessing from spelling.** The same spellings turn up under different kinds.
-- *Proved:* the form in which a name is cited depends on its stated kind alone. An Ethiopian name is the person's own name and then the father's, in full. Any other is the family name, a comma and an initial. Where the words that are taken for the right person's name are rightly spelled, they cost a mistake under names just when they aren't in that form, leaving a family name's comma and full stop to punctuation.
+- *Proved:* the form in which a name is cited depends on its stated kind alone. An Ethiopian name is the person's own name and then the father's, in full. Any other is the family name, a comma and an initial, or in the text the family name alone. Where the words that are taken for the right person's name are rightly spelled, they cost a mistake under names just when they aren't in that form, leaving a family name's comma and full stop to punctuation.
 - *Tested:* which words are taken for the name, that another kind's form costs nothing else, and which advice is given.
 
 **The sources that follow retest what was missed.**
-- *Proved:* every missed skill joins the queue, and none leaves it without being got right. The very next source tests the first one that was missed, and each later source tests the head of the queue. A source that you ask for with *Practise* tests that skill instead. An answer is counted once, so correcting it or skipping a source doesn't change the record.
+- *Proved:* every missed skill joins the queue, and none leaves it without being got right. The very next source tests the first one that was missed, and each later source tests the head of the queue, in the task that the skill belongs to. With nothing waiting, the tasks take turns. A source that you ask for with *Practise* tests that skill instead. An answer is counted once, so correcting it or skipping a source doesn't change the record.
 - *Proved, over any run of answers:* a skill waits from when it's missed until it has been got right twice in a row. A miss starts the count again, and an answer that doesn't use the skill leaves the count alone. A field's or a name's skill is got right just when the answer was marked for it and made no such mistake. No distraction counts as passed over in an answer that has extra words from nowhere.
 - *Tested:* tracing a mistake to its skill, when else a distraction counts as passed over, that right answers empty the queue, and the figures on *Progress*.
 
 **A family name's punctuation is retested on a family name, and never clears without one.**
-- *Proved:* when this skill heads the queue or is practised, the source's reference has a family name. It has one when the skill is further back too, unless a kind of Ethiopian name is waiting. The skill is only got right by an answer that has one of the reference's family names in the house form, and no slip that was found in another.
+- *Proved:* when this skill heads the queue or is practised, the source's reference has a family name. A source that's for a reference has one when the skill is further back too, unless a kind of Ethiopian name is waiting. The skill is only got right by an answer that has one of the reference's family names in the house form, and no slip that was found in another.
 - *Tested:* which slips are the name's and which the field's, finding a slip that costs no mark, and that two right answers clear it.
 
 **A filing has exactly one right gap, and no other word of the author's name would go there.**
+- *Proved,* of any list that's invented: it has five references in order, none ties with another or with the source's, and just one gap keeps it in order. No other word of the name would go in that gap. Only that gap is marked right, and any other is one mistake, the first of the three that applies.
+- *Tested:* that the keys by which names and words are compared agree with the references as they're printed, that every year on the source gives the same gap, and the notes. Also that the stock has somebody to stand between the author and each other word of their name, for every author that can be invented.
 
 **A right citation begins with the word that its reference is filed under, and every fact in it is on the desk.**
+- *Proved:* a citation has the same authors and year as the source's reference, and a page, and each is one of the source's printed facts. Both the citation and the reference begin with the word that the author is filed under.
+- *Tested:* that those facts are on the screen, that the page is inside its range, and that it's no other number on the desk.
 
 **No task counts towards a skill that it gave no chance to miss.**
+- *Proved:* a task only counts skills that it marks. A filing counts just those that one of its wrong gaps would have missed. A reference or a citation only counts a skill if its source prints the field, the sort of name or the distraction that the skill is about.
+- *Tested:* that for each skill that a right reference or citation counts, some other answer would have missed it.
 
 **Starting over asks first. So do *Practise* and the buttons on *House style*, if an answer is half written.**
-- *Proved:* neither then happens without a yes in a dialog. That rests on Stet's experimental model of a page.
+- *Proved:* none of them then happens without a yes in a dialog. That rests on Stet's experimental model of a page.
 - *Tested:* what counts as half written, that progress outlasts a reload and is shared between tabs, and that a save that can't be read starts the drill afresh.
 
 ## Smaller rules
@@ -114,21 +120,29 @@ The proofs are about the rules' functions, for calls that return. Inventing a so
 - On a thesis that prints both calendars, "E.C." or "EC" after the right year is the Ethiopian calendar distraction, and "Sene" beside it is the month. Each is one mistake of fact, and the year stays right. Both together are one mistake, the calendar's, and the month then counts as neither passed over nor missed.
 - The Ethiopian year is one mistake with "E.C." or "EC" beside it, as it is alone.
 - *Progress* shows each skill's name whole.
+- In a citation, either number of the counter or of the range is that distraction, as in "p. 240" or "p. 60". The counter is always shown.
+- A citation's distractions from an author or the year include the honorific, the month and a neighbouring chapter's author, but not that chapter's title or pages. Words that would be extra are one wrong fact if they stand in a lacking fact's place, as in a reference.
+- One bracket that's left off is the mistake of the author or of the page, whichever it's beside. Other marks in place of both brackets are one mistake, as leaving them off is. The page's punctuation then doesn't count as right, and if the author is missing or isn't on the source, the brackets aren't marked.
+- A citation also retests any waiting skills that it shares with a reference. A filing has no *Correct it*, since its right gap has been shown.
+- Skipping with nothing waiting moves on to the next task. A task that's started from *House style* counts as any other does, and the turns go on from it.
 - An answer can be up to 600 characters long. A skipped source isn't counted, and its retests wait for the next.
 
 ## Limits
 
 - Initials "M. A." may be taken for a degree that the answer lacks. So may "B. A." for the candidate's earlier degree, since another spelling of something on the source isn't from nowhere.
 - Titles such as "Dr" and "Ato" are known from a list, in site/src/marking/written_names.stet. Any other, before a father's name alone, is taken for a wrong first name.
+- In a citation, a wrong year that starts with one of the name's initials, as "c. 1999" does after Claire Moreau, is taken for part of the name. A "P." after a family name is taken for a stray "p.".
+- A list's other references are books, articles and theses, with one author each.
 
 ## The code
 
 | In site/src | |
 |-|-|
-| house/ | The house style and the rule for names |
-| sources/ | Inventing a source, and reading its reference off it |
+| house/ | The house style, the rule for names and the order of a list |
+| sources/ | Inventing a source, and reading its reference or its citation off it |
+| filing/ | Inventing a list, and marking a gap in it |
 | marking/ | Aligning an answer with the fields, and marking it |
 | drill/ | The record, the queue of retests, and choosing the next source |
 | session.stet, app.stet, views/ | The saved state and the screens |
 
-It uses Stet's look, icons, tabs, dialog, tooltips and data_table. It leaves out diff_view, which compares two texts in order, while this has to match facts wherever they are and name them. It leaves out toasts too, since feedback has to stay on the screen.
+It uses Stet's look, icons, tabs, dialog, tooltips and data_table. It leaves out diff_view, which compares two texts in order, while this has to match facts wherever they are and name them. It leaves out toasts too, since feedback has to stay on the screen. It leaves out sortable, which moves a row that's already in a list, while a filing's own reference is hidden and the five others mustn't move, so the gaps are radio buttons.
