@@ -122,7 +122,7 @@ The proofs are about the rules' functions, for calls that return. Inventing a so
 - *Progress* shows each skill's name whole.
 - In a citation, either number of the counter or of the range is that distraction, as in "p. 240" or "p. 60". The counter is always shown.
 - A citation's distractions from an author or the year include the honorific, the month and a neighbouring chapter's author, but not that chapter's title or pages. Words that would be extra are one wrong fact if they stand in a lacking fact's place, as in a reference.
-- One bracket that's left off is the mistake of the author or of the page, whichever it's beside. Other marks in place of both brackets are one mistake, as leaving them off is. The page's punctuation then doesn't count as right, and if the author is missing or isn't on the source, the brackets aren't marked.
+- One bracket that's left off is the mistake of the author or of the page, whichever it's beside. Other marks in place of both brackets are one mistake, as leaving them off is. The page's punctuation then doesn't count as right, and if the author is missing, out of order or not on the source, the brackets aren't marked.
 - A citation also retests any waiting skills that it shares with a reference. A filing has no *Correct it*, since its right gap has been shown.
 - Skipping with nothing waiting moves on to the next task. A task that's started from *House style* counts as any other does, and the turns go on from it.
 - An answer can be up to 600 characters long. A skipped source isn't counted, and its retests wait for the next.
