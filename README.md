@@ -46,7 +46,17 @@ The desk also shows five other references, in order. You pick the gap where the 
 
 ## Which task comes next
 
-The head of the queue decides. A citing or filing skill brings that task, and any other brings a reference, even one that a citation marks too. *Practise* chooses likewise. With nothing waiting, the tasks take turns: reference, citation, filing. Each counts once on *Progress*. *House style* has a button that starts a citation and one that starts a filing.
+The head of the queue decides. A citing or filing skill brings that task, and any other brings a reference, even one that a citation marks too. *Practise* chooses likewise. With nothing waiting, the tasks take turns: reference, citation, filing. Each counts once on *Progress*, under "Tasks done". *House style* has a button that starts a citation and one that starts a filing.
+
+## Which kind of source comes next
+
+*Kind of source*, on the *Drill* tab, offers *All kinds*, *Books*, *Chapters*, *Articles* or *Theses*, before and after marking.
+
+- With *All kinds*, the four take turns, going on from the kind that's on the desk. While skills are waiting, it's the kind that can test the first of them and the most of the rest.
+- With a kind chosen, the drill brings that kind for every task, including those from *Practise* and *House style*. The five other references in a filing's list are still of any kind.
+- **A retest outranks the choice.** If the chosen kind can't test the skill at the head of the queue, or the one that you asked to practise, that source is the one that *All kinds* would bring, and a line under the skills says why. A thesis has no reprint date, for instance. The choice stays as it is. A skill that's further back doesn't overrule it, and waits for its turn at the head.
+- The choice takes effect from the next source, so it never asks first.
+- It's saved with your progress. A new student, an older save and *Start over* all give *All kinds*.
 
 ## The rules that it keeps
 
@@ -123,6 +133,7 @@ The proofs are about the rules' functions, for calls that return. Inventing a so
 - In a citation, either number of the counter or of the range is that distraction, as in "p. 240" or "p. 60". The counter is always shown.
 - A citation's distractions from an author or the year include the honorific, the month and a neighbouring chapter's author, but not that chapter's title or pages. Words that would be extra are one wrong fact if they stand in a lacking fact's place, as in a reference.
 - One bracket that's left off is the mistake of the author or of the page, whichever it's beside. Other marks in place of both brackets are one mistake, as leaving them off is. The page's punctuation then doesn't count as right, and if the author is missing, out of order or not on the source, the brackets aren't marked.
+- An opening bracket that's before the year and not the author, as in "Tigist Bekele (2015, p. 63)", is one mistake of punctuation, the author's, with or without a comma before it. The year's punctuation then counts as neither right nor missed. It's still the year's mistake if the author is missing, out of order or not on the source, and the year's too if the bracket isn't closed after the page.
 - A citation also retests any waiting skills that it shares with a reference. A filing has no *Correct it*, since its right gap has been shown.
 - Skipping with nothing waiting moves on to the next task. A task that's started from *House style* counts as any other does, and the turns go on from it.
 - An answer can be up to 600 characters long. A skipped source isn't counted, and its retests wait for the next.
