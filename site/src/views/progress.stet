@@ -55,7 +55,7 @@ pub view Progress(on.practise: Skill) {
         }
       </div>
       <dl class="stats">
-        <div><dt>"Sources cited"</dt><dd>"{@record.answered}"</dd></div>
+        <div><dt>"Tasks done"</dt><dd>"{@record.answered}"</dd></div>
         <div><dt>"Right first time"</dt><dd>"{@record.flawless}"</dd></div>
         <div><dt>"Right in a row"</dt><dd>"{@record.streak}"</dd></div>
         <div><dt>"Coming back"</dt><dd>"{@record.queue.size}"</dd></div>

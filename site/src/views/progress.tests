@@ -179,6 +179,8 @@ test "flawless answers bring a reference, a citation, a filing and a reference, 
 
   tab.click("Progress")
   expect stats(tab) == ["4", "4", "4", "0"]
+  expect tab.texts(css(".stats dt"))
+    == ["Tasks done", "Right first time", "Right in a row", "Coming back"]
 }
 
 test "Practise brings the task that a skill belongs to" {
