@@ -242,6 +242,18 @@ test "a citation's names, order and punctuation have their own skills" {
     == ["Punctuating the author, in the text"]
 }
 
+test "a late bracket brings back the author's punctuation, and doesn't count for the year's" {
+  (kind, answer) = each(
+    (Kind.thesis, "Tigist Bekele (2015, p. 63)"),
+    (Kind.book, "Tigist Bekele and Kamau (2015, p. 63)"),
+  )
+
+  expect citing_brings_back(kind, answer) == ["Punctuating the author, in the text"]
+  passed = labels(outcome_of(samples.quoted(kind), mark(samples.quoted(kind), answer)).passed)
+  expect not passed.has("Punctuating the year, in the text")
+  expect passed.has("Punctuating the page, in the text")
+}
+
 test "a citation's authors and year are found by the same skills as a reference's" {
   expect citing_brings_back(:book, "(Dr Tigist Bekele, 2018, p. 63)")
     == ["Finding the second author", "Passing over the reprint date", "Passing over the honorific"]

@@ -104,6 +104,59 @@ test "one bracket that's left off is the mistake of the field beside it" {
     == ["Check the punctuation of the page|63.|63)"]
 }
 
+test "a bracket that opens at the year is one mistake, the author's, and the year's isn't marked" (
+  kind: Kind,
+  seed: u32,
+) {
+  source = invented(kind, seed)
+  house = write(source.reference())
+  for (bracket, stop) in [(" (", ""), (" (", "."), (", (", "")] {
+    answer = house[1..].replace_first(", ", bracket) + stop
+    expect tally(source, answer) == [0, 0, 0, 1]
+    for row in mark(source, answer).rows {
+      expect row.fails(:punctuation) == (row.part.field == :author)
+      expect row.passes(:punctuation) == (row.part.field is :coauthor | :page)
+    }
+  }
+}
+
+test "the note on a late bracket shows both where it is and where it goes" {
+  heading = "Check the punctuation of the author"
+  note = "{heading}|Tigist Bekele (2015|(Tigist Bekele, 2015"
+  expect notes(:thesis, "Tigist Bekele (2015, p. 63)") == [note]
+  expect notes(:book, "Tigist Bekele and Kamau (2015, p. 63)")
+    == ["{heading}|Tigist Bekele and Kamau (2015|(Tigist Bekele and Kamau, 2015"]
+  expect notes(:thesis, "Tigist Bekele (2015)") == ["You left out the page||63", note]
+  expect notes(:thesis, "As Tigist Bekele (2015, p. 63) argues")
+    == ["Leave out the extra words|As|", "Leave out the extra words|argues|", note]
+}
+
+fn blamed_for_punctuation(kind: Kind, answer: Str) -> List<Text> {
+  rows = mark(samples.quoted(kind), answer).rows
+  rows.filter(row => row.fails(:punctuation)).map(row => Text(row.part.field.name))
+}
+
+test "a late bracket hides no other mistake" {
+  expect tally(samples.quoted(:thesis), "Bekele (2015, p. 63)") == [0, 1, 0, 1]
+  expect tally(samples.quoted(:thesis), "Tigist Bekele (2007, p. 63)") == [1, 0, 0, 1]
+  expect blamed_for_punctuation(:book, "Tigist Bekele & Kamau (2015, p. 63)")
+    == ["author", "coauthor"]
+  expect blamed_for_punctuation(:thesis, "Tigist Bekele (2015: 63)") == ["author", "page"]
+  for answer in [
+    "Tigist Bekele; (2015, p. 63)",
+    "Tigist Bekele (2015), p. 63",
+    "Tigist Bekele (2015, p. 63",
+  ] {
+    expect blamed_for_punctuation(:thesis, answer) == ["author", "year"]
+  }
+}
+
+test "a bracket before the year is the year's if it's a spare one, or the author can't be blamed" {
+  expect blamed_for_punctuation(:thesis, "(Tigist Bekele (2015, p. 63)") == ["year"]
+  expect blamed_for_punctuation(:book, "Kamau (2015, p. 63)") == ["year"]
+  expect blamed_for_punctuation(:book, "Smith and Kamau (2015, p. 63)") == ["year"]
+}
+
 test "a year that's put first is one mistake of order, and nothing is called missing" {
   expect notes(:chapter, "(2015, Tigist Bekele, p. 63)") == ["You put the year out of order||"]
 }

@@ -1,7 +1,7 @@
 // Marks punctuation, a joint at a time. The joint between two fields is only marked when they're
 // neighbours in the answer too, so a fact that's missing, moved or extra isn't punished twice.
 import text_search
-import ../house/style { Part, ending }
+import ../house/style { Part, ending, write }
 import ./alignment { Alignment }
 import ./house_copy { has_house_joint, is_copied }
 import ./words { Span, split }
@@ -81,11 +81,29 @@ fn lacks_brackets(alignment: Alignment) -> Bool {
     }
   }
 
+  lacks_first_bracket(alignment) and not alignment.typed.tail.contains(ending(alignment.parts))
+}
+
+fn lacks_first_bracket(alignment: Alignment) -> Bool {
   author = alignment.parts.first() else return false
   start = alignment.spots[0]?.span.start else alignment.typed.words.size
   alignment.is_in_text()
     and not plain(alignment.typed.between(0, start)).contains(plain(author.opening()))
-    and not alignment.typed.tail.contains(ending(alignment.parts))
+}
+
+// The position of the year, if a citation's brackets open there and not at the author, as in
+// "Kamau (2015, p. 63)". That's one mistake, and it's the author's.
+fn late_bracket(alignment: Alignment, moved: [Int]) -> Int? {
+  if not lacks_first_bracket(alignment) or settled(alignment, moved, 0) is none { return none }
+  at = try alignment.parts.find_where(part => part.field == :year)
+  if at == 0 { return none }
+  (name, year) = (try settled(alignment, moved, at - 1), try settled(alignment, moved, at))
+  typed = alignment.typed
+  end = alignment.spots[alignment.parts.size - 1]?.span.end else year.end
+  is_late = name.end == year.start
+    and typed.words[year.start].gap is " (" | ", ("
+    and typed.between(end, typed.words.size).contains(")")
+  if is_late { at } else { none }
 }
 
 fn joint(alignment: Alignment, moved: [Int], at: Int) -> Joint? {
@@ -110,13 +128,17 @@ fn joint(alignment: Alignment, moved: [Int], at: Int) -> Joint? {
   (before, after) = (words.get(from - 1)?.text else "", words.get(to)?.text else "")
   earlier = if is_first { "" } else { alignment.typed.text(Span { start: 0, end: from }) }
   typed = alignment.typed.between(from, to)
-  Joint { earlier, before, typed, after, close, open, also_right: other_joints(alignment, at) }
+  also_right = other_joints(alignment, moved, at)
+  Joint { earlier, before, typed, after, close, open, also_right }
 }
 
 // What may stand at a joint in place of the house's marks.
-fn other_joints(alignment: Alignment, at: Int) -> List<Text> {
+fn other_joints(alignment: Alignment, moved: [Int], at: Int) -> List<Text> {
   // A full stop after a citation belongs to the student's sentence.
   if at == alignment.parts.size and alignment.is_in_text() { return [").", ") ."] }
+
+  // The author pays for a late bracket. It doesn't open the year, so that isn't right either.
+  if late_bracket(alignment, moved) == at { return [" (", ", ("] }
 
   // A range that's taken with its "pp." needs no "p." as well.
   some(some(spot)) = alignment.spots.get(at) else return []
@@ -142,8 +164,15 @@ pub fn mark(alignment: Alignment, moved: [Int], field: Int, has_house_words: Boo
   spot = alignment.spots[field] else return :unmarked
   parts = alignment.parts
   var wrote = alignment.typed.text(spot.span), expected = parts[field].cited()
+  opening = if spot.span.start == 0 { alignment.typed.words[0].gap } else { "" }
+  if field == 0
+      and late_bracket(alignment, moved) is some(at)
+      and alignment.spots[at] is some(year) {
+    to_year = alignment.typed.text(spot.span.through(year.span))
+    return :wrong("{opening}{to_year}", write(parts[..at + 1]).trim_suffix(")"))
+  }
+
   if field == 0 and spot.choice != :unknown and lacks_brackets(alignment) {
-    opening = if spot.span.start == 0 { alignment.typed.words[0].gap } else { "" }
     return :wrong("{opening}{wrote} …{alignment.typed.tail.trim_suffix(".")}", "({expected} …)")
   }
 
@@ -188,7 +217,7 @@ pub fn mark_family_name(
   if lacks_family_marks(name, words) { :excused } else { :untried }
 }
 
-// Whichever field is blamed for a wrong joint, one of them is.
+// Whichever field is blamed for a wrong joint, one of them is. A late bracket is the author's.
 pub proof fn wrong_joint_is_blamed(
   alignment: Alignment,
   moved: [Int],
