@@ -116,8 +116,16 @@ const first_round = Round {
   purpose: :fresh,
 }
 
-pub data Drill { round: Round = first_round, record: Record = Record {} }
+// `chosen` is the kind of source that the student has asked for, or none for all kinds.
+pub data Drill { round: Round = first_round, record: Record = Record {}, chosen: Kind? = none }
 pub Drill is Json
+
+pub fn Drill.choose(edit self, kind: Kind?) {
+  // A choice changes neither the source on the desk, nor its answer, nor the student's progress.
+  claim identical(@round, old @round) and identical(@record, old @record) and @chosen == kind
+
+  @chosen = kind
+}
 
 pub fn Drill.write(edit self, answer: Str) {
   claim identical(@record, old @record) and @round.stage == old @round.stage
@@ -215,14 +223,17 @@ fn Drill.start(edit self, task: Task, skills: [Skill], purpose: Purpose, seed: I
   claim identical(@record, old @record) and @round.task == task
   claim if skills.first() is some(skill) and skill.task() == task { @round.first_aim() == skill }
 
-  @round = Round {
-    kind: best_kind(counterparts(skills), @round.kind),
-    skills,
-    seed,
-    purpose,
-    task,
-    gap: none,
-  }
+  @round = Round { kind: @next_kind(counterparts(skills)), skills, seed, purpose, task, gap: none }
+}
+
+// A retest outranks the student's choice. Otherwise a missed reprint date would never come back to
+// someone who has chosen theses.
+fn Drill.next_kind(self, skills: [Skill]) -> Kind {
+  proved require every skill in skills { skill.task() == :reference }
+  claim if skills.first() is some(skill) { skill.fits(result) }
+
+  if @chosen is some(kind) and (skills.is_empty() or skills[0].fits(kind)) { return kind }
+  best_kind(skills, @round.kind)
 }
 
 // Of the kinds that fit the first skill, this is the one that fits the most. Ties go to whichever

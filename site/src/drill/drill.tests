@@ -312,3 +312,114 @@ test "every skill that a right answer counts for could have been missed in that 
     expect passed.sorted_by(it => it.label()) == Set.of(at_stake).keys().sorted_by(it => it.label())
   }
 }
+
+fn Drill.on_desk(self) -> Text { "{@round.task.name} {@round.kind.name}" }
+
+// The list was taken from the release before there was a choice.
+test "with all kinds, the drill brings the sources that it always did" {
+  var drill = Drill {}, brought = List<Text>()
+  for seed in 0..16 {
+    if seed == 2 {
+      drill.answer_sample(:book, samples.book.replace("2015", "2018").replace("u, N.", "u N"))
+    }
+
+    if seed == 6 { drill.cite_sample(:chapter, "(Bekele, 2015, pp. 60–84)") }
+    drill.choose(:thesis)
+    drill.answer_rightly()
+    drill.choose(none)
+    match seed {
+      11 => drill.practise(:find(:degree), seed)
+      13 => drill.try_task(:filing, seed)
+      else => drill.move_on(seed)
+    }
+
+    brought.push("{drill.on_desk()} {drill.round.source().reference()[0].cited()}")
+  }
+
+  expect brought == [
+    "citation chapter Wolde", "filing article Kamau, H.", "reference book Gabriel, L.",
+    "reference chapter Nakamura, Y.", "citation article Zewditu Bekele",
+    "filing thesis Tigist Haile", "citation chapter Worknesh Ayana",
+    "citation article Worknesh Wolde", "filing thesis Lindqvist, O.",
+    "reference book Selamawit Tesfaye", "citation chapter Helen Benjamin",
+    "reference thesis Hiwot Assefa", "citation book Bekele", "filing chapter Birtukan Mekonnen",
+    "reference article Isaac, N.", "citation thesis Martha Benjamin",
+  ]
+}
+
+test "a chosen kind comes in every task, and a filing's list still has other kinds" {
+  kind = each(Kind.all)
+  var drill = Drill {}, listed = Set<Text>()
+  drill.choose(kind)
+  for seed in 1..=12 {
+    drill.answer_rightly()
+    drill.move_on(seed)
+    expect drill.round.task == [Task.reference, Task.citation, Task.filing][seed % 3]
+    expect drill.round.source().kind == kind
+    if drill.round.task != :filing { continue }
+    for work in drill.round.filing().others { listed.add(work.parts.last()?.field.name else "") }
+  }
+
+  expect listed.keys().sorted() == ["pages", "publisher", "university"]
+}
+
+test "with theses chosen, a name that's turned round is retested on two theses" (seeds: [Int; 2]) {
+  var drill = Drill {}
+  drill.choose(:thesis)
+  drill.answer_sample(:thesis, samples.thesis.replace("Tigist Bekele", "Bekele, T."))
+  expect drill.record.score(:names) == (0, 1)
+  for passes, seed in seeds {
+    expect drill.waiting() == [("Ethiopian names with a grandfather’s name", passes)]
+    drill.move_on(seed)
+    expect drill.on_desk() == "reference thesis"
+    expect drill.round.source().author()?.grandfather is not none
+    drill.answer_rightly()
+  }
+
+  expect drill.waiting() == []
+}
+
+test "a retest that a thesis can't give outranks the choice, but only from the head of the queue" (
+  seed: Int,
+) {
+  var drill = Drill {}, brought = List<Text>()
+  drill.choose(:thesis)
+  drill.record.add(Outcome {
+    missed: [:order(:year), :avoid(:printing_town)],
+    passed: [],
+    is_flawless: false,
+  })
+
+  for _ in 0..4 {
+    drill.move_on(seed)
+    brought.push(drill.on_desk())
+    drill.answer_rightly()
+  }
+
+  expect brought == ["reference thesis", "reference book", "reference book", "citation thesis"]
+}
+
+test "practice is on the chosen kind just when a source of that kind can test the skill" (
+  skill: Skill,
+  seed: Int,
+) {
+  for kind in Kind.all {
+    var drill = Drill { chosen: kind }
+    drill.practise(skill, seed)
+    expect drill.round.aims() == [skill] and drill.chosen == kind
+    expect (drill.round.kind == kind) == (Round { ..drill.round, kind }.aims() == [skill])
+  }
+}
+
+test "whichever kind is chosen, right answers empty any queue" (kind: Kind, owed: List<Skill>) {
+  var drill = Drill { chosen: kind }
+  drill.record.add(Outcome { missed: Set.of(owed).keys(), passed: [], is_flawless: false })
+  for seed in 0..2 * owed.size {
+    head = drill.record.queue.first()?.skill else break
+    drill.move_on(seed)
+    expect drill.round.aims()[0] == head
+    drill.answer_rightly()
+  }
+
+  expect drill.record.queue == []
+}
