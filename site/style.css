@@ -76,13 +76,22 @@ main > [role="tabpanel"] { margin: 0; padding: 0 }
 .drill {
   display: grid;
   grid-template-columns: minmax(0, 1.22fr) minmax(0, 1fr);
-  grid-template-rows: auto auto auto 1fr;
+  grid-template-rows: auto auto auto auto 1fr;
   align-items: start;
   column-gap: 1.8rem;
   padding-bottom: 1rem;
 
   > * { grid-column: 2; margin-bottom: 1rem }
   > .desk { grid-area: 1 / 1 / -1 }
+}
+
+.kind-choice {
+  display: flex;
+  align-items: center;
+  gap: 0.6rem;
+  color: var(--muted-foreground);
+
+  select { width: auto }
 }
 
 .task {

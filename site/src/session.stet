@@ -2,6 +2,7 @@
 import storage
 import ./drill/drill { Drill }
 import ./filing/filing { Filing, Gap }
+import ./house/style { Kind }
 import ./marking/marking { Marking }
 import ./sources/skills { Skill, Task }
 
@@ -9,6 +10,7 @@ live saved = storage.slot("drill", Drill {})
 
 pub live round = @saved.value.round
 pub live record = @saved.value.record
+pub live chosen = @saved.value.chosen
 pub live source = @round.source()
 
 // This is none while the answer is still being written, and for a filing.
@@ -29,6 +31,8 @@ pub fn pick(gap: Gap) { @saved.change(drill => drill.pick(gap)) }
 pub fn hand_in() { @saved.change(drill => drill.hand_in()) }
 
 pub fn reopen() { @saved.change(drill => drill.reopen()) }
+
+pub fn choose(kind: Kind?) { @saved.change(drill => drill.choose(kind)) }
 
 pub fn move_on() {
   seed = new_seed()

@@ -36,11 +36,11 @@ pub table Form | noun: Str   | ending: Str {
 // A source may not have these. If it prints one, the reference needs it.
 pub fn Field.is_optional(self) -> Bool { self is :coauthor | :subtitle | :edition }
 
-pub table Kind | label: Str {
-  book         | "Book"
-  chapter      | "Chapter"
-  article      | "Article"
-  thesis       | "Thesis"
+pub table Kind | label: Str | plural: Str {
+  book         | "Book"     | "Books"
+  chapter      | "Chapter"  | "Chapters"
+  article      | "Article"  | "Articles"
+  thesis       | "Thesis"   | "Theses"
 }
 
 pub Kind is Json

@@ -1,4 +1,5 @@
 // The source on one side, and on the other either the answer or how it was marked.
+import ../house/style { Kind }
 import ../marking/corrections { corrections }
 import ../session
 import ./answer { AnswerForm }
@@ -14,6 +15,7 @@ var shows_example = true
 
 pub view DrillScreen() {
   <div class="drill">
+    <KindChoice/>
     if session.round.is_open() { <Task/> }
     <Desk source={session.source} marking={session.marking}/>
     if session.list is some(filing) {
@@ -37,6 +39,18 @@ pub view DrillScreen() {
       }
     }
   </div>
+}
+
+view KindChoice() {
+  <label class="kind-choice">
+    "Kind of source"
+    <select value={session.chosen} on.change={session.choose(value)}>
+      <option value="">"All kinds"</option>
+      for kind in Kind.all {
+        <option value={kind.name}>{kind.plural}</option>
+      }
+    </select>
+  </label>
 }
 
 view Task() {
