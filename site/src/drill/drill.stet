@@ -250,6 +250,11 @@ fn best_kind(skills: [Skill], last: Kind) -> Kind {
   best else panic("every skill fits some kind")
 }
 
+// Whether a source of this kind couldn't test the first skill that this one was chosen for.
+pub fn Round.rules_out(self, kind: Kind) -> Bool {
+  @purpose != :fresh and @skills.first() is some(skill) and not skill.counterpart().fits(kind)
+}
+
 // The skills that this source was chosen for, leaving out any that it had no room for.
 pub fn Round.aims(self) -> List<Skill> {
   if @purpose == :fresh { return [] }

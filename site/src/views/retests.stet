@@ -21,6 +21,11 @@ pub view Aims() {
         }
       </h3>
       <Skills skills={@aims}/>
+      if session.chosen is some(kind) and session.round.rules_out(kind) {
+        <small class="muted">
+          "{kind.plural} can’t test “{@aims[0].label()}”, so this source is of another kind."
+        </small>
+      }
     </div>
   }
 }

@@ -81,3 +81,28 @@ test "a date that mixes the calendars is one note, which leaves the year right" 
   expect tab.texts(css(".leaf [data-highlight=taken]")) == ["2005"]
   expect tab.texts(css("#waiting li")) == ["Passing over the Ethiopian calendar year"]
 }
+
+test "a retest that the chosen kind can't give says so, and that kind comes once it's cleared" {
+  tab = open_tab("/")
+  tab.type("Kind of source", "Theses")
+  hand_in(tab, first_answer.replace("2012", "2014"))
+  for _ in 0..2 {
+    tab.click("Next source")
+    expect tab.has_text(css(".spread"), "Reprinted") and tab.value("Kind of source") == "thesis"
+    expect tab.texts(css("#aims small"))
+      == ["Theses can’t test “Passing over the reprint date”, so this source is of another kind."]
+    hand_in(tab, right_answer(tab))
+  }
+
+  tab.click("Next source")
+  expect tab.is_visible("Cite this thesis in the text")
+}
+
+test "nothing is said of a kind that could test the skill, even before that kind has come" {
+  tab = open_tab("/")
+  hand_in(tab, first_answer.replace("Meron Desta", "Desta, M."))
+  tab.click("Next source")
+  tab.type("Kind of source", "Theses")
+  expect tab.is_visible("Write the reference for this chapter")
+  expect tab.texts(css("#aims li")) == ["Ethiopian names"] and tab.count(css("#aims small")) == 0
+}
