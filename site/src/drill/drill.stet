@@ -37,6 +37,7 @@ pub fn Round.source(self) -> Source {
   claim never panics
   claim terminates
   claim result.is_in_form() and (result.form == :in_text) == (@task == :citation)
+  claim result.kind == @kind
   claim if @first_aim() is some(skill) {
     if @task == :filing {
       if skill is :name_in_filing(case) { result.author()?.case == case }
@@ -194,6 +195,7 @@ pub fn Drill.move_on(edit self, seed: Int) {
   }
 
   claim if @record.queue.is_empty() { @round.task == (old @round).task.next() }
+  claim @keeps_to_choice(old self, @record.queue.first()?.skill)
 
   task = @record.queue.first()?.skill.task() else @round.task.next()
   owed = @record.queue.map(retest => retest.skill).filter(skill => skill.is_marked_in(task))
@@ -206,6 +208,7 @@ pub fn Drill.practise(edit self, skill: Skill, seed: Int) {
   claim identical(@record, old @record) and @round.task == skill.task()
   claim @round.task == :filing or @round.tests(skill)
   claim if @round.task == :filing and @round.filing() returns filing { can_miss(filing, skill) }
+  claim @keeps_to_choice(old self, skill)
 
   @start(skill.task(), [skill], :practice, seed)
 }
@@ -215,13 +218,26 @@ pub fn Drill.try_task(edit self, task: Task, seed: Int) {
   claim never panics
   claim terminates
   claim identical(@record, old @record) and @round.task == task
+  claim @keeps_to_choice(old self, none)
 
   @start(task, [], :practice, seed)
+}
+
+// Whether the new source is of the chosen kind, if that can test the skill that's due, and the
+// choice still stands. With no choice and nothing due, the kinds take turns.
+spec fn Drill.keeps_to_choice(self, before: Drill, due: Skill?) -> Bool {
+  @chosen == before.chosen and match (@chosen, due) {
+    (some(kind), some(skill)) => (@round.kind == kind) == skill.counterpart().fits(kind)
+    (some(kind), none) => @round.kind == kind
+    (none, some(_)) => true
+    (none, none) => Int(@round.kind) == (Int(before.round.kind) + 1) % 4
+  }
 }
 
 fn Drill.start(edit self, task: Task, skills: [Skill], purpose: Purpose, seed: Int) {
   claim identical(@record, old @record) and @round.task == task
   claim if skills.first() is some(skill) and skill.task() == task { @round.first_aim() == skill }
+  claim @keeps_to_choice(old self, skills.first())
 
   @round = Round { kind: @next_kind(counterparts(skills)), skills, seed, purpose, task, gap: none }
 }
@@ -241,6 +257,7 @@ fn Drill.next_kind(self, skills: [Skill]) -> Kind {
 fn best_kind(skills: [Skill], last: Kind) -> Kind {
   proved require every skill in skills { skill.task() == :reference }
   claim if skills.first() is some(skill) { skill.fits(result) }
+  claim if skills.is_empty() { Int(result) == (Int(last) + 1) % 4 }
 
   fitting = Kind.all.filter(kind => skills.is_empty() or skills[0].fits(kind))
   best = fitting.min_by(kind => {

@@ -94,6 +94,18 @@ fn lacks_first_bracket(alignment: Alignment) -> Bool {
 // The position of the year, if a citation's brackets open there and not at the author, as in
 // "Kamau (2015, p. 63)". That's one mistake, and it's the author's.
 fn late_bracket(alignment: Alignment, moved: [Int]) -> Int? {
+  claim if result is some(at) {
+    0 < at < alignment.parts.size
+      and alignment.spots[at] is not none
+      and settled(alignment, moved, 0) is not none
+  }
+
+  claim every spans: List<Span> {
+    if alignment.is_at(spans) and has_house_joint(alignment.typed, alignment.parts, spans, 0) {
+      result is none
+    }
+  }
+
   if not lacks_first_bracket(alignment) or settled(alignment, moved, 0) is none { return none }
   at = try alignment.parts.find_where(part => part.field == :year)
   if at == 0 { return none }
@@ -151,6 +163,9 @@ fn other_joints(alignment: Alignment, moved: [Int], at: Int) -> List<Text> {
 pub fn mark(alignment: Alignment, moved: [Int], field: Int, has_house_words: Bool) -> Punctuation {
   proved require 0 <= field < alignment.parts.size
   claim if moved.has(field) { result == :unmarked }
+
+  // A bracket that's let off before the year is always charged to the author.
+  claim if field == 0 and late_bracket(alignment, moved) is not none { result is :wrong(_, _) }
   claim every spans: List<Span> {
     if alignment.is_at(spans)
         and is_copied(alignment.typed, alignment.parts[field], spans[field])
