@@ -171,3 +171,12 @@ test "a right citation is told which of its own distractions it passed over" {
       "book’s editor",
     ]
 }
+
+test "a citation whose bracket opens at the year has one note, and one skill comes back" {
+  tab = open_citation()
+  hand_in(tab, "Zewditu Bekele (2011, p. 129)")
+  expect marks(tab) == ["Right", "Right", "Right", "1 mistake"]
+  expect tab.texts(css(".corrections del")) == ["Zewditu Bekele (2011"]
+  expect tab.texts(css(".corrections ins")) == ["(Zewditu Bekele, 2011"]
+  expect tab.texts(css("#waiting li")) == ["Punctuating the author, in the text"]
+}
