@@ -2,7 +2,7 @@
 
 A referencing drill for students who write for an Ethiopian thesis repository. The page invents a book, a chapter, an article or a thesis, with distractions such as reprint dates, series editors and years in the Ethiopian calendar. You type its reference, and it's marked four ways, each apart from the others: **facts**, **names**, **order** and **punctuation**. Other tasks have you cite a source in the text, or file it in a list of references. Whatever you miss comes back on later sources until you get it right twice in a row.
 
-Read the two pages and the cataloguer's slip, type the reference, and press Enter. Point at a fact on the marked source, or tab to it, to see why it's there. *Correct it* lets you mend an answer while its notes update. The *House style* tab has the rules, and *Progress* lists what has caught you out. There's no server, and your progress stays in the browser.
+Read the two pages and the cataloguer's slip, type the reference, and press Enter. Point at a fact on the marked source, or tab to it, to see why it's there. *Correct it* lets you mend an answer while its notes update. *Kind of source* keeps the drill to one kind, such as theses. The *House style* tab has the rules, and *Progress* lists what has caught you out. There's no server, and your progress stays in the browser.
 
     stet run --watch    # serves it at http://127.0.0.1:8080 (needs Node 22.15 or later)
     stet test           # runs the tests
@@ -56,7 +56,7 @@ The head of the queue decides. A citing or filing skill brings that task, and an
 - With a kind chosen, the drill brings that kind for every task, including those from *Practise* and *House style*. The five other references in a filing's list are still of any kind.
 - **A retest outranks the choice.** If the chosen kind can't test the skill at the head of the queue, or the one that you asked to practise, that source is the one that *All kinds* would bring, and a line under the skills says why. A thesis has no reprint date, for instance. The choice stays as it is. A skill that's further back doesn't overrule it, and waits for its turn at the head.
 - The choice takes effect from the next source, so it never asks first.
-- It's saved with your progress. A new student, an older save and *Start over* all give *All kinds*.
+- It's saved with your progress. A new student, an older save and *Start over* all give *All kinds*. *Start over* is still only offered once a task has been done, since a choice mustn't change *Progress*.
 
 ## The rules that it keeps
 
@@ -76,7 +76,7 @@ The proofs are about the rules' functions, for calls that return. Inventing a so
 **A right fact in the wrong place is one ordering mistake, and is never also called missing.**
 - *Proved:* if a fact's words are together anywhere in the answer, it's never marked missing or wrong. That includes another accepted spelling, such as "M.A.", and a person's two names in full, either way round, as in "Nora Kamau" for "Kamau, N.". A name in any other form is never called missing if one word of it is rightly spelled, and that person is only marked wrong if the answer also has a misspelling of it, which includes another word for one of an Ethiopian's names. Any words of it that aren't taken for the name would still be extra words, and which are taken is only tested. A fact that's out of order isn't also marked missing, or blamed for punctuation.
 - *Proved, of the facts that were found:* if they're in order there's no ordering mistake, and if moving one would put them in order there's exactly one. That one is the fact that moved, if it passed two others or more, and otherwise it's one of the two neighbours, and neither of those counts as right. However many have moved, the rest are in order, and blaming fewer wouldn't do.
-- *Tested:* where in the answer a fact is found, and which copy is taken if it's there twice; what counts as a misspelling; recognising a miscopy or a distraction, and where it ends; which of two neighbours is blamed, and that the other gets no credit when a third fact has moved too; and the marking of wrong punctuation, apart from one step that's proved: wrong marks between two facts that are side by side and in place are blamed on one of them.
+- *Tested:* where in the answer a fact is found, and which copy is taken if it's there twice; what counts as a misspelling; recognising a miscopy or a distraction, and where it ends; which of two neighbours is blamed, and that the other gets no credit when a third fact has moved too; and the marking of wrong punctuation, apart from one step that's proved: wrong marks between two facts that are side by side and in place are blamed on one of them, unless they're taken for a citation's late opening bracket, which is blamed on the author. Recognising that bracket, and that the year then gets no credit, are only tested.
 
 **When two facts change places around a third, and nothing else has moved, those two are blamed and retested, and no other.**
 - *Proved:* if that's the order of the facts that were found, those two are marked out of order and no other is, whichever facts are wrong or left out.
@@ -90,6 +90,14 @@ The proofs are about the rules' functions, for calls that return. Inventing a so
 - *Proved:* every missed skill joins the queue, and none leaves it without being got right. The very next source tests the first one that was missed, and each later source tests the head of the queue, in the task that the skill belongs to. With nothing waiting, the tasks take turns. A source that you ask for with *Practise* tests that skill instead. An answer is counted once, so correcting it or skipping a source doesn't change the record.
 - *Proved, over any run of answers:* a skill waits from when it's missed until it has been got right twice in a row. A miss starts the count again, and an answer that doesn't use the skill leaves the count alone. A field's or a name's skill is got right just when the answer was marked for it and made no such mistake. No distraction counts as passed over in an answer that has extra words from nowhere.
 - *Tested:* tracing a mistake to its skill, when else a distraction counts as passed over, that right answers empty the queue, and the figures on *Progress*.
+
+**Making a choice of kind never changes the source on the desk, a half-written answer, or anything on *Progress*.**
+- *Proved:* choosing leaves the source, its answer or picked gap, and the whole record as they were.
+- *Tested:* that the screens then show the same, and that the choice outlasts a reload, is shared between tabs, and is *All kinds* for an older save and after *Start over*.
+
+**The drill brings the chosen kind unless a retest needs another. With *All kinds*, it brings the sources that it did before there was a choice.**
+- *Proved:* the next source is of the chosen kind if no skill is due, and otherwise just when that kind fits the skill. Bringing a source leaves the choice as it was. What's proved above of retests holds whichever kind is chosen. With *All kinds* and nothing waiting, the kind is the one after the desk's.
+- *Tested:* that a kind is only passed over when its source wouldn't have tested the skill, which kind comes instead, and the line that says why. Also that, with *All kinds*, a run of answers and retests brings the same sources as in the release before the choice.
 
 **A family name's punctuation is retested on a family name, and never clears without one.**
 - *Proved:* when this skill heads the queue or is practised, the source's reference has a family name. A source that's for a reference has one when the skill is further back too, unless a kind of Ethiopian name is waiting. The skill is only got right by an answer that has one of the reference's family names in the house form, and no slip that was found in another.
@@ -133,7 +141,7 @@ The proofs are about the rules' functions, for calls that return. Inventing a so
 - In a citation, either number of the counter or of the range is that distraction, as in "p. 240" or "p. 60". The counter is always shown.
 - A citation's distractions from an author or the year include the honorific, the month and a neighbouring chapter's author, but not that chapter's title or pages. Words that would be extra are one wrong fact if they stand in a lacking fact's place, as in a reference.
 - One bracket that's left off is the mistake of the author or of the page, whichever it's beside. Other marks in place of both brackets are one mistake, as leaving them off is. The page's punctuation then doesn't count as right, and if the author is missing, out of order or not on the source, the brackets aren't marked.
-- An opening bracket that's before the year and not the author, as in "Tigist Bekele (2015, p. 63)", is one mistake of punctuation, the author's, with or without a comma before it. The year's punctuation then counts as neither right nor missed. It's still the year's mistake if the author is missing, out of order or not on the source, and the year's too if the bracket isn't closed after the page.
+- An opening bracket that's before the year and not the author, as in "Tigist Bekele (2015, p. 63)", is one mistake of punctuation, the author's, with or without a comma before it. The year's punctuation then counts as neither right nor missed. If the bracket isn't closed after the page, or has any other marks with it, the year has a mistake too. If the first of two authors is missing, out of order or not on the source, the mistake is the year's alone.
 - A citation also retests any waiting skills that it shares with a reference. A filing has no *Correct it*, since its right gap has been shown.
 - Skipping with nothing waiting moves on to the next task. A task that's started from *House style* counts as any other does, and the turns go on from it.
 - An answer can be up to 600 characters long. A skipped source isn't counted, and its retests wait for the next.
@@ -156,4 +164,4 @@ The proofs are about the rules' functions, for calls that return. Inventing a so
 | drill/ | The record, the queue of retests, and choosing the next source |
 | session.stet, app.stet, views/ | The saved state and the screens |
 
-It uses Stet's look, icons, tabs, dialog, tooltips and data_table. It leaves out diff_view, which compares two texts in order, while this has to match facts wherever they are and name them. It leaves out toasts too, since feedback has to stay on the screen. It leaves out sortable, which moves a row that's already in a list, while a filing's own reference is hidden and the five others mustn't move, so the gaps are radio buttons.
+It uses Stet's look, icons, tabs, dialog, tooltips and data_table. It leaves out diff_view, which compares two texts in order, while this has to match facts wherever they are and name them. It leaves out toasts too, since feedback has to stay on the screen. It leaves out sortable, which moves a row that's already in a list, while a filing's own reference is hidden and the five others mustn't move, so the gaps are radio buttons. It leaves out menus and combobox, since the kinds of source are five plain words, for which the browser's own select does.
