@@ -76,7 +76,7 @@ test "a wrong gap is one mistake, whose note shows the right gap" {
   expect tab.texts(css("#aims li")) == [skill] and tab.is_disabled("Mark it")
   tab.click(css("#answer"))
   tab.click("Skip this one")
-  expect tab.count(css(":checked")) == 0 and tab.is_focused(css("#answer"))
+  expect tab.count(css("input:checked")) == 0 and tab.is_focused(css("#answer"))
 }
 
 test "a filing can be started, picked and handed in by the keyboard" {
