@@ -60,7 +60,13 @@ The head of the queue decides. A citing or filing skill brings that task, and an
 
 ## The rules that it keeps
 
-The proofs are about the rules' functions, for calls that return. Inventing a source and marking a reference or a citation are proved to return, short of running out of memory or stack. That a list can be invented to file any source in is only tested. Those about marking start from the answer's words, so splitting text into words, and setting aside capitals and accents, is only tested. So is what the page draws and saves. No rule relies on a check at run time. What's proved of marking a reference is proved of marking a citation too, apart from a family name's comma and initial.
+Each rule below says which part of it is proved and which is only tested. These hold for them all:
+
+- What the page draws and saves is only tested, and so is handing each answer's marks on to the record.
+- The proofs about marking start from the answer's words. Splitting text into words, and setting aside capitals and accents, is only tested.
+- What's proved of marking a reference is proved of a citation too, apart from a family name's comma and initial.
+- A proof is about a call that finishes. Inventing a source and marking a reference or a citation are proved to finish, short of running out of memory or stack. That a filing's list can always be invented is only tested.
+- No rule relies on a check at run time.
 
 **Every required fact appears on the displayed source.** There's no answer key: the reference is read off the source's printed lines.
 - *Proved:* a source can be invented for any kind, skills and seed, and the stock never runs out. It prints all the facts that its kind needs, every part of the reference is one of its printed facts, and every name that it prints is among those for the slip.
@@ -68,44 +74,52 @@ The proofs are about the rules' functions, for calls that return. Inventing a so
 
 **The house reference is flawless, and an answer that lacks a fact is marked for it.**
 - *Proved:* an answer is flawless if each fact first appears in its own place, as the house cites it, with just the house's marks and words between. Any answer costs a mistake of fact for each fact whose words it doesn't have together, in any accepted spelling, and for each person of whose name it has no word.
-- *Tested:* that an invented source's reference, once it's written out, is such an answer. Also that one wrong character spoils it, which spellings are accepted, and whether a mistake of fact is called missing, a miscopy, a distraction or something that isn't on the source.
+- *Tested:* that an invented source's reference, once it's written out, is such an answer. Also that one wrong character spoils it, that extra words or a distraction beside the right facts cost a mistake, which spellings are accepted, and whether a mistake of fact is called missing, a miscopy, a distraction or something that isn't on the source.
 
 **Putting words from nowhere in place of one fact of a right reference costs one mistake of fact, and nothing else.**
 - *Tested,* with made-up words, numbers and punctuation in place of each fact of any source. Only the mistake itself is proved, as above, and not that there's no other.
+- *Known to fail* when the wrong fact is partly like the right one. "Addis Ababa University" for "Hawassa University" costs two (see REVIEWS.md).
 
 **A right fact in the wrong place is one ordering mistake, and is never also called missing.**
-- *Proved:* if a fact's words are together anywhere in the answer, it's never marked missing or wrong. That includes another accepted spelling, such as "M.A.", and a person's two names in full, either way round, as in "Nora Kamau" for "Kamau, N.". A name in any other form is never called missing if one word of it is rightly spelled, and that person is only marked wrong if the answer also has a misspelling of it, which includes another word for one of an Ethiopian's names. Any words of it that aren't taken for the name would still be extra words, and which are taken is only tested. A fact that's out of order isn't also marked missing, or blamed for punctuation.
+- *Proved:* if a fact's words are together anywhere in the answer, it's never marked missing or wrong. That includes another accepted spelling, such as "M.A.", and a person's two names in full, either way round, as in "Nora Kamau" for "Kamau, N.". A fact that's out of order isn't also marked missing, or blamed for punctuation.
+- *Proved, of a name in any other form:* one rightly spelled word is enough for it not to be called missing. The person is then only marked wrong if the answer also misspells the name, or has another word for one of an Ethiopian's names.
 - *Proved, of the facts that were found:* if they're in order there's no ordering mistake, and if moving one would put them in order there's exactly one. That one is the fact that moved, if it passed two others or more, and otherwise it's one of the two neighbours, and neither of those counts as right. However many have moved, the rest are in order, and blaming fewer wouldn't do.
-- *Tested:* where in the answer a fact is found, and which copy is taken if it's there twice; what counts as a misspelling; recognising a miscopy or a distraction, and where it ends; which of two neighbours is blamed, and that the other gets no credit when a third fact has moved too; and the marking of wrong punctuation, apart from one step that's proved: wrong marks between two facts that are side by side and in place are blamed on one of them, unless they're taken for a citation's late opening bracket, which is blamed on the author. Recognising that bracket, and that the year then gets no credit, are only tested.
+- *Tested:* where in the answer a fact is found, and which copy is taken if it's there twice. Which words are taken for a name, since the rest are extra words. What counts as a misspelling, a miscopy or a distraction, and where it ends. Which of two neighbours is blamed, and that the other gets no credit when a third fact has moved too.
+
+**Wrong punctuation between two facts that are side by side and in place is charged to one of them. A citation's late opening bracket is charged to the author.**
+- *Proved:* only that, once marks have been judged wrong or a bracket late, a fact is picked to take the blame.
+- *Tested:* judging the marks and the bracket, that the blame then costs a mistake, and that the year gets no credit after a late bracket.
 
 **When two facts change places around a third, and nothing else has moved, those two are blamed and retested, and no other.**
 - *Proved:* if that's the order of the facts that were found, those two are marked out of order and no other is, whichever facts are wrong or left out.
 - *Tested:* that the same two are blamed when another fact has moved as well, and that the notes, the labels, *Progress* and the retests follow the blame.
 
 **Names follow the house rule for their stated kind, without guessing from spelling.** The same spellings turn up under different kinds.
-- *Proved:* the form in which a name is cited depends on its stated kind alone. An Ethiopian name is the person's own name and then the father's, in full. Any other is the family name, a comma and an initial, or in the text the family name alone. Where the words that are taken for the right person's name are rightly spelled, they cost a mistake under names just when they aren't in that form, leaving a family name's comma and full stop to punctuation.
+- *Proved:* the form in which a name is cited depends on its stated kind alone. An Ethiopian name is the person's own name and then the father's, in full. Any other is the family name, a comma and an initial, or in the text the family name alone. The right person's name, rightly spelled, costs a mistake under names just when it isn't in that form. A family name's comma and full stop are left to punctuation.
 - *Tested:* which words are taken for the name, that another kind's form costs nothing else, and which advice is given.
 
 **The sources that follow retest what was missed.**
-- *Proved:* every missed skill joins the queue, and none leaves it without being got right. The very next source tests the first one that was missed, and each later source tests the head of the queue, in the task that the skill belongs to. With nothing waiting, the tasks take turns. A source that you ask for with *Practise* tests that skill instead. An answer is counted once, so correcting it or skipping a source doesn't change the record.
+- *Proved:* every missed skill joins the queue, and none leaves it without being got right. The very next source tests the first one that was missed, and each later source tests the head of the queue, in the task that the skill belongs to. A source that you ask for with *Practise* tests that skill instead, and a task that you start from *House style* needn't retest anything. An answer is counted once, so correcting it or skipping a source doesn't change the record.
 - *Proved, over any run of answers:* a skill waits from when it's missed until it has been got right twice in a row. A miss starts the count again, and an answer that doesn't use the skill leaves the count alone. A field's or a name's skill is got right just when the answer was marked for it and made no such mistake. No distraction counts as passed over in an answer that has extra words from nowhere.
-- *Tested:* tracing a mistake to its skill, when else a distraction counts as passed over, that right answers empty the queue, and the figures on *Progress*.
+- *Tested:* tracing a mistake to its skill, when else a distraction counts as passed over, that right answers empty the queue, that the tasks take turns when nothing is waiting, and the figures on *Progress*.
 
 **Making a choice of kind never changes the source on the desk, a half-written answer, or anything on *Progress*.**
 - *Proved:* choosing leaves the source, its answer or picked gap, and the whole record as they were.
 - *Tested:* that the screens then show the same, and that the choice outlasts a reload, is shared between tabs, and is *All kinds* for an older save and after *Start over*.
 
 **The drill brings the chosen kind unless a retest needs another. With *All kinds*, it brings the sources that it did before there was a choice.**
-- *Proved:* the next source is of the chosen kind if no skill is due, and otherwise just when that kind fits the skill. Bringing a source leaves the choice as it was. What's proved above of retests holds whichever kind is chosen. With *All kinds* and nothing waiting, the kind is the one after the desk's.
+- *Proved:* the next source is of the chosen kind if no skill is due, and otherwise just when that kind is listed as able to test the skill. Bringing a source leaves the choice as it was. What's proved above of retests holds whichever kind is chosen. With *All kinds* and nothing waiting, the kind is the one after the desk's.
 - *Tested:* that a kind is only passed over when its source wouldn't have tested the skill, which kind comes instead, and the line that says why. Also that, with *All kinds*, a run of answers and retests brings the same sources as in the release before the choice.
 
 **A family name's punctuation is retested on a family name, and never clears without one.**
-- *Proved:* when this skill heads the queue or is practised, the source's reference has a family name. A source that's for a reference has one when the skill is further back too, unless a kind of Ethiopian name is waiting. The skill is only got right by an answer that has one of the reference's family names in the house form, and no slip that was found in another.
+- *Proved:* when this skill heads the queue or is practised, the source's reference has a family name. The skill is only got right by an answer that has one of the reference's family names in the house form, and no slip that was found in another.
 - *Tested:* which slips are the name's and which the field's, finding a slip that costs no mark, and that two right answers clear it.
+- While the skill is further back, the next reference also has a family name, unless a kind of Ethiopian name is waiting or you asked to practise something else. Only part of that is proved: a source has one if it's invented with this skill in mind.
 
 **A filing has exactly one right gap, and no other word of the author's name would go there.**
-- *Proved,* of any list that's invented: it has five references in order, none ties with another or with the source's, and just one gap keeps it in order. No other word of the name would go in that gap. Only that gap is marked right, and any other is one mistake, the first of the three that applies.
+- *Proved,* of any list that's invented: it has five references in order, none ties with another or with the source's, and just one gap keeps it in order. No other word of the name, taken alone, would go in that gap. Only that gap is marked right, and any other is one mistake, the first of the three that applies.
 - *Tested:* that the keys by which names and words are compared agree with the references as they're printed, that every year on the source gives the same gap, and the notes. Also that the stock has somebody to stand between the author and each other word of their name, for every author that can be invented.
+- A whole name in the wrong form can still land in the right gap, as "Helen Kamau" can for "Kamau, H.". That's rare (see REVIEWS.md).
 
 **A right citation begins with the word that its reference is filed under, and every fact in it is on the desk.**
 - *Proved:* a citation has the same authors and year as the source's reference, and a page, and each is one of the source's printed facts. Both the citation and the reference begin with the word that the author is filed under.
@@ -115,8 +129,8 @@ The proofs are about the rules' functions, for calls that return. Inventing a so
 - *Proved:* a task only counts skills that it marks. A filing counts just those that one of its wrong gaps would have missed. A reference or a citation only counts a skill if its source prints the field, the sort of name or the distraction that the skill is about.
 - *Tested:* that for each skill that a right reference or citation counts, some other answer would have missed it.
 
-**Starting over asks first. So do *Practise* and the buttons on *House style*, if an answer is half written.**
-- *Proved:* none of them then happens without a yes in a dialog. That rests on Stet's experimental model of a page.
+**Starting over asks first. So do *Practise* and the buttons on *House style*, if an answer is half written.** *Skip this one* doesn't ask.
+- *Proved:* none of the three then happens without a yes in a dialog. That rests on Stet's experimental model of a page.
 - *Tested:* what counts as half written, that progress outlasts a reload and is shared between tabs, and that a save that can't be read starts the drill afresh.
 
 ## Smaller rules
