@@ -1,5 +1,5 @@
 import test_tabs { css, open_tab }
-import ../visits { first_answer, hand_in, open_at, right_answer, round_of }
+import ../visits { first_answer, hand_in, open_at, right_answer, round_of, saved_drill }
 
 with test_tabs
 
@@ -105,4 +105,19 @@ test "nothing is said of a kind that could test the skill, even before that kind
   tab.type("Kind of source", "Theses")
   expect tab.is_visible("Write the reference for this chapter")
   expect tab.texts(css("#aims li")) == ["Ethiopian names"] and tab.count(css("#aims small")) == 0
+}
+
+test "keeping the grandfather's initial on both retests leaves that skill waiting" {
+  tab = open_at(round_of(:thesis, 1, skills: [:name(:three_part)]))
+  for _ in 0..3 {
+    author = saved_drill(tab).round.source().author() else panic("a source has an author")
+    initial = author.grandfather?.first_chars(1) else panic("the name has three parts")
+    kept = "{author.cited()}, {initial}."
+    hand_in(tab, right_answer(tab).replace(author.cited(), kept))
+    expect tab.texts(css(".marks dd")) == ["Right", "1 mistake", "Right", "Right"]
+    expect tab.texts(css(".corrections del")) == [kept]
+    expect tab.texts(css("#waiting li")) == ["Ethiopian names with a grandfather’s name"]
+    tab.click("Next source")
+    expect tab.count(css("#aims .done")) == 0
+  }
 }
