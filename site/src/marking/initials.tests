@@ -1,6 +1,15 @@
-import ../house/style { Kind }
+import random
+import ../house/names { Name, NameCase }
+import ../house/style { Kind, write }
 import ../samples
-import ../verdicts { on_sample, verdict }
+import ../sources/citing { Quote, to_cite }
+import ../sources/details { Details }
+import ../sources/invent { invent, invent_to_cite }
+import ../sources/layouts { lay_out }
+import ../sources/skills { Skill }
+import ../sources/source { Source }
+import ../sources/stock
+import ../verdicts { on_sample, verdict, verdict_with }
 
 test "an initial after an Ethiopian's name and a comma is one mistake under names" {
   (kind, name) = each(
@@ -26,4 +35,149 @@ test "a letter that's nobody's initial is extra, and the second author's initial
   theirs = on_sample(:book, " and Kamau, N.", ", N. Kamau")
   expect theirs.tally == [0, 1, 0, 1]
   expect theirs.missed == [:name(:family_last), :punctuate(:coauthor)]
+}
+
+fn invented(kind: Kind, case: NameCase, seed: Int, is_in_text: Bool) -> Source {
+  if is_in_text {
+    invent_to_cite(kind, [:name(case)], seed)
+  } else {
+    invent(kind, [:name(case)], seed)
+  }
+}
+
+// These can befall the rest of an answer, and change what comes after the name.
+type Sequel = nothing | no_year | bare_year | no_joiner | wrong_year | cut_short
+
+test "the grandfather's name or initial, kept after the name, never counts as leaving him out" (
+  kind: Kind,
+  seed: u32,
+  is_in_text: Bool,
+  sequel: Sequel,
+  pick: u8,
+) {
+  source = invented(kind, :three_part, seed, is_in_text)
+  author = source.author() else panic("a source has an author")
+  grandfather = author.grandfather else panic("the name has three parts")
+  (house, year) = (write(source.reference()), source.fact_for(:year)?.cited() else "")
+  rest = match sequel {
+    :nothing => house
+    :no_year => write(source.reference().filter(part => part.field != :year))
+    :bare_year => house.replace("({year})", year)
+    :no_joiner => house.replace(" and ", ", ")
+    :wrong_year => house.replace(year, "1887")
+    :cut_short => author.cited()
+  }
+
+  initial = grandfather.first_chars(1)
+  ways: List<Text> = [" _", ", _", ",_", "-_", "; _", ". _", " (_)", " [_]"]
+  for kept in [
+    grandfather,
+    "{initial}.",
+    Text(initial),
+    "{author.second.first_chars(1)}. {initial}.",
+  ] {
+    way = ways[Int(pick) % if kept.count(" ") == 0 { ways.size } else { 3 }]
+    found = verdict(source, rest.replace(author.cited(), author.cited() + way.replace("_", kept)))
+    skill = if is_in_text { Skill.name_in_text(:three_part) } else { :name(:three_part) }
+    expect found.missed.has(skill) and not found.passed.has(skill)
+  }
+}
+
+test "the initial of any of an Ethiopian's names, after the name, is that one mistake" (
+  kind: Kind,
+  seed: u32,
+  case: NameCase,
+  is_in_text: Bool,
+) {
+  source = invented(kind, case, seed, is_in_text)
+  for part in source.reference() {
+    :name(name) = part.fact else continue
+    if name.kind() != :ethiopian { continue }
+    for (word, _) in name.explained() {
+      for written in [
+        "{name.cited()} {word.first_chars(1)}.",
+        "{name.printed()}, {word.first_chars(1)}.",
+      ] {
+        found = verdict_with(source, name.cited(), written)
+        expect found.tally == [0, 1, 0, 0] and found.quotes == [written]
+      }
+    }
+  }
+}
+
+fn by(kind: Kind, author: Name, colleague: Name = nora) -> Source {
+  var rng = random.new(0)
+  lay_out(kind, Details {
+    ..details.draw(edit rng, :ethiopian),
+    author,
+    colleague,
+    overseer: Name { case: :family_last, first: "Daniel", second: "Okafor" },
+    bystanders: (Name { case: :ethiopian, first: "Girma", second: "Haile" }, nora),
+    degree: stock.subjects[1].degree,
+    year: 2015,
+  })
+}
+
+const nora = Name { case: :family_last, first: "Nora", second: "Kamau" }
+
+fn tigist(grandfather: Str) -> Name {
+  Name { case: :three_part, first: "Tigist", second: "Bekele", grandfather: Text(grandfather) }
+}
+
+test "an initial that could be the next person's is theirs, and any other is the author's" {
+  (gap, (rest, quotes)) = (
+    each(" ", ", "),
+    each(
+      ("N. Kamau", ["N. Kamau"].list()),
+      ("N. Kamua", ["N. Kamua", "N. Kamua"].list()),
+      ("N. Smith", ["N. Smith"].list()),
+      ("N. and Kamau, N.", ["Tigist Bekele_N."].list()),
+      ("N., Kamau, N.", ["Tigist Bekele_N."].list()),
+      ("N. Kamau, N.", ["Tigist Bekele_N."].list()),
+      ("N. Nora Kamau", ["Tigist Bekele_N.", "Nora Kamau"].list()),
+      ("N. N. Kamau", ["Tigist Bekele_N.", "N. Kamau"].list()),
+    ),
+  )
+
+  found = verdict_with(by(:book, tigist("Negash")), " and Kamau, N.", gap + rest)
+  expect found.quotes[..found.tally[0] + found.tally[1]] == quotes.map(it => it.replace("_", gap))
+}
+
+test "a bystander's initial is theirs too, whether they come next or stand in the author's place" {
+  book = by(:book, tigist("Desta"))
+  next = verdict_with(book, " and Kamau, N.", ", D. Okafor")
+  expect next.quotes[0] == "D. Okafor" and next.passed.has(:name(:three_part))
+
+  instead = verdict_with(book, "Tigist Bekele", "Girma Haile, G.")
+  expect instead.tally == [1, 0, 0, 0] and instead.quotes == ["Girma Haile, G."]
+}
+
+test "a degree or a date that starts with one of the initials isn't part of the name" {
+  degree = verdict_with(
+    by(:thesis, tigist("Alemu")),
+    "Bekele",
+    each("Bekele, B.A.", "Bekele, B. A.", "Bekele, BA"),
+  )
+  expect degree.tally == [1, 0, 0, 0] and degree.missed == [:avoid(:earlier_degree)]
+  expect verdict_with(by(:book, tigist("Wolde")), "Bekele", "Bekele, B.Sc.").quotes == ["B.Sc"]
+
+  for (first, date) in [("Netsanet", "n.d."), ("Chaltu", "c. 1999"), ("Eyob", "E.C. 2007")] {
+    thesis = by(:thesis, Name { ..tigist("Wolde"), first })
+    for written in [", {date}", " ({date})"] {
+      found = verdict_with(thesis, " (2015)", written)
+      expect found.tally[..2] == [1, 0] and found.quotes[0] == date
+    }
+  }
+}
+
+test "two spaced initials aren't taken for the n.d. of a citation that has no year" {
+  name = Name { case: :three_part, first: "Tigist", second: "Negash", grandfather: "Desta" }
+  quote = Quote { sentence: "Salt was money.", page: 63, pdf_page: 71, pdf_pages: 240 }
+  cited = to_cite(by(:thesis, name), quote)
+  expect verdict(cited, "(Tigist Negash, N. D., p. 63)").tally == [1, 1, 0, 0]
+  expect verdict(cited, "(Tigist Negash, n.d., p. 63)").tally == [1, 0, 0, 0]
+}
+
+test "a wrong initial after an ampersand isn't the first author's" {
+  expect on_sample(:book, " and Kamau, N.", " & W. Kamau").passed.has(:name(:three_part))
 }
