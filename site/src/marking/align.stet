@@ -10,6 +10,7 @@ import ./house_copy { is_house_copy }
 import ./order { misplaced }
 import ./page_numbers { find_page_rival, is_page_mark }
 import ./repeats { settle_repeats }
+import ./rooms { lone_rooms, room_for }
 import ./search
 import ./words { Span, Typed, find_run, is_number, is_one_letter, keys_of }
 
@@ -199,25 +200,4 @@ fn is_given_as_page(alignment: Alignment, span: Span) -> Bool {
   alignment.is_in_text()
     and span.start > 0
     and is_page_mark(words[span.start - 1], words[span.start])
-}
-
-// Each field that's the only one lacking at its place in the order, with the words that are there.
-fn lone_rooms(alignment: Alignment) -> List<(Int, Span)> {
-  claim every it in result { 0 <= it.0 < alignment.parts.size }
-
-  moved = misplaced(alignment.starts())
-  rooms = alignment.unplaced().map(i => (i, room_for(alignment, moved, i)))
-  rooms.filter(it => rooms.count(other => other.1 == it.1) == 1)
-}
-
-// The words between a field's nearest neighbours that are in their own places.
-fn room_for(alignment: Alignment, moved: [Int], field: Int) -> Span {
-  var room = Span { start: 0, end: alignment.typed.words.size }
-  for i, placed in alignment.spots {
-    spot = placed else continue
-    if moved.has(i) { continue }
-    if i < field { room.start = spot.span.end } else { room.end = min(room.end, spot.span.start) }
-  }
-
-  room
 }

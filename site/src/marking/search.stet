@@ -2,6 +2,7 @@
 import ../house/names { Name }
 import ../sources/source { Source }
 import ./alignment { Alignment }
+import ./initials { with_initials }
 import ./page_numbers { is_page_mark }
 import ./spellings { find_other_spelling, other_spellings }
 import ./words { Span, Word, distance, find_run, is_number, keys_of, split }
@@ -65,8 +66,13 @@ pub fn whole_name(alignment: Alignment, source: Source, name: Name, core: Span) 
   proved require core.fits(alignment.typed.words.size)
   claim result.fits(alignment.typed.words.size)
 
-  span = with_wrong_word(alignment, source, name, core)
-  widen(name, alignment.typed.words, free_for_name(alignment, name), span)
+  is_free = free_for_name(alignment, name)
+  span = widen(name, alignment.typed.words, is_free, with_wrong_word(alignment, source, name, core))
+  if name.kind() == :ethiopian {
+    with_initials(alignment, source, name, is_free, span)
+  } else {
+    span
+  }
 }
 
 // In the text, only a comma parts a name from what's next, so "p." could pass for an initial. So

@@ -11,6 +11,7 @@ pub table NameSlip | advice: Str {
   father_first     | "A father’s name isn’t a surname, so it never goes first."
   comma            | "A comma would make the first name look like a surname."
   shortened        | "An Ethiopian name is never cut down to initials."
+  initial_added    | "No initial goes after an Ethiopian name."
   given_as_family  | "You treated the given name as the family name."
   family_not_first | "The family name has to come first."
   spelled_out      | "The given name is cut down to its initial."
@@ -45,7 +46,7 @@ pub fn meant_word(name: Name, key: Str) -> Text? {
 }
 
 // These stand beside a name and are no part of it. "ro" and "rt" end "W/ro" and "W/rt".
-const titles: List<Text> = [
+pub const titles: List<Text> = [
   "dr", "doctor", "prof", "professor", "mr", "mrs", "ms", "miss", "sir", "dame", "rev", "eng",
   "ato", "weizero", "weyzero", "woizero", "wro", "ro", "weizerit", "weyzerit", "woizerit", "wrt",
   "rt", "abba", "sheikh", "phd", "jr", "et",
@@ -60,7 +61,7 @@ pub fn has_wrong_word(name: Name, one: Word, next: Word) -> Bool {
       or (next.key == keys(name)[1] and is_other_name(name, one.key)))
 }
 
-fn is_other_name(name: Name, key: Str) -> Bool {
+pub fn is_other_name(name: Name, key: Str) -> Bool {
   // The person's own initials may be run together, as in "Tigist BW".
   is_initials = key.char_count() == 2 and key.char_list().all(c => initials(name).has("{c}"))
   meant_word(name, key) is none
@@ -68,7 +69,7 @@ fn is_other_name(name: Name, key: Str) -> Bool {
     and not (titles.has(key) or style_words.has(key))
 }
 
-fn initials(name: Name) -> List<Text> { keys(name).map(key => key.first_chars(1)) }
+pub fn initials(name: Name) -> List<Text> { keys(name).map(key => key.first_chars(1)) }
 
 fn respelled(name: Name, words: [Word]) -> List<Text> {
   List.filled_by(words.size, at => {
@@ -121,7 +122,7 @@ pub fn widen(name: Name, words: [Word], is_free: [Bool], core: Span) -> Span {
   span
 }
 
-fn parts_people(gap: Str) -> Bool { gap.bytes.any(c => "&;/".has(c)) }
+pub fn parts_people(gap: Str) -> Bool { gap.bytes.any(c => "&;/".has(c)) }
 
 // Letters in brackets that aren't the name's initials stand for the year, as in "Bekele (n.d.)".
 fn opens_date(name: Name, words: [Word]) -> Bool {
@@ -132,10 +133,14 @@ fn opens_date(name: Name, words: [Word]) -> Bool {
 }
 
 // Where there's no bracket to go by, a letter that's no initial of the name may start a date, as in
-// "c. 1999". So may "n.d." and "n.p.", whatever the name.
+// "c. 1999". So may "n.d." and "n.p.", whatever the name, unless they're two spaced initials of it.
 pub fn starts_date(name: Name, word: Word, next: Word) -> Bool {
+  is_spaced_initial = next.gap == " " and initials(name).has(next.key)
   (is_one_letter(word.key) and not initials(name).has(word.key))
-    or (word.key == "n" and next.key is "d" | "p" and not next.gap.has(','))
+    or (word.key == "n"
+      and next.key is "d" | "p"
+      and not next.gap.has(',')
+      and not is_spaced_initial)
 }
 
 // Whether `key`, which is across `gap` from the words in `span`, is more of the name.
@@ -206,9 +211,18 @@ fn ethiopian_slip(written: [Text], keys: [Text], has_comma: Bool) -> NameSlip? {
     return if has_comma { :comma } else { none }
   }
 
+  if written.size > 2 and not has_third(written, keys) { return :initial_added }
   if written.size > 2 or (keys.size > 2 and written.has(keys[2])) { return :grandfather_kept }
   if written[0] == keys[1] { return :father_first }
   if written.any(is_one_letter) { :shortened } else { :incomplete }
+}
+
+// Whether there's a grandfather's name, or his initial, which ends any that are run together.
+fn has_third(written: [Text], keys: [Text]) -> Bool {
+  third = keys.get(2) else return false
+  written.any(
+    word => word == third or (not keys.has(word) and word.ends_with(third.first_chars(1)))
+  )
 }
 
 fn family_slip(written: [Text], family: Str, given: Str, has_comma: Bool) -> NameSlip? {

@@ -17,6 +17,8 @@ test "each way of miswriting an Ethiopian name is told apart" {
   expect slip_in(tigist, "Tigist B.") == :shortened
   expect slip_in(tigist, "Wolde, T. B.") == :grandfather_kept
   expect slip_in(tigist, "Tigist Bekele W.") == :grandfather_kept
+  expect slip_in(tigist, "Tigist Bekele, TBW") == :grandfather_kept
+  expect slip_in(tigist, "Tigist Bekele, T.") == :initial_added
   expect slip_in(tigist, "Tigist") == :incomplete
 }
 
