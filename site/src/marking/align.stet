@@ -6,12 +6,14 @@ import ../sources/source { Source }
 import ../sources/traps { Trap }
 import ./alignment { Alignment }
 import ./calendars { era_key, place_mixed_date }
+import ./degrees { ends_other_letters, with_masters }
 import ./house_copy { is_house_copy }
 import ./order { misplaced }
 import ./page_numbers { find_page_rival, is_page_mark }
 import ./repeats { settle_repeats }
 import ./rooms { lone_rooms, room_for }
 import ./search
+import ./spellings { longest_spelling }
 import ./words { Span, Typed, find_run, is_number, is_one_letter, keys_of }
 
 pub fn align(source: Source, typed: Typed) -> Alignment {
@@ -147,9 +149,16 @@ fn cited_decoys(alignment: Alignment, source: Source) -> List<Decoy> {
     decoy = Decoy { span: core else continue, trap, fact: item.fact }
     fields = displaced_fields(alignment, decoy)
     if is_chance_likeness(alignment, source, decoy.span, item.fact, fields) { continue }
+    keys = rest.free_keys()
+    if trap == :earlier_degree and ends_other_letters(keys, decoy.span) { continue }
     era = if trap == :ethiopian_year { era_key } else { "" }
     label = "{line.before} {line.after} {era}"
-    span = if is_pages { decoy.span } else { search.with_label(rest, decoy.span, label) }
+    span = match trap {
+      :pdf_counter | :page_range => decoy.span
+      :earlier_degree => with_masters(keys, longest_spelling(item.fact.cited(), keys, decoy.span))
+      else => search.with_label(rest, decoy.span, label)
+    }
+
     rest.add_extra(span, trap)
     found.push(Decoy { ..decoy, span })
   }

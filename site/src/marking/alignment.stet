@@ -3,7 +3,7 @@
 import text_search
 import ../house/style { Part }
 import ../sources/traps { Trap }
-import ./spellings { find_other_spelling, other_spellings }
+import ./spellings { find_other_spelling, has_other_spelling }
 import ./words { Span, Typed, find_run, has_run, keys_of }
 import ./written_names { find_mention, has_misspelling, is_mentioned, is_misspelled }
 
@@ -28,9 +28,7 @@ pub spec fn is_written(part: Part, typed: Typed) -> Bool {
 pub spec fn is_given(part: Part, typed: Typed) -> Bool {
   is_written(part, typed) or match part.fact {
     :name(name) => is_mentioned(name, typed.keys())
-    :text(text) => any spelling in other_spellings(text) {
-      has_run(typed.keys(), keys_of(spelling))
-    }
+    :text(text) => has_other_spelling(text, typed.keys())
   }
 }
 

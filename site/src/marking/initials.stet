@@ -3,6 +3,7 @@
 import ../house/names { Name }
 import ../sources/source { Source }
 import ./alignment { Alignment }
+import ./degrees { degree_letters }
 import ./rooms { lacking_at }
 import ./search { is_from_nowhere, style_words }
 import ./words { Span, is_number, is_one_letter, keys_of }
@@ -69,9 +70,6 @@ fn is_next_persons(alignment: Alignment, source: Source, name: Name, at: Int) ->
     and lacking_at(alignment, next).first()?.fact is not some(:text(_))
 }
 
-// These are degrees and dates, without their stops.
-const abbreviations: List<Text> = ["ba", "bsc", "ma", "msc", "mphil", "ec", "nd", "np"]
-
 // Whether the letter at `at` is the start of a degree, a date or a wrong fact.
 fn starts_something(alignment: Alignment, source: Source, name: Name, at: Int) -> Bool {
   proved require 0 <= at < alignment.typed.words.size
@@ -82,8 +80,9 @@ fn starts_something(alignment: Alignment, source: Source, name: Name, at: Int) -
   if not alignment.free_words()[at + 1] or next.gap.trim() != "" { return false }
 
   pair = word.key + next.key
+  is_abbreviation = next.gap == "" and (degree_letters.has(pair) or pair is "ec" | "nd" | "np")
   is_earlier_degree(source, pair)
-    or (abbreviations.has(pair) and next.gap == "" and not initials(name)[2..].has(next.key))
+    or (is_abbreviation and not initials(name)[2..].has(next.key))
     or (word.key == "c" and is_number(next.key))
     // After any mark but a comma, it goes with the words that run on from it, as in ". A History".
     or (word.gap.trim() is not "" | "," | "-" and not style_words.has(next.key))

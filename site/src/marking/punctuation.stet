@@ -48,14 +48,8 @@ fn Joint.closes(self) -> Bool {
   (touching, after_space) = rest.cut(' ')
   so_far = plain(@earlier + @close)
   not paired_marks.any(((opener, closer)) => {
-    is_waiting = if opener == closer {
-      so_far.count(opener) % 2 == 1
-    } else {
-      so_far.count(opener) > so_far.count(closer)
-    }
-
     is_clear = after_space is not none and not plain(@open).contains(closer)
-    touching.contains(closer) and (is_clear or is_waiting)
+    touching.contains(closer) and (is_clear or is_unpaired(so_far, opener, closer))
   })
 }
 
@@ -140,7 +134,7 @@ fn joint(alignment: Alignment, moved: [Int], at: Int) -> Joint? {
   (before, after) = (words.get(from - 1)?.text else "", words.get(to)?.text else "")
   earlier = if is_first { "" } else { alignment.typed.text(Span { start: 0, end: from }) }
   typed = alignment.typed.between(from, to)
-  also_right = other_joints(alignment, moved, at)
+  also_right = other_joints(alignment, moved, at) + with_own_marks(alignment, at, close + open)
   Joint { earlier, before, typed, after, close, open, also_right }
 }
 
@@ -156,6 +150,29 @@ fn other_joints(alignment: Alignment, moved: [Int], at: Int) -> List<Text> {
   some(some(spot)) = alignment.spots.get(at) else return []
   has_mark = alignment.typed.words[spot.span.start].key == "pp"
   if spot.choice == :lured(:page_range) and has_mark { [", "] } else { [] }
+}
+
+// A wrong fact's own marks aren't the joint's, as the last bracket of "Masters (BA)" isn't.
+fn with_own_marks(alignment: Alignment, at: Int, house: Str) -> List<Text> {
+  (earlier, later) = (wrong_text(alignment, at - 1), wrong_text(alignment, at))
+  var ends: List<Text> = [""], starts: List<Text> = [""]
+  for (opener, closer) in paired_marks {
+    if is_unpaired(earlier, opener, closer) { ends.push(closer) }
+    if is_unpaired(later, closer, opener) { starts.push(opener) }
+  }
+
+  ends.flat_map(end => starts.map(start => end + plain(house) + start))
+}
+
+// What stands in a field, if it's a wrong fact and not a name.
+fn wrong_text(alignment: Alignment, field: Int) -> Text {
+  some(some(spot)) = alignment.spots.get(field) else return ""
+  is_wrong = spot.choice != :right and alignment.parts[field].fact is :text(_)
+  if is_wrong { plain(alignment.typed.text(spot.span)) } else { "" }
+}
+
+fn is_unpaired(text: Str, one: Str, other: Str) -> Bool {
+  if one == other { text.count(one) % 2 == 1 } else { text.count(one) > text.count(other) }
 }
 
 // `has_house_words` is false if the field's words are wrong already, and then only the marks round

@@ -2,6 +2,7 @@
 // copy that's in its own place is the fact, and the other is a mistake of fact and not of order.
 import ../house/style { Fact }
 import ./alignment { Alignment }
+import ./degrees { is_masters, lone_masters }
 import ./spellings { other_spellings }
 import ./words { Span, find_runs, keys_of }
 
@@ -43,7 +44,9 @@ fn copies(alignment: Alignment, field: Int) -> List<Copied> {
 
   spot = alignment.spots[field] else return []
   keys = alignment.free_keys()
-  others = signs_of(alignment.parts[field].fact).flat_map(sign => find_runs(keys, keys_of(sign)))
+  fact = alignment.parts[field].fact
+  var others = signs_of(fact).flat_map(sign => find_runs(keys, keys_of(sign)))
+  if is_masters(fact.cited()) { others.append(lone_masters(keys)) }
   [Copied { field, span: spot.span, is_current: true }]
     + others.map(span => Copied { field, span, is_current: false })
 }

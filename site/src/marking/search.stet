@@ -2,9 +2,10 @@
 import ../house/names { Name }
 import ../sources/source { Source }
 import ./alignment { Alignment }
+import ./degrees { is_inside_degree, is_masters, with_masters }
 import ./initials { with_initials }
 import ./page_numbers { is_page_mark }
-import ./spellings { find_other_spelling, other_spellings }
+import ./spellings { find_other_spelling, longest_spelling, other_spellings }
 import ./words { Span, Word, distance, find_run, is_number, keys_of, split }
 import ./written_names { has_wrong_word, meant_word, starts_date, widen }
 
@@ -38,8 +39,7 @@ pub fn with_longer_spelling(alignment: Alignment, field: Int, fact: Span, text: 
   proved require fact.fits(alignment.typed.words.size)
   claim result.fits(alignment.typed.words.size)
 
-  spellings = other_spellings(text)
-  if spellings.is_empty() { return fact }
+  if other_spellings(text).is_empty() { return fact }
 
   var keys = alignment.free_keys()
   for at in fact.start..fact.end { keys[at] = alignment.typed.words[at].key }
@@ -50,8 +50,8 @@ pub fn with_longer_spelling(alignment: Alignment, field: Int, fact: Span, text: 
     keys[fact.start - 1] = ""
   }
 
-  found = spellings.filter_map(spelling => find_run(keys, keys_of(spelling)))
-  found.first_where(span => span.has(fact.start)) else fact
+  whole = longest_spelling(text, keys, fact)
+  if is_masters(text) { with_masters(keys, whole) } else { whole }
 }
 
 pub fn find_name(alignment: Alignment, source: Source, name: Name) -> Span? {
@@ -193,7 +193,9 @@ pub fn leftovers(alignment: Alignment, by_phrase: Bool) -> List<Span> {
     starts_page = alignment.is_in_text()
       and alignment.typed.words.get(at + 1) is some(next)
       and is_page_mark(word, next)
-    is_break = by_phrase and (starts_page or (not is_initial and word.follows_stop()))
+    is_break = by_phrase
+      and (starts_page
+        or (not is_initial and word.follows_stop() and not is_inside_degree(keys, at)))
     if edit runs.last() is some(run) and run.end == at and not is_break {
       run.end += 1
     } else {
