@@ -28,7 +28,7 @@ pub fn find_page_rival(alignment: Alignment, trap: Trap, text: Str) -> Span? {
   span
 }
 
-// Any number across a dash is the other end of the range, even if it's miscopied.
+// Any number across a dash or a "to" is the other end of the range, even if it's miscopied.
 fn is_more(key: Str, gap: Str, printed: [Text]) -> Bool {
-  printed.has(key) or (is_number(key) and gap.trim() is "-" | "–" | "—")
+  printed.has(key) or (is_number(key) and gap.trim().lower_ascii() is "-" | "–" | "—" | "to")
 }

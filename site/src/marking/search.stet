@@ -12,7 +12,7 @@ import ./written_names { has_wrong_word, meant_word, starts_date, widen }
 // These words are part of a style and not of a fact, so a wrong one is a slip of punctuation.
 pub const style_words: List<Text> = [
   "and", "in", "ed", "eds", "edn", "edition", "editor", "edited", "by", "p", "pp", "page", "pages",
-  "vol", "volume", "no", "number", "issue", "thesis", "dissertation", "unpublished",
+  "pg", "pgs", "vol", "volume", "no", "number", "issue", "thesis", "dissertation", "unpublished",
 ]
 
 // Whether the word is neither a style's nor anywhere on the source, in any accepted spelling.

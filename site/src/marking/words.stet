@@ -35,7 +35,7 @@ pub fn split(answer: Str) -> Typed {
       is_initial = c == '.' and is_one_letter(text)
       key = text_search.fold(text)
       if is_initial { text.push_char(c) }
-      words.push(Word { gap: replace(edit gap, ""), text: replace(edit text, ""), key })
+      add_word(edit words, Word { gap: replace(edit gap, ""), text: replace(edit text, ""), key })
       if is_initial { continue }
     }
 
@@ -44,9 +44,26 @@ pub fn split(answer: Str) -> Typed {
 
   if text.is_empty() { return Typed { words, tail: gap } }
   key = text_search.fold(text)
-  words.push(Word { gap, text, key })
+  add_word(edit words, Word { gap, text, key })
   Typed { words, tail: "" }
 }
+
+// The "to" in "60 to 84" is the gap between two pages, as a dash is.
+fn add_word(edit words: List<Word>, take word: Word) {
+  if words is [.., first, joiner]
+      and joiner.key == "to"
+      and is_page_sized(first.key)
+      and is_page_sized(word.key)
+      and (joiner.gap + word.gap).is_blank() {
+    word.gap = joiner.gap + joiner.text + word.gap
+    _ = words.pop()
+  }
+
+  words.push(word)
+}
+
+// Anything longer is a year.
+fn is_page_sized(key: Str) -> Bool { is_number(key) and key.size < 4 }
 
 // Pasted text can have line breaks, and characters that can't be seen.
 fn with_single_spaces(answer: Str) -> Text {
