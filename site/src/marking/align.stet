@@ -5,7 +5,7 @@ import ../house/style { Fact }
 import ../sources/source { Source }
 import ../sources/traps { Trap }
 import ./alignment { Alignment }
-import ./calendars { era_key, place_mixed_date }
+import ./calendars { era_words, place_mixed_date }
 import ./degrees { ends_other_letters, with_masters }
 import ./house_copy { is_house_copy }
 import ./order { misplaced }
@@ -151,7 +151,7 @@ fn cited_decoys(alignment: Alignment, source: Source) -> List<Decoy> {
     if is_chance_likeness(alignment, source, decoy.span, item.fact, fields) { continue }
     keys = rest.free_keys()
     if trap == :earlier_degree and ends_other_letters(keys, decoy.span) { continue }
-    era = if trap == :ethiopian_year { era_key } else { "" }
+    era = if trap == :ethiopian_year { era_words() } else { "" }
     label = "{line.before} {line.after} {era}"
     span = match trap {
       :pdf_counter | :page_range => decoy.span

@@ -2,12 +2,14 @@
 // year with a distraction's words round it, so it can't be found by its number as the others are.
 import ../sources/source { Source }
 import ./alignment { Alignment, Extra }
-import ./words { Span, Typed }
+import ./words { Span, Typed, eras, is_one_letter }
 
 const month_key = "sene"
 
-// "E.C." is as often written without its stops.
-pub const era_key = "ec"
+// The words of the era, with its stops and without.
+pub fn era_words() -> Text {
+  eras.flat_map(era => [era] + era.char_list().map(c => "{c}")).join(" ")
+}
 
 // "E.C." after the right year is the calendar, and "Sene" beside it is the month. Both together are
 // one mistake, the calendar's.
@@ -27,8 +29,9 @@ pub fn place_mixed_date(edit alignment: Alignment, source: Source) {
     }
 
     match keys[date.end..] {
-      ["e", "c", ..] => (date.end, has_era) = (date.end + 2, true)
-      [key, ..] if key == era_key => (date.end, has_era) = (date.end + 1, true)
+      [key, ..] if eras.has(key) => (date.end, has_era) = (date.end + 1, true)
+      [one, next, ..] if is_one_letter(one) and eras.has(one + next) =>
+        (date.end, has_era) = (date.end + 2, true)
       [key, ..] if key == month_key => date.end += 1
       else => break
     }

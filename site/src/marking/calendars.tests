@@ -21,7 +21,9 @@ test "any other letters that touch a year make it another year" {
   expect found.tally == [1, 0, 0, 0] and found.missed == [:find(:year)]
 }
 
-const eras: List<Text> = ["EC", "ec", "E.C.", "E.C", "E. C.", "ዓ.ም.", "ዓ.ም", "ዓ. ም.", "ዓም", "ዓ/ም"]
+const written_eras: List<Text> = [
+  "EC", "ec", "E.C.", "E.C", "E. C.", "ዓ.ም.", "ዓ.ም", "ዓ. ም.", "ዓም", "ዓ/ም",
+]
 
 test "the era is marked alike after any year, in either script, with or without a space or stops" (
   kind: Kind,
@@ -47,7 +49,7 @@ test "the era is marked alike after any year, in either script, with or without 
       + ["1887"]
     date = (if has_month { "Sene " } else { "" }) + years[Int(picks.0) % years.size]
     usual = verdict_with(source, right, "{date} E.C.").unquoted()
-    era = eras[Int(picks.1) % eras.size]
+    era = written_eras[Int(picks.1) % written_eras.size]
     for space in ["", " "] {
       expect verdict_with(source, right, date + space + era).unquoted() == usual
     }

@@ -6,7 +6,7 @@ import ./alignment { Alignment }
 import ./degrees { degree_letters }
 import ./rooms { lacking_at }
 import ./search { is_from_nowhere, style_words }
-import ./words { Span, is_number, is_one_letter, keys_of }
+import ./words { Span, eras, is_number, is_one_letter, keys_of }
 import ./written_names { initials, is_other_name, meant_word, parts_people, titles, widen }
 
 // Ends the name after the last initial that's its own.
@@ -80,7 +80,8 @@ fn starts_something(alignment: Alignment, source: Source, name: Name, at: Int) -
   if not alignment.free_words()[at + 1] or next.gap.trim() != "" { return false }
 
   pair = word.key + next.key
-  is_abbreviation = next.gap == "" and (degree_letters.has(pair) or pair is "ec" | "nd" | "np")
+  is_abbreviation =
+    next.gap == "" and (degree_letters.has(pair) or eras.has(pair) or pair is "nd" | "np")
   is_earlier_degree(source, pair)
     or (is_abbreviation and not initials(name)[2..].has(next.key))
     or (word.key == "c" and is_number(next.key))

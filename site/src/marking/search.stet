@@ -6,7 +6,7 @@ import ./degrees { is_inside_degree, is_masters, with_masters }
 import ./initials { with_initials }
 import ./page_numbers { is_page_mark }
 import ./spellings { find_other_spelling, longest_spelling, other_spellings }
-import ./words { Span, Word, distance, find_run, is_number, keys_of, split }
+import ./words { Span, Word, distance, find_run, is_number, is_one_letter, keys_of, split }
 import ./written_names { has_wrong_word, meant_word, starts_date, widen }
 
 // These words are part of a style and not of a fact, so a wrong one is a slip of punctuation.
@@ -189,7 +189,7 @@ pub fn leftovers(alignment: Alignment, by_phrase: Bool) -> List<Span> {
   var runs = List<Span>()
   for at, word in alignment.typed.words {
     if keys[at].is_empty() { continue }
-    is_initial = word.key.size == 1 and not is_number(word.key) and not word.gap.has('(')
+    is_initial = is_one_letter(word.key) and not word.gap.has('(')
     starts_page = alignment.is_in_text()
       and alignment.typed.words.get(at + 1) is some(next)
       and is_page_mark(word, next)

@@ -29,8 +29,10 @@ pub fn split(answer: Str) -> Typed {
   claim terminates
 
   var words = List<Word>(), gap = "", text = ""
-  for c in with_single_spaces(answer).chars {
-    if not text.is_empty() and not continues(text, c) {
+  chars = with_single_spaces(answer).char_list()
+  for at, c in chars {
+    if not text.is_empty()
+        and (not continues(text, c) or (is_year(text) and starts_era(chars[at..]))) {
       // The full stop after an initial belongs to the name, and not to what comes next.
       is_initial = c == '.' and is_one_letter(text)
       key = text_search.fold(text)
@@ -80,6 +82,20 @@ fn is_in_word(c: Char) -> Bool { unicode.is_letter(c) or c.is_digit() }
 // "2nd" is one word, but "pp45" is two.
 fn continues(text: Str, c: Char) -> Bool {
   unicode.is_letter(c) or (c.is_digit() and is_number(text))
+}
+
+fn is_year(text: Str) -> Bool { text.size == 4 and text.bytes.all(byte => byte.is_digit()) }
+
+// The letters of the Ethiopian era, in English and in Amharic, without their stops.
+pub const eras: List<Text> = ["ec", "ዓም"]
+
+// The era is a word of its own even when it touches its year, as in "2007EC" or "2007ዓ.ም.".
+fn starts_era(chars: [Char]) -> Bool {
+  first = chars.first() else return false
+  rest = chars[1..]
+  at = rest.find_where(c => c is not '.' | ' ' | '/' | '።') else return false
+  eras.has("{first}{rest[at]}".lower_ascii())
+    and not (rest.get(at + 1) is some(c) and unicode.is_letter(c))
 }
 
 pub fn is_number(text: Str) -> Bool { text.get(0) is some(byte) and byte.is_digit() }
