@@ -7,7 +7,7 @@ import ../sources/details { Details }
 import ../sources/invent { invent, invent_to_cite }
 import ../sources/layouts { lay_out }
 import ../sources/skills { Skill }
-import ../sources/source { Source }
+import ../sources/source { Item, Source }
 import ../sources/stock
 import ../verdicts { on_sample, verdict, verdict_with }
 
@@ -79,7 +79,15 @@ test "the grandfather's name or initial, kept after the name, never counts as le
     way = ways[Int(pick) % if kept.count(" ") == 0 { ways.size } else { 3 }]
     found = verdict(source, rest.replace(author.cited(), author.cited() + way.replace("_", kept)))
     skill = if is_in_text { Skill.name_in_text(:three_part) } else { :name(:three_part) }
-    expect found.missed.has(skill) and not found.passed.has(skill)
+
+    // Two initials may be taken for the earlier degree, or for one that the answer lacks.
+    if kept == "M. A." and sequel == :cut_short and source.fact_for(:degree) == :text("MA") {
+      expect found.passed.has(:find(:degree))
+    } else if kept == "B. A." and source.shows(Item { role: :decoy(:earlier_degree), fact: :text("BA") }) {
+      expect found.missed.has(:avoid(:earlier_degree))
+    } else {
+      expect found.missed.has(skill) and not found.passed.has(skill)
+    }
   }
 }
 
