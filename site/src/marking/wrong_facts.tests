@@ -1,7 +1,11 @@
 import ../drill/drill { Drill }
+import ../house/style { Kind, write }
 import ../sources/invent { invent }
+import ../sources/stock
 import ../sources/traps { Trap }
-import ../verdicts { on_sample, verdict_with }
+import ../verdicts { on_sample, verdict, verdict_with }
+import ./search { style_words }
+import ./words { find_run, keys_of }
 
 test "a journal that's partly like the right one is one mistake, and distractions still count" {
   found = on_sample(:article, "Red Sea", "Black Sea")
@@ -37,4 +41,175 @@ test "a word that's added to a right fact, a distraction and a second wrong fact
 
   titles = on_sample(:book, "Salt Roads: Caravans and Credit", "Salt Raods: Gold and Ivory")
   expect titles.tally == [2, 0, 0, 0] and titles.missed == [:find(:title), :find(:subtitle)]
+}
+
+// Some of these are like a name or a town that a source prints, and some are a style's words.
+const stray_words: List<Text> = [
+  "Amber", "Ivory", "1887", "Q.", "Adam", "Truth", "Cora", "Amber and Ivory", "Amber in Ivory",
+  "(Amber)", "Amber, Ivory", "Amber: Ivory", "Amber. Ivory", "“Amber”",
+]
+
+type Change = add | swap | drop | replace | misspell
+type Changes = List<(Change, u8, u8)> where 1 <= it.size <= 3
+
+fn changed(fact: Str, changes: [(Change, u8, u8)]) -> Text {
+  var words = fact.split(' ').map(word => Text(word))
+  for (change, place, pick) in changes {
+    (at, stray) = (Int(place) % words.size, stray_words[Int(pick) % stray_words.size])
+    match change {
+      :add => words.insert(Int(place) % (words.size + 1), stray)
+      :swap => words.swap(at, Int(pick) % words.size)
+      :drop => if words.size > 1 { _ = words.remove(at) }
+      :replace => words[at] = stray
+      :misspell => words[at] = "x{words[at]}"
+    }
+  }
+
+  words.join(" ")
+}
+
+test "any fact but a name, however little or much it's changed, is one mistake of fact" (
+  kind: Kind,
+  seed: u32,
+  changes: Changes,
+) {
+  source = invent(kind, [], seed)
+  right = verdict(source, write(source.reference()))
+  for at, part in source.reference() {
+    :text(text) = part.fact else continue
+    wrong = changed(text, changes)
+
+    // Then the fact is whole and right, and the rest are extra words.
+    if find_run(keys_of(wrong), keys_of(text)) is not none { continue }
+    var parts = source.reference()
+    parts[at].fact = :text(wrong)
+    found = verdict(source, write(parts))
+    expect found.tally[..3] == [1, 0, 0]
+
+    // By itself, in the place's place, this is the printer's town misspelled.
+    if wrong != "Adam" { expect found.missed[0] == :find(part.field) }
+
+    // The note has every word of it, apart from a style's words at either end.
+    is_own = keys_of(wrong).map(key => not style_words.has(key))
+    expect keys_of(found.quotes[0]).count(key => not style_words.has(key)) == is_own.count(it => it)
+    for skill in right.passed {
+      if skill is :avoid(trap) and not trap.rivals().has(part.field) and trap != :month {
+        expect found.passed.has(skill)
+      }
+    }
+  }
+}
+
+test "any other entry of the stock in a fact's place is one mistake of fact, and nothing else" (
+  kind: Kind,
+  seed: u32,
+  pick: u8,
+) {
+  source = invent(kind, [], seed)
+  titles = stock.subjects.flat_map(it => it.papers + [it.journal, it.series, it.department])
+  others = titles + stock.universities + stock.publishers + stock.places + stock.printers
+  for at, part in source.reference() {
+    :text(text) = part.fact else continue
+    alike = others.filter(
+      other => other != text and keys_of(other).any(key => key.size > 3 and keys_of(text).has(key))
+    )
+    wrong = if alike.is_empty() {
+      others[Int(pick) % others.size]
+    } else {
+      alike[Int(pick) % alike.size]
+    }
+
+    if source.items().any(item => item.fact == :text(wrong)) { continue }
+    var parts = source.reference()
+    parts[at].fact = :text(wrong)
+    expect verdict(source, write(parts)).tally == [1, 0, 0, 0]
+  }
+}
+
+test "any fact that's repeated in place of its neighbour is that one wrong fact" (
+  kind: Kind,
+  seed: u32,
+) {
+  source = invent(kind, [], seed)
+  for at, part in source.reference() {
+    for neighbour in [at - 1, at + 1] {
+      some(:text(wrong)) = source.reference().get(neighbour)?.fact else continue
+      if part.fact is :name(_) { continue }
+      var parts = source.reference()
+      parts[at].fact = :text(wrong)
+      found = verdict(source, write(parts))
+      expect found.tally == [1, 0, 0, 0] and found.missed == [:find(part.field)]
+    }
+  }
+}
+
+test "so is a wrong fact that has the next one in it, unless that's just given twice" {
+  wrong = each("Nairobi University", "University of Nairobi")
+  expect on_sample(:book, "2nd", wrong).quotes == [wrong]
+  expect on_sample(:book, "Nairobi: ", "York: Wanza Books, ").tally == [2, 0, 0, 0]
+}
+
+test "a wrong fact's own marks aren't a mistake of punctuation, and the house's still are" {
+  for wrong in ["Wanza Boks (Ltd)", "(New) Wanza Boks", "Wanza Boks “Ltd”", "Wanza Boks, Ltd"] {
+    expect on_sample(:book, "Wanza Books", wrong).tally == [1, 0, 0, 0]
+  }
+
+  expect on_sample(:article, "Quarterly", "Rev. Quart.").tally == [1, 0, 0, 0]
+  expect on_sample(:book, "Salt Roads", "Salt Raods Again?").tally == [1, 0, 0, 0]
+  expect on_sample(:book, ": Wanza Books", ", Wanza Boks Ltd").tally == [1, 0, 0, 1]
+  expect on_sample(:book, "Wanza Books.", "Wanza Boks, Ltd").tally == [1, 0, 0, 1]
+}
+
+test "a word that's only like a distraction is part of the wrong fact that it's in" {
+  expect on_sample(:book, "Wanza Books", "Wanza Boks Adam").missed == [:find(:publisher)]
+  expect verdict_with(invent(:book, [], 193552), "Bahir Dar", "Adam Dar").missed == [:find(:place)]
+}
+
+test "a miscopy takes no words from the field beside it" {
+  (kind, right, wrong, quotes) = each(
+    (Kind.book, "Nairobi: Wanza Books", "Nairobi, Kenya: Wanza Boks", ["Wanza Boks", "Kenya"]),
+    (Kind.book, "Nairobi: Wanza Books", "Niarobi: The Wanza Books", ["Niarobi", "The"]),
+    (
+      Kind.book,
+      "Nairobi: Wanza Books",
+      "Niarobi, Kenya: New Wanza Boks",
+      ["Niarobi, Kenya", "New Wanza Boks"],
+    ),
+    (Kind.book, "Nairobi: Wanza Books", "York: New Wanza Boks", ["York", "New Wanza Boks"]),
+    (Kind.book, "Nairobi: Wanza Books", "York Wanza Boks", ["York", "Wanza Boks"]),
+    (
+      Kind.book,
+      "Roads: Caravans and Credit",
+      "Raods Again: Gold: Ivory",
+      ["Salt Raods Again", "Gold: Ivory"],
+    ),
+    (Kind.thesis, "thesis, Jimma", "research thesis, Jima", ["Jima University", "research"]),
+    (
+      Kind.chapter,
+      "Traders”. In",
+      "Tradrs in Kaffa”. In Prof.",
+      ["Tolls and Tradrs in Kaffa", "Prof"],
+    ),
+  )
+
+  expect on_sample(kind, right, wrong).quotes == quotes.map(it => Text(it))
+}
+
+test "a distraction in its rival's place is one mistake with the rest of its phrase" {
+  for wrong in ["Unity Offset Ltd", "New Unity Ofset"] {
+    found = on_sample(:book, "Wanza Books", wrong)
+    expect found.tally == [1, 0, 0, 0] and found.quotes == [wrong]
+    expect found.missed == [:avoid(:printer)]
+  }
+
+  expect on_sample(:book, "Wanza Books", "Penguin, Unity Offset").tally == [2, 0, 0, 0]
+  expect on_sample(:book, "Wanza Books", "Wanza Boks, Adma").missed.has(:avoid(:printing_town))
+}
+
+test "half of a distraction doesn't count as passing it over when it's part of a miscopy" {
+  found = on_sample(:thesis, "Jimma", "Department of History, Jima")
+  expect found.missed == [:find(:university)] and not found.passed.has(:avoid(:department))
+
+  book = on_sample(:book, "Wanza Books", "Wanza Boks, African Past")
+  expect not book.passed.has(:avoid(:series_title)) and book.passed.has(:avoid(:reprint_year))
 }
