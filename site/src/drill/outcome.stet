@@ -183,11 +183,10 @@ fn was_avoided(trap: Trap, source: Source, marking: Marking) -> Bool {
     and marking.rows.all(row => row.passes(:facts) or not rivals.has(row.part.field))
 }
 
-// Whether two of the distraction's words are together in a fact that isn't on the source, other
-// than a pair as slight as "for the". The second may be a style's word, which such a fact leaves
-// off.
+// Whether two of the distraction's words are together in a wrong fact, other than a pair as slight
+// as "for the". The second may be a style's word, which such a fact leaves off.
 fn is_in_wrong_fact(trap: Trap, source: Source, marking: Marking) -> Bool {
-  wrong = marking.rows.filter(row => row.faults.has(:unknown)).filter_map(row => row.span)
+  wrong = marking.rows.filter(row => row.fails(:facts)).filter_map(row => row.span)
   if wrong.is_empty() { return false }
   for item in source.items().filter(item => item.role == :decoy(trap)) {
     keys = keys_of(item.fact.printed())

@@ -10,11 +10,12 @@ import ./degrees { ends_other_letters, with_masters }
 import ./house_copy { is_house_copy }
 import ./order { misplaced }
 import ./page_numbers { find_page_rival, is_page_mark }
-import ./repeats { settle_repeats }
+import ./repeats { settle_repeats, yield_first_copies }
 import ./rooms { lone_rooms, room_for }
 import ./search
 import ./spellings { longest_spelling }
 import ./words { Span, Typed, find_run, is_number, is_one_letter, keys_of }
+import ./wrong_facts { is_in_miscopy, widen_to_joints, widen_wrong_facts }
 
 pub fn align(source: Source, typed: Typed) -> Alignment {
   claim result.typed == typed and result.parts == source.reference()
@@ -33,7 +34,10 @@ pub fn align(source: Source, typed: Typed) -> Alignment {
   place_misspelled_names(edit alignment, source)
   place_decoys(edit alignment, source)
   place_mixed_date(edit alignment, source)
+  widen_to_joints(edit alignment)
+  yield_first_copies(edit alignment)
   place_unknowns(edit alignment)
+  widen_wrong_facts(edit alignment)
   for span in search.leftovers(alignment, false) { alignment.add_extra(span, none) }
 
   alignment
@@ -89,19 +93,24 @@ fn is_chance_likeness(
 ) -> Bool {
   proved require span.fits(alignment.typed.words.size)
 
-  keys = alignment.free_keys()
-  initials = keys_of(fact.printed()).map(key => key.first_chars(1))
-  [likeness] = keys[span.start..span.end].filter(key => not is_one_letter(key) or initials.has(key))
-    else return false
-
+  if not is_one_like_word(alignment, source, span, fact) { return false }
   (field, room) = lone_rooms(alignment).first_where(it => it.1.has(span.start)) else return false
-  if not search.is_from_nowhere(source, likeness) { return false }
   if not fields.has(field) { return true }
-  for at, key in keys {
-    if room.has(at) and not span.has(at) and search.is_from_nowhere(source, key) { return true }
+  own = keys_of(alignment.parts[field].fact.printed()).filter(key => not search.style_words.has(key))
+  for at, key in alignment.free_keys() {
+    if room.has(at) and not span.has(at) and (own.has(key) or search.is_from_nowhere(source, key)) { return true }
   }
 
   false
+}
+
+fn is_one_like_word(alignment: Alignment, source: Source, span: Span, fact: Fact) -> Bool {
+  proved require span.fits(alignment.typed.words.size)
+
+  initials = keys_of(fact.printed()).map(key => key.first_chars(1))
+  keys = alignment.free_keys()[span.start..span.end]
+    .filter(key => not is_one_letter(key) or initials.has(key))
+  keys is [likeness] and search.is_from_nowhere(source, likeness)
 }
 
 // A distraction that the answer cites.
@@ -149,6 +158,10 @@ fn cited_decoys(alignment: Alignment, source: Source) -> List<Decoy> {
     decoy = Decoy { span: core else continue, trap, fact: item.fact }
     fields = displaced_fields(alignment, decoy)
     if is_chance_likeness(alignment, source, decoy.span, item.fact, fields) { continue }
+    if is_one_like_word(rest, source, decoy.span, item.fact) and is_in_miscopy(rest, decoy.span) {
+      continue
+    }
+
     keys = rest.free_keys()
     if trap == :earlier_degree and ends_other_letters(keys, decoy.span) { continue }
     era = if trap == :ethiopian_year { era_words() } else { "" }

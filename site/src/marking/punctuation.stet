@@ -4,7 +4,7 @@ import text_search
 import ../house/style { Part, ending, write }
 import ./alignment { Alignment }
 import ./house_copy { has_house_joint, is_copied }
-import ./words { Span, split }
+import ./words { Span, keys_of, split }
 import ./written_names { lacks_family_marks }
 
 // `wrong` quotes the field with the joints that are at fault, as typed and as it should be.
@@ -156,12 +156,20 @@ fn other_joints(alignment: Alignment, moved: [Int], at: Int) -> List<Text> {
 fn with_own_marks(alignment: Alignment, at: Int, house: Str) -> List<Text> {
   (earlier, later) = (wrong_text(alignment, at - 1), wrong_text(alignment, at))
   var ends: List<Text> = [""], starts: List<Text> = [""]
+  if ends_in_other_word(alignment, at - 1) { ends += [".", "?", "!"] }
   for (opener, closer) in paired_marks {
     if is_unpaired(earlier, opener, closer) { ends.push(closer) }
     if is_unpaired(later, closer, opener) { starts.push(opener) }
   }
 
   ends.flat_map(end => starts.map(start => end + plain(house) + start))
+}
+
+// Then a miscopy may end in an abbreviation or a question.
+fn ends_in_other_word(alignment: Alignment, field: Int) -> Bool {
+  some(some(spot)) = alignment.spots.get(field) else return false
+  :text(text) = alignment.parts[field].fact else return false
+  spot.choice == :miscopied and keys_of(text).last() != alignment.typed.words[spot.span.end - 1].key
 }
 
 // What stands in a field, if it's a wrong fact and not a name.

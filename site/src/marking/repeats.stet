@@ -3,6 +3,8 @@
 import ../house/style { Fact }
 import ./alignment { Alignment }
 import ./degrees { is_masters, lone_masters }
+import ./rooms { lacking_at, lone_rooms }
+import ./search { leftovers }
 import ./spellings { other_spellings }
 import ./words { Span, find_runs, keys_of }
 
@@ -26,6 +28,26 @@ pub fn settle_repeats(edit alignment: Alignment) {
 
   for it in best_before(chains, alignment.typed.words.size) {
     if not it.is_current { alignment.move(it.field, it.span) }
+  }
+}
+
+// Where a fact is given twice running and the one before it is lacking, the first copy is part of
+// that wrong fact, as in "3(3)", unless some other phrase stands for it.
+pub fn yield_first_copies(edit alignment: Alignment) {
+  for (lacking, room) in lone_rooms(alignment) {
+    some(some(spot)) = alignment.spots.get(lacking + 1) else continue
+    :text(text) = alignment.parts[lacking + 1].fact else continue
+    if spot.choice != :right or spot.span.start != room.end { continue }
+
+    keys = alignment.free_keys()
+    later = find_runs(keys, keys_of(text)).first_where(it => it.start >= spot.span.end) else continue
+    has_own_phrase = alignment.typed.words[spot.span.start].follows_stop()
+      and leftovers(alignment, false).any(run => room.has(run.start))
+    if not has_own_phrase
+        and not keys[spot.span.end..later.start].has("")
+        and lacking_at(alignment, later.start).is_empty() {
+      alignment.move(lacking + 1, later)
+    }
   }
 }
 

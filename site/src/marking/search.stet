@@ -206,7 +206,8 @@ pub fn leftovers(alignment: Alignment, by_phrase: Bool) -> List<Span> {
   runs.filter_map(run => trimmed(keys, run))
 }
 
-fn trimmed(keys: [Text], span: Span) -> Span? {
+// The span without the style's words at its ends, if it has any others.
+pub fn trimmed(keys: [Text], span: Span) -> Span? {
   run = keys[span.start..span.end]
   first = try run.find_where(key => not style_words.has(key))
   last = try run.find_last_where(key => not style_words.has(key))
