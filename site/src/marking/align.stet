@@ -96,9 +96,12 @@ fn is_chance_likeness(
   if not is_one_like_word(alignment, source, span, fact) { return false }
   (field, room) = lone_rooms(alignment).first_where(it => it.1.has(span.start)) else return false
   if not fields.has(field) { return true }
-  own = keys_of(alignment.parts[field].fact.printed()).filter(key => not search.style_words.has(key))
+  own = keys_of(alignment.parts[field].fact.printed())
+    .filter(key => not search.style_words.has(key))
   for at, key in alignment.free_keys() {
-    if room.has(at) and not span.has(at) and (own.has(key) or search.is_from_nowhere(source, key)) { return true }
+    if room.has(at) and not span.has(at) and (own.has(key) or search.is_from_nowhere(source, key)) {
+      return true
+    }
   }
 
   false

@@ -51,6 +51,8 @@ pub spec fn has_house_joint(typed: Typed, parts: [Part], spans: [Span], i: Int) 
 }
 
 pub fn house_joint(parts: [Part], i: Int) -> Text {
+  require 0 <= i <= parts.size
+
   close = if i == 0 { "" } else { parts[i - 1].closing() }
   close + if i == parts.size { Text(ending(parts)) } else { parts[i].opening() }
 }

@@ -83,7 +83,8 @@ test "the grandfather's name or initial, kept after the name, never counts as le
     // Two initials may be taken for the earlier degree, or for one that the answer lacks.
     if kept == "M. A." and sequel == :cut_short and source.fact_for(:degree) == :text("MA") {
       expect found.passed.has(:find(:degree))
-    } else if kept == "B. A." and source.shows(Item { role: :decoy(:earlier_degree), fact: :text("BA") }) {
+    } else if kept == "B. A."
+        and source.shows(Item { role: :decoy(:earlier_degree), fact: :text("BA") }) {
       expect found.missed.has(:avoid(:earlier_degree))
     } else {
       expect found.missed.has(skill) and not found.passed.has(skill)

@@ -114,6 +114,11 @@ fn late_bracket(alignment: Alignment, moved: [Int]) -> Int? {
 
 fn joint(alignment: Alignment, moved: [Int], at: Int) -> Joint? {
   proved require 0 <= at <= alignment.parts.size
+  claim if result is not none and at > 0 { settled(alignment, moved, at - 1) is not none }
+  claim if result is not none and at < alignment.parts.size {
+    settled(alignment, moved, at) is not none
+  }
+
   claim every spans: List<Span> {
     if result is some(it)
         and alignment.is_at(spans)

@@ -40,7 +40,8 @@ pub fn yield_first_copies(edit alignment: Alignment) {
     if spot.choice != :right or spot.span.start != room.end { continue }
 
     keys = alignment.free_keys()
-    later = find_runs(keys, keys_of(text)).first_where(it => it.start >= spot.span.end) else continue
+    later =
+      find_runs(keys, keys_of(text)).first_where(it => it.start >= spot.span.end) else continue
     has_own_phrase = alignment.typed.words[spot.span.start].follows_stop()
       and leftovers(alignment, false).any(run => room.has(run.start))
     if not has_own_phrase
@@ -65,12 +66,17 @@ fn copies(alignment: Alignment, field: Int) -> List<Copied> {
   }
 
   spot = alignment.spots[field] else return []
-  keys = alignment.free_keys()
-  fact = alignment.parts[field].fact
-  var others = signs_of(fact).flat_map(sign => find_runs(keys, keys_of(sign)))
-  if is_masters(fact.cited()) { others.append(lone_masters(keys)) }
   [Copied { field, span: spot.span, is_current: true }]
-    + others.map(span => Copied { field, span, is_current: false })
+    + find_signs(alignment.parts[field].fact, alignment.free_keys())
+      .map(span => Copied { field, span, is_current: false })
+}
+
+fn find_signs(fact: Fact, keys: [Text]) -> List<Span> {
+  claim every span in result { span.fits(keys.size) }
+
+  spelled = signs_of(fact).flat_map(sign => find_runs(keys, keys_of(sign)))
+  prove every span in spelled { span.fits(keys.size) }
+  if is_masters(fact.cited()) { spelled + lone_masters(keys) } else { spelled }
 }
 
 // One word is enough to find a person, since their name is widened afterwards.

@@ -208,6 +208,9 @@ pub fn leftovers(alignment: Alignment, by_phrase: Bool) -> List<Span> {
 
 // The span without the style's words at its ends, if it has any others.
 pub fn trimmed(keys: [Text], span: Span) -> Span? {
+  proved require 0 <= span.start <= span.end <= keys.size
+  claim if result is some(it) { span.start <= it.start < it.end <= span.end }
+
   run = keys[span.start..span.end]
   first = try run.find_where(key => not style_words.has(key))
   last = try run.find_last_where(key => not style_words.has(key))

@@ -83,16 +83,24 @@ fn widened(alignment: Alignment, field: Int, span: Span, reach: Reach) -> Span {
 }
 
 fn Side.edge(self, reach: Reach) -> Edge? {
+  claim if result is some(edge) { @edges.has(edge) }
+
+  last = try @edges.last()
+  phrase_end = @edges.first_where(edge => edge.has_stop) else last
   match reach {
-    :nearest_joint => @edges[..@edges.size - 1].first_where(edge => edge.has_house_marks)
-    :own_phrase => @edges.first_where(edge => edge.has_stop) else @edges.last()
+    :nearest_joint => @edges.first_where(edge => edge.has_house_marks and edge != last)
+    :own_phrase => phrase_end
     :furthest_joint if @meets_field =>
-      @edges.last_where(edge => edge.has_house_marks) else @edge(:own_phrase)
-    :furthest_joint => @edges.last()
+      @edges.last_where(edge => edge.has_house_marks) else phrase_end
+    :furthest_joint => last
   }
 }
 
 fn sides(alignment: Alignment, field: Int, span: Span) -> (Side, Side) {
+  proved require 0 <= field < alignment.parts.size and span.fits(alignment.typed.words.size)
+  claim every edge in result.0.edges { 0 <= edge.at <= span.start }
+  claim every edge in result.1.edges { span.end <= edge.at <= alignment.typed.words.size }
+
   (typed, is_free) = (alignment.typed, alignment.free_words())
   from = is_free[..span.start].find_last(false).map(at => at + 1) else 0
   to = is_free[span.end..].find(false).map(at => span.end + at) else is_free.size
@@ -111,6 +119,9 @@ fn sides(alignment: Alignment, field: Int, span: Span) -> (Side, Side) {
 }
 
 fn edge_at(typed: Typed, at: Int, house_marks: Str) -> Edge {
+  proved require 0 <= at <= typed.words.size
+  claim result.at == at
+
   gap = plain(typed.between(at, at))
 
   // A lone letter keeps its full stop, which can end a field too.
