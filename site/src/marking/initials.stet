@@ -65,7 +65,10 @@ fn is_next_persons(alignment: Alignment, source: Source, name: Name, at: Int) ->
   }
 
   // A word from nowhere is a stranger's name, unless it could stand for some other fact.
-  is_from_nowhere(source, key)
+  has_initial =
+    words.get(next + 1) is some(word) and is_one_letter(word.key) and word.gap.trim() is "" | ","
+  not has_initial
+    and is_from_nowhere(source, key)
     and is_other_name(name, key)
     and lacking_at(alignment, next).first()?.fact is not some(:text(_))
 }

@@ -81,13 +81,12 @@ test "the grandfather's name or initial, kept after the name, never counts as le
     skill = if is_in_text { Skill.name_in_text(:three_part) } else { :name(:three_part) }
 
     // Two initials may be taken for the earlier degree, or for one that the answer lacks.
-    if kept == "M. A." and sequel == :cut_short and source.fact_for(:degree) == :text("MA") {
-      expect found.passed.has(:find(:degree))
-    } else if kept == "B. A."
-        and source.shows(Item { role: :decoy(:earlier_degree), fact: :text("BA") }) {
-      expect found.missed.has(:avoid(:earlier_degree))
-    } else {
-      expect found.missed.has(skill) and not found.passed.has(skill)
+    holds_ba = source.shows(Item { role: :decoy(:earlier_degree), fact: :text("BA") })
+    lacks_ma = sequel == :cut_short and source.fact_for(:degree) == :text("MA")
+    expect match kept {
+      "B. A." if holds_ba => found.missed.has(:avoid(:earlier_degree))
+      "M. A." if lacks_ma => found.passed.has(:find(:degree))
+      else => found.missed.has(skill) and not found.passed.has(skill)
     }
   }
 }
@@ -142,6 +141,7 @@ test "an initial that could be the next person's is theirs, and any other is the
       ("N. Smith", ["N. Smith"].list()),
       ("N. and Kamau, N.", ["Tigist Bekele_N."].list()),
       ("N., Kamau, N.", ["Tigist Bekele_N."].list()),
+      ("N. Smith, J.", ["Smith, J.", "Tigist Bekele_N."].list()),
       ("N. Kamau, N.", ["Tigist Bekele_N."].list()),
       ("N. Nora Kamau", ["Tigist Bekele_N.", "Nora Kamau"].list()),
       ("N. N. Kamau", ["Tigist Bekele_N.", "N. Kamau"].list()),
