@@ -5,7 +5,7 @@ import ./house_copy { house_joint }
 import ./punctuation { plain }
 import ./rooms { lacking_at }
 import ./search { trimmed }
-import ./words { Span, Typed, split }
+import ./words { Span, Typed, find_runs, keys_of, split }
 
 // A gap where a fact could end, before the word at `at`.
 data Edge { at: Int, has_stop: Bool, has_house_marks: Bool }
@@ -54,7 +54,7 @@ pub fn is_in_miscopy(alignment: Alignment, span: Span) -> Bool {
       (Span { start: spot.span.end, end: whole.end }, span.start)
     }
 
-    return added != span or not (alignment.typed.words.get(edge)?.follows_stop() else false)
+    return added != span or not has_stop(alignment.typed, edge)
   }
 
   false
@@ -101,7 +101,7 @@ fn sides(alignment: Alignment, field: Int, span: Span) -> (Side, Side) {
   claim every edge in result.0.edges { 0 <= edge.at <= span.start }
   claim every edge in result.1.edges { span.end <= edge.at <= alignment.typed.words.size }
 
-  (typed, is_free) = (alignment.typed, alignment.free_words())
+  (typed, is_free) = (alignment.typed, free_of_repeats(alignment, field))
   from = is_free[..span.start].find_last(false).map(at => at + 1) else 0
   to = is_free[span.end..].find(false).map(at => span.end + at) else is_free.size
   fields = alignment.spots.filter_map(spot => spot?.span)
@@ -118,6 +118,23 @@ fn sides(alignment: Alignment, field: Int, span: Span) -> (Side, Side) {
   )
 }
 
+// Another fact that's given again, as a phrase of its own, is no part of this one.
+fn free_of_repeats(alignment: Alignment, field: Int) -> List<Bool> {
+  proved require 0 <= field < alignment.parts.size
+  claim result.size == alignment.typed.words.size
+
+  (typed, keys) = (alignment.typed, alignment.free_keys())
+  repeats = alignment.parts
+    .filter(part => part != alignment.parts[field])
+    .flat_map(part => find_runs(keys, keys_of(part.cited())))
+    .filter(run => has_stop(typed, run.start) and has_stop(typed, run.end))
+
+  List.filled_by(keys.size, at => not keys[at].is_empty() and not repeats.any(run => run.has(at)))
+}
+
+// Whether a phrase ends before the word at `at`.
+fn has_stop(typed: Typed, at: Int) -> Bool { typed.words.get(at)?.follows_stop() else true }
+
 fn edge_at(typed: Typed, at: Int, house_marks: Str) -> Edge {
   proved require 0 <= at <= typed.words.size
   claim result.at == at
@@ -128,7 +145,7 @@ fn edge_at(typed: Typed, at: Int, house_marks: Str) -> Edge {
   kept = if typed.words.get(at - 1)?.text.ends_with(".") else false { "." } else { "" }
   Edge {
     at,
-    has_stop: typed.words.get(at)?.follows_stop() else true,
+    has_stop: has_stop(typed, at),
     has_house_marks: (kept + gap).contains(plain(house_marks)),
   }
 }

@@ -183,6 +183,7 @@ test "a miscopy takes no words from the field beside it" {
       "Raods Again: Gold: Ivory",
       ["Salt Raods Again", "Gold: Ivory"],
     ),
+    (Kind.book, "Wanza Books", "Wanza Boks Ltd, 2015", ["Wanza Boks Ltd", "2015"]),
     (Kind.thesis, "thesis, Jimma", "research thesis, Jima", ["Jima University", "research"]),
     (
       Kind.chapter,
