@@ -151,6 +151,11 @@ test "a late bracket hides no other mistake" {
   }
 }
 
+test "any other misplaced bracket costs two mistakes" {
+  answer = each("Tigist Bekele, 2015 (p. 63)", "(Tigist Bekele, 2015), p. 63")
+  expect tally(samples.quoted(:thesis), answer) == [0, 0, 0, 2]
+}
+
 test "a bracket before the year is the year's if it's a spare one, or the author can't be blamed" {
   expect blamed_for_punctuation(:thesis, "(Tigist Bekele (2015, p. 63)") == ["year"]
   expect blamed_for_punctuation(:book, "Kamau (2015, p. 63)") == ["year"]

@@ -559,6 +559,12 @@ test "a pair of marks round any one field is one mistake, and it's that field's"
   }
 }
 
+test "one pair of marks round both a title and its subtitle costs two mistakes" {
+  both = "Salt Roads: Caravans and Credit"
+  answer = samples.book.replace(both, each("*{both}*", "“{both}”"))
+  expect tally(samples.source(:book), answer) == [0, 0, 0, 2]
+}
+
 test "two distractions are no mistake of order when one is in the lost fact's place" {
   book = samples.source(:book)
   authors = samples.book.replace("Tigist Bekele and Kamau, N.", "Dawit Alemu and Tanaka, H.")

@@ -121,3 +121,21 @@ test "keeping the grandfather's initial on both retests leaves that skill waitin
     expect tab.count(css("#aims .done")) == 0
   }
 }
+
+test "a university that's partly like the right one is one note, and only it comes back" {
+  tab = open_at(round_of(:thesis, 10))
+  hand_in(tab, right_answer(tab).replace("Hawassa", "Addis Ababa"))
+  expect tab.is_visible("1 to correct")
+  expect tab.texts(css(".corrections del")) == ["Addis Ababa University"]
+  expect tab.texts(css("#written [data-strand]")) == ["Addis Ababa University"]
+  expect tab.texts(css("#waiting li")) == ["Finding the university"]
+}
+
+test "the era is shown as it was typed, even when it touches the right year" {
+  era = each("EC", "ዓ.ም.")
+  tab = open_at(round_of(:thesis, 3, skills: [:avoid(:ethiopian_year)]))
+  hand_in(tab, right_answer(tab).replace("2013", "2013{era}"))
+  expect tab.texts(css(".corrections strong")) == ["Leave out the Ethiopian calendar year"]
+  expect tab.texts(css("#written [data-strand]")) == [era]
+  expect tab.texts(css("#waiting li")) == ["Passing over the Ethiopian calendar year"]
+}
