@@ -78,13 +78,16 @@ Each rule below says which part of it is proved and which is only tested. These 
 
 **Putting words from nowhere in place of one fact of a right reference costs one mistake of fact, and nothing else.**
 - *Tested,* with made-up words, numbers and punctuation in place of each fact of any source. Only the mistake itself is proved, as above, and not that there's no other.
-- *Known to fail* when the wrong fact is partly like the right one. "Addis Ababa University" for "Hawassa University" costs two (see REVIEWS.md).
+
+**One wrong fact other than a name, in an otherwise right reference, costs one mistake of fact, however like the right one it is.**
+- *Tested,* with words of each fact added, dropped, swapped, replaced and misspelled, and with the stock's other entries and the neighbouring facts in its place. Also that its note quotes all of it, and that the other distractions still count as passed over.
+- Words that are added to a fact that's whole and right are extra words, which cost one mistake on each side that has any. A distraction, or another of the reference's facts, in among the wrong fact's words can be a mistake of its own.
 
 **A right fact in the wrong place is one ordering mistake, and is never also called missing.**
-- *Proved:* if a fact's words are together anywhere in the answer, it's never marked missing or wrong. That includes another accepted spelling, such as "M.A.", and a person's two names in full, either way round, as in "Nora Kamau" for "Kamau, N.". A fact that's out of order isn't also marked missing, or blamed for punctuation.
+- *Proved:* if a fact's words are together anywhere in the answer, it's never marked missing or wrong. That includes another accepted spelling, such as "M.A." or "Masters" with no degree beside it, and a person's two names in full, either way round, as in "Nora Kamau" for "Kamau, N.". A fact that's out of order isn't also marked missing, or blamed for punctuation.
 - *Proved, of a name in any other form:* one rightly spelled word is enough for it not to be called missing. The person is then only marked wrong if the answer also misspells the name, or has another word for one of an Ethiopian's names.
 - *Proved, of the facts that were found:* if they're in order there's no ordering mistake, and if moving one would put them in order there's exactly one. That one is the fact that moved, if it passed two others or more, and otherwise it's one of the two neighbours, and neither of those counts as right. However many have moved, the rest are in order, and blaming fewer wouldn't do.
-- *Tested:* where in the answer a fact is found, and which copy is taken if it's there twice. Which words are taken for a name, since the rest are extra words. What counts as a misspelling, a miscopy or a distraction, and where it ends. Which of two neighbours is blamed, and that the other gets no credit when a third fact has moved too.
+- *Tested:* where in the answer a fact is found, and which copy is taken if it's there twice. Which words are taken for a name, since the rest are extra words. What counts as a misspelling, a miscopy or a distraction, and where it ends. Whether a degree is beside "Masters". Which of two neighbours is blamed, and that the other gets no credit when a third fact has moved too.
 
 **Wrong punctuation between two facts that are side by side and in place is charged to one of them. A citation's late opening bracket is charged to the author.**
 - *Proved:* only that, once marks have been judged wrong or a bracket late, a fact is picked to take the blame.
@@ -97,6 +100,11 @@ Each rule below says which part of it is proved and which is only tested. These 
 **Names follow the house rule for their stated kind, without guessing from spelling.** The same spellings turn up under different kinds.
 - *Proved:* the form in which a name is cited depends on its stated kind alone. An Ethiopian name is the person's own name and then the father's, in full. Any other is the family name, a comma and an initial, or in the text the family name alone. The right person's name, rightly spelled, costs a mistake under names just when it isn't in that form. A family name's comma and full stop are left to punctuation.
 - *Tested:* which words are taken for the name, that another kind's form costs nothing else, and which advice is given.
+
+**The grandfather's name or initial, kept straight after the author's name, never counts as leaving him out.**
+- *Proved:* only that words which are taken for the name, rightly spelled, cost a mistake under names if there are more than the two.
+- *Tested:* that his name or initial is taken for part of it, in a reference or a citation, with or without a comma or another mark before it. Also that the skill goes on waiting when its retests make that mistake.
+- An initial that could be the next person's is theirs, and two initials may be taken for a degree (see Limits).
 
 **The sources that follow retest what was missed.**
 - *Proved:* every missed skill joins the queue, and none leaves it without being got right. The very next source tests the first one that was missed, and each later source tests the head of the queue, in the task that the skill belongs to. A source that you ask for with *Practise* tests that skill instead, and a task that you start from *House style* needn't retest anything. An answer is counted once, so correcting it or skipping a source doesn't change the record.
@@ -119,7 +127,7 @@ Each rule below says which part of it is proved and which is only tested. These 
 **A filing has exactly one right gap, and no other word of the author's name would go there.**
 - *Proved,* of any list that's invented: it has five references in order, none ties with another or with the source's, and just one gap keeps it in order. No other word of the name, taken alone, would go in that gap. Only that gap is marked right, and any other is one mistake, the first of the three that applies.
 - *Tested:* that the keys by which names and words are compared agree with the references as they're printed, that every year on the source gives the same gap, and the notes. Also that the stock has somebody to stand between the author and each other word of their name, for every author that can be invented.
-- A whole name in the wrong form can still land in the right gap, as "Helen Kamau" can for "Kamau, H.". That's rare (see REVIEWS.md).
+- Only lone words of the name are kept out of the right gap. A whole name in the wrong form can still land there, as "Helen Kamau" can for "Kamau, H.", though that's rare.
 
 **A right citation begins with the word that its reference is filed under, and every fact in it is on the desk.**
 - *Proved:* a citation has the same authors and year as the source's reference, and a page, and each is one of the source's printed facts. Both the citation and the reference begin with the word that the author is filed under.
@@ -136,13 +144,18 @@ Each rule below says which part of it is proved and which is only tested. These 
 ## Smaller rules
 
 - Capitals, accents, italics, repeated spaces, curly or straight double quotes, and the length of a dash aren't marked.
-- Words such as "and", "In", "pp." and "edn" count as punctuation. "Second" for "2nd" is the right fact with the wrong punctuation. So is a degree's full name, alone or on either side of its letters, as in "Master of Arts (MA)", and so is "Master's" or "Masters" for a master's degree, as in "Master's (MA)". Another degree's name is a mistake of fact.
+- Words such as "and", "In", "pp.", "page", "pg.", "pgs." and "edn" count as punctuation. "Second" for "2nd" is the right fact with the wrong punctuation. So is a degree's full name, alone or on either side of its letters, as in "Master of Arts (MA)". Another degree's name is a mistake of fact.
+- "Masters" or "Master's" with a degree's name or letters beside it is marked as that degree's full name is. So on an MA thesis, "Masters of Arts" is one mistake of punctuation, and "Masters of Science" or "Master's (MSc)" is one of fact. Alone, it's any master's degree with the wrong punctuation. Beside the right doctorate, as in "Master's (PhD)", it's an extra word.
+- Two page numbers joined by "to" are that range, and the right range written so is one mistake of punctuation.
 - One rightly spelled word of a name is enough to find a person, even the grandfather's name, and even in the middle of a title. Alone, it's the right person with a mistake under names.
 - In an Ethiopian name, two words with only a space between, one right and in its own position and the other from nowhere, are one miscopied name, and are marked as a misspelling is. So "Tigist Kebede" for "Tigist Bekele" is one mistake of fact, and a bystander is recognised in the same way. An initial, a number or a title such as "Dr" or "Ato" isn't such a word, and nor is one that's added, as in "Tigist Maria Bekele".
-- Where a fact is given twice, the copy that leaves the most facts in order is the fact, and the other is a mistake of fact. If that doesn't settle it, it's the first that's as the house cites it, or else the first.
+- The initial of any of an Ethiopian's names, after the name, is part of it with or without a comma, so "Tigist Bekele, W." is one mistake under names. It's the next person's if it runs on into their name and could be theirs, as in "Tigist Bekele, N. Kamau". Nor is it the name's if it starts a degree or a date, as in "B.Sc.", "n.d." or "c. 1999". Any other letter is an extra word.
+- Words beside a miscopy are part of it, as in "Wanza Boks Ltd", unless they're the style's own, another fact or a distraction, or stand for a fact that's lacking. Those beyond the house's marks go with the next field, so "Kenya" is extra in "Nairobi, Kenya: Wanza Boks". A distraction that's taken for a fact has just the rest of its own phrase, as in "Unity Offset Ltd". Names keep their own rules.
+- A wrong fact's own brackets or quotation marks aren't a mistake of punctuation, as in "Wanza Boks (Ltd)", and nor is a full stop or a question mark after a miscopy's wrong last word.
+- Where a fact is given twice, the copy that leaves the most facts in order is the fact, and the other is a mistake of fact. If that doesn't settle it, it's the first that's as the house cites it, or else the first. But where the fact before it is lacking, and no other phrase stands for that, the first copy does, as in "3(3)" for "12(3)".
 - A family name's comma and its initial's full stop are one skill, "Punctuating a family name", for authors and editors alike. Marks between fields, such as "&" for "and", belong to the field. "& Kamau N" is one mistake that brings back both skills, and either skill counts as right when only the other slipped.
 - A slip in a family name that's out of order, misspelled or in another form costs no mistake of punctuation and brings nothing back, but that answer doesn't count towards clearing the skill.
-- A spare pair of quotation marks, brackets or asterisks round a field is one mistake of punctuation, and is that field's.
+- A spare pair of quotation marks, brackets or asterisks round a field is one mistake of punctuation, and is that field's. One pair round both a title and its subtitle costs two.
 - Punctuation isn't marked beside a fact that's missing, out of order or not on the source, or beside extra words.
 - As few facts are blamed as will explain the order. Where there's a choice, two that changed places are blamed, and not the one between them. If two neighbours change places, one of them is blamed, and the other counts as neither right nor missed for order, in the retests and on *Progress*.
 - A distraction is taken for a fact that's left out, if it rivals that fact, however far from that fact's place it is, though one that stands in the fact's own place is preferred. So it can be out of order as well, as can a miscopy. A fact that isn't on the source is only recognised in its own place, so two facts that change places around it count as neighbours.
@@ -151,11 +164,13 @@ Each rule below says which part of it is proved and which is only tested. These 
 - The month beside a thesis's Gregorian year is a distraction, and the year is still right when they're cited together. A month that's copied with a wrong date, as in "Sene 2007 E.C.", is part of that one mistake.
 - On a thesis that prints both calendars, "E.C." or "EC" after the right year is the Ethiopian calendar distraction, and "Sene" beside it is the month. Each is one mistake of fact, and the year stays right. Both together are one mistake, the calendar's, and the month then counts as neither passed over nor missed.
 - The Ethiopian year is one mistake with "E.C." or "EC" beside it, as it is alone.
+- "EC", "E.C." or the Amharic "ዓ.ም." after any year, with or without a space or its stops, is marked as "E.C." after a space is. Any other letters that touch a year, as in "2015b", make it a wrong year.
 - *Progress* shows each skill's name whole.
 - In a citation, either number of the counter or of the range is that distraction, as in "p. 240" or "p. 60". The counter is always shown.
 - A citation's distractions from an author or the year include the honorific, the month and a neighbouring chapter's author, but not that chapter's title or pages. Words that would be extra are one wrong fact if they stand in a lacking fact's place, as in a reference.
 - One bracket that's left off is the mistake of the author or of the page, whichever it's beside. Other marks in place of both brackets are one mistake, as leaving them off is. The page's punctuation then doesn't count as right, and if the author is missing, out of order or not on the source, the brackets aren't marked.
 - An opening bracket that's before the year and not the author, as in "Tigist Bekele (2015, p. 63)", is one mistake of punctuation, the author's, with or without a comma before it. The year's punctuation then counts as neither right nor missed. If the bracket isn't closed after the page, or has any other marks with it, the year has a mistake too. If the first of two authors is missing, out of order or not on the source, the mistake is the year's alone.
+- Any other misplaced bracket is marked at each place where the marks are wrong, so "Tigist Bekele, 2015 (p. 63)" and "(Tigist Bekele, 2015), p. 63" each cost two mistakes of punctuation.
 - A citation also retests any waiting skills that it shares with a reference. A filing has no *Correct it*, since its right gap has been shown.
 - Skipping with nothing waiting moves on to the next task. A task that's started from *House style* counts as any other does, and the turns go on from it.
 - An answer can be up to 600 characters long. A skipped source isn't counted, and its retests wait for the next.
@@ -164,7 +179,9 @@ Each rule below says which part of it is proved and which is only tested. These 
 
 - Initials "M. A." may be taken for a degree that the answer lacks. So may "B. A." for the candidate's earlier degree, since another spelling of something on the source isn't from nowhere.
 - Titles such as "Dr" and "Ato" are known from a list, in site/src/marking/written_names.stet. Any other, before a father's name alone, is taken for a wrong first name.
-- In a citation, a wrong year that starts with one of the name's initials, as "c. 1999" does after Claire Moreau, is taken for part of the name. A "P." after a family name is taken for a stray "p.".
+- The letters of other degrees, such as "MBA", are known from a list too, in site/src/marking/degrees.stet. Beside any others, "Masters" is taken to be alone.
+- An initial "E." before the Ethiopian year, as in "Kovács, E. (1997)", may be taken for that of "E.C.", which adds a mistake of punctuation.
+- In a citation, a wrong year that starts with one of the name's initials, as "c. 1999" does after Claire Moreau, may be taken for part of the name. A "P." after a family name is taken for a stray "p.".
 - A list's other references are books, articles and theses, with one author each.
 
 ## The code
