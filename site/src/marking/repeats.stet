@@ -75,7 +75,6 @@ fn find_signs(fact: Fact, keys: [Text]) -> List<Span> {
   claim every span in result { span.fits(keys.size) }
 
   spelled = signs_of(fact).flat_map(sign => find_runs(keys, keys_of(sign)))
-  prove every span in spelled { span.fits(keys.size) }
   if is_masters(fact.cited()) { spelled + lone_masters(keys) } else { spelled }
 }
 
