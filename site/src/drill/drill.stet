@@ -104,6 +104,10 @@ fn Round.written_outcome(self) -> Outcome {
   source = @source()
   marking = mark(source, @answer)
   proof shown_is_tested(source, marking)
+  prove every row in marking.rows {
+    if row.family_marks == :right { is_house_family_name(row, marking.typed) }
+  }
+
   outcome_of(source, marking)
 }
 

@@ -26,6 +26,10 @@ pub fn align(source: Source, typed: Typed) -> Alignment {
   }
 
   var alignment = Alignment(typed, source.reference())
+  prove every spans: List<Span> {
+    if is_house_copy(typed, alignment.parts, spans) { alignment.is_at(spans) }
+  }
+
   if is_word_for_word(alignment) { return alignment }
 
   settle_repeats(edit alignment)
