@@ -99,3 +99,14 @@ test "a name with a wrong word is quoted whole, and takes no number" {
     "The author’s name breaks its rule|Tigist",
   ]
 }
+
+test "the advice on an added initial says whether it's the grandfather's" {
+  (initial, slip) = each(
+    ("T.", "No initial goes after an Ethiopian name."),
+    ("W.", "The grandfather’s name is left out, and is never a surname."),
+  )
+
+  rule = "Write the person’s own name and then the father’s, both in full, with no comma. Leave out the grandfather’s."
+  found = listed(:thesis, samples.thesis.replace("Bekele", "Bekele, {initial}"))
+  expect found.map(it => it.advice) == ["The slip says “Ethiopian name”. {slip} {rule}"]
+}
