@@ -182,6 +182,10 @@ Each rule below says which part of it is proved and which is only tested. These 
 - The letters of other degrees, such as "MBA", are known from a list too, in site/src/marking/degrees.stet. Beside any others, "Masters" is taken to be alone.
 - An initial "E." before the Ethiopian year, as in "Kovács, E. (1997)", may be taken for that of "E.C.", which adds a mistake of punctuation.
 - In a citation, a wrong year that starts with one of the name's initials, as "c. 1999" does after Claire Moreau, may be taken for part of the name. A "P." after a family name is taken for a stray "p.".
+- "60to84" and "page 60 to page 84" are wrong pages.
+- A style's word at the end of a wrong fact, as in "Seed Season and", can cost a mistake of punctuation too.
+- A note may leave off the end of a wrong fact, quoting "Master's (MSc", or "n." for "n.p.".
+- In "Kamau and Tigist Bekele (2015, p. 63)", only the authors' order is marked, and not the late bracket.
 - A list's other references are books, articles and theses, with one author each.
 
 ## The code
