@@ -37,7 +37,7 @@ pub fn tally_of(marking: Marking) -> List<Int> {
 
 // The verdict on an answer that's right, but for having `wrong` in place of `right`.
 pub fn verdict_with(source: Source, right: Str, wrong: Str) -> Verdict {
-  house = write(source.reference())
+  house = write(source.parts())
   if not house.contains(right) { panic("the right answer doesn't have {right}") }
   verdict(source, house.replace_first(right, wrong))
 }

@@ -20,7 +20,7 @@ pub fn saved_drill(tab: BrowserTab) -> Drill {
 }
 
 // The right answer for whatever source is on the desk.
-pub fn right_answer(tab: BrowserTab) -> Text { write(saved_drill(tab).round.source().reference()) }
+pub fn right_answer(tab: BrowserTab) -> Text { write(saved_drill(tab).round.source().parts()) }
 
 // Hands in the right answer, whatever the task is.
 pub fn answer_rightly(tab: BrowserTab) {

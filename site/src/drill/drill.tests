@@ -10,7 +10,7 @@ fn Drill.answer(edit self, answer: Str) {
   @hand_in()
 }
 
-fn Drill.right_answer(self) -> Text { write(@round.source().reference()) }
+fn Drill.right_answer(self) -> Text { write(@round.source().parts()) }
 
 fn Drill.answer_rightly(edit self) {
   if @round.task == :filing { @pick(@round.filing().right_gap()) } else { @write(@right_answer()) }
@@ -87,7 +87,7 @@ test "any date that's copied with its month is one mistake, and is retested unti
   seed: u32,
 ) {
   round = Round { kind, skills: [], seed, purpose: :fresh }
-  year = round.source().reference().first_where(part => part.field == :year)?.fact.cited()
+  year = round.source().parts().first_where(part => part.field == :year)?.fact.cited()
     else panic("every reference has a year")
 
   for date in dates_with_months(round.source()) {
@@ -121,7 +121,7 @@ test "a right answer with no family name leaves a slip in one waiting" {
 }
 
 fn family_names(source: Source) -> List<Name> {
-  source.reference().filter_map(part => match part.fact {
+  source.parts().filter_map(part => match part.fact {
     :name(name) if name.kind() != :ethiopian => some(name)
     else => none
   })
@@ -201,7 +201,7 @@ test "a name that's miswritten in the text brings two citations, and no referenc
     expect drill.waiting() == [("Ethiopian names with a grandfather’s name, in the text", passes)]
     drill.move_on(seed)
     expect drill.round.task == :citation
-    expect drill.round.source().reference()[0].fact is :name(name) and name.grandfather is not none
+    expect drill.round.source().parts()[0].fact is :name(name) and name.grandfather is not none
     drill.answer(drill.right_answer())
   }
 
@@ -282,7 +282,7 @@ test "with nothing to retest, each task comes with each kind of source" {
 
 // For each part and each distraction, some answers that get just that wrong.
 fn slips(source: Source) -> List<Text> {
-  (parts, house) = (source.reference(), write(source.reference()))
+  (parts, house) = (source.parts(), write(source.parts()))
   var answers = source.items().map(item => "{house} {item.fact.printed()}")
   for at, part in parts {
     rest = parts.filter(other => other != part)
@@ -308,7 +308,7 @@ test "every skill that a right answer counts for could have been missed in that 
     round = Round { kind, skills: [], seed, purpose: :fresh, task }
     source = round.source()
     at_stake = slips(source).flat_map(answer => outcome_of(source, mark(source, answer)).missed)
-    passed = Round { ..round, answer: write(source.reference()) }.outcome().passed
+    passed = Round { ..round, answer: write(source.parts()) }.outcome().passed
     expect passed.sorted_by(it => it.label()) == Set.of(at_stake).keys().sorted_by(it => it.label())
   }
 }
@@ -333,7 +333,7 @@ test "with all kinds, the drill brings the sources that it always did" {
       else => drill.move_on(seed)
     }
 
-    brought.push("{drill.on_desk()} {drill.round.source().reference()[0].cited()}")
+    brought.push("{drill.on_desk()} {drill.round.source().parts()[0].cited()}")
   }
 
   expect brought == [

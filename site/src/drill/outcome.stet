@@ -79,7 +79,7 @@ fn all_shown(source: Source, marking: Marking) -> List<Skill> {
 
 // An answer can only show a skill that its source tests.
 pub proof fn shown_is_tested(source: Source, marking: Marking) {
-  require marking.rows.map(row => row.part) == source.reference()
+  require marking.rows.map(row => row.part) == source.parts()
   require source.is_in_form()
   require every row in marking.rows {
     if row.family_marks == :right { row.part.has_initial() }

@@ -77,7 +77,7 @@ test "any distraction with a slip in it comes back, and no part of one counts as
   at: u8,
 ) {
   source = invent(kind, [], seed)
-  house = write(source.reference())
+  house = write(source.parts())
   for item in source.items() {
     :decoy(trap) = item.role else continue
     printed = item.fact.printed()
@@ -131,7 +131,7 @@ test "one family name doesn't make up for a slip in another, even one that costs
     colleague: Name { case: :family_last, first: "Nora", second: "Kamau" },
   })
 
-  house = write(book.reference())
+  house = write(book.parts())
   without = house.replace(" and Kamau, N.", "")
   (answer, is_passed) = each(
     (house.replace("Kamau, N.", "Kamau N"), false),
@@ -176,12 +176,12 @@ test "any Ethiopian dating round the right year is one mistake, and isn't counte
   seed: u32,
 ) {
   source = invent(:thesis, [Skill.avoid(:ethiopian_year)], seed)
-  year = source.reference()[1].fact.cited()
+  year = source.parts()[1].fact.cited()
   for with_month in ["_", "Sene _", "sene, _", "_ Sene", "_, Sene"] {
     for era in ["", " E.C.", " EC", " E.C", " e. c.", ", E.C.", " (EC)"] {
       date = with_month.replace("_", year) + era
       if date == year { continue }
-      marking = mark(source, write(source.reference()).replace(year, date))
+      marking = mark(source, write(source.parts()).replace(year, date))
       expect Strand.all.map(strand => marking.mistakes_in(strand)) == [1, 0, 0, 0]
 
       (found, trap) =
@@ -210,7 +210,7 @@ test "the start of any long distraction in any wrong fact doesn't count as passi
   for item in source.items() {
     :decoy(trap) = item.role else continue
     [one, two, _, ..] = item.fact.printed().split(' ').list() else continue
-    var parts = source.reference()
+    var parts = source.parts()
     lost = Int(at) % parts.size
     parts[lost].fact = :text("Xyzzy, {one} {two}")
     expect not outcome_of(source, mark(source, write(parts))).passed.has(:avoid(trap))

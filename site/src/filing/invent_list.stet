@@ -16,7 +16,7 @@ pub fn invent_list(source: Source, needs_other_work: Bool, seed: Int) -> Filing 
   // something.
   claim never panics except [own_work, year_apart, entry_from, publish]
   claim terminates
-  claim source.author() == result.own.author.name and result.own.parts == source.reference()
+  claim source.author() == result.own.author.name and result.own.parts == source.parts()
 
   // Each kind of mistake can be made, and the one of the year whenever it's needed.
   claim any gap: Gap { result.mistake_at(gap) is some(:under(_)) }
@@ -40,9 +40,9 @@ pub fn invent_list(source: Source, needs_other_work: Bool, seed: Int) -> Filing 
 }
 
 fn own_work(source: Source) -> Work {
-  claim source.author() == result.author.name and result.parts == source.reference()
+  claim source.author() == result.author.name and result.parts == source.parts()
 
-  parts = source.reference()
+  parts = source.parts()
   name = source.author() else panic("a source has an author")
   year = parts.first_where(part => part.field == :year)?.cited().to_int()
   Work { author: Author(name), year: year else panic("a reference has a year"), parts }

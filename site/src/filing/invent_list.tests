@@ -38,11 +38,11 @@ test "any list is in order as it reads, and each gap is marked as the rules say"
   source = invent(kind, [Skill.name(case)], seed)
   filing = invent_list(source, needs_other_work, seed)
   list = filing.others.map(work => as_read(write(work.parts)))
-  own = as_read(write(source.reference()))
+  own = as_read(write(source.parts()))
   expect list.size == 5 and list.is_sorted() and Set.of(list + [own]).size == 6
 
   right = gap_by_reading(list, own)
-  strays = keys_of(source.reference()[0].fact.printed()).filter(word => word != own.0[0])
+  strays = keys_of(source.parts()[0].fact.printed()).filter(word => word != own.0[0])
   stray_gaps = strays.map(word => gap_by_reading(list, ([word], 0)))
   expect filing.right_gap() == right and not stray_gaps.has(right)
 
@@ -68,7 +68,7 @@ test "every year that's anywhere on the source gives the same gap" (kind: Kind, 
   list = filing.others.map(work => as_read(write(work.parts)))
   printed = source.lines().map(it => "{it.before}{it.item?.fact.printed() else ""}{it.after}")
   for year in keys_of(printed.join(" ")).filter_map(word => word.to_int()).filter(it => it > 999) {
-    entry = (as_read(write(source.reference())).0, year)
+    entry = (as_read(write(source.parts())).0, year)
     expect gap_by_reading(list, entry) == filing.right_gap() and not list.has(entry)
   }
 }

@@ -74,7 +74,7 @@ pub fn Fact.cited(self) -> Text {
   }
 }
 
-// One field of a reference, with the fact that belongs in it.
+// One field of a reference or a citation, with the fact that belongs in it.
 pub data Part { key field: Field, fact: Fact, form: Form = :full }
 
 pub fn Part.cited(self) -> Text {

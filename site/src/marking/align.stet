@@ -18,14 +18,14 @@ import ./words { Span, Typed, find_run, is_number, is_one_letter, keys_of }
 import ./wrong_facts { is_in_miscopy, widen_to_joints, widen_wrong_facts }
 
 pub fn align(source: Source, typed: Typed) -> Alignment {
-  claim result.typed == typed and result.parts == source.reference()
+  claim result.typed == typed and result.parts == source.parts()
   claim every spans: List<Span> {
     if is_house_copy(typed, result.parts, spans) {
       result.is_at(spans) and result.extras.is_empty()
     }
   }
 
-  var alignment = Alignment(typed, source.reference())
+  var alignment = Alignment(typed, source.parts())
   prove every spans: List<Span> {
     if is_house_copy(typed, alignment.parts, spans) { alignment.is_at(spans) }
   }

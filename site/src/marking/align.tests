@@ -28,7 +28,7 @@ fn odd_ones(kind: Kind, answer: Str) -> List<Text> {
 }
 
 test "the samples' references are those written by hand" {
-  expect Kind.all.map(kind => write(samples.source(kind).reference()))
+  expect Kind.all.map(kind => write(samples.source(kind).parts()))
     == [samples.book, samples.chapter, samples.article, samples.thesis]
 }
 

@@ -32,7 +32,7 @@ test "the house citation is flawless, with or without a full stop after it" (
 ) {
   source = invented(kind, seed)
   for stop in ["", "."] {
-    marking = mark(source, write(source.reference()) + stop)
+    marking = mark(source, write(source.parts()) + stop)
     expect marking.is_flawless()
     for row in marking.rows {
       expect row.passes(:facts) and row.passes(:order) and row.passes(:punctuation)
@@ -64,10 +64,10 @@ test "a name in any other form costs one mistake under names, and nothing else" 
   case: NameCase,
 ) {
   source = invented(kind, seed, skills: [:name(case)])
-  for part in source.reference() {
+  for part in source.parts() {
     :name(name) = part.fact else continue
     for form in forms_of(name).filter(form => form != part.cited()) {
-      expect tally(source, write(source.reference()).replace(part.cited(), form)) == [0, 1, 0, 0]
+      expect tally(source, write(source.parts()).replace(part.cited(), form)) == [0, 1, 0, 0]
     }
   }
 }
@@ -79,7 +79,7 @@ test "an ampersand is the second author's punctuation" {
 
 test "leaving off both brackets is one mistake, the author's" (kind: Kind, seed: u32) {
   source = invented(kind, seed)
-  house = write(source.reference())
+  house = write(source.parts())
   for (open, close) in [("", ""), ("", "."), ("[", "]"), ("[", "]."), ("“", "”")] {
     answer = "{open}{house[1..house.size - 1]}{close}"
     expect tally(source, answer) == [0, 0, 0, 1]
@@ -109,7 +109,7 @@ test "a bracket that opens at the year is one mistake, the author's, and the yea
   seed: u32,
 ) {
   source = invented(kind, seed)
-  house = write(source.reference())
+  house = write(source.parts())
   for (bracket, stop) in [(" (", ""), (" (", "."), (", (", "")] {
     answer = house[1..].replace_first(", ", bracket) + stop
     expect tally(source, answer) == [0, 0, 0, 1]
@@ -230,7 +230,7 @@ test "p. isn't taken for a family name's initial" {
 
 // This is where the proof that the house citation is flawless stops, since it starts from words.
 test "the house citation splits into the words that the proof asks for" (kind: Kind, seed: Int) {
-  parts = invented(kind, seed).reference()
+  parts = invented(kind, seed).parts()
   typed = split(write(parts))
   spans = parts.filter_map(part => find_run(typed.keys(), keys_of(part.cited())))
   claim is_house_copy(typed, parts, spans)
@@ -243,7 +243,7 @@ test "any character that's dropped from a citation or added to it is a mistake" 
   pick: u8,
 ) {
   source = invented(kind, seed)
-  house = write(source.reference()).char_list()
+  house = write(source.parts()).char_list()
   typos = `.,:;()"-'&qP2`.char_list()
   place = Int(at) % house.size
   for middle in [List<Char>(), [typos[Int(pick) % typos.size], house[place]].list()] {
@@ -268,8 +268,8 @@ fn rearranged(parts: [Part]) -> Text {
 
 test "any fact of a citation that's moved or left out is that one mistake" (kind: Kind, seed: u32) {
   source = invented(kind, seed)
-  for from, part in source.reference() {
-    rest = source.reference().filter(other => other != part)
+  for from, part in source.parts() {
+    rest = source.parts().filter(other => other != part)
     expect tally(source, rearranged(rest)) == [1, 0, 0, 0]
     expect mark(source, rearranged(rest)).rows[from].faults == [:missing]
     for to in 0..=rest.size {
@@ -286,7 +286,7 @@ test "any distraction that's cited in its rival's place is one mistake, and is n
   source = invented(kind, seed)
   for item in source.items() {
     :decoy(trap) = item.role else continue
-    var parts = source.reference()
+    var parts = source.parts()
     at = parts.find_where(part => trap.rivals().has(part.field)) else continue
     parts[at].fact = item.fact
     marking = mark(source, write(parts))
@@ -315,8 +315,8 @@ test "words from nowhere in place of any fact of a citation are that one wrong f
     "Amber, Ivory and 7th",
     "ibid.",
   ] {
-    for lost in 0..source.reference().size {
-      var parts = source.reference()
+    for lost in 0..source.parts().size {
+      var parts = source.parts()
       parts[lost].fact = :text(made_up)
       marking = mark(source, write(parts))
       expect marking.extras == []

@@ -58,10 +58,10 @@ test "the grandfather's name or initial, kept after the name, never counts as le
   source = invented(kind, :three_part, seed, is_in_text)
   author = source.author() else panic("a source has an author")
   grandfather = author.grandfather else panic("the name has three parts")
-  (house, year) = (write(source.reference()), source.fact_for(:year)?.cited() else "")
+  (house, year) = (write(source.parts()), source.fact_for(:year)?.cited() else "")
   rest = match sequel {
     :nothing => house
-    :no_year => write(source.reference().filter(part => part.field != :year))
+    :no_year => write(source.parts().filter(part => part.field != :year))
     :bare_year => house.replace("({year})", year)
     :no_joiner => house.replace(" and ", ", ")
     :wrong_year => house.replace(year, "1887")
@@ -98,7 +98,7 @@ test "the initial of any of an Ethiopian's names, after the name, is that one mi
   is_in_text: Bool,
 ) {
   source = invented(kind, case, seed, is_in_text)
-  for part in source.reference() {
+  for part in source.parts() {
     :name(name) = part.fact else continue
     if name.kind() != :ethiopian { continue }
     for (word, _) in name.explained() {

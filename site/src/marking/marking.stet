@@ -109,11 +109,11 @@ pub fn mark(source: Source, answer: Str) -> Marking {
   claim never panics except ["deep recursion"]
   claim terminates
 
-  claim result.typed == split(answer) and result.rows.map(row => row.part) == source.reference()
+  claim result.typed == split(answer) and result.rows.map(row => row.part) == source.parts()
 
-  // The house reference is flawless.
+  // The house's own reference or citation is flawless.
   claim every spans: List<Span> {
-    if is_house_copy(split(answer), source.reference(), spans) { result.is_flawless() }
+    if is_house_copy(split(answer), source.parts(), spans) { result.is_flawless() }
   }
 
   // A right fact is never called missing or wrong, wherever it is and however it's punctuated.
@@ -157,7 +157,7 @@ pub fn mark(source: Source, answer: Str) -> Marking {
   }
 
   claim if result.is_flawless() {
-    every part in source.reference() { is_given(part, split(answer)) }
+    every part in source.parts() { is_given(part, split(answer)) }
   }
 
   // A fact that's out of place isn't also called missing, or blamed for its punctuation.
@@ -227,7 +227,7 @@ pub fn mark(source: Source, answer: Str) -> Marking {
     prove alignment.spots.count(it => it is not none) > 1
   }
 
-  // In the house reference each fact is found in its own place, so none has moved.
+  // In the house's answer each fact is found in its own place, so none has moved.
   prove every spans: List<Span> {
     if is_house_copy(alignment.typed, alignment.parts, spans) {
       alignment.extras.is_empty() and every row in rows { row.faults.is_empty() }

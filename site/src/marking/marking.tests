@@ -41,7 +41,7 @@ test "a wrong fact can still be well placed and well punctuated, or not" {
 
 test "the house reference is flawless, and passes in every strand" (kind: Kind, seed: u32) {
   source = invent(kind, [], seed)
-  marking = mark(source, write(source.reference()))
+  marking = mark(source, write(source.parts()))
   expect marking.is_flawless()
   for row in marking.rows {
     expect row.passes(:facts) and row.passes(:order) and row.passes(:punctuation)
@@ -55,7 +55,7 @@ test "the house reference splits into the words that the proof asks for" (
   skills: List<Skill>,
   seed: Int,
 ) {
-  parts = invent(kind, skills, seed).reference()
+  parts = invent(kind, skills, seed).parts()
   for answer in [write(parts), write(parts).upper_ascii().replace("–", "-").replace(" ", "  ")] {
     typed = split(answer)
     spans = parts.filter_map(part => find_run(typed.keys(), keys_of(part.fact.cited())))
@@ -84,7 +84,7 @@ test "one character dropped, added or changed is a mistake, unless the style let
   typo: Slip,
 ) {
   source = invent(kind, [], seed)
-  house = write(source.reference())
+  house = write(source.parts())
   var chars = house.char_list()
   typos = ` .,:;()"-'&qP2`.char_list()
   (place, char) = (Int(at) % chars.size, typos[Int(pick) % typos.size])
@@ -102,7 +102,7 @@ test "the style's own words aren't taken for a name that's nearly the same" {
   var rng = random.new(0)
   andy = Name { case: :family_last, first: "Andy", second: "Edna" }
   book = lay_out(:book, Details { ..details.draw(edit rng, :ethiopian), overseer: andy })
-  expect mark(book, write(book.reference())).is_flawless()
+  expect mark(book, write(book.parts())).is_flawless()
 }
 
 test "any fact moved to any other place is one ordering mistake and nothing else" (
@@ -112,7 +112,7 @@ test "any fact moved to any other place is one ordering mistake and nothing else
   by: u8,
 ) {
   source = invent(kind, [], seed)
-  var parts = source.reference()
+  var parts = source.parts()
   (size, start) = (parts.size, Int(from) % parts.size)
   part = parts.remove(start)
   end = (start + 1 + Int(by) % (size - 1)) % size
@@ -141,7 +141,7 @@ test "any fact that's left out is missing, and nothing else is wrong" (
   at: u8,
 ) {
   source = invent(kind, [], seed)
-  var parts = source.reference()
+  var parts = source.parts()
   gone = Int(at) % parts.size
   _ = parts.remove(gone)
   expect tally(source, write(parts)) == [1, 0, 0, 0]
@@ -152,7 +152,7 @@ test "any distraction that's put in its rival's place is named" (kind: Kind, see
   source = invent(kind, [], seed)
   for item in source.items() {
     :decoy(trap) = item.role else continue
-    var parts = source.reference()
+    var parts = source.parts()
     at = parts.find_where(part => is_rival(part, trap, item.fact.cited())) else continue
     parts[at].fact = item.fact
     expect mark(source, write(parts)).rows[at].faults == [:lured(trap)]
@@ -179,7 +179,7 @@ test "a name that's cited as another kind is one mistake, in names" (
   guessed: NameCase,
 ) {
   source = invent(kind, [Skill.name(stated)], seed)
-  var parts = source.reference()
+  var parts = source.parts()
   :name(name) = parts[0].fact else panic("an author has a name")
   parts[0].fact = :name(Name { ..name, case: guessed })
   expect tally(source, write(parts)) == [0, if stated.kind == guessed.kind { 0 } else { 1 }, 0, 0]
@@ -223,9 +223,9 @@ test "a name is the right fact in any form, even in place of any word of another
   at: u8,
 ) {
   source = invent(kind, [], seed)
-  for field, part in source.reference() {
+  for field, part in source.parts() {
     :name(name) = part.fact else continue
-    var others = source.reference()
+    var others = source.parts()
     _ = others.remove(field)
     var words = write(others).split(' ').map(word => Text(word))
     forms = forms_of(name)
@@ -242,17 +242,17 @@ test "a name in another form costs one mistake under names, and nothing else" (
   which: u8,
 ) {
   source = invent(kind, [], seed)
-  for part in source.reference() {
+  for part in source.parts() {
     :name(name) = part.fact else continue
     forms = forms_of(name).filter(form => form != name.cited())
-    answer = write(source.reference()).replace(name.cited(), forms[Int(which) % forms.size])
+    answer = write(source.parts()).replace(name.cited(), forms[Int(which) % forms.size])
     expect tally(source, answer) == [0, 1, 0, 0]
   }
 }
 
 test "any text at all can be marked" (kind: Kind, answer: Text) {
   source = samples.source(kind)
-  expect mark(source, answer).rows.size == source.reference().size
+  expect mark(source, answer).rows.size == source.parts().size
 }
 
 test "any jumble of a source's words can be marked, and its marks can be shown" (
@@ -265,7 +265,7 @@ test "any jumble of a source's words can be marked, and its marks can be shown" 
   gaps: List<Text> = [" ", ", ", ". ", " (", ""]
   answer = picks.map(((word, gap)) => words[Int(word) % words.size].text + gaps[gap % 5]).join("")
   marking = mark(source, answer)
-  expect marking.rows.size == source.reference().size
+  expect marking.rows.size == source.parts().size
   expect corrections(marking).size == Strand.all.sum(strand => marking.mistakes_in(strand))
   expect pieces(marking).map(it => it.before + it.words + it.after).join("")
     == marking.typed.between(0, marking.typed.words.size)
@@ -320,7 +320,7 @@ test "a swap is blamed on any source, whatever befalls another fact" (
   mishap: Mishap,
 ) {
   source = invent(kind, [], seed)
-  var parts = source.reference()
+  var parts = source.parts()
   first = Int(at) % (parts.size - 2)
   other = (first + 3 + Int(pick) % (parts.size - 3)) % parts.size
   parts.swap(first, first + 2)
@@ -356,7 +356,7 @@ test "a degree's letters are the right fact beside its own name, and beside no o
     for other in degrees {
       for written in side_by_side(other.full, degree.short)
           + side_by_side(other.full, dotted(degree.short)) {
-        answer = write(thesis.reference()).replace(degree.short, written)
+        answer = write(thesis.parts()).replace(degree.short, written)
         if other == degree {
           expect tally(thesis, answer) == [0, 0, 0, 1]
           expect mark(thesis, answer).rows[4].fails(:punctuation)
@@ -408,10 +408,10 @@ test "any fact that's also put in another's place leaves the rest of the answer 
   which: u8,
 ) {
   source = invent(kind, [], seed)
-  copied = Int(from) % source.reference().size
-  for lost in 0..source.reference().size {
+  copied = Int(from) % source.parts().size
+  for lost in 0..source.parts().size {
     if lost == copied { continue }
-    var parts = source.reference()
+    var parts = source.parts()
     parts[lost].fact = match parts[copied].fact {
       :name(name) if which % 2 == 0 => :text(name.printed())
       else => parts[copied].fact
@@ -432,7 +432,7 @@ test "a title that's cut short doesn't swallow the degree after it" {
     degree: stock.subjects[1].degree,
   })
 
-  answer = write(thesis.reference()).replace(" in Lasta: An Exploratory Survey. MA", ". M.A.")
+  answer = write(thesis.parts()).replace(" in Lasta: An Exploratory Survey. MA", ". M.A.")
   expect mark(thesis, answer).rows[4].faults == [:punctuation("M.A.", "MA")]
 }
 
@@ -440,7 +440,7 @@ test "a fact that has lost its first word doesn't swallow the word before it" {
   var rng = random.new(0)
   university = "Addis Ababa University"
   thesis = lay_out(:thesis, Details { ..details.draw(edit rng, :ethiopian), university })
-  expect tally(thesis, write(thesis.reference()).replace("Addis ", "")) == [1, 0, 0, 0]
+  expect tally(thesis, write(thesis.parts()).replace("Addis ", "")) == [1, 0, 0, 0]
 }
 
 test "a fact that's cut short at either end takes no words from its neighbours" (
@@ -448,8 +448,8 @@ test "a fact that's cut short at either end takes no words from its neighbours" 
   seed: u32,
 ) {
   source = invent(kind, [], seed)
-  house = write(source.reference())
-  for at, part in source.reference() {
+  house = write(source.parts())
+  for at, part in source.parts() {
     :text(text) = part.fact else continue
     words = text.split(' ').list()
     for lost in 1..min(3, words.size) {
@@ -473,7 +473,7 @@ test "an author's initials aren't taken for a degree that's in its own place" {
     degree: stock.subjects[1].degree,
   })
 
-  answer = write(thesis.reference()).replace("Meron Alemu", "Wolde, M. A.")
+  answer = write(thesis.parts()).replace("Meron Alemu", "Wolde, M. A.")
   expect tally(thesis, answer.replace("MA thesis", each("M.A. thesis", "Master's thesis")))
     == [0, 1, 0, 1]
 }
@@ -492,7 +492,7 @@ test "a right name doesn't take the next author's initial for its grandfather's"
     colleague: Name { case: :family_last, first: "Nora", second: "Kamau" },
   })
 
-  rows = mark(book, write(book.reference()).replace("and Kamau, N.", "& N. Kamau")).rows
+  rows = mark(book, write(book.parts()).replace("and Kamau, N.", "& N. Kamau")).rows
   expect rows[0].faults == [] and rows[1].faults.has(:name(:family_not_first))
 }
 
@@ -518,7 +518,7 @@ test "each of two authors gets their own words, in any form and however they're 
   which: u8,
 ) {
   source = invent(:book, [Skill.name(:three_part), Skill.find(:coauthor)], seed)
-  parts = source.reference()
+  parts = source.parts()
   (:name(first), :name(second)) = (parts[0].fact, parts[1].fact) else panic("authors have names")
   others = forms_of(second)
   other = others[Int(which) % others.size]
@@ -543,7 +543,7 @@ test "a pair of marks round any one field is one mistake, and it's that field's"
   seed: u32,
 ) {
   source = invent(kind, [], seed)
-  parts = source.reference()
+  parts = source.parts()
   pairs: List<(Text, Text)> = [
     ("“", "”"), ("\"", "\""), ("‘", "’"), ("«", "»"), ("(", ")"), ("[", "]"), ("*", "*"),
   ]
@@ -583,7 +583,7 @@ test "a distraction in its rival's place is taken for that, though another is ad
   decoys = source.items().filter(item => item.role is :decoy(_))
   for item in decoys {
     :decoy(trap) = item.role else continue
-    var parts = source.reference()
+    var parts = source.parts()
     at = parts.find_where(part => is_rival(part, trap, item.fact.cited())) else continue
     parts[at].fact = item.fact
     for other in decoys.filter(it => it != item) {
@@ -603,19 +603,19 @@ test "a slip before a title's own comma is part of one miscopy" {
   var rng = random.new(0)
   drawn = details.draw(edit rng, :ethiopian)
   book = lay_out(:book, Details { ..drawn, book: ("Wax, Gold and Chalk", "Poetry in Class") })
-  expect tally(book, write(book.reference()).replace("Wax", each("Wx", "Ink"))) == [1, 0, 0, 0]
+  expect tally(book, write(book.parts()).replace("Wax", each("Wx", "Ink"))) == [1, 0, 0, 0]
 }
 
 test "any letter that's dropped from a long fact is one miscopy" (kind: Kind, seed: u32, at: u8) {
   source = invent(kind, [], seed)
-  for field, part in source.reference() {
+  for field, part in source.parts() {
     :text(text) = part.fact else continue
     if text.size < 5 or text[0].is_digit() { continue }
     lost = Int(at) % text.size
 
     // Losing a comma, or the space after one, is a slip of punctuation.
     if text[lost] == ',' or text[..lost].ends_with(",") { continue }
-    answer = write(source.reference()).replace(text, "{text[..lost]}{text[lost + 1..]}")
+    answer = write(source.parts()).replace(text, "{text[..lost]}{text[lost + 1..]}")
     expect tally(source, answer) == [1, 0, 0, 0]
     expect mark(source, answer).rows[field].faults == [:miscopied]
   }
@@ -629,7 +629,7 @@ test "neither of two neighbours that changed places counts as right, and the res
   is_one_left_out: Bool,
 ) {
   source = invent(kind, [], seed)
-  var parts = source.reference()
+  var parts = source.parts()
   if is_one_left_out { _ = parts.remove(Int(pick) % parts.size) }
   first = Int(at) % (parts.size - 1)
   parts.swap(first, first + 1)
@@ -683,8 +683,8 @@ test "any words from nowhere in place of any one fact are that one wrong fact" (
   }
 
   source = invent(kind, [], seed)
-  for lost in 0..source.reference().size {
-    var parts = source.reference()
+  for lost in 0..source.parts().size {
+    var parts = source.parts()
     parts[lost].fact = :text(made_up)
     marking = mark(source, write(parts))
     expect marking.extras == []
@@ -721,7 +721,7 @@ test "another word for either of an Ethiopian's names is marked as a misspelling
   surround: u8,
 ) {
   source = invent(kind, [], seed)
-  house = write(source.reference())
+  house = write(source.parts())
   other = one_of(["John", "Gebre", "Jo", "Adam", "Xyzzy"], pick)
   around = one_of(["_", "Dr _", "_, B.A.", "_ et al.", "(_)"], surround)
   for item in source.items() {
@@ -729,7 +729,7 @@ test "another word for either of an Ethiopian's names is marked as a misspelling
     if name.kind() != :ethiopian { continue }
 
     // A bystander is put in the author's place.
-    cited = if item.role is :wanted(_) { name.cited() } else { source.reference()[0].fact.cited() }
+    cited = if item.role is :wanted(_) { name.cited() } else { source.parts()[0].fact.cited() }
     word = if is_first { name.first } else { name.second }
     [wrong, misspelled] = [other, "{word}q"].map(it => {
       mark(source, house.replace(cited, around.replace("_", name.cited().replace(word, it))))
@@ -753,7 +753,7 @@ test "Master's is the right fact on either side of any master's letters, and bes
     thesis = lay_out(:thesis, Details { ..details.draw(edit rng, :ethiopian), degree })
     for level in ["Master's", "Master’s", "Masters"] {
       for written in side_by_side(level, degree.short) + side_by_side(level, dotted(degree.short)) {
-        answer = write(thesis.reference()).replace(degree.short, written)
+        answer = write(thesis.parts()).replace(degree.short, written)
         if degree.full.starts_with("Master") {
           expect tally(thesis, answer) == [0, 0, 0, 1]
           expect mark(thesis, answer).rows[4].fails(:punctuation)

@@ -74,14 +74,14 @@ test "any fact but a name, however little or much it's changed, is one mistake o
   changes: Changes,
 ) {
   source = invent(kind, [], seed)
-  right = verdict(source, write(source.reference()))
-  for at, part in source.reference() {
+  right = verdict(source, write(source.parts()))
+  for at, part in source.parts() {
     :text(text) = part.fact else continue
     wrong = changed(text, changes)
 
     // Then the fact is whole and right, and the rest are extra words.
     if find_run(keys_of(wrong), keys_of(text)) is not none { continue }
-    var parts = source.reference()
+    var parts = source.parts()
     parts[at].fact = :text(wrong)
     found = verdict(source, write(parts))
     expect found.tally[..3] == [1, 0, 0]
@@ -108,7 +108,7 @@ test "any other entry of the stock in a fact's place is one mistake of fact, and
   source = invent(kind, [], seed)
   titles = stock.subjects.flat_map(it => it.papers + [it.journal, it.series, it.department])
   others = titles + stock.universities + stock.publishers + stock.places + stock.printers
-  for at, part in source.reference() {
+  for at, part in source.parts() {
     :text(text) = part.fact else continue
     alike = others.filter(
       other => other != text and keys_of(other).any(key => key.size > 3 and keys_of(text).has(key))
@@ -120,7 +120,7 @@ test "any other entry of the stock in a fact's place is one mistake of fact, and
     }
 
     if source.items().any(item => item.fact == :text(wrong)) { continue }
-    var parts = source.reference()
+    var parts = source.parts()
     parts[at].fact = :text(wrong)
     expect verdict(source, write(parts)).tally == [1, 0, 0, 0]
   }
@@ -131,11 +131,11 @@ test "any fact that's repeated in place of its neighbour is that one wrong fact"
   seed: u32,
 ) {
   source = invent(kind, [], seed)
-  for at, part in source.reference() {
+  for at, part in source.parts() {
     for neighbour in [at - 1, at + 1] {
-      some(:text(wrong)) = source.reference().get(neighbour)?.fact else continue
+      some(:text(wrong)) = source.parts().get(neighbour)?.fact else continue
       if part.fact is :name(_) { continue }
-      var parts = source.reference()
+      var parts = source.parts()
       parts[at].fact = :text(wrong)
       found = verdict(source, write(parts))
       expect found.tally == [1, 0, 0, 0] and found.missed == [:find(part.field)]

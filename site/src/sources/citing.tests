@@ -11,7 +11,7 @@ fn words(source: Source) -> List<Text> {
 }
 
 test "a citation has the author, any second author, the year and the page" {
-  expect Kind.all.map(kind => write(samples.quoted(kind).reference())) == [
+  expect Kind.all.map(kind => write(samples.quoted(kind).parts())) == [
     "(Tigist Bekele and Kamau, 2015, p. 63)",
     "(Tigist Bekele, 2015, p. 63)",
     "(Tigist Bekele and Kamau, 2015, p. 63)",
@@ -41,10 +41,10 @@ test "the page is inside its range, and no page is any other number on the desk"
   source = invent_to_cite(kind, skills, seed)
   numbers = keys_of(words(source).join(" ")).filter_map(key => key.to_int())
   [.., pdf_page, pdf_pages, page] = numbers else panic("the inside page has three numbers")
-  expect write(source.reference()).ends_with(", p. {page})") and page < pdf_page < pdf_pages
+  expect write(source.parts()).ends_with(", p. {page})") and page < pdf_page < pdf_pages
   for number in [page, pdf_page, pdf_pages] { expect numbers.count(it => it == number) == 1 }
 
-  range = invent(kind, skills, seed).reference().first_where(part => part.field == :pages)
+  range = invent(kind, skills, seed).parts().first_where(part => part.field == :pages)
   ends = keys_of(range?.cited() else "").filter_map(key => key.to_int())
   expect if kind is :chapter | :article { ends[0] < page < ends[1] } else { ends == [] }
 }
@@ -56,5 +56,5 @@ test "a citation and its reference begin with the same word" (
 ) {
   (full, quoted) =
     (invent(kind, [Skill.name(case)], seed), invent_to_cite(kind, [Skill.name(case)], seed))
-  expect keys_of(write(quoted.reference()))[0] == keys_of(write(full.reference()))[0]
+  expect keys_of(write(quoted.parts()))[0] == keys_of(write(full.parts()))[0]
 }

@@ -38,7 +38,7 @@ test "sources vary, and an optional fact is only sometimes there" {
   books = List.filled_by(40, seed => invent(:book, [], seed))
   expect 5 < books.count(book => book.prints(:wanted(:subtitle))) < 35
   expect 5 < books.count(book => book.prints(:decoy(:reprint_year))) < 35
-  expect Set.of(books.map(book => book.reference()[0].fact.printed())).size > 30
+  expect Set.of(books.map(book => book.parts()[0].fact.printed())).size > 30
 }
 
 fn fingerprint(kind: Kind) -> Text {

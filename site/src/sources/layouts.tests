@@ -13,7 +13,7 @@ test "a chapter's pages end where the next chapter's begin" {
   var rng = random.new(3)
   drawn = Details { ..details.draw(edit rng, :ethiopian), page_starts: [41, 60, 85, 99] }
   expect [drawn.pages(0), drawn.pages(1), drawn.pages(2)] == ["41–59", "60–84", "85–98"]
-  expect write(chapter(drawn).reference()).contains(", pp. 60–84. ")
+  expect write(chapter(drawn).parts()).contains(", pp. 60–84. ")
 }
 
 test "June 2019 falls in the Ethiopian year 2011" {

@@ -131,7 +131,7 @@ pub fn Skill.is_tested_by(self, source: Source) -> Bool {
   @is_marked_in(task) and match self {
     :name(case) | :name_in_text(case) =>
       source.lines().any(line => line.item is some(item) and is_cited(item, case))
-    :punctuate_family_name => source.reference().any(part => part.has_initial())
+    :punctuate_family_name => source.parts().any(part => part.has_initial())
     else => source.prints(@role())
   }
 }

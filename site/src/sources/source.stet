@@ -1,4 +1,4 @@
-// A source is the pages that the student sees. There's no separate answer key: the reference is
+// A source is the pages that the student sees. There's no separate answer key: the right answer is
 // read off those pages, so it can't ask for anything that they don't show.
 import ../house/names { Name }
 import ../house/style { Fact, Field, Form, Kind, Part, text_fields }
@@ -92,7 +92,7 @@ pub spec fn Source.is_in_form(self) -> Bool {
   }
 }
 
-// Whether the pages have every fact that a reference of this kind can't do without.
+// Whether the pages have every fact that its reference or citation can't do without.
 pub fn Source.is_complete(self) -> Bool {
   @fields().all(field => field.is_optional() or @prints(:wanted(field)))
 }
@@ -107,7 +107,7 @@ pub fn Source.fact_for(self, field: Field) -> Fact? {
 
 pub fn Source.author(self) -> Name? {
   claim if result is some(name) {
-    @reference().first() == Part { field: :author, fact: :name(name), form: @form }
+    @parts().first() == Part { field: :author, fact: :name(name), form: @form }
   }
 
   some(:name(name)) = @fact_for(:author) else return none
@@ -115,7 +115,7 @@ pub fn Source.author(self) -> Name? {
 }
 
 // The parts of the right answer, in the house order and the source's form.
-pub fn Source.reference(self) -> List<Part> {
+pub fn Source.parts(self) -> List<Part> {
   claim every part in result { part.form == @form and @fact_for(part.field) == part.fact }
   claim every part in result { @shows(Item { role: :wanted(part.field), fact: part.fact }) }
   claim result.map(part => part.field) == @fields().filter(field => @prints(:wanted(field)))

@@ -19,7 +19,7 @@ fn thesis() -> Source {
 }
 
 test "the reference is read off both pages, in the house order and without the decoys" {
-  expect write(thesis().reference()) == "Hiwot Alemu (2019). Bees. MSc thesis, Jimma University."
+  expect write(thesis().parts()) == "Hiwot Alemu (2019). Bees. MSc thesis, Jimma University."
 }
 
 test "a source may lack a subtitle, but not a degree" {

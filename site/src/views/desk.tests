@@ -13,7 +13,7 @@ test "every fact that the reference needs is on the screen, and every name's kin
   seed = each(0..5)
   round = round_of(kind, seed, skills: if seed == 4 { everything } else { [] })
   tab = open_at(round)
-  for part in round.source().reference() {
+  for part in round.source().parts() {
     expect tab.is_visible(css(".leaf .fact", text: part.fact.printed()))
     :name(name) = part.fact else continue
     stated = "{name.kind().label} {name.first} {name.kind().first_part} {name.second} "
@@ -24,14 +24,14 @@ test "every fact that the reference needs is on the screen, and every name's kin
 test "the contents page flags the chapter to cite, and no other" {
   round = round_of(:chapter, 1)
   tab = open_at(round)
-  facts = round.source().reference().map(part => part.fact.printed())
+  facts = round.source().parts().map(part => part.fact.printed())
   expect tab.count(css(".flag")) == 1
   expect tab.texts(css(".flag ~ .line")) == [facts[2], facts[0], facts[5]]
 }
 
 test "a year in the Ethiopian calendar says that it is" {
   round = round_of(:thesis, 1, skills: [:avoid(:ethiopian_year)])
-  year = round.source().reference()[1].fact.printed().to_int() else panic("a year is a number")
+  year = round.source().parts()[1].fact.printed().to_int() else panic("a year is a number")
   expect open_at(round).texts(css(".look-imprint .line")) == ["Sene {year - 8} E.C.", "June {year}"]
 }
 
@@ -56,7 +56,7 @@ test "whatever has a tooltip can take the focus, and a fact with none can't" {
 test "every fact that a citation needs is on the screen, with the sentence and the counter" {
   round = round_of(each(Kind.all), each(0..3), task: :citation)
   tab = open_at(round)
-  for part in round.source().reference() {
+  for part in round.source().parts() {
     expect tab.is_visible(css(".leaf .fact", text: part.fact.printed()))
   }
 

@@ -6,7 +6,7 @@ import ../sources/examples { example, example_list, example_name }
 import ../sources/skills { Task }
 import ../sources/source { Source }
 import ../sources/traps { text_traps, traps_in }
-import ./reference { HouseReference }
+import ./reference { HouseAnswer }
 
 fn optional_fields(source: Source) -> Text {
   source.fields()
@@ -18,7 +18,7 @@ fn optional_fields(source: Source) -> Text {
 view Example(kind: Kind, form: Form = :full) {
   source = example(kind, form: form)
 
-  <HouseReference source={source}/>
+  <HouseAnswer source={source}/>
   if not optional_fields(source).is_empty() {
     <p class="note">"Only if the source has one: {optional_fields(source)}."</p>
   }

@@ -1,4 +1,4 @@
-// A reference with each field's name under it.
+// A reference or a citation, with each field's name under it.
 import ../house/style { Field, write }
 import ../marking/marking { Marking, mark }
 import ../marking/pieces { Piece, clusters, pieces }
@@ -34,6 +34,7 @@ fn label(field: Field?) -> Str {
   }
 }
 
-pub view HouseReference(source: Source, ...p) {
-  <Labelled marking={mark(source, write(source.reference()))} .../>
+// The right answer for a source, in the form that its task asks for.
+pub view HouseAnswer(source: Source, ...p) {
+  <Labelled marking={mark(source, write(source.parts()))} .../>
 }

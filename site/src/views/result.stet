@@ -10,7 +10,7 @@ import ../sources/source { Source }
 import ./answer { show_task }
 import ./gaps { Filed }
 import ./notes { Corrections }
-import ./reference { HouseReference, Labelled }
+import ./reference { HouseAnswer, Labelled }
 import ./retests { Waiting }
 
 pub view Result(marking: Marking) {
@@ -39,7 +39,7 @@ pub view Result(marking: Marking) {
       <Labelled marking={marking} id="written"/>
       if not marking.is_flawless() {
         <h3>"The house style"</h3>
-        <HouseReference source={session.source} id="expected"/>
+        <HouseAnswer source={session.source} id="expected"/>
       }
     </div>
     if marking.is_flawless() {
