@@ -87,7 +87,7 @@ test "any date that's copied with its month is one mistake, and is retested unti
   seed: u32,
 ) {
   round = Round { kind, skills: [], seed, purpose: :fresh }
-  year = round.source().parts().first_where(part => part.field == :year)?.fact.cited()
+  year = round.source().parts().first_where(part => part.field == :year)?.fact.in_reference()
     else panic("every reference has a year")
 
   for date in dates_with_months(round.source()) {
@@ -135,7 +135,9 @@ test "any slip in a family name is retested on family names, until two are right
   for name in family_names(round.source()) {
     for (house, slip) in [(",", ""), (".", ""), (", ", ","), (",", ".")] {
       var drill = Drill { round }
-      drill.answer(drill.right_answer().replace(name.cited(), name.cited().replace(house, slip)))
+      drill.answer(
+        drill.right_answer().replace(name.in_reference(), name.in_reference().replace(house, slip))
+      )
       expect Strand.all.map(strand => drill.round.marking().mistakes_in(strand)) == [0, 0, 0, 1]
       for seed in seeds[1..] {
         expect drill.record.queue.size == 1

@@ -176,7 +176,7 @@ test "any Ethiopian dating round the right year is one mistake, and isn't counte
   seed: u32,
 ) {
   source = invent(:thesis, [Skill.avoid(:ethiopian_year)], seed)
-  year = source.parts()[1].fact.cited()
+  year = source.parts()[1].fact.in_reference()
   for with_month in ["_", "Sene _", "sene, _", "_ Sene", "_, Sene"] {
     for era in ["", " E.C.", " EC", " E.C", " e. c.", ", E.C.", " (EC)"] {
       date = with_month.replace("_", year) + era

@@ -12,7 +12,7 @@ pub fn describe(filing: Filing, gap: Gap) -> Text {
 pub fn reason(filing: Filing) -> Text {
   author = filing.own.author.name
   word = author.filed_under()
-  by_name = "The slip says “{author.kind().label}”, so the reference starts “{author.cited()}” and is filed under “{word}”."
+  by_name = "The slip says “{author.kind().label}”, so the reference starts “{author.in_reference()}” and is filed under “{word}”."
   if filing.others.any(work => filing.is_other_work(work)) {
     "{by_name} One author’s works go by year, earliest first, and this one is from {filing.own.year}."
   } else {

@@ -54,4 +54,4 @@ pub data Work { author: Author, year: Int, parts: List<Part> = [] }
 pub fn Work.rank(self) -> (NameKey, Int) { (@author.key, @year) }
 
 // Enough of the reference to pick it out of a list.
-pub fn Work.heading(self) -> Text { "{@author.name.cited()} ({@year})" }
+pub fn Work.heading(self) -> Text { "{@author.name.in_reference()} ({@year})" }

@@ -33,7 +33,7 @@ pub fn Name.printed(self) -> Text {
   }
 }
 
-pub fn Name.cited(self) -> Text {
+pub fn Name.in_reference(self) -> Text {
   claim if @kind() == :ethiopian { result == @first + " " + @second }
   claim if @kind() == :family_last { result == @second + ", " + @first.first_chars(1) + "." }
   claim if @kind() == :family_first { result == @first + ", " + @second.first_chars(1) + "." }
@@ -50,7 +50,7 @@ pub fn Name.cited(self) -> Text {
 
 // The word that a reference starts with, and so is filed under.
 pub fn Name.filed_under(self) -> Text {
-  claim @cited().starts_with(result + if @kind() == :ethiopian { " " } else { ", " })
+  claim @in_reference().starts_with(result + if @kind() == :ethiopian { " " } else { ", " })
 
   if @kind() == :family_last { @second } else { @first }
 }
@@ -65,7 +65,7 @@ pub fn Name.in_text(self) -> Text {
   // A reader who has only the citation can find its reference in the list.
   claim result == @filed_under() or result.starts_with(@filed_under() + " ")
 
-  if @kind() == :ethiopian { @cited() } else { @filed_under() }
+  if @kind() == :ethiopian { @in_reference() } else { @filed_under() }
 }
 
 // Each word of the name, with what it is.

@@ -67,9 +67,9 @@ pub fn Fact.printed(self) -> Text {
   }
 }
 
-pub fn Fact.cited(self) -> Text {
+pub fn Fact.in_reference(self) -> Text {
   match self {
-    :name(name) => name.cited()
+    :name(name) => name.in_reference()
     :text(text) => text
   }
 }
@@ -77,8 +77,9 @@ pub fn Fact.cited(self) -> Text {
 // One field of a reference or a citation, with the fact that belongs in it.
 pub data Part { key field: Field, fact: Fact, form: Form = :full }
 
+// The fact as it's written in the part's own form.
 pub fn Part.cited(self) -> Text {
-  if @form == :in_text and @fact is :name(name) { name.in_text() } else { @fact.cited() }
+  if @form == :in_text and @fact is :name(name) { name.in_text() } else { @fact.in_reference() }
 }
 
 // Whether it's a name that's cited as a family name, a comma and an initial.

@@ -175,7 +175,8 @@ fn cited_decoys(alignment: Alignment, source: Source) -> List<Decoy> {
     label = "{line.before} {line.after} {era}"
     span = match trap {
       :pdf_counter | :page_range => decoy.span
-      :earlier_degree => with_masters(keys, longest_spelling(item.fact.cited(), keys, decoy.span))
+      :earlier_degree =>
+        with_masters(keys, longest_spelling(item.fact.in_reference(), keys, decoy.span))
       else => search.with_label(rest, decoy.span, label)
     }
 
@@ -196,7 +197,8 @@ fn displaced_fields(alignment: Alignment, decoy: Decoy) -> List<Int> {
 }
 
 fn are_alike(one: Fact, other: Fact) -> Bool {
-  (one is :name(_)) == (other is :name(_)) and is_number(one.cited()) == is_number(other.cited())
+  (one is :name(_)) == (other is :name(_))
+    and is_number(one.in_reference()) == is_number(other.in_reference())
 }
 
 // Words that are on neither page are taken as an attempt at the field whose place they're in. A

@@ -42,9 +42,9 @@ test "the era is marked alike after any year, in either script, with or without 
       invent(drawn, skills, seed)
     }
 
-    right = source.fact_for(:year)?.cited() else panic("a source has a year")
+    right = source.fact_for(:year)?.in_reference() else panic("a source has a year")
     years = source.items()
-        .map(item => item.fact.cited())
+        .map(item => item.fact.in_reference())
         .filter(it => it.to_int() is some(1900..=2100))
       + ["1887"]
     date = (if has_month { "Sene " } else { "" }) + years[Int(picks.0) % years.size]

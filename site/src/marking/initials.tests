@@ -58,14 +58,14 @@ test "the grandfather's name or initial, kept after the name, never counts as le
   source = invented(kind, :three_part, seed, is_in_text)
   author = source.author() else panic("a source has an author")
   grandfather = author.grandfather else panic("the name has three parts")
-  (house, year) = (write(source.parts()), source.fact_for(:year)?.cited() else "")
+  (house, year) = (write(source.parts()), source.fact_for(:year)?.in_reference() else "")
   rest = match sequel {
     :nothing => house
     :no_year => write(source.parts().filter(part => part.field != :year))
     :bare_year => house.replace("({year})", year)
     :no_joiner => house.replace(" and ", ", ")
     :wrong_year => house.replace(year, "1887")
-    :cut_short => author.cited()
+    :cut_short => author.in_reference()
   }
 
   initial = grandfather.first_chars(1)
@@ -77,7 +77,10 @@ test "the grandfather's name or initial, kept after the name, never counts as le
     "{author.second.first_chars(1)}. {initial}.",
   ] {
     way = ways[Int(pick) % if kept.count(" ") == 0 { ways.size } else { 3 }]
-    found = verdict(source, rest.replace(author.cited(), author.cited() + way.replace("_", kept)))
+    found = verdict(
+      source,
+      rest.replace(author.in_reference(), author.in_reference() + way.replace("_", kept)),
+    )
     skill = if is_in_text { Skill.name_in_text(:three_part) } else { :name(:three_part) }
 
     // Two initials may be taken for the earlier degree, or for one that the answer lacks.
@@ -103,10 +106,10 @@ test "the initial of any of an Ethiopian's names, after the name, is that one mi
     if name.kind() != :ethiopian { continue }
     for (word, _) in name.explained() {
       for written in [
-        "{name.cited()} {word.first_chars(1)}.",
+        "{name.in_reference()} {word.first_chars(1)}.",
         "{name.printed()}, {word.first_chars(1)}.",
       ] {
-        found = verdict_with(source, name.cited(), written)
+        found = verdict_with(source, name.in_reference(), written)
         expect found.tally == [0, 1, 0, 0] and found.quotes == [written]
       }
     }

@@ -58,7 +58,7 @@ test "the house reference splits into the words that the proof asks for" (
   parts = invent(kind, skills, seed).parts()
   for answer in [write(parts), write(parts).upper_ascii().replace("–", "-").replace(" ", "  ")] {
     typed = split(answer)
-    spans = parts.filter_map(part => find_run(typed.keys(), keys_of(part.fact.cited())))
+    spans = parts.filter_map(part => find_run(typed.keys(), keys_of(part.fact.in_reference())))
     claim is_house_copy(typed, parts, spans)
   }
 }
@@ -153,7 +153,7 @@ test "any distraction that's put in its rival's place is named" (kind: Kind, see
   for item in source.items() {
     :decoy(trap) = item.role else continue
     var parts = source.parts()
-    at = parts.find_where(part => is_rival(part, trap, item.fact.cited())) else continue
+    at = parts.find_where(part => is_rival(part, trap, item.fact.in_reference())) else continue
     parts[at].fact = item.fact
     expect mark(source, write(parts)).rows[at].faults == [:lured(trap)]
     expect tally(source, write(parts)) == [1, 0, 0, 0]
@@ -244,8 +244,8 @@ test "a name in another form costs one mistake under names, and nothing else" (
   source = invent(kind, [], seed)
   for part in source.parts() {
     :name(name) = part.fact else continue
-    forms = forms_of(name).filter(form => form != name.cited())
-    answer = write(source.parts()).replace(name.cited(), forms[Int(which) % forms.size])
+    forms = forms_of(name).filter(form => form != name.in_reference())
+    answer = write(source.parts()).replace(name.in_reference(), forms[Int(which) % forms.size])
     expect tally(source, answer) == [0, 1, 0, 0]
   }
 }
@@ -328,7 +328,7 @@ test "a swap is blamed on any source, whatever befalls another fact" (
     :nothing => {}
     :left_out => _ = parts.remove(other)
     :made_up => parts[other].fact =
-      :text(if parts[other].fact.cited()[0].is_digit() { "999" } else { "Xyzzy" })
+      :text(if parts[other].fact.in_reference()[0].is_digit() { "999" } else { "Xyzzy" })
   }
 
   answer = write_with_spaces(parts)
@@ -522,7 +522,7 @@ test "each of two authors gets their own words, in any form and however they're 
   (:name(first), :name(second)) = (parts[0].fact, parts[1].fact) else panic("authors have names")
   others = forms_of(second)
   other = others[Int(which) % others.size]
-  for one in three_part_forms(first) + [first.cited()] {
+  for one in three_part_forms(first) + [first.in_reference()] {
     for joiner in [" and ", " & ", "; ", " / "] {
       marking = mark(source, "{one}{joiner}{other}{write(parts[2..])}")
       expect marking.rows[..2].map(row => row.span.map(span => marking.typed.text(span)))
@@ -550,7 +550,7 @@ test "a pair of marks round any one field is one mistake, and it's that field's"
 
   for at, part in parts {
     for (open, close) in pairs {
-      field = "{part.field.open}{part.fact.cited()}{part.field.close}"
+      field = "{part.field.open}{part.fact.in_reference()}{part.field.close}"
       before = parts[..at].map(it => write([it])).map(it => Text(it[..it.size - 1])).join("")
       answer = "{before}{part.field.lead}{open}{field}{close}{write(parts[at + 1..])}"
       expect mark(source, answer).rows.map(row => row.faults.map(fault => fault.strand()))
@@ -584,13 +584,13 @@ test "a distraction in its rival's place is taken for that, though another is ad
   for item in decoys {
     :decoy(trap) = item.role else continue
     var parts = source.parts()
-    at = parts.find_where(part => is_rival(part, trap, item.fact.cited())) else continue
+    at = parts.find_where(part => is_rival(part, trap, item.fact.in_reference())) else continue
     parts[at].fact = item.fact
     for other in decoys.filter(it => it != item) {
       far_end = if at == parts.size - 1 {
-        "{other.fact.cited()}: {write(parts)}"
+        "{other.fact.in_reference()}: {write(parts)}"
       } else {
-        "{write(parts)} {other.fact.cited()}"
+        "{write(parts)} {other.fact.in_reference()}"
       }
 
       expect mark(source, far_end).rows[at].faults == [:lured(trap)]
@@ -729,10 +729,15 @@ test "another word for either of an Ethiopian's names is marked as a misspelling
     if name.kind() != :ethiopian { continue }
 
     // A bystander is put in the author's place.
-    cited = if item.role is :wanted(_) { name.cited() } else { source.parts()[0].fact.cited() }
+    cited = if item.role is :wanted(_) {
+      name.in_reference()
+    } else {
+      source.parts()[0].fact.in_reference()
+    }
+
     word = if is_first { name.first } else { name.second }
     [wrong, misspelled] = [other, "{word}q"].map(it => {
-      mark(source, house.replace(cited, around.replace("_", name.cited().replace(word, it))))
+      mark(source, house.replace(cited, around.replace("_", name.in_reference().replace(word, it))))
     }) else panic("there are two")
 
     expect corrections(wrong).map(it => it.heading) == corrections(misspelled).map(it => it.heading)

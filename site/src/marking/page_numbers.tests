@@ -28,11 +28,11 @@ test "the wrong pages, joined by to, are one mistake of fact" {
 fn paged(kind: Kind, seed: Int, is_in_text: Bool) -> (Source, Text, Text) {
   if is_in_text or kind is :book | :thesis {
     source = invent_to_cite(kind, [], seed)
-    return (source, "p. ", source.fact_for(:page)?.cited() else "")
+    return (source, "p. ", source.fact_for(:page)?.in_reference() else "")
   }
 
   source = invent(kind, [], seed)
-  (source, "pp. ", source.fact_for(:pages)?.cited() else "")
+  (source, "pp. ", source.fact_for(:pages)?.in_reference() else "")
 }
 
 // The pages that a source prints, rightly or as a distraction, and one that it doesn't.

@@ -75,7 +75,7 @@ fn find_signs(fact: Fact, keys: [Text]) -> List<Span> {
   claim every span in result { span.fits(keys.size) }
 
   spelled = signs_of(fact).flat_map(sign => find_runs(keys, keys_of(sign)))
-  if is_masters(fact.cited()) { spelled + lone_masters(keys) } else { spelled }
+  if is_masters(fact.in_reference()) { spelled + lone_masters(keys) } else { spelled }
 }
 
 // One word is enough to find a person, since their name is widened afterwards.

@@ -34,7 +34,7 @@ test "each way of miswriting a family name is told apart" {
 test "one spelling is right or wrong by the stated kind alone" {
   (stated, guessed) = (each(NameCase.all), each(NameCase.all))
   name = Name { case: stated, first: "Helen", second: "Simon" }
-  expect (slip_in(name, Name { ..name, case: guessed }.cited()) is none)
+  expect (slip_in(name, Name { ..name, case: guessed }.in_reference()) is none)
     == (stated.kind == guessed.kind)
 }
 

@@ -112,8 +112,8 @@ test "keeping the grandfather's initial on both retests leaves that skill waitin
   for _ in 0..3 {
     author = saved_drill(tab).round.source().author() else panic("a source has an author")
     initial = author.grandfather?.first_chars(1) else panic("the name has three parts")
-    kept = "{author.cited()}, {initial}."
-    hand_in(tab, right_answer(tab).replace(author.cited(), kept))
+    kept = "{author.in_reference()}, {initial}."
+    hand_in(tab, right_answer(tab).replace(author.in_reference(), kept))
     expect tab.texts(css(".marks dd")) == ["Right", "1 mistake", "Right", "Right"]
     expect tab.texts(css(".corrections del")) == [kept]
     expect tab.texts(css("#waiting li")) == ["Ethiopian names with a grandfather’s name"]
