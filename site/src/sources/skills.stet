@@ -65,7 +65,7 @@ pub fn Skill.task(self) -> Task {
 // A citation also marks finding the authors and the year, and passing over their distractions.
 pub fn Skill.is_marked_in(self, task: Task) -> Bool {
   is_shared = match self {
-    :find(field) => field is :author | :coauthor | :year
+    :find(field) => SharedField.of(field) is not none
     :avoid(trap) => trap.is_shared()
     else => false
   }
