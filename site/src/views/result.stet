@@ -25,15 +25,10 @@ pub view Result(marking: Marking) {
     <Verdict text={verdict(marking, @found.size)}>
       if not marking.is_flawless() { <button on.click={reopen()}>"Correct it"</button> }
     </Verdict>
-    <dl class="marks">
-      for strand in Strand.all {
-        <Mark
-          strand={strand}
-          mistakes={marking.mistakes_in(strand)}
-          is_marked={marking.is_marked_for(strand)}
-        />
-      }
-    </dl>
+    <Marks
+      mistakes={Strand.all.map(strand => marking.mistakes_in(strand))}
+      marked={Strand.all.filter(strand => marking.is_marked_for(strand))}
+    />
     <div class="sheet">
       <h3>"You wrote"</h3>
       <Labelled marking={marking} id="written"/>
@@ -57,15 +52,10 @@ pub view FilingResult(filing: Filing, gap: Gap) {
 
   <div class="result">
     <Verdict text={if @note is none { flawless } else { "Misfiled" }}/>
-    <dl class="marks">
-      for strand in Strand.all {
-        <Mark
-          strand={strand}
-          mistakes={Int(@note?.strand == strand)}
-          is_marked={@note is none and strand is :names | :order}
-        />
-      }
-    </dl>
+    <Marks
+      mistakes={Strand.all.map(strand => Int(@note?.strand == strand))}
+      marked={if @note is none { [:names, :order] } else { [] }}
+    />
     if @note is some(note) {
       <Corrections found={[note]}/>
     } else {
@@ -110,6 +100,16 @@ view PassedOver(source: Source) {
       }
     </ul>
   }
+}
+
+// The row of four marks. `mistakes` has a count for each strand, and `marked` has those that could
+// be judged.
+view Marks(mistakes: [Int], marked: [Strand]) {
+  <dl class="marks">
+    for i, strand in Strand.all key i {
+      <Mark strand={strand} mistakes={mistakes[i]} is_marked={marked.has(strand)}/>
+    }
+  </dl>
 }
 
 view Mark(strand: Strand, mistakes: Int, is_marked: Bool) {
