@@ -2,18 +2,64 @@
 // With a degree's name or letters beside it, it's part of that degree and of no other.
 import ./words { Span, find_runs }
 
-// These are without their stops. A student may know more of them than any source prints.
-pub const degree_letters: List<Text> = [
-  "ba", "bsc", "bed", "llb", "ma", "msc", "ms", "mphil", "mba", "med", "meng", "mfa", "mpa", "mph",
-  "mres", "msw", "llm", "md", "phd", "dphil",
+type Level = bachelor | master | doctor
+
+// The degrees that a source can print, each of which is a Bachelor, Master or Doctor of `subject`.
+//
+// `takes_masters` says whether a lone "Masters" is a spelling of it. It isn't for the MPhil, which
+// is only printed as a doctoral candidate's earlier degree. "Masters thesis" for their thesis has
+// the wrong degree, and is no sign that the student copied that distraction.
+table Degree | letters: Str | dotted: Str | level: Level | subject: Str | takes_masters: Bool {
+  ba    | "BA"    | "B.A."    | :bachelor | "Arts"       | false
+  bsc   | "BSc"   | "B.Sc."   | :bachelor | "Science"    | false
+  ma    | "MA"    | "M.A."    | :master   | "Arts"       | true
+  msc   | "MSc"   | "M.Sc."   | :master   | "Science"    | true
+  mphil | "MPhil" | "M.Phil." | :master   | "Philosophy" | false
+  phd   | "PhD"   | "Ph.D."   | :doctor   | "Philosophy" | false
+}
+
+// A student may know more degrees than any source prints. These are known by their letters alone.
+const unprinted_letters: List<Text> = [
+  "bed", "llb", "ms", "mba", "med", "meng", "mfa", "mpa", "mph", "mres", "msw", "llm", "md", "dphil",
 ]
 
-pub fn is_masters(degree: Str) -> Bool { degree is "MA" | "MSc" }
+// These are the keys of words, so they have no capitals or stops.
+const letter_keys: List<Text> = Degree.all.map(it => it.letters.lower_ascii()) + unprinted_letters
+const subject_keys: List<Text> = Degree.all.map(it => it.subject.lower_ascii())
 
-// The ways to name a master's degree in full.
-pub fn masters_names(field: Str) -> List<Text> {
-  joined = ["of ", "in ", ""].flat_map(it => ["Masters {it}{field}", "Master's {it}{field}"])
-  [Text("Master of {field}")] + joined
+pub fn are_degree_letters(key: Str) -> Bool { letter_keys.has(key) }
+
+// Whether the text is the letters of a degree that a lone "Masters" stands for.
+pub fn takes_masters(text: Str) -> Bool {
+  Degree.all.any(degree => degree.takes_masters and degree.letters == text)
+}
+
+// The other ways to write a degree, if the text is one's letters. A title page prints the name and
+// the letters side by side. Those come first, so that neither half is found alone.
+pub fn degree_spellings(text: Str) -> List<Text> {
+  degree = Degree.all.first_where(it => it.letters == text) else return []
+  (letters, dotted) = (degree.letters, degree.dotted)
+  var spellings = degree.names().flat_map(name => [
+    "{name} {letters}",
+    "{letters} {name}",
+    "{name} {dotted}",
+    "{dotted} {name}",
+    name,
+  ])
+
+  spellings.push(dotted)
+  if degree.level == :doctor { spellings.push("Doctoral") }
+  spellings
+}
+
+// The ways to name it in full.
+fn Degree.names(self) -> List<Text> {
+  match @level {
+    :bachelor => ["Bachelor of {@subject}"]
+    :doctor => ["Doctor of {@subject}"]
+    :master => ["Master of {@subject}"]
+      + ["of ", "in ", ""].flat_map(it => ["Masters {it}{@subject}", "Master's {it}{@subject}"])
+  }
 }
 
 fn find_masters(keys: [Text]) -> List<Span> {
@@ -54,20 +100,22 @@ pub fn ends_other_letters(keys: [Text], degree: Span) -> Bool {
 
   degree.start > 0
     and not keys[degree.start - 1].is_empty()
-    and degree_letters.has(keys[degree.start - 1..degree.end].join(""))
+    and are_degree_letters(keys[degree.start - 1..degree.end].join(""))
 }
 
 // Whether the words that follow "Masters" say which degree it is.
 fn starts_degree(keys: [Text]) -> Bool {
   keys is ["of", ..]
-    or (keys.strip_prefix(["in"]) else keys) is ["arts" | "science" | "philosophy", ..]
+    or ((keys.strip_prefix(["in"]) else keys) is [key, ..] and subject_keys.has(key))
     or starts_name(keys)
-    or [1, 2, 3].any(size => degree_letters.has(keys.first_items(size).join("")))
+    or [1, 2, 3].any(size => are_degree_letters(keys.first_items(size).join("")))
 }
 
 fn ends_degree(keys: [Text]) -> Bool {
   [3, 4].any(size => starts_name(keys.last_items(size)))
-    or [1, 2, 3].any(size => degree_letters.has(keys.last_items(size).join("")))
+    or [1, 2, 3].any(size => are_degree_letters(keys.last_items(size).join("")))
 }
 
-fn starts_name(keys: [Text]) -> Bool { keys is ["bachelor" | "master" | "doctor", "of", ..] }
+fn starts_name(keys: [Text]) -> Bool {
+  keys is [level, "of", ..] and Level.from_name(level) is not none
+}

@@ -2,7 +2,7 @@
 // copy that's in its own place is the fact, and the other is a mistake of fact and not of order.
 import ../house/style { Fact }
 import ./alignment { Alignment }
-import ./degrees { is_masters, lone_masters }
+import ./degrees { takes_masters, lone_masters }
 import ./rooms { lacking_at, lone_rooms }
 import ./search { leftovers }
 import ./spellings { other_spellings }
@@ -75,7 +75,7 @@ fn find_signs(fact: Fact, keys: [Text]) -> List<Span> {
   claim every span in result { span.fits(keys.size) }
 
   spelled = signs_of(fact).flat_map(sign => find_runs(keys, keys_of(sign)))
-  if is_masters(fact.in_reference()) { spelled + lone_masters(keys) } else { spelled }
+  if takes_masters(fact.in_reference()) { spelled + lone_masters(keys) } else { spelled }
 }
 
 // One word is enough to find a person, since their name is widened afterwards.

@@ -2,7 +2,7 @@
 import ../house/names { Name }
 import ../sources/source { Source }
 import ./alignment { Alignment }
-import ./degrees { is_inside_degree, is_masters, with_masters }
+import ./degrees { is_inside_degree, takes_masters, with_masters }
 import ./initials { with_initials }
 import ./page_numbers { is_page_mark }
 import ./spellings { find_other_spelling, longest_spelling, other_spellings }
@@ -51,7 +51,7 @@ pub fn with_longer_spelling(alignment: Alignment, field: Int, fact: Span, text: 
   }
 
   whole = longest_spelling(text, keys, fact)
-  if is_masters(text) { with_masters(keys, whole) } else { whole }
+  if takes_masters(text) { with_masters(keys, whole) } else { whole }
 }
 
 pub fn find_name(alignment: Alignment, source: Source, name: Name) -> Span? {

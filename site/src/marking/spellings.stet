@@ -1,5 +1,5 @@
 // The other ways to write a fact or a distraction that still count as the same thing.
-import ./degrees { is_masters, lone_masters, masters_names }
+import ./degrees { degree_spellings, lone_masters, takes_masters }
 import ./words { Span, find_run, has_run, keys_of }
 
 // These say the same thing, though not as the source prints it.
@@ -7,35 +7,17 @@ pub fn other_spellings(text: Str) -> List<Text> {
   match text {
     "2nd" => ["second", "2"]
     "3rd" => ["third", "3"]
-    "MA" => degree_spellings(text, "M.A.", masters_names("Arts"))
-    "MSc" => degree_spellings(text, "M.Sc.", masters_names("Science"))
-    "PhD" => degree_spellings(text, "Ph.D.", ["Doctor of Philosophy"]) + ["Doctoral"]
-    "BA" => degree_spellings(text, "B.A.", ["Bachelor of Arts"])
-    "BSc" => degree_spellings(text, "B.Sc.", ["Bachelor of Science"])
-    "MPhil" => degree_spellings(text, "M.Phil.", masters_names("Philosophy"))
     "Dr" => ["Doctor"]
     "Prof." => ["Professor"]
     "June" => ["Jun"]
-    else => []
+    else => degree_spellings(text)
   }
-}
-
-// A title page prints the name and the letters side by side. Those come first, so that neither half
-// is found alone.
-fn degree_spellings(letters: Str, dotted: Str, names: [Text]) -> List<Text> {
-  names.flat_map(name => [
-    "{name} {letters}",
-    "{letters} {name}",
-    "{name} {dotted}",
-    "{dotted} {name}",
-    name,
-  ]) + [Text(dotted)]
 }
 
 // Whether `keys` has the text in another spelling, or has a lone "Masters" for a master's degree.
 pub spec fn has_other_spelling(text: Str, keys: [Text]) -> Bool {
   other_spellings(text).any(spelling => has_run(keys, keys_of(spelling)))
-    or (is_masters(text) and not lone_masters(keys).is_empty())
+    or (takes_masters(text) and not lone_masters(keys).is_empty())
 }
 
 pub fn find_other_spelling(text: Str, keys: [Text]) -> Span? {
@@ -43,7 +25,11 @@ pub fn find_other_spelling(text: Str, keys: [Text]) -> Span? {
   claim if result is some(span) { span.fits(keys.size) }
 
   spelled = other_spellings(text).filter_map(spelling => find_run(keys, keys_of(spelling)))
-  if spelled.is_empty() and is_masters(text) { lone_masters(keys).first() } else { spelled.first() }
+  if spelled.is_empty() and takes_masters(text) {
+    lone_masters(keys).first()
+  } else {
+    spelled.first()
+  }
 }
 
 pub fn longest_spelling(text: Str, keys: [Text], part: Span) -> Span {

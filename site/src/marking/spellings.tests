@@ -66,3 +66,11 @@ test "Masters and its letters are one wrong degree when the university is wrong 
   found = on_sample(:thesis, "MA thesis, Jimma University", "Master's (MSc) thesis, Yale")
   expect found.quotes == ["Master's (MSc", "Yale"]
 }
+
+test "a lone Masters on a doctoral thesis is the wrong degree, and not the candidate's MPhil" {
+  var rng = random.new(0)
+  degree = stock.doctorate
+  thesis = lay_out(:thesis, Details { ..details.draw(edit rng, :ethiopian), degree })
+  expect verdict_with(thesis, "PhD", "Masters").missed == [:find(:degree)]
+  expect verdict_with(thesis, "PhD", "Masters of Philosophy").missed == [:avoid(:earlier_degree)]
+}
