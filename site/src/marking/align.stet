@@ -5,8 +5,9 @@ import ../house/style { Fact }
 import ../sources/source { Source }
 import ../sources/traps { Trap }
 import ./alignment { Alignment }
-import ./calendars { era_words, place_mixed_date }
+import ./calendars { place_mixed_date }
 import ./degrees { ends_other_letters, with_masters }
+import ./eras { era_keys }
 import ./house_copy { is_house_copy }
 import ./order { misplaced }
 import ./page_numbers { find_page_rival, is_page_mark }
@@ -171,12 +172,12 @@ fn cited_decoys(alignment: Alignment, source: Source) -> List<Decoy> {
 
     keys = rest.free_keys()
     if trap == :earlier_degree and ends_other_letters(keys, decoy.span) { continue }
-    era = if trap == :ethiopian_year { era_words() } else { "" }
-    label = "{line.before} {line.after} {era}"
+    label = keys_of("{line.before} {line.after}")
     span = match trap {
       :pdf_counter | :page_range => decoy.span
       :earlier_degree =>
         with_masters(keys, longest_spelling(item.fact.in_reference(), keys, decoy.span))
+      :ethiopian_year => search.with_label(rest, decoy.span, label + copy era_keys)
       else => search.with_label(rest, decoy.span, label)
     }
 

@@ -2,14 +2,11 @@
 // year with a distraction's words round it, so it can't be found by its number as the others are.
 import ../sources/source { Source }
 import ./alignment { Alignment, Extra }
-import ./words { Span, Typed, eras, is_one_letter }
+import ./eras { era_size }
+import ./rooms { is_cut_off }
+import ./words { Span, Typed }
 
 const month_key = "sene"
-
-// The words of the era, with its stops and without.
-pub fn era_words() -> Text {
-  eras.flat_map(era => [era] + era.char_list().map(c => "{c}")).join(" ")
-}
 
 // "E.C." after the right year is the calendar, and "Sene" beside it is the month. Both together are
 // one mistake, the calendar's.
@@ -22,18 +19,13 @@ pub fn place_mixed_date(edit alignment: Alignment, source: Source) {
   (year, keys) = (spot.span, alignment.free_keys())
   var date = copy year, has_era = false
   if year.start > 0 and keys[year.start - 1] == month_key { date.start -= 1 }
-  while date.end < keys.size {
-    // What follows a full stop is the title, if that's lacking, as in "(2015). EC Law".
-    if alignment.typed.words[date.end].gap.has('.') and alignment.unplaced().has(field + 1) {
+  while date.end < keys.size and not is_cut_off(alignment, date.end, field + 1) {
+    if era_size(keys[date.end..]) is some(size) {
+      (date.end, has_era) = (date.end + size, true)
+    } else if keys[date.end] == month_key {
+      date.end += 1
+    } else {
       break
-    }
-
-    match keys[date.end..] {
-      [key, ..] if eras.has(key) => (date.end, has_era) = (date.end + 1, true)
-      [one, next, ..] if is_one_letter(one) and eras.has(one + next) =>
-        (date.end, has_era) = (date.end + 2, true)
-      [key, ..] if key == month_key => date.end += 1
-      else => break
     }
   }
 

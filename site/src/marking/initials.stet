@@ -4,9 +4,10 @@ import ../house/names { Name }
 import ../sources/source { Source }
 import ./alignment { Alignment }
 import ./degrees { are_degree_letters }
+import ./eras { are_era_letters }
 import ./rooms { lacking_at }
 import ./search { is_from_nowhere, style_words }
-import ./words { Span, eras, is_number, is_one_letter, keys_of }
+import ./words { Span, is_number, is_one_letter, keys_of }
 import ./written_names { initials, is_other_name, meant_word, parts_people, titles, widen }
 
 // Ends the name after the last initial that's its own.
@@ -84,7 +85,7 @@ fn starts_something(alignment: Alignment, source: Source, name: Name, at: Int) -
 
   pair = word.key + next.key
   is_abbreviation =
-    next.gap == "" and (are_degree_letters(pair) or eras.has(pair) or pair is "nd" | "np")
+    next.gap == "" and (are_degree_letters(pair) or are_era_letters(pair) or pair is "nd" | "np")
   is_earlier_degree(source, pair)
     or (is_abbreviation and not initials(name)[2..].has(next.key))
     or (word.key == "c" and is_number(next.key))

@@ -32,3 +32,12 @@ pub fn room_for(alignment: Alignment, moved: [Int], field: Int) -> Span {
 
   room
 }
+
+// Whether a fact has to end at the gap before the word at `at`, because that has a full stop and
+// the `neighbour` on that side is lacking. The words beyond the stop then stand for that field,
+// even if they'd suit the fact, as in "Old Masters. MA" or "(2015). EC Law".
+pub fn is_cut_off(alignment: Alignment, at: Int, neighbour: Int) -> Bool {
+  proved require 0 <= at < alignment.typed.words.size
+
+  alignment.typed.words[at].gap.has('.') and alignment.unplaced().has(neighbour)
+}

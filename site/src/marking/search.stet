@@ -5,6 +5,7 @@ import ./alignment { Alignment }
 import ./degrees { is_inside_degree, takes_masters, with_masters }
 import ./initials { with_initials }
 import ./page_numbers { is_page_mark }
+import ./rooms { is_cut_off }
 import ./spellings { find_other_spelling, longest_spelling, other_spellings }
 import ./words { Span, Word, distance, find_run, is_number, is_one_letter, keys_of, split }
 import ./written_names { has_wrong_word, meant_word, starts_date, widen }
@@ -36,19 +37,14 @@ pub fn find_copy(words: [Word], keys: [Text], text: Str) -> Span? {
 
 // Stretches a fact over a longer spelling that it's part of, as "MA" is of "Master of Arts (MA)".
 pub fn with_longer_spelling(alignment: Alignment, field: Int, fact: Span, text: Str) -> Span {
-  proved require fact.fits(alignment.typed.words.size)
+  proved require 0 <= field < alignment.parts.size and fact.fits(alignment.typed.words.size)
   claim result.fits(alignment.typed.words.size)
 
   if other_spellings(text).is_empty() { return fact }
 
   var keys = alignment.free_keys()
   for at in fact.start..fact.end { keys[at] = alignment.typed.words[at].key }
-
-  // What comes before a full stop is the fact before, if that's lacking, as in "Old Masters. MA".
-  is_parted = alignment.typed.words[fact.start].gap.has('.')
-  if fact.start > 0 and is_parted and alignment.unplaced().any(i => i + 1 == field) {
-    keys[fact.start - 1] = ""
-  }
+  if fact.start > 0 and is_cut_off(alignment, fact.start, field - 1) { keys[fact.start - 1] = "" }
 
   whole = longest_spelling(text, keys, fact)
   if takes_masters(text) { with_masters(keys, whole) } else { whole }
@@ -165,14 +161,14 @@ fn resembles(key: Str, fact: [Word]) -> Bool {
 }
 
 // Stretches a copied fact over the words that were printed beside it, as in "Reprinted 2008".
-pub fn with_label(alignment: Alignment, fact: Span, label: Str) -> Span {
+pub fn with_label(alignment: Alignment, fact: Span, label: [Text]) -> Span {
   proved require fact.fits(alignment.typed.words.size)
   claim result.fits(alignment.typed.words.size)
 
-  (keys, label_keys) = (alignment.free_keys(), keys_of(label))
+  keys = alignment.free_keys()
   var span = fact
-  while span.start > 0 and label_keys.has(keys[span.start - 1]) { span.start -= 1 }
-  while span.end < keys.size and label_keys.has(keys[span.end]) { span.end += 1 }
+  while span.start > 0 and label.has(keys[span.start - 1]) { span.start -= 1 }
+  while span.end < keys.size and label.has(keys[span.end]) { span.end += 1 }
   trimmed(keys, span) else fact
 }
 

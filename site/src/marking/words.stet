@@ -1,6 +1,7 @@
 // Splits an answer into words, so that its facts can be looked for apart from its punctuation.
 import text_search
 import unicode
+import ./eras { starts_era }
 
 // `gap` is whatever was typed between the word before and this one. `key` is the word without
 // capitals or accents, which aren't marked.
@@ -31,6 +32,7 @@ pub fn split(answer: Str) -> Typed {
   var words = List<Word>(), gap = "", text = ""
   chars = with_single_spaces(answer).char_list()
   for at, c in chars {
+    // The era is a word of its own even when it touches its year, as in "2007EC" or "2007ዓ.ም.".
     if not text.is_empty()
         and (not continues(text, c) or (is_year(text) and starts_era(chars[at..]))) {
       // The full stop after an initial belongs to the name, and not to what comes next.
@@ -85,18 +87,6 @@ fn continues(text: Str, c: Char) -> Bool {
 }
 
 fn is_year(text: Str) -> Bool { text.size == 4 and text.bytes.all(byte => byte.is_digit()) }
-
-// The letters of the Ethiopian era, in English and in Amharic, without their stops.
-pub const eras: List<Text> = ["ec", "ዓም"]
-
-// The era is a word of its own even when it touches its year, as in "2007EC" or "2007ዓ.ም.".
-fn starts_era(chars: [Char]) -> Bool {
-  first = chars.first() else return false
-  rest = chars[1..]
-  at = rest.find_where(c => c is not '.' | ' ' | '/' | '።') else return false
-  eras.has("{first}{rest[at]}".lower_ascii())
-    and not (rest.get(at + 1) is some(c) and unicode.is_letter(c))
-}
 
 pub fn is_number(text: Str) -> Bool { text.get(0) is some(byte) and byte.is_digit() }
 
