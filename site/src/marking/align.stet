@@ -15,7 +15,7 @@ import ./repeats { settle_repeats, yield_first_copies }
 import ./rooms { lone_rooms, room_for }
 import ./search
 import ./spellings { longest_spelling }
-import ./words { Span, Typed, find_run, is_number, is_one_letter, keys_of }
+import ./words { Span, Typed, find_run, is_number, is_one_letter, keys_of, style_words }
 import ./wrong_facts { is_in_miscopy, widen_to_joints, widen_wrong_facts }
 
 pub fn align(source: Source, typed: Typed) -> Alignment {
@@ -101,8 +101,7 @@ fn is_chance_likeness(
   if not is_one_like_word(alignment, source, span, fact) { return false }
   (field, room) = lone_rooms(alignment).first_where(it => it.1.has(span.start)) else return false
   if not fields.has(field) { return true }
-  own = keys_of(alignment.parts[field].fact.printed())
-    .filter(key => not search.style_words.has(key))
+  own = keys_of(alignment.parts[field].fact.printed()).filter(key => not style_words.has(key))
   for at, key in alignment.free_keys() {
     if room.has(at) and not span.has(at) and (own.has(key) or search.is_from_nowhere(source, key)) {
       return true

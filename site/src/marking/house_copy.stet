@@ -1,11 +1,10 @@
 // What it is for an answer to be the house reference, in terms of its words. Only claims and tests
 // use this. A test joins it to the text, by showing that the reference as it's written splits so.
 import ../house/style { Part, ending }
+import ./name_slips { follows_rule }
 import ./order { is_in_order }
 import ./punctuation { plain }
-import ./search { style_words }
-import ./words { Span, Typed, find_run, keys_of }
-import ./written_names { follows_rule }
+import ./words { Span, Typed, find_run, keys_of, style_words }
 
 // `spans` says where each part is.
 pub spec fn is_house_copy(typed: Typed, parts: [Part], spans: [Span]) -> Bool {

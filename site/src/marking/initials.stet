@@ -6,8 +6,8 @@ import ./alignment { Alignment }
 import ./degrees { are_degree_letters }
 import ./eras { are_era_letters }
 import ./rooms { lacking_at }
-import ./search { is_from_nowhere, style_words }
-import ./words { Span, is_number, is_one_letter, keys_of }
+import ./search { is_from_nowhere }
+import ./words { Span, is_number, is_one_letter, keys_of, style_words }
 import ./written_names { initials, is_other_name, meant_word, parts_people, titles, widen }
 
 // Ends the name after the last initial that's its own.

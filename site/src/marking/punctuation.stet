@@ -4,8 +4,8 @@ import text_search
 import ../house/style { Part, ending, write }
 import ./alignment { Alignment }
 import ./house_copy { has_house_joint, is_copied }
+import ./name_slips { lacks_family_marks }
 import ./words { Span, keys_of, split }
-import ./written_names { lacks_family_marks }
 
 // `wrong` quotes the field with the joints that are at fault, as typed and as it should be.
 pub type Punctuation = right | wrong(wrote: Text, expected: Text) | unmarked

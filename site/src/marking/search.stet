@@ -7,14 +7,8 @@ import ./initials { with_initials }
 import ./page_numbers { is_page_mark }
 import ./rooms { is_cut_off }
 import ./spellings { find_other_spelling, longest_spelling, other_spellings }
-import ./words { Span, Word, distance, find_run, is_number, is_one_letter, keys_of, split }
+import ./words { Span, Word, distance, find_run, is_number, is_one_letter, keys_of, split, style_words }
 import ./written_names { has_wrong_word, meant_word, starts_date, widen }
-
-// These words are part of a style and not of a fact, so a wrong one is a slip of punctuation.
-pub const style_words: List<Text> = [
-  "and", "in", "ed", "eds", "edn", "edition", "editor", "edited", "by", "p", "pp", "page", "pages",
-  "pg", "pgs", "vol", "volume", "no", "number", "issue", "thesis", "dissertation", "unpublished",
-]
 
 // Whether the word is neither a style's nor anywhere on the source, in any accepted spelling.
 pub fn is_from_nowhere(source: Source, key: Str) -> Bool {

@@ -25,6 +25,12 @@ pub fn Span.through(self, other: Span) -> Span {
 // Whether the span is one or more of `size` words.
 pub spec fn Span.fits(self, size: Int) -> Bool { 0 <= @start < @end <= size }
 
+// These words are part of a style and not of a fact, so a wrong one is a slip of punctuation.
+pub const style_words: List<Text> = [
+  "and", "in", "ed", "eds", "edn", "edition", "editor", "edited", "by", "p", "pp", "page", "pages",
+  "pg", "pgs", "vol", "volume", "no", "number", "issue", "thesis", "dissertation", "unpublished",
+]
+
 pub fn split(answer: Str) -> Typed {
   claim never panics
   claim terminates

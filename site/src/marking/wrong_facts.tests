@@ -4,8 +4,7 @@ import ../sources/invent { invent }
 import ../sources/stock
 import ../sources/traps { Trap }
 import ../verdicts { on_sample, verdict, verdict_with }
-import ./search { style_words }
-import ./words { find_run, keys_of }
+import ./words { find_run, style_words }
 
 test "a journal that's partly like the right one is one mistake, and distractions still count" {
   found = on_sample(:article, "Red Sea", "Black Sea")
