@@ -9,6 +9,7 @@ import ./calendars { place_mixed_date }
 import ./degrees { ends_other_letters, with_masters }
 import ./eras { era_keys }
 import ./house_copy { is_house_copy }
+import ./name_spans { find_name, whole_name }
 import ./order { misplaced }
 import ./page_numbers { find_page_rival, is_page_mark }
 import ./repeats { settle_repeats, yield_first_copies }
@@ -60,7 +61,7 @@ fn widen_facts(edit alignment: Alignment, source: Source) {
   for i in 0..alignment.parts.size {
     spot = alignment.spots[i] else continue
     whole = match alignment.parts[i].fact {
-      :name(name) => search.whole_name(alignment, source, name, spot.span)
+      :name(name) => whole_name(alignment, source, name, spot.span)
       :text(text) => search.with_longer_spelling(alignment, i, spot.span, text)
     }
 
@@ -79,7 +80,7 @@ fn place_miscopies(edit alignment: Alignment) {
 fn place_misspelled_names(edit alignment: Alignment, source: Source) {
   for i in alignment.unplaced() {
     :name(name) = alignment.parts[i].fact else continue
-    span = search.find_name(alignment, source, name) else continue
+    span = find_name(alignment, source, name) else continue
     if not is_chance_likeness(alignment, source, span, :name(name), [i]) {
       alignment.place(i, span, :miscopied)
     }
@@ -158,7 +159,7 @@ fn cited_decoys(alignment: Alignment, source: Source) -> List<Decoy> {
     is_pages = trap is :pdf_counter | :page_range
     core = match item.fact {
       :text(text) if is_pages => find_page_rival(rest, trap, text)
-      :name(name) => search.find_name(rest, source, name)
+      :name(name) => find_name(rest, source, name)
       :text(text) => search.find_copy(rest.typed.words, rest.free_keys(), text)
     }
 

@@ -1,14 +1,11 @@
 // The ways to look for one fact among the words of an answer that are still free.
-import ../house/names { Name }
 import ../sources/source { Source }
 import ./alignment { Alignment }
 import ./degrees { is_inside_degree, takes_masters, with_masters }
-import ./initials { with_initials }
 import ./page_numbers { is_page_mark }
 import ./rooms { is_cut_off }
 import ./spellings { find_other_spelling, longest_spelling, other_spellings }
 import ./words { Span, Word, distance, find_run, is_number, is_one_letter, keys_of, split, style_words }
-import ./written_names { has_wrong_word, meant_word, starts_date, widen }
 
 // Whether the word is neither a style's nor anywhere on the source, in any accepted spelling.
 pub fn is_from_nowhere(source: Source, key: Str) -> Bool {
@@ -42,66 +39,6 @@ pub fn with_longer_spelling(alignment: Alignment, field: Int, fact: Span, text: 
 
   whole = longest_spelling(text, keys, fact)
   if takes_masters(text) { with_masters(keys, whole) } else { whole }
-}
-
-pub fn find_name(alignment: Alignment, source: Source, name: Name) -> Span? {
-  claim if result is some(span) { span.fits(alignment.typed.words.size) }
-
-  start = try alignment.free_keys().find_where(key => meant_word(name, key) is not none)
-  whole_name(alignment, source, name, Span { start, end: start + 1 })
-}
-
-// Stretches `core`, which has part of the name, over the rest of it, however that's written.
-pub fn whole_name(alignment: Alignment, source: Source, name: Name, core: Span) -> Span {
-  proved require core.fits(alignment.typed.words.size)
-  claim result.fits(alignment.typed.words.size)
-
-  is_free = free_for_name(alignment, name)
-  span = widen(name, alignment.typed.words, is_free, with_wrong_word(alignment, source, name, core))
-  if name.kind() == :ethiopian {
-    with_initials(alignment, source, name, is_free, span)
-  } else {
-    span
-  }
-}
-
-// In the text, only a comma parts a name from what's next, so "p." could pass for an initial. So
-// could the start of a wrong year.
-fn free_for_name(alignment: Alignment, name: Name) -> List<Bool> {
-  claim result.size == alignment.typed.words.size
-
-  var is_free = alignment.free_words()
-  if not alignment.is_in_text() { return is_free }
-  lacks_year = alignment.unplaced().any(i => alignment.parts[i].field == :year)
-  for at in 1..is_free.size {
-    (word, next) = (alignment.typed.words[at - 1], alignment.typed.words[at])
-    if is_page_mark(word, next) or (lacks_year and starts_date(name, word, next)) {
-      is_free[at - 1] = false
-    }
-  }
-
-  is_free
-}
-
-// Takes in a word from nowhere that stands for one of an Ethiopian's names. It doesn't if the
-// answer has that name as well, as in "Tigist Maria Bekele".
-fn with_wrong_word(alignment: Alignment, source: Source, name: Name, core: Span) -> Span {
-  proved require core.fits(alignment.typed.words.size)
-  claim result.fits(alignment.typed.words.size)
-
-  if core.end - core.start > 1 { return core }
-  (words, keys) = (alignment.typed.words, alignment.free_keys())
-  for (at, lost) in [(core.start - 1, name.first), (core.end, name.second)] {
-    key = keys.get(at) else continue
-    pair = core.through(Span { start: at, end: at + 1 })
-    if has_wrong_word(name, words[pair.start], words[pair.start + 1])
-        and find_run(keys, keys_of(lost)) is none
-        and is_from_nowhere(source, key) {
-      return pair
-    }
-  }
-
-  core
 }
 
 // Finds the closest copy that has at most a quarter of its letters wrong. A number or a short word

@@ -86,72 +86,3 @@ pub fn is_misspelled(name: Name, words: [Word]) -> Bool {
 
   words.any(word => meant_word(name, word.key) is some(meant) and meant != word.key)
 }
-
-// Stretches `core`, which has part of the name, over the free words beside it that have the rest.
-pub fn widen(name: Name, words: [Word], is_free: [Bool], core: Span) -> Span {
-  proved require core.fits(words.size) and is_free.size == words.size
-  claim result.fits(words.size)
-
-  var span = core
-  while span.start > 0 and is_free[span.start - 1] {
-    if not belongs(name, words, span, words[span.start - 1].key, words[span.start].gap) { break }
-    span.start -= 1
-  }
-
-  while span.end < words.size and is_free[span.end] {
-    next = words[span.end]
-
-    // In "Kamau, K." the initial is wrong, but it's still meant as part of this name.
-    is_first_initial = span.end - span.start == 1
-      and is_one_letter(next.key)
-      and not parts_people(next.gap)
-      and not opens_date(name, words[span.end..])
-    if not is_first_initial and not belongs(name, words, span, next.key, next.gap) { break }
-    span.end += 1
-  }
-
-  span
-}
-
-pub fn parts_people(gap: Str) -> Bool { gap.bytes.any(c => "&;/".has(c)) }
-
-// Letters in brackets that aren't the name's initials stand for the year, as in "Bekele (n.d.)".
-fn opens_date(name: Name, words: [Word]) -> Bool {
-  words.first() is some(first)
-    and first.gap.has('(')
-    and words.first_items(2)
-      .any(word => is_one_letter(word.key) and not initials(name).has(word.key))
-}
-
-// Where there's no bracket to go by, a letter that's no initial of the name may start a date, as in
-// "c. 1999". So may "n.d." and "n.p.", whatever the name, unless they're two spaced initials of it.
-pub fn starts_date(name: Name, word: Word, next: Word) -> Bool {
-  is_spaced_initial = next.gap == " " and initials(name).has(next.key)
-  (is_one_letter(word.key) and not initials(name).has(word.key))
-    or (word.key == "n"
-      and next.key is "d" | "p"
-      and not next.gap.has(',')
-      and not is_spaced_initial)
-}
-
-// Whether `key`, which is across `gap` from the words in `span`, is more of the name.
-fn belongs(name: Name, words: [Word], span: Span, key: Str, gap: Str) -> Bool {
-  written = respelled(name, words[span.start..span.end])
-  if written.size >= name_keys(name).size { return false }
-  unwritten = name_keys(name).filter(word => not written.has(word))
-  if meant_word(name, key) is some(word) {
-    // After two names and a bracket, a word that's only like the third is part of a wrong year.
-    is_year = word != key and written.size == 2 and gap.has('(')
-    return unwritten.has(word) and not is_year
-  }
-
-  // Initials that are set apart may be the next author's, unless they start with the first name's,
-  // as in "Bekele Wolde, T.". They may be run together too, as in "Wolde TB".
-  letters = unwritten.map(word => word.first_chars(1))
-  is_joined = gap.trim() is "" | "-"
-    or (gap.trim() == ","
-      and not written.has(name_keys(name)[0])
-      and letters.first() == key.first_chars(1))
-
-  is_joined and (letters.has(key) or letters.join("") == key)
-}

@@ -1,19 +1,5 @@
 import ../sources/stock
-import ./words { keys_of, split }
-
-const tigist = Name { case: :three_part, first: "Tigist", second: "Bekele", grandfather: "Wolde" }
-
-fn widened(name: Name, text: Str, at: Int) -> Text {
-  typed = split(text)
-  is_free = List.filled(typed.words.size, true)
-  typed.text(widen(name, typed.words, is_free, Span { start: at, end: at + 1 }))
-}
-
-test "a name takes in its own initials, and not the next author's" {
-  expect widened(tigist, "Wolde, T.B. and Kamau", 0) == "Wolde, T.B."
-  expect widened(tigist, "by T. Bekele (2019)", 2) == "T. Bekele"
-  expect widened(tigist, "Tigist Bekele, W. Okafor", 0) == "Tigist Bekele"
-}
+import ./words { keys_of }
 
 test "no name in the stock could be taken for another, or for a word of a title" {
   names = stock.ethiopian_own_names

@@ -1,5 +1,5 @@
 import random
-import ../house/names { Name, NameCase }
+import ../house/names { NameCase }
 import ../house/style { Kind, write }
 import ../samples
 import ../sources/citing { Quote, to_cite }
@@ -7,9 +7,10 @@ import ../sources/details { Details }
 import ../sources/invent { invent, invent_to_cite }
 import ../sources/layouts { lay_out }
 import ../sources/skills { Skill }
-import ../sources/source { Item, Source }
+import ../sources/source { Item }
 import ../sources/stock
 import ../verdicts { on_sample, verdict, verdict_with }
+import ./words { split }
 
 test "an initial after an Ethiopian's name and a comma is one mistake under names" {
   (kind, name) = each(
@@ -192,4 +193,15 @@ test "two spaced initials aren't taken for the n.d. of a citation that has no ye
 
 test "a wrong initial after an ampersand isn't the first author's" {
   expect on_sample(:book, " and Kamau, N.", " & W. Kamau").passed.has(:name(:three_part))
+}
+
+test "a name has room for its own initials, and not for the next author's" {
+  (text, at, name) = each(
+    ("Wolde, T.B. and Kamau", 0, "Wolde, T.B."),
+    ("by T. Bekele (2019)", 2, "T. Bekele"),
+    ("Tigist Bekele, W. Okafor", 0, "Tigist Bekele"),
+  )
+
+  typed = split(text)
+  expect typed.text(fitting_words(tigist("Wolde"), typed.words, at)) == name
 }
