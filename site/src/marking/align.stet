@@ -1,23 +1,19 @@
 // Aligns an answer with a source's fields. The surest matches are made first, and each search sees
 // only the words that those before it left. A right fact is found wherever it is. Position only
 // chooses between two copies of one, and says which field a wrong fact was meant for.
-import ../house/style { Fact }
 import ../sources/source { Source }
-import ../sources/traps { Trap }
 import ./alignment { Alignment }
 import ./calendars { place_mixed_date }
-import ./degrees { ends_other_letters, with_masters }
-import ./eras { era_keys }
+import ./decoys { place_decoys }
 import ./house_copy { is_house_copy }
 import ./name_spans { find_name, whole_name }
 import ./order { misplaced }
-import ./page_numbers { find_page_rival, is_page_mark }
+import ./page_numbers { is_page_mark }
 import ./repeats { settle_repeats, yield_first_copies }
 import ./rooms { lone_rooms, room_for }
 import ./search
-import ./spellings { longest_spelling }
-import ./words { Span, Typed, find_run, is_number, is_one_letter, keys_of, style_words }
-import ./wrong_facts { is_in_miscopy, widen_to_joints, widen_wrong_facts }
+import ./words { Span, Typed, find_run, is_number, keys_of }
+import ./wrong_facts { widen_to_joints, widen_wrong_facts }
 
 pub fn align(source: Source, typed: Typed) -> Alignment {
   claim result.typed == typed and result.parts == source.parts()
@@ -81,125 +77,10 @@ fn place_misspelled_names(edit alignment: Alignment, source: Source) {
   for i in alignment.unplaced() {
     :name(name) = alignment.parts[i].fact else continue
     span = find_name(alignment, source, name) else continue
-    if not is_chance_likeness(alignment, source, span, :name(name), [i]) {
+    if not search.is_chance_likeness(alignment, source, span, :name(name), [i]) {
       alignment.place(i, span, :miscopied)
     }
   }
-}
-
-// One word can be like `fact` by chance, as "Adam" is like "Adama". Where just one fact is lacking,
-// it's part of that wrong fact, unless it's all that's there and that's one of the `fields` that
-// `fact` could stand for.
-fn is_chance_likeness(
-  alignment: Alignment,
-  source: Source,
-  span: Span,
-  fact: Fact,
-  fields: [Int],
-) -> Bool {
-  proved require span.fits(alignment.typed.words.size)
-
-  if not is_one_like_word(alignment, source, span, fact) { return false }
-  (field, room) = lone_rooms(alignment).first_where(it => it.1.has(span.start)) else return false
-  if not fields.has(field) { return true }
-  own = keys_of(alignment.parts[field].fact.printed()).filter(key => not style_words.has(key))
-  for at, key in alignment.free_keys() {
-    if room.has(at) and not span.has(at) and (own.has(key) or search.is_from_nowhere(source, key)) {
-      return true
-    }
-  }
-
-  false
-}
-
-fn is_one_like_word(alignment: Alignment, source: Source, span: Span, fact: Fact) -> Bool {
-  proved require span.fits(alignment.typed.words.size)
-
-  initials = keys_of(fact.printed()).map(key => key.first_chars(1))
-  keys = alignment.free_keys()[span.start..span.end]
-    .filter(key => not is_one_letter(key) or initials.has(key))
-  keys is [likeness] and search.is_from_nowhere(source, likeness)
-}
-
-// A distraction that the answer cites.
-data Decoy { span: Span, trap: Trap, fact: Fact }
-
-// A distraction takes the place of the fact that it rivals, or is an extra if that's there too.
-// Those that stand in such a fact's own place have the first claim to it.
-fn place_decoys(edit alignment: Alignment, source: Source) {
-  moved = misplaced(alignment.starts())
-  var elsewhere = List<Decoy>()
-  for decoy in cited_decoys(alignment, source) {
-    in_place = displaced_fields(alignment, decoy)
-      .first_where(i => room_for(alignment, moved, i).has(decoy.span.start))
-
-    match in_place {
-      some(i) => alignment.place(i, decoy.span, :lured(decoy.trap))
-      none => elsewhere.push(decoy)
-    }
-  }
-
-  for decoy in elsewhere {
-    match displaced_fields(alignment, decoy).first() {
-      some(i) => alignment.place(i, decoy.span, :lured(decoy.trap))
-      none => alignment.add_extra(decoy.span, decoy.trap)
-    }
-  }
-}
-
-// These are in the answer's order.
-fn cited_decoys(alignment: Alignment, source: Source) -> List<Decoy> {
-  claim every decoy in result { decoy.span.fits(alignment.typed.words.size) }
-
-  // Each one's words are set aside in a copy, so that no word is taken for two.
-  var rest = copy alignment, found = List<Decoy>()
-  for line in source.lines() {
-    item = line.item else continue
-    :decoy(trap) = item.role else continue
-    is_pages = trap is :pdf_counter | :page_range
-    core = match item.fact {
-      :text(text) if is_pages => find_page_rival(rest, trap, text)
-      :name(name) => find_name(rest, source, name)
-      :text(text) => search.find_copy(rest.typed.words, rest.free_keys(), text)
-    }
-
-    decoy = Decoy { span: core else continue, trap, fact: item.fact }
-    fields = displaced_fields(alignment, decoy)
-    if is_chance_likeness(alignment, source, decoy.span, item.fact, fields) { continue }
-    if is_one_like_word(rest, source, decoy.span, item.fact) and is_in_miscopy(rest, decoy.span) {
-      continue
-    }
-
-    keys = rest.free_keys()
-    if trap == :earlier_degree and ends_other_letters(keys, decoy.span) { continue }
-    label = keys_of("{line.before} {line.after}")
-    span = match trap {
-      :pdf_counter | :page_range => decoy.span
-      :earlier_degree =>
-        with_masters(keys, longest_spelling(item.fact.in_reference(), keys, decoy.span))
-      :ethiopian_year => search.with_label(rest, decoy.span, label + copy era_keys)
-      else => search.with_label(rest, decoy.span, label)
-    }
-
-    rest.add_extra(span, trap)
-    found.push(Decoy { ..decoy, span })
-  }
-
-  found.sorted_by(decoy => decoy.span.start)
-}
-
-// The fields with no words yet that the distraction could stand for, with the likeliest first.
-fn displaced_fields(alignment: Alignment, decoy: Decoy) -> List<Int> {
-  claim never panics
-  claim every i in result { 0 <= i < alignment.parts.size }
-
-  alike = alignment.unplaced().filter(i => are_alike(alignment.parts[i].fact, decoy.fact))
-  decoy.trap.rivals().filter_map(rival => alike.first_where(i => alignment.parts[i].field == rival))
-}
-
-fn are_alike(one: Fact, other: Fact) -> Bool {
-  (one is :name(_)) == (other is :name(_))
-    and is_number(one.in_reference()) == is_number(other.in_reference())
 }
 
 // Words that are on neither page are taken as an attempt at the field whose place they're in. A

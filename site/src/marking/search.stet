@@ -1,9 +1,10 @@
 // The ways to look for one fact among the words of an answer that are still free.
+import ../house/style { Fact }
 import ../sources/source { Source }
 import ./alignment { Alignment }
 import ./degrees { is_inside_degree, takes_masters, with_masters }
 import ./page_numbers { is_page_mark }
-import ./rooms { is_cut_off }
+import ./rooms { is_cut_off, lone_rooms }
 import ./spellings { find_other_spelling, longest_spelling, other_spellings }
 import ./words { Span, Word, distance, find_run, is_number, is_one_letter, keys_of, split, style_words }
 
@@ -91,16 +92,38 @@ fn resembles(key: Str, fact: [Word]) -> Bool {
     and fact.any(word => word.key.starts_with(key.first_chars(3)) or distance(word.key, key) <= 1)
 }
 
-// Stretches a copied fact over the words that were printed beside it, as in "Reprinted 2008".
-pub fn with_label(alignment: Alignment, fact: Span, label: [Text]) -> Span {
-  proved require fact.fits(alignment.typed.words.size)
-  claim result.fits(alignment.typed.words.size)
+// One word can be like `fact` by chance, as "Adam" is like "Adama". Where just one fact is lacking,
+// it's part of that wrong fact, unless it's all that's there and that's one of the `fields` that
+// `fact` could stand for.
+pub fn is_chance_likeness(
+  alignment: Alignment,
+  source: Source,
+  span: Span,
+  fact: Fact,
+  fields: [Int],
+) -> Bool {
+  proved require span.fits(alignment.typed.words.size)
 
-  keys = alignment.free_keys()
-  var span = fact
-  while span.start > 0 and label.has(keys[span.start - 1]) { span.start -= 1 }
-  while span.end < keys.size and label.has(keys[span.end]) { span.end += 1 }
-  trimmed(keys, span) else fact
+  if not is_one_like_word(alignment, source, span, fact) { return false }
+  (field, room) = lone_rooms(alignment).first_where(it => it.1.has(span.start)) else return false
+  if not fields.has(field) { return true }
+  own = keys_of(alignment.parts[field].fact.printed()).filter(key => not style_words.has(key))
+  for at, key in alignment.free_keys() {
+    if room.has(at) and not span.has(at) and (own.has(key) or is_from_nowhere(source, key)) {
+      return true
+    }
+  }
+
+  false
+}
+
+pub fn is_one_like_word(alignment: Alignment, source: Source, span: Span, fact: Fact) -> Bool {
+  proved require span.fits(alignment.typed.words.size)
+
+  initials = keys_of(fact.printed()).map(key => key.first_chars(1))
+  keys = alignment.free_keys()[span.start..span.end]
+    .filter(key => not is_one_letter(key) or initials.has(key))
+  keys is [likeness] and is_from_nowhere(source, likeness)
 }
 
 // Whether the words that are still free could all be part of the style.
