@@ -1,6 +1,7 @@
-// Aligns an answer with a source's fields. The surest matches are made first, and each search sees
-// only the words that those before it left. A right fact is found wherever it is. Position only
-// chooses between two copies of one, and says which field a wrong fact was meant for.
+// Aligns an answer with a source's fields. Each pass sees only the words that those before it left,
+// so their order decides the marks, and the surest matches are made first. A right fact is found
+// wherever it is. Position only chooses between two copies of one, and says which field a wrong
+// fact was meant for.
 import ../sources/source { Source }
 import ./alignment { Alignment }
 import ./calendars { place_mixed_date }
@@ -13,7 +14,7 @@ import ./repeats { settle_repeats, yield_first_copies }
 import ./rooms { lone_rooms, room_for }
 import ./search
 import ./words { Span, Typed, find_run, is_number, keys_of }
-import ./wrong_facts { widen_to_joints, widen_wrong_facts }
+import ./wrong_facts { give_rest_to_wrong_facts, stretch_miscopies_to_joints }
 
 pub fn align(source: Source, typed: Typed) -> Alignment {
   claim result.typed == typed and result.parts == source.parts()
@@ -30,30 +31,44 @@ pub fn align(source: Source, typed: Typed) -> Alignment {
 
   if is_word_for_word(alignment) { return alignment }
 
+  // Right facts come first. One that's given twice is settled before it's completed, since the
+  // words that complete it are those beside the copy that's chosen.
   settle_repeats(edit alignment)
-  widen_facts(edit alignment, source)
+  complete_found_facts(edit alignment, source)
+
+  // Miscopies come next, or they could take half of a name for part of a title. A misspelled name
+  // needs just one like word, which may be part of a miscopied title, so names wait for the rest.
   place_miscopies(edit alignment)
   place_misspelled_names(edit alignment, source)
+
+  // A distraction only stands for a fact that's still lacking, so it follows every search for the
+  // fact itself. "Sene" and "E.C." only go with the right year if the Ethiopian year has left them.
   place_decoys(edit alignment, source)
   place_mixed_date(edit alignment, source)
-  widen_to_joints(edit alignment)
+
+  // A fact that's lacking now takes what's in its place. Before that, a miscopy keeps the words on
+  // its own side of the house's marks, and a repeated fact gives up the copy that's in that place.
+  stretch_miscopies_to_joints(edit alignment)
   yield_first_copies(edit alignment)
   place_unknowns(edit alignment)
-  widen_wrong_facts(edit alignment)
-  for span in search.leftovers(alignment, false) { alignment.add_extra(span, none) }
+
+  // Only words that no lacking fact wanted are the rest of a wrong fact, and any others are extra.
+  give_rest_to_wrong_facts(edit alignment)
+  for span in search.free_runs(alignment) { alignment.add_extra(span, none) }
 
   alignment
 }
 
-// Then there's nothing to guess, and no search gets the chance to take "and" for an editor, Andy.
+// Whether the answer has each fact as the house cites it, and nothing more but the style's words.
+// No search is then run, since one could take such a word for a misspelled name on the source.
 fn is_word_for_word(alignment: Alignment) -> Bool {
   keys = alignment.typed.keys()
   search.has_only_style_words(alignment)
     and alignment.parts.all(part => find_run(keys, keys_of(part.cited())) is not none)
 }
 
-// This comes before the search for miscopies, which could take half of a name for part of a title.
-fn widen_facts(edit alignment: Alignment, source: Source) {
+// A name may have been found by one word, and a degree by its letters. This gives each the rest.
+fn complete_found_facts(edit alignment: Alignment, source: Source) {
   for i in 0..alignment.parts.size {
     spot = alignment.spots[i] else continue
     whole = match alignment.parts[i].fact {
@@ -88,7 +103,7 @@ fn place_misspelled_names(edit alignment: Alignment, source: Source) {
 fn place_unknowns(edit alignment: Alignment) {
   moved = misplaced(alignment.starts())
   for (i, room) in lone_rooms(alignment) {
-    runs = search.leftovers(alignment, false).filter(run => room.has(run.start))
+    runs = search.free_runs(alignment).filter(run => room.has(run.start))
     first = runs.first() else continue
     alignment.place(i, first.through(runs[runs.size - 1]), :unknown)
   }
@@ -96,7 +111,7 @@ fn place_unknowns(edit alignment: Alignment) {
   for i in alignment.unplaced() {
     room = room_for(alignment, moved, i)
     wants_number = is_number(alignment.parts[i].cited())
-    attempt = search.leftovers(alignment, true).first_where(span => {
+    attempt = search.free_phrases(alignment).first_where(span => {
       room.has(span.start)
         and is_number(alignment.typed.words[span.start].key) == wants_number
         and (alignment.parts[i].field == :page or not is_given_as_page(alignment, span))

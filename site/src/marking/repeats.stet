@@ -2,9 +2,9 @@
 // copy that's in its own place is the fact, and the other is a mistake of fact and not of order.
 import ../house/style { Fact }
 import ./alignment { Alignment }
-import ./degrees { takes_masters, lone_masters }
+import ./degrees { lone_masters, takes_masters }
 import ./rooms { lacking_at, lone_rooms }
-import ./search { leftovers }
+import ./search { free_runs }
 import ./spellings { other_spellings }
 import ./words { Span, find_runs, keys_of }
 
@@ -43,7 +43,7 @@ pub fn yield_first_copies(edit alignment: Alignment) {
     later =
       find_runs(keys, keys_of(text)).first_where(it => it.start >= spot.span.end) else continue
     has_own_phrase = alignment.typed.words[spot.span.start].follows_stop()
-      and leftovers(alignment, false).any(run => room.has(run.start))
+      and free_runs(alignment).any(run => room.has(run.start))
     if not has_own_phrase
         and not keys[spot.span.end..later.start].has("")
         and lacking_at(alignment, later.start).is_empty() {

@@ -131,22 +131,28 @@ pub fn has_only_style_words(alignment: Alignment) -> Bool {
   alignment.free_keys().all(key => key.is_empty() or style_words.has(key))
 }
 
-// The runs of free words that say something. With `by_phrase`, punctuation ends a run too.
-pub fn leftovers(alignment: Alignment, by_phrase: Bool) -> List<Span> {
+// The runs of free words that say something.
+pub fn free_runs(alignment: Alignment) -> List<Span> {
+  claim every span in result { span.fits(alignment.typed.words.size) }
+
+  split_runs(alignment.free_keys(), _ => false)
+}
+
+// The same words, split wherever another field could start.
+pub fn free_phrases(alignment: Alignment) -> List<Span> {
   claim every span in result { span.fits(alignment.typed.words.size) }
 
   keys = alignment.free_keys()
+  split_runs(keys, at => starts_phrase(alignment, keys, at))
+}
+
+fn split_runs(keys: [Text], starts_run: fn(Int) -> Bool) -> List<Span> {
+  claim every span in result { span.fits(keys.size) }
+
   var runs = List<Span>()
-  for at, word in alignment.typed.words {
-    if keys[at].is_empty() { continue }
-    is_initial = is_one_letter(word.key) and not word.gap.has('(')
-    starts_page = alignment.is_in_text()
-      and alignment.typed.words.get(at + 1) is some(next)
-      and is_page_mark(word, next)
-    is_break = by_phrase
-      and (starts_page
-        or (not is_initial and word.follows_stop() and not is_inside_degree(keys, at)))
-    if edit runs.last() is some(run) and run.end == at and not is_break {
+  for at, key in keys {
+    if key.is_empty() { continue }
+    if edit runs.last() is some(run) and run.end == at and not starts_run(at) {
       run.end += 1
     } else {
       runs.push(Span { start: at, end: at + 1 })
@@ -154,6 +160,16 @@ pub fn leftovers(alignment: Alignment, by_phrase: Bool) -> List<Span> {
   }
 
   runs.filter_map(run => trimmed(keys, run))
+}
+
+// Punctuation starts a phrase, unless it's inside a name or a degree. So does a citation's "p.".
+fn starts_phrase(alignment: Alignment, keys: [Text], at: Int) -> Bool {
+  words = alignment.typed.words
+  word = words[at]
+  is_initial = is_one_letter(word.key) and not word.gap.has('(')
+  starts_page =
+    alignment.is_in_text() and words.get(at + 1) is some(next) and is_page_mark(word, next)
+  starts_page or (not is_initial and word.follows_stop() and not is_inside_degree(keys, at))
 }
 
 // The span without the style's words at its ends, if it has any others.

@@ -19,19 +19,19 @@ type Reach = nearest_joint | own_phrase | furthest_joint
 
 // Gives each miscopy the words as far as the house's marks, so that a fact that's lacking beyond
 // those doesn't take them.
-pub fn widen_to_joints(edit alignment: Alignment) {
+pub fn stretch_miscopies_to_joints(edit alignment: Alignment) {
   for i in 0..alignment.parts.size {
-    if alignment.spots[i]?.choice == :miscopied { widen(edit alignment, i, :nearest_joint) }
+    if alignment.spots[i]?.choice == :miscopied { stretch(edit alignment, i, :nearest_joint) }
   }
 }
 
 // Gives each miscopy the rest of the words on its own side of the next field. A distraction is a
 // fact in itself, so it only takes the rest of its phrase.
-pub fn widen_wrong_facts(edit alignment: Alignment) {
+pub fn give_rest_to_wrong_facts(edit alignment: Alignment) {
   for i in 0..alignment.parts.size {
     match alignment.spots[i]?.choice {
-      some(:miscopied) => widen(edit alignment, i, :furthest_joint)
-      some(:lured(_)) => widen(edit alignment, i, :own_phrase)
+      some(:miscopied) => stretch(edit alignment, i, :furthest_joint)
+      some(:lured(_)) => stretch(edit alignment, i, :own_phrase)
       else => {}
     }
   }
@@ -46,7 +46,7 @@ pub fn is_in_miscopy(alignment: Alignment, span: Span) -> Bool {
   for i, placed in alignment.spots {
     spot = placed else continue
     if spot.choice != :miscopied { continue }
-    whole = widened(alignment, i, spot.span, :furthest_joint)
+    whole = stretched(alignment, i, spot.span, :furthest_joint)
     if not whole.has(span.start) { continue }
     (added, edge) = if span.start < spot.span.start {
       (Span { start: whole.start, end: spot.span.start }, span.end)
@@ -60,15 +60,15 @@ pub fn is_in_miscopy(alignment: Alignment, span: Span) -> Bool {
   false
 }
 
-fn widen(edit alignment: Alignment, field: Int, reach: Reach) {
+fn stretch(edit alignment: Alignment, field: Int, reach: Reach) {
   proved require 0 <= field < alignment.parts.size
 
   span = alignment.spots[field]?.span else return
-  alignment.move(field, widened(alignment, field, span, reach))
+  alignment.move(field, stretched(alignment, field, span, reach))
 }
 
 // A name keeps to its own rules, and a style's word at either end is left to punctuation.
-fn widened(alignment: Alignment, field: Int, span: Span, reach: Reach) -> Span {
+fn stretched(alignment: Alignment, field: Int, span: Span, reach: Reach) -> Span {
   proved require 0 <= field < alignment.parts.size and span.fits(alignment.typed.words.size)
   claim result.fits(alignment.typed.words.size)
 
