@@ -102,6 +102,15 @@ pub fn Part.closing(self) -> Str {
 
 pub fn ending(parts: [Part]) -> Str { (parts.last()?.form else :full).ending }
 
+// Joint i comes before part i, and one more ends the answer. These are the marks there that close
+// the part before, and those that open the next.
+pub fn marks_at(parts: [Part], joint: Int) -> (Str, Text) {
+  require 0 <= joint <= parts.size
+
+  close = if joint == 0 { "" } else { parts[joint - 1].closing() }
+  (close, if joint == parts.size { Text(ending(parts)) } else { parts[joint].opening() })
+}
+
 pub fn write(parts: [Part]) -> Text {
   claim if parts.size > 0 { result.starts_with(parts[0].opening() + parts[0].cited()) }
 

@@ -1,5 +1,5 @@
-// What it is for an answer to be the house reference, in terms of its words. Only claims and tests
-// use this. A test joins it to the text, by showing that the reference as it's written splits so.
+// What it is for an answer to be the house's own, in terms of its words. Only claims and tests use
+// this. A test joins it to the text, by showing that the answer as the house writes it splits so.
 import ../house/style { Part, ending }
 import ./name_slips { follows_rule }
 import ./order { is_in_order }
@@ -49,7 +49,8 @@ pub spec fn has_house_joint(typed: Typed, parts: [Part], spans: [Span], i: Int) 
     and plain(typed.between(from, to)) == plain(house_joint(parts, i))
 }
 
-pub fn house_joint(parts: [Part], i: Int) -> Text {
+// The marker has its own, `marks_at`, so that a slip in either one fails a proof.
+fn house_joint(parts: [Part], i: Int) -> Text {
   require 0 <= i <= parts.size
 
   close = if i == 0 { "" } else { parts[i - 1].closing() }

@@ -1,7 +1,7 @@
 // Marks punctuation, a joint at a time. The joint between two fields is only marked when they're
 // neighbours in the answer too, so a fact that's missing, moved or extra isn't punished twice.
 import text_search
-import ../house/style { Part, ending, write }
+import ../house/style { Part, ending, marks_at, write }
 import ./alignment { Alignment }
 import ./house_copy { has_house_joint, is_copied }
 import ./name_slips { lacks_family_marks }
@@ -134,8 +134,7 @@ fn joint(alignment: Alignment, moved: [Int], at: Int) -> Joint? {
   if from > to or alignment.free_words()[from..to].has(false) { return none }
   if is_last and lacks_brackets(alignment) { return none }
 
-  close = if is_first { "" } else { parts[at - 1].closing() }
-  open = if is_last { Text(ending(parts)) } else { parts[at].opening() }
+  (close, open) = marks_at(parts, at)
   (before, after) = (words.get(from - 1)?.text else "", words.get(to)?.text else "")
   earlier = if is_first { "" } else { alignment.typed.text(Span { start: 0, end: from }) }
   typed = alignment.typed.between(from, to)

@@ -1,7 +1,7 @@
 // A search finds only the part of a wrong fact that's like something on the source, as "Ababa
 // University" is like "Hawassa University". The words beside that part are the rest of it.
+import ../house/style { Part, marks_at }
 import ./alignment { Alignment }
-import ./house_copy { house_joint }
 import ./punctuation { plain }
 import ./rooms { lacking_at }
 import ./search { trimmed }
@@ -108,14 +108,21 @@ fn sides(alignment: Alignment, field: Int, span: Span) -> (Side, Side) {
 
   // A joint may have words, as ". In " has, and then the marks are those on the fact's side of
   // them.
-  opening = split(house_joint(alignment.parts, field)).tail
-  closing = split(house_joint(alignment.parts, field + 1)).between(0, 0)
+  opening = split(joint_text(alignment.parts, field)).tail
+  closing = split(joint_text(alignment.parts, field + 1)).between(0, 0)
   before = List.filled_by(span.start - from + 1, i => edge_at(typed, span.start - i, opening))
   after = List.filled_by(to - span.end + 1, i => edge_at(typed, span.end + i, closing))
   (
     Side { edges: before, meets_field: fields.any(other => other.end == from) },
     Side { edges: after, meets_field: fields.any(other => other.start == to) },
   )
+}
+
+fn joint_text(parts: [Part], joint: Int) -> Text {
+  proved require 0 <= joint <= parts.size
+
+  (close, open) = marks_at(parts, joint)
+  close + open
 }
 
 // Another fact that's given again, as a phrase of its own, is no part of this one.
