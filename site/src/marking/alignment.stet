@@ -154,6 +154,13 @@ pub fn Alignment.unplaced(self) -> List<Int> {
 
 pub fn Alignment.starts(self) -> List<Int?> { @spots.map(spot => spot?.span.start) }
 
+// Where a field is, if it hasn't `moved` from its place. Where an unknown phrase such as "et al."
+// ends is only a guess, so that doesn't count.
+pub fn Alignment.settled(self, moved: [Int], field: Int) -> Span? {
+  spot = try @spots[field]
+  if moved.has(field) or spot.choice == :unknown { none } else { spot.span }
+}
+
 // For each word, whether it's still unaccounted for.
 pub fn Alignment.free_words(self) -> List<Bool> {
   List.filled_by(@typed.words.size, at => {

@@ -10,17 +10,18 @@ type Level = bachelor | master | doctor
 // is only printed as a doctoral candidate's earlier degree. "Masters thesis" for their thesis has
 // the wrong degree, and is no sign that the student copied that distraction.
 table Degree | letters: Str | dotted: Str | level: Level | subject: Str | takes_masters: Bool {
-  ba    | "BA"    | "B.A."    | :bachelor | "Arts"       | false
-  bsc   | "BSc"   | "B.Sc."   | :bachelor | "Science"    | false
-  ma    | "MA"    | "M.A."    | :master   | "Arts"       | true
-  msc   | "MSc"   | "M.Sc."   | :master   | "Science"    | true
-  mphil | "MPhil" | "M.Phil." | :master   | "Philosophy" | false
-  phd   | "PhD"   | "Ph.D."   | :doctor   | "Philosophy" | false
+  ba         | "BA"         | "B.A."      | :bachelor    | "Arts"       | false
+  bsc        | "BSc"        | "B.Sc."     | :bachelor    | "Science"    | false
+  ma         | "MA"         | "M.A."      | :master      | "Arts"       | true
+  msc        | "MSc"        | "M.Sc."     | :master      | "Science"    | true
+  mphil      | "MPhil"      | "M.Phil."   | :master      | "Philosophy" | false
+  phd        | "PhD"        | "Ph.D."     | :doctor      | "Philosophy" | false
 }
 
 // A student may know more degrees than any source prints. These are known by their letters alone.
 const unprinted_letters: List<Text> = [
-  "bed", "llb", "ms", "mba", "med", "meng", "mfa", "mpa", "mph", "mres", "msw", "llm", "md", "dphil",
+  "bed", "llb", "ms", "mba", "med", "meng", "mfa", "mpa", "mph", "mres", "msw", "llm", "md",
+  "dphil",
 ]
 
 // These are the keys of words, so they have no capitals or stops.

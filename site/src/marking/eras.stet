@@ -5,9 +5,8 @@ import unicode
 const eras: List<Text> = ["ec", "ዓም"]
 
 // Once an answer is split, the era is one word or two.
-const spellings: List<List<Text>> = eras.flat_map(era => {
-  [[era].list(), era.char_list().map(c => "{c}")]
-})
+const spellings: List<List<Text>> =
+  eras.flat_map(era => { [[era].list(), era.char_list().map(c => "{c}")] })
 
 // Any word that can be the era or half of it.
 pub const era_keys: List<Text> = spellings.flat_map(keys => keys)

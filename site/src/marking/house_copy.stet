@@ -1,9 +1,9 @@
 // What it is for an answer to be the house's own, in terms of its words. Only claims and tests use
 // this. A test joins it to the text, by showing that the answer as the house writes it splits so.
 import ../house/style { Part, ending }
+import ./marks { plain }
 import ./name_slips { follows_rule }
 import ./order { is_in_order }
-import ./punctuation { plain }
 import ./words { Span, Typed, find_run, keys_of, style_words }
 
 // `spans` says where each part is.

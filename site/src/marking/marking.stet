@@ -6,12 +6,13 @@ import ../sources/traps { Trap }
 import ./align { align }
 import ./alignment { Alignment, Extra, Spot, is_given, is_written }
 import ./house_copy { copy_is_in_order, is_house_copy }
+import ./marks { plain }
 import ./name_slips { NameSlip, follows_rule, slip }
 import ./order {
   are_crossed, exchange_is_found, is_in_order, is_only_exchange, is_only_move, is_only_swap,
   misplaced, was_exchanged,
 }
-import ./punctuation { FamilyMarks, plain }
+import ./punctuation { FamilyMarks }
 import ./words { Span, Typed, split }
 import ./written_names { has_misspelling, is_mentioned }
 

@@ -6,7 +6,9 @@ import ./degrees { is_inside_degree, takes_masters, with_masters }
 import ./page_numbers { is_page_mark }
 import ./rooms { is_cut_off, lone_rooms }
 import ./spellings { find_other_spelling, longest_spelling, other_spellings }
-import ./words { Span, Word, distance, find_run, is_number, is_one_letter, keys_of, split, style_words }
+import ./words {
+  Span, Word, distance, find_run, is_number, is_one_letter, keys_of, split, style_words,
+}
 
 // Whether the word is neither a style's nor anywhere on the source, in any accepted spelling.
 pub fn is_from_nowhere(source: Source, key: Str) -> Bool {

@@ -2,7 +2,7 @@
 // University" is like "Hawassa University". The words beside that part are the rest of it.
 import ../house/style { Part, marks_at }
 import ./alignment { Alignment }
-import ./punctuation { plain }
+import ./marks { plain }
 import ./rooms { lacking_at }
 import ./search { trimmed }
 import ./words { Span, Typed, find_runs, keys_of, split }
