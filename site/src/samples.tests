@@ -7,7 +7,7 @@ import ./sources/citing { Quote, to_cite }
 import ./sources/details { Details }
 import ./sources/layouts { lay_out }
 import ./sources/source { Source }
-import ./sources/stock
+import ./sources/stock { Degree }
 
 pub const book = "Tigist Bekele and Kamau, N. (2015). Salt Roads: Caravans and Credit. 2nd edn. Nairobi: Wanza Books."
 pub const chapter = "Tigist Bekele (2015). “Tolls and Traders”. In Kamau, N. (ed.), Salt Roads, pp. 60–84. Nairobi: Wanza Books."
@@ -16,24 +16,42 @@ pub const article = "Tigist Bekele and Kamau, N. (2015). “Silver Thalers”. R
 pub const thesis =
   "Tigist Bekele (2015). Weavers in Chencha: An Exploratory Survey. MA thesis, Jimma University."
 
-pub fn source(kind: Kind) -> Source {
+pub const tigist = Name {
+  case: :three_part,
+  first: "Tigist",
+  second: "Bekele",
+  grandfather: "Wolde",
+}
+
+pub const nora = Name { case: :family_last, first: "Nora", second: "Kamau" }
+pub const hiroshi = Name { case: :family_first, first: "Tanaka", second: "Hiroshi" }
+const dawit = Name { case: :ethiopian, first: "Dawit", second: "Alemu" }
+
+// A test can change any of the details that it's about. `title` is a book's or a thesis's.
+pub fn source(
+  kind: Kind,
+  author: Name = tigist,
+  colleague: Name = nora,
+  overseer: Name = hiroshi,
+  bystander: Name = dawit,
+  title: Text? = none,
+  degree: Degree = stock.subjects[1].degree,
+  university: Str = "Jimma University",
+) -> Source {
   var rng = random.new(0)
   lay_out(kind, Details {
     ..details.draw(edit rng, :ethiopian),
-    author: Name { case: :three_part, first: "Tigist", second: "Bekele", grandfather: "Wolde" },
-    colleague: Name { case: :family_last, first: "Nora", second: "Kamau" },
-    overseer: Name { case: :family_first, first: "Tanaka", second: "Hiroshi" },
-    bystanders: (
-      Name { case: :ethiopian, first: "Dawit", second: "Alemu" },
-      Name { case: :ethiopian_lookalike, first: "Ruth", second: "Simon" },
-    ),
+    author,
+    colleague,
+    overseer,
+    bystanders: (bystander, Name { case: :ethiopian_lookalike, first: "Ruth", second: "Simon" }),
     honorific: "Dr",
     subject: stock.subjects[1],
-    book: ("Salt Roads", "Caravans and Credit"),
+    book: (title else "Salt Roads", "Caravans and Credit"),
     papers: ["Silver Thalers", "Tolls and Traders", "Remembering the Famine"],
-    thesis: ("Weavers in Chencha", "An Exploratory Survey"),
-    degree: stock.subjects[1].degree,
-    university: "Jimma University",
+    thesis: (title else "Weavers in Chencha", "An Exploratory Survey"),
+    degree,
+    university,
     edition: "2nd",
     publisher: "Wanza Books",
     place: "Nairobi",
@@ -49,11 +67,7 @@ pub fn source(kind: Kind) -> Source {
 }
 
 // The same source, to be cited in the text.
-pub fn quoted(kind: Kind) -> Source {
-  to_cite(source(kind), Quote {
-    sentence: "Salt was money.",
-    page: 63,
-    pdf_page: 71,
-    pdf_pages: 240,
-  })
+pub fn quoted(kind: Kind, author: Name = tigist) -> Source {
+  quote = Quote { sentence: "Salt was money.", page: 63, pdf_page: 71, pdf_pages: 240 }
+  to_cite(source(kind, author: author), quote)
 }

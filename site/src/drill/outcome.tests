@@ -1,14 +1,10 @@
-import random
 import ../filing/lists
 import ../house/names { Name }
 import ../house/style { Kind, write }
 import ../marking/highlights { highlight }
 import ../marking/marking { mark }
 import ../samples
-import ../sources/details { Details }
 import ../sources/invent { invent }
-import ../sources/layouts { lay_out }
-import ../sources/skills { Strand }
 
 fn outcome(kind: Kind, answer: Str) -> Outcome {
   outcome_of(samples.source(kind), mark(samples.source(kind), answer))
@@ -124,13 +120,8 @@ test "a family name's punctuation is only got right in the house form" {
 }
 
 test "one family name doesn't make up for a slip in another, even one that costs no mark" {
-  var rng = random.new(0)
-  book = lay_out(:book, Details {
-    ..details.draw(edit rng, :ethiopian),
-    author: Name { case: :family_first, first: "Choi", second: "Minji" },
-    colleague: Name { case: :family_last, first: "Nora", second: "Kamau" },
-  })
-
+  author = Name { case: :family_first, first: "Choi", second: "Minji" }
+  book = samples.source(:book, author: author)
   house = write(book.parts())
   without = house.replace(" and Kamau, N.", "")
   (answer, is_passed) = each(

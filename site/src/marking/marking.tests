@@ -1,10 +1,7 @@
-import random
 import ../house/names { Name, NameCase }
 import ../house/style { Field, Kind, write }
 import ../samples
-import ../sources/details { Details }
 import ../sources/invent { invent }
-import ../sources/layouts { lay_out }
 import ../sources/skills { Skill }
 import ../sources/stock
 import ./corrections { corrections }
@@ -99,9 +96,8 @@ test "one character dropped, added or changed is a mistake, unless the style let
 }
 
 test "the style's own words aren't taken for a name that's nearly the same" {
-  var rng = random.new(0)
   andy = Name { case: :family_last, first: "Andy", second: "Edna" }
-  book = lay_out(:book, Details { ..details.draw(edit rng, :ethiopian), overseer: andy })
+  book = samples.source(:book, overseer: andy)
   expect mark(book, write(book.parts())).is_flawless()
 }
 
@@ -351,8 +347,7 @@ test "a degree's full name beside its letters is the right fact, with the wrong 
 test "a degree's letters are the right fact beside its own name, and beside no other's" {
   degrees = stock.subjects.map(subject => subject.degree) + [stock.doctorate]
   for degree in degrees {
-    var rng = random.new(0)
-    thesis = lay_out(:thesis, Details { ..details.draw(edit rng, :ethiopian), degree })
+    thesis = samples.source(:thesis, degree: degree)
     for other in degrees {
       for written in side_by_side(other.full, degree.short)
           + side_by_side(other.full, dotted(degree.short)) {
@@ -425,21 +420,13 @@ test "any fact that's also put in another's place leaves the rest of the answer 
 }
 
 test "a title that's cut short doesn't swallow the degree after it" {
-  var rng = random.new(0)
-  thesis = lay_out(:thesis, Details {
-    ..details.draw(edit rng, :ethiopian),
-    thesis: ("Weavers and Their Guilds in Lasta", "An Exploratory Survey"),
-    degree: stock.subjects[1].degree,
-  })
-
+  thesis = samples.source(:thesis, title: "Weavers and Their Guilds in Lasta")
   answer = write(thesis.parts()).replace(" in Lasta: An Exploratory Survey. MA", ". M.A.")
   expect mark(thesis, answer).rows[4].faults == [:punctuation("M.A.", "MA")]
 }
 
 test "a fact that has lost its first word doesn't swallow the word before it" {
-  var rng = random.new(0)
-  university = "Addis Ababa University"
-  thesis = lay_out(:thesis, Details { ..details.draw(edit rng, :ethiopian), university })
+  thesis = samples.source(:thesis, university: "Addis Ababa University")
   expect tally(thesis, write(thesis.parts()).replace("Addis ", "")) == [1, 0, 0, 0]
 }
 
@@ -466,13 +453,8 @@ test "a fact that's cut short at either end takes no words from its neighbours" 
 }
 
 test "an author's initials aren't taken for a degree that's in its own place" {
-  var rng = random.new(0)
-  thesis = lay_out(:thesis, Details {
-    ..details.draw(edit rng, :ethiopian),
-    author: Name { case: :three_part, first: "Meron", second: "Alemu", grandfather: "Wolde" },
-    degree: stock.subjects[1].degree,
-  })
-
+  author = Name { case: :three_part, first: "Meron", second: "Alemu", grandfather: "Wolde" }
+  thesis = samples.source(:thesis, author: author)
   answer = write(thesis.parts()).replace("Meron Alemu", "Wolde, M. A.")
   expect tally(thesis, answer.replace("MA thesis", each("M.A. thesis", "Master's thesis")))
     == [0, 1, 0, 1]
@@ -485,13 +467,8 @@ test "a miscopy that ends in a lone letter doesn't take the next field's full st
 }
 
 test "a right name doesn't take the next author's initial for its grandfather's" {
-  var rng = random.new(0)
-  book = lay_out(:book, Details {
-    ..details.draw(edit rng, :ethiopian),
-    author: Name { case: :three_part, first: "Tigist", second: "Bekele", grandfather: "Negash" },
-    colleague: Name { case: :family_last, first: "Nora", second: "Kamau" },
-  })
-
+  author = Name { case: :three_part, first: "Tigist", second: "Bekele", grandfather: "Negash" }
+  book = samples.source(:book, author: author)
   rows = mark(book, write(book.parts()).replace("and Kamau, N.", "& N. Kamau")).rows
   expect rows[0].faults == [] and rows[1].faults.has(:name(:family_not_first))
 }
@@ -600,9 +577,7 @@ test "a distraction in its rival's place is taken for that, though another is ad
 }
 
 test "a slip before a title's own comma is part of one miscopy" {
-  var rng = random.new(0)
-  drawn = details.draw(edit rng, :ethiopian)
-  book = lay_out(:book, Details { ..drawn, book: ("Wax, Gold and Chalk", "Poetry in Class") })
+  book = samples.source(:book, title: "Wax, Gold and Chalk")
   expect tally(book, write(book.parts()).replace("Wax", each("Wx", "Ink"))) == [1, 0, 0, 0]
 }
 
@@ -754,8 +729,7 @@ test "Master's beside its letters is one mistake of punctuation, the degree's" {
 
 test "Master's is the right fact on either side of any master's letters, and beside no others" {
   for degree in stock.subjects.map(subject => subject.degree) + [stock.doctorate] {
-    var rng = random.new(0)
-    thesis = lay_out(:thesis, Details { ..details.draw(edit rng, :ethiopian), degree })
+    thesis = samples.source(:thesis, degree: degree)
     for level in ["Master's", "Master’s", "Masters"] {
       for written in side_by_side(level, degree.short) + side_by_side(level, dotted(degree.short)) {
         answer = write(thesis.parts()).replace(degree.short, written)

@@ -1,10 +1,7 @@
 import ../house/names { NameCase }
+import ../samples { hiroshi, nora, tigist }
 import ./words { split }
 import ./written_names { is_misspelled }
-
-const tigist = Name { case: :three_part, first: "Tigist", second: "Bekele", grandfather: "Wolde" }
-const nora = Name { case: :family_last, first: "Nora", second: "Kamau" }
-const hiroshi = Name { case: :family_first, first: "Tanaka", second: "Hiroshi" }
 
 fn slip_in(name: Name, text: Str) -> NameSlip? { slip(name, split(text).words) }
 

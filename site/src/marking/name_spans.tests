@@ -1,14 +1,9 @@
-import random
 import ../house/names { NameCase }
 import ../house/style { Kind, write }
 import ../samples
-import ../sources/citing { Quote, to_cite }
-import ../sources/details { Details }
 import ../sources/invent { invent, invent_to_cite }
-import ../sources/layouts { lay_out }
 import ../sources/skills { Skill }
 import ../sources/source { Item }
-import ../sources/stock
 import ../verdicts { on_sample, verdict, verdict_with }
 import ./words { split }
 
@@ -117,24 +112,7 @@ test "the initial of any of an Ethiopian's names, after the name, is that one mi
   }
 }
 
-fn by(kind: Kind, author: Name, colleague: Name = nora) -> Source {
-  var rng = random.new(0)
-  lay_out(kind, Details {
-    ..details.draw(edit rng, :ethiopian),
-    author,
-    colleague,
-    overseer: Name { case: :family_last, first: "Daniel", second: "Okafor" },
-    bystanders: (Name { case: :ethiopian, first: "Girma", second: "Haile" }, nora),
-    degree: stock.subjects[1].degree,
-    year: 2015,
-  })
-}
-
-const nora = Name { case: :family_last, first: "Nora", second: "Kamau" }
-
-fn tigist(grandfather: Str) -> Name {
-  Name { case: :three_part, first: "Tigist", second: "Bekele", grandfather: Text(grandfather) }
-}
+fn tigist(grandfather: Str) -> Name { Name { ..samples.tigist, grandfather: Text(grandfather) } }
 
 test "an initial that could be the next person's is theirs, and any other is the author's" {
   (gap, (rest, quotes)) = (
@@ -152,12 +130,19 @@ test "an initial that could be the next person's is theirs, and any other is the
     ),
   )
 
-  found = verdict_with(by(:book, tigist("Negash")), " and Kamau, N.", gap + rest)
+  found =
+    verdict_with(samples.source(:book, author: tigist("Negash")), " and Kamau, N.", gap + rest)
   expect found.quotes[..found.tally[0] + found.tally[1]] == quotes.map(it => it.replace("_", gap))
 }
 
 test "a bystander's initial is theirs too, whether they come next or stand in the author's place" {
-  book = by(:book, tigist("Desta"))
+  book = samples.source(
+    :book,
+    author: tigist("Desta"),
+    overseer: Name { case: :family_last, first: "Daniel", second: "Okafor" },
+    bystander: Name { case: :ethiopian, first: "Girma", second: "Haile" },
+  )
+
   next = verdict_with(book, " and Kamau, N.", ", D. Okafor")
   expect next.quotes[0] == "D. Okafor" and next.passed.has(:name(:three_part))
 
@@ -167,15 +152,15 @@ test "a bystander's initial is theirs too, whether they come next or stand in th
 
 test "a degree or a date that starts with one of the initials isn't part of the name" {
   degree = verdict_with(
-    by(:thesis, tigist("Alemu")),
+    samples.source(:thesis, author: tigist("Alemu")),
     "Bekele",
     each("Bekele, B.A.", "Bekele, B. A.", "Bekele, BA"),
   )
   expect degree.tally == [1, 0, 0, 0] and degree.missed == [:avoid(:earlier_degree)]
-  expect verdict_with(by(:book, tigist("Wolde")), "Bekele", "Bekele, B.Sc.").quotes == ["B.Sc"]
+  expect on_sample(:book, "Bekele", "Bekele, B.Sc.").quotes == ["B.Sc"]
 
   for (first, date) in [("Netsanet", "n.d."), ("Chaltu", "c. 1999"), ("Eyob", "E.C. 2007")] {
-    thesis = by(:thesis, Name { ..tigist("Wolde"), first })
+    thesis = samples.source(:thesis, author: Name { ..samples.tigist, first })
     for written in [", {date}", " ({date})"] {
       found = verdict_with(thesis, " (2015)", written)
       expect found.tally[..2] == [1, 0] and found.quotes[0] == date
@@ -185,8 +170,7 @@ test "a degree or a date that starts with one of the initials isn't part of the 
 
 test "two spaced initials aren't taken for the n.d. of a citation that has no year" {
   name = Name { case: :three_part, first: "Tigist", second: "Negash", grandfather: "Desta" }
-  quote = Quote { sentence: "Salt was money.", page: 63, pdf_page: 71, pdf_pages: 240 }
-  cited = to_cite(by(:thesis, name), quote)
+  cited = samples.quoted(:thesis, author: name)
   expect verdict(cited, "(Tigist Negash, N. D., p. 63)").tally == [1, 1, 0, 0]
   expect verdict(cited, "(Tigist Negash, n.d., p. 63)").tally == [1, 0, 0, 0]
 }
@@ -203,5 +187,5 @@ test "a name has room for its own initials, and not for the next author's" {
   )
 
   typed = split(text)
-  expect typed.text(fitting_words(tigist("Wolde"), typed.words, at)) == name
+  expect typed.text(fitting_words(samples.tigist, typed.words, at)) == name
 }

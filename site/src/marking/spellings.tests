@@ -1,6 +1,4 @@
-import random
-import ../sources/details { Details }
-import ../sources/layouts { lay_out }
+import ../samples
 import ../sources/stock
 import ../verdicts { on_sample, verdict_with }
 
@@ -30,8 +28,7 @@ const named_degrees: List<(Text, Text)> = [
 test "Masters with any degree, on any thesis, is marked as that degree's full name is" {
   degree = each(stock.subjects[0].degree, stock.subjects[1].degree, stock.doctorate)
   (name, letters) = named_degrees[each(0..named_degrees.size)]
-  var rng = random.new(0)
-  thesis = lay_out(:thesis, Details { ..details.draw(edit rng, :ethiopian), degree })
+  thesis = samples.source(:thesis, degree: degree)
   in_full = verdict_with(thesis, degree.short, name).unquoted()
   expect in_full.tally == if name == degree.full { [0, 0, 0, 1] } else { [1, 0, 0, 0] }
 
@@ -68,9 +65,7 @@ test "Masters and its letters are one wrong degree when the university is wrong 
 }
 
 test "a lone Masters on a doctoral thesis is the wrong degree, and not the candidate's MPhil" {
-  var rng = random.new(0)
-  degree = stock.doctorate
-  thesis = lay_out(:thesis, Details { ..details.draw(edit rng, :ethiopian), degree })
+  thesis = samples.source(:thesis, degree: stock.doctorate)
   expect verdict_with(thesis, "PhD", "Masters").missed == [:find(:degree)]
   expect verdict_with(thesis, "PhD", "Masters of Philosophy").missed == [:avoid(:earlier_degree)]
 }
