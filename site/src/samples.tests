@@ -71,3 +71,14 @@ pub fn quoted(kind: Kind, author: Name = tigist) -> Source {
   quote = Quote { sentence: "Salt was money.", page: 63, pdf_page: 71, pdf_pages: 240 }
   to_cite(source(kind, author: author), quote)
 }
+
+// The ways in which a student might write any name, one of which is the house's.
+pub fn forms_of(name: Name) -> List<Text> {
+  [(name.first, name.second), (name.second, name.first)].flat_map(((one, other)) => [
+    "{one} {other}",
+    "{one}, {other}",
+    "{one}, {other.first_chars(1)}.",
+    "{one.first_chars(1)}. {other}",
+    one,
+  ]) + [name.printed()]
+}

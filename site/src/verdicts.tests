@@ -31,6 +31,9 @@ pub fn verdict(source: Source, answer: Str) -> Verdict {
   }
 }
 
+// This is quicker than a whole verdict, for a test that marks many answers.
+pub fn tally(source: Source, answer: Str) -> List<Int> { tally_of(mark(source, answer)) }
+
 pub fn tally_of(marking: Marking) -> List<Int> {
   Strand.all.map(strand => marking.mistakes_in(strand))
 }

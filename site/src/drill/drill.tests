@@ -3,7 +3,7 @@ import ../house/names { Name }
 import ../house/style { Part, write }
 import ../marking/words { split }
 import ../samples
-import ../sources/skills { Strand }
+import ../verdicts { tally_of }
 
 fn Drill.answer(edit self, answer: Str) {
   @write(answer)
@@ -93,7 +93,7 @@ test "any date that's copied with its month is one mistake, and is retested unti
   for date in dates_with_months(round.source()) {
     var drill = Drill { round }
     drill.answer(drill.right_answer().replace(year, date))
-    expect Strand.all.map(strand => drill.round.marking().mistakes_in(strand)) == [1, 0, 0, 0]
+    expect tally_of(drill.round.marking()) == [1, 0, 0, 0]
 
     owed = drill.record.queue.map(retest => retest.skill)
     expect owed is [:avoid(_)]
@@ -138,7 +138,7 @@ test "any slip in a family name is retested on family names, until two are right
       drill.answer(
         drill.right_answer().replace(name.in_reference(), name.in_reference().replace(house, slip))
       )
-      expect Strand.all.map(strand => drill.round.marking().mistakes_in(strand)) == [0, 0, 0, 1]
+      expect tally_of(drill.round.marking()) == [0, 0, 0, 1]
       for seed in seeds[1..] {
         expect drill.record.queue.size == 1
         drill.move_on(seed)

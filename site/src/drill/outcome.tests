@@ -5,66 +5,61 @@ import ../marking/highlights { highlight }
 import ../marking/marking { mark }
 import ../samples
 import ../sources/invent { invent }
-
-fn outcome(kind: Kind, answer: Str) -> Outcome {
-  outcome_of(samples.source(kind), mark(samples.source(kind), answer))
-}
+import ../verdicts { on_citation, on_reference, on_sample, tally_of }
 
 test "each mistake is traced to its own skill, with the facts first" {
   answer =
     "Dr Bekele, T. and Kamau, N. (2018). Salt Roads, Caravans and Credit. Wanza Books: Nairobi."
-  expect outcome(:book, answer).missed == [
+  expect on_reference(:book, answer).missed == [
     :avoid(:reprint_year), :find(:edition), :avoid(:honorific), :name(:three_part), :order(:place),
     :punctuate(:subtitle),
   ]
 }
 
 test "a distraction only counts as passed over if its rival was cited" {
-  expect outcome(:thesis, samples.thesis).passed.has(:avoid(:ethiopian_year))
+  expect on_reference(:thesis, samples.thesis).passed.has(:avoid(:ethiopian_year))
 
-  passed = outcome(:thesis, samples.thesis.replace(" (2015)", "")).passed
+  passed = on_sample(:thesis, " (2015)", "").passed
   expect not passed.has(:avoid(:ethiopian_year)) and passed.has(:avoid(:advisor))
   expect not passed.has(:avoid(:month))
 }
 
-test "nonsense passes nothing" { expect outcome(each(Kind.all), "?").passed == [] }
+test "nonsense passes nothing" { expect on_reference(each(Kind.all), "?").passed == [] }
 
 test "whatever is missed or passed was tested by the source" (kind: Kind, cut: u8) {
-  found = outcome(kind, samples.article.first_chars(cut))
+  found = on_reference(kind, samples.article.first_chars(cut))
   expect (found.missed + found.passed).all(skill => skill.is_tested_by(samples.source(kind)))
 }
 
 test "two titles that changed places come back, and the editor between them counts as right" {
   answer = "Tigist Bekele (2015). “Salt Roads”. In Kamau, N. (ed.), Tolls and Traders, pp. 60–84. Nairobi: Wanza Books."
-  found = outcome(:chapter, answer)
+  found = on_reference(:chapter, answer)
   expect found.missed == [:order(:chapter_title), :order(:book_title)]
   expect found.passed.has(:order(:editor))
 }
 
 test "the month comes back, but not the year beside it, and not with a wrong date" {
-  with_month = outcome(:thesis, samples.thesis.replace("2015", "June 2015"))
-  expect with_month.missed.map(skill => skill.label()) == ["Passing over the month"]
+  with_month = on_sample(:thesis, "2015", "June 2015")
+  expect with_month.comes_back() == ["Passing over the month"]
   expect with_month.passed.has(:find(:year))
-  expect outcome(:thesis, samples.thesis.replace("2015", "Sene 2007 E.C.")).missed
-    == [:avoid(:ethiopian_year)]
+  expect on_sample(:thesis, "2015", "Sene 2007 E.C.").missed == [:avoid(:ethiopian_year)]
 }
 
 test "a degree that's copied as printed brings back only its punctuation" {
-  answer = samples.thesis.replace("MA", each("Master of Arts (MA)", "MA (Master of Arts)"))
-  expect outcome(:thesis, answer).missed == [:punctuate(:degree)]
+  expect on_sample(:thesis, "MA", each("Master of Arts (MA)", "MA (Master of Arts)")).missed
+    == [:punctuate(:degree)]
 }
 
 test "a distraction that's shortened or spelled out still comes back" {
-  department = samples.thesis.replace("Jimma", "Dept. of History and Heritage, Jimma")
-  expect outcome(:thesis, department).missed == [:avoid(:department)]
-  expect outcome(:book, "Doctor {samples.book}").missed == [:avoid(:honorific)]
-  expect outcome(:thesis, samples.thesis.replace("Bekele", "Bekele, B.A.")).missed
-    == [:avoid(:earlier_degree)]
+  department = on_sample(:thesis, "Jimma", "Dept. of History and Heritage, Jimma")
+  expect department.missed == [:avoid(:department)]
+  expect on_reference(:book, "Doctor {samples.book}").missed == [:avoid(:honorific)]
+  expect on_sample(:thesis, "Bekele", "Bekele, B.A.").missed == [:avoid(:earlier_degree)]
 }
 
 test "half of a distraction doesn't count as passing it over" {
-  answer = samples.thesis.replace("Jimma", "Department of History, Jimma")
-  expect not outcome(:thesis, answer).passed.has(:avoid(:department))
+  found = on_sample(:thesis, "Jimma", "Department of History, Jimma")
+  expect not found.passed.has(:avoid(:department))
 }
 
 test "any distraction with a slip in it comes back, and no part of one counts as passed over" (
@@ -92,30 +87,26 @@ test "any distraction with a slip in it comes back, and no part of one counts as
 
 test "the skill of placing the pages is named in the plural" {
   answer = samples.chapter.replace(", pp. 60–84", "") + " pp. 60–84."
-  expect outcome(:chapter, answer).missed.map(skill => skill.label()) == ["Where the pages go"]
-}
-
-fn comes_back(kind: Kind, answer: Str) -> List<Text> {
-  outcome(kind, answer).missed.map(skill => skill.label())
+  expect on_reference(:chapter, answer).comes_back() == ["Where the pages go"]
 }
 
 test "a family name's punctuation is a skill apart from the marks between fields" {
   (family, field) = ("Punctuating a family name", "Punctuating the second author")
-  expect comes_back(:book, samples.book.replace("and Kamau, N.", "and Kamau N")) == [family]
-  expect comes_back(:book, samples.book.replace("and Kamau, N.", "& Kamau, N.")) == [field]
-  expect comes_back(:book, samples.book.replace("and Kamau, N.", "& Kamau N")) == [field, family]
-  expect comes_back(:chapter, samples.chapter.replace("Kamau, N.", "Kamau, N")) == [family]
+  expect on_sample(:book, "and Kamau, N.", "and Kamau N").comes_back() == [family]
+  expect on_sample(:book, "and Kamau, N.", "& Kamau, N.").comes_back() == [field]
+  expect on_sample(:book, "and Kamau, N.", "& Kamau N").comes_back() == [field, family]
+  expect on_sample(:chapter, "Kamau, N.", "Kamau, N").comes_back() == [family]
 }
 
 test "the marks between fields count as right beside a slip in a family name, and the reverse" {
-  slipped = outcome(:book, samples.book.replace("Kamau, N.", "Kamau N"))
+  slipped = on_sample(:book, "Kamau, N.", "Kamau N")
   expect slipped.passed.has(:punctuate(:coauthor))
-  expect outcome(:book, samples.book.replace("e and K", "e & K")).passed.has(:punctuate_family_name)
+  expect on_sample(:book, "e and K", "e & K").passed.has(:punctuate_family_name)
 }
 
 test "a family name's punctuation is only got right in the house form" {
   other = each("Nora Kamau", "N. Kamau", "Kamau, Nora", "Kamua, N.", "Tanaka, H.", "et al.")
-  found = outcome(:book, samples.book.replace("Kamau, N.", other))
+  found = on_sample(:book, "Kamau, N.", other)
   expect not (found.passed + found.missed).has(:punctuate_family_name)
 }
 
@@ -137,18 +128,17 @@ test "one family name doesn't make up for a slip in another, even one that costs
 }
 
 test "one wrong fact brings back finding that fact, and extra words bring back nothing" {
-  expect outcome(:thesis, samples.thesis.replace("2015", "n.d.")).missed == [:find(:year)]
-  expect outcome(:book, samples.book.replace("2nd", "Third")).missed == [:find(:edition)]
-  expect outcome(:book, samples.book.replace("Salt Roads", "Gold, Ivory and Slaves")).missed
-    == [:find(:title)]
-  expect outcome(:book, samples.book.replace("Nairobi", "Nairobi, Kenya")).missed == []
+  expect on_sample(:thesis, "2015", "n.d.").missed == [:find(:year)]
+  expect on_sample(:book, "2nd", "Third").missed == [:find(:edition)]
+  expect on_sample(:book, "Salt Roads", "Gold, Ivory and Slaves").missed == [:find(:title)]
+  expect on_sample(:book, "Nairobi", "Nairobi, Kenya").missed == []
 }
 
 test "one wrong word in an Ethiopian name is a miscopy, and its form counts as right" {
   answer = samples.thesis.replace("Tigist Bekele", each("Tigist Kebede", "John Bekele"))
   expect mark(samples.source(:thesis), answer).rows[0].faults == [:miscopied]
-  expect comes_back(:thesis, answer) == ["Finding the author"]
-  expect outcome(:thesis, answer).passed.has(:name(:three_part))
+  expect on_reference(:thesis, answer).comes_back() == ["Finding the author"]
+  expect on_reference(:thesis, answer).passed.has(:name(:three_part))
 }
 
 test "the right year in the wrong calendar brings back the calendar, or else the month" {
@@ -158,9 +148,8 @@ test "the right year in the wrong calendar brings back the calendar, or else the
     ("Sene 2015", "Passing over the month"),
   )
 
-  answer = samples.thesis.replace("2015", date)
-  expect comes_back(:thesis, answer) == [skill]
-  expect mark(samples.source(:thesis), answer).mistakes_in(:facts) == 1
+  found = on_sample(:thesis, "2015", date)
+  expect found.comes_back() == [skill] and found.tally[0] == 1
 }
 
 test "any Ethiopian dating round the right year is one mistake, and isn't counted as passed over" (
@@ -173,7 +162,7 @@ test "any Ethiopian dating round the right year is one mistake, and isn't counte
       date = with_month.replace("_", year) + era
       if date == year { continue }
       marking = mark(source, write(source.parts()).replace(year, date))
-      expect Strand.all.map(strand => marking.mistakes_in(strand)) == [1, 0, 0, 0]
+      expect tally_of(marking) == [1, 0, 0, 0]
 
       (found, trap) =
         (outcome_of(source, marking), if era == "" { Trap.month } else { :ethiopian_year })
@@ -186,8 +175,7 @@ test "any Ethiopian dating round the right year is one mistake, and isn't counte
 }
 
 test "half of a distraction doesn't count as passing it over when it's part of a wrong fact" {
-  answer = samples.thesis.replace("MA thesis", "Diploma thesis, Department of History")
-  found = outcome(:thesis, answer)
+  found = on_sample(:thesis, "MA thesis", "Diploma thesis, Department of History")
   expect found.missed == [:find(:degree)]
   expect not found.passed.has(:avoid(:department)) and found.passed.has(:avoid(:advisor))
 }
@@ -210,26 +198,20 @@ test "the start of any long distraction in any wrong fact doesn't count as passi
 
 test "the Ethiopian year is one mistake, however its era is written" {
   date = each("2007 EC", "2007 E.C.", "Sene 2007 EC", "EC 2007", "2007 ec")
-  answer = samples.thesis.replace("2015", date)
-  marking = mark(samples.source(:thesis), answer)
-  expect Strand.all.map(strand => marking.mistakes_in(strand)) == [1, 0, 0, 0]
-  expect comes_back(:thesis, answer) == ["Passing over the Ethiopian calendar year"]
-}
-
-fn citing_brings_back(kind: Kind, answer: Str) -> List<Text> {
-  source = samples.quoted(kind)
-  outcome_of(source, mark(source, answer)).missed.map(skill => skill.label())
+  found = on_sample(:thesis, "2015", date)
+  expect found.tally == [1, 0, 0, 0]
+  expect found.comes_back() == ["Passing over the Ethiopian calendar year"]
 }
 
 test "a citation's names, order and punctuation have their own skills" {
-  expect citing_brings_back(:book, "(Bekele and Kamau, N., 2015, p. 63)") == [
+  expect on_citation(:book, "(Bekele and Kamau, N., 2015, p. 63)").comes_back() == [
     "Ethiopian names with a grandfather’s name, in the text",
     "Family names printed last, in the text",
   ]
 
-  expect citing_brings_back(:chapter, "(2015, Tigist Bekele, p. 63)")
+  expect on_citation(:chapter, "(2015, Tigist Bekele, p. 63)").comes_back()
     == ["Where the year goes, in the text"]
-  expect citing_brings_back(:thesis, "Tigist Bekele, 2015, p. 63")
+  expect on_citation(:thesis, "Tigist Bekele, 2015, p. 63").comes_back()
     == ["Punctuating the author, in the text"]
 }
 
@@ -239,18 +221,19 @@ test "a late bracket brings back the author's punctuation, and doesn't count for
     (Kind.book, "Tigist Bekele and Kamau (2015, p. 63)"),
   )
 
-  expect citing_brings_back(kind, answer) == ["Punctuating the author, in the text"]
-  passed = labels(outcome_of(samples.quoted(kind), mark(samples.quoted(kind), answer)).passed)
+  expect on_citation(kind, answer).comes_back() == ["Punctuating the author, in the text"]
+  passed = labels(on_citation(kind, answer).passed)
   expect not passed.has("Punctuating the year, in the text")
   expect passed.has("Punctuating the page, in the text")
 }
 
 test "a citation's authors and year are found by the same skills as a reference's" {
-  expect citing_brings_back(:book, "(Dr Tigist Bekele, 2018, p. 63)")
+  expect on_citation(:book, "(Dr Tigist Bekele, 2018, p. 63)").comes_back()
     == ["Finding the second author", "Passing over the reprint date", "Passing over the honorific"]
-  expect citing_brings_back(:chapter, "(Simon, 2015, p. 63)")
+  expect on_citation(:chapter, "(Simon, 2015, p. 63)").comes_back()
     == ["Passing over the neighbouring chapter"]
-  expect citing_brings_back(:book, "(Tigist Bekele and Kamau, 2015, p. 63, Unity Offset)") == []
+  expect on_citation(:book, "(Tigist Bekele and Kamau, 2015, p. 63, Unity Offset)").comes_back()
+    == []
 }
 
 test "each of a citation's own distractions brings back its own skill" {
@@ -263,7 +246,7 @@ test "each of a citation's own distractions brings back its own skill" {
     ("(Tigist Bekele, 2015: 63)", "Punctuating the page, in the text"),
   )
 
-  expect citing_brings_back(:chapter, answer) == [skill]
+  expect on_citation(:chapter, answer).comes_back() == [skill]
 }
 
 fn labels(skills: [Skill]) -> List<Text> { skills.map(skill => skill.label()).sorted() }

@@ -1,8 +1,7 @@
 import ../house/style { Kind }
-import ../samples
 import ../sources/invent { invent, invent_to_cite }
 import ../sources/skills { Skill }
-import ../verdicts { on_sample, verdict, verdict_with }
+import ../verdicts { on_citation, on_sample, verdict_with }
 
 test "the era without a space, or in Amharic, brings back only the calendar" {
   date = each("2007EC", "2007E.C.", "Sene 2007EC", "2007 ዓ.ም.", "2015EC", "2015 ዓ.ም.")
@@ -12,7 +11,7 @@ test "the era without a space, or in Amharic, brings back only the calendar" {
 }
 
 test "so it does in a citation" {
-  found = verdict(samples.quoted(:thesis), "(Tigist Bekele, 2007EC, p. 63)")
+  found = on_citation(:thesis, "(Tigist Bekele, 2007EC, p. 63)")
   expect found.tally == [1, 0, 0, 0] and found.missed == [:avoid(:ethiopian_year)]
 }
 

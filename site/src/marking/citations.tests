@@ -1,10 +1,9 @@
 // How a citation in the text is marked.
-import ../house/names { Name, NameCase }
+import ../house/names { NameCase }
 import ../house/style { Kind, Part, write }
 import ../samples
 import ../sources/invent { invent_to_cite }
-import ../sources/skills { Skill, Strand }
-import ../sources/source { Source }
+import ../verdicts { on_citation, tally }
 import ./corrections { corrections }
 import ./highlights { highlight }
 import ./house_copy { is_house_copy }
@@ -12,25 +11,11 @@ import ./marking { mark }
 import ./pieces { pieces }
 import ./words { find_run, keys_of, split }
 
-// The mistakes in facts, names, order and punctuation.
-fn tally(source: Source, answer: Str) -> List<Int> {
-  marking = mark(source, answer)
-  Strand.all.map(strand => marking.mistakes_in(strand))
-}
-
-fn notes(kind: Kind, answer: Str) -> List<Text> {
-  corrections(mark(samples.quoted(kind), answer)).map(it => "{it.heading}|{it.wrote}|{it.expected}")
-}
-
-fn invented(kind: Kind, seed: Int, skills: [Skill] = []) -> Source {
-  invent_to_cite(kind, skills, seed)
-}
-
 test "the house citation is flawless, with or without a full stop after it" (
   kind: Kind,
   seed: u32,
 ) {
-  source = invented(kind, seed)
+  source = invent_to_cite(kind, [], seed)
   for stop in ["", "."] {
     marking = mark(source, write(source.parts()) + stop)
     expect marking.is_flawless()
@@ -42,20 +27,10 @@ test "the house citation is flawless, with or without a full stop after it" (
 }
 
 test "a father's name alone and a family name with its initial are mistakes under names" {
-  expect notes(:book, "(Bekele and Kamau, N., 2015, p. 63)") == [
+  expect on_citation(:book, "(Bekele and Kamau, N., 2015, p. 63)").notes == [
     "The author’s name breaks its rule|Bekele|Tigist Bekele",
     "The second author’s name breaks its rule|Kamau, N.|Kamau",
   ]
-}
-
-fn forms_of(name: Name) -> List<Text> {
-  [(name.first, name.second), (name.second, name.first)].flat_map(((one, other)) => [
-    "{one} {other}",
-    "{one}, {other}",
-    "{one}, {other.first_chars(1)}.",
-    "{one.first_chars(1)}. {other}",
-    one,
-  ]) + [name.printed()]
 }
 
 test "a name in any other form costs one mistake under names, and nothing else" (
@@ -63,22 +38,22 @@ test "a name in any other form costs one mistake under names, and nothing else" 
   seed: u32,
   case: NameCase,
 ) {
-  source = invented(kind, seed, skills: [:name(case)])
+  source = invent_to_cite(kind, [:name(case)], seed)
   for part in source.parts() {
     :name(name) = part.fact else continue
-    for form in forms_of(name).filter(form => form != part.cited()) {
+    for form in samples.forms_of(name).filter(form => form != part.cited()) {
       expect tally(source, write(source.parts()).replace(part.cited(), form)) == [0, 1, 0, 0]
     }
   }
 }
 
 test "an ampersand is the second author's punctuation" {
-  expect notes(:book, "(Tigist Bekele & Kamau, 2015, p. 63)")
+  expect on_citation(:book, "(Tigist Bekele & Kamau, 2015, p. 63)").notes
     == ["Check the punctuation of the second author|Bekele & Kamau|Bekele and Kamau"]
 }
 
 test "leaving off both brackets is one mistake, the author's" (kind: Kind, seed: u32) {
-  source = invented(kind, seed)
+  source = invent_to_cite(kind, [], seed)
   house = write(source.parts())
   for (open, close) in [("", ""), ("", "."), ("[", "]"), ("[", "]."), ("“", "”")] {
     answer = "{open}{house[1..house.size - 1]}{close}"
@@ -89,18 +64,19 @@ test "leaving off both brackets is one mistake, the author's" (kind: Kind, seed:
 
 test "the note on both brackets shows both, even after a distraction" {
   note = "Check the punctuation of the author|Tigist Bekele …|(Tigist Bekele …)"
-  expect notes(:thesis, "Tigist Bekele, 2015, p. 63") == [note]
-  expect notes(:book, "Dr Tigist Bekele and Kamau, 2015, p. 63")
+  expect on_citation(:thesis, "Tigist Bekele, 2015, p. 63").notes == [note]
+  expect on_citation(:book, "Dr Tigist Bekele and Kamau, 2015, p. 63").notes
     == ["Leave out the honorific|Dr|", note]
-  expect notes(:thesis, "2015, Tigist Bekele, p. 63.") == ["You put the year out of order||", note]
-  expect notes(:thesis, "[Tigist Bekele, 2015, p. 63]")
+  expect on_citation(:thesis, "2015, Tigist Bekele, p. 63.").notes
+    == ["You put the year out of order||", note]
+  expect on_citation(:thesis, "[Tigist Bekele, 2015, p. 63]").notes
     == ["Check the punctuation of the author|[Tigist Bekele …]|(Tigist Bekele …)"]
 }
 
 test "one bracket that's left off is the mistake of the field beside it" {
-  expect notes(:thesis, "Tigist Bekele, 2015, p. 63)")
+  expect on_citation(:thesis, "Tigist Bekele, 2015, p. 63)").notes
     == ["Check the punctuation of the author|Tigist Bekele|(Tigist Bekele"]
-  expect notes(:thesis, "(Tigist Bekele, 2015, p. 63.")
+  expect on_citation(:thesis, "(Tigist Bekele, 2015, p. 63.").notes
     == ["Check the punctuation of the page|63.|63)"]
 }
 
@@ -108,7 +84,7 @@ test "a bracket that opens at the year is one mistake, the author's, and the yea
   kind: Kind,
   seed: u32,
 ) {
-  source = invented(kind, seed)
+  source = invent_to_cite(kind, [], seed)
   house = write(source.parts())
   for (bracket, stop) in [(" (", ""), (" (", "."), (", (", "")] {
     answer = house[1..].replace_first(", ", bracket) + stop
@@ -123,11 +99,11 @@ test "a bracket that opens at the year is one mistake, the author's, and the yea
 test "the note on a late bracket shows both where it is and where it goes" {
   heading = "Check the punctuation of the author"
   note = "{heading}|Tigist Bekele (2015|(Tigist Bekele, 2015"
-  expect notes(:thesis, "Tigist Bekele (2015, p. 63)") == [note]
-  expect notes(:book, "Tigist Bekele and Kamau (2015, p. 63)")
+  expect on_citation(:thesis, "Tigist Bekele (2015, p. 63)").notes == [note]
+  expect on_citation(:book, "Tigist Bekele and Kamau (2015, p. 63)").notes
     == ["{heading}|Tigist Bekele and Kamau (2015|(Tigist Bekele and Kamau, 2015"]
-  expect notes(:thesis, "Tigist Bekele (2015)") == ["You left out the page||63", note]
-  expect notes(:thesis, "As Tigist Bekele (2015, p. 63) argues")
+  expect on_citation(:thesis, "Tigist Bekele (2015)").notes == ["You left out the page||63", note]
+  expect on_citation(:thesis, "As Tigist Bekele (2015, p. 63) argues").notes
     == ["Leave out the extra words|As|", "Leave out the extra words|argues|", note]
 }
 
@@ -137,8 +113,8 @@ fn blamed_for_punctuation(kind: Kind, answer: Str) -> List<Text> {
 }
 
 test "a late bracket hides no other mistake" {
-  expect tally(samples.quoted(:thesis), "Bekele (2015, p. 63)") == [0, 1, 0, 1]
-  expect tally(samples.quoted(:thesis), "Tigist Bekele (2007, p. 63)") == [1, 0, 0, 1]
+  expect on_citation(:thesis, "Bekele (2015, p. 63)").tally == [0, 1, 0, 1]
+  expect on_citation(:thesis, "Tigist Bekele (2007, p. 63)").tally == [1, 0, 0, 1]
   expect blamed_for_punctuation(:book, "Tigist Bekele & Kamau (2015, p. 63)")
     == ["author", "coauthor"]
   expect blamed_for_punctuation(:thesis, "Tigist Bekele (2015: 63)") == ["author", "page"]
@@ -153,7 +129,7 @@ test "a late bracket hides no other mistake" {
 
 test "any other misplaced bracket costs two mistakes" {
   answer = each("Tigist Bekele, 2015 (p. 63)", "(Tigist Bekele, 2015), p. 63")
-  expect tally(samples.quoted(:thesis), answer) == [0, 0, 0, 2]
+  expect on_citation(:thesis, answer).tally == [0, 0, 0, 2]
 }
 
 test "a bracket before the year is the year's if it's a spare one, or the author can't be blamed" {
@@ -163,22 +139,23 @@ test "a bracket before the year is the year's if it's a spare one, or the author
 }
 
 test "a year that's put first is one mistake of order, and nothing is called missing" {
-  expect notes(:chapter, "(2015, Tigist Bekele, p. 63)") == ["You put the year out of order||"]
+  expect on_citation(:chapter, "(2015, Tigist Bekele, p. 63)").notes
+    == ["You put the year out of order||"]
 }
 
 test "anything else from the pages is extra words" {
   for words in ["Salt Roads", "Unity Offset", "Adama", "Sources for the African Past", "2nd"] {
-    expect notes(:book, "(Tigist Bekele and Kamau, {words}, 2015, p. 63)")
+    expect on_citation(:book, "(Tigist Bekele and Kamau, {words}, 2015, p. 63)").notes
       == ["Leave out the extra words|{words}|"]
   }
 }
 
 test "letters after a family name are a wrong year, unless they're an initial" {
-  expect notes(:book, "(Tigist Bekele and Kamau, c. 1887, p. 63)")
+  expect on_citation(:book, "(Tigist Bekele and Kamau, c. 1887, p. 63)").notes
     == ["The source doesn’t give that for the year|c. 1887|2015"]
-  expect tally(samples.quoted(:book), "(Tigist Bekele and Kamau, C., 2015, p. 63)") == [0, 1, 0, 0]
-  expect tally(samples.quoted(:book), "(Tigist Bekele and Kamau, N., p. 63)") == [1, 1, 0, 0]
-  expect notes(:book, "(Tigist Bekele and Kamau, n.d., p. 63)")
+  expect on_citation(:book, "(Tigist Bekele and Kamau, C., 2015, p. 63)").tally == [0, 1, 0, 0]
+  expect on_citation(:book, "(Tigist Bekele and Kamau, N., p. 63)").tally == [1, 1, 0, 0]
+  expect on_citation(:book, "(Tigist Bekele and Kamau, n.d., p. 63)").notes
     == ["The source doesn’t give that for the year|n.d.|2015"]
 }
 
@@ -190,47 +167,49 @@ test "the editor, the counter and the range are each one mistake, and the page c
     ("(Tigist Bekele, 2015)", "You left out the page||63"),
   )
 
-  expect notes(:chapter, answer) == [note]
+  expect on_citation(:chapter, answer).notes == [note]
 }
 
 test "however much of the counter or the range is copied, it's that one mistake" {
   for page in ["p. 71 of 240", "p. 240", "p. 71/240", "p. 71–72"] {
-    expect notes(:chapter, "(Tigist Bekele, 2015, {page})")
+    expect on_citation(:chapter, "(Tigist Bekele, 2015, {page})").notes
       == ["You took the PDF reader’s counter for the page|{page[3..]}|63"]
   }
 
   for page in ["pp. 60-84", "pp.60–84", "pp. 60–85", "pp. 59–84", "p. 60–84", "p. 60"] {
-    expect notes(:chapter, "(Tigist Bekele, 2015, {page}).")
+    expect on_citation(:chapter, "(Tigist Bekele, 2015, {page}).").notes
       == ["You took the page range for the page|{page.trim_prefix("p. ")}|63"]
   }
 
-  expect notes(:chapter, "(Tigist Bekele, 2015, p. 63 of 240)")
+  expect on_citation(:chapter, "(Tigist Bekele, 2015, p. 63 of 240)").notes
     == ["Leave out the PDF reader’s counter|of 240|"]
-  expect notes(:chapter, "(Tigist Bekele, 2015, pp. 60–84, p. 63)")
+  expect on_citation(:chapter, "(Tigist Bekele, 2015, pp. 60–84, p. 63)").notes
     == ["Leave out the page range|pp. 60–84|"]
 }
 
 test "pp. is a slip of punctuation before one page, and a range still needs its comma" {
-  chapter = samples.quoted(:chapter)
-  expect tally(chapter, "(Tigist Bekele, 2015, pp. 63)") == [0, 0, 0, 1]
-  expect notes(:chapter, "(Tigist Bekele, 2015 pp. 60–84)")[1..]
+  expect on_citation(:chapter, "(Tigist Bekele, 2015, pp. 63)").tally == [0, 0, 0, 1]
+  expect on_citation(:chapter, "(Tigist Bekele, 2015 pp. 60–84)").notes[1..]
     == ["Check the punctuation of the page|2015 pp. 60–84|2015, p. 63"]
 }
 
 test "a number after p. is a try at the page, and not at the year" {
   (year, page) =
     ("The source doesn’t give that for the year", "The source doesn’t give that for the page")
-  expect notes(:thesis, "(Tigist Bekele, 1999, p. 99)") == ["{year}|1999|2015", "{page}|99|63"]
-  expect notes(:thesis, "(Tigist Bekele, p. 99)") == ["You left out the year||2015", "{page}|99|63"]
+  expect on_citation(:thesis, "(Tigist Bekele, 1999, p. 99)").notes
+    == ["{year}|1999|2015", "{page}|99|63"]
+  expect on_citation(:thesis, "(Tigist Bekele, p. 99)").notes
+    == ["You left out the year||2015", "{page}|99|63"]
 }
 
 test "p. isn't taken for a family name's initial" {
-  expect notes(:book, "(Tigist Bekele and Kamau, p. 63)") == ["You left out the year||2015"]
+  expect on_citation(:book, "(Tigist Bekele and Kamau, p. 63)").notes
+    == ["You left out the year||2015"]
 }
 
 // This is where the proof that the house citation is flawless stops, since it starts from words.
 test "the house citation splits into the words that the proof asks for" (kind: Kind, seed: Int) {
-  parts = invented(kind, seed).parts()
+  parts = invent_to_cite(kind, [], seed).parts()
   typed = split(write(parts))
   spans = parts.filter_map(part => find_run(typed.keys(), keys_of(part.cited())))
   claim is_house_copy(typed, parts, spans)
@@ -242,7 +221,7 @@ test "any character that's dropped from a citation or added to it is a mistake" 
   at: u8,
   pick: u8,
 ) {
-  source = invented(kind, seed)
+  source = invent_to_cite(kind, [], seed)
   house = write(source.parts()).char_list()
   typos = `.,:;()"-'&qP2`.char_list()
   place = Int(at) % house.size
@@ -267,7 +246,7 @@ fn rearranged(parts: [Part]) -> Text {
 }
 
 test "any fact of a citation that's moved or left out is that one mistake" (kind: Kind, seed: u32) {
-  source = invented(kind, seed)
+  source = invent_to_cite(kind, [], seed)
   for from, part in source.parts() {
     rest = source.parts().filter(other => other != part)
     expect tally(source, rearranged(rest)) == [1, 0, 0, 0]
@@ -283,7 +262,7 @@ test "any distraction that's cited in its rival's place is one mistake, and is n
   kind: Kind,
   seed: u32,
 ) {
-  source = invented(kind, seed)
+  source = invent_to_cite(kind, [], seed)
   for item in source.items() {
     :decoy(trap) = item.role else continue
     var parts = source.parts()
@@ -299,7 +278,7 @@ test "words from nowhere in place of any fact of a citation are that one wrong f
   kind: Kind,
   seed: u32,
 ) {
-  source = invented(kind, seed)
+  source = invent_to_cite(kind, [], seed)
   for made_up in [
     "Xyzzy",
     "1066",

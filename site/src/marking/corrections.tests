@@ -1,5 +1,6 @@
 import ../house/style { Kind }
 import ../samples
+import ../verdicts { on_sample }
 import ./marking { mark }
 
 fn listed(kind: Kind, answer: Str) -> List<Correction> {
@@ -57,46 +58,44 @@ test "a wrong date's own month is part of that one mistake" {
     == [(:facts, "You took the Ethiopian calendar year for the year", "Sene 2007 E.C.")]
 }
 
-fn notes(kind: Kind, answer: Str) -> List<Text> {
-  listed(kind, answer).map(it => "{it.heading}|{it.wrote}")
-}
-
 test "one wrong fact is one note, which quotes all of it" {
-  expect notes(:thesis, samples.thesis.replace("2015", "n.d."))
-    == ["The source doesn’t give that for the year|n.d."]
-  expect notes(:book, samples.book.replace("2nd", "Third"))
-    == ["The source doesn’t give that for the edition|Third"]
-  expect notes(:book, samples.book.replace("Salt Roads", "Gold, Ivory and Slaves"))
-    == ["The source doesn’t give that for the title|Gold, Ivory and Slaves"]
+  expect on_sample(:thesis, "2015", "n.d.").notes
+    == ["The source doesn’t give that for the year|n.d.|2015"]
+  expect on_sample(:book, "2nd", "Third").notes
+    == ["The source doesn’t give that for the edition|Third|2nd"]
+  expect on_sample(:book, "Salt Roads", "Gold, Ivory and Slaves").notes
+    == ["The source doesn’t give that for the title|Gold, Ivory and Slaves|Salt Roads"]
 }
 
 test "a wrong fact is one note even if a word of it is like one on the source" {
-  expect notes(:book, samples.book.replace("Tigist Bekele", "Adam Smith"))
-    == ["The source doesn’t give that for the author|Adam Smith"]
-  expect notes(:book, samples.book.replace("Kamau, N.", "Cora Smith"))
-    == ["The source doesn’t give that for the second author|Cora Smith"]
-  expect notes(:book, samples.book.replace("Salt Roads", "The Truth about Coffee"))
-    == ["The source doesn’t give that for the title|The Truth about Coffee"]
+  expect on_sample(:book, "Tigist Bekele", "Adam Smith").notes
+    == ["The source doesn’t give that for the author|Adam Smith|Tigist Bekele"]
+  expect on_sample(:book, "Kamau, N.", "Cora Smith").notes
+    == ["The source doesn’t give that for the second author|Cora Smith|Kamau, N."]
+  expect on_sample(:book, "Salt Roads", "The Truth about Coffee").notes
+    == ["The source doesn’t give that for the title|The Truth about Coffee|Salt Roads"]
 }
 
 test "a wrong fact takes the words on both sides of something else in its place" {
-  expect notes(:thesis, samples.thesis.replace("2015", "early June 1999"))
-    == ["The source doesn’t give that for the year|early … 1999", "Leave out the month|June"]
+  expect on_sample(:thesis, "2015", "early June 1999").notes
+    == ["The source doesn’t give that for the year|early … 1999|2015", "Leave out the month|June|"]
 }
 
 test "half a name doesn't take its initial from a wrong year" {
-  expect notes(:thesis, samples.thesis.replace("Tigist Bekele (2015)", "Bekele (n.d.)")) == [
-    "The source doesn’t give that for the year|n.d.",
-    "The author’s name breaks its rule|Bekele",
+  expect on_sample(:thesis, "Tigist Bekele (2015)", "Bekele (n.d.)").notes == [
+    "The source doesn’t give that for the year|n.d.|2015",
+    "The author’s name breaks its rule|Bekele|Tigist Bekele",
   ]
 }
 
 test "a name with a wrong word is quoted whole, and takes no number" {
-  expect notes(:thesis, samples.thesis.replace("Tigist Bekele (2015)", "Tigist Kebede 1999"))
-    == ["You miscopied the author|Tigist Kebede", "The source doesn’t give that for the year|1999"]
-  expect notes(:thesis, samples.thesis.replace("Tigist Bekele (2015)", "Tigist 1999")) == [
-    "The source doesn’t give that for the year|1999",
-    "The author’s name breaks its rule|Tigist",
+  expect on_sample(:thesis, "Tigist Bekele (2015)", "Tigist Kebede 1999").notes == [
+    "You miscopied the author|Tigist Kebede|Tigist Bekele",
+    "The source doesn’t give that for the year|1999|2015",
+  ]
+  expect on_sample(:thesis, "Tigist Bekele (2015)", "Tigist 1999").notes == [
+    "The source doesn’t give that for the year|1999|2015",
+    "The author’s name breaks its rule|Tigist|Tigist Bekele",
   ]
 }
 

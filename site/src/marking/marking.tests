@@ -4,36 +4,28 @@ import ../samples
 import ../sources/invent { invent }
 import ../sources/skills { Skill }
 import ../sources/stock
+import ../verdicts { on_reference, on_sample, tally }
 import ./corrections { corrections }
 import ./highlights { highlight }
 import ./pieces { pieces }
 import ./words { find_run, keys_of }
 
-// The mistakes in facts, names, order and punctuation.
-fn tally(source: Source, answer: Str) -> List<Int> {
-  marking = mark(source, answer)
-  Strand.all.map(strand => marking.mistakes_in(strand))
-}
-
 test "each kind of mistake counts in its own strand alone" {
-  book = samples.source(:book)
-  expect tally(book, samples.book.replace("2015", "2018")) == [1, 0, 0, 0]
-  expect tally(book, samples.book.replace("Tigist Bekele", "Bekele, T.")) == [0, 1, 0, 0]
-  expect tally(book, samples.book.replace("Bekele", "Bekele Wolde")) == [0, 1, 0, 0]
-  expect tally(book, samples.book.replace("Nairobi: Wanza Books", "Wanza Books, Nairobi"))
-    == [0, 0, 1, 0]
-  expect tally(book, samples.book.replace("Nairobi:", "Nairobi,")) == [0, 0, 0, 1]
+  expect on_sample(:book, "2015", "2018").tally == [1, 0, 0, 0]
+  expect on_sample(:book, "Tigist Bekele", "Bekele, T.").tally == [0, 1, 0, 0]
+  expect on_sample(:book, "Bekele", "Bekele Wolde").tally == [0, 1, 0, 0]
+  expect on_sample(:book, "Nairobi: Wanza Books", "Wanza Books, Nairobi").tally == [0, 0, 1, 0]
+  expect on_sample(:book, "Nairobi:", "Nairobi,").tally == [0, 0, 0, 1]
 }
 
 test "a volume and an issue that changed places are one ordering mistake" {
-  answer = samples.article.replace("12(3)", "3(12)")
-  expect tally(samples.source(:article), answer) == [0, 0, 1, 0]
+  expect on_sample(:article, "12(3)", "3(12)").tally == [0, 0, 1, 0]
 }
 
 test "a wrong fact can still be well placed and well punctuated, or not" {
-  thesis = samples.source(:thesis)
-  expect tally(thesis, samples.thesis.replace("(2015)", "[2007]")) == [1, 0, 0, 1]
-  expect tally(thesis, samples.thesis.replace(" (2015)", "") + " 2007.") == [1, 0, 1, 0]
+  expect on_sample(:thesis, "(2015)", "[2007]").tally == [1, 0, 0, 1]
+  expect on_reference(:thesis, samples.thesis.replace(" (2015)", "") + " 2007.").tally
+    == [1, 0, 1, 0]
 }
 
 test "the house reference is flawless, and passes in every strand" (kind: Kind, seed: u32) {
@@ -202,16 +194,6 @@ test "an author who's given as the editor too is still taken where they first ap
   expect rows[0].faults == [:name(:father_first)] and rows[3].faults == [:unknown]
 }
 
-fn forms_of(name: Name) -> List<Text> {
-  [(name.first, name.second), (name.second, name.first)].flat_map(((one, other)) => [
-    "{one} {other}",
-    "{one}, {other}",
-    "{one}, {other.first_chars(1)}.",
-    "{one.first_chars(1)}. {other}",
-    one,
-  ]) + [name.printed()]
-}
-
 test "a name is the right fact in any form, even in place of any word of another fact" (
   kind: Kind,
   seed: u32,
@@ -224,7 +206,7 @@ test "a name is the right fact in any form, even in place of any word of another
     var others = source.parts()
     _ = others.remove(field)
     var words = write(others).split(' ').map(word => Text(word))
-    forms = forms_of(name)
+    forms = samples.forms_of(name)
     replaced = Int(at) % words.size
     words[replaced] = forms[Int(which) % forms.size]
     row = mark(source, words.join(" ")).rows[field]
@@ -240,7 +222,7 @@ test "a name in another form costs one mistake under names, and nothing else" (
   source = invent(kind, [], seed)
   for part in source.parts() {
     :name(name) = part.fact else continue
-    forms = forms_of(name).filter(form => form != name.in_reference())
+    forms = samples.forms_of(name).filter(form => form != name.in_reference())
     answer = write(source.parts()).replace(name.in_reference(), forms[Int(which) % forms.size])
     expect tally(source, answer) == [0, 1, 0, 0]
   }
@@ -276,15 +258,14 @@ test "a lone fact has no order to get right" {
 }
 
 test "et al. for a second author is one mistake" {
-  answer = samples.book.replace("and Kamau, N.", "et al.")
-  expect tally(samples.source(:book), answer) == [1, 0, 0, 0]
+  expect on_sample(:book, "and Kamau, N.", "et al.").tally == [1, 0, 0, 0]
 }
 
 // The fields that are blamed for the order of an answer for the sample chapter, after its tally.
 fn blame(answer: Str) -> (List<Int>, List<Field>) {
   chapter = samples.source(:chapter)
   blamed = mark(chapter, answer).rows.filter(row => row.fails(:order))
-  (tally(chapter, answer), blamed.map(row => row.part.field))
+  (on_reference(:chapter, answer).tally, blamed.map(row => row.part.field))
 }
 
 test "two facts that changed places are blamed, and not the one between" {
@@ -336,11 +317,10 @@ test "a swap is blamed on any source, whatever befalls another fact" (
 }
 
 test "a degree's full name beside its letters is the right fact, with the wrong punctuation" {
-  thesis = samples.source(:thesis)
-  expect tally(thesis, samples.thesis.replace("MA", "Master of Arts (MA)")) == [0, 0, 0, 1]
-  expect tally(thesis, samples.thesis.replace("MA", "MA (Master of Arts)")) == [0, 0, 0, 1]
-  expect tally(thesis, samples.thesis.replace("MA", "Master of Arts")) == [0, 0, 0, 1]
-  expect tally(thesis, samples.thesis.replace("MA", "Master of Science (MA)"))[0] == 1
+  expect on_sample(:thesis, "MA", "Master of Arts (MA)").tally == [0, 0, 0, 1]
+  expect on_sample(:thesis, "MA", "MA (Master of Arts)").tally == [0, 0, 0, 1]
+  expect on_sample(:thesis, "MA", "Master of Arts").tally == [0, 0, 0, 1]
+  expect on_sample(:thesis, "MA", "Master of Science (MA)").tally[0] == 1
 }
 
 // The degrees come from the stock, so that one that's added there has to be recognised too.
@@ -461,9 +441,8 @@ test "an author's initials aren't taken for a degree that's in its own place" {
 }
 
 test "a miscopy that ends in a lone letter doesn't take the next field's full stop" {
-  book = samples.source(:book)
-  expect tally(book, samples.book.replace("and Credit", "and Credi t")) == [1, 0, 0, 0]
-  expect tally(book, samples.book.replace("Books", "Book's")) == [1, 0, 0, 0]
+  expect on_sample(:book, "and Credit", "and Credi t").tally == [1, 0, 0, 0]
+  expect on_sample(:book, "Books", "Book's").tally == [1, 0, 0, 0]
 }
 
 test "a right name doesn't take the next author's initial for its grandfather's" {
@@ -474,8 +453,8 @@ test "a right name doesn't take the next author's initial for its grandfather's"
 }
 
 test "a three-part name with its initials last is no mistake of fact" {
-  answer = samples.book.replace("Tigist Bekele", each("Bekele Wolde, T.", "Wolde TB"))
-  expect tally(samples.source(:book), answer) == [0, 1, 0, 0]
+  expect on_sample(:book, "Tigist Bekele", each("Bekele Wolde, T.", "Wolde TB")).tally
+    == [0, 1, 0, 0]
 }
 
 // The ways that other styles cite someone with three names.
@@ -497,7 +476,7 @@ test "each of two authors gets their own words, in any form and however they're 
   source = invent(:book, [Skill.name(:three_part), Skill.find(:coauthor)], seed)
   parts = source.parts()
   (:name(first), :name(second)) = (parts[0].fact, parts[1].fact) else panic("authors have names")
-  others = forms_of(second)
+  others = samples.forms_of(second)
   other = others[Int(which) % others.size]
   for one in three_part_forms(first) + [first.in_reference()] {
     for joiner in [" and ", " & ", "; ", " / "] {
@@ -538,17 +517,16 @@ test "a pair of marks round any one field is one mistake, and it's that field's"
 
 test "one pair of marks round both a title and its subtitle costs two mistakes" {
   both = "Salt Roads: Caravans and Credit"
-  answer = samples.book.replace(both, each("*{both}*", "“{both}”"))
-  expect tally(samples.source(:book), answer) == [0, 0, 0, 2]
+  expect on_sample(:book, both, each("*{both}*", "“{both}”")).tally == [0, 0, 0, 2]
 }
 
 test "two distractions are no mistake of order when one is in the lost fact's place" {
   book = samples.source(:book)
   authors = samples.book.replace("Tigist Bekele and Kamau, N.", "Dawit Alemu and Tanaka, H.")
-  expect tally(book, authors) == [2, 0, 0, 0]
+  expect on_reference(:book, authors).tally == [2, 0, 0, 0]
 
   years = samples.book.replace("2015", "2018") + " First edition 2012."
-  expect tally(book, years) == [2, 0, 0, 0]
+  expect on_reference(:book, years).tally == [2, 0, 0, 0]
   expect mark(book, years).rows[2].faults == [:lured(:reprint_year)]
 }
 
@@ -672,20 +650,18 @@ test "any words from nowhere in place of any one fact are that one wrong fact" (
 fn one_of(choices: [Text], pick: u8) -> Text { choices[Int(pick) % choices.size] }
 
 test "half a name, an initial, a title or the grandfather's name is still a mistake under names" {
-  thesis = samples.source(:thesis)
   for name in ["Bekele", "Tigist K.", "Tigist Wolde", "Tigist BW"] {
-    expect tally(thesis, samples.thesis.replace("Tigist Bekele", name)) == [0, 1, 0, 0]
+    expect on_sample(:thesis, "Tigist Bekele", name).tally == [0, 1, 0, 0]
   }
 
   for name in [
     "Dr Bekele", "Prof Bekele", "Ato Bekele", "W/ro Bekele", "Tigist, Kebede", "Kebede Tigist",
     "Bekele Kebede", "Tigist et al.", "Tigist Maria Bekele", "Tigist Tanaka",
   ] {
-    expect tally(thesis, samples.thesis.replace("Tigist Bekele", name)) == [1, 1, 0, 0]
+    expect on_sample(:thesis, "Tigist Bekele", name).tally == [1, 1, 0, 0]
   }
 
-  expect tally(samples.source(:book), samples.book.replace("Kamau, N.", "John Kamau"))
-    == [1, 1, 0, 0]
+  expect on_sample(:book, "Kamau, N.", "John Kamau").tally == [1, 1, 0, 0]
 }
 
 test "another word for either of an Ethiopian's names is marked as a misspelling of it is" (
@@ -723,7 +699,7 @@ test "another word for either of an Ethiopian's names is marked as a misspelling
 
 test "Master's beside its letters is one mistake of punctuation, the degree's" {
   answer = samples.thesis.replace("MA", "Master's (MA)")
-  expect tally(samples.source(:thesis), answer) == [0, 0, 0, 1]
+  expect on_reference(:thesis, answer).tally == [0, 0, 0, 1]
   expect mark(samples.source(:thesis), answer).rows[4].fails(:punctuation)
 }
 
@@ -743,15 +719,14 @@ test "Master's is the right fact on either side of any master's letters, and bes
     }
   }
 
-  expect tally(samples.source(:thesis), samples.thesis.replace("MA", "Master's (MSc)"))[0] == 1
+  expect on_sample(:thesis, "MA", "Master's (MSc)").tally[0] == 1
 }
 
 test "a wrong subtitle that ends in Masters isn't part of the degree" {
-  answer = samples.thesis.replace("An Exploratory Survey", "Old Masters")
-  expect tally(samples.source(:thesis), answer) == [1, 0, 0, 0]
+  expect on_sample(:thesis, "An Exploratory Survey", "Old Masters").tally == [1, 0, 0, 0]
 }
 
 test "a slip in a family name and another before it are still one mistake" {
-  answer = samples.book.replace("and Kamau, N.", each("and Kamau N", "& Kamau, N.", "& Kamau N"))
-  expect tally(samples.source(:book), answer) == [0, 0, 0, 1]
+  expect on_sample(:book, "and Kamau, N.", each("and Kamau N", "& Kamau, N.", "& Kamau N")).tally
+    == [0, 0, 0, 1]
 }

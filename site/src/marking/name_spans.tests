@@ -4,7 +4,7 @@ import ../samples
 import ../sources/invent { invent, invent_to_cite }
 import ../sources/skills { Skill }
 import ../sources/source { Item }
-import ../verdicts { on_sample, verdict, verdict_with }
+import ../verdicts { on_citation, on_sample, verdict, verdict_with }
 import ./words { split }
 
 test "an initial after an Ethiopian's name and a comma is one mistake under names" {
@@ -20,7 +20,7 @@ test "an initial after an Ethiopian's name and a comma is one mistake under name
 }
 
 test "so it is in a citation" {
-  found = verdict(samples.quoted(:thesis), "(Tigist Bekele, W., 2015, p. 63)")
+  found = on_citation(:thesis, "(Tigist Bekele, W., 2015, p. 63)")
   expect found.tally == [0, 1, 0, 0] and found.missed == [:name_in_text(:three_part)]
 }
 

@@ -1,12 +1,10 @@
 import ../house/style { Kind }
-import ../samples
 import ../sources/invent { invent, invent_to_cite }
 import ../sources/source { Source }
-import ../verdicts { on_sample, verdict, verdict_with }
-import ./words { keys_of }
+import ../verdicts { on_citation, on_sample, verdict_with }
 
 test "pg. in a citation is one mistake of punctuation" {
-  found = verdict(samples.quoted(:thesis), "(Tigist Bekele, 2015, pg. 63)")
+  found = on_citation(:thesis, "(Tigist Bekele, 2015, pg. 63)")
   expect found.tally == [0, 0, 0, 1] and found.missed == [:punctuate(:page)]
   expect found.passed.has(:avoid(:pdf_counter))
 }
@@ -20,7 +18,7 @@ test "the wrong pages, joined by to, are one mistake of fact" {
   found = on_sample(:chapter, "60–84", "60 to 90")
   expect found.tally == [1, 0, 0, 0] and found.missed == [:find(:pages)]
 
-  cited = verdict(samples.quoted(:chapter), "(Tigist Bekele, 2015, pp. 60 to 84)")
+  cited = on_citation(:chapter, "(Tigist Bekele, 2015, pp. 60 to 84)")
   expect cited.tally == [1, 0, 0, 0] and cited.missed == [:avoid(:page_range)]
 }
 
