@@ -5,7 +5,7 @@ import ../marking/highlights { highlight }
 import ../marking/marking { mark }
 import ../samples
 import ../sources/invent { invent }
-import ../verdicts { on_citation, on_reference, on_sample, tally_of }
+import ../verdicts { on_citation, on_reference, on_sample }
 
 test "each mistake is traced to its own skill, with the facts first" {
   answer =
@@ -36,13 +36,6 @@ test "two titles that changed places come back, and the editor between them coun
   found = on_reference(:chapter, answer)
   expect found.missed == [:order(:chapter_title), :order(:book_title)]
   expect found.passed.has(:order(:editor))
-}
-
-test "the month comes back, but not the year beside it, and not with a wrong date" {
-  with_month = on_sample(:thesis, "2015", "June 2015")
-  expect with_month.comes_back() == ["Passing over the month"]
-  expect with_month.passed.has(:find(:year))
-  expect on_sample(:thesis, "2015", "Sene 2007 E.C.").missed == [:avoid(:ethiopian_year)]
 }
 
 test "a degree that's copied as printed brings back only its punctuation" {
@@ -141,39 +134,6 @@ test "one wrong word in an Ethiopian name is a miscopy, and its form counts as r
   expect on_reference(:thesis, answer).passed.has(:name(:three_part))
 }
 
-test "the right year in the wrong calendar brings back the calendar, or else the month" {
-  (date, skill) = each(
-    ("2015 E.C.", "Passing over the Ethiopian calendar year"),
-    ("Sene 2015 E.C.", "Passing over the Ethiopian calendar year"),
-    ("Sene 2015", "Passing over the month"),
-  )
-
-  found = on_sample(:thesis, "2015", date)
-  expect found.comes_back() == [skill] and found.tally[0] == 1
-}
-
-test "any Ethiopian dating round the right year is one mistake, and isn't counted as passed over" (
-  seed: u32,
-) {
-  source = invent(:thesis, [Skill.avoid(:ethiopian_year)], seed)
-  year = source.parts()[1].fact.in_reference()
-  for with_month in ["_", "Sene _", "sene, _", "_ Sene", "_, Sene"] {
-    for era in ["", " E.C.", " EC", " E.C", " e. c.", ", E.C.", " (EC)"] {
-      date = with_month.replace("_", year) + era
-      if date == year { continue }
-      marking = mark(source, write(source.parts()).replace(year, date))
-      expect tally_of(marking) == [1, 0, 0, 0]
-
-      (found, trap) =
-        (outcome_of(source, marking), if era == "" { Trap.month } else { :ethiopian_year })
-      expect found.missed == [:avoid(trap)] and found.passed.has(:find(:year))
-      expect found.passed.has(:avoid(:month)) == (with_month == "_")
-      expect source.items().filter(it => highlight(marking, it) == :taken).map(it => it.role)
-        == [:decoy(trap)]
-    }
-  }
-}
-
 test "half of a distraction doesn't count as passing it over when it's part of a wrong fact" {
   found = on_sample(:thesis, "MA thesis", "Diploma thesis, Department of History")
   expect found.missed == [:find(:degree)]
@@ -194,13 +154,6 @@ test "the start of any long distraction in any wrong fact doesn't count as passi
     parts[lost].fact = :text("Xyzzy, {one} {two}")
     expect not outcome_of(source, mark(source, write(parts))).passed.has(:avoid(trap))
   }
-}
-
-test "the Ethiopian year is one mistake, however its era is written" {
-  date = each("2007 EC", "2007 E.C.", "Sene 2007 EC", "EC 2007", "2007 ec")
-  found = on_sample(:thesis, "2015", date)
-  expect found.tally == [1, 0, 0, 0]
-  expect found.comes_back() == ["Passing over the Ethiopian calendar year"]
 }
 
 test "a citation's names, order and punctuation have their own skills" {

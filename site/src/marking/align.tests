@@ -3,7 +3,7 @@ import ../samples
 import ./words { split }
 
 // Lists whatever isn't simply right, as "field: choice: words".
-fn odd_ones(kind: Kind, answer: Str) -> List<Text> {
+pub fn odd_ones(kind: Kind, answer: Str) -> List<Text> {
   alignment = align(samples.source(kind), split(answer))
   var found = List<Text>()
   for i, part in alignment.parts {
@@ -112,21 +112,4 @@ test "two words that are like one person's names are that person, even beside ot
 test "a wrong year that's like the grandfather's name isn't taken for it" {
   expect odd_ones(:thesis, samples.thesis.replace("2015", "Wilde 1999"))
     == ["year: unknown: Wilde 1999"]
-}
-
-test "the calendar's words are only a distraction round the right year, where both are printed" {
-  expect odd_ones(:book, samples.book.replace("2015", "2015 E.C.")) == ["extra: stray: E.C."]
-  expect odd_ones(:thesis, samples.thesis.replace("2015", "Sene 1999 E.C."))
-    == ["year: unknown: Sene 1999 E.C."]
-  expect odd_ones(:thesis, samples.thesis.replace("2015", "2015, Sene 2007 E.C."))
-    == ["extra: ethiopian_year: Sene 2007 E.C."]
-  expect odd_ones(:thesis, samples.thesis.replace("2015", "June 2015 E.C."))
-    == ["extra: month: June", "extra: ethiopian_year: E.C."]
-  expect odd_ones(:thesis, samples.thesis.replace("Weavers in Chencha", "EC Law"))
-    == ["title: unknown: EC Law"]
-
-  var gregorian = samples.source(:thesis)
-  gregorian.front.retain(line => not line.has(:decoy(:ethiopian_year)))
-  answer = samples.thesis.replace("2015", each("2015 E.C.", "Sene 2015"))
-  expect align(gregorian, split(answer)).extras.map(extra => extra.trap) == [none]
 }

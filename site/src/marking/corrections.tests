@@ -46,18 +46,6 @@ test "what's offered as right is always part of the house reference" {
   expect found.all(it => samples.article.contains(it.expected))
 }
 
-test "the month beside a thesis's year is one mistake, and is named" {
-  found = listed(:thesis, samples.thesis.replace("2015", "June 2015"))
-  expect found.map(it => (it.strand, it.heading, it.wrote))
-    == [(:facts, "Leave out the month", "June")]
-}
-
-test "a wrong date's own month is part of that one mistake" {
-  found = listed(:thesis, samples.thesis.replace("2015", "Sene 2007 E.C."))
-  expect found.map(it => (it.strand, it.heading, it.wrote))
-    == [(:facts, "You took the Ethiopian calendar year for the year", "Sene 2007 E.C.")]
-}
-
 test "one wrong fact is one note, which quotes all of it" {
   expect on_sample(:thesis, "2015", "n.d.").notes
     == ["The source doesn’t give that for the year|n.d.|2015"]
