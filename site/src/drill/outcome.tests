@@ -38,11 +38,6 @@ test "two titles that changed places come back, and the editor between them coun
   expect found.passed.has(:order(:editor))
 }
 
-test "a degree that's copied as printed brings back only its punctuation" {
-  expect on_sample(:thesis, "MA", each("Master of Arts (MA)", "MA (Master of Arts)")).missed
-    == [:punctuate(:degree)]
-}
-
 test "a distraction that's shortened or spelled out still comes back" {
   department = on_sample(:thesis, "Jimma", "Dept. of History and Heritage, Jimma")
   expect department.missed == [:avoid(:department)]

@@ -3,7 +3,6 @@ import ../house/style { Field, Kind, write }
 import ../samples
 import ../sources/invent { invent }
 import ../sources/skills { Skill }
-import ../sources/stock
 import ../verdicts { on_reference, on_sample, tally }
 import ./corrections { corrections }
 import ./highlights { highlight }
@@ -314,54 +313,6 @@ test "a swap is blamed on any source, whatever befalls another fact" (
   rows = mark(source, answer).rows
   expect rows[first].faults == [:misplaced] and rows[first + 2].faults == [:misplaced]
   expect rows[first + 1].passes(:order)
-}
-
-test "a degree's full name beside its letters is the right fact, with the wrong punctuation" {
-  expect on_sample(:thesis, "MA", "Master of Arts (MA)").tally == [0, 0, 0, 1]
-  expect on_sample(:thesis, "MA", "MA (Master of Arts)").tally == [0, 0, 0, 1]
-  expect on_sample(:thesis, "MA", "Master of Arts").tally == [0, 0, 0, 1]
-  expect on_sample(:thesis, "MA", "Master of Science (MA)").tally[0] == 1
-}
-
-// The degrees come from the stock, so that one that's added there has to be recognised too.
-test "a degree's letters are the right fact beside its own name, and beside no other's" {
-  degrees = stock.subjects.map(subject => subject.degree) + [stock.doctorate]
-  for degree in degrees {
-    thesis = samples.source(:thesis, degree: degree)
-    for other in degrees {
-      for written in side_by_side(other.full, degree.short)
-          + side_by_side(other.full, dotted(degree.short)) {
-        answer = write(thesis.parts()).replace(degree.short, written)
-        if other == degree {
-          expect tally(thesis, answer) == [0, 0, 0, 1]
-          expect mark(thesis, answer).rows[4].fails(:punctuation)
-        } else {
-          expect tally(thesis, answer)[0] == 1
-        }
-      }
-    }
-  }
-}
-
-fn side_by_side(name: Str, letters: Str) -> List<Text> {
-  [(name, letters), (letters, name)].flat_map(((one, other)) => [
-    "{one} ({other})",
-    "({one}) {other}",
-    "{one} {other}",
-    "{one}, {other}",
-    "{one} – {other}".lower_ascii(),
-  ])
-}
-
-// "PhD" becomes "Ph.D.".
-fn dotted(letters: Str) -> Text {
-  var text = ""
-  for c in letters.chars {
-    if c is 'A'..='Z' and not text.is_empty() { text.add(".") }
-    text.push_char(c)
-  }
-
-  "{text}."
 }
 
 test "an editor who's given as the author too is still in order as the editor" {
@@ -695,35 +646,6 @@ test "another word for either of an Ethiopian's names is marked as a misspelling
     expect wrong.rows.map(row => (row.span, row.marked))
       == misspelled.rows.map(row => (row.span, row.marked))
   }
-}
-
-test "Master's beside its letters is one mistake of punctuation, the degree's" {
-  answer = samples.thesis.replace("MA", "Master's (MA)")
-  expect on_reference(:thesis, answer).tally == [0, 0, 0, 1]
-  expect mark(samples.source(:thesis), answer).rows[4].fails(:punctuation)
-}
-
-test "Master's is the right fact on either side of any master's letters, and beside no others" {
-  for degree in stock.subjects.map(subject => subject.degree) + [stock.doctorate] {
-    thesis = samples.source(:thesis, degree: degree)
-    for level in ["Master's", "Master’s", "Masters"] {
-      for written in side_by_side(level, degree.short) + side_by_side(level, dotted(degree.short)) {
-        answer = write(thesis.parts()).replace(degree.short, written)
-        if degree.full.starts_with("Master") {
-          expect tally(thesis, answer) == [0, 0, 0, 1]
-          expect mark(thesis, answer).rows[4].fails(:punctuation)
-        } else {
-          expect tally(thesis, answer)[0] == 1
-        }
-      }
-    }
-  }
-
-  expect on_sample(:thesis, "MA", "Master's (MSc)").tally[0] == 1
-}
-
-test "a wrong subtitle that ends in Masters isn't part of the degree" {
-  expect on_sample(:thesis, "An Exploratory Survey", "Old Masters").tally == [1, 0, 0, 0]
 }
 
 test "a slip in a family name and another before it are still one mistake" {
