@@ -82,3 +82,5 @@ pub fn forms_of(name: Name) -> List<Text> {
     one,
   ]) + [name.printed()]
 }
+
+pub fn one_of(choices: [Text], pick: u8) -> Text { choices[Int(pick) % choices.size] }

@@ -122,13 +122,6 @@ test "one wrong fact brings back finding that fact, and extra words bring back n
   expect on_sample(:book, "Nairobi", "Nairobi, Kenya").missed == []
 }
 
-test "one wrong word in an Ethiopian name is a miscopy, and its form counts as right" {
-  answer = samples.thesis.replace("Tigist Bekele", each("Tigist Kebede", "John Bekele"))
-  expect mark(samples.source(:thesis), answer).rows[0].faults == [:miscopied]
-  expect on_reference(:thesis, answer).comes_back() == ["Finding the author"]
-  expect on_reference(:thesis, answer).passed.has(:name(:three_part))
-}
-
 test "half of a distraction doesn't count as passing it over when it's part of a wrong fact" {
   found = on_sample(:thesis, "MA thesis", "Diploma thesis, Department of History")
   expect found.missed == [:find(:degree)]

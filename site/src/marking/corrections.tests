@@ -69,24 +69,6 @@ test "a wrong fact takes the words on both sides of something else in its place"
     == ["The source doesn’t give that for the year|early … 1999|2015", "Leave out the month|June|"]
 }
 
-test "half a name doesn't take its initial from a wrong year" {
-  expect on_sample(:thesis, "Tigist Bekele (2015)", "Bekele (n.d.)").notes == [
-    "The source doesn’t give that for the year|n.d.|2015",
-    "The author’s name breaks its rule|Bekele|Tigist Bekele",
-  ]
-}
-
-test "a name with a wrong word is quoted whole, and takes no number" {
-  expect on_sample(:thesis, "Tigist Bekele (2015)", "Tigist Kebede 1999").notes == [
-    "You miscopied the author|Tigist Kebede|Tigist Bekele",
-    "The source doesn’t give that for the year|1999|2015",
-  ]
-  expect on_sample(:thesis, "Tigist Bekele (2015)", "Tigist 1999").notes == [
-    "The source doesn’t give that for the year|1999|2015",
-    "The author’s name breaks its rule|Tigist|Tigist Bekele",
-  ]
-}
-
 test "the advice on an added initial says whether it's the grandfather's" {
   (initial, slip) = each(
     ("T.", "No initial goes after an Ethiopian name."),

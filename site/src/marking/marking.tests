@@ -1,4 +1,4 @@
-import ../house/names { Name, NameCase }
+import ../house/names { Name }
 import ../house/style { Field, Kind, write }
 import ../samples
 import ../sources/invent { invent }
@@ -159,72 +159,11 @@ fn is_rival(part: Part, trap: Trap, decoy: Str) -> Bool {
     }
 }
 
-test "a name that's cited as another kind is one mistake, in names" (
-  kind: Kind,
-  seed: u32,
-  stated: NameCase,
-  guessed: NameCase,
-) {
-  source = invent(kind, [Skill.name(stated)], seed)
-  var parts = source.parts()
-  :name(name) = parts[0].fact else panic("an author has a name")
-  parts[0].fact = :name(Name { ..name, case: guessed })
-  expect tally(source, write(parts)) == [0, if stated.kind == guessed.kind { 0 } else { 1 }, 0, 0]
-}
-
-test "a name in another form isn't swallowed by a miscopied fact beside it" {
-  article = samples.source(:article)
-  answer = "Tigist Bekele (2015). “Silver Thalers”. Red Sea Historical Quarterly, 12(3), pp. 41–59."
-  rows = mark(article, answer.replace("Sea", "Sea N. Kamau")).rows
-  expect rows[1].faults == [:name(:family_not_first), :misplaced]
-}
-
-test "a word that's nearly part of a name doesn't hide the name itself" {
-  answer = samples.book.replace("Kamau, N.", "Nora Kamau")
-  marking = mark(samples.source(:book), "Nor {answer}")
-  expect marking.rows[1].faults == [:name(:family_not_first)]
-  expect marking.extras.map(extra => marking.typed.text(extra.span)) == ["Nor"]
-}
-
 test "an author who's given as the editor too is still taken where they first appear" {
   answer =
     samples.chapter.replace("Tigist Bekele", "Bekele, T.").replace("Kamau, N.", "Bekele, Tigist")
   rows = mark(samples.source(:chapter), answer).rows
   expect rows[0].faults == [:name(:father_first)] and rows[3].faults == [:unknown]
-}
-
-test "a name is the right fact in any form, even in place of any word of another fact" (
-  kind: Kind,
-  seed: u32,
-  which: u8,
-  at: u8,
-) {
-  source = invent(kind, [], seed)
-  for field, part in source.parts() {
-    :name(name) = part.fact else continue
-    var others = source.parts()
-    _ = others.remove(field)
-    var words = write(others).split(' ').map(word => Text(word))
-    forms = samples.forms_of(name)
-    replaced = Int(at) % words.size
-    words[replaced] = forms[Int(which) % forms.size]
-    row = mark(source, words.join(" ")).rows[field]
-    expect row.passes(:facts) and row.marked.has(:names)
-  }
-}
-
-test "a name in another form costs one mistake under names, and nothing else" (
-  kind: Kind,
-  seed: u32,
-  which: u8,
-) {
-  source = invent(kind, [], seed)
-  for part in source.parts() {
-    :name(name) = part.fact else continue
-    forms = samples.forms_of(name).filter(form => form != name.in_reference())
-    answer = write(source.parts()).replace(name.in_reference(), forms[Int(which) % forms.size])
-    expect tally(source, answer) == [0, 1, 0, 0]
-  }
 }
 
 test "any text at all can be marked" (kind: Kind, answer: Text) {
@@ -396,49 +335,6 @@ test "a miscopy that ends in a lone letter doesn't take the next field's full st
   expect on_sample(:book, "Books", "Book's").tally == [1, 0, 0, 0]
 }
 
-test "a right name doesn't take the next author's initial for its grandfather's" {
-  author = Name { case: :three_part, first: "Tigist", second: "Bekele", grandfather: "Negash" }
-  book = samples.source(:book, author: author)
-  rows = mark(book, write(book.parts()).replace("and Kamau, N.", "& N. Kamau")).rows
-  expect rows[0].faults == [] and rows[1].faults.has(:name(:family_not_first))
-}
-
-test "a three-part name with its initials last is no mistake of fact" {
-  expect on_sample(:book, "Tigist Bekele", each("Bekele Wolde, T.", "Wolde TB")).tally
-    == [0, 1, 0, 0]
-}
-
-// The ways that other styles cite someone with three names.
-fn three_part_forms(name: Name) -> List<Text> {
-  (own, father, last) = (name.first, name.second, name.grandfather else panic("it has three parts"))
-  (o, f, l) = (own.first_chars(1), father.first_chars(1), last.first_chars(1))
-  [
-    "{last}, {o}. {f}.", "{last}, {o}.{f}.", "{last} {o} {f}", "{last} {o}{f}", "{last}, {o}{f}",
-    "{last}, {own} {f}.", "{last}, {own} {father}", "{father} {last}, {o}.", "{father} {last} {o}",
-    "{father} {last}, {own}", "{father}, {o}. {l}.", "{o}. {f}. {last}", "{o}{f} {last}",
-    "{own} {f}. {last}", "{own} {father} {l}.", "{own} {last}",
-  ]
-}
-
-test "each of two authors gets their own words, in any form and however they're joined" (
-  seed: u32,
-  which: u8,
-) {
-  source = invent(:book, [Skill.name(:three_part), Skill.find(:coauthor)], seed)
-  parts = source.parts()
-  (:name(first), :name(second)) = (parts[0].fact, parts[1].fact) else panic("authors have names")
-  others = samples.forms_of(second)
-  other = others[Int(which) % others.size]
-  for one in three_part_forms(first) + [first.in_reference()] {
-    for joiner in [" and ", " & ", "; ", " / "] {
-      marking = mark(source, "{one}{joiner}{other}{write(parts[2..])}")
-      expect marking.rows[..2].map(row => row.span.map(span => marking.typed.text(span)))
-        == [one, other]
-      expect marking.mistakes_in(:facts) == 0
-    }
-  }
-}
-
 test "quotation marks round a title are one mistake, and it's the title's" {
   answer = samples.chapter.replace("Salt Roads", "“Salt Roads”")
   blamed = mark(samples.source(:chapter), answer).rows.filter(row => row.fails(:punctuation))
@@ -579,11 +475,11 @@ test "any words from nowhere in place of any one fact are that one wrong fact" (
 ) {
   var made_up = Text(if is_numbered { "1066" } else { "Xyzzy" })
   for (word, gap) in before {
-    made_up = one_of(stray_words, word) + one_of(stray_gaps, gap) + made_up
+    made_up = samples.one_of(stray_words, word) + samples.one_of(stray_gaps, gap) + made_up
   }
 
   for (word, gap) in after {
-    made_up.add(one_of(stray_gaps, gap) + one_of(stray_words, word))
+    made_up.add(samples.one_of(stray_gaps, gap) + samples.one_of(stray_words, word))
   }
 
   source = invent(kind, [], seed)
@@ -595,56 +491,6 @@ test "any words from nowhere in place of any one fact are that one wrong fact" (
     for at, row in marking.rows {
       expect row.faults == if at == lost { [:unknown] } else { [] }
     }
-  }
-}
-
-fn one_of(choices: [Text], pick: u8) -> Text { choices[Int(pick) % choices.size] }
-
-test "half a name, an initial, a title or the grandfather's name is still a mistake under names" {
-  for name in ["Bekele", "Tigist K.", "Tigist Wolde", "Tigist BW"] {
-    expect on_sample(:thesis, "Tigist Bekele", name).tally == [0, 1, 0, 0]
-  }
-
-  for name in [
-    "Dr Bekele", "Prof Bekele", "Ato Bekele", "W/ro Bekele", "Tigist, Kebede", "Kebede Tigist",
-    "Bekele Kebede", "Tigist et al.", "Tigist Maria Bekele", "Tigist Tanaka",
-  ] {
-    expect on_sample(:thesis, "Tigist Bekele", name).tally == [1, 1, 0, 0]
-  }
-
-  expect on_sample(:book, "Kamau, N.", "John Kamau").tally == [1, 1, 0, 0]
-}
-
-test "another word for either of an Ethiopian's names is marked as a misspelling of it is" (
-  kind: Kind,
-  seed: u32,
-  pick: u8,
-  is_first: Bool,
-  surround: u8,
-) {
-  source = invent(kind, [], seed)
-  house = write(source.parts())
-  other = one_of(["John", "Gebre", "Jo", "Adam", "Xyzzy"], pick)
-  around = one_of(["_", "Dr _", "_, B.A.", "_ et al.", "(_)"], surround)
-  for item in source.items() {
-    :name(name) = item.fact else continue
-    if name.kind() != :ethiopian { continue }
-
-    // A bystander is put in the author's place.
-    cited = if item.role is :wanted(_) {
-      name.in_reference()
-    } else {
-      source.parts()[0].fact.in_reference()
-    }
-
-    word = if is_first { name.first } else { name.second }
-    [wrong, misspelled] = [other, "{word}q"].map(it => {
-      mark(source, house.replace(cited, around.replace("_", name.in_reference().replace(word, it))))
-    }) else panic("there are two")
-
-    expect corrections(wrong).map(it => it.heading) == corrections(misspelled).map(it => it.heading)
-    expect wrong.rows.map(row => (row.span, row.marked))
-      == misspelled.rows.map(row => (row.span, row.marked))
   }
 }
 

@@ -1,5 +1,9 @@
 import ../house/names { NameCase }
+import ../house/style { Kind, write }
 import ../samples { hiroshi, nora, tigist }
+import ../sources/invent { invent }
+import ../sources/skills { Skill }
+import ../verdicts { on_sample, tally }
 import ./words { split }
 import ./written_names { is_misspelled }
 
@@ -46,4 +50,51 @@ test "a name whose words are nearly the same, or very short, is still taken as i
   expect slip_in(haile, "Haile Hailu") is none and slip_in(haile, "Hailu Haile") == :father_first
   expect not is_misspelled(haile, split("Haile Hailu").words)
   expect slip_in(Name { case: :family_first, first: "Li", second: "Na" }, "Li, N.") is none
+}
+
+test "a name that's cited as another kind is one mistake, in names" (
+  kind: Kind,
+  seed: u32,
+  stated: NameCase,
+  guessed: NameCase,
+) {
+  source = invent(kind, [Skill.name(stated)], seed)
+  var parts = source.parts()
+  :name(name) = parts[0].fact else panic("an author has a name")
+  parts[0].fact = :name(Name { ..name, case: guessed })
+  expect tally(source, write(parts)) == [0, if stated.kind == guessed.kind { 0 } else { 1 }, 0, 0]
+}
+
+test "a name in another form costs one mistake under names, and nothing else" (
+  kind: Kind,
+  seed: u32,
+  which: u8,
+) {
+  source = invent(kind, [], seed)
+  for part in source.parts() {
+    :name(name) = part.fact else continue
+    forms = samples.forms_of(name).filter(form => form != name.in_reference())
+    answer = write(source.parts()).replace(name.in_reference(), forms[Int(which) % forms.size])
+    expect tally(source, answer) == [0, 1, 0, 0]
+  }
+}
+
+test "half a name, an initial, a title or the grandfather's name is still a mistake under names" {
+  for name in ["Bekele", "Tigist K.", "Tigist Wolde", "Tigist BW"] {
+    expect on_sample(:thesis, "Tigist Bekele", name).tally == [0, 1, 0, 0]
+  }
+
+  for name in [
+    "Dr Bekele", "Prof Bekele", "Ato Bekele", "W/ro Bekele", "Tigist, Kebede", "Kebede Tigist",
+    "Bekele Kebede", "Tigist et al.", "Tigist Maria Bekele", "Tigist Tanaka",
+  ] {
+    expect on_sample(:thesis, "Tigist Bekele", name).tally == [1, 1, 0, 0]
+  }
+
+  expect on_sample(:book, "Kamau, N.", "John Kamau").tally == [1, 1, 0, 0]
+}
+
+test "a three-part name with its initials last is no mistake of fact" {
+  expect on_sample(:book, "Tigist Bekele", each("Bekele Wolde, T.", "Wolde TB")).tally
+    == [0, 1, 0, 0]
 }

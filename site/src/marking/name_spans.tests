@@ -5,6 +5,7 @@ import ../sources/invent { invent, invent_to_cite }
 import ../sources/skills { Skill }
 import ../sources/source { Item }
 import ../verdicts { on_citation, on_sample, verdict, verdict_with }
+import ./marking { mark }
 import ./words { split }
 
 test "an initial after an Ethiopian's name and a comma is one mistake under names" {
@@ -19,7 +20,7 @@ test "an initial after an Ethiopian's name and a comma is one mistake under name
   expect found.missed == [:name(:three_part)]
 }
 
-test "so it is in a citation" {
+test "an initial after an Ethiopian's name and a comma is one mistake in a citation too" {
   found = on_citation(:thesis, "(Tigist Bekele, W., 2015, p. 63)")
   expect found.tally == [0, 1, 0, 0] and found.missed == [:name_in_text(:three_part)]
 }
@@ -188,4 +189,66 @@ test "a name has room for its own initials, and not for the next author's" {
 
   typed = split(text)
   expect typed.text(fitting_words(samples.tigist, typed.words, at)) == name
+}
+
+test "a name in another form isn't swallowed by a miscopied fact beside it" {
+  article = samples.source(:article)
+  answer = "Tigist Bekele (2015). “Silver Thalers”. Red Sea Historical Quarterly, 12(3), pp. 41–59."
+  rows = mark(article, answer.replace("Sea", "Sea N. Kamau")).rows
+  expect rows[1].faults == [:name(:family_not_first), :misplaced]
+}
+
+test "a right name doesn't take the next author's initial for its grandfather's" {
+  book = samples.source(:book, author: tigist("Negash"))
+  rows = mark(book, write(book.parts()).replace("and Kamau, N.", "& N. Kamau")).rows
+  expect rows[0].faults == [] and rows[1].faults.has(:name(:family_not_first))
+}
+
+// The ways that other styles cite someone with three names.
+fn three_part_forms(name: Name) -> List<Text> {
+  (own, father, last) = (name.first, name.second, name.grandfather else panic("it has three parts"))
+  (o, f, l) = (own.first_chars(1), father.first_chars(1), last.first_chars(1))
+  [
+    "{last}, {o}. {f}.", "{last}, {o}.{f}.", "{last} {o} {f}", "{last} {o}{f}", "{last}, {o}{f}",
+    "{last}, {own} {f}.", "{last}, {own} {father}", "{father} {last}, {o}.", "{father} {last} {o}",
+    "{father} {last}, {own}", "{father}, {o}. {l}.", "{o}. {f}. {last}", "{o}{f} {last}",
+    "{own} {f}. {last}", "{own} {father} {l}.", "{own} {last}",
+  ]
+}
+
+test "each of two authors gets their own words, in any form and however they're joined" (
+  seed: u32,
+  which: u8,
+) {
+  source = invent(:book, [Skill.name(:three_part), Skill.find(:coauthor)], seed)
+  parts = source.parts()
+  (:name(first), :name(second)) = (parts[0].fact, parts[1].fact) else panic("authors have names")
+  others = samples.forms_of(second)
+  other = others[Int(which) % others.size]
+  for one in three_part_forms(first) + [first.in_reference()] {
+    for joiner in [" and ", " & ", "; ", " / "] {
+      marking = mark(source, "{one}{joiner}{other}{write(parts[2..])}")
+      expect marking.rows[..2].map(row => row.span.map(span => marking.typed.text(span)))
+        == [one, other]
+      expect marking.mistakes_in(:facts) == 0
+    }
+  }
+}
+
+test "half a name doesn't take its initial from a wrong year" {
+  expect on_sample(:thesis, "Tigist Bekele (2015)", "Bekele (n.d.)").notes == [
+    "The source doesn’t give that for the year|n.d.|2015",
+    "The author’s name breaks its rule|Bekele|Tigist Bekele",
+  ]
+}
+
+test "a name with a wrong word is quoted whole, and takes no number" {
+  expect on_sample(:thesis, "Tigist Bekele (2015)", "Tigist Kebede 1999").notes == [
+    "You miscopied the author|Tigist Kebede|Tigist Bekele",
+    "The source doesn’t give that for the year|1999|2015",
+  ]
+  expect on_sample(:thesis, "Tigist Bekele (2015)", "Tigist 1999").notes == [
+    "The source doesn’t give that for the year|1999|2015",
+    "The author’s name breaks its rule|Tigist|Tigist Bekele",
+  ]
 }
