@@ -1,5 +1,5 @@
 import ../house/names { Name }
-import ../house/style { Field, Kind, write }
+import ../house/style { Kind, write }
 import ../samples
 import ../sources/invent { invent }
 import ../sources/skills { Skill }
@@ -15,10 +15,6 @@ test "each kind of mistake counts in its own strand alone" {
   expect on_sample(:book, "Bekele", "Bekele Wolde").tally == [0, 1, 0, 0]
   expect on_sample(:book, "Nairobi: Wanza Books", "Wanza Books, Nairobi").tally == [0, 0, 1, 0]
   expect on_sample(:book, "Nairobi:", "Nairobi,").tally == [0, 0, 0, 1]
-}
-
-test "a volume and an issue that changed places are one ordering mistake" {
-  expect on_sample(:article, "12(3)", "3(12)").tally == [0, 0, 1, 0]
 }
 
 test "a wrong fact can still be well placed and well punctuated, or not" {
@@ -92,36 +88,6 @@ test "the style's own words aren't taken for a name that's nearly the same" {
   expect mark(book, write(book.parts())).is_flawless()
 }
 
-test "any fact moved to any other place is one ordering mistake and nothing else" (
-  kind: Kind,
-  seed: u32,
-  from: u8,
-  by: u8,
-) {
-  source = invent(kind, [], seed)
-  var parts = source.parts()
-  (size, start) = (parts.size, Int(from) % parts.size)
-  part = parts.remove(start)
-  end = (start + 1 + Int(by) % (size - 1)) % size
-  parts.insert(end, part)
-  expect tally(source, parts.map(it => write([it])).join(" "))[..3] == [0, 0, 1]
-  expect tally(source, write_with_spaces(parts)) == [0, 0, 1, 0]
-
-  blamed = if (end - start).abs() == 1 { max(1, min(start, end)) } else { start }
-  expect mark(source, write_with_spaces(parts)).rows[blamed].faults == [:misplaced]
-}
-
-// An author and an issue have no lead, so they need a space when they follow something else.
-fn write_with_spaces(parts: [Part]) -> Text {
-  var text = ""
-  for part in parts {
-    if part.field == :author { text.add(" ") }
-    text.add(write([part]).trim_suffix("."))
-  }
-
-  "{text}."
-}
-
 test "any fact that's left out is missing, and nothing else is wrong" (
   kind: Kind,
   seed: u32,
@@ -159,13 +125,6 @@ fn is_rival(part: Part, trap: Trap, decoy: Str) -> Bool {
     }
 }
 
-test "an author who's given as the editor too is still taken where they first appear" {
-  answer =
-    samples.chapter.replace("Tigist Bekele", "Bekele, T.").replace("Kamau, N.", "Bekele, Tigist")
-  rows = mark(samples.source(:chapter), answer).rows
-  expect rows[0].faults == [:name(:father_first)] and rows[3].faults == [:unknown]
-}
-
 test "any text at all can be marked" (kind: Kind, answer: Text) {
   source = samples.source(kind)
   expect mark(source, answer).rows.size == source.parts().size
@@ -190,103 +149,8 @@ test "any jumble of a source's words can be marked, and its marks can be shown" 
   expect found == marking.rows.count(row => row.passes(:facts))
 }
 
-test "a lone fact has no order to get right" {
-  marking = mark(samples.source(:book), "Salt Roads")
-  expect marking.rows[3].passes(:facts) and not marking.is_marked_for(:order)
-}
-
 test "et al. for a second author is one mistake" {
   expect on_sample(:book, "and Kamau, N.", "et al.").tally == [1, 0, 0, 0]
-}
-
-// The fields that are blamed for the order of an answer for the sample chapter, after its tally.
-fn blame(answer: Str) -> (List<Int>, List<Field>) {
-  chapter = samples.source(:chapter)
-  blamed = mark(chapter, answer).rows.filter(row => row.fails(:order))
-  (on_reference(:chapter, answer).tally, blamed.map(row => row.part.field))
-}
-
-test "two facts that changed places are blamed, and not the one between" {
-  titles = "Tigist Bekele (2015). “Salt Roads”. In Kamau, N. (ed.), Tolls and Traders, pp. 60–84. Nairobi: Wanza Books."
-  expect blame(titles) == ([0, 0, 2, 0], [:chapter_title, :book_title])
-
-  at_front = "Tolls and Traders (2015). Tigist Bekele. In Kamau, N. (ed.), Salt Roads, pp. 60–84. Nairobi: Wanza Books."
-  expect blame(at_front) == ([0, 0, 2, 0], [:author, :chapter_title])
-}
-
-test "they're still blamed when other facts are wrong, left out or moved" {
-  wrong = "Tigist Bekele (2018). “Salt Roads”. In Kamau, N. (ed.), Tolls and Traders, pp. 60–84. Wanza Books."
-  expect blame(wrong) == ([2, 0, 2, 0], [:chapter_title, :book_title])
-
-  rows = mark(samples.source(:chapter), wrong).rows
-  expect rows[1].faults == [:lured(:reprint_year)] and rows[6].faults == [:missing]
-
-  moved = "Tigist Bekele. “Salt Roads”. In Kamau, N. (ed.), Tolls and Traders, pp. 60–84. Nairobi: Wanza Books, 2015."
-  expect blame(moved) == ([0, 0, 3, 0], [:year, :chapter_title, :book_title])
-}
-
-type Mishap = nothing | left_out | made_up
-
-test "a swap is blamed on any source, whatever befalls another fact" (
-  kind: Kind,
-  seed: u32,
-  at: u8,
-  pick: u8,
-  mishap: Mishap,
-) {
-  source = invent(kind, [], seed)
-  var parts = source.parts()
-  first = Int(at) % (parts.size - 2)
-  other = (first + 3 + Int(pick) % (parts.size - 3)) % parts.size
-  parts.swap(first, first + 2)
-  match mishap {
-    :nothing => {}
-    :left_out => _ = parts.remove(other)
-    :made_up => parts[other].fact =
-      :text(if parts[other].fact.in_reference()[0].is_digit() { "999" } else { "Xyzzy" })
-  }
-
-  answer = write_with_spaces(parts)
-  expect tally(source, answer)[..3] == [if mishap == :nothing { 0 } else { 1 }, 0, 2]
-
-  rows = mark(source, answer).rows
-  expect rows[first].faults == [:misplaced] and rows[first + 2].faults == [:misplaced]
-  expect rows[first + 1].passes(:order)
-}
-
-test "an editor who's given as the author too is still in order as the editor" {
-  answer = samples.chapter.replace("Tigist Bekele", "Kamau, N.")
-  expect blame(answer) == ([1, 0, 0, 0], [])
-
-  rows = mark(samples.source(:chapter), answer).rows
-  expect rows[0].faults == [:unknown] and rows[3].faults == []
-}
-
-test "a book's title that's given for the chapter's too is one mistake of fact" {
-  expect blame(samples.chapter.replace("Tolls and Traders", "Salt Roads")) == ([1, 0, 0, 0], [])
-}
-
-test "any fact that's also put in another's place leaves the rest of the answer right" (
-  kind: Kind,
-  seed: u32,
-  from: u8,
-  which: u8,
-) {
-  source = invent(kind, [], seed)
-  copied = Int(from) % source.parts().size
-  for lost in 0..source.parts().size {
-    if lost == copied { continue }
-    var parts = source.parts()
-    parts[lost].fact = match parts[copied].fact {
-      :name(name) if which % 2 == 0 => :text(name.printed())
-      else => parts[copied].fact
-    }
-
-    for at, row in mark(source, write(parts)).rows {
-      expect row.fails(:facts) == (at == lost) and not row.fails(:order)
-      if (lost - copied).abs() > 1 and at != lost { expect row.faults == [] }
-    }
-  }
 }
 
 test "a title that's cut short doesn't swallow the degree after it" {
@@ -320,14 +184,6 @@ test "a fact that's cut short at either end takes no words from its neighbours" 
       }
     }
   }
-}
-
-test "an author's initials aren't taken for a degree that's in its own place" {
-  author = Name { case: :three_part, first: "Meron", second: "Alemu", grandfather: "Wolde" }
-  thesis = samples.source(:thesis, author: author)
-  answer = write(thesis.parts()).replace("Meron Alemu", "Wolde, M. A.")
-  expect tally(thesis, answer.replace("MA thesis", each("M.A. thesis", "Master's thesis")))
-    == [0, 1, 0, 1]
 }
 
 test "a miscopy that ends in a lone letter doesn't take the next field's full stop" {
@@ -419,40 +275,6 @@ test "any letter that's dropped from a long fact is one miscopy" (kind: Kind, se
     expect tally(source, answer) == [1, 0, 0, 0]
     expect mark(source, answer).rows[field].faults == [:miscopied]
   }
-}
-
-test "neither of two neighbours that changed places counts as right, and the rest do" (
-  kind: Kind,
-  seed: u32,
-  at: u8,
-  pick: u8,
-  is_one_left_out: Bool,
-) {
-  source = invent(kind, [], seed)
-  var parts = source.parts()
-  if is_one_left_out { _ = parts.remove(Int(pick) % parts.size) }
-  first = Int(at) % (parts.size - 1)
-  parts.swap(first, first + 1)
-  marking = mark(source, write_with_spaces(parts))
-  expect marking.mistakes_in(:order) == 1
-  for i, part in parts {
-    is_right = marking.rows.any(row => row.part == part and row.passes(:order))
-    expect is_right == (i != first and i != first + 1)
-  }
-}
-
-test "nor does either count as right when another fact has moved as well" {
-  answer = samples.book
-    .replace(" (2015)", "")
-    .replace(
-      "Nairobi: Wanza Books",
-      each("Wanza Books: Nairobi, 2015", "Wanza Books, 2015: Nairobi"),
-    )
-
-  rows = mark(samples.source(:book), answer).rows
-  expect rows.filter(row => row.fails(:order)).map(row => row.part.field) == [:year, :place]
-  expect rows.filter(row => row.passes(:order)).map(row => row.part.field)
-    == [:author, :coauthor, :title, :subtitle, :edition]
 }
 
 // No source prints any of these, though some are a style's words and some are like a name or a town

@@ -1,3 +1,9 @@
+import ../house/style { Field, Kind, Part, write }
+import ../samples
+import ../sources/invent { invent }
+import ../verdicts { on_reference, on_sample, tally }
+import ./marking { mark }
+
 expect misplaced([]) == []
 expect misplaced([0, none, 4, 9]) == []
 
@@ -111,4 +117,133 @@ test "the blame for two neighbours is the same beside a swap, or with the year a
 
   expect blamed([1, 0, 2, 5, 4, 3, 6, 7]) == [1, 3, 5]
   expect blamed([2, 1, 0, 3, 5, 4, 6, 7]) == [0, 2, 4]
+}
+
+// The tests from here on mark whole answers.
+test "a volume and an issue that changed places are one ordering mistake" {
+  expect on_sample(:article, "12(3)", "3(12)").tally == [0, 0, 1, 0]
+}
+
+test "a lone fact has no order to get right" {
+  marking = mark(samples.source(:book), "Salt Roads")
+  expect marking.rows[3].passes(:facts) and not marking.is_marked_for(:order)
+}
+
+test "any fact moved to any other place is one ordering mistake and nothing else" (
+  kind: Kind,
+  seed: u32,
+  from: u8,
+  by: u8,
+) {
+  source = invent(kind, [], seed)
+  var parts = source.parts()
+  (size, start) = (parts.size, Int(from) % parts.size)
+  part = parts.remove(start)
+  end = (start + 1 + Int(by) % (size - 1)) % size
+  parts.insert(end, part)
+  expect tally(source, parts.map(it => write([it])).join(" "))[..3] == [0, 0, 1]
+  expect tally(source, write_with_spaces(parts)) == [0, 0, 1, 0]
+
+  blamed = if (end - start).abs() == 1 { max(1, min(start, end)) } else { start }
+  expect mark(source, write_with_spaces(parts)).rows[blamed].faults == [:misplaced]
+}
+
+// An author and an issue have no lead, so they need a space when they follow something else.
+fn write_with_spaces(parts: [Part]) -> Text {
+  var text = ""
+  for part in parts {
+    if part.field == :author { text.add(" ") }
+    text.add(write([part]).trim_suffix("."))
+  }
+
+  "{text}."
+}
+
+// The fields that are blamed for the order of an answer for the sample chapter, after its tally.
+fn blame(answer: Str) -> (List<Int>, List<Field>) {
+  chapter = samples.source(:chapter)
+  blamed = mark(chapter, answer).rows.filter(row => row.fails(:order))
+  (on_reference(:chapter, answer).tally, blamed.map(row => row.part.field))
+}
+
+test "two facts that changed places are blamed, and not the one between" {
+  titles = "Tigist Bekele (2015). “Salt Roads”. In Kamau, N. (ed.), Tolls and Traders, pp. 60–84. Nairobi: Wanza Books."
+  expect blame(titles) == ([0, 0, 2, 0], [:chapter_title, :book_title])
+
+  at_front = "Tolls and Traders (2015). Tigist Bekele. In Kamau, N. (ed.), Salt Roads, pp. 60–84. Nairobi: Wanza Books."
+  expect blame(at_front) == ([0, 0, 2, 0], [:author, :chapter_title])
+}
+
+test "two facts that changed places are still blamed when other facts are wrong, left out or moved" {
+  wrong = "Tigist Bekele (2018). “Salt Roads”. In Kamau, N. (ed.), Tolls and Traders, pp. 60–84. Wanza Books."
+  expect blame(wrong) == ([2, 0, 2, 0], [:chapter_title, :book_title])
+
+  rows = mark(samples.source(:chapter), wrong).rows
+  expect rows[1].faults == [:lured(:reprint_year)] and rows[6].faults == [:missing]
+
+  moved = "Tigist Bekele. “Salt Roads”. In Kamau, N. (ed.), Tolls and Traders, pp. 60–84. Nairobi: Wanza Books, 2015."
+  expect blame(moved) == ([0, 0, 3, 0], [:year, :chapter_title, :book_title])
+}
+
+type Mishap = nothing | left_out | made_up
+
+test "a swap is blamed on any source, whatever befalls another fact" (
+  kind: Kind,
+  seed: u32,
+  at: u8,
+  pick: u8,
+  mishap: Mishap,
+) {
+  source = invent(kind, [], seed)
+  var parts = source.parts()
+  first = Int(at) % (parts.size - 2)
+  other = (first + 3 + Int(pick) % (parts.size - 3)) % parts.size
+  parts.swap(first, first + 2)
+  match mishap {
+    :nothing => {}
+    :left_out => _ = parts.remove(other)
+    :made_up => parts[other].fact =
+      :text(if parts[other].fact.in_reference()[0].is_digit() { "999" } else { "Xyzzy" })
+  }
+
+  answer = write_with_spaces(parts)
+  expect tally(source, answer)[..3] == [if mishap == :nothing { 0 } else { 1 }, 0, 2]
+
+  rows = mark(source, answer).rows
+  expect rows[first].faults == [:misplaced] and rows[first + 2].faults == [:misplaced]
+  expect rows[first + 1].passes(:order)
+}
+
+test "neither of two neighbours that changed places counts as right, and the rest do" (
+  kind: Kind,
+  seed: u32,
+  at: u8,
+  pick: u8,
+  is_one_left_out: Bool,
+) {
+  source = invent(kind, [], seed)
+  var parts = source.parts()
+  if is_one_left_out { _ = parts.remove(Int(pick) % parts.size) }
+  first = Int(at) % (parts.size - 1)
+  parts.swap(first, first + 1)
+  marking = mark(source, write_with_spaces(parts))
+  expect marking.mistakes_in(:order) == 1
+  for i, part in parts {
+    is_right = marking.rows.any(row => row.part == part and row.passes(:order))
+    expect is_right == (i != first and i != first + 1)
+  }
+}
+
+test "neither of two neighbours that changed places counts as right when a third fact has moved too" {
+  answer = samples.book
+    .replace(" (2015)", "")
+    .replace(
+      "Nairobi: Wanza Books",
+      each("Wanza Books: Nairobi, 2015", "Wanza Books, 2015: Nairobi"),
+    )
+
+  rows = mark(samples.source(:book), answer).rows
+  expect rows.filter(row => row.fails(:order)).map(row => row.part.field) == [:year, :place]
+  expect rows.filter(row => row.passes(:order)).map(row => row.part.field)
+    == [:author, :coauthor, :title, :subtitle, :edition]
 }

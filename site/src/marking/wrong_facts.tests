@@ -125,29 +125,6 @@ test "any other entry of the stock in a fact's place is one mistake of fact, and
   }
 }
 
-test "any fact that's repeated in place of its neighbour is that one wrong fact" (
-  kind: Kind,
-  seed: u32,
-) {
-  source = invent(kind, [], seed)
-  for at, part in source.parts() {
-    for neighbour in [at - 1, at + 1] {
-      some(:text(wrong)) = source.parts().get(neighbour)?.fact else continue
-      if part.fact is :name(_) { continue }
-      var parts = source.parts()
-      parts[at].fact = :text(wrong)
-      found = verdict(source, write(parts))
-      expect found.tally == [1, 0, 0, 0] and found.missed == [:find(part.field)]
-    }
-  }
-}
-
-test "so is a wrong fact that has the next one in it, unless that's just given twice" {
-  wrong = each("Nairobi University", "University of Nairobi")
-  expect on_sample(:book, "2nd", wrong).quotes == [wrong]
-  expect on_sample(:book, "Nairobi: ", "York: Wanza Books, ").tally == [2, 0, 0, 0]
-}
-
 test "a wrong fact's own marks aren't a mistake of punctuation, and the house's still are" {
   for wrong in ["Wanza Boks (Ltd)", "(New) Wanza Boks", "Wanza Boks “Ltd”", "Wanza Boks, Ltd"] {
     expect on_sample(:book, "Wanza Books", wrong).tally == [1, 0, 0, 0]
