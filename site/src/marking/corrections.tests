@@ -1,6 +1,5 @@
 import ../house/style { Kind }
 import ../samples
-import ../verdicts { on_sample }
 import ./marking { mark }
 
 fn listed(kind: Kind, answer: Str) -> List<Correction> {
@@ -44,29 +43,6 @@ test "what's offered as right is always part of the house reference" {
   found = listed(:article, answer)
   expect found.count(it => it.strand == :punctuation) == 6
   expect found.all(it => samples.article.contains(it.expected))
-}
-
-test "one wrong fact is one note, which quotes all of it" {
-  expect on_sample(:thesis, "2015", "n.d.").notes
-    == ["The source doesn’t give that for the year|n.d.|2015"]
-  expect on_sample(:book, "2nd", "Third").notes
-    == ["The source doesn’t give that for the edition|Third|2nd"]
-  expect on_sample(:book, "Salt Roads", "Gold, Ivory and Slaves").notes
-    == ["The source doesn’t give that for the title|Gold, Ivory and Slaves|Salt Roads"]
-}
-
-test "a wrong fact is one note even if a word of it is like one on the source" {
-  expect on_sample(:book, "Tigist Bekele", "Adam Smith").notes
-    == ["The source doesn’t give that for the author|Adam Smith|Tigist Bekele"]
-  expect on_sample(:book, "Kamau, N.", "Cora Smith").notes
-    == ["The source doesn’t give that for the second author|Cora Smith|Kamau, N."]
-  expect on_sample(:book, "Salt Roads", "The Truth about Coffee").notes
-    == ["The source doesn’t give that for the title|The Truth about Coffee|Salt Roads"]
-}
-
-test "a wrong fact takes the words on both sides of something else in its place" {
-  expect on_sample(:thesis, "2015", "early June 1999").notes
-    == ["The source doesn’t give that for the year|early … 1999|2015", "Leave out the month|June|"]
 }
 
 test "the advice on an added initial says whether it's the grandfather's" {

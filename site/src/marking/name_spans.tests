@@ -5,6 +5,7 @@ import ../sources/invent { invent, invent_to_cite }
 import ../sources/skills { Skill }
 import ../sources/source { Item }
 import ../verdicts { on_citation, on_sample, verdict, verdict_with }
+import ./align { odd_ones }
 import ./marking { mark }
 import ./words { split }
 
@@ -251,4 +252,9 @@ test "a name with a wrong word is quoted whole, and takes no number" {
     "The source doesn’t give that for the year|1999|2015",
     "The author’s name breaks its rule|Tigist|Tigist Bekele",
   ]
+}
+
+test "a wrong year that's like the grandfather's name isn't taken for it" {
+  expect odd_ones(:thesis, samples.thesis.replace("2015", "Wilde 1999"))
+    == ["year: unknown: Wilde 1999"]
 }
