@@ -117,40 +117,3 @@ test "any jumble of a source's words can be marked, and its marks can be shown" 
   found = source.items().count(item => highlight(marking, item) == :found)
   expect found == marking.rows.count(row => row.passes(:facts))
 }
-
-test "quotation marks round a title are one mistake, and it's the title's" {
-  answer = samples.chapter.replace("Salt Roads", "“Salt Roads”")
-  blamed = mark(samples.source(:chapter), answer).rows.filter(row => row.fails(:punctuation))
-  expect blamed.map(row => row.part.field) == [:book_title]
-}
-
-test "a pair of marks round any one field is one mistake, and it's that field's" (
-  kind: Kind,
-  seed: u32,
-) {
-  source = invent(kind, [], seed)
-  parts = source.parts()
-  pairs: List<(Text, Text)> = [
-    ("“", "”"), ("\"", "\""), ("‘", "’"), ("«", "»"), ("(", ")"), ("[", "]"), ("*", "*"),
-  ]
-
-  for at, part in parts {
-    for (open, close) in pairs {
-      field = "{part.field.open}{part.fact.in_reference()}{part.field.close}"
-      before = parts[..at].map(it => write([it])).map(it => Text(it[..it.size - 1])).join("")
-      answer = "{before}{part.field.lead}{open}{field}{close}{write(parts[at + 1..])}"
-      expect mark(source, answer).rows.map(row => row.faults.map(fault => fault.strand()))
-        == List.filled_by(parts.size, i => if i == at { [Strand.punctuation].list() } else { [] })
-    }
-  }
-}
-
-test "one pair of marks round both a title and its subtitle costs two mistakes" {
-  both = "Salt Roads: Caravans and Credit"
-  expect on_sample(:book, both, each("*{both}*", "“{both}”")).tally == [0, 0, 0, 2]
-}
-
-test "a slip in a family name and another before it are still one mistake" {
-  expect on_sample(:book, "and Kamau, N.", each("and Kamau N", "& Kamau, N.", "& Kamau N")).tally
-    == [0, 0, 0, 1]
-}

@@ -81,7 +81,7 @@ test "any two pages joined by to have the facts that they would with a dash" (
   }
 }
 
-test "to is still an extra word anywhere but between two pages" {
+test "the word to is an extra word anywhere but between two pages" {
   expect on_sample(:book, "2015", "2015 to 2017").quotes == ["to 2017"]
   expect on_sample(:chapter, "60–84", "60–84 to").quotes == ["to"]
 }

@@ -1,6 +1,10 @@
-import ../house/style { Kind }
+import ../house/style { Kind, write }
 import ../samples
+import ../sources/invent { invent }
+import ../sources/skills { Strand }
+import ../verdicts { on_sample }
 import ./align { align }
+import ./marking
 import ./order { misplaced }
 
 // Lists the fields whose punctuation isn't right.
@@ -64,4 +68,42 @@ test "a spare closing mark is the earlier field's, unless the next could open wi
   expect faults(:chapter, samples.chapter.replace(". “", ".“ "))
     == ["chapter_title: 2015).“ Tolls and Traders => 2015). “Tolls and Traders"]
   expect faults(:book, ") {samples.book}") == ["author: ) Tigist Bekele => Tigist Bekele"]
+}
+
+test "quotation marks round a title are one mistake, and it's the title's" {
+  answer = samples.chapter.replace("Salt Roads", "“Salt Roads”")
+  blamed =
+    marking.mark(samples.source(:chapter), answer).rows.filter(row => row.fails(:punctuation))
+  expect blamed.map(row => row.part.field) == [:book_title]
+}
+
+test "a pair of marks round any one field is one mistake, and it's that field's" (
+  kind: Kind,
+  seed: u32,
+) {
+  source = invent(kind, [], seed)
+  parts = source.parts()
+  pairs: List<(Text, Text)> = [
+    ("“", "”"), ("\"", "\""), ("‘", "’"), ("«", "»"), ("(", ")"), ("[", "]"), ("*", "*"),
+  ]
+
+  for at, part in parts {
+    for (open, close) in pairs {
+      field = "{part.field.open}{part.fact.in_reference()}{part.field.close}"
+      before = parts[..at].map(it => write([it])).map(it => Text(it[..it.size - 1])).join("")
+      answer = "{before}{part.field.lead}{open}{field}{close}{write(parts[at + 1..])}"
+      expect marking.mark(source, answer).rows.map(row => row.faults.map(fault => fault.strand()))
+        == List.filled_by(parts.size, i => if i == at { [Strand.punctuation].list() } else { [] })
+    }
+  }
+}
+
+test "one pair of marks round both a title and its subtitle costs two mistakes" {
+  both = "Salt Roads: Caravans and Credit"
+  expect on_sample(:book, both, each("*{both}*", "“{both}”")).tally == [0, 0, 0, 2]
+}
+
+test "a slip in a family name and another before it are still one mistake" {
+  expect on_sample(:book, "and Kamau, N.", each("and Kamau N", "& Kamau, N.", "& Kamau N")).tally
+    == [0, 0, 0, 1]
 }

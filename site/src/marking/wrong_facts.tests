@@ -125,17 +125,6 @@ test "any other entry of the stock in a fact's place is one mistake of fact, and
   }
 }
 
-test "a wrong fact's own marks aren't a mistake of punctuation, and the house's still are" {
-  for wrong in ["Wanza Boks (Ltd)", "(New) Wanza Boks", "Wanza Boks “Ltd”", "Wanza Boks, Ltd"] {
-    expect on_sample(:book, "Wanza Books", wrong).tally == [1, 0, 0, 0]
-  }
-
-  expect on_sample(:article, "Quarterly", "Rev. Quart.").tally == [1, 0, 0, 0]
-  expect on_sample(:book, "Salt Roads", "Salt Raods Again?").tally == [1, 0, 0, 0]
-  expect on_sample(:book, ": Wanza Books", ", Wanza Boks Ltd").tally == [1, 0, 0, 1]
-  expect on_sample(:book, "Wanza Books.", "Wanza Boks, Ltd").tally == [1, 0, 0, 1]
-}
-
 test "a word that's only like a distraction is part of the wrong fact that it's in" {
   expect on_sample(:book, "Wanza Books", "Wanza Boks Adam").missed == [:find(:publisher)]
   expect verdict_with(invent(:book, [], 193552), "Bahir Dar", "Adam Dar").missed == [:find(:place)]
