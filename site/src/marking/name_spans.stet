@@ -149,9 +149,9 @@ fn is_added_initial(alignment: Alignment, source: Source, name: Name, at: Int) -
   if not alignment.free_words()[at + 1] or next.gap.trim() != "" { return true }
 
   // After any mark but a comma, it goes with the words that follow it, as in ". A History".
-  starts_phrase = not runs_on(word.gap) and word.gap.trim() != "," and not style_words.has(next.key)
-  not starts_phrase
-    and not starts_degree(source, name, word, next)
+  leads_phrase = not runs_on(word.gap) and word.gap.trim() != "," and not style_words.has(next.key)
+  not leads_phrase
+    and not spells_degree(source, name, word, next)
     and not starts_date(name, words[at..], :after_ethiopian_name)
 }
 
@@ -237,7 +237,7 @@ fn is_stray_letter(name: Name, word: Word) -> Bool {
 fn is_no_date(word: Word, next: Word) -> Bool { word.key + next.key is "nd" | "np" }
 
 // The candidate's earlier degree is printed after their name, so it counts however it's spaced.
-fn starts_degree(source: Source, name: Name, word: Word, next: Word) -> Bool {
+fn spells_degree(source: Source, name: Name, word: Word, next: Word) -> Bool {
   pair = word.key + next.key
   is_earlier_degree(source, pair) or (is_abbreviation(name, next) and are_degree_letters(pair))
 }

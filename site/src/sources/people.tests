@@ -55,7 +55,7 @@ pub fn everyone(case: NameCase) -> List<Name> {
     .map(it => Name { ..name, grandfather: it }))
 }
 
-test "whoever is invented is one of those" (case: NameCase, seed: Int) {
+test "whoever is invented is among everyone that the stock can make" (case: NameCase, seed: Int) {
   var rng = random.new(seed), crowd = Crowd()
   expect everyone(case).has(crowd.add(edit rng, case))
 }

@@ -205,7 +205,7 @@ test "Practise brings the task that a skill belongs to" {
   }
 }
 
-test "nor is the longest name, or anything beside it" {
+test "the longest skill's name isn't cut off at any width, and nor is anything beside it" {
   set_time_limit(120s)
   tab = open_at(round_of(:thesis, 4, skills: [:name_in_text(:three_part)], task: :citation))
   hand_in(tab, right_answer(tab).replace("Hiwot ", ""))

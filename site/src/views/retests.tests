@@ -32,7 +32,7 @@ test "neither a correction nor a skip gets round a retest" {
   expect tab.has_text(css(".slip"), "father’s name")
 }
 
-test "a long list is cut short" {
+test "a long list of waiting skills is cut short" {
   tab = open_tab("/")
   hand_in(tab, "?")
   expect tab.texts(css("#waiting li")) == [
