@@ -1,9 +1,36 @@
 import test_tabs { BrowserTab, css, open_tab }
-import ./visits { first_answer, hand_in, open_at, round_of }
+import ./visits { first_answer, hand_in, open_at, right_answer, round_of }
 
 with test_tabs
 
 fn marks(tab: BrowserTab) -> List<Text> { tab.texts(css(".marks dd")) }
+
+test "a new student's first book goes as README.md shows" {
+  tab = open_tab("/")
+  for line in [
+    "Language and Society Library", "Series editor: Samuel Thomas", "Many Tongues, One Market",
+    "Dr Meron Desta and Birtukan Gemechu", "Wanza Books", "Uppsala", "This edition published 2012",
+    "Reprinted 2014", "Printed in Chennai",
+  ] {
+    expect tab.has_text(css(".spread"), line)
+  }
+
+  answer =
+    "Meron Desta and Birtukan Gemechu (2014). Many Tongues, One Market. Uppsala: Wanza Books."
+  tab.type("Your reference", answer)
+  tab.press_in("Your reference", "enter")
+  expect tab.is_visible("1 to correct") and marks(tab) == ["1 mistake", "Right", "Right", "Right"]
+  expect tab.texts(css(".corrections strong")) == ["You took the reprint date for the year"]
+  expect tab.texts(css(".corrections del, .corrections ins")) == ["2014", "2012"]
+  for _ in 0..2 {
+    expect tab.texts(css("#waiting li")) == ["Passing over the reprint date"]
+    tab.click("Next source")
+    expect tab.has_text(css(".spread"), "Reprinted")
+    hand_in(tab, right_answer(tab))
+  }
+
+  expect tab.count(css("#waiting")) == 0
+}
 
 test "a right answer is right in all four ways, and Enter hands it in" {
   tab = open_tab("/")

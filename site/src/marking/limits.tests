@@ -1,5 +1,6 @@
 // The limits that README.md gives. If one of these answers changes, so must README.md.
-import ../verdicts { on_citation, on_sample }
+import ../samples
+import ../verdicts { on_citation, on_sample, verdict_with }
 
 test "a title that isn't on the list, before a father's name, is taken for a wrong first name" {
   found = on_sample(:thesis, "Tigist Bekele", "Captain Bekele")
@@ -23,6 +24,8 @@ test "a range with no spaces round its to, or with page said twice, is the wrong
 }
 
 test "a style's word at the end of a miscopy costs a mistake of punctuation too" {
+  book = samples.source(:book, title: "Seed and Season")
+  expect verdict_with(book, "Seed and Season", "Seed Season and").tally == [1, 0, 0, 1]
   expect on_sample(:book, "Salt Roads", "Salt Raods and").tally == [1, 0, 0, 1]
 }
 
