@@ -108,7 +108,12 @@ fn Round.written_outcome(self) -> Outcome {
     if row.family_marks == :right { is_house_family_name(row, marking.typed) }
   }
 
-  outcome_of(source, marking)
+  outcome = outcome_of(source, marking)
+  prove if outcome.passed.has(:punctuate_family_name) {
+    marking.rows.any(row => row.family_marks == :right)
+  }
+
+  outcome
 }
 
 pub fn Round.is_open(self) -> Bool { @stage is :writing | :correcting }
